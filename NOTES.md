@@ -1,0 +1,42 @@
+# Notes
+
+## Open questions
+The brief is silent on these. Each says what the app does today.
+
+- **What is a material's first batch compared with?** Nothing. It's the baseline, and is in use from the moment that the steward adds the material.
+- **What if a comparison fails?** The new batch is rejected for good. The old one holds back the full amount again, for the next try, so fewer experiments are left. An inconclusive comparison does the same, but the new batch goes on waiting.
+- **What if the old batch is all gone,** as after a spill? The steward may compare the new one with earlier results, and has to say which. Otherwise the material could never be used again.
+- **Can a wrong outcome be taken back?** No, since chemists may already have acted on it. The page says what will happen, and asks first.
+- **When "must" the comparison be run?** Early enough to finish before the ordinary experiments run out, at the pace of the last four weeks.
+
+## Rules that always hold
+Who may see and do what:
+
+- **A visitor** sees nothing of the lab. People join only by invitation.
+- **A chemist** sees every material, batch, bottle, comparison and line of the log. They record what they take, and can undo their own withdrawals.
+- **A steward** can also add materials, set how much a comparison needs, receive batches, record comparisons, weigh bottles, undo anyone's withdrawal, and invite or disable chemists.
+- **An admin** is a steward who also gives out roles.
+- What a withdrawal was for can name an unpublished molecule, so only the person who took it and the stewards can read that.
+
+What happens to the material:
+
+1. An ordinary withdrawal never cuts into the amount held for comparison, even when two chemists save together, and even if it's a steward's.
+2. Nobody takes from a new batch for an experiment until a steward has recorded a passed comparison with the batch in use.
+3. A passed comparison frees what's left of the old batch, and nothing else does. The new batch then holds the amount back in its turn.
+4. Nobody takes more than a bottle has.
+5. Every milligram is accounted for: what a bottle or a batch has is the sum of its lines in the log.
+6. Nobody changes or removes a line of the log or a comparison, or records one in someone else's name.
+7. A withdrawal is saved once, however often it's sent, and is undone at most once.
+
+## Other rules that a user would notice
+- Amounts are in milligrams, to two decimal places. No single amount is over 10 kg.
+- A batch can come in several bottles. The held amount is the batch's, and may be in any of them.
+- A steward can raise the held amount above what's left. Nothing more can then be taken from that batch.
+- The experiments that remain are counted in whole experiments of the usual size, in the batch in use and in each freed one. An experiment never mixes batches.
+- The pace is what was taken for experiments in the last 28 days, less what was undone. For a newer material it's over the days since it was added, counted as at least 7.
+- With no pace, or with over a year's supply, there's no date. With no experiments left, the comparison is due now.
+- A replacement has to be ordered earlier than the comparison, by the days that a delivery takes.
+- Weighing a bottle records what's really there, so it can show that the held amount is short. A withdrawal can't be undone once its bottle has been weighed since, as the weighing has already counted it.
+- Two materials can't share a name, and two batches of a material can't share a lot number, whatever their capitals.
+- A steward can send back a batch that's still waiting. It can never be used, and its lot number is free again.
+- An archived material leaves the shelf and the schedule. Its rules still hold.
