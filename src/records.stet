@@ -1,19 +1,62 @@
 // The rows that the server saves. A form shows the message that follows each `where`.
-import ../share/amounts { Amount }
+import ../share/amounts { Amount, Mg, Stock }
 
 pub type Name = Text where not it.is_blank() and it.char_count() <= 80, "Enter 1 to 80 characters."
 
+pub type Detail = Text where it.char_count() <= 80, "Keep this to 80 characters."
 pub type Remark = Text where it.char_count() <= 500, "Keep this to 500 characters."
 pub type Days = Int where 0 <= it <= 365, "Enter a number of days from 0 to 365."
 
 // What the steward decides about a material.
 pub data Plan {
   name: Name,
-  purpose: Remark,
+  purpose: Detail,
   experiment_size: Amount,
   held: Amount,  // what a side-by-side comparison needs of the old batch
   comparison_days: Days,
   delivery_days: Days,
 }
 
-pub data Material { plan: Plan, added_at: Moment }
+// Only the batch in use holds anything back. So an old batch is freed by its successor's taking
+// its place here, and there's no way for two batches to be in use, or none.
+pub data Material { plan: Plan, batch_in_use: Text, added_at: Moment }
+
+// A material's first batch is its `baseline`. Every later one starts out `waiting`.
+pub type Status = baseline | waiting | passed(comparison_id: Text) | rejected | sent_back
+
+pub data Lot { number: Name, supplier: Detail }
+
+pub data Batch { material_id: Text, lot: Lot, status: Status, arrived_at: Moment, left: Stock = 0 }
+
+pub data Bottle { batch_id: Text, place: Detail, size: Amount, left: Stock = 0 }
+
+pub type Reason =
+  | delivery
+  | withdrawal  // for an ordinary experiment
+  | undo(withdrawal_id: Text)
+  | comparison(comparison_id: Text)
+  | weighing
+
+// One line of the log. `change` is negative for what has left the bottle.
+pub data Entry {
+  material_id: Text,
+  batch_id: Text,
+  bottle: Int,
+  reason: Reason,
+  change: Mg,
+  note: Remark,
+  by: Text,
+  at: Moment,
+}
+
+pub type Outcome = passed | failed | inconclusive
+
+pub data Comparison {
+  material_id: Text,
+  old_batch_id: Text,
+  new_batch_id: Text,
+  outcome: Outcome,
+  findings: Remark,
+  by: Text,
+  at: Moment,
+}

@@ -2,18 +2,25 @@
 // synced to a log on disk before the reply is sent.
 import server/members
 import server/saved_state
-import server/store
-import ./records { Material }
+import server/store { InMemory, Table }
+import ./indexes { BatchIndexes, BottleIndexes, EntryIndexes, MaterialIndexes }
+import ./records { Batch, Bottle, Comparison, Entry, Material }
 import ./roles { Role }
+import ./rules
 
 // A form shows the message that follows each `where`.
 pub type UserName = Text
   where not it.is_blank() and it.char_count() <= 100, "Enter a name of up to 100 characters."
 
+// Everyone in the lab may see these rows. Ids sort by age, so the log is in the order of its lines.
 pub type State {
   // By user id. Show these to others, and not email addresses.
-  pub names: store.Table<Text, UserName> = store.Table(),
-  pub materials: store.Table<Text, Material> = store.Table(),  // by id
+  pub names: Table<Text, UserName> = Table(),
+  pub materials: Table<Text, Material, InMemory, MaterialIndexes> = Table(),
+  pub batches: Table<Text, Batch, InMemory, BatchIndexes> = Table(),
+  pub bottles: Table<Int, Bottle, InMemory, BottleIndexes> = Table(),  // by the number on its label
+  pub comparisons: Table<Text, Comparison> = Table(),
+  pub log: Table<Text, Entry, InMemory, EntryIndexes> = Table(),
 }
 
 pub State is store.Tables
@@ -38,19 +45,65 @@ pub State is saved_state.Stored {
   // This runs after every change, whichever mutation, job or sign-up made it. If a rule is broken,
   // nothing is saved.
   fn rules(before: State, after: State, edit tx: saved_state.Tx) {
-    // A new table won't compile until it's listed here. Give it a rule, or write `name: _`.
-    State { names, materials } = after
+    // A new table won't compile until it's listed here, as a reminder to give it a rule.
+    State { names, materials: _, batches: _, bottles: _, comparisons: _, log: _ } = after
+    is_steward = tx.role >= Role.steward.rank()
 
     only_own_name = names.all_changes(before.names, (member_id, _, _) => member_id == tx.user_id)
-    tx.guard_rule(
-      "only a steward can set someone else's name",
-      only_own_name or tx.role >= Role.steward.rank(),
-    )
+    tx.guard_rule("only a steward can set someone else's name", only_own_name or is_steward)
 
-    are_untouched = materials.all_changes(before.materials, (_, _, _) => false)
     tx.guard_rule(
-      "only a steward can change a material",
-      are_untouched or tx.role >= Role.steward.rank(),
+      "a withdrawal never cuts into the held amount",
+      rules.spares_held_amount(before, after),
     )
+    tx.guard_rule(
+      "experiments use only approved batches",
+      rules.uses_approved_batches(before, after),
+    )
+    tx.guard_rule(
+      "only a passed comparison approves a new batch",
+      rules.approves_by_comparison(before, after),
+    )
+    tx.guard_rule(
+      "only a passed comparison frees an old batch",
+      rules.frees_by_comparison(before, after),
+    )
+    tx.guard_rule(
+      "a chemist can only withdraw, and undo their own withdrawals",
+      is_steward or rules.is_chemists_work(before, after, tx),
+    )
+    tx.guard_rule(
+      "records are signed, and never changed",
+      rules.only_adds_signed_records(before, after, tx),
+    )
+    tx.guard_rule(
+      "a line of the log fits its bottle and its reason",
+      rules.lines_are_truthful(before, after),
+    )
+  }
+
+  // These tie the amounts to the log, so nothing can leave a bottle without facing the rules above.
+  fn invariants(before: State, after: State, edit checks: saved_state.Checks) {
+    State { batches, bottles, log, .. } = after
+
+    bottles_add_up = log.totals_match(
+      before.log,
+      key: entry => entry.bottle,
+      amount: entry => entry.change.units,
+      totals: bottles,
+      totals_before: before.bottles,
+      total: bottle => bottle.left.units,
+    )
+    checks.guard_rule("a bottle has the sum of its lines", bottles_add_up)
+
+    batches_add_up = log.totals_match(
+      before.log,
+      key: entry => entry.batch_id,
+      amount: entry => entry.change.units,
+      totals: batches,
+      totals_before: before.batches,
+      total: batch => batch.left.units,
+    )
+    checks.guard_rule("a batch has the sum of its lines", batches_add_up)
   }
 }

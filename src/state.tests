@@ -1,23 +1,14 @@
-// These tests break each rule in `State.rules` on purpose. The mutations never do, so nothing else
-// would notice if a rule were weakened or removed.
+// These tests break each rule on purpose. The mutations never do, so nothing else would notice if a
+// rule were weakened or removed.
+import ../share/amounts { Mg }
+import ./ledger
+import ./records { Lot, Outcome, Plan, Reason, Status }
 
-// Returns whether the rules let `user_id` make this edit.
-fn is_allowed(user_id: Str, role: Int = 0, make_edit: fn(edit State)) -> Bool {
-  before = State {}
-  var after = copy before, tx = saved_state.fake_tx(user_id, Moment.epoch(), role)
-  make_edit(edit after)
-  saved_state.run_rules(before, after, edit tx)
-  tx.broken_rule is none  // It's an Error, whose text() is the rule's message, or else its name.
-}
-
-test "only a steward can set someone else's name" {
-  expect is_allowed("ann", current => current.names.put("ann", "Ann"))
-  expect not is_allowed("bo", current => current.names.put("ann", "Ann"))
-  expect is_allowed("bo", Role.steward.rank(), current => current.names.put("ann", "Ann"))
-}
-
-test "only a steward can change a material" {
-  plan = records.Plan {
+// TPBi holds back 150 mg. Bottle 1 has 200 mg of the batch "old", which is in use, after Ann's
+// withdrawal "w" of 10 mg. Bottle 2 has 500 mg of the batch "new", which is waiting.
+fn sample_state() -> State {
+  var db = State {}
+  plan = Plan {
     name: "TPBi",
     purpose: "",
     experiment_size: 40,
@@ -26,7 +17,153 @@ test "only a steward can change a material" {
     delivery_days: 21,
   }
 
-  material = Material { plan, added_at: Moment.epoch() }
-  expect is_allowed("sam", Role.steward.rank(), current => current.materials.put("1", material))
-  expect not is_allowed("ann", current => current.materials.put("1", material))
+  db.materials.put("tpbi", Material { plan, batch_in_use: "old", added_at: Moment.epoch() })
+  db.batches.put("old", Batch { ..batch_of_tpbi(:baseline), left: 200 })
+  db.batches.put("new", Batch { ..batch_of_tpbi(:waiting), left: 500 })
+  db.bottles.put(1, Bottle { batch_id: "old", place: "", size: 210, left: 200 })
+  db.bottles.put(2, Bottle { batch_id: "new", place: "", size: 500, left: 500 })
+  db.log.put("w", anns_withdrawal())
+  db
+}
+
+fn batch_of_tpbi(status: Status) -> Batch {
+  Batch {
+    material_id: "tpbi",
+    lot: Lot { number: "A", supplier: "" },
+    status,
+    arrived_at: Moment.epoch(),
+  }
+}
+
+fn anns_withdrawal() -> Entry {
+  Entry {
+    material_id: "tpbi",
+    batch_id: "old",
+    bottle: 1,
+    reason: :withdrawal,
+    change: -10,
+    note: "",
+    by: "ann",
+    at: Moment.epoch(),
+  }
+}
+
+// Returns the name of the first rule that the edit breaks, or "" if it's allowed. Sam is the
+// steward, and anyone else is a chemist.
+fn broken_by(user_id: Str, make_edit: fn(edit State, edit saved_state.Tx)) -> Text {
+  role: Role = if user_id == "sam" { :steward } else { :chemist }
+  before = sample_state()
+  var after = copy before, tx = saved_state.fake_tx(user_id, Moment.epoch(), role.rank())
+  make_edit(edit after, edit tx)
+  saved_state.run_rules(before, after, edit tx)
+  if tx.broken_rule is some(rule) { "{rule.text()}" } else { "" }
+}
+
+fn broken_by_line(user_id: Str, bottle: Int, change: Mg, reason: Reason) -> Text {
+  broken_by(user_id, (db, tx) => { _ = ledger.post(edit db, edit tx, bottle, change, reason) })
+}
+
+// Saves what a passed comparison does, whatever its outcome and whichever batch it was against.
+fn force_pass(edit db: State, by: Str, outcome: Outcome = :passed, against: Str = "old") {
+  db.comparisons.put("c", Comparison {
+    material_id: "tpbi",
+    old_batch_id: against,
+    new_batch_id: "new",
+    outcome,
+    findings: "",
+    by,
+    at: Moment.epoch(),
+  })
+
+  set_status(edit db, "new", :passed("c"))
+  put_in_use(edit db, "new")
+}
+
+fn set_status(edit db: State, id: Str, status: Status) {
+  _ = db.batches.update(id, batch => { batch.status = status })
+}
+
+fn put_in_use(edit db: State, id: Str) {
+  _ = db.materials.update("tpbi", material => { material.batch_in_use = id })
+}
+
+test "only a steward can set someone else's name" {
+  expect broken_by(each("ann", "sam"), (db, _) => db.names.put("ann", "Ann")) == ""
+  expect broken_by("bo", (db, _) => db.names.put("ann", "Ann")).contains("someone else's name")
+}
+
+test "a withdrawal never cuts into the held amount, even a steward's" {
+  who = each("ann", "sam")
+  expect broken_by_line(who, 1, -50, :withdrawal) == ""
+  expect broken_by_line(who, 1, -50.01, :withdrawal).contains("never cuts into")
+}
+
+test "experiments use only approved batches" {
+  expect broken_by_line(each("ann", "sam"), 2, -1, :withdrawal).contains("only approved batches")
+}
+
+test "only a passed comparison with the batch in use approves a new batch" {
+  rule = "approves a new batch"
+  expect broken_by("sam", (db, _) => force_pass(edit db, "sam")) == ""
+  expect broken_by(
+    "sam",
+    (db, _) => force_pass(edit db, "sam", outcome: each(:failed, :inconclusive)),
+  ).contains(rule)
+  expect broken_by("sam", (db, _) => force_pass(edit db, "sam", against: "new")).contains(rule)
+
+  approved: Status = each(:baseline, :passed("c"))
+  expect broken_by("sam", (db, _) => set_status(edit db, "new", approved)).contains(rule)
+  expect broken_by("sam", (db, _) => db.batches.put("next", batch_of_tpbi(approved))).contains(rule)
+  expect broken_by("sam", (db, _) => db.batches.put("next", batch_of_tpbi(:waiting))) == ""
+}
+
+test "only a passed comparison frees an old batch" {
+  expect broken_by("sam", (db, _) => put_in_use(edit db, each("new", "")))
+    .contains("frees an old batch")
+  expect broken_by("sam", (db, _) => db.materials.remove("tpbi")).contains("frees an old batch")
+}
+
+test "a chemist can only withdraw, and undo their own withdrawals" {
+  rule = "a chemist can only"
+  expect broken_by_line(each("ann", "sam"), 1, 10, :undo("w")) == ""
+  expect broken_by_line("bo", 1, 10, :undo("w")).contains(rule)
+  expect broken_by_line("ann", 1, -100, :weighing).contains(rule)
+  expect broken_by_line("ann", 1, 100, :delivery).contains(rule)
+  expect broken_by("ann", (db, _) => force_pass(edit db, "ann")).contains(rule)
+  expect broken_by("ann", (db, _) => set_status(edit db, "new", :sent_back)).contains(rule)
+  expect broken_by("ann", (db, _) => {
+    _ = db.materials.update("tpbi", it => { it.plan.held = 1 })
+  }).contains(rule)
+}
+
+test "records are signed, and never changed" {
+  rule = "records are signed"
+  expect broken_by("sam", (db, _) => db.log.remove("w")).contains(rule)
+  expect broken_by("ann", (db, _) => db.log.put("w", Entry { ..anns_withdrawal(), note: "x" }))
+    .contains(rule)
+  expect broken_by("bo", (db, _) => db.log.put("x", anns_withdrawal())).contains(rule)
+  expect broken_by("sam", (db, _) => force_pass(edit db, "ann")).contains(rule)
+}
+
+test "a line of the log fits its bottle and its reason" {
+  rule = "fits its bottle"
+  expect broken_by_line("ann", 1, 5, :withdrawal).contains(rule)
+  expect broken_by_line("ann", 1, each(11, -100), :undo("w")).contains(rule)
+  expect broken_by_line("ann", 2, 10, :undo("w")).contains(rule)
+  expect broken_by_line("sam", 1, -100, each(:delivery, :comparison("c"))).contains(rule)
+  expect broken_by("ann", (db, _) => db.log.put("x", Entry { ..anns_withdrawal(), bottle: 2 }))
+    .contains(rule)
+  expect broken_by("sam", (db, _) => {
+    _ = db.bottles.update(2, it => { it.batch_id = "old" })
+  }).contains(rule)
+}
+
+test "nothing leaves a bottle or a batch without a line in the log" {
+  expect broken_by("sam", (db, _) => {
+    _ = db.bottles.update(1, it => { it.left = 0 })
+  }).contains("a bottle has the sum")
+
+  expect broken_by("sam", (db, _) => {
+    _ = db.batches.update("old", it => { it.left = 0 })
+  }).contains("a batch has the sum")
 }

@@ -1,0 +1,35 @@
+// The ways in which rows are found, other than by their keys.
+import unicode
+import server/store { Index, Indexes }
+import ./records { Batch, Bottle, Entry, Material }
+
+pub data MaterialIndexes { name: Index<Text> }
+
+pub MaterialIndexes is Indexes<Text, Material> {
+  fn add_keys(edit self, _id: Text, material: Material) {
+    @name.add_unique(unicode.name_key(material.plan.name))
+  }
+}
+
+pub data BatchIndexes { material: Index<Text> }
+
+pub BatchIndexes is Indexes<Text, Batch> {
+  fn add_keys(edit self, _id: Text, batch: Batch) { @material.add(batch.material_id) }
+}
+
+pub data BottleIndexes { batch: Index<Text> }
+
+pub BottleIndexes is Indexes<Int, Bottle> {
+  fn add_keys(edit self, _number: Int, bottle: Bottle) { @batch.add(bottle.batch_id) }
+}
+
+pub data EntryIndexes { material: Index<Text>, undone: Index<Text> }
+
+pub EntryIndexes is Indexes<Text, Entry> {
+  fn add_keys(edit self, _id: Text, entry: Entry) {
+    @material.add(entry.material_id)
+
+    // This key is unique, so no withdrawal can be undone twice.
+    if entry.reason is :undo(withdrawal_id) { @undone.add_unique(withdrawal_id) }
+  }
+}

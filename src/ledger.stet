@@ -1,0 +1,38 @@
+// The one way in which an amount changes: by a line in the log.
+import server/backend { Tx }
+import ../share/amounts { Mg }
+import ./records { Entry, Reason, Remark }
+import ./state { State }
+
+// Adds `change` to a bottle and its batch, and returns the new line's id. The caller has checked
+// that the bottle exists and has enough.
+pub fn post(
+  edit db: State,
+  edit tx: Tx,
+  number: Int,
+  change: Mg,
+  reason: Reason,
+  note: Remark = "",
+) -> Text {
+  var bottle = db.bottles.get(number) else panic("the caller has found the bottle")
+  var batch = db.batches.get(bottle.batch_id) else panic("a bottle's batch exists")
+  entry = Entry {
+    material_id: batch.material_id,
+    batch_id: bottle.batch_id,
+    bottle: number,
+    reason,
+    change,
+    note,
+    by: tx.user_id,
+    at: tx.now,
+  }
+
+  bottle.left += change
+  batch.left += change
+  db.batches.put(entry.batch_id, batch)
+  db.bottles.put(number, bottle)
+
+  id = tx.new_id()
+  db.log.insert(id, entry)
+  id
+}

@@ -1,0 +1,122 @@
+// The rules of NOTES.md, each as a test of one change to the State. `State.rules` applies them.
+// They call none of the code that the mutations decide with, so a slip there can't excuse itself.
+import server/saved_state { Tx }
+import ./records { Batch, Entry }
+import ./state { State }
+
+pub fn spares_held_amount(before: State, after: State) -> Bool {
+  after.log.all_changes(before.log, (_, _, changed) => {
+    entry = changed else return true
+    if entry.reason is not :withdrawal { return true }
+    batch = after.batches.get(entry.batch_id) else return false
+    material = after.materials.get(batch.material_id) else return false
+    material.batch_in_use != entry.batch_id or batch.left >= material.plan.held
+  })
+}
+
+pub fn uses_approved_batches(before: State, after: State) -> Bool {
+  after.log.all_changes(before.log, (_, _, changed) => {
+    entry = changed else return true
+    entry.reason is not :withdrawal
+      or (before.batches.get(entry.batch_id) is some(batch)
+        and batch.status is :baseline | :passed(_))
+  })
+}
+
+pub fn approves_by_comparison(before: State, after: State) -> Bool {
+  after.batches.all_changes(before.batches, (id, old_batch, new_batch) => {
+    batch = new_batch else return false
+    previous = old_batch else return may_begin_as(before, batch)
+    if batch.material_id != previous.material_id { return false }
+    if batch.status == previous.status { return true }
+    previous.status is :waiting
+      and (batch.status is :rejected | :sent_back
+        or has_replaced(before, after, id, batch.material_id))
+  })
+}
+
+fn may_begin_as(before: State, batch: Batch) -> Bool {
+  batch.status is :waiting
+    or (batch.status is :baseline and not before.materials.has(batch.material_id))
+}
+
+pub fn frees_by_comparison(before: State, after: State) -> Bool {
+  after.materials.all_changes(before.materials, (id, old_material, new_material) => {
+    material = new_material else return false
+    previous = old_material else return true
+    material.batch_in_use == previous.batch_in_use
+      or has_replaced(before, after, material.batch_in_use, id)
+  })
+}
+
+// Whether this change records that the batch has passed against the one that was in use, and puts
+// it in that one's place.
+fn has_replaced(before: State, after: State, batch_id: Str, material_id: Str) -> Bool {
+  batch = after.batches.get(batch_id) else return false
+  :passed(comparison_id) = batch.status else return false
+  comparison = after.comparisons.get(comparison_id) else return false
+  not before.comparisons.has(comparison_id)
+    and comparison.outcome is :passed
+    and comparison.new_batch_id == batch_id
+    and batch.material_id == material_id
+    and before.materials.get(material_id)?.batch_in_use == comparison.old_batch_id
+    and after.materials.get(material_id)?.batch_in_use == batch_id
+}
+
+// Whether the change is one that a chemist may make. Only the amounts in bottles and batches move,
+// and only by withdrawals and by undoing their own.
+pub fn is_chemists_work(before: State, after: State, tx: Tx) -> Bool {
+  after.materials.all_changes(before.materials, (_, _, _) => false)
+    and after.comparisons.all_changes(before.comparisons, (_, _, _) => false)
+    and after.batches.all_changes(before.batches, (_, was, now) => {
+      was is some(a) and now is some(b) and a.lot == b.lot and a.status == b.status
+    })
+    and after.bottles.all_changes(before.bottles, (_, was, now) => {
+      was is some(a) and now is some(b) and a.place == b.place and a.size == b.size
+    })
+    and after.log.all_new_values(
+      before.log,
+      entry => entry.reason,
+      reason => match reason {
+        :withdrawal => true
+        :undo(withdrawal_id) => before.log.get(withdrawal_id)?.by == tx.user_id
+        else => false
+      },
+    )
+}
+
+pub fn only_adds_signed_records(before: State, after: State, tx: Tx) -> Bool {
+  after.log.all_changes(before.log, (_, was, now) => {
+    was is none and now is some(entry) and entry.by == tx.user_id and entry.at == tx.now
+  })
+    and after.comparisons.all_changes(before.comparisons, (_, was, now) => {
+      was is none and now is some(comparison) and comparison.by == tx.user_id
+    })
+}
+
+// Without this, a line could get past the rules above by naming another batch or another reason.
+pub fn lines_are_truthful(before: State, after: State) -> Bool {
+  after.bottles.all_changes(before.bottles, (_, was, now) => {
+    now is some(bottle) and (was is none or was?.batch_id == bottle.batch_id)
+  })
+    and after.log.all_changes(before.log, (_, _, changed) => {
+      entry = changed else return true
+      after.bottles.get(entry.bottle)?.batch_id == entry.batch_id
+        and fits_reason(before, after, entry)
+    })
+}
+
+fn fits_reason(before: State, after: State, entry: Entry) -> Bool {
+  match entry.reason {
+    :delivery => entry.change > 0
+    :withdrawal => entry.change < 0
+    :undo(withdrawal_id) => before.log.get(withdrawal_id) is some(undone)
+      and undone.reason is :withdrawal
+      and undone.bottle == entry.bottle
+      and undone.change == -entry.change
+    :comparison(comparison_id) => entry.change < 0
+      and after.comparisons.get(comparison_id) is some(comparison)
+      and (entry.batch_id == comparison.old_batch_id or entry.batch_id == comparison.new_batch_id)
+    :weighing => true
+  }
+}
