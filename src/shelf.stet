@@ -1,10 +1,14 @@
-// The shelf, which lists the lab's materials.
+// What's on the shelf, which everyone in the lab may read.
 import server/backend { User }
-import ./records { Plan }
+import ./access
+import ./inventory { ShownMaterial }
 import ./state { State }
 
-pub data Summary { key id: Text, plan: Plan }
+// Every material, in the order of their names.
+export query list(_user: User, db: State) -> List<ShownMaterial> {
+  db.materials.all_by(it => it.name).map(row => inventory.describe(db, row.key(), row.value()))
+}
 
-export query list(_user: User, db: State) -> List<Summary> {
-  db.materials.all().map(row => Summary { id: row.key(), plan: row.value().plan })
+export query material(_user: User, db: State, id: Text) -> ShownMaterial {
+  inventory.describe(db, id, access.material(db, id))
 }

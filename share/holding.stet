@@ -1,0 +1,45 @@
+// How much of a batch is held back, and how much is free for experiments.
+import ./amounts { Amount, Stock }
+
+pub table Standing | label: Str {
+  in_use           | "In use"
+  freed            | "Freed"
+  waiting          | "Awaiting comparison"
+  rejected         | "Failed comparison"
+  sent_back        | "Sent back"
+}
+
+// What ordinary experiments may take from a batch that has `left`.
+pub fn free_part(standing: Standing, left: Stock, held: Amount) -> Stock {
+  // All that isn't held back is free, and an old batch that has been replaced holds nothing back.
+  claim if standing is :in_use and left >= held { result + held == left }
+  claim if standing is :freed { result == left }
+
+  // Whoever takes what's offered hasn't used an unproven batch, or spoiled a comparison.
+  claim if result > 0 {
+    standing is :freed or (standing is :in_use and left - result >= held)
+  }
+
+  match standing {
+    :in_use => if left > held { left - held } else { 0 }
+    :freed => left
+    :waiting | :rejected | :sent_back => 0
+  }
+}
+
+// What's really there for the comparison, which is less than `held` if the batch has run short.
+pub fn held_part(standing: Standing, left: Stock, held: Amount) -> Stock {
+  if standing is :in_use { min(left, held) } else { 0 }
+}
+
+pub fn whole_experiments(free: Stock, experiment_size: Amount) -> Int {
+  // There's enough for this many, and not for one more.
+  claim result * experiment_size.units <= free.units < (result + 1) * experiment_size.units
+
+  free.units / experiment_size.units
+}
+
+expect free_part(:in_use, 200, 150) == 50 and held_part(:in_use, 200, 150) == 150
+expect free_part(:in_use, 90, 150) == 0 and held_part(:in_use, 90, 150) == 90
+expect free_part(:freed, 90, 150) == 90 and held_part(:freed, 90, 150) == 0
+expect whole_experiments(119.99, 40) == 2 and whole_experiments(120, 40) == 3

@@ -1,0 +1,45 @@
+// The lab that most scenes start from, and the things that its people do.
+import calls { Edit }
+import server/scenarios { TestClient }
+import ../share/amounts { Amount }
+import ./deliveries { Bottles }
+import ./inventory { ShownMaterial }
+import ./materials
+import ./people { invited }
+import ./records { Lot, Plan }
+import ./shelf
+
+// Sam is the steward, and Ann and Bo are chemists.
+pub data Lab { sam: TestClient, ann: TestClient, bo: TestClient, tpbi: Text }
+
+// Bottle 1 has 500 mg of TPBi's lot A1, of which 150 mg is held. An experiment takes 40 mg.
+pub fn open_lab() -> Lab {
+  sam = invited("Sam", :steward).0
+  tpbi = sam.send(Server.materials.add(plan_for("TPBi"), lot("A1"), bottles(500)))
+  Lab { sam, ann: invited("Ann").0, bo: invited("Bo").0, tpbi }
+}
+
+pub fn plan_for(name: Str) -> Plan {
+  Plan {
+    name,
+    purpose: "Electron transport",
+    experiment_size: 40,
+    held: 150,
+    comparison_days: 5,
+    delivery_days: 21,
+  }
+}
+
+pub fn lot(number: Str) -> Lot { Lot { number, supplier: "Lumora" } }
+
+pub fn bottles(size: Amount, count: Int = 1) -> Bottles {
+  Bottles { count, size, place: "Glovebox 1" }
+}
+
+// TPBi as it is now.
+pub fn Lab.shown(self) -> ShownMaterial { @ann.send(Server.shelf.material(@tpbi)) }
+
+pub fn Lab.set_held(self, held: Amount) {
+  plan = @shown().plan
+  _ = @sam.send(Server.materials.change_plan(@tpbi, Edit.of(plan, Plan { ..plan, held })))
+}

@@ -1,0 +1,40 @@
+// What a steward does to a material.
+import calls { Edit }
+import unicode
+import server/backend { Staff, Tx }
+import ./access
+import ./deliveries { Bottles }
+import ./records { Lot, Material, Plan }
+import ./state { State }
+
+// The first batch has nothing to be compared with, so it's in use at once. Returns the material's
+// id.
+export mutation add(
+  _: Staff,
+  edit db: State,
+  edit tx: Tx,
+  plan: Plan,
+  lot: Lot,
+  bottles: Bottles,
+) -> Text {
+  id = tx.new_id()
+  check_name(db, id, plan.name)
+  batch_in_use = deliveries.add_batch(edit db, edit tx, id, lot, :baseline, bottles)
+  db.materials.insert(id, Material { plan, batch_in_use, added_at: tx.now })
+  id
+}
+
+export mutation change_plan(_: Staff, edit db: State, id: Text, change: Edit<Plan>) -> Plan {
+  saved = access.material(db, id)
+  plan = change.over(saved.plan)
+  check_name(db, id, plan.name)
+  db.materials.put(id, Material { ..saved, plan })
+  plan
+}
+
+fn check_name(db: State, id: Str, name: Str) {
+  (other_id, other) = db.materials.find(it => it.name, unicode.name_key(name)) else return
+  if other_id != id {
+    fail calls.invalid("The lab already has {other.plan.name}.", field: "name")
+  }
+}
