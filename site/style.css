@@ -13,3 +13,19 @@
 .sign-in-again > .row { order: -1 }
 .sign-in-again::backdrop { background: var(--background) }
 fieldset[name=code] { display: contents }
+
+:root {
+  --free: light-dark(#5b7cf0, #6f8dff);
+  --held: light-dark(#e9a020, #f2b340);
+  --locked: light-dark(#aab2c2, #5d6678);
+}
+
+/* A word with the color that stands for it in the drawings. */
+.key::before { content: ""; display: inline-block; width: .625em; height: .625em; margin-inline-end: .4em; border-radius: 2px }
+.key.free::before { background: var(--free) }
+.key.held::before { background: var(--held) }
+
+.shelf { display: grid; grid-template-columns: repeat(auto-fill, minmax(min(19rem, 100%), 1fr)); gap: 1rem; padding: 0; list-style: none }
+
+.form-dialog { width: 34rem }
+.pair { display: grid; grid-template-columns: repeat(auto-fit, minmax(8.5rem, 1fr)); gap: .75rem 1rem; align-items: start }

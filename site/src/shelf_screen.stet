@@ -1,16 +1,45 @@
-// The first screen, which has every material.
+// The first screen, which has a card for each material.
+import icons { Icon }
+import text_search
+import ../../src/account
+import ../../src/inventory { ShownMaterial }
 import ../../src/shelf
 import ./layout { Shell }
+import ./material_card { MaterialCard }
+import ./plan_dialogs { NewMaterialDialog }
 
-view ShelfScreen() at "/" in Shell {
+view ShelfScreen(edit search: Text = "") at "/" in Shell {
   live materials = await Server.shelf.list()
+  live is_steward = await Server.account.is_steward()
+  live found = @materials.filter(material => is_match(material, @search))
+  var is_adding = false
 
   <title>"Shelf"</title>
-  <h1>"Shelf"</h1>
+  <header>
+    <h1>"Shelf"</h1>
+    <input type="search" aria-label="Search" placeholder="Name, use or lot" value={edit @search}/>
+    if @is_steward {
+      <button on.click={@is_adding = true}><Icon name={icons.plus}/>"Add a material"</button>
+    }
+  </header>
   if @materials.is_empty() {
-    <div class="empty"><h2>"Nothing on the shelf yet"</h2></div>
+    <div class="empty">
+      <Icon name={icons.flask_conical}/>
+      <h2>"Nothing on the shelf yet"</h2>
+      <p>
+        "A steward adds each standard material, and says how much of it to hold back for a comparison."
+      </p>
+    </div>
+  } else if @found.is_empty() {
+    <p class="empty">"No material matches that."</p>
   }
-  <ul class="list">
-    for material in @materials { <li>{material.plan.name}</li> }
+  <ul class="shelf">
+    for material in @found { <MaterialCard material={material}/> }
   </ul>
+  if @is_adding { <NewMaterialDialog on.close={@is_adding = false}/> }
+}
+
+fn is_match(material: ShownMaterial, search: Str) -> Bool {
+  lots = material.others.map(batch => batch.lot.number) + [material.in_use.lot.number]
+  text_search.contains("{material.plan.name} {material.plan.purpose} {lots.join(" ")}", search)
 }

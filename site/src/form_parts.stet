@@ -1,0 +1,30 @@
+// What the forms share.
+import widgets/dialog
+
+pub view FormDialog(title: Str, on.close, children: view()) {
+  <dialog.AlertDialog class="form-dialog" aria-label={title} on.close={on.close()}>
+    <h2>{title}</h2>
+    children()
+  </dialog.AlertDialog>
+}
+
+// A field for a number, with its unit beside it.
+pub view UnitField(label: Str, unit: Str = "mg", hint: Str = "", ...input) {
+  <div>
+    <label>
+      {label}
+      <span class="input">
+        <input inputmode="decimal" autocomplete="off" aria-label={label} .../>
+        <span>{unit}</span>
+      </span>
+      if not hint.is_empty() { <small>{hint}</small> }
+    </label>
+  </div>
+}
+
+pub view FormButtons(submit: Str, on.cancel) {
+  <footer>
+    <button type="button" on.click={on.cancel()}>"Cancel"</button>
+    <button class="primary">{submit}</button>
+  </footer>
+}

@@ -1,0 +1,26 @@
+// One material on the shelf.
+import ../../src/inventory { ShownMaterial }
+import ./vial { Vial }
+import ./words { mg }
+
+pub view MaterialCard(material: ShownMaterial) {
+  live count = material.experiments_left
+
+  <li class="card material">
+    <Vial batch={material.in_use}/>
+    <div class="facts">
+      <hgroup>
+        <h2><a href="/materials/{material.id}">{material.plan.name}</a></h2>
+        <p>{material.plan.purpose}</p>
+      </hgroup>
+      <p class="count" class.danger={@count == 0}>
+        <strong>{@count.with_commas()}</strong>
+        if @count == 1 { " experiment left" } else { " experiments left" }
+      </p>
+      <p class="amounts">
+        <span class="key free">"{mg(material.free)} free"</span>
+        <span class="key held">"{mg(material.in_use.held)} held"</span>
+      </p>
+    </div>
+  </li>
+}

@@ -1,0 +1,43 @@
+// A drawing of a batch, as if it were all in one bottle. What's held lies under what's free.
+import ../../share/amounts { Mg }
+import ../../src/inventory { ShownBatch }
+import ./words { mg }
+
+// Where the inside of the bottle ends, and its height, in the drawing's units.
+const floor = 102.0
+const depth = 70.0
+
+pub view Vial(batch: ShownBatch) {
+  // A weighing can find more than the label said.
+  live full = max(batch.bottles.sum(it => it.size.units), batch.left.units)
+  live level = height(batch.left, @full)
+  live held = height(batch.held, @full)
+
+  <svg
+    class="vial"
+    viewBox="0 0 60 108"
+    role="img"
+    aria-label="{mg(batch.free)} free and {mg(batch.held)} held"
+  >
+    <rect class="cap" x="15" y="2" width="30" height="13" rx="3"/>
+    <path
+      class="glass"
+      d="M19 15v5c0 4-15 4-15 13v65a8 8 0 0 0 8 8h36a8 8 0 0 0 8-8V33c0-9-15-9-15-13v-5z"
+    />
+    <g class="contents">
+      <rect
+        class="level"
+        class.locked={batch.standing is not :in_use | :freed}
+        x="8"
+        y={floor - @level}
+        width="44"
+        height={@level}
+      />
+      <rect class="held" x="8" y={floor - @held} width="44" height={@held}/>
+    </g>
+  </svg>
+}
+
+fn height(amount: Mg, full: Int) -> F64 {
+  (depth * F64(amount.units) / F64(full) * 10.0).round() / 10.0
+}
