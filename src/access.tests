@@ -2,8 +2,11 @@ import server/access_test { Customer }
 import server/scenarios { anonymous }
 import server/two_worlds
 import ./account { joined, signed_in }
+import ./lab { bottles, lot, plan_for, taking }
 import ./main { play }
 import ./people { invited }
+import ./materials
+import ./shelf
 
 // This fails if a user can see or change what's another's, or use what's only for staff. It finds
 // each export by itself. The lab shares one register, so the routes that show it are listed here.
@@ -13,6 +16,7 @@ test "each route keeps users apart" with scenarios {
     :shared("/_calls/account/join"),
     :shared("/_calls/reset/*"),
     :shared("/_calls/shelf/*"),
+    :shared("/_calls/withdrawals/record"),
   ])
 }
 
@@ -22,6 +26,8 @@ test "only staff can tell what a member's email address is" with scenarios {
   set_time_limit(5m)
   two_worlds.run(play, worlds => {
     (admin, (bo, _)) = (signed_in("admin"), invited("bo"))
+    _ = admin.send(Server.materials.add(plan_for("TPBi"), lot("A1"), bottles(500)))
+    bo.send(taking(1))
     _ = worlds.secretly_either(
       owner: admin,
       outsiders: [bo, anonymous()],
@@ -44,6 +50,9 @@ fn set_up_users(name: Str) -> Customer {
   expect signed_out.post("/_calls/sign_out", "").status() == 204
   ((clerk, _), (leaver, leaver_id)) =
     (invited("clerk-{name}", :steward), invited("left-{name}", :steward))
+  id = admin.send(Server.materials.add(plan_for("of-{name}"), lot("A1"), bottles(5_000)))
+  bottle = user.send(Server.shelf.material(id)).in_use.bottles[0].number
+  user.send(taking(1, bottle: bottle, experiment: "run-{name}"))
   Customer {
     people: [user],
     staff: [copy admin, copy clerk],  // They may see every user's data.

@@ -1,5 +1,5 @@
 // The lab that most scenes start from, and the things that its people do.
-import calls { Edit }
+import calls { Edit, ExportCall }
 import server/scenarios { TestClient }
 import ../share/amounts { Amount }
 import ./deliveries { Bottles }
@@ -8,6 +8,7 @@ import ./materials
 import ./people { invited }
 import ./records { Lot, Plan }
 import ./shelf
+import ./withdrawals
 
 // Sam is the steward, and Ann and Bo are chemists.
 pub data Lab { sam: TestClient, ann: TestClient, bo: TestClient, tpbi: Text }
@@ -42,4 +43,8 @@ pub fn Lab.shown(self) -> ShownMaterial { @ann.send(Server.shelf.material(@tpbi)
 pub fn Lab.set_held(self, held: Amount) {
   plan = @shown().plan
   _ = @sam.send(Server.materials.change_plan(@tpbi, Edit.of(plan, Plan { ..plan, held })))
+}
+
+pub fn taking(amount: Amount, bottle: Int = 1, experiment: Str = "") -> ExportCall<()> {
+  Server.withdrawals.record(bottle, amount, experiment)
 }

@@ -92,6 +92,9 @@ pub fn only_adds_signed_records(before: State, after: State, tx: Tx) -> Bool {
     and after.comparisons.all_changes(before.comparisons, (_, was, now) => {
       was is none and now is some(comparison) and comparison.by == tx.user_id
     })
+    and after.experiments.all_changes(before.experiments, (_, was, now) => {
+      was is none and now?.owner == tx.user_id
+    })
 }
 
 // Without this, a line could get past the rules above by naming another batch or another reason.

@@ -1,10 +1,11 @@
 // What the server saves, and the rules that it follows. Rows are held in memory, and each change is
 // synced to a log on disk before the reply is sent.
 import server/members
+import server/private_rows { Private }
 import server/saved_state
 import server/store { InMemory, Table }
 import ./indexes { BatchIndexes, BottleIndexes, EntryIndexes, MaterialIndexes }
-import ./records { Batch, Bottle, Comparison, Entry, Material }
+import ./records { Batch, Bottle, Comparison, Detail, Entry, Material }
 import ./roles { Role }
 import ./rules
 
@@ -12,7 +13,7 @@ import ./rules
 pub type UserName = Text
   where not it.is_blank() and it.char_count() <= 100, "Enter a name of up to 100 characters."
 
-// Everyone in the lab may see these rows. Ids sort by age, so the log is in the order of its lines.
+// Ids sort by age, so the log is in the order of its lines.
 pub type State {
   // By user id. Show these to others, and not email addresses.
   pub names: Table<Text, UserName> = Table(),
@@ -21,6 +22,9 @@ pub type State {
   pub bottles: Table<Int, Bottle, InMemory, BottleIndexes> = Table(),  // by the number on its label
   pub comparisons: Table<Text, Comparison> = Table(),
   pub log: Table<Text, Entry, InMemory, EntryIndexes> = Table(),
+
+  // What each withdrawal was for, by its id in the log. These can name unpublished molecules.
+  pub experiments: Table<Text, Private<Detail>> = Table(),
 }
 
 pub State is store.Tables
@@ -46,7 +50,8 @@ pub State is saved_state.Stored {
   // nothing is saved.
   fn rules(before: State, after: State, edit tx: saved_state.Tx) {
     // A new table won't compile until it's listed here, as a reminder to give it a rule.
-    State { names, materials: _, batches: _, bottles: _, comparisons: _, log: _ } = after
+    State { names, materials: _, batches: _, bottles: _, comparisons: _, log: _, experiments: _ } =
+      after
     is_steward = tx.role >= Role.steward.rank()
 
     only_own_name = names.all_changes(before.names, (member_id, _, _) => member_id == tx.user_id)

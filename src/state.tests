@@ -143,6 +143,7 @@ test "records are signed, and never changed" {
     .contains(rule)
   expect broken_by("bo", (db, _) => db.log.put("x", anns_withdrawal())).contains(rule)
   expect broken_by("sam", (db, _) => force_pass(edit db, "ann")).contains(rule)
+  expect broken_by("bo", (db, _) => db.experiments.put("w", Private("ann", "x"))).contains(rule)
 }
 
 test "a line of the log fits its bottle and its reason" {

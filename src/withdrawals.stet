@@ -1,0 +1,61 @@
+// Taking material for ordinary experiments.
+import calls
+import server/backend { Tx, User }
+import server/private_rows { Private }
+import ../share/amounts { Amount, Stock, describe }
+import ../share/holding { Standing }
+import ./access
+import ./inventory
+import ./ledger
+import ./records { Detail }
+import ./state { State }
+
+export mutation record(
+  _user: User,
+  edit db: State,
+  edit tx: Tx,
+  bottle: Int,
+  amount: Amount,
+  experiment: Detail,
+) {
+  source = access.bottle(db, bottle)
+  batch = access.batch(db, source.batch_id)
+  material = access.material(db, batch.material_id)
+  standing = inventory.standing(material, source.batch_id, batch)
+  check(amount, standing, source.left, batch.left, material.plan.held)
+
+  id = ledger.post(edit db, edit tx, bottle, -amount, :withdrawal)
+  if not experiment.is_blank() { db.experiments.insert(id, Private(tx.user_id, experiment)) }
+}
+
+fn check(amount: Amount, standing: Standing, in_bottle: Stock, in_batch: Stock, held: Amount) {
+  // The rules would all hold if every withdrawal were refused, so this says just when one isn't.
+  claim succeeds
+    == (amount <= in_bottle and match standing {
+      :in_use => in_batch - amount >= held
+      :freed => amount <= in_batch
+      else => false
+    })
+
+  if closed_because(standing) is some(reason) { fail calls.invalid(reason) }
+
+  free = holding.free_part(standing, in_batch, held)
+  if amount <= min(free, in_bottle) { return }
+
+  reason: Text = if in_bottle <= free {
+    "This bottle has only {describe(in_bottle)}."
+  } else if free == 0 {
+    "All that's left of this batch is held for the comparison."
+  } else {
+    "Only {describe(free)} is free. The other {describe(held)} is held for the comparison."
+  }
+
+  fail calls.invalid(reason, field: "amount")
+}
+
+table closed_because(standing: Standing) -> Str? {
+  :in_use or :freed => none
+  :waiting          => "This batch can't be used until a steward records a passed comparison."
+  :rejected         => "This batch failed its comparison, so it can't be used."
+  :sent_back        => "This batch was sent back, so it can't be used."
+}
