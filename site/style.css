@@ -29,3 +29,11 @@ fieldset[name=code] { display: contents }
 
 .form-dialog { width: 34rem }
 .pair { display: grid; grid-template-columns: repeat(auto-fit, minmax(8.5rem, 1fr)); gap: .75rem 1rem; align-items: start }
+
+/* Radio buttons whose labels are boxes. */
+.choices { display: grid; gap: .5rem; padding: 0; border: 0 }
+.choices label { display: flex; align-items: center; gap: .75rem; padding: .5rem .75rem; border: 1px solid var(--border); border-radius: var(--radius); cursor: pointer }
+.choices label:has(:checked) { border-color: var(--primary); background: color-mix(in srgb, var(--primary) 7%, transparent) }
+.choices small { display: block; color: var(--muted-foreground) }
+.choices .limit { margin-inline-start: auto; white-space: nowrap; font-variant-numeric: tabular-nums }
+header > input[type=search] { flex: 0 1 15rem; width: auto; min-width: 8rem }

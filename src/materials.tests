@@ -1,3 +1,4 @@
+import test_tabs { css }
 import server/scenarios
 import ./lab { bottles, lot, open_lab, plan_for }
 import ./main { play }
@@ -65,5 +66,18 @@ test "a chemist can't add a material or change what's held" {
     lowering = Edit.of(plan_for("TPBi"), Plan { ..plan_for("TPBi"), held: 1 })
     expect lab.ann.send(Server.materials.change_plan(lab.tpbi, lowering)) fails e
       and e.kind is :forbidden
+  })
+}
+
+test "the steward raises what's held, and the screen shows that it's short" with test_tabs {
+  play(() => {
+    lab = open_lab()
+    tab = lab.sam.open_tab("/materials/{lab.tpbi}")
+    tab.click("Edit plan")
+    tab.type("Hold back for a comparison", "520")
+    tab.click("Save")
+    expect tab.texts(css(".stats dd:first-of-type"))[..3] == ["0", "0 mg", "500 mg"]
+    expect tab.is_visible("20 mg short of the plan") and tab.is_disabled("Take")
+    expect not lab.ann.open_tab("/materials/{lab.tpbi}").is_visible("Edit plan")
   })
 }

@@ -1,5 +1,6 @@
 import tasks
-import server/scenarios { anonymous, kill, start }
+import test_tabs { css }
+import server/scenarios { anonymous, kill, start, wait }
 import ./lab { bottles, lot, open_lab, plan_for, taking }
 import ./main { play }
 import ./materials
@@ -64,5 +65,70 @@ test "a visitor can't take anything, and nobody can take from a bottle that isn'
     lab = open_lab()
     expect anonymous().send(taking(1)) fails e and e.kind is :signed_out
     expect lab.ann.send(taking(1, bottle: 7)) fails e and e.message == "There's no bottle 7."
+  })
+}
+
+// ## Through the page
+
+test "a chemist takes from the shelf, and everyone's screen follows" with test_tabs {
+  play(() => {
+    lab = open_lab()
+    (anns, bos) = (lab.ann.open_tab("/"), lab.bo.open_tab("/materials/{lab.tpbi}"))
+    anns.click("Take TPBi")
+    expect anns.texts(css(".limit")) == ["up to 350 mg"]
+    anns.type("Amount", "42.5")
+    anns.click("Record")
+    expect anns.is_visible("Recorded 42.5 mg of TPBi.") and not anns.is_visible("Record")
+    expect anns.texts(css(".count")) == ["7 experiments left"]
+    wait(15s)
+    expect bos.texts(css(".stats dd:first-of-type"))[..3] == ["7", "307.5 mg", "150 mg"]
+    expect bos.texts(css(".bottle .left")) == ["457.5 mg of 500 mg"]
+  })
+}
+
+test "of two chemists who both see enough, the second is told what's left" with test_tabs {
+  play(() => {
+    lab = open_lab()
+    (anns, bos) = (lab.ann.open_tab("/"), lab.bo.open_tab("/"))
+    bos.click("Take TPBi")
+    bos.type("Amount", "200")
+    anns.click("Take TPBi")
+    anns.type("Amount", "200")
+    bos.set_network(:late_request(2s))
+    bos.click("Record")
+    anns.click("Record")
+    wait(5s)
+    expect bos.is_visible("Only 150 mg is free. The other 150 mg is held for the comparison.")
+    expect bos.value("Amount") == "200" and lab.shown().in_use.left == 300
+  })
+}
+
+test "a withdrawal is recorded once, whatever the network does" with test_tabs {
+  play(() => {
+    lab = open_lab()
+    tab = lab.ann.open_tab("/")
+    tab.click("Take TPBi")
+    tab.type("Amount", "40")
+    tab.set_network(each(:lost_request(1), :lost_reply(1), :repeat(5s)))
+    tab.click("Record")
+    wait(45s)
+    expect lab.shown().in_use.left == 460
+  })
+}
+
+test "the chosen bottle stays chosen when someone else empties it" with test_tabs {
+  play(() => {
+    lab = open_lab()
+    _ = lab.sam.send(Server.materials.add(plan_for("NPB"), lot("N1"), bottles(100, count: 3)))
+    tab = lab.ann.open_tab("/")
+    tab.click("Take NPB")
+    lab.bo.send(taking(100, bottle: 2))
+    wait(15s)
+    expect tab.is_checked("Bottle 2")
+    expect tab.texts(css(".limit")) == ["up to 0 mg", "up to 50 mg", "up to 50 mg"]
+    tab.click("Bottle 4")
+    tab.type("Amount", "30")
+    tab.click("Record")
+    expect lab.ann.send(Server.shelf.list())[0].in_use.bottles.map(it => it.left) == [0, 100, 70]
   })
 }

@@ -7,3 +7,5 @@ h2 a { color: inherit; text-decoration: none }
 h2 a::after { content: ""; position: absolute; inset: 0 }
 .count strong { font-size: 1.75rem; line-height: 1.1; font-variant-numeric: tabular-nums }
 .amounts { display: flex; flex-wrap: wrap; gap: .125rem .875rem; font-size: .875rem; color: var(--muted-foreground) }
+footer { grid-column: 1 / -1 }
+footer button { position: relative }

@@ -1,10 +1,13 @@
 // One material on the shelf.
+import icons { Icon }
 import ../../src/inventory { ShownMaterial }
+import ./take_dialog { TakeDialog }
 import ./vial { Vial }
 import ./words { mg }
 
 pub view MaterialCard(material: ShownMaterial) {
   live count = material.experiments_left
+  var is_taking = false
 
   <li class="card material">
     <Vial batch={material.in_use}/>
@@ -22,5 +25,18 @@ pub view MaterialCard(material: ShownMaterial) {
         <span class="key held">"{mg(material.in_use.held)} held"</span>
       </p>
     </div>
+    <footer class="row">
+      <button
+        class="end"
+        aria-label="Take {material.plan.name}"
+        disabled={material.free == 0}
+        on.click={@is_taking = true}
+      >
+        <Icon name={icons.pipette}/>"Take"
+      </button>
+    </footer>
+    if @is_taking {
+      <TakeDialog material={material} on.close={@is_taking = false}/>
+    }
   </li>
 }

@@ -1,0 +1,77 @@
+// All that the register knows about one material.
+import icons { Icon }
+import ../../src/account
+import ../../src/inventory { ShownMaterial }
+import ../../src/shelf
+import ./batch_card { BatchCard }
+import ./layout { Shell }
+import ./plan_dialogs { PlanDialog }
+import ./take_dialog { TakeDialog }
+import ./words { mg }
+
+type OpenForm = taking | planning
+
+view MaterialScreen(id: Text) at "/materials/{id}" in Shell {
+  live material = await Server.shelf.material(id)
+  live is_steward = await Server.account.is_steward()
+  live batches = [@material.in_use] + @material.others.reversed()
+  var open: OpenForm? = none
+
+  <title>{@material.plan.name}</title>
+  <header>
+    <hgroup>
+      <h1>{@material.plan.name}</h1>
+      <p>{@material.plan.purpose}</p>
+    </hgroup>
+    if @is_steward {
+      <button on.click={@open = :planning}>
+        <Icon name={icons.sliders_horizontal}/>"Edit plan"
+      </button>
+    }
+    <button class="primary" disabled={@material.free == 0} on.click={@open = :taking}>
+      <Icon name={icons.pipette}/>"Take"
+    </button>
+  </header>
+  <Figures material={@material}/>
+  <section class="stack">
+    <h2>"Batches"</h2>
+    for batch in @batches { <BatchCard batch={batch}/> }
+  </section>
+
+  match @open {
+    some(:taking) => <TakeDialog key={@material.id} material={@material} on.close={@open = none}/>
+    some(:planning) => <PlanDialog material={@material} on.close={@open = none}/>
+    none => {}
+  }
+}
+
+view Figures(material: ShownMaterial) {
+  live shortfall = material.plan.held - material.in_use.held
+  live freed = material.free - material.in_use.free
+
+  <dl class="stats">
+    <div>
+      <dt>"Experiments left"</dt>
+      <dd>{material.experiments_left.with_commas()}</dd>
+      <dd>"at {mg(material.plan.experiment_size)} each"</dd>
+    </div>
+    <div>
+      <dt><span class="key free">"Free to use"</span></dt>
+      <dd>{mg(material.free)}</dd>
+      if @freed > 0 {
+        <dd>"with {mg(@freed)} from older lots"</dd>
+      } else {
+        <dd>"of lot {material.in_use.lot.number}"</dd>
+      }
+    </div>
+    <div>
+      <dt><span class="key held">"Held for comparison"</span></dt>
+      <dd>{mg(material.in_use.held)}</dd>
+      if @shortfall > 0 {
+        <dd class="danger">"{mg(@shortfall)} short of the plan"</dd>
+      } else {
+        <dd>"until a new batch passes"</dd>
+      }
+    </div>
+  </dl>
+}
