@@ -12,6 +12,16 @@ pub fn batch(db: State, id: Str) -> Batch {
   db.batches.get(id) else fail calls.not_found("There's no such batch.")
 }
 
+// A batch whose fate the steward has yet to decide.
+pub fn waiting_batch(db: State, id: Str) -> Batch {
+  found = batch(db, id)
+  if found.status is not :waiting {
+    fail calls.invalid("Lot {found.lot.number} is no longer waiting for a comparison.")
+  }
+
+  found
+}
+
 pub fn bottle(db: State, number: Int) -> Bottle {
   db.bottles.get(number) else fail calls.not_found("There's no bottle {number}.")
 }

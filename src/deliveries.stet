@@ -1,6 +1,9 @@
 // Batches and bottles as they arrive.
-import server/backend { Tx }
+import calls { Edit, Seen }
+import unicode
+import server/backend { Staff, Tx }
 import ../share/amounts { Amount }
+import ./access
 import ./ledger
 import ./records { Batch, Bottle, Detail, Lot, Status }
 import ./state { State }
@@ -9,6 +12,64 @@ pub type BottleCount = Int where 1 <= it <= 50, "Enter from 1 to 50 bottles."
 
 // Some bottles of one size.
 pub data Bottles { count: BottleCount, size: Amount, place: Detail }
+
+// A batch as the steward saw it when they decided about it.
+pub data NamedBatch { id: Text, lot: Lot }
+
+// A new batch waits for its comparison.
+export mutation receive(
+  _: Staff,
+  edit db: State,
+  edit tx: Tx,
+  material_id: Text,
+  lot: Lot,
+  bottles: Bottles,
+) {
+  _ = access.material(db, material_id)
+  check_lot_is_new(db, material_id, lot)
+  _ = add_batch(edit db, edit tx, material_id, lot, :waiting, bottles)
+}
+
+// More of the same lot is the same batch, so it needs no comparison of its own.
+export mutation add_bottles(
+  _: Staff,
+  edit db: State,
+  edit tx: Tx,
+  batch_id: Text,
+  bottles: Bottles,
+) {
+  batch = access.batch(db, batch_id)
+  if batch.status is :rejected | :sent_back {
+    fail calls.invalid("Lot {batch.lot.number} will never be used, so it takes no more bottles.")
+  }
+
+  shelve(edit db, edit tx, batch_id, bottles)
+}
+
+export mutation correct_lot(_: Staff, edit db: State, batch_id: Text, change: Edit<Lot>) -> Lot {
+  batch = access.batch(db, batch_id)
+  lot = change.over(batch.lot)
+  if not is_same_lot(lot, batch.lot) { check_lot_is_new(db, batch.material_id, lot) }
+  db.batches.put(batch_id, Batch { ..batch, lot })
+  lot
+}
+
+export mutation send_back(_: Staff, edit db: State, seen: Seen<NamedBatch>) {
+  id = seen.value.id
+  batch = access.waiting_batch(db, id)
+  seen.check_unchanged(NamedBatch { id, lot: batch.lot })
+  db.batches.put(id, Batch { ..batch, status: :sent_back })
+}
+
+fn check_lot_is_new(db: State, material_id: Str, lot: Lot) {
+  for other in db.batches.all_with_key(it => it.material, material_id).values() {
+    if other.status is not :sent_back and is_same_lot(other.lot, lot) {
+      fail calls.invalid("Lot {other.lot.number} is already in the register.", field: "number")
+    }
+  }
+}
+
+fn is_same_lot(a: Lot, b: Lot) -> Bool { unicode.name_key(a.number) == unicode.name_key(b.number) }
 
 pub fn add_batch(
   edit db: State,

@@ -3,7 +3,7 @@ import calls { Edit, ExportCall }
 import server/scenarios { TestClient }
 import ../share/amounts { Amount }
 import ./deliveries { Bottles }
-import ./inventory { ShownMaterial }
+import ./inventory { ShownBatch, ShownMaterial }
 import ./materials
 import ./people { invited }
 import ./records { Lot, Plan }
@@ -43,6 +43,18 @@ pub fn Lab.shown(self) -> ShownMaterial { @ann.send(Server.shelf.material(@tpbi)
 pub fn Lab.set_held(self, held: Amount) {
   plan = @shown().plan
   _ = @sam.send(Server.materials.change_plan(@tpbi, Edit.of(plan, Plan { ..plan, held })))
+}
+
+// Has a new batch of TPBi arrive, in one bottle of 1,000 mg.
+pub fn Lab.receive(self, number: Str) {
+  @sam.send(Server.deliveries.receive(@tpbi, lot(number), bottles(1_000)))
+}
+
+// TPBi's newest batch with this lot number.
+pub fn Lab.batch(self, number: Str) -> ShownBatch {
+  tpbi = @shown()
+  batches = tpbi.others + [tpbi.in_use]
+  copy (batches.last_where(it => it.lot.number == number) else panic("no such lot"))
 }
 
 pub fn taking(amount: Amount, bottle: Int = 1, experiment: Str = "") -> ExportCall<()> {

@@ -1,11 +1,17 @@
 // One batch of a material, with its bottles.
+import calls
+import icons { Icon }
 import locale
+import widgets/dialog
+import widgets/menus { Menu, MenuItem }
 import ../../share/holding { Standing }
+import ../../src/deliveries { NamedBatch }
 import ../../src/inventory { ShownBatch, ShownBottle }
+import ./delivery_dialogs { LotDialog, MoreBottlesDialog }
 import ./vial { Vial }
 import ./words { mg }
 
-pub view BatchCard(batch: ShownBatch) {
+pub view BatchCard(batch: ShownBatch, is_steward: Bool) {
   <article class="card batch" aria-label="Lot {batch.lot.number}">
     <Vial batch={batch}/>
     <div class="stack">
@@ -17,12 +23,48 @@ pub view BatchCard(batch: ShownBatch) {
           </h3>
           <p>{origin(batch)}</p>
         </hgroup>
+        if is_steward { <BatchMenu batch={batch}/> }
       </header>
       <ul class="list">
         for bottle in batch.bottles { <BottleRow bottle={bottle}/> }
       </ul>
     </div>
   </article>
+}
+
+type OpenForm = adding | correcting
+
+view BatchMenu(batch: ShownBatch) {
+  live decision = calls.deciding_on(NamedBatch { id: batch.id, lot: batch.lot })
+  var open: OpenForm? = none
+
+  action send_back() {
+    skip if running
+
+    detail = "It stays in the register, but can never be compared or used."
+    if await dialog.confirm(
+      "Send back lot {batch.lot.number}?",
+      detail,
+      accept: "Send it back",
+      is_destructive: true,
+    ) {
+      await Server.deliveries.send_back(@decision.seen)
+    }
+  }
+
+  <Menu class="ghost icon" aria-label="Change lot {batch.lot.number}">
+    view label() { <Icon name={icons.ellipsis}/> }
+    if batch.standing is not :rejected | :sent_back {
+      <MenuItem on.click={@open = :adding}>"Add bottles"</MenuItem>
+    }
+    <MenuItem on.click={@open = :correcting}>"Correct the label"</MenuItem>
+    if batch.standing is :waiting { <MenuItem on.click={send_back()}>"Send back"</MenuItem> }
+  </Menu>
+  match @open {
+    some(:adding) => <MoreBottlesDialog batch={batch} on.close={@open = none}/>
+    some(:correcting) => <LotDialog batch={batch} on.close={@open = none}/>
+    none => {}
+  }
 }
 
 view BottleRow(bottle: ShownBottle) {

@@ -4,12 +4,13 @@ import ../../src/account
 import ../../src/inventory { ShownMaterial }
 import ../../src/shelf
 import ./batch_card { BatchCard }
+import ./delivery_dialogs { ReceiveDialog }
 import ./layout { Shell }
 import ./plan_dialogs { PlanDialog }
 import ./take_dialog { TakeDialog }
 import ./words { mg }
 
-type OpenForm = taking | planning
+type OpenForm = taking | planning | receiving
 
 view MaterialScreen(id: Text) at "/materials/{id}" in Shell {
   live material = await Server.shelf.material(id)
@@ -34,13 +35,21 @@ view MaterialScreen(id: Text) at "/materials/{id}" in Shell {
   </header>
   <Figures material={@material}/>
   <section class="stack">
-    <h2>"Batches"</h2>
-    for batch in @batches { <BatchCard batch={batch}/> }
+    <header class="row">
+      <h2>"Batches"</h2>
+      if @is_steward {
+        <button class="end" on.click={@open = :receiving}>
+          <Icon name={icons.package_plus}/>"Receive a batch"
+        </button>
+      }
+    </header>
+    for batch in @batches { <BatchCard batch={batch} is_steward={@is_steward}/> }
   </section>
 
   match @open {
     some(:taking) => <TakeDialog key={@material.id} material={@material} on.close={@open = none}/>
     some(:planning) => <PlanDialog material={@material} on.close={@open = none}/>
+    some(:receiving) => <ReceiveDialog material={@material} on.close={@open = none}/>
     none => {}
   }
 }

@@ -1,0 +1,101 @@
+import test_tabs { css }
+import server/scenarios
+import ./inventory { ShownBatch }
+import ./lab { bottles, lot, open_lab, taking }
+import ./main { play }
+
+with scenarios
+
+fn sending_back(batch: ShownBatch) -> calls.ExportCall<()> {
+  Server.deliveries.send_back(Seen.of(NamedBatch { id: batch.id, lot: batch.lot }))
+}
+
+test "a new batch can't be used, even by the steward, and adds no experiments" {
+  play(() => {
+    lab = open_lab()
+    lab.receive("B2")
+    for person in [copy lab.ann, copy lab.sam] {
+      expect person.send(taking(1, bottle: 2)) fails e
+        and e.message == "This batch can't be used until a steward records a passed comparison."
+    }
+
+    expect lab.shown().experiments_left == 8 and lab.shown().in_use.held == 150
+  })
+}
+
+test "a lot is only received once, unless it was sent back" {
+  play(() => {
+    lab = open_lab()
+    lab.receive("B2")
+    expect lab.receive("b2") fails e and e.message == "Lot B2 is already in the register."
+    correcting = Server.deliveries.correct_lot(lab.batch("B2").id, Edit.of(lot("B2"), lot("A1")))
+    expect lab.sam.send(correcting) fails e and e.message == "Lot A1 is already in the register."
+
+    lab.sam.send(sending_back(lab.batch("B2")))
+    lab.receive("B2")
+    expect lab.shown().others.map(it => it.standing) == [:sent_back, :waiting]
+  })
+}
+
+test "only a waiting batch can be sent back, and then it's closed for good" {
+  play(() => {
+    lab = open_lab()
+    expect lab.sam.send(sending_back(lab.batch("A1"))) fails e
+      and e.message.contains("no longer waiting")
+
+    lab.receive("B2")
+    lab.sam.send(sending_back(lab.batch("B2")))
+    expect lab.ann.send(taking(1, bottle: 2)) fails e and e.message.contains("was sent back")
+    expect lab.sam.send(Server.deliveries.add_bottles(lab.batch("B2").id, bottles(5))) fails e
+      and e.message.contains("takes no more bottles")
+  })
+}
+
+test "a chemist can't receive, add to, correct or send back a batch" {
+  play(() => {
+    lab = open_lab()
+    lab.receive("B2")
+    batch = lab.batch("B2")
+    expect lab.ann.post_call(Server.deliveries.receive(lab.tpbi, lot("C3"), bottles(5))).status()
+      == 403
+    expect lab.ann.post_call(Server.deliveries.add_bottles(batch.id, bottles(5))).status() == 403
+    expect lab.ann.post_call(Server.deliveries.correct_lot(batch.id, Edit.of(batch.lot, lot("X"))))
+        .status()
+      == 403
+    expect lab.ann.post_call(sending_back(batch)).status() == 403
+  })
+}
+
+test "the steward receives a batch, corrects its label and sends it back" with test_tabs {
+  play(() => {
+    lab = open_lab()
+    tab = lab.sam.open_tab("/materials/{lab.tpbi}")
+    tab.click("Receive a batch")
+    tab.type("Lot number", "B3")
+    tab.type("In each bottle", "1000")
+    tab.click("Receive")
+    expect tab.texts(css(".batch h3")) == ["Lot A1 In use", "Lot B3 Awaiting comparison"]
+
+    tab.click("Change lot B3")
+    tab.click("Correct the label")
+    tab.type("Lot number", "B2")
+    tab.click("Save")
+    tab.click("Change lot B2")
+    tab.click("Send back")
+    tab.click("Send it back")
+    expect tab.texts(css(".batch h3")) == ["Lot A1 In use", "Lot B2 Sent back"]
+  })
+}
+
+test "more bottles of the lot in use can be used at once" with test_tabs {
+  play(() => {
+    lab = open_lab()
+    tab = lab.sam.open_tab("/materials/{lab.tpbi}")
+    tab.click("Change lot A1")
+    tab.click("Add bottles")
+    tab.type("In each bottle", "250")
+    tab.click("Add")
+    expect tab.texts(css(".bottle .left")) == ["500 mg of 500 mg", "250 mg of 250 mg"]
+    expect lab.shown().experiments_left == 15
+  })
+}
