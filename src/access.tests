@@ -16,6 +16,7 @@ test "each route keeps users apart" with scenarios {
     :shared("/_calls/account/join"),
     :shared("/_calls/reset/*"),
     :shared("/_calls/shelf/*"),
+    :shared("/_calls/comparisons/history"),
     :shared("/_calls/withdrawals/record"),
   ])
 }
@@ -56,7 +57,10 @@ fn set_up_users(name: Str) -> Customer {
   Customer {
     people: [user],
     staff: [copy admin, copy clerk],  // They may see every user's data.
-    staff_only: ["/_calls/people/*", "/_calls/materials/*", "/_calls/deliveries/*"],
+    staff_only: [
+      "/_calls/people/*", "/_calls/materials/*", "/_calls/deliveries/*",
+      "/_calls/comparisons/record",
+    ],
     refused: [(signed_out, "/_calls/account/my_name"), (clerk, only_for_admins)],
     leavers: [(leaver, admin.new_call(Server.people.set_disabled(leaver_id, true)))],
   }

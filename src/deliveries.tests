@@ -1,13 +1,13 @@
 import test_tabs { css }
 import server/scenarios
 import ./inventory { ShownBatch }
-import ./lab { bottles, lot, open_lab, taking }
+import ./lab { bottles, lot, named, open_lab, taking }
 import ./main { play }
 
 with scenarios
 
 fn sending_back(batch: ShownBatch) -> calls.ExportCall<()> {
-  Server.deliveries.send_back(Seen.of(NamedBatch { id: batch.id, lot: batch.lot }))
+  Server.deliveries.send_back(Seen.of(named(batch)))
 }
 
 test "a new batch can't be used, even by the steward, and adds no experiments" {

@@ -1,12 +1,13 @@
 // The lab that most scenes start from, and the things that its people do.
-import calls { Edit, ExportCall }
+import calls { Edit, ExportCall, Seen }
 import server/scenarios { TestClient }
 import ../share/amounts { Amount }
-import ./deliveries { Bottles }
+import ./comparisons { Pairing, Portion }
+import ./deliveries { Bottles, NamedBatch }
 import ./inventory { ShownBatch, ShownMaterial }
 import ./materials
 import ./people { invited }
-import ./records { Lot, Plan }
+import ./records { Lot, Outcome, Plan }
 import ./shelf
 import ./withdrawals
 
@@ -56,6 +57,22 @@ pub fn Lab.batch(self, number: Str) -> ShownBatch {
   batches = tpbi.others + [tpbi.in_use]
   copy (batches.last_where(it => it.lot.number == number) else panic("no such lot"))
 }
+
+// The call that records a comparison of this lot with the one that's in use now. `used` has each
+// bottle's number, and what was taken from it.
+pub fn Lab.comparing(
+  self,
+  number: Str,
+  outcome: Outcome,
+  used: [(Int, Amount)],
+  findings: Str = "",
+) -> ExportCall<()> {
+  pairing = Pairing { in_use: named(@shown().in_use), candidate: named(@batch(number)) }
+  portions = used.map(((bottle, amount)) => Portion { bottle, amount })
+  Server.comparisons.record(Seen.of(pairing), portions, outcome, findings)
+}
+
+pub fn named(batch: ShownBatch) -> NamedBatch { NamedBatch { id: batch.id, lot: batch.lot } }
 
 pub fn taking(amount: Amount, bottle: Int = 1, experiment: Str = "") -> ExportCall<()> {
   Server.withdrawals.record(bottle, amount, experiment)

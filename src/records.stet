@@ -55,6 +55,8 @@ pub data Comparison {
   material_id: Text,
   old_batch_id: Text,
   new_batch_id: Text,
+  old_used: Stock,
+  new_used: Stock,
   outcome: Outcome,
   findings: Remark,
   by: Text,

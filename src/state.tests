@@ -69,6 +69,8 @@ fn force_pass(edit db: State, by: Str, outcome: Outcome = :passed, against: Str 
     material_id: "tpbi",
     old_batch_id: against,
     new_batch_id: "new",
+    old_used: 0,
+    new_used: 0,
     outcome,
     findings: "",
     by,

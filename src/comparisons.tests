@@ -1,0 +1,110 @@
+import tasks
+import server/scenarios { kill, start }
+import ./lab { Lab, open_lab, taking }
+import ./main { play }
+
+with scenarios
+
+// Bottle 1 has 500 mg of lot A1, which is in use, and bottle 2 has 1,000 mg of lot B2.
+fn lab_with_new_batch() -> Lab {
+  lab = open_lab()
+  lab.receive("B2")
+  lab
+}
+
+test "a pass opens the new batch and frees the old one, even after a restart" {
+  play(() => {
+    lab = lab_with_new_batch()
+    lab.ann.send(taking(350))
+    lab.sam.send(lab.comparing("B2", :passed, [(1, 120), (2, 140)]))
+    kill()
+    start([])
+
+    // The old batch's 30 mg and the new one's 710 mg aren't mixed, so they make 17 and not 18.
+    expect (lab.shown().free, lab.shown().experiments_left) == (740, 17)
+    lab.ann.send(taking(30, bottle: 1))
+    lab.ann.send(taking(710, bottle: 2))
+    expect lab.ann.send(taking(1, bottle: 2)) fails e
+      and e.message.contains("held for the comparison")
+  })
+}
+
+test "a failure rejects the new batch, and the old one holds the full amount again" {
+  play(() => {
+    lab = lab_with_new_batch()
+    lab.sam.send(lab.comparing("B2", :failed, [(1, 150), (2, 150)]))
+    expect (lab.shown().free, lab.shown().in_use.held) == (200, 150)
+    expect lab.ann.send(taking(1, bottle: 2)) fails e
+      and e.message.contains("failed its comparison")
+    expect lab.sam.send(lab.comparing("B2", :passed, [(1, 1), (2, 1)])) fails e
+      and e.message == "Lot B2 is no longer waiting for a comparison."
+  })
+}
+
+test "an inconclusive comparison opens and frees nothing, and can be run again" {
+  play(() => {
+    lab = lab_with_new_batch()
+    lab.ann.send(taking(350))
+    lab.sam.send(lab.comparing("B2", :inconclusive, [(1, 100), (2, 100)]))
+    expect lab.ann.send(taking(1, bottle: each(1, 2))) fails _
+    lab.sam.send(lab.comparing("B2", :passed, [(1, 50), (2, 50)]))
+    expect lab.shown().free == 700
+  })
+}
+
+test "a comparison needs some of both lots, from their own bottles, and a refusal saves nothing" {
+  play(() => {
+    lab = lab_with_new_batch()
+    lab.receive("C3")
+    cases: [(List<(Int, Amount)>, Str)] = [
+      ([(2, 10)], "Enter how much of lot A1 the comparison used."),
+      ([(1, 10)], "Enter how much of lot B2 the comparison used."),
+      ([(1, 10), (2, 10), (3, 10)], "Bottle 3 isn't from either of these lots."),
+      ([(1, 300), (2, 10), (1, 300)], "Bottle 1 has only 200 mg."),
+    ]
+
+    untouched = lab.shown()
+    for (used, refusal) in cases {
+      expect lab.sam.send(lab.comparing("B2", :passed, used)) fails e and e.message == refusal
+    }
+
+    expect lab.shown() == untouched
+    expect lab.ann.send(Server.comparisons.history(none)).is_empty()
+  })
+}
+
+test "if the old batch is all gone, the steward has to say what they compared with" {
+  play(() => {
+    lab = lab_with_new_batch()
+    lab.sam.send(lab.comparing("B2", :inconclusive, [(1, 500), (2, 100)]))
+    expect lab.sam.send(lab.comparing("B2", :passed, [(2, 100)])) fails e
+      and e.message.starts_with("Nothing is left of lot A1")
+    lab.sam.send(lab.comparing("B2", :passed, [(2, 100)], findings: "Matches February's devices"))
+    expect lab.shown().free == 650
+  })
+}
+
+test "of two batches that pass together against the same one, only one replaces it" {
+  play(() => {
+    lab = lab_with_new_batch()
+    lab.receive("C3")
+    passes = [
+      lab.comparing("B2", :passed, [(1, 9), (2, 9)]),
+      lab.comparing("C3", :passed, [(1, 9), (3, 9)]),
+    ]
+    simulate(only: [], () => {
+      replies = tasks.map_index(2, i => lab.sam.post_call(passes[i]))
+      expect replies.count(reply => reply.status() == 200) == 1
+      expect replies.count(reply => reply.contains("changed since you saw it")) == 1
+      expect lab.shown().others.map(it => it.standing) == [:freed, :waiting]
+    })
+  })
+}
+
+test "a chemist can't record a comparison" {
+  play(() => {
+    lab = lab_with_new_batch()
+    expect lab.ann.send(lab.comparing("B2", :passed, [(1, 9), (2, 9)])) fails e
+      and e.kind is :forbidden
+  })
+}
