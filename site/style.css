@@ -37,3 +37,6 @@ fieldset[name=code] { display: contents }
 .choices small { display: block; color: var(--muted-foreground) }
 .choices .limit { margin-inline-start: auto; white-space: nowrap; font-variant-numeric: tabular-nums }
 header > input[type=search] { flex: 0 1 15rem; width: auto; min-width: 8rem }
+.portions { display: grid; gap: .75rem; min-width: 0; padding: 0; border: 0 }
+
+.two-lines small { display: block; color: var(--muted-foreground) }

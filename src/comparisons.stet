@@ -1,5 +1,6 @@
 // Side-by-side comparisons of a new batch with the one in use.
 import calls { Seen }
+import fields
 import server/backend { Staff, Tx, User }
 import ../share/amounts { Amount, Stock, describe }
 import ./access
@@ -130,6 +131,8 @@ pub data PastComparison {
   steward: Text,
   at: Moment,
 }
+
+pub PastComparison is fields.Fields
 
 // The comparisons of one material, or of all of them, newest first.
 export query history(_user: User, db: State, material_id: Text?) -> List<PastComparison> {

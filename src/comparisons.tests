@@ -1,5 +1,6 @@
 import tasks
-import server/scenarios { kill, start }
+import test_tabs { BrowserTab, css }
+import server/scenarios { kill, start, wait }
 import ./lab { Lab, open_lab, taking }
 import ./main { play }
 
@@ -106,5 +107,65 @@ test "a chemist can't record a comparison" {
     lab = lab_with_new_batch()
     expect lab.ann.send(lab.comparing("B2", :passed, [(1, 9), (2, 9)])) fails e
       and e.kind is :forbidden
+  })
+}
+
+// ## Through the page
+
+fn fill_in_pass(tab: BrowserTab, of_old_lot: Str) {
+  tab.click("Record a comparison of lot B2")
+  tab.type("From bottle 1", of_old_lot)
+  tab.type("From bottle 2", "140")
+  tab.click("Passed")
+  tab.type("Findings", "EQE within 2%")
+}
+
+test "the steward records a pass, and the old lot's remainder is offered first" with test_tabs {
+  play(() => {
+    lab = lab_with_new_batch()
+    tab = lab.sam.open_tab("/materials/{lab.tpbi}")
+    fill_in_pass(tab, "501")
+    tab.click("Record outcome")
+    tab.click("Record it")
+    expect tab.is_visible("Bottle 1 has only 500 mg.")
+    tab.type("From bottle 1", "120")
+    tab.click("Record outcome")
+    tab.click("Record it")
+
+    expect tab.texts(css(".batch h3")) == ["Lot B2 In use", "Lot A1 Freed"]
+    expect tab.texts(css(".stats dd:first-of-type"))[..3] == ["26", "1,090 mg", "150 mg"]
+    expect tab.is_visible("with 380 mg from older lots")
+    expect tab.texts(css("[aria-label='Past comparisons'] tbody td")) == [
+      "TPBi", "B2 140 mg used", "A1 120 mg used", "Passed", "EQE within 2%", "Mar 1, 2027 by Sam",
+    ]
+
+    tab.click("Take")
+    expect tab.texts(css(".limit")) == ["up to 380 mg", "up to 710 mg"]
+      and tab.is_checked("Bottle 1")
+  })
+}
+
+test "an outcome isn't recorded against a lot that the steward didn't see" with test_tabs {
+  play(() => {
+    lab = lab_with_new_batch()
+    lab.receive("C3")
+    tab = lab.sam.open_tab("/materials/{lab.tpbi}")
+    fill_in_pass(tab, "120")
+    tab.click("Record outcome")
+    lab.sam.send(lab.comparing("C3", :passed, [(1, 9), (3, 9)]))
+    wait(15s)
+    tab.click("Record it")
+    expect tab.has_text(css("body"), "has changed since")
+    expect lab.batch("B2").standing is :waiting
+  })
+}
+
+test "a chemist is offered neither a waiting batch nor its comparison" with test_tabs {
+  play(() => {
+    lab = lab_with_new_batch()
+    tab = lab.ann.open_tab("/materials/{lab.tpbi}")
+    expect not tab.is_visible("Record a comparison of lot B2")
+    tab.click("Take")
+    expect tab.texts(css(".choices strong")) == ["Bottle 1"]
   })
 }

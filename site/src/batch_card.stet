@@ -6,12 +6,15 @@ import widgets/dialog
 import widgets/menus { Menu, MenuItem }
 import ../../share/holding { Standing }
 import ../../src/deliveries { NamedBatch }
-import ../../src/inventory { ShownBatch, ShownBottle }
+import ../../src/inventory { ShownBatch, ShownBottle, ShownMaterial }
+import ./comparison_dialog { ComparisonDialog }
 import ./delivery_dialogs { LotDialog, MoreBottlesDialog }
 import ./vial { Vial }
 import ./words { mg }
 
-pub view BatchCard(batch: ShownBatch, is_steward: Bool) {
+pub view BatchCard(material: ShownMaterial, batch: ShownBatch, is_steward: Bool) {
+  var is_comparing = false
+
   <article class="card batch" aria-label="Lot {batch.lot.number}">
     <Vial batch={batch}/>
     <div class="stack">
@@ -23,12 +26,23 @@ pub view BatchCard(batch: ShownBatch, is_steward: Bool) {
           </h3>
           <p>{origin(batch)}</p>
         </hgroup>
+        if is_steward and batch.standing is :waiting {
+          <button
+            aria-label="Record a comparison of lot {batch.lot.number}"
+            on.click={@is_comparing = true}
+          >
+            <Icon name={icons.blend}/>"Record comparison"
+          </button>
+        }
         if is_steward { <BatchMenu batch={batch}/> }
       </header>
       <ul class="list">
         for bottle in batch.bottles { <BottleRow bottle={bottle}/> }
       </ul>
     </div>
+    if @is_comparing {
+      <ComparisonDialog material={material} candidate={batch} on.close={@is_comparing = false}/>
+    }
   </article>
 }
 

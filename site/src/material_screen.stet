@@ -1,9 +1,11 @@
 // All that the register knows about one material.
 import icons { Icon }
 import ../../src/account
+import ../../src/comparisons
 import ../../src/inventory { ShownMaterial }
 import ../../src/shelf
 import ./batch_card { BatchCard }
+import ./comparison_table { ComparisonTable }
 import ./delivery_dialogs { ReceiveDialog }
 import ./layout { Shell }
 import ./plan_dialogs { PlanDialog }
@@ -14,6 +16,7 @@ type OpenForm = taking | planning | receiving
 
 view MaterialScreen(id: Text) at "/materials/{id}" in Shell {
   live material = await Server.shelf.material(id)
+  live past = await Server.comparisons.history(id)
   live is_steward = await Server.account.is_steward()
   live batches = [@material.in_use] + @material.others.reversed()
   var open: OpenForm? = none
@@ -43,8 +46,16 @@ view MaterialScreen(id: Text) at "/materials/{id}" in Shell {
         </button>
       }
     </header>
-    for batch in @batches { <BatchCard batch={batch} is_steward={@is_steward}/> }
+    for batch in @batches {
+      <BatchCard material={@material} batch={batch} is_steward={@is_steward}/>
+    }
   </section>
+  if not @past.is_empty() {
+    <section class="stack">
+      <h2>"Comparisons"</h2>
+      <ComparisonTable past={@past}/>
+    </section>
+  }
 
   match @open {
     some(:taking) => <TakeDialog key={@material.id} material={@material} on.close={@open = none}/>

@@ -1,7 +1,14 @@
 // How figures are written.
 import locale
 import ../../share/amounts { Mg }
+import ../../src/records { Outcome }
 
 pub fn mg(amount: Mg) -> Text { "{locale.number(amount)} mg" }
 
 pub fn experiments(count: Int) -> Text { count.with_noun("experiment", "experiments") }
+
+pub table outcome_label(outcome: Outcome) -> Str {
+  :passed       => "Passed"
+  :failed       => "Failed"
+  :inconclusive => "Inconclusive"
+}
