@@ -58,7 +58,7 @@ fn set_up_users(name: Str) -> Customer {
     people: [user],
     staff: [copy admin, copy clerk],  // They may see every user's data.
     staff_only: [
-      "/_calls/people/*", "/_calls/materials/*", "/_calls/deliveries/*",
+      "/_calls/people/*", "/_calls/materials/*", "/_calls/deliveries/*", "/_calls/bottles/*",
       "/_calls/comparisons/record",
     ],
     refused: [(signed_out, "/_calls/account/my_name"), (clerk, only_for_admins)],

@@ -1,11 +1,11 @@
 // A material as the page shows it, with its batches and their bottles.
 import ../share/amounts { Amount, Stock }
 import ../share/holding { Standing }
-import ./records { Batch, Bottle, Lot, Material, Plan }
+import ./records { Batch, Bottle, Detail, Lot, Material, Plan }
 import ./state { State }
 
 // `free` is the most that an experiment may take from this bottle.
-pub data ShownBottle { key number: Int, place: Text, size: Amount, left: Stock, free: Stock }
+pub data ShownBottle { key number: Int, place: Detail, size: Amount, left: Stock, free: Stock }
 
 pub data ShownBatch {
   key id: Text,

@@ -1,7 +1,8 @@
 // The lab that most scenes start from, and the things that its people do.
 import calls { Edit, ExportCall, Seen }
 import server/scenarios { TestClient }
-import ../share/amounts { Amount }
+import ../share/amounts { Amount, Reading, Stock }
+import ./bottles { Contents }
 import ./comparisons { Pairing, Portion }
 import ./deliveries { Bottles, NamedBatch }
 import ./inventory { ShownBatch, ShownMaterial }
@@ -76,4 +77,9 @@ pub fn named(batch: ShownBatch) -> NamedBatch { NamedBatch { id: batch.id, lot: 
 
 pub fn taking(amount: Amount, bottle: Int = 1, experiment: Str = "") -> ExportCall<()> {
   Server.withdrawals.record(bottle, amount, experiment)
+}
+
+// The call that weighs bottle 1, for which the register said `expected`.
+pub fn weighing(expected: Stock, found: Reading) -> ExportCall<()> {
+  Server.bottles.weigh(Seen.of(Contents { bottle: 1, left: expected }), found, "A spill")
 }

@@ -4,6 +4,7 @@ import server/http
 import ./account
 import ./account_mail
 import ./shelf
+import ./bottles
 import ./comparisons
 import ./deliveries
 import ./materials
@@ -23,6 +24,7 @@ pub fn config() -> http.Config {
 pub fn add(edit router: backend.Router) {
   account.add_routes(edit router)
   shelf.add_routes(edit router)
+  bottles.add_routes(edit router)
   comparisons.add_routes(edit router)
   deliveries.add_routes(edit router)
   materials.add_routes(edit router)

@@ -6,11 +6,11 @@ import widgets/dialog
 import widgets/menus { Menu, MenuItem }
 import ../../share/holding { Standing }
 import ../../src/deliveries { NamedBatch }
-import ../../src/inventory { ShownBatch, ShownBottle, ShownMaterial }
+import ../../src/inventory { ShownBatch, ShownMaterial }
+import ./bottle_row { BottleRow }
 import ./comparison_dialog { ComparisonDialog }
 import ./delivery_dialogs { LotDialog, MoreBottlesDialog }
 import ./vial { Vial }
-import ./words { mg }
 
 pub view BatchCard(material: ShownMaterial, batch: ShownBatch, is_steward: Bool) {
   var is_comparing = false
@@ -37,7 +37,7 @@ pub view BatchCard(material: ShownMaterial, batch: ShownBatch, is_steward: Bool)
         if is_steward { <BatchMenu batch={batch}/> }
       </header>
       <ul class="list">
-        for bottle in batch.bottles { <BottleRow bottle={bottle}/> }
+        for bottle in batch.bottles { <BottleRow bottle={bottle} is_steward={is_steward}/> }
       </ul>
     </div>
     if @is_comparing {
@@ -79,15 +79,6 @@ view BatchMenu(batch: ShownBatch) {
     some(:correcting) => <LotDialog batch={batch} on.close={@open = none}/>
     none => {}
   }
-}
-
-view BottleRow(bottle: ShownBottle) {
-  <li class="bottle">
-    <div>"Bottle {bottle.number}" <small>{bottle.place}</small></div>
-    <span class="number left">
-      {mg(bottle.left)} <span class="muted">" of {mg(bottle.size)}"</span>
-    </span>
-  </li>
 }
 
 table tone(standing: Standing) -> Literal {

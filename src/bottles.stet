@@ -1,0 +1,38 @@
+// What a steward does to one bottle.
+import calls { Edit, Seen }
+import server/backend { Staff, Tx }
+import ../share/amounts { Reading, Stock }
+import ./access
+import ./ledger
+import ./records { Bottle, Detail, Remark }
+import ./state { State }
+
+// What the register said as the steward went to the balance. If a withdrawal has been recorded
+// since, their reading may be from before it.
+pub data Contents { bottle: Int, left: Stock }
+
+// This records what's really there, so it may leave less than the held amount.
+export mutation weigh(
+  _: Staff,
+  edit db: State,
+  edit tx: Tx,
+  seen: Seen<Contents>,
+  found: Reading,
+  note: Remark,
+) {
+  number = seen.value.bottle
+  bottle = access.bottle(db, number)
+  seen.check_unchanged(Contents { bottle: number, left: bottle.left })
+  if found != bottle.left and note.is_blank() {
+    fail calls.invalid("Say why it differs from the register, if only “unknown”.", field: "note")
+  }
+
+  _ = ledger.post(edit db, edit tx, number, found - bottle.left, :weighing, note: note)
+}
+
+export mutation relocate(_: Staff, edit db: State, number: Int, change: Edit<Detail>) -> Detail {
+  bottle = access.bottle(db, number)
+  place = change.over(bottle.place)
+  db.bottles.put(number, Bottle { ..bottle, place })
+  place
+}

@@ -1,0 +1,54 @@
+import test_tabs { css }
+import server/scenarios
+import ./lab { open_lab, taking, weighing }
+import ./main { play }
+
+with scenarios
+
+test "a weighing can show that the held amount is short, and then nothing is free" {
+  play(() => {
+    lab = open_lab()
+    lab.sam.send(weighing(500, found: 100))
+    expect (lab.shown().free, lab.shown().in_use.held) == (0, 100)
+    expect lab.ann.send(taking(1)) fails e and e.message.contains("held for the comparison")
+  })
+}
+
+test "a weighing doesn't wipe out a withdrawal that the steward hasn't seen" {
+  play(() => {
+    lab = open_lab()
+    lab.ann.send(taking(40))
+    expect lab.sam.send(weighing(500, found: 498)) fails e and e.code == "changed_elsewhere"
+    expect lab.shown().in_use.left == 460
+  })
+}
+
+test "a chemist can't weigh or move a bottle" {
+  play(() => {
+    lab = open_lab()
+    expect lab.ann.send(weighing(500, found: 900)) fails e and e.kind is :forbidden
+    expect lab.ann.send(Server.bottles.relocate(1, Edit.of("Glovebox 1", "Desk"))) fails e
+      and e.kind is :forbidden
+  })
+}
+
+test "the steward weighs a bottle, explains the difference and moves it" with test_tabs {
+  play(() => {
+    lab = open_lab()
+    tab = lab.sam.open_tab("/materials/{lab.tpbi}")
+    tab.click("Change bottle 1")
+    tab.click("Weigh it")
+    tab.type("Material in the bottle", "491.5")
+    tab.click("Record weight")
+    expect tab.has_text(css("dialog"), "Say why it differs from the register")
+    tab.type("Why it differs", "Static")
+    tab.click("Record weight")
+    expect tab.texts(css(".bottle .left")) == ["491.5 mg of 500 mg"]
+
+    tab.click("Change bottle 1")
+    tab.click("Move it")
+    tab.type("Kept in", "Desiccator")
+    tab.click("Save")
+    expect tab.texts(css(".bottle small")) == ["Desiccator"]
+  })
+}
