@@ -1,7 +1,11 @@
 // Who may see and do what. Only the lab's people have accounts, and they share one register, so
 // anyone who is signed in may look up these rows. An export for stewards takes `Staff`.
 import calls
-import ./records { Batch, Bottle, Material }
+import server/backend { User }
+import server/private_rows { Private }
+import ./ledger
+import ./records { Batch, Bottle, Detail, Entry, Material }
+import ./roles { Role }
 import ./state { State }
 
 pub fn material(db: State, id: Str) -> Material {
@@ -24,4 +28,33 @@ pub fn waiting_batch(db: State, id: Str) -> Batch {
 
 pub fn bottle(db: State, number: Int) -> Bottle {
   db.bottles.get(number) else fail calls.not_found("There's no bottle {number}.")
+}
+
+pub fn entry(db: State, id: Str) -> Entry {
+  db.log.get(id) else fail calls.not_found("There's no such line in the log.")
+}
+
+// What a withdrawal was for, if the user may know.
+pub fn experiment(user: User, stored: Private<Detail>) -> Detail? {
+  claim if result is not none { stored.owner == user.id or user.role >= Role.steward.rank() }
+
+  if not may_act_for(user, stored.owner) { return none }
+  stored.read(private_rows.read_as(stored.owner))
+}
+
+// Returns why the user may not undo this line, or none if they may. The log asks this too, so the
+// page offers only what the server would allow.
+pub fn undo_refusal(db: State, user: User, id: Str, line: Entry) -> Str? {
+  if line.reason is not :withdrawal { return "Only a withdrawal can be undone." }
+  if not may_act_for(user, line.by) { return "Only a steward can undo someone else's withdrawal." }
+  if ledger.is_undone(db, id) { return "That withdrawal has already been undone." }
+  if ledger.is_weighed_since(db, line.bottle, id) {
+    return "The bottle has been weighed since, so its amount is already right."
+  }
+
+  none
+}
+
+fn may_act_for(user: User, person_id: Str) -> Bool {
+  user.id == person_id or user.role >= Role.steward.rank()
 }

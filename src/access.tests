@@ -2,7 +2,7 @@ import server/access_test { Customer }
 import server/scenarios { anonymous }
 import server/two_worlds
 import ./account { joined, signed_in }
-import ./lab { bottles, lot, plan_for, taking }
+import ./lab { bottles, lot, plan_for, taking, weighing }
 import ./main { play }
 import ./people { invited }
 import ./materials
@@ -16,6 +16,7 @@ test "each route keeps users apart" with scenarios {
     :shared("/_calls/account/join"),
     :shared("/_calls/reset/*"),
     :shared("/_calls/shelf/*"),
+    :shared("/_calls/log/page"),
     :shared("/_calls/comparisons/history"),
     :shared("/_calls/withdrawals/record"),
   ])
@@ -29,6 +30,7 @@ test "only staff can tell what a member's email address is" with scenarios {
     (admin, (bo, _)) = (signed_in("admin"), invited("bo"))
     _ = admin.send(Server.materials.add(plan_for("TPBi"), lot("A1"), bottles(500)))
     bo.send(taking(1))
+    _ = bo.post_call(weighing(499, found: 0))
     _ = worlds.secretly_either(
       owner: admin,
       outsiders: [bo, anonymous()],

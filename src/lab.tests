@@ -1,11 +1,13 @@
 // The lab that most scenes start from, and the things that its people do.
 import calls { Edit, ExportCall, Seen }
+import extra/data_table { Query }
 import server/scenarios { TestClient }
 import ../share/amounts { Amount, Reading, Stock }
 import ./bottles { Contents }
 import ./comparisons { Pairing, Portion }
 import ./deliveries { Bottles, NamedBatch }
 import ./inventory { ShownBatch, ShownMaterial }
+import ./log { Line }
 import ./materials
 import ./people { invited }
 import ./records { Lot, Outcome, Plan }
@@ -82,4 +84,9 @@ pub fn taking(amount: Amount, bottle: Int = 1, experiment: Str = "") -> ExportCa
 // The call that weighs bottle 1, for which the register said `expected`.
 pub fn weighing(expected: Stock, found: Reading) -> ExportCall<()> {
   Server.bottles.weigh(Seen.of(Contents { bottle: 1, left: expected }), found, "A spill")
+}
+
+// The newest lines of the log, as this person is shown them.
+pub fn lines_for(person: TestClient) -> List<Line> {
+  person.send(Server.log.page(none, Query {})).rows
 }

@@ -36,3 +36,9 @@ pub fn post(
   db.log.insert(id, entry)
   id
 }
+
+pub fn is_undone(db: State, id: Str) -> Bool { db.log.find(it => it.undone, id) is not none }
+
+pub fn is_weighed_since(db: State, number: Int, id: Str) -> Bool {
+  db.log.all_with_key(it => it.weighed, number).after(id).count() > 0
+}

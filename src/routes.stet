@@ -7,6 +7,7 @@ import ./shelf
 import ./bottles
 import ./comparisons
 import ./deliveries
+import ./log
 import ./materials
 import ./people
 import ./reset
@@ -27,6 +28,7 @@ pub fn add(edit router: backend.Router) {
   bottles.add_routes(edit router)
   comparisons.add_routes(edit router)
   deliveries.add_routes(edit router)
+  log.add_routes(edit router)
   materials.add_routes(edit router)
   people.add_routes(edit router)
   reset.add_routes(edit router)

@@ -28,6 +28,14 @@ export mutation record(
   if not experiment.is_blank() { db.experiments.insert(id, Private(tx.user_id, experiment)) }
 }
 
+// For a withdrawal that was recorded by mistake. Its line stays, and a new one puts the amount
+// back. A line never changes, so its id is enough to say what the user saw.
+export mutation undo(user: User, edit db: State, edit tx: Tx, id: Text) {
+  line = access.entry(db, id)
+  if access.undo_refusal(db, user, id, line) is some(reason) { fail calls.forbidden(reason) }
+  _ = ledger.post(edit db, edit tx, line.bottle, -line.change, :undo(id))
+}
+
 fn check(amount: Amount, standing: Standing, in_bottle: Stock, in_batch: Stock, held: Amount) {
   // The rules would all hold if every withdrawal were refused, so this says just when one isn't.
   claim succeeds

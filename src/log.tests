@@ -1,0 +1,92 @@
+import tasks
+import server/scenarios { anonymous }
+import server/two_worlds
+import ./lab { bottles, lines_for, lot, open_lab, plan_for, taking, weighing }
+import ./main { play }
+import ./materials
+import ./withdrawals
+
+with scenarios
+
+test "the log has each line, newest first, and can be narrowed" {
+  play(() => {
+    lab = open_lab()
+    _ = lab.sam.send(Server.materials.add(plan_for("NPB"), lot("N1"), bottles(300)))
+    lab.ann.send(taking(40, experiment: "Run 7"))
+    lab.bo.send(taking(25, bottle: 2))
+
+    expect lines_for(lab.sam).map(it => it.change) == [-25, -40, 300, 500]
+    cases: [(Query, List<Mg>)] = [
+      (Query { search: "run 7" }, [-40]),
+      (Query { search: "n1" }, [-25, 300]),
+      (Query { filter: "kind:delivery", sort: "at" }, [500, 300]),
+      (Query { page: 2, page_size: 3 }, [500]),
+    ]
+
+    for (query, changes) in cases {
+      expect lab.sam.send(Server.log.page(none, query)).rows.map(it => it.change) == changes
+    }
+
+    expect lab.sam.send(Server.log.page(lab.tpbi, Query {})).rows.map(it => it.change) == [-40, 500]
+  })
+}
+
+test "what a withdrawal was for is shown to its chemist and to stewards" {
+  play(() => {
+    lab = open_lab()
+    lab.ann.send(taking(40, experiment: "Emitter X-17"))
+    expect [copy lab.ann, copy lab.sam, copy lab.bo].map(it => copy lines_for(it)[0].note)
+      == ["Emitter X-17", "Emitter X-17", ""]
+  })
+}
+
+test "nothing that another chemist reads or does tells them what a withdrawal was for" {
+  set_time_limit(5m)
+  two_worlds.run(play, worlds => {
+    lab = open_lab()
+    lab.bo.send(taking(1))
+    _ = worlds.secretly_either(
+      owner: lab.ann,
+      outsiders: [copy lab.bo, anonymous()],
+      () => lab.ann.post_call(taking(40, experiment: "perylene")),
+      () => lab.ann.post_call(taking(40, experiment: "anthracene")),
+    )
+
+    _ = lab.bo.post_call(Server.log.page(none, Query { search: "perylene" }))
+    _ = lab.bo.post_call(weighing(459, found: 0))
+  })
+}
+
+test "a withdrawal is undone once, by its chemist or a steward, even if both try together" {
+  play(() => {
+    lab = open_lab()
+    lab.ann.send(taking(40))
+    undoing = Server.withdrawals.undo(lines_for(lab.ann)[0].id)
+    people = [copy lab.ann, copy lab.sam, copy lab.bo]
+    expect people.map(it => lines_for(it)[0].may_undo) == [true, true, false]
+    expect lab.bo.send(undoing) fails e
+      and e.message == "Only a steward can undo someone else's withdrawal."
+
+    simulate(only: [], () => {
+      replies = tasks.map_index(2, i => people[i].post_call(undoing))
+      expect replies.count(reply => reply.status() == 200) == 1
+      expect replies.count(reply => reply.contains("already been undone")) == 1
+      expect lab.shown().in_use.left == 500
+    })
+  })
+}
+
+test "a withdrawal can't be undone once a weighing has counted it, but a later one can" {
+  play(() => {
+    lab = open_lab()
+    lab.ann.send(taking(40))
+    lab.sam.send(weighing(460, found: 500))
+    lab.ann.send(taking(10))
+    lines = lines_for(lab.sam)
+    expect lines.map(it => it.may_undo) == [true, false, false, false]
+    expect lab.sam.send(Server.withdrawals.undo(lines[2].id)) fails e
+      and e.message == "The bottle has been weighed since, so its amount is already right."
+    expect lab.sam.send(Server.withdrawals.undo(lines[each(1, 3)].id)) fails e
+      and e.message == "Only a withdrawal can be undone."
+  })
+}
