@@ -17,6 +17,7 @@ test "each route keeps users apart" with scenarios {
     :shared("/_calls/reset/*"),
     :shared("/_calls/shelf/*"),
     :shared("/_calls/log/page"),
+    :shared("/log.csv"),
     :shared("/_calls/comparisons/history"),
     :shared("/_calls/withdrawals/record"),
   ])

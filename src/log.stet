@@ -1,4 +1,5 @@
 // The log of all that has gone into or out of a bottle, as one user may read it.
+import csv
 import fields
 import text_search
 import extra/data_table { Query, ServerPage }
@@ -48,6 +49,21 @@ export query page(user: User, db: State, material_id: Text?, query: Query) -> Se
   }
 }
 
+// The whole log, oldest first, for a spreadsheet.
+pub fn as_sheet(db: State, user: User) -> csv.Writer {
+  var sheet =
+    csv.Writer.for_people(',', [:words, :words, :codes, :general, :words, :general, :words, :words])
+  sheet.write_row([
+    "Time (UTC)", "Material", "Lot", "Bottle", "What", "Change (mg)", "Who", "Experiment or note",
+  ])
+  for id in db.log.all().keys() {
+    Line { at, material, lot, bottle, kind, change, person, note, .. } = line(db, user, id)
+    sheet.write_row(["{at}", material, lot, "{bottle}", kind.name, "{change}", person, note])
+  }
+
+  sheet
+}
+
 fn ids_of(db: State, material_id: Text?) -> List<Text> {
   if material_id is some(id) {
     db.log.all_with_key(it => it.material, id).keys()
@@ -63,13 +79,15 @@ fn mentions(shown: Line, words: [Text]) -> Bool {
 }
 
 fn line(db: State, user: User, id: Str) -> Line {
-  entry = access.entry(db, id)
+  entry = db.log.get(id) else panic("the id came from the log")
+  material = db.materials.get(entry.material_id) else panic("a line's material exists")
+  batch = db.batches.get(entry.batch_id) else panic("a line's batch exists")
   Line {
     id,
     at: entry.at,
     material_id: entry.material_id,
-    material: access.material(db, entry.material_id).plan.name,
-    lot: access.batch(db, entry.batch_id).lot.number,
+    material: material.plan.name,
+    lot: batch.lot.number,
     bottle: entry.bottle,
     kind: kind_of(entry.reason),
     change: entry.change,

@@ -1,5 +1,6 @@
 import tasks
-import server/scenarios { anonymous }
+import test_tabs { css }
+import server/scenarios { anonymous, wait }
 import server/two_worlds
 import ./lab { bottles, lines_for, lot, open_lab, plan_for, taking, weighing }
 import ./main { play }
@@ -88,5 +89,46 @@ test "a withdrawal can't be undone once a weighing has counted it, but a later o
       and e.message == "The bottle has been weighed since, so its amount is already right."
     expect lab.sam.send(Server.withdrawals.undo(lines[each(1, 3)].id)) fails e
       and e.message == "Only a withdrawal can be undone."
+  })
+}
+
+test "the spreadsheet has what its reader may see, and no formulas" {
+  play(() => {
+    lab = open_lab()
+    lab.ann.send(taking(12.5, experiment: "=X17"))
+    expect lab.ann.get("/log.csv").contains(`"TPBi","'A1","1","withdrawal","-12.50","Ann","'=X17"`)
+    expect lab.bo.get("/log.csv").contains(`"TPBi","'A1","1","withdrawal","-12.50","Ann",""`)
+    expect anonymous().get("/log.csv").status() == 401
+  })
+}
+
+// ## Through the page
+
+test "a chemist finds their mistake in the log, and undoes it" with test_tabs {
+  play(() => {
+    lab = open_lab()
+    lab.bo.send(taking(25))
+    lab.ann.send(taking(300, experiment: "Run 7"))
+    tab = lab.ann.open_tab("/log")
+    expect tab.texts(css("tbody td"))[..5]
+      == ["TPBi Lot A1 · Bottle 1", "−300 mg", "Withdrawal", "Run 7", "Ann"]
+    expect not tab.is_visible("Undo 25 mg of TPBi")
+
+    tab.click("Undo 300 mg of TPBi")
+    tab.click("Undo it")
+    expect tab.texts(css(".change")) == ["+300 mg", "−300 mg", "−25 mg", "+500 mg"]
+    expect tab.texts(css(".undone")) == ["−300 mg"] and not tab.is_visible("Undo 300 mg of TPBi")
+    tab.type("Search", "bo")
+    wait(1s)
+    expect tab.texts(css(".change")) == ["−25 mg"]
+  })
+}
+
+test "a material's screen has only its own lines" with test_tabs {
+  play(() => {
+    lab = open_lab()
+    npb = lab.sam.send(Server.materials.add(plan_for("NPB"), lot("N1"), bottles(300)))
+    lab.ann.send(taking(40))
+    expect lab.ann.open_tab("/materials/{npb}").texts(css(".change")) == ["+300 mg"]
   })
 }

@@ -1,6 +1,8 @@
 // The server's routes.
 import server/backend
 import server/http
+import server/sheets
+import server/verbs { Verbs }
 import ./account
 import ./account_mail
 import ./shelf
@@ -33,6 +35,10 @@ pub fn add(edit router: backend.Router) {
   people.add_routes(edit router)
   reset.add_routes(edit router)
   withdrawals.add_routes(edit router)
+  router.read("GET /log.csv", (user: backend.User, request: http.Request) => {
+    database.read(request, db => sheets.download("log.csv", log.as_sheet(db, user)))
+  })
+
   backend.add_sign_out(edit router, database)
   router.background(() => account_mail.send_codes(database))
   router.background(() => account_mail.send_links(database))

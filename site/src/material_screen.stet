@@ -1,13 +1,17 @@
 // All that the register knows about one material.
+import calls
 import icons { Icon }
+import extra/data_table { Query }
 import ../../src/account
 import ../../src/comparisons
 import ../../src/inventory { ShownMaterial }
+import ../../src/log
 import ../../src/shelf
 import ./batch_card { BatchCard }
 import ./comparison_table { ComparisonTable }
 import ./delivery_dialogs { ReceiveDialog }
 import ./layout { Shell }
+import ./log_table { LogTable }
 import ./plan_dialogs { PlanDialog }
 import ./take_dialog { TakeDialog }
 import ./words { mg }
@@ -56,6 +60,7 @@ view MaterialScreen(id: Text) at "/materials/{id}" in Shell {
       <ComparisonTable past={@past}/>
     </section>
   }
+  <MaterialLog id={id}/>
 
   match @open {
     some(:taking) => <TakeDialog key={@material.id} material={@material} on.close={@open = none}/>
@@ -63,6 +68,17 @@ view MaterialScreen(id: Text) at "/materials/{id}" in Shell {
     some(:receiving) => <ReceiveDialog material={@material} on.close={@open = none}/>
     none => {}
   }
+}
+
+view MaterialLog(id: Text) {
+  var query = Query { page_size: 10 }
+  live latest = Server.log.page(id, @query)
+  live found = calls.keep_previous(@latest)
+
+  <section class="stack">
+    <h2>"Log"</h2>
+    <LogTable found={@found.value} query={@query} on.query={@query = value}/>
+  </section>
 }
 
 view Figures(material: ShownMaterial) {

@@ -1,0 +1,81 @@
+// A page of the log, with a button to undo each withdrawal that the user may.
+import locale
+import extra/data_table { DataTable, FilterOption, Query, ServerPage, actions_column, column }
+import widgets/dialog
+import ../../src/log { Kind, Line }
+import ../../src/withdrawals
+import ./words { mg }
+
+// `found` is the server's last answer, which may still be to an earlier query.
+pub view LogTable(found: ServerPage<Line>?, query: Query, on.query: Query) {
+  live kinds = Kind.all.map(kind => FilterOption { value: kind.name, label: label_of(kind) })
+  live columns = [
+    column("material", "Material", sortable: false),
+    column("change", "Change", sortable: false, cell_class: "card-top"),
+    column("kind", "What", sortable: false, options: @kinds),
+    column("note", "Experiment or note", sortable: false, cell_class: "wrap"),
+    column("person", "Who", sortable: false),
+    column("at", "When"),
+    actions_column("Undo", width: 80),
+  ]
+  live table = data_table.table(
+    found?.rows,
+    line => line.id,
+    @columns,
+    query,
+    default_sort: "-at",
+    server_total: found?.total else 0,
+    is_loading: found?.query != query,
+    on.query: on.query(value),
+  )
+
+  <DataTable table={@table} label="Log" empty="Nothing has been recorded yet.">
+    view cell(line, field) { <Cell line={line} field={field}/> }
+  </DataTable>
+}
+
+view Cell(line: Line, field: Str) {
+  match field {
+    "material" => <div class="two-lines">
+      <a href="/materials/{line.material_id}">{line.material}</a>
+      <small>"Lot {line.lot} · Bottle {line.bottle}"</small>
+    </div>
+    "change" => <span class="change" class.undone={line.is_undone}>{signed(line)}</span>
+    "kind" => <span>
+      {label_of(line.kind)}
+      if line.is_undone { " " <span class="badge">"Undone"</span> }
+    </span>
+    "note" => "{line.note}"
+    "person" => "{line.person}"
+    "at" => <span class="muted">{locale.date_time(line.at)}</span>
+    else => if line.may_undo { <UndoButton line={line}/> }
+  }
+}
+
+view UndoButton(line: Line) {
+  live what = "{mg(-line.change)} of {line.material}"
+
+  action undo() {
+    skip if running
+
+    detail = "This is for a mistake in the register. Bottle {line.bottle} gets the amount back, and both lines stay in the log."
+    if await dialog.confirm("Undo taking {@what}?", detail, accept: "Undo it") {
+      await Server.withdrawals.undo(line.id)
+    }
+  }
+
+  <button class="ghost small" aria-label="Undo {@what}" on.click={undo()}>"Undo"</button>
+}
+
+table label_of(kind: Kind) -> Str {
+  :withdrawal => "Withdrawal"
+  :undo       => "Correction"
+  :delivery   => "Delivery"
+  :comparison => "Comparison"
+  :weighing   => "Weighing"
+}
+
+fn signed(line: Line) -> Text {
+  sign = if line.change > 0 { "+" } else if line.change < 0 { "−" } else { "" }
+  "{sign}{mg(line.change.abs())}"
+}
