@@ -34,8 +34,8 @@ What happens to the material:
 - A steward can raise the held amount above what's left. Nothing more can then be taken from that batch.
 - The experiments that remain are counted in whole experiments of the usual size, in the batch in use and in each freed one. An experiment never mixes batches.
 - The pace is what was taken for experiments in the last 28 days, less what was undone. For a newer material it's over the days since it was added, counted as at least 7.
-- With no pace, or with over a year's supply, there's no date. With no experiments left, the comparison is due now.
-- A replacement has to be ordered earlier than the comparison, by the days that a delivery takes.
+- With no pace, or if nothing has to be ordered for over a year, there's no date. With no experiments left, the comparison is due now.
+- A replacement has to be ordered earlier than the comparison, by the days that a delivery takes. Marking it as ordered quiets that reminder until the material's next delivery.
 - Weighing a bottle records what's really there, so it can show that the held amount is short. A withdrawal can't be undone once its bottle has been weighed since, as the weighing has already counted it.
 - Two materials can't share a name, and two batches of a material can't share a lot number, whatever their capitals.
 - A steward can send back a batch that's still waiting. It can never be used, and its lot number is free again.

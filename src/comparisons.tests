@@ -1,6 +1,7 @@
 import tasks
 import test_tabs { BrowserTab, css }
 import server/scenarios { kill, start, wait }
+import ./inventory { ShownMaterial }
 import ./lab { Lab, open_lab, taking }
 import ./main { play }
 
@@ -69,7 +70,7 @@ test "a comparison needs some of both lots, from their own bottles, and a refusa
       expect lab.sam.send(lab.comparing("B2", :passed, used)) fails e and e.message == refusal
     }
 
-    expect lab.shown() == untouched
+    expect ShownMaterial { ..lab.shown(), as_of: untouched.as_of } == untouched
     expect lab.ann.send(Server.comparisons.history(none)).is_empty()
   })
 }

@@ -28,6 +28,7 @@ export mutation receive(
   _ = access.material(db, material_id)
   check_lot_is_new(db, material_id, lot)
   _ = add_batch(edit db, edit tx, material_id, lot, :waiting, bottles)
+  close_order(edit db, material_id)
 }
 
 // More of the same lot is the same batch, so it needs no comparison of its own.
@@ -44,6 +45,7 @@ export mutation add_bottles(
   }
 
   shelve(edit db, edit tx, batch_id, bottles)
+  close_order(edit db, batch.material_id)
 }
 
 export mutation correct_lot(_: Staff, edit db: State, batch_id: Text, change: Edit<Lot>) -> Lot {
@@ -59,6 +61,10 @@ export mutation send_back(_: Staff, edit db: State, seen: Seen<NamedBatch>) {
   batch = access.waiting_batch(db, id)
   seen.check_unchanged(NamedBatch { id, lot: batch.lot })
   db.batches.put(id, Batch { ..batch, status: :sent_back })
+}
+
+fn close_order(edit db: State, material_id: Str) {
+  _ = db.materials.update(material_id, material => { material.is_on_order = false })
 }
 
 fn check_lot_is_new(db: State, material_id: Str, lot: Lot) {

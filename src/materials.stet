@@ -1,9 +1,10 @@
 // What a steward does to a material.
-import calls { Edit }
+import calls { Edit, Seen }
 import unicode
 import server/backend { Staff, Tx }
 import ./access
 import ./deliveries { Bottles }
+import ./inventory { Stocking }
 import ./records { Lot, Material, Plan }
 import ./state { State }
 
@@ -30,6 +31,14 @@ export mutation change_plan(_: Staff, edit db: State, id: Text, change: Edit<Pla
   check_name(db, id, plan.name)
   db.materials.put(id, Material { ..saved, plan })
   plan
+}
+
+// This only quiets the reminder to order, until the next delivery.
+export mutation set_ordered(_: Staff, edit db: State, seen: Seen<Stocking>, is_on_order: Bool) {
+  id = seen.value.material_id
+  saved = access.material(db, id)
+  seen.check_unchanged(inventory.stocking(db, id))
+  db.materials.put(id, Material { ..saved, is_on_order })
 }
 
 fn check_name(db: State, id: Str, name: Str) {

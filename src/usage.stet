@@ -1,0 +1,37 @@
+// How fast a material is being used.
+import ../share/amounts { Stock }
+import ./forecast { Pace }
+import ./ledger
+import ./state { State }
+
+const window_days = 28
+
+// Without this, a new material's first busy day would pass for its usual pace.
+const fewest_days = 7
+
+// What experiments took in each 24 hours of the window, oldest first.
+pub fn daily(db: State, material_id: Str, now: Moment) -> List<Stock> {
+  var totals = List<Stock>.filled(window_days, 0)
+  for row in db.log.all_with_key(it => it.material, material_id).reversed() {
+    entry = row.value()
+    age = days_since(entry.at, now)
+    if age >= window_days { break }
+    if entry.reason is :withdrawal and not ledger.is_undone(db, row.key()) {
+      totals[window_days - 1 - age] -= entry.change
+    }
+  }
+
+  totals
+}
+
+pub fn pace(totals: [Stock], added_at: Moment, now: Moment) -> Pace {
+  Pace {
+    used: totals.sum(it => it),
+    days: days_since(added_at, now).clamp(fewest_days, window_days),
+  }
+}
+
+// If the server's clock has been put back, what seems to be in the future counts as today.
+fn days_since(then: Moment, now: Moment) -> Int { max(0, (now - then).ms() / 24h.ms()) }
+
+expect pace([], Moment.epoch() + 100h, Moment.epoch()).days == 7
