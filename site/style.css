@@ -24,6 +24,7 @@ fieldset[name=code] { display: contents }
 .key::before { content: ""; display: inline-block; width: .625em; height: .625em; margin-inline-end: .4em; border-radius: 2px }
 .key.free::before { background: var(--free) }
 .key.held::before { background: var(--held) }
+.key.locked::before { background: var(--locked) }
 
 .shelf { display: grid; grid-template-columns: repeat(auto-fill, minmax(min(19rem, 100%), 1fr)); gap: 1rem; padding: 0; list-style: none }
 

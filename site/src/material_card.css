@@ -7,5 +7,7 @@ h2 a { color: inherit; text-decoration: none }
 h2 a::after { content: ""; position: absolute; inset: 0 }
 .count strong { font-size: 1.75rem; line-height: 1.1; font-variant-numeric: tabular-nums }
 .amounts { display: flex; flex-wrap: wrap; gap: .125rem .875rem; font-size: .875rem; color: var(--muted-foreground) }
-footer { grid-column: 1 / -1 }
-footer button { position: relative }
+footer button { position: relative; flex: none }
+footer { grid-column: 1 / -1; flex-wrap: nowrap; padding-top: .875rem; border-top: 1px solid var(--border) }
+footer .two-lines { min-width: 0; overflow-wrap: anywhere }
+.status { font-weight: 600 }

@@ -1,6 +1,7 @@
 // One material on the shelf.
 import icons { Icon }
 import ../../src/inventory { ShownMaterial }
+import ./advice
 import ./take_dialog { TakeDialog }
 import ./vial { Vial }
 import ./words { mg }
@@ -26,6 +27,12 @@ pub view MaterialCard(material: ShownMaterial) {
       </p>
     </div>
     <footer class="row">
+      <div class="two-lines">
+        <span class="status {advice.urgency(material).tone}">
+          {advice.comparison_date(material)}
+        </span>
+        <small>{advice.replacement(material)}</small>
+      </div>
       <button
         class="end"
         aria-label="Take {material.plan.name}"

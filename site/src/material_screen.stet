@@ -12,6 +12,7 @@ import ./comparison_table { ComparisonTable }
 import ./delivery_dialogs { ReceiveDialog }
 import ./layout { Shell }
 import ./log_table { LogTable }
+import ./outlook { Outlook }
 import ./plan_dialogs { PlanDialog }
 import ./take_dialog { TakeDialog }
 import ./words { mg }
@@ -41,6 +42,7 @@ view MaterialScreen(id: Text) at "/materials/{id}" in Shell {
     </button>
   </header>
   <Figures material={@material}/>
+  <Outlook material={@material} is_steward={@is_steward}/>
   <section class="stack">
     <header class="row">
       <h2>"Batches"</h2>

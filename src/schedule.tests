@@ -1,0 +1,67 @@
+// The dates as the page shows them. A scene starts on March 1.
+import test_tabs { BrowserTab, css }
+import server/scenarios { wait }
+import ./lab { open_lab, taking }
+import ./main { play }
+
+with scenarios, test_tabs
+
+fn advice_on(tab: BrowserTab) -> List<Text> { tab.texts(css(".outlook hgroup > *")) }
+
+fn style_of(tab: BrowserTab, bar: Str) -> Text { tab.attribute(css(".bar.{bar}"), "style") else "" }
+
+test "a material's screen says when to order and compare, and draws the days ahead" {
+  play(() => {
+    lab = open_lab()
+    tab = lab.sam.open_tab("/materials/{lab.tpbi}")
+    expect advice_on(tab) == ["No recent use", "No new batch is on order"]
+
+    // The 7 experiments that are left take 280 mg, which is 28 days at 70 mg a week.
+    lab.ann.send(taking(70))
+    tab.reload()
+    expect advice_on(tab) == ["Compare by Mar 24", "Order a new batch by Mar 3"]
+    expect tab.texts(css(".forecast")) == ["At this pace the experiments run out around Mar 29."]
+    expect tab.is_visible("70 mg a week")
+    expect tab.texts(css(".axis span")) == ["Today", "Mar 15", "Mar 29", "Apr 12"]
+    expect style_of(tab, "supply") == "inset-inline-start: 0%; width: 50%;"
+    expect style_of(tab, "delivery") == "inset-inline-start: 3.6%; width: 37.5%;"
+    expect style_of(tab, "comparison") == "inset-inline-start: 41.1%; width: 8.9%;"
+
+    tab.click("Mark as ordered")
+    expect advice_on(tab) == ["Compare by Mar 24", "A new batch is on order"]
+    expect tab.count(css(".bar.delivery")) == 0
+  })
+}
+
+test "a date that has passed is shown as due now, with the days that will be lost" {
+  play(() => {
+    lab = open_lab()
+
+    // The 2 experiments that are left last 2 days at 245 mg a week.
+    lab.ann.send(taking(245))
+    tab = lab.ann.open_tab("/materials/{lab.tpbi}")
+    expect advice_on(tab) == ["Comparison due now", "Order a new batch now"]
+    expect tab.is_visible("Expect at least 24 days without any.")
+      and not tab.is_visible("Mark as ordered")
+
+    lab.receive("B2")
+    tab.reload()
+    expect advice_on(tab) == ["Compare now", "Lot B2 is waiting"]
+    expect tab.is_visible("Expect at least 3 days without any.")
+    tab.visit("/")
+    expect tab.texts(css(".material .status.danger")) == ["Compare now"]
+  })
+}
+
+test "each day's use is drawn in its place" {
+  play(() => {
+    lab = open_lab()
+    lab.ann.send(taking(80))
+    wait(24h * 14)
+    lab.ann.send(taking(20))
+    tab = lab.ann.open_tab("/materials/{lab.tpbi}")
+    expect tab.attribute(css(".days div:nth-child(14)"), "style") == "height: 100%;"
+    expect tab.attribute(css(".days div:nth-child(28)"), "style") == "height: 25%;"
+    expect tab.is_visible("50 mg a week")
+  })
+}
