@@ -40,4 +40,5 @@ fieldset[name=code] { display: contents }
 header > input[type=search] { flex: 0 1 15rem; width: auto; min-width: 8rem }
 .portions { display: grid; gap: .75rem; min-width: 0; padding: 0; border: 0 }
 
+.two-lines .status { font-weight: 600 }
 .two-lines small { display: block; color: var(--muted-foreground) }

@@ -1,8 +1,9 @@
 // The dates as the page shows them. A scene starts on March 1.
 import test_tabs { BrowserTab, css }
 import server/scenarios { wait }
-import ./lab { open_lab, taking }
+import ./lab { bottles, lot, open_lab, plan_for, taking }
 import ./main { play }
+import ./materials
 
 with scenarios, test_tabs
 
@@ -63,5 +64,27 @@ test "each day's use is drawn in its place" {
     expect tab.attribute(css(".days div:nth-child(14)"), "style") == "height: 100%;"
     expect tab.attribute(css(".days div:nth-child(28)"), "style") == "height: 25%;"
     expect tab.is_visible("50 mg a week")
+  })
+}
+
+test "the lab's schedule has the most pressing first, and the shelf warns of those due now" {
+  play(() => {
+    lab = open_lab()
+    for name in ["Alq3", "NPB"] {
+      _ = lab.sam.send(Server.materials.add(plan_for(name), lot("X"), bottles(500)))
+    }
+
+    lab.ann.send(taking(70))
+    lab.ann.send(taking(245, bottle: 3))
+    tab = lab.ann.open_tab("/")
+    expect tab.texts(css(".alert"))
+      == ["There's no time to spare for replacing NPB. See what's due"]
+    tab.click("See what's due")
+    expect tab.texts(css(".about")) == [
+      "NPB 2 experiments left Comparison due now Order a new batch now",
+      "TPBi 7 experiments left Compare by Mar 24 Order a new batch by Mar 3",
+      "Alq3 8 experiments left No recent use No new batch is on order",
+    ]
+    expect tab.is_visible("No comparison has been recorded yet.")
   })
 }

@@ -9,6 +9,13 @@ pub table Urgency | tone: Literal {
   undated         | ""
 }
 
+pub view NextDates(material: ShownMaterial) {
+  <div class="two-lines">
+    <span class="status {urgency(material).tone}">{comparison_date(material)}</span>
+    <small>{replacement(material)}</small>
+  </div>
+}
+
 // The days until the lab has to take its next step.
 pub fn due_in(material: ShownMaterial) -> Int? {
   dates = try material.schedule

@@ -4,6 +4,7 @@ import calls { CallError }
 import site
 import ./layout { Lobby }
 import ./account_screen
+import ./comparisons_screen
 import ./log_screen
 import ./material_screen
 import ./people_screen

@@ -40,6 +40,9 @@ pub view Shell(children: view()) in Layout {
         <a href="/" aria-current={if @section is "" | "materials" { "page" }}>
           <Icon name={icons.flask_conical}/>"Shelf"
         </a>
+        <a href="/comparisons" aria-current={if @section == "comparisons" { "page" }}>
+          <Icon name={icons.calendar_clock}/>"Comparisons"
+        </a>
         <a href="/log" aria-current={if @section == "log" { "page" }}>
           <Icon name={icons.scroll_text}/>"Log"
         </a>

@@ -9,5 +9,3 @@ h2 a::after { content: ""; position: absolute; inset: 0 }
 .amounts { display: flex; flex-wrap: wrap; gap: .125rem .875rem; font-size: .875rem; color: var(--muted-foreground) }
 footer button { position: relative; flex: none }
 footer { grid-column: 1 / -1; flex-wrap: nowrap; padding-top: .875rem; border-top: 1px solid var(--border) }
-footer .two-lines { min-width: 0; overflow-wrap: anywhere }
-.status { font-weight: 600 }

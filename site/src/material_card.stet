@@ -1,7 +1,7 @@
 // One material on the shelf.
 import icons { Icon }
 import ../../src/inventory { ShownMaterial }
-import ./advice
+import ./advice { NextDates }
 import ./take_dialog { TakeDialog }
 import ./vial { Vial }
 import ./words { mg }
@@ -27,12 +27,7 @@ pub view MaterialCard(material: ShownMaterial) {
       </p>
     </div>
     <footer class="row">
-      <div class="two-lines">
-        <span class="status {advice.urgency(material).tone}">
-          {advice.comparison_date(material)}
-        </span>
-        <small>{advice.replacement(material)}</small>
-      </div>
+      <NextDates material={material}/>
       <button
         class="end"
         aria-label="Take {material.plan.name}"

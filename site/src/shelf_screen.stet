@@ -1,9 +1,11 @@
 // The first screen, which has a card for each material.
 import icons { Icon }
+import locale
 import text_search
 import ../../src/account
 import ../../src/inventory { ShownMaterial }
 import ../../src/shelf
+import ./advice
 import ./layout { Shell }
 import ./material_card { MaterialCard }
 import ./plan_dialogs { NewMaterialDialog }
@@ -12,6 +14,7 @@ view ShelfScreen(edit search: Text = "") at "/" in Shell {
   live materials = await Server.shelf.list()
   live is_steward = await Server.account.is_steward()
   live found = @materials.filter(material => is_match(material, @search))
+  live pressing = @materials.filter(material => advice.urgency(material) is :now)
   var is_adding = false
 
   <title>"Shelf"</title>
@@ -22,6 +25,15 @@ view ShelfScreen(edit search: Text = "") at "/" in Shell {
       <button on.click={@is_adding = true}><Icon name={icons.plus}/>"Add a material"</button>
     }
   </header>
+  if not @pressing.is_empty() {
+    <p class="alert warning">
+      <Icon name={icons.triangle_alert}/>
+      <span>
+        "There's no time to spare for replacing {locale.list(@pressing.map(it => it.plan.name))}. "
+        <a href="/comparisons">"See what's due"</a>
+      </span>
+    </p>
+  }
   if @materials.is_empty() {
     <div class="empty">
       <Icon name={icons.flask_conical}/>
