@@ -29,6 +29,7 @@ pub data Stocking { material_id: Text, bottles_received: Int }
 pub data ShownMaterial {
   key id: Text,
   plan: Plan,
+  is_archived: Bool,
   in_use: ShownBatch,
   others: List<ShownBatch>,  // oldest first
   free: Stock,
@@ -62,6 +63,7 @@ pub fn describe(db: State, id: Str, material: Material, now: Moment) -> ShownMat
   ShownMaterial {
     id,
     plan: material.plan,
+    is_archived: material.is_archived,
     in_use: batches.first_where(it => it.standing is :in_use) else panic("one is always in use"),
     others: batches.filter(it => it.standing is not :in_use),
     free: batches.sum(it => it.free),

@@ -41,6 +41,11 @@ export mutation set_ordered(_: Staff, edit db: State, seen: Seen<Stocking>, is_o
   db.materials.put(id, Material { ..saved, is_on_order })
 }
 
+// This only puts a material out of sight. What's held stays held.
+export mutation set_archived(_: Staff, edit db: State, id: Text, is_archived: Bool) {
+  db.materials.put(id, Material { ..access.material(db, id), is_archived })
+}
+
 fn check_name(db: State, id: Str, name: Str) {
   (other_id, other) = db.materials.find(it => it.name, unicode.name_key(name)) else return
   if other_id != id {

@@ -1,6 +1,6 @@
 import test_tabs { css }
 import server/scenarios
-import ./lab { bottles, lot, open_lab, plan_for }
+import ./lab { bottles, lot, open_lab, plan_for, taking }
 import ./main { play }
 import ./shelf
 
@@ -79,5 +79,26 @@ test "the steward raises what's held, and the screen shows that it's short" with
     expect tab.texts(css(".stats dd:first-of-type"))[..3] == ["0", "0 mg", "500 mg"]
     expect tab.is_visible("20 mg short of the plan") and tab.is_disabled("Take")
     expect not lab.ann.open_tab("/materials/{lab.tpbi}").is_visible("Edit plan")
+  })
+}
+
+test "an archived material leaves the shelf and the schedule, but frees nothing" with test_tabs {
+  play(() => {
+    lab = open_lab()
+    expect lab.ann.send(Server.materials.set_archived(lab.tpbi, true)) fails e
+      and e.kind is :forbidden
+
+    tab = lab.sam.open_tab("/materials/{lab.tpbi}")
+    tab.click("Archive")
+    expect lab.ann.send(taking(351)) fails e and e.message.starts_with("Only 350 mg is free.")
+    tab.visit("/comparisons")
+    expect tab.count(css(".lane")) == 0
+    tab.visit("/")
+    expect tab.count(css(".material")) == 0
+
+    tab.click("TPBi")
+    tab.click("Put back on the shelf")
+    tab.visit("/")
+    expect tab.count(css(".material")) == 1
   })
 }

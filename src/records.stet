@@ -19,7 +19,13 @@ pub data Plan {
 
 // Only the batch in use holds anything back. So an old batch is freed by its successor's taking
 // its place here, and there's no way for two batches to be in use, or none.
-pub data Material { plan: Plan, batch_in_use: Text, added_at: Moment, is_on_order: Bool = false }
+pub data Material {
+  plan: Plan,
+  batch_in_use: Text,
+  added_at: Moment,
+  is_on_order: Bool = false,
+  is_archived: Bool = false,
+}
 
 // A material's first batch is its `baseline`. Every later one starts out `waiting`.
 pub type Status = baseline | waiting | passed(comparison_id: Text) | rejected | sent_back

@@ -13,7 +13,9 @@ const twelve_weeks = 84
 view ComparisonsScreen() at "/comparisons" in Shell {
   live materials = await Server.shelf.list()
   live past = await Server.comparisons.history(none)
-  live coming = @materials.sorted_by(it => advice.due_in(it) else Int.max_value())
+  live coming = @materials
+    .filter(it => not it.is_archived)
+    .sorted_by(it => advice.due_in(it) else Int.max_value())
 
   <title>"Comparisons"</title>
   <header>

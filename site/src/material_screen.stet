@@ -6,6 +6,7 @@ import ../../src/account
 import ../../src/comparisons
 import ../../src/inventory { ShownMaterial }
 import ../../src/log
+import ../../src/materials
 import ../../src/shelf
 import ./batch_card { BatchCard }
 import ./comparison_table { ComparisonTable }
@@ -33,6 +34,12 @@ view MaterialScreen(id: Text) at "/materials/{id}" in Shell {
       <p>{@material.plan.purpose}</p>
     </hgroup>
     if @is_steward {
+      <button
+        class="ghost"
+        on.click={await Server.materials.set_archived(id, not @material.is_archived)}
+      >
+        if @material.is_archived { "Put back on the shelf" } else { "Archive" }
+      </button>
       <button on.click={@open = :planning}>
         <Icon name={icons.sliders_horizontal}/>"Edit plan"
       </button>
@@ -42,7 +49,11 @@ view MaterialScreen(id: Text) at "/materials/{id}" in Shell {
     </button>
   </header>
   <Figures material={@material}/>
-  <Outlook material={@material} is_steward={@is_steward}/>
+  if @material.is_archived {
+    <p class="alert">"This material is archived, so it's left off the shelf and the schedule."</p>
+  } else {
+    <Outlook material={@material} is_steward={@is_steward}/>
+  }
   <section class="stack">
     <header class="row">
       <h2>"Batches"</h2>

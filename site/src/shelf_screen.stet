@@ -13,8 +13,10 @@ import ./plan_dialogs { NewMaterialDialog }
 view ShelfScreen(edit search: Text = "") at "/" in Shell {
   live materials = await Server.shelf.list()
   live is_steward = await Server.account.is_steward()
-  live found = @materials.filter(material => is_match(material, @search))
-  live pressing = @materials.filter(material => advice.urgency(material) is :now)
+  live stocked = @materials.filter(material => not material.is_archived)
+  live archived = @materials.filter(material => material.is_archived)
+  live found = @stocked.filter(material => is_match(material, @search))
+  live pressing = @stocked.filter(material => advice.urgency(material) is :now)
   var is_adding = false
 
   <title>"Shelf"</title>
@@ -34,7 +36,7 @@ view ShelfScreen(edit search: Text = "") at "/" in Shell {
       </span>
     </p>
   }
-  if @materials.is_empty() {
+  if @stocked.is_empty() {
     <div class="empty">
       <Icon name={icons.flask_conical}/>
       <h2>"Nothing on the shelf yet"</h2>
@@ -48,6 +50,14 @@ view ShelfScreen(edit search: Text = "") at "/" in Shell {
   <ul class="shelf">
     for material in @found { <MaterialCard material={material}/> }
   </ul>
+  if not @archived.is_empty() {
+    <nav class="row" aria-label="Archived materials">
+      <span class="muted">"Archived:"</span>
+      for material in @archived {
+        <a href="/materials/{material.id}">{material.plan.name}</a>
+      }
+    </nav>
+  }
   if @is_adding { <NewMaterialDialog on.close={@is_adding = false}/> }
 }
 
