@@ -52,7 +52,15 @@ export mutation record(
   id = tx.new_id()
   db.comparisons.insert(id, comparison)
   apply_outcome(edit db, id, comparison)
-  for position, portion in portions { deduct(edit db, edit tx, id, comparison, position, portion) }
+  for position, portion in portions {
+    // Every line that this adds is the comparison's, so none is an ordinary withdrawal.
+    invariant every key: Text {
+      identical(db.log.row(key), (old db).log.row(key))
+        or db.log.row(key)?.reason == :comparison(id)
+    }
+
+    deduct(edit db, edit tx, id, comparison, position, portion)
+  }
 }
 
 fn total_from(db: State, portions: [Portion], batch_id: Str) -> Stock {

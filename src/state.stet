@@ -57,34 +57,47 @@ pub State is saved_state.Stored {
     only_own_name = names.all_changes(before.names, (member_id, _, _) => member_id == tx.user_id)
     tx.guard_rule("only a steward can set someone else's name", only_own_name or is_steward)
 
-    tx.guard_rule(
+    kept_held = tx.keeps_rule(
       "a withdrawal never cuts into the held amount",
       rules.spares_held_amount(before, after),
     )
-    tx.guard_rule(
+    proved require kept_held
+
+    kept_approved = tx.keeps_rule(
       "experiments use only approved batches",
       rules.uses_approved_batches(before, after),
     )
-    tx.guard_rule(
+    proved require kept_approved
+
+    kept_waiting = tx.keeps_rule(
       "only a passed comparison approves a new batch",
       rules.approves_by_comparison(before, after),
     )
-    tx.guard_rule(
+    proved require kept_waiting
+
+    kept_old_batch = tx.keeps_rule(
       "only a passed comparison frees an old batch",
       rules.frees_by_comparison(before, after),
     )
-    tx.guard_rule(
+    proved require kept_old_batch
+
+    kept_roles = tx.keeps_rule(
       "a chemist can only withdraw, and undo their own withdrawals",
       is_steward or rules.is_chemists_work(before, after, tx),
     )
-    tx.guard_rule(
+    proved require kept_roles
+
+    kept_records = tx.keeps_rule(
       "records are signed, and never changed",
       rules.only_adds_signed_records(before, after, tx),
     )
-    tx.guard_rule(
+    proved require kept_records
+
+    kept_lines = tx.keeps_rule(
       "a line of the log fits its bottle and its reason",
       rules.lines_are_truthful(before, after),
     )
+    proved require kept_lines
   }
 
   // These tie the amounts to the log, so nothing can leave a bottle without facing the rules above.
@@ -99,7 +112,8 @@ pub State is saved_state.Stored {
       totals_before: before.bottles,
       total: bottle => bottle.left.units,
     )
-    checks.guard_rule("a bottle has the sum of its lines", bottles_add_up)
+    kept_bottles_add_up = checks.keeps_rule("a bottle has the sum of its lines", bottles_add_up)
+    proved require kept_bottles_add_up
 
     batches_add_up = log.totals_match(
       before.log,
@@ -109,6 +123,7 @@ pub State is saved_state.Stored {
       totals_before: before.batches,
       total: batch => batch.left.units,
     )
-    checks.guard_rule("a batch has the sum of its lines", batches_add_up)
+    kept_batches_add_up = checks.keeps_rule("a batch has the sum of its lines", batches_add_up)
+    proved require kept_batches_add_up
   }
 }

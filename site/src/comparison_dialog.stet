@@ -23,6 +23,7 @@ pub view ComparisonDialog(material: ShownMaterial, candidate: ShownBatch, on.clo
   }
 
   <FormDialog title="Compare lot {@new_lot} with lot {@old_lot}" on.close={on.close()}>
+    // allow(unchecked-edit): The hidden fields only name bottles, and `save` passes a Seen.
     <form on.submit={await save(form)}>
       <p class="muted">
         "Enter what the comparison used. The plan allows for {mg(material.plan.held)} of the old lot."

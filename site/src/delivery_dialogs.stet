@@ -9,6 +9,7 @@ pub view ReceiveDialog(material: ShownMaterial, on.close) {
   live current = material.in_use
 
   <FormDialog title="Receive a batch of {material.plan.name}" on.close={on.close()}>
+    // allow(unchecked-edit): The supplier and the place are only suggestions for a new batch.
     <form
       on.submit={
         await Server.deliveries.receive(material.id, form)
@@ -27,6 +28,7 @@ pub view ReceiveDialog(material: ShownMaterial, on.close) {
 
 pub view MoreBottlesDialog(batch: ShownBatch, on.close) {
   <FormDialog title="More of lot {batch.lot.number}" on.close={on.close()}>
+    // allow(unchecked-edit): The place is only a suggestion for new bottles.
     <form
       on.submit={
         await Server.deliveries.add_bottles(batch.id, form)

@@ -22,6 +22,7 @@ pub view TakeDialog(material: ShownMaterial, bottle: Int? = none, on.close) {
   }
 
   <FormDialog title="Take {material.plan.name}" on.close={on.close()}>
+    // allow(unchecked-edit): This only adds a withdrawal, and replaces nothing.
     <form on.submit={await save(form)}>
       <fieldset class="choices">
         <legend>"From"</legend>
