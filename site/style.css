@@ -4,8 +4,13 @@
 @palette { color: #2f55d4; gray: cool }
 
 .account { display: flex; align-items: center; gap: .5rem; color: inherit; text-decoration: none }
+.alert { max-width: none }
+.refusal { display: grid; gap: 1rem; justify-items: center; padding: 4rem 1.5rem; text-align: center }
 .short-form { max-width: 28rem }
 
+.lobby { display: grid; grid-template-columns: repeat(auto-fit, minmax(min(20rem, 100%), 1fr)); gap: 2rem 4rem; align-content: center; align-items: center; max-width: 58rem; min-height: 100dvh; margin-inline: auto; padding: 1.5rem }
+.lobby .mark { width: 6rem }
+.lobby .app-name { font-size: 2rem; font-weight: 700; line-height: 1.15; letter-spacing: -.02em }
 .sign-in { width: 100%; max-width: 24rem; margin-inline: auto }
 .signed-out { visibility: hidden }
 .sign-in-again { width: 26rem; border: 0; background: none; box-shadow: none }
@@ -37,7 +42,8 @@ fieldset[name=code] { display: contents }
 .choices label:has(:checked) { border-color: var(--primary); background: color-mix(in srgb, var(--primary) 7%, transparent) }
 .choices small { display: block; color: var(--muted-foreground) }
 .choices .limit { margin-inline-start: auto; white-space: nowrap; font-variant-numeric: tabular-nums }
-header > input[type=search] { flex: 0 1 15rem; width: auto; min-width: 8rem }
+header > input[type=search] { margin: 0; flex: 0 1 15rem; width: auto; min-width: 8rem }
+.portions legend { font-weight: 600 }
 .portions { display: grid; gap: .75rem; min-width: 0; padding: 0; border: 0 }
 
 .two-lines .status { font-weight: 600 }

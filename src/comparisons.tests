@@ -135,7 +135,9 @@ test "the steward records a pass, and the old lot's remainder is offered first" 
 
     expect tab.texts(css(".batch h3")) == ["Lot B2 In use", "Lot A1 Freed"]
     expect tab.texts(css(".stats dd:first-of-type"))[..3] == ["26", "1,090 mg", "150 mg"]
-    expect tab.is_visible("with 380 mg from older lots")
+    expect tab.texts(css(".batch .amounts"))
+      == ["710 mg free and 150 mg held", "All 380 mg is free"]
+    expect tab.is_visible("including 380 mg from older lots")
     expect tab.texts(css("[aria-label='Past comparisons'] tbody td")) == [
       "TPBi", "B2 140 mg used", "A1 120 mg used", "Passed", "EQE within 2%", "Mar 1, 2027 by Sam",
     ]

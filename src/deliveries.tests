@@ -83,6 +83,7 @@ test "the steward receives a batch, corrects its label and sends it back" with t
     tab.click("Change lot B2")
     tab.click("Send back")
     tab.click("Send it back")
+    tab.click("Show 1 finished batch")
     expect tab.texts(css(".batch h3")) == ["Lot A1 In use", "Lot B2 Sent back"]
   })
 }

@@ -11,35 +11,34 @@ import ./bottle_row { BottleRow }
 import ./comparison_dialog { ComparisonDialog }
 import ./delivery_dialogs { LotDialog, MoreBottlesDialog }
 import ./vial { Vial }
+import ./words { mg }
 
 pub view BatchCard(material: ShownMaterial, batch: ShownBatch, is_steward: Bool) {
   var is_comparing = false
 
   <article class="card batch" aria-label="Lot {batch.lot.number}">
-    <Vial batch={batch}/>
-    <div class="stack">
-      <header class="row">
-        <hgroup>
-          <h3>
-            "Lot {batch.lot.number} "
-            <span class="badge {tone(batch.standing)}">{batch.standing.label}</span>
-          </h3>
-          <p>{origin(batch)}</p>
-        </hgroup>
-        if is_steward and batch.standing is :waiting {
-          <button
-            aria-label="Record a comparison of lot {batch.lot.number}"
-            on.click={@is_comparing = true}
-          >
-            <Icon name={icons.blend}/>"Record comparison"
-          </button>
-        }
-        if is_steward { <BatchMenu batch={batch}/> }
-      </header>
-      <ul class="list">
-        for bottle in batch.bottles { <BottleRow bottle={bottle} is_steward={is_steward}/> }
-      </ul>
+    <Vial batches={[batch]}/>
+    <div class="about">
+      <h3>
+        "Lot {batch.lot.number} "
+        <span class="badge {tone(batch.standing)}">{batch.standing.label}</span>
+      </h3>
+      <p class="muted">{origin(batch)}</p>
+      if is_steward and batch.standing is :waiting {
+        <button
+          aria-label="Record a comparison of lot {batch.lot.number}"
+          on.click={@is_comparing = true}
+        >
+          <Icon name={icons.blend}/>"Record comparison"
+        </button>
+      } else {
+        <p class="amounts">{amounts(batch)}</p>
+      }
     </div>
+    if is_steward { <BatchMenu batch={batch}/> }
+    <ul class="list">
+      for bottle in batch.bottles { <BottleRow bottle={bottle} is_steward={is_steward}/> }
+    </ul>
     if @is_comparing {
       <ComparisonDialog material={material} candidate={batch} on.close={@is_comparing = false}/>
     }
@@ -87,6 +86,15 @@ table tone(standing: Standing) -> Literal {
   :waiting   => "warning"
   :rejected  => "danger"
   :sent_back => ""
+}
+
+fn amounts(batch: ShownBatch) -> Text {
+  match batch.standing {
+    :in_use => "{mg(batch.free)} free and {mg(batch.held)} held"
+    :freed => if batch.left == 0 { "Used up" } else { "All {mg(batch.free)} is free" }
+    :waiting => "Not for experiments until it passes"
+    :rejected | :sent_back => "Not for experiments"
+  }
 }
 
 fn origin(batch: ShownBatch) -> Text {

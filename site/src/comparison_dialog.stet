@@ -84,7 +84,7 @@ fn named(batch: ShownBatch) -> NamedBatch { NamedBatch { id: batch.id, lot: batc
 fn consequence(outcome: Outcome, old_lot: Str, new_lot: Str) -> Text {
   match outcome {
     :passed => "Lot {new_lot} goes into use, and the rest of lot {old_lot} is freed."
-    :failed => "Lot {new_lot} is never used, and lot {old_lot} stays held."
-    :inconclusive => "Lot {new_lot} waits for another try, and lot {old_lot} stays held."
+    :failed => "Lot {new_lot} is rejected, and lot {old_lot} stays in use."
+    :inconclusive => "Lot {new_lot} waits for another try, and lot {old_lot} stays in use."
   }
 }

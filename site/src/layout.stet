@@ -20,8 +20,23 @@ pub view Layout(children: view()) {
 }
 
 // Goes around the screens that a visitor can see.
-pub view Lobby(children: view()) in Layout {
-  <main class="flow narrow">children()</main>
+pub view Lobby(children: view()) in Layout { <Welcome>children()</Welcome> }
+
+pub view Welcome(children: view()) {
+  <div class="lobby">
+    <div class="stack">
+      <svg class="mark" viewBox="0 0 96 60" aria-hidden="true">
+        <circle cx="30" cy="30" r="30" fill="var(--locked)"/>
+        <circle cx="66" cy="30" r="30" fill="var(--free)"/>
+        <path d="M48 6a30 30 0 0 1 0 48a30 30 0 0 1 0-48" fill="var(--held)"/>
+      </svg>
+      <p class="app-name">"Save Some for the Overlap"</p>
+      <p class="muted">
+        "The lab's bottle register. It holds back enough of each old batch to compare it with its replacement."
+      </p>
+    </div>
+    <main class="stack">children()</main>
+  </div>
 }
 
 // Goes around the screens that need an account.

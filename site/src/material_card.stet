@@ -11,7 +11,7 @@ pub view MaterialCard(material: ShownMaterial) {
   var is_taking = false
 
   <li class="card material">
-    <Vial batch={material.in_use}/>
+    <Vial batches={material.others.filter(it => it.free > 0) + [material.in_use]}/>
     <div class="facts">
       <hgroup>
         <h2><a href="/materials/{material.id}">{material.plan.name}</a></h2>

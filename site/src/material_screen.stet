@@ -4,7 +4,7 @@ import icons { Icon }
 import extra/data_table { Query }
 import ../../src/account
 import ../../src/comparisons
-import ../../src/inventory { ShownMaterial }
+import ../../src/inventory { ShownBatch, ShownMaterial }
 import ../../src/log
 import ../../src/materials
 import ../../src/shelf
@@ -24,7 +24,6 @@ view MaterialScreen(id: Text) at "/materials/{id}" in Shell {
   live material = await Server.shelf.material(id)
   live past = await Server.comparisons.history(id)
   live is_steward = await Server.account.is_steward()
-  live batches = [@material.in_use] + @material.others.reversed()
   var open: OpenForm? = none
 
   <title>{@material.plan.name}</title>
@@ -63,9 +62,7 @@ view MaterialScreen(id: Text) at "/materials/{id}" in Shell {
         </button>
       }
     </header>
-    for batch in @batches {
-      <BatchCard material={@material} batch={batch} is_steward={@is_steward}/>
-    }
+    <Batches material={@material} is_steward={@is_steward}/>
   </section>
   if not @past.is_empty() {
     <section class="stack">
@@ -81,6 +78,29 @@ view MaterialScreen(id: Text) at "/materials/{id}" in Shell {
     some(:receiving) => <ReceiveDialog material={@material} on.close={@open = none}/>
     none => {}
   }
+}
+
+view Batches(material: ShownMaterial, is_steward: Bool) {
+  var shows_all = false
+  live batches = [material.in_use] + material.others.reversed()
+  live finished_count = @batches.count(is_finished)
+
+  <div class="batches">
+    for batch in @batches if @shows_all or not is_finished(batch) {
+      <BatchCard material={material} batch={batch} is_steward={is_steward}/>
+    }
+  </div>
+  if @finished_count > 0 and not @shows_all {
+    <div>
+      <button class="link" on.click={@shows_all = true}>
+        "Show {@finished_count.with_noun("finished batch", "finished batches")}"
+      </button>
+    </div>
+  }
+}
+
+fn is_finished(batch: ShownBatch) -> Bool {
+  batch.standing is :rejected | :sent_back or (batch.standing is :freed and batch.left == 0)
 }
 
 view MaterialLog(id: Text) {
@@ -108,7 +128,7 @@ view Figures(material: ShownMaterial) {
       <dt><span class="key free">"Free to use"</span></dt>
       <dd>{mg(material.free)}</dd>
       if @freed > 0 {
-        <dd>"with {mg(@freed)} from older lots"</dd>
+        <dd>"including {mg(@freed)} from older lots"</dd>
       } else {
         <dd>"of lot {material.in_use.lot.number}"</dd>
       }

@@ -1,5 +1,6 @@
 // When a material's comparison must be run, and the use that this was worked out from.
 import calls
+import locale
 import ../../src/forecast { Schedule }
 import ../../src/inventory { ShownMaterial }
 import ../../src/materials
@@ -68,10 +69,11 @@ view DaysAhead(material: ShownMaterial, dates: Schedule) {
 view DailyUse(material: ShownMaterial) {
   live most = max(1, material.daily_use.map(it => it.units).max() else 0)
   live pace = material.pace
+  live weekly = (@pace.used * 7).div(@pace.days, :half_up)
 
   <div class="card stack usage">
     <hgroup>
-      <h2>"{mg((@pace.used * 7).div(@pace.days, :half_up))} a week"</h2>
+      <h2>"{locale.number(@weekly, max_decimals: 1)} mg a week"</h2>
       <p>"Experiments took {mg(@pace.used)} in the last {days(@pace.days)}."</p>
     </hgroup>
     <div class="days" role="img" aria-label="Use on each of the last 28 days">

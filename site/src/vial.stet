@@ -1,4 +1,4 @@
-// A drawing of a batch, as if it were all in one bottle. What's held lies under what's free.
+// A drawing of some batches, as if they were all in one bottle. What's held lies under what's free.
 import ../../share/amounts { Mg }
 import ../../src/inventory { ShownBatch }
 import ./words { mg }
@@ -7,17 +7,20 @@ import ./words { mg }
 const floor = 102.0
 const depth = 70.0
 
-pub view Vial(batch: ShownBatch) {
-  // A weighing can find more than the label said.
-  live full = max(batch.bottles.sum(it => it.size.units), batch.left.units)
-  live level = height(batch.left, @full)
-  live held = height(batch.held, @full)
+pub view Vial(batches: List<ShownBatch>) {
+  live left = batches.sum(it => it.left)
+  live (free, held) = (batches.sum(it => it.free), batches.sum(it => it.held))
+  live is_locked = batches.all(it => it.standing is not :in_use | :freed)
+
+  // A weighing can find more than the labels said.
+  live full = max(@left, batches.sum(it => it.bottles.sum(bottle => bottle.size)))
+  live (level, held_level) = (height(@left, @full), height(@held, @full))
 
   <svg
     class="vial"
     viewBox="0 0 60 108"
     role="img"
-    aria-label="{mg(batch.free)} free and {mg(batch.held)} held"
+    aria-label="{mg(@free)} free and {mg(@held)} held"
   >
     <rect class="cap" x="15" y="2" width="30" height="13" rx="3"/>
     <path
@@ -27,17 +30,17 @@ pub view Vial(batch: ShownBatch) {
     <g class="contents">
       <rect
         class="level"
-        class.locked={batch.standing is not :in_use | :freed}
+        class.locked={@is_locked}
         x="8"
         y={floor - @level}
         width="44"
         height={@level}
       />
-      <rect class="held" x="8" y={floor - @held} width="44" height={@held}/>
+      <rect class="held" x="8" y={floor - @held_level} width="44" height={@held_level}/>
     </g>
   </svg>
 }
 
-fn height(amount: Mg, full: Int) -> F64 {
-  (depth * F64(amount.units) / F64(full) * 10.0).round() / 10.0
+fn height(amount: Mg, full: Mg) -> F64 {
+  (depth * F64(amount.units) / F64(full.units) * 10.0).round() / 10.0
 }
