@@ -68,6 +68,21 @@ test "a visitor can't take anything, and nobody can take from a bottle that isn'
   })
 }
 
+test "an amount that's negative, zero, too fine or too large is refused by the server itself" {
+  play(() => {
+    lab = open_lab()
+    for amount in ["-5", "0", "0.001", "1e30", "5"] {
+      reply = lab.ann.post(
+        "/_calls/withdrawals/record",
+        `{"bottle":1,"experiment":"","amount":` + amount + "}",
+      )
+      expect reply.status() == if amount == "5" { 200 } else { 400 }
+    }
+
+    expect lab.shown().in_use.left == 495
+  })
+}
+
 // ## Through the page
 
 test "a chemist takes from the shelf, and everyone's screen follows" with test_tabs {

@@ -1,0 +1,82 @@
+#!/usr/bin/env node
+// Runs the built server on real cores and a real disk. Many callers race for one material until
+// only the held amount is left, which makes a log of several years' length. That then has to
+// survive a kill, and be read and searched whole.
+import assert from "node:assert/strict";
+import { spawn } from "node:child_process";
+import { once } from "node:events";
+import { mkdtempSync, rmSync } from "node:fs";
+import { tmpdir } from "node:os";
+import { join } from "node:path";
+import { setTimeout as sleep } from "node:timers/promises";
+
+const { PROGRAM, URL } = process.env;
+const [bottles, bottleSize, held, callers] = [50, 403, 150, 50];
+const withdrawals = bottles * bottleSize - held;
+const admin = { email: "admin@example.com", password: "a-long-test-password" };
+const data = mkdtempSync(join(tmpdir(), "busy-lab-"));
+let server;
+let cookie = "";
+
+async function start() {
+  const env = { ...process.env, DATA: data, ADMIN_EMAIL: admin.email, ADMIN_PASSWORD: admin.password };
+  server = spawn(PROGRAM, { env, stdio: "ignore", timeout: 300_000 });
+  for (let tries = 0; tries < 600; tries++) {
+    if (await fetch(`${URL}/healthz`).then((reply) => reply.ok, () => false)) return;
+    await sleep(100);
+  }
+  assert.fail("the server didn't start");
+}
+
+async function kill() {
+  if (server.kill("SIGKILL")) await once(server, "exit");
+}
+
+function post(name, body) {
+  const headers = { "content-type": "application/json", origin: URL, cookie };
+  return fetch(`${URL}/_calls/${name}`, { method: "POST", headers, body: JSON.stringify(body) });
+}
+
+async function call(name, body) {
+  const began = Date.now();
+  const reply = await post(name, body);
+  const text = await reply.text();
+  assert.equal(reply.status, 200, text);
+  console.log(`${name} took ${Date.now() - began} ms`);
+  return JSON.parse(text);
+}
+
+// Takes a milligram at a time until it's refused, and returns how many it got.
+async function drain(bottle) {
+  for (let taken = 0; ; taken++) {
+    const reply = await post("withdrawals/record", { bottle, amount: 1, experiment: `run ${taken}` });
+    const text = await reply.text();
+    if (reply.status === 400) return taken;
+    assert.equal(reply.status, 200, text);
+  }
+}
+
+try {
+  await start();
+  const signedIn = await post("account/sign_in", admin);
+  cookie = signedIn.headers.getSetCookie().map((line) => line.split(";")[0]).join("; ");
+  const id = await call("materials/add", {
+    plan: { name: "TPBi", purpose: "", experiment_size: 1, held, comparison_days: 5, delivery_days: 21 },
+    lot: { number: "A1", supplier: "" },
+    bottles: { count: bottles, size: bottleSize, place: "" },
+  });
+
+  const taken = await Promise.all(Array.from({ length: callers }, (_, i) => drain(1 + (i % bottles))));
+  assert.equal(taken.reduce((a, b) => a + b), withdrawals);
+
+  await kill();
+  await start();
+  assert.equal((await call("shelf/material", { id })).in_use.left, held);
+  assert.equal((await call("log/page", { query: {} })).total, withdrawals + bottles);
+  assert.equal((await call("log/page", { query: { search: "run" } })).total, withdrawals);
+  const sheet = await fetch(`${URL}/log.csv`, { headers: { cookie } }).then((reply) => reply.text());
+  assert.equal(sheet.trim().split("\r\n").length, 1 + withdrawals + bottles);
+} finally {
+  await kill();
+  rmSync(data, { recursive: true });
+}
