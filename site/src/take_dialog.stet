@@ -9,10 +9,10 @@ import ./words { mg }
 
 data Source { lot: Text, is_freed: Bool, bottle: ShownBottle }
 
-pub view TakeDialog(material: ShownMaterial, bottle: Int? = none, on.close) {
+pub view TakeDialog(material: ShownMaterial, on.close) {
   // The choice is fixed when the form opens. If it followed the shelf, someone else's withdrawal
   // could switch it to a bottle that this chemist isn't holding.
-  var chosen = bottle else suggested_bottle(material)
+  var chosen = suggested_bottle(material)
   live choices = sources(material).filter(it => it.bottle.free > 0 or it.bottle.number == @chosen)
 
   fn save(amount: Amount, experiment: Detail) {
