@@ -5,7 +5,7 @@ import server/backend { Staff, Tx }
 import ../share/amounts { Amount }
 import ./access
 import ./ledger
-import ./records { Batch, Bottle, Detail, Lot, Status }
+import ./records { Batch, Bottle, Detail, Lot }
 import ./state { State }
 
 pub type BottleCount = Int where 1 <= it <= 50, "Enter from 1 to 50 bottles."
@@ -27,7 +27,9 @@ export mutation receive(
 ) {
   _ = access.material(db, material_id)
   check_lot_is_new(db, material_id, lot)
-  _ = add_batch(edit db, edit tx, material_id, lot, :waiting, bottles)
+  id = tx.new_id()
+  db.batches.insert(id, Batch { material_id, lot, status: :waiting, arrived_at: tx.now })
+  shelve(edit db, edit tx, id, bottles)
   close_order(edit db, material_id)
 }
 
@@ -77,21 +79,7 @@ fn check_lot_is_new(db: State, material_id: Str, lot: Lot) {
 
 fn is_same_lot(a: Lot, b: Lot) -> Bool { unicode.name_key(a.number) == unicode.name_key(b.number) }
 
-pub fn add_batch(
-  edit db: State,
-  edit tx: Tx,
-  material_id: Str,
-  lot: Lot,
-  status: Status,
-  bottles: Bottles,
-) -> Text {
-  id = tx.new_id()
-  db.batches.insert(id, Batch { material_id, lot, status, arrived_at: tx.now })
-  shelve(edit db, edit tx, id, bottles)
-  id
-}
-
-fn shelve(edit db: State, edit tx: Tx, batch_id: Str, bottles: Bottles) {
+pub fn shelve(edit db: State, edit tx: Tx, batch_id: Str, bottles: Bottles) {
   for _ in 0..bottles.count {
     number = db.bottles.size() + 1  // Bottles are never removed, so this is unused.
     db.bottles.insert(number, Bottle { batch_id, place: bottles.place, size: bottles.size })

@@ -5,7 +5,7 @@ import server/backend { Staff, Tx }
 import ./access
 import ./deliveries { Bottles }
 import ./inventory { Stocking }
-import ./records { Lot, Material, Plan }
+import ./records { Batch, Lot, Material, Plan }
 import ./state { State }
 
 // The first batch has nothing to be compared with, so it's in use at once. Returns the material's
@@ -18,10 +18,11 @@ export mutation add(
   lot: Lot,
   bottles: Bottles,
 ) -> Text {
-  id = tx.new_id()
+  (id, batch_id) = (tx.new_id(), tx.new_id())
   check_name(db, id, plan.name)
-  batch_in_use = deliveries.add_batch(edit db, edit tx, id, lot, :baseline, bottles)
-  db.materials.insert(id, Material { plan, batch_in_use, added_at: tx.now })
+  db.materials.insert(id, Material { plan, batch_in_use: batch_id, added_at: tx.now })
+  db.batches.insert(batch_id, Batch { material_id: id, lot, status: :baseline, arrived_at: tx.now })
+  deliveries.shelve(edit db, edit tx, batch_id, bottles)
   id
 }
 

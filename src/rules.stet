@@ -26,7 +26,7 @@ pub fn uses_approved_batches(before: State, after: State) -> Bool {
 pub fn approves_by_comparison(before: State, after: State) -> Bool {
   after.batches.all_changes(before.batches, (id, old_batch, new_batch) => {
     batch = new_batch else return false
-    previous = old_batch else return may_begin_as(before, batch)
+    previous = old_batch else return may_begin_as(before, after, id, batch)
     if batch.material_id != previous.material_id { return false }
     if batch.status == previous.status { return true }
     previous.status is :waiting
@@ -35,9 +35,12 @@ pub fn approves_by_comparison(before: State, after: State) -> Bool {
   })
 }
 
-fn may_begin_as(before: State, batch: Batch) -> Bool {
-  batch.status is :waiting
-    or (batch.status is :baseline and not before.materials.has(batch.material_id))
+// The one batch that needs no comparison is the one that a new material starts out using.
+fn may_begin_as(before: State, after: State, id: Str, batch: Batch) -> Bool {
+  if batch.status is :waiting { return true }
+  batch.status is :baseline
+    and not before.materials.has(batch.material_id)
+    and after.materials.get(batch.material_id)?.batch_in_use == id
 }
 
 pub fn frees_by_comparison(before: State, after: State) -> Bool {

@@ -119,6 +119,20 @@ test "only a passed comparison with the batch in use approves a new batch" {
   expect broken_by("sam", (db, _) => db.batches.put("next", batch_of_tpbi(:waiting))) == ""
 }
 
+test "a new material has just one batch that needs no comparison" {
+  is_second = each(false, true)
+  broken = broken_by("sam", (db, _) => {
+    var material = db.materials.get("tpbi") else panic("it's in the sample")
+    (material.plan.name, material.batch_in_use) = ("NPB", "first")
+    db.materials.put("npb", material)
+    baseline = Batch { ..batch_of_tpbi(:baseline), material_id: "npb" }
+    db.batches.put("first", baseline)
+    if is_second { db.batches.put("second", baseline) }
+  })
+
+  expect if is_second { broken.contains("approves a new batch") } else { broken == "" }
+}
+
 test "only a passed comparison frees an old batch" {
   expect broken_by("sam", (db, _) => put_in_use(edit db, each("new", "")))
     .contains("frees an old batch")
