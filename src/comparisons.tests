@@ -2,8 +2,9 @@ import tasks
 import test_tabs { BrowserTab, css }
 import server/scenarios { kill, start, wait }
 import ./inventory { ShownMaterial }
-import ./lab { Lab, open_lab, taking }
+import ./lab { Lab, bottles, lot, open_lab, plan_for, taking }
 import ./main { play }
+import ./materials
 
 with scenarios
 
@@ -100,6 +101,18 @@ test "of two batches that pass together against the same one, only one replaces 
       expect replies.count(reply => reply.contains("changed since you saw it")) == 1
       expect lab.shown().others.map(it => it.standing) == [:freed, :waiting]
     })
+  })
+}
+
+test "the history is newest first, and a material has only its own" {
+  play(() => {
+    lab = lab_with_new_batch()
+    npb = lab.sam.send(Server.materials.add(plan_for("NPB"), lot("N1"), bottles(300)))
+    lab.sam.send(lab.comparing("B2", :inconclusive, [(1, 9), (2, 9)]))
+    lab.sam.send(lab.comparing("B2", :failed, [(1, 9), (2, 9)]))
+    expect lab.ann.send(Server.comparisons.history(none)).map(it => it.outcome)
+      == [:failed, :inconclusive]
+    expect lab.ann.send(Server.comparisons.history(npb)).is_empty()
   })
 }
 

@@ -1,6 +1,7 @@
 import calls { Seen }
 import server/scenarios { wait }
-import ./lab { lines_for, open_lab, plan_for, taking, weighing }
+import ./deliveries
+import ./lab { bottles, lines_for, open_lab, plan_for, taking, weighing }
 import ./main { play }
 import ./materials
 import ./withdrawals
@@ -56,9 +57,12 @@ test "the next step goes from ordering to waiting to comparing, and round again"
     expect lab.ann.send(ordering) fails e and e.kind is :forbidden
     lab.sam.send(ordering)
     expect lab.shown().next_step is :await_delivery
+    lab.sam.send(Server.deliveries.add_bottles(lab.shown().in_use.id, bottles(100)))
+    expect lab.shown().next_step is :order
+    lab.sam.send(Server.materials.set_ordered(Seen.of(lab.shown().stocking), true))
     lab.receive("B2")
     expect lab.shown().next_step is :compare
-    lab.sam.send(lab.comparing("B2", :failed, [(1, 9), (2, 9)]))
+    lab.sam.send(lab.comparing("B2", :failed, [(1, 9), (3, 9)]))
     expect lab.shown().next_step is :order
 
     // A press from before the delivery mustn't hide that another has to be ordered.

@@ -85,6 +85,10 @@ test "the lab's schedule has the most pressing first, and the shelf warns of tho
       "TPBi 7 experiments left Compare by Mar 24 Order a new batch by Mar 3",
       "Alq3 8 experiments left No recent use No new batch is on order",
     ]
+    expect tab.texts(css(".status.warning")) == ["Compare by Mar 24"]
+    expect tab.texts(css(".axis span")) == ["Today", "Mar 22", "Apr 12", "May 3"]
+    expect tab.attribute(css(".lane:nth-child(3) .supply"), "style")
+      == "inset-inline-start: 0%; width: 33.3%;"
     expect tab.is_visible("No comparison has been recorded yet.")
   })
 }

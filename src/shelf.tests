@@ -63,3 +63,19 @@ test "a steward adds a material, and is told of a mistake" {
     expect tab.texts(css(".count")) == ["5 experiments left", "8 experiments left"]
   })
 }
+
+test "a card draws the freed remainder too, but doesn't suggest one that's too small" {
+  play(() => {
+    lab = open_lab()
+    for number in ["B2", "C3"] { lab.receive(number) }
+    lab.sam.send(lab.comparing("B2", :passed, [(1, 470), (2, 280)]))
+    tab = lab.ann.open_tab("/")
+
+    // Lots A1 and B2 came to 1,500 mg, of which 30 mg and 720 mg are left. Lot C3 doesn't count.
+    expect tab.is_visible("600 mg free")
+    expect tab.attribute(css(".vial .level"), "height") == "35"
+    expect tab.attribute(css(".vial .held"), "height") == "7"
+    tab.click("Take TPBi")
+    expect tab.is_checked("Bottle 2")
+  })
+}
