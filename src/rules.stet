@@ -1,7 +1,7 @@
 // The rules of NOTES.md, each as a test of one change to the State. `State.rules` applies them.
 // They call none of the code that the mutations decide with, so a slip there can't excuse itself.
 import server/saved_state { Tx }
-import ./records { Batch, Entry }
+import ./records { Batch, Bottle, Entry }
 import ./state { State }
 
 pub fn spares_held_amount(before: State, after: State) -> Bool {
@@ -72,10 +72,10 @@ pub fn is_chemists_work(before: State, after: State, tx: Tx) -> Bool {
   after.materials.all_changes(before.materials, (_, _, _) => false)
     and after.comparisons.all_changes(before.comparisons, (_, _, _) => false)
     and after.batches.all_changes(before.batches, (_, was, now) => {
-      was is some(a) and now is some(b) and a.lot == b.lot and a.status == b.status
+      was is some(a) and now is some(b) and Batch { ..a, left: b.left } == b
     })
     and after.bottles.all_changes(before.bottles, (_, was, now) => {
-      was is some(a) and now is some(b) and a.place == b.place and a.size == b.size
+      was is some(a) and now is some(b) and Bottle { ..a, left: b.left } == b
     })
     and after.log.all_new_values(
       before.log,

@@ -148,6 +148,14 @@ test "a chemist can only withdraw, and undo their own withdrawals" {
   expect broken_by("ann", (db, _) => force_pass(edit db, "ann")).contains(rule)
   expect broken_by("ann", (db, _) => set_status(edit db, "new", :sent_back)).contains(rule)
   expect broken_by("ann", (db, _) => {
+    _ = db.batches.update("old", it => { it.arrived_at += 1h })
+  }).contains(rule)
+
+  expect broken_by("ann", (db, _) => {
+    _ = db.bottles.update(1, it => { it.size = 1 })
+  }).contains(rule)
+
+  expect broken_by("ann", (db, _) => {
     _ = db.materials.update("tpbi", it => { it.plan.held = 1 })
   }).contains(rule)
 }
