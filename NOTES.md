@@ -8,6 +8,7 @@ The brief is silent on these. Each says what the app does today.
 - **What if the old batch is all gone,** as after a spill? The steward may compare the new one with earlier results, and has to say which. Otherwise the material could never be used again.
 - **Can a wrong outcome be taken back?** No, since chemists may already have acted on it. The page says what will happen, and asks first.
 - **When "must" the comparison be run?** Early enough to finish before the ordinary experiments run out, at the pace of the last four weeks.
+- **May the steward lower the held amount?** Yes, to anything above zero, and the difference is then free. The log doesn't record changes to a plan.
 
 ## Rules that always hold
 Who may see and do what:
@@ -22,7 +23,7 @@ What happens to the material:
 
 1. An ordinary withdrawal never cuts into the amount held for comparison, even when two chemists save together, and even if it's a steward's.
 2. Nobody takes from a new batch for an experiment until a steward has recorded a passed comparison with the batch in use.
-3. A passed comparison frees what's left of the old batch, and nothing else does. The new batch then holds the amount back in its turn.
+3. The batch in use goes on holding the amount back until a new one passes. That frees what's left of it, and the new batch holds the amount back in its turn.
 4. Nobody takes more than a bottle has.
 5. Every milligram is accounted for: what a bottle or a batch has is the sum of its lines in the log.
 6. Nobody changes or removes a line of the log or a comparison, or records one in someone else's name.
@@ -36,7 +37,9 @@ What happens to the material:
 - The pace is what was taken for experiments in the last 28 days, less what was undone. For a newer material it's over the days since it was added, counted as at least 7.
 - With no pace, or if nothing has to be ordered for over a year, there's no date. With no experiments left, the comparison is due now.
 - A replacement has to be ordered earlier than the comparison, by the days that a delivery takes. Marking it as ordered quiets that reminder until the material's next delivery.
-- Weighing a bottle records what's really there, so it can show that the held amount is short. A withdrawal can't be undone once its bottle has been weighed since, as the weighing has already counted it.
+- What a comparison used comes off its bottles when the outcome is recorded. It has to have used some of both batches, and may use more or less than was held.
+- More bottles of a lot that's already in the register join its batch, and need no comparison of their own.
+- Weighing a bottle records what's really there, so it can show that the held amount is short. A difference needs a note. A withdrawal can't be undone once its bottle has been weighed since, as the weighing has already counted it.
 - Two materials can't share a name, and two batches of a material can't share a lot number, whatever their capitals.
 - A steward can send back a batch that's still waiting. It can never be used, and its lot number is free again.
 - An archived material leaves the shelf and the schedule. Its rules still hold.
