@@ -6,6 +6,7 @@ import server/saved_state
 import server/store { InMemory, Table }
 import ./indexes { BatchIndexes, BottleIndexes, EntryIndexes, MaterialIndexes }
 import ./records { Batch, Bottle, Comparison, Detail, Entry, Material }
+import ./references
 import ./roles { Role }
 import ./rules
 
@@ -98,9 +99,15 @@ pub State is saved_state.Stored {
       rules.lines_are_truthful(before, after),
     )
     proved require kept_lines
+
+    // Only the tests that break a rule on purpose skip the proof.
+    if not tx.skips_proof {
+      proved require if references.are_sound(before) { references.are_sound(after) }
+    }
   }
 
-  // These tie the amounts to the log, so nothing can leave a bottle without facing the rules above.
+  // These tie the amounts to the log, so nothing can leave a bottle without facing the rules above,
+  // and tie the rows to one another.
   fn invariants(before: State, after: State, edit checks: saved_state.Checks) {
     State { batches, bottles, log, .. } = after
 
@@ -125,5 +132,11 @@ pub State is saved_state.Stored {
     )
     kept_batches_add_up = checks.keeps_rule("a batch has the sum of its lines", batches_add_up)
     proved require kept_batches_add_up
+
+    kept_in_use = checks.keeps_rule(
+      "a material's batch in use is its own, and is approved",
+      references.uses_own_approved_batch(before, after),
+    )
+    proved require kept_in_use
   }
 }

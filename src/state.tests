@@ -119,18 +119,38 @@ test "only a passed comparison with the batch in use approves a new batch" {
   expect broken_by("sam", (db, _) => db.batches.put("next", batch_of_tpbi(:waiting))) == ""
 }
 
+fn add_npb(edit db: State, batch_in_use: Str) {
+  var material = db.materials.get("tpbi") else panic("it's in the sample")
+  (material.plan.name, material.batch_in_use) = ("NPB", batch_in_use)
+  db.materials.put("npb", material)
+}
+
 test "a new material has just one batch that needs no comparison" {
   is_second = each(false, true)
   broken = broken_by("sam", (db, _) => {
-    var material = db.materials.get("tpbi") else panic("it's in the sample")
-    (material.plan.name, material.batch_in_use) = ("NPB", "first")
-    db.materials.put("npb", material)
+    add_npb(edit db, "first")
     baseline = Batch { ..batch_of_tpbi(:baseline), material_id: "npb" }
     db.batches.put("first", baseline)
     if is_second { db.batches.put("second", baseline) }
   })
 
   expect if is_second { broken.contains("approves a new batch") } else { broken == "" }
+}
+
+test "a new material can't use another's batch, a missing one or one that's waiting" {
+  batch_in_use = each("old", "new", "missing", "first")
+  expect broken_by("sam", (db, _) => {
+    add_npb(edit db, batch_in_use)
+    db.batches.put("first", Batch { ..batch_of_tpbi(:waiting), material_id: "npb" })
+  }).contains("batch in use is its own")
+}
+
+test "the batch in use can't be removed, closed or given to another material" {
+  expect broken_by("sam", (db, _) => match each(1..=3) {
+    1 => db.batches.remove("old")
+    2 => set_status(edit db, "old", each(:waiting, :rejected, :sent_back))
+    else => db.batches.put("old", Batch { ..batch_of_tpbi(:baseline), material_id: "npb" })
+  }).contains("approves a new batch")
 }
 
 test "only a passed comparison frees an old batch" {
