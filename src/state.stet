@@ -138,5 +138,11 @@ pub State is saved_state.Stored {
       references.uses_own_approved_batch(before, after),
     )
     proved require kept_in_use
+
+    kept_material = checks.keeps_rule(
+      "a line of the log is under its batch's material",
+      references.lines_name_their_material(before, after),
+    )
+    proved require kept_material
   }
 }

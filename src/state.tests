@@ -203,6 +203,19 @@ test "a line of the log fits its bottle and its reason" {
   }).contains(rule)
 }
 
+// Saves another of Ann's withdrawals of 10 mg from bottle 1, with its line written by hand.
+fn withdraw_as(edit db: State, line: Entry) {
+  db.log.put("x", line)
+  _ = db.bottles.update(1, it => { it.left -= 10 })
+  _ = db.batches.update("old", it => { it.left -= 10 })
+}
+
+test "a line of the log is under its batch's material" {
+  expect broken_by("ann", (db, _) => withdraw_as(edit db, anns_withdrawal())) == ""
+  misfiled = Entry { ..anns_withdrawal(), material_id: each("npb", "") }
+  expect broken_by("ann", (db, _) => withdraw_as(edit db, misfiled)).contains("batch's material")
+}
+
 test "nothing leaves a bottle or a batch without a line in the log" {
   expect broken_by("sam", (db, _) => {
     _ = db.bottles.update(1, it => { it.left = 0 })
