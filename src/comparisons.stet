@@ -8,6 +8,7 @@ import ./account
 import ./deliveries { NamedBatch }
 import ./ledger
 import ./records { Batch, Comparison, Material, Outcome, Remark }
+import ./rules
 import ./state { State }
 
 // The batches that the steward saw as they recorded the outcome. If another has passed meanwhile,
@@ -59,12 +60,32 @@ export mutation record(
         or db.log.row(key)?.reason == :comparison(id)
     }
 
+    // The lines so far have taken just what those portions say, from each of the two batches.
+    invariant every number: Int {
+      db.bottles.row(number)?.batch_id == (old db).bottles.row(number)?.batch_id
+    }
+
+    invariant rules.cited_sum(old db, db, id, old_id)
+      == -portions[..position].sum(it => units_from(old db, it, old_id))
+    invariant rules.cited_sum(old db, db, id, new_id)
+      == -portions[..position].sum(it => units_from(old db, it, new_id))
+
     deduct(edit db, edit tx, id, comparison, position, portion)
   }
 }
 
 fn total_from(db: State, portions: [Portion], batch_id: Str) -> Stock {
+  claim result.units == portions.sum(it => units_from(db, it, batch_id))
+
   portions.filter(it => db.bottles.get(it.bottle)?.batch_id == batch_id).sum(it => it.amount else 0)
+}
+
+spec fn units_from(db: State, portion: Portion, batch_id: Str) -> Int {
+  if db.bottles.row(portion.bottle)?.batch_id == batch_id {
+    portion.amount?.units else 0
+  } else {
+    0
+  }
 }
 
 // If the old batch is all gone, as after a spill, insisting on it would lock the material for good.

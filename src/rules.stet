@@ -121,8 +121,35 @@ fn fits_reason(before: State, after: State, entry: Entry) -> Bool {
       and undone.bottle == entry.bottle
       and undone.change == -entry.change
     :comparison(comparison_id) => entry.change < 0
+      and not before.comparisons.has(comparison_id)
       and after.comparisons.get(comparison_id) is some(comparison)
       and (entry.batch_id == comparison.old_batch_id or entry.batch_id == comparison.new_batch_id)
     :weighing => true
   }
+}
+
+// A line can only cite a comparison that's saved with it, so these totals stay true for good.
+pub fn comparisons_match_their_lines(before: State, after: State) -> Bool {
+  after.comparisons.all_changes(before.comparisons, (id, _, changed) => {
+    comparison = changed else return true
+    total_cited(before, after, id, comparison.old_batch_id) == -comparison.old_used.units
+      and total_cited(before, after, id, comparison.new_batch_id) == -comparison.new_used.units
+  })
+}
+
+// What this change's lines do to the batch in that comparison's name.
+fn total_cited(before: State, after: State, comparison_id: Str, batch_id: Str) -> i128 {
+  claim if cited_sum(before, after, comparison_id, batch_id) is some(sum) { result == sum }
+
+  after.log.total_change(before.log, entry => cited_change(entry, comparison_id, batch_id))
+}
+
+pub spec fn cited_sum(before: State, after: State, comparison_id: Str, batch_id: Str) -> Int? {
+  opaque
+  after.log.sum_change(before.log, entry => cited_change(entry, comparison_id, batch_id))
+}
+
+fn cited_change(entry: Entry, comparison_id: Str, batch_id: Str) -> Int {
+  is_cited = entry.reason is :comparison(cited) and cited == comparison_id
+  if is_cited and entry.batch_id == batch_id { entry.change.units } else { 0 }
 }

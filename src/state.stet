@@ -100,6 +100,12 @@ pub State is saved_state.Stored {
     )
     proved require kept_lines
 
+    kept_used = tx.keeps_rule(
+      "a comparison used just what its lines took",
+      rules.comparisons_match_their_lines(before, after),
+    )
+    proved require kept_used
+
     // Only the tests that break a rule on purpose skip the proof.
     if not tx.skips_proof {
       proved require if references.are_sound(before) { references.are_sound(after) }

@@ -5,7 +5,8 @@ import ./ledger
 import ./records { Lot, Outcome, Plan, Reason, Status }
 
 // TPBi holds back 150 mg. Bottle 1 has 200 mg of the batch "old", which is in use, after Ann's
-// withdrawal "w" of 10 mg. Bottle 2 has 500 mg of the batch "new", which is waiting.
+// withdrawal "w" of 10 mg. Bottle 2 has 500 mg of the batch "new", which is waiting, after the
+// inconclusive comparison "earlier".
 fn sample_state() -> State {
   var db = State {}
   plan = Plan {
@@ -23,6 +24,7 @@ fn sample_state() -> State {
   db.bottles.put(1, Bottle { batch_id: "old", place: "", size: 210, left: 200 })
   db.bottles.put(2, Bottle { batch_id: "new", place: "", size: 500, left: 500 })
   db.log.put("w", anns_withdrawal())
+  db.comparisons.put("earlier", sams_comparison(:inconclusive))
   db
 }
 
@@ -48,6 +50,20 @@ fn anns_withdrawal() -> Entry {
   }
 }
 
+fn sams_comparison(outcome: Outcome) -> Comparison {
+  Comparison {
+    material_id: "tpbi",
+    old_batch_id: "old",
+    new_batch_id: "new",
+    old_used: 30,
+    new_used: 20,
+    outcome,
+    findings: "",
+    by: "sam",
+    at: Moment.epoch(),
+  }
+}
+
 // Returns the name of the first rule that the edit breaks, or "" if it's allowed. Sam is the
 // steward, and anyone else is a chemist.
 fn broken_by(user_id: Str, make_edit: fn(edit State, edit saved_state.Tx)) -> Text {
@@ -63,20 +79,29 @@ fn broken_by_line(user_id: Str, bottle: Int, change: Mg, reason: Reason) -> Text
   broken_by(user_id, (db, tx) => { _ = ledger.post(edit db, edit tx, bottle, change, reason) })
 }
 
-// Saves what a passed comparison does, whatever its outcome and whichever batch it was against.
-fn force_pass(edit db: State, by: Str, outcome: Outcome = :passed, against: Str = "old") {
-  db.comparisons.put("c", Comparison {
-    material_id: "tpbi",
-    old_batch_id: against,
-    new_batch_id: "new",
-    old_used: 0,
-    new_used: 0,
-    outcome,
-    findings: "",
-    by,
-    at: Moment.epoch(),
-  })
+// Saves the comparison as "c", with a line for each of these bottles and amounts.
+fn save_comparison(
+  edit db: State,
+  edit tx: saved_state.Tx,
+  comparison: Comparison,
+  taken: [(Int, Mg)] = [(1, 30), (2, 20)],
+) {
+  db.comparisons.put("c", comparison)
+  for (bottle, amount) in taken {
+    _ = ledger.post(edit db, edit tx, bottle, -amount, :comparison("c"))
+  }
+}
 
+// Saves what a passed comparison does, whatever its outcome and whichever batch it was against.
+fn force_pass(
+  edit db: State,
+  edit tx: saved_state.Tx,
+  by: Str,
+  outcome: Outcome = :passed,
+  against: Str = "old",
+) {
+  comparison = Comparison { ..sams_comparison(outcome), old_batch_id: against, by }
+  save_comparison(edit db, edit tx, comparison)
   set_status(edit db, "new", :passed("c"))
   put_in_use(edit db, "new")
 }
@@ -106,12 +131,13 @@ test "experiments use only approved batches" {
 
 test "only a passed comparison with the batch in use approves a new batch" {
   rule = "approves a new batch"
-  expect broken_by("sam", (db, _) => force_pass(edit db, "sam")) == ""
+  expect broken_by("sam", (db, tx) => force_pass(edit db, edit tx, "sam")) == ""
   expect broken_by(
     "sam",
-    (db, _) => force_pass(edit db, "sam", outcome: each(:failed, :inconclusive)),
+    (db, tx) => force_pass(edit db, edit tx, "sam", outcome: each(:failed, :inconclusive)),
   ).contains(rule)
-  expect broken_by("sam", (db, _) => force_pass(edit db, "sam", against: "new")).contains(rule)
+  expect broken_by("sam", (db, tx) => force_pass(edit db, edit tx, "sam", against: "new"))
+    .contains(rule)
 
   approved: Status = each(:baseline, :passed("c"))
   expect broken_by("sam", (db, _) => set_status(edit db, "new", approved)).contains(rule)
@@ -165,7 +191,7 @@ test "a chemist can only withdraw, and undo their own withdrawals" {
   expect broken_by_line("bo", 1, 10, :undo("w")).contains(rule)
   expect broken_by_line("ann", 1, -100, :weighing).contains(rule)
   expect broken_by_line("ann", 1, 100, :delivery).contains(rule)
-  expect broken_by("ann", (db, _) => force_pass(edit db, "ann")).contains(rule)
+  expect broken_by("ann", (db, tx) => force_pass(edit db, edit tx, "ann")).contains(rule)
   expect broken_by("ann", (db, _) => set_status(edit db, "new", :sent_back)).contains(rule)
   expect broken_by("ann", (db, _) => {
     _ = db.batches.update("old", it => { it.arrived_at += 1h })
@@ -186,7 +212,7 @@ test "records are signed, and never changed" {
   expect broken_by("ann", (db, _) => db.log.put("w", Entry { ..anns_withdrawal(), note: "x" }))
     .contains(rule)
   expect broken_by("bo", (db, _) => db.log.put("x", anns_withdrawal())).contains(rule)
-  expect broken_by("sam", (db, _) => force_pass(edit db, "ann")).contains(rule)
+  expect broken_by("sam", (db, tx) => force_pass(edit db, edit tx, "ann")).contains(rule)
   expect broken_by("bo", (db, _) => db.experiments.put("w", Private("ann", "x"))).contains(rule)
 }
 
@@ -200,6 +226,32 @@ test "a line of the log fits its bottle and its reason" {
     .contains(rule)
   expect broken_by("sam", (db, _) => {
     _ = db.bottles.update(2, it => { it.batch_id = "old" })
+  }).contains(rule)
+}
+
+test "held material can't be taken in an earlier comparison's name" {
+  expect broken_by_line("sam", each(1, 2), -100, :comparison("earlier")).contains("fits its bottle")
+}
+
+fn broken_by_taking(taken: [(Int, Mg)]) -> Text {
+  broken_by("sam", (db, tx) => {
+    save_comparison(edit db, edit tx, sams_comparison(:inconclusive), taken: taken)
+  })
+}
+
+test "a comparison used just what its lines took, of each batch" {
+  rule = "just what its lines took"
+  expect broken_by_taking([(1, 30), (2, 20)]) == ""
+  expect broken_by_taking([(1, 10), (2, 20), (1, 20)]) == ""
+  expect broken_by_taking([]).contains(rule)
+  expect broken_by_taking([(1, each(29.99, 30.01)), (2, 20)]).contains(rule)
+  expect broken_by_taking([(1, 30), (2, each(19.99, 20.01))]).contains(rule)
+  expect broken_by_taking([(1, 20), (2, 30)]).contains(rule)
+
+  // The amount has left the bottle, but not in the comparison's name.
+  expect broken_by("sam", (db, tx) => {
+    save_comparison(edit db, edit tx, sams_comparison(:inconclusive), taken: [(2, 20)])
+    _ = ledger.post(edit db, edit tx, 1, -30, :weighing, note: "A spill")
   }).contains(rule)
 }
 
