@@ -1,7 +1,7 @@
 // The rules of NOTES.md, each as a test of one change to the State. `State.rules` applies them.
 // They call none of the code that the mutations decide with, so a slip there can't excuse itself.
 import server/saved_state { Tx }
-import ./records { Batch, Bottle, Entry }
+import ./records { Batch, Bottle, Comparison, Entry }
 import ./state { State }
 
 pub fn spares_held_amount(before: State, after: State) -> Bool {
@@ -93,7 +93,7 @@ pub fn only_adds_signed_records(before: State, after: State, tx: Tx) -> Bool {
     was is none and now is some(entry) and entry.by == tx.user_id and entry.at == tx.now
   })
     and after.comparisons.all_changes(before.comparisons, (_, was, now) => {
-      was is none and now is some(comparison) and comparison.by == tx.user_id
+      was is none and now is some(it) and it.by == tx.user_id and it.at == tx.now
     })
     and after.experiments.all_changes(before.experiments, (_, was, now) => {
       was is none and now?.owner == tx.user_id
@@ -126,6 +126,34 @@ fn fits_reason(before: State, after: State, entry: Entry) -> Bool {
       and (entry.batch_id == comparison.old_batch_id or entry.batch_id == comparison.new_batch_id)
     :weighing => true
   }
+}
+
+// A comparison may take what's held, so it has to be a real one, whatever its outcome.
+pub fn comparisons_are_side_by_side(before: State, after: State) -> Bool {
+  after.comparisons.all_changes(before.comparisons, (_, _, changed) => {
+    comparison = changed else return true
+    old_batch = before.batches.get(comparison.old_batch_id) else return false
+    new_batch = before.batches.get(comparison.new_batch_id) else return false
+    before.materials.get(comparison.material_id)?.batch_in_use == comparison.old_batch_id
+      and new_batch.material_id == comparison.material_id
+      and new_batch.status is :waiting
+      and comparison.new_used > 0
+      and (comparison.old_used > 0 or (old_batch.left == 0 and not comparison.findings.is_blank()))
+  })
+}
+
+// Other rules say that only a pass opens and frees a batch. This says that a pass always does.
+pub fn outcomes_take_effect(before: State, after: State) -> Bool {
+  after.comparisons.all_changes(before.comparisons, (id, _, changed) => {
+    Comparison { material_id, new_batch_id, outcome, .. } = changed else return true
+    batch = after.batches.get(new_batch_id) else return false
+    match outcome {
+      :passed => batch.status == :passed(id)
+        and after.materials.get(material_id)?.batch_in_use == new_batch_id
+      :failed => batch.status is :rejected
+      :inconclusive => batch.status is :waiting
+    }
+  })
 }
 
 // A line can only cite a comparison that's saved with it, so these totals stay true for good.

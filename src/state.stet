@@ -100,6 +100,16 @@ pub State is saved_state.Stored {
     )
     proved require kept_lines
 
+    kept_pairs = tx.keeps_rule(
+      "a comparison uses some of a waiting batch, and of the one in use",
+      rules.comparisons_are_side_by_side(before, after),
+    )
+    proved require kept_pairs
+
+    kept_outcomes =
+      tx.keeps_rule("an outcome takes effect", rules.outcomes_take_effect(before, after))
+    proved require kept_outcomes
+
     kept_used = tx.keeps_rule(
       "a comparison used just what its lines took",
       rules.comparisons_match_their_lines(before, after),

@@ -67,8 +67,15 @@ fn sams_comparison(outcome: Outcome) -> Comparison {
 // Returns the name of the first rule that the edit breaks, or "" if it's allowed. Sam is the
 // steward, and anyone else is a chemist.
 fn broken_by(user_id: Str, make_edit: fn(edit State, edit saved_state.Tx)) -> Text {
+  broken_from(sample_state(), user_id, make_edit)
+}
+
+fn broken_from(
+  before: State,
+  user_id: Str,
+  make_edit: fn(edit State, edit saved_state.Tx),
+) -> Text {
   role: Role = if user_id == "sam" { :steward } else { :chemist }
-  before = sample_state()
   var after = copy before, tx = saved_state.fake_tx(user_id, Moment.epoch(), role.rank())
   make_edit(edit after, edit tx)
   saved_state.run_rules(before, after, edit tx)
@@ -213,6 +220,11 @@ test "records are signed, and never changed" {
     .contains(rule)
   expect broken_by("bo", (db, _) => db.log.put("x", anns_withdrawal())).contains(rule)
   expect broken_by("sam", (db, tx) => force_pass(edit db, edit tx, "ann")).contains(rule)
+  backdated = Comparison { ..sams_comparison(:inconclusive), at: Moment.epoch() - 1h }
+  expect broken_by("sam", (db, tx) => save_comparison(edit db, edit tx, backdated)).contains(rule)
+  expect broken_by("sam", (db, _) => db.comparisons.remove("earlier")).contains(rule)
+  expect broken_by("sam", (db, _) => db.comparisons.put("earlier", sams_comparison(:passed)))
+    .contains(rule)
   expect broken_by("bo", (db, _) => db.experiments.put("w", Private("ann", "x"))).contains(rule)
 }
 
@@ -231,6 +243,58 @@ test "a line of the log fits its bottle and its reason" {
 
 test "held material can't be taken in an earlier comparison's name" {
   expect broken_by_line("sam", each(1, 2), -100, :comparison("earlier")).contains("fits its bottle")
+}
+
+const side_by_side = "some of a waiting batch, and of the one in use"
+
+// This saves a line for each amount that the comparison says it used.
+fn broken_by_comparing(before: State, comparison: Comparison) -> Text {
+  taken: List<(Int, Mg)> = [(1, comparison.old_used), (2, comparison.new_used)]
+  broken_from(before, "sam", (db, tx) => {
+    save_comparison(edit db, edit tx, comparison, taken: taken.filter(it => it.1 > 0))
+  })
+}
+
+test "a comparison is of a material's waiting batch with its batch in use" {
+  var before = sample_state(), comparison = sams_comparison(:inconclusive)
+  expect broken_by_comparing(before, comparison) == ""
+  match each(1..=4) {
+    1 => set_status(edit before, "new", each(:rejected, :sent_back, :passed("earlier")))
+    2 => put_in_use(edit before, "another")
+    3 => comparison.material_id = "npb"
+    else => {
+      _ = before.batches.update("new", it => { it.material_id = "npb" })
+    }
+  }
+
+  expect broken_by_comparing(before, comparison).contains(side_by_side)
+}
+
+test "a comparison uses some of both, unless the old batch is gone and the findings stand in" {
+  var before = sample_state()
+  usual = Comparison { ..sams_comparison(:inconclusive), findings: "As in February" }
+  (new_only, old_only) = (Comparison { ..usual, old_used: 0 }, Comparison { ..usual, new_used: 0 })
+  expect broken_by_comparing(before, each(new_only, old_only)).contains(side_by_side)
+
+  _ = before.batches.update("old", it => { it.left = 0 })
+  expect broken_by_comparing(before, new_only) == ""
+  expect broken_by_comparing(before, Comparison { ..new_only, findings: " " })
+    .contains(side_by_side)
+}
+
+test "an outcome takes effect" {
+  (outcome, status): (Outcome, Status) = each(
+    (:passed, :waiting),
+    (:passed, :rejected),
+    (:failed, :waiting),
+    (:failed, :sent_back),
+    (:inconclusive, :rejected),
+  )
+
+  expect broken_by("sam", (db, tx) => {
+    save_comparison(edit db, edit tx, sams_comparison(outcome))
+    set_status(edit db, "new", status)
+  }).contains("takes effect")
 }
 
 fn broken_by_taking(taken: [(Int, Mg)]) -> Text {
