@@ -81,6 +81,11 @@ fn is_same_lot(a: Lot, b: Lot) -> Bool { unicode.name_key(a.number) == unicode.n
 
 pub fn shelve(edit db: State, edit tx: Tx, batch_id: Str, bottles: Bottles) {
   for _ in 0..bottles.count {
+    // Every line that this adds is a delivery, so none is an undo.
+    invariant every key: Text {
+      identical(db.log.row(key), (old db).log.row(key)) or db.log.row(key)?.reason == :delivery
+    }
+
     number = db.bottles.size() + 1  // Bottles are never removed, so this is unused.
     db.bottles.insert(number, Bottle { batch_id, place: bottles.place, size: bottles.size })
     _ = ledger.post(edit db, edit tx, number, bottles.size, :delivery)

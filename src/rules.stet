@@ -114,7 +114,8 @@ pub fn lines_are_truthful(before: State, after: State) -> Bool {
 
 fn fits_reason(before: State, after: State, entry: Entry) -> Bool {
   match entry.reason {
-    :delivery => entry.change > 0
+    :delivery => not before.bottles.has(entry.bottle)
+      and after.bottles.get(entry.bottle)?.size == entry.change
     :withdrawal => entry.change < 0
     :undo(withdrawal_id) => before.log.get(withdrawal_id) is some(undone)
       and undone.reason is :withdrawal
@@ -124,8 +125,18 @@ fn fits_reason(before: State, after: State, entry: Entry) -> Bool {
       and not before.comparisons.has(comparison_id)
       and after.comparisons.get(comparison_id) is some(comparison)
       and (entry.batch_id == comparison.old_batch_id or entry.batch_id == comparison.new_batch_id)
-    :weighing => true
+    :weighing => entry.change == 0 or not entry.note.is_blank()
   }
+}
+
+// A second undo would add material that isn't there, and so would one that a weighing has counted.
+pub fn undoes_only_what_stands(before: State, after: State) -> Bool {
+  after.log.all_changes(before.log, (_, _, changed) => {
+    entry = changed else return true
+    :undo(withdrawal_id) = entry.reason else return true
+    after.log.count_by(it => it.undone, withdrawal_id) == 1
+      and before.log.all_with_key(it => it.weighed, entry.bottle).after(withdrawal_id).count() == 0
+  })
 }
 
 // A comparison may take what's held, so it has to be a real one, whatever its outcome.

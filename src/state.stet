@@ -100,6 +100,12 @@ pub State is saved_state.Stored {
     )
     proved require kept_lines
 
+    kept_undoing = tx.keeps_rule(
+      "a withdrawal is undone at most once, and not after a weighing",
+      rules.undoes_only_what_stands(before, after),
+    )
+    proved require kept_undoing
+
     kept_pairs = tx.keeps_rule(
       "a comparison uses some of a waiting batch, and of the one in use",
       rules.comparisons_are_side_by_side(before, after),

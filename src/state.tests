@@ -241,6 +241,41 @@ test "a line of the log fits its bottle and its reason" {
   }).contains(rule)
 }
 
+test "a delivery fills a new bottle to its size" {
+  rule = "fits its bottle"
+  expect broken_by_line("sam", 1, each(10, 210), :delivery).contains(rule)
+
+  amount: Mg = each(99, 100, 101)
+  broken = broken_by("sam", (db, tx) => {
+    db.bottles.put(3, Bottle { batch_id: "old", place: "", size: 100 })
+    _ = ledger.post(edit db, edit tx, 3, amount, :delivery)
+  })
+
+  expect if amount == 100 { broken == "" } else { broken.contains(rule) }
+}
+
+test "a weighing that differs from the register says why" {
+  expect broken_by_line("sam", 1, 0, :weighing) == ""
+  expect broken_by_line("sam", 1, each(-100, 5), :weighing).contains("fits its bottle")
+}
+
+test "a withdrawal is undone at most once, and not after its bottle has been weighed" {
+  // The log is in the order of its ids, so "v" is from before the withdrawal, and "x" from after.
+  (id, bottle, reason, is_allowed): (Str, Int, Reason, Bool) = each(
+    ("x", 1, :undo("w"), false),
+    ("x", 1, :weighing, false),
+    ("x", 2, :weighing, true),
+    ("v", 1, :weighing, true),
+  )
+
+  var before = sample_state()
+  before.log.put(id, Entry { ..anns_withdrawal(), bottle, reason })
+  broken =
+    broken_from(before, "ann", (db, tx) => { _ = ledger.post(edit db, edit tx, 1, 10, :undo("w")) })
+
+  expect if is_allowed { broken == "" } else { broken.contains("undone at most once") }
+}
+
 test "held material can't be taken in an earlier comparison's name" {
   expect broken_by_line("sam", each(1, 2), -100, :comparison("earlier")).contains("fits its bottle")
 }
