@@ -36,7 +36,7 @@ pub fn entry(db: State, id: Str) -> Entry {
 
 // What a withdrawal was for, if the user may know.
 pub fn experiment(user: User, stored: Private<Detail>) -> Detail? {
-  claim if result is not none { stored.owner == user.id or user.role >= Role.steward.rank() }
+  claim (result is not none) == (stored.owner == user.id or user.role >= Role.steward.rank())
 
   if not may_act_for(user, stored.owner) { return none }
   stored.read(private_rows.read_as(stored.owner))

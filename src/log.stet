@@ -4,9 +4,11 @@ import fields
 import text_search
 import extra/data_table { Query, ServerPage }
 import server/backend { User }
+import server/store { InMemory, Table }
 import ../share/amounts { Mg }
 import ./access
 import ./account
+import ./indexes { EntryIndexes }
 import ./ledger
 import ./records { Entry, Reason }
 import ./state { State }
@@ -31,13 +33,12 @@ pub data Line {
 pub Line is fields.Fields
 
 // One page of a material's lines, or of everyone's. The log is only ever in the order of time.
+// So that privacy.stet's proofs can follow them, this and `as_sheet` call `line` only in a `map`.
 export query page(user: User, db: State, material_id: Text?, query: Query) -> ServerPage<Line> {
-  (words, kinds) = (query.search_words(), query.filter_values("kind"))
-  var ids = List<Text>()
-  for id in ids_of(db, material_id) {
-    entry = access.entry(db, id)
-    if not kinds.is_empty() and not kinds.has(kind_of(entry.reason).name) { continue }
-    if words.is_empty() or mentions(line(db, user, id), words) { ids.push(id) }
+  words = query.search_words()
+  var ids = ids_of(db.log, material_id, query.filter_values("kind"))
+  if not words.is_empty() {
+    ids = only_marked(ids, ids.map(id => mentions(line(db, user, id), words)))
   }
 
   if query.order("-at").is_descending { ids.reverse() }
@@ -51,25 +52,49 @@ export query page(user: User, db: State, material_id: Text?, query: Query) -> Se
 
 // The whole log, oldest first, for a spreadsheet.
 pub fn as_sheet(db: State, user: User) -> csv.Writer {
+  sheet_of(ids_of(db.log, none, []).map(id => line(db, user, id)))
+}
+
+fn sheet_of(lines: [Line]) -> csv.Writer {
   var sheet =
     csv.Writer.for_people(',', [:words, :words, :codes, :general, :words, :general, :words, :words])
   sheet.write_row([
     "Time (UTC)", "Material", "Lot", "Bottle", "What", "Change (mg)", "Who", "Experiment or note",
   ])
-  for id in db.log.all().keys() {
-    Line { at, material, lot, bottle, kind, change, person, note, .. } = line(db, user, id)
+  for shown in lines {
+    Line { at, material, lot, bottle, kind, change, person, note, .. } = shown
     sheet.write_row(["{at}", material, lot, "{bottle}", kind.name, "{change}", person, note])
   }
 
   sheet
 }
 
-fn ids_of(db: State, material_id: Text?) -> List<Text> {
-  if material_id is some(id) {
-    db.log.all_with_key(it => it.material, id).keys()
+// With no kinds, it has lines of every kind.
+fn ids_of(
+  log: Table<Text, Entry, InMemory, EntryIndexes>,
+  material_id: Text?,
+  kinds: [Text],
+) -> List<Text> {
+  var ids = if material_id is some(id) {
+    log.all_with_key(it => it.material, id).keys()
   } else {
-    db.log.all().keys()
+    log.all().keys()
   }
+
+  if not kinds.is_empty() {
+    ids.retain(id => log.get(id) is some(entry) and kinds.has(kind_of(entry.reason).name))
+  }
+
+  ids
+}
+
+fn only_marked(ids: [Text], marks: [Bool]) -> List<Text> {
+  var kept = List<Text>()
+  for position, id in ids {
+    if marks[position] { kept.push(id) }
+  }
+
+  kept
 }
 
 // This searches a line as it's shown, so it can't find what the user may not read.

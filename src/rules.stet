@@ -100,6 +100,17 @@ pub fn only_adds_signed_records(before: State, after: State, tx: Tx) -> Bool {
     })
 }
 
+// Everyone can read a line's note, so what a withdrawal was for may only go in its private row.
+pub fn keeps_experiments_out_of_the_log(before: State, after: State) -> Bool {
+  after.log.all_changes(before.log, (_, _, changed) => {
+    entry = changed else return true
+    entry.reason is :weighing or entry.note.is_empty()
+  })
+    and after.experiments.all_changes(before.experiments, (id, _, _) => {
+      not before.log.has(id) and after.log.get(id)?.reason == :withdrawal
+    })
+}
+
 // Without this, a line could get past the rules above by naming another batch or another reason.
 pub fn lines_are_truthful(before: State, after: State) -> Bool {
   after.bottles.all_changes(before.bottles, (_, was, now) => {
@@ -114,8 +125,8 @@ pub fn lines_are_truthful(before: State, after: State) -> Bool {
 
 fn fits_reason(before: State, after: State, entry: Entry) -> Bool {
   match entry.reason {
-    :delivery => not before.bottles.has(entry.bottle)
-      and after.bottles.get(entry.bottle)?.size == entry.change
+    :delivery =>
+      not before.bottles.has(entry.bottle) and after.bottles.get(entry.bottle)?.size == entry.change
     :withdrawal => entry.change < 0
     :undo(withdrawal_id) => before.log.get(withdrawal_id) is some(undone)
       and undone.reason is :withdrawal

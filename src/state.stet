@@ -56,7 +56,9 @@ pub State is saved_state.Stored {
     is_steward = tx.role >= Role.steward.rank()
 
     only_own_name = names.all_changes(before.names, (member_id, _, _) => member_id == tx.user_id)
-    tx.guard_rule("only a steward can set someone else's name", only_own_name or is_steward)
+    kept_names =
+      tx.keeps_rule("only a steward can set someone else's name", only_own_name or is_steward)
+    proved require kept_names
 
     kept_held = tx.keeps_rule(
       "a withdrawal never cuts into the held amount",
@@ -93,6 +95,12 @@ pub State is saved_state.Stored {
       rules.only_adds_signed_records(before, after, tx),
     )
     proved require kept_records
+
+    kept_private = tx.keeps_rule(
+      "what a withdrawal was for is saved only in its private row",
+      rules.keeps_experiments_out_of_the_log(before, after),
+    )
+    proved require kept_private
 
     kept_lines = tx.keeps_rule(
       "a line of the log fits its bottle and its reason",

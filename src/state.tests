@@ -228,6 +228,23 @@ test "records are signed, and never changed" {
   expect broken_by("bo", (db, _) => db.experiments.put("w", Private("ann", "x"))).contains(rule)
 }
 
+test "what a withdrawal was for is saved only in its private row" {
+  rule = "only in its private row"
+  expect broken_by("ann", (db, tx) => {
+    id = ledger.post(edit db, edit tx, 1, -10, :withdrawal)
+    db.experiments.put(id, Private("ann", "X-17"))
+  }) == ""
+
+  (change, reason): (Mg, Reason) = each((-10, :withdrawal), (10, :undo("w")))
+  expect broken_by("ann", (db, tx) => {
+    _ = ledger.post(edit db, edit tx, 1, change, reason, note: "X-17")
+  }).contains(rule)
+
+  // Bo's row would hide or replace the note on a line that isn't his.
+  expect broken_by("bo", (db, _) => db.experiments.put(each("w", "x"), Private("bo", "X-17")))
+    .contains(rule)
+}
+
 test "a line of the log fits its bottle and its reason" {
   rule = "fits its bottle"
   expect broken_by_line("ann", 1, 5, :withdrawal).contains(rule)
