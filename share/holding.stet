@@ -29,6 +29,16 @@ pub fn free_part(standing: Standing, left: Stock, held: Amount) -> Stock {
 
 // What's really there for the comparison, which is less than `held` if the batch has run short.
 pub fn held_part(standing: Standing, left: Stock, held: Amount) -> Stock {
+  // Only the batch in use holds anything: the plan's amount, or all that it has if that's less.
+  claim if standing is :in_use {
+    result == if left >= held { held } else { left }
+  } else {
+    result == 0
+  }
+
+  // Nothing is shown as both free and held, and nothing of a usable batch is left out.
+  claim if standing is :in_use | :freed { result + free_part(standing, left, held) == left }
+
   if standing is :in_use { min(left, held) } else { 0 }
 }
 

@@ -22,12 +22,25 @@ pub fn schedule(plan: Plan, experiments_left: Size, pace: Pace) -> Schedule? {
       and (dates.compare_in + 1 + plan.comparison_days) * pace.used.units > supply * pace.days
   }
 
+  // The experiments last until the day that they're said to run out, and not a whole day longer.
+  claim if result is some(dates) and supply > 0 {
+    dates.runs_out_in * pace.used.units <= supply * pace.days
+      and supply * pace.days < (dates.runs_out_in + 1) * pace.used.units
+  }
+
+  claim if result is some(dates) and supply == 0 { dates.runs_out_in == 0 }
+
+  // A lab that keeps to these dates loses no day, and is never shown a run-out in the past.
+  claim if result is some(dates) {
+    dates.compare_in + plan.comparison_days == dates.runs_out_in and dates.runs_out_in >= 0
+  }
+
   // What's ordered on its date is there for the comparison.
   claim if result is some(dates) { dates.order_in + plan.delivery_days == dates.compare_in }
 
   // A lab that has run out is never told to wait, or left without a date if it needs one this year.
   claim if experiments_left == 0 { result is some(dates) and dates.compare_in <= 0 }
-  claim if result is none { supply * pace.days >= (365 + lead) * pace.used.units }
+  claim (result is none) == (supply > 0 and supply * pace.days >= (366 + lead) * pace.used.units)
 
   runs_out_in = try days_of_supply(experiments_left * plan.experiment_size.units, pace)
   compare_in = runs_out_in - plan.comparison_days

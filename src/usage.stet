@@ -25,6 +25,10 @@ pub fn daily(db: State, material_id: Str, now: Moment) -> List<Stock> {
 }
 
 pub fn pace(totals: [Stock], added_at: Moment, now: Moment) -> Pace {
+  // It's all of the use, over the material's whole days, counted as at least 7 and at most 28.
+  claim result.used.units == totals.sum(it => it.units)
+  claim result.days == min(28, max(7, (now - added_at).ms() / 86_400_000))
+
   Pace {
     used: totals.sum(it => it),
     days: days_since(added_at, now).clamp(fewest_days, window_days),
