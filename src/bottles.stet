@@ -20,6 +20,8 @@ export mutation weigh(
   found: Reading,
   note: Remark,
 ) {
+  claim if succeeds { db.bottles.row(seen.value.bottle)?.left == found }
+
   number = seen.value.bottle
   bottle = access.bottle(db, number)
   seen.check_unchanged(Contents { bottle: number, left: bottle.left })

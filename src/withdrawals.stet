@@ -18,6 +18,10 @@ export mutation record(
   amount: Amount,
   experiment: Detail,
 ) {
+  // The rules would all hold if every withdrawal were refused, or saved with another amount.
+  claim succeeds == may_take(old db, bottle, amount)
+  claim if succeeds { has_moved(old db, db, bottle, -amount.units) }
+
   source = access.bottle(db, bottle)
   batch = access.batch(db, source.batch_id)
   material = access.material(db, batch.material_id)
@@ -31,13 +35,34 @@ export mutation record(
 // For a withdrawal that was recorded by mistake. Its line stays, and a new one puts the amount
 // back. A line never changes, so its id is enough to say what the user saw.
 export mutation undo(user: User, edit db: State, edit tx: Tx, id: Text) {
+  claim if succeeds {
+    (old db).log.row(id) is some(taken) and has_moved(old db, db, taken.bottle, -taken.change.units)
+  }
+
   line = access.entry(db, id)
   if access.undo_refusal(db, user, id, line) is some(reason) { fail calls.forbidden(reason) }
   _ = ledger.post(edit db, edit tx, line.bottle, -line.change, :undo(id))
 }
 
+// Whether the saved rows allow this much to be taken for an experiment, in the words of the brief.
+pub spec fn may_take(db: State, number: Int, amount: Amount) -> Bool {
+  bottle = db.bottles.row(number) else return false
+  batch = db.batches.row(bottle.batch_id) else return false
+  material = db.materials.row(batch.material_id) else return false
+  held = if material.batch_in_use == bottle.batch_id { material.plan.held.units } else { 0 }
+  batch.status is :baseline | :passed(_)
+    and amount <= bottle.left
+    and batch.left.units - amount.units >= held
+}
+
+// Whether this bottle has changed by just this much, and no other has changed.
+spec fn has_moved(before: State, after: State, number: Int, units: Int) -> Bool {
+  after.bottles.differs_only_at(before.bottles, number)
+    and before.bottles.row(number) is some(was)
+    and after.bottles.row(number)?.left.units == was.left.units + units
+}
+
 fn check(amount: Amount, standing: Standing, in_bottle: Stock, in_batch: Stock, held: Amount) {
-  // The rules would all hold if every withdrawal were refused, so this says just when one isn't.
   claim succeeds
     == (amount <= in_bottle and match standing {
       :in_use => in_batch - amount >= held
