@@ -52,9 +52,26 @@ pub fn standing(material: Material, batch_id: Str, batch: Batch) -> Standing {
 }
 
 pub fn describe(db: State, id: Str, material: Material, now: Moment) -> ShownMaterial {
-  batches = db.batches
-    .all_with_key(it => it.material, id)
-    .map(row => describe_batch(db, material, row.key(), row.value()))
+  spec size = material.plan.experiment_size.units
+
+  // Every batch of the material is shown, as it's saved.
+  claim result.in_use.id == material.batch_in_use and is_true_to(db, material, result.in_use)
+  claim every it in result.others { is_true_to(db, material, it) }
+  claim result.others.size + 1 == db.batches.rows_with(it => it.material, id).size()
+
+  // The totals are those of the batches that are shown, and an experiment never mixes two.
+  claim result.free.units == result.in_use.free.units + result.others.sum(it => it.free.units)
+  claim result.experiments_left
+    == result.in_use.free.units / size + result.others.sum(it => it.free.units / size)
+
+  batches = describe_batches(db, id, material)
+  in_use = batches.first_where(it => it.standing is :in_use) else panic("one is always in use")
+
+  // Just one batch is in use, so each total splits into that one's and the others'.
+  prove batches.filter(it => it.standing is :in_use) == [in_use]
+  proof filter_sum(batches, it => it.standing is :in_use, it => it.free.units)
+  proof filter_sum(batches, it => it.standing is :in_use, it => it.free.units / size)
+
   experiments_left =
     batches.sum(it => holding.whole_experiments(it.free, material.plan.experiment_size))
   daily_use = usage.daily(db, id, now)
@@ -64,7 +81,7 @@ pub fn describe(db: State, id: Str, material: Material, now: Moment) -> ShownMat
     id,
     plan: material.plan,
     is_archived: material.is_archived,
-    in_use: batches.first_where(it => it.standing is :in_use) else panic("one is always in use"),
+    in_use,
     others: batches.filter(it => it.standing is not :in_use),
     free: batches.sum(it => it.free),
     experiments_left,
@@ -91,7 +108,27 @@ pub fn stocking(db: State, material_id: Str) -> Stocking {
   }
 }
 
+fn describe_batches(db: State, material_id: Str, material: Material) -> List<ShownBatch> {
+  // It has each of the material's batches once, and no others.
+  claim every key: Text {
+    (db.batches.row(key)?.material_id == material_id) == result.any(it => it.id == key)
+  }
+
+  claim every i in 0..result.size {
+    every j in 0..i { result[i].id != result[j].id }
+  }
+
+  claim result.size == db.batches.rows_with(it => it.material, material_id).size()
+  claim every it in result { is_true_to(db, material, it) }
+
+  rows = db.batches.all_with_key(it => it.material, material_id).to_list()
+  rows.map(((id, batch)) => describe_batch(db, material, id, batch))
+}
+
 fn describe_batch(db: State, material: Material, id: Str, batch: Batch) -> ShownBatch {
+  proved require db.batches.row(id) == batch
+  claim result.id == id and is_true_to(db, material, result)
+
   stands = standing(material, id, batch)
   free = holding.free_part(stands, batch.left, material.plan.held)
   bottles = db.bottles.all_with_key(it => it.batch, id).map(row => {
@@ -109,4 +146,22 @@ fn describe_batch(db: State, material: Material, id: Str, batch: Batch) -> Shown
     held: holding.held_part(stands, batch.left, material.plan.held),
     bottles,
   }
+}
+
+// Whether a batch is shown as the saved rows have it. This calls none of the code that it checks.
+pub spec fn is_true_to(db: State, material: Material, shown: ShownBatch) -> Bool {
+  batch = db.batches.row(shown.id) else return false
+  is_approved = batch.status is :baseline | :passed(_)
+  is_in_use = is_approved and shown.id == material.batch_in_use
+  held = if is_in_use { min(batch.left.units, material.plan.held.units) } else { 0 }
+  shown.left == batch.left
+    and (shown.standing is :in_use) == is_in_use
+    and shown.held.units == held
+    and shown.free.units == (if is_approved { batch.left.units - held } else { 0 })
+    and every it in shown.bottles {
+      db.bottles.row(it.number) is some(bottle)
+        and bottle.batch_id == shown.id
+        and it.left == bottle.left
+        and it.free == min(bottle.left, shown.free)
+    }
 }

@@ -5,9 +5,9 @@ import server/private_rows { Private }
 import ../share/amounts { Amount, Stock, describe }
 import ../share/holding { Standing }
 import ./access
-import ./inventory
+import ./inventory { ShownBatch }
 import ./ledger
-import ./records { Detail }
+import ./records { Detail, Material }
 import ./state { State }
 
 export mutation record(
@@ -45,7 +45,7 @@ export mutation undo(user: User, edit db: State, edit tx: Tx, id: Text) {
 }
 
 // Whether the saved rows allow this much to be taken for an experiment, in the words of the brief.
-pub spec fn may_take(db: State, number: Int, amount: Amount) -> Bool {
+spec fn may_take(db: State, number: Int, amount: Amount) -> Bool {
   bottle = db.bottles.row(number) else return false
   batch = db.batches.row(bottle.batch_id) else return false
   material = db.materials.row(batch.material_id) else return false
@@ -53,6 +53,19 @@ pub spec fn may_take(db: State, number: Int, amount: Amount) -> Bool {
   batch.status is :baseline | :passed(_)
     and amount <= bottle.left
     and batch.left.units - amount.units >= held
+}
+
+// A chemist can take all that the shelf offers from a bottle, and no more.
+pub proof fn takes_what_is_offered(
+  db: State,
+  material: Material,
+  shown: ShownBatch,
+  amount: Amount,
+) {
+  require db.batches.row(shown.id) is some(batch)
+    and db.materials.row(batch.material_id) == material
+  require inventory.is_true_to(db, material, shown)
+  claim every it in shown.bottles { may_take(db, it.number, amount) == (amount <= it.free) }
 }
 
 // Whether this bottle has changed by just this much, and no other has changed.
