@@ -81,9 +81,9 @@ pub fn taking(amount: Amount, bottle: Int = 1, experiment: Str = "") -> ExportCa
   Server.withdrawals.record(bottle, amount, experiment)
 }
 
-// The call that weighs bottle 1, for which the register said `expected`.
-pub fn weighing(expected: Stock, found: Reading) -> ExportCall<()> {
-  Server.bottles.weigh(Seen.of(Contents { bottle: 1, left: expected }), found, "A spill")
+// The call that weighs a bottle, for which the register said `expected`.
+pub fn weighing(expected: Stock, found: Reading, bottle: Int = 1) -> ExportCall<()> {
+  Server.bottles.weigh(Seen.of(Contents { bottle, left: expected }), found, "A spill")
 }
 
 // The newest lines of the log, as this person is shown them.

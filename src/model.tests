@@ -1,82 +1,315 @@
-// Plays random days in the lab against the server and against a plain model of the brief, which
-// shares no code with it. Each batch here is one bottle, and amounts are in tens of milligrams.
-import server/scenarios
+// Plays random weeks in the lab against the server and against the model in plain_lab.tests. After
+// each step, the shelf and the log have to be just as the model says.
+import calls { Edit, ExportCall, Seen }
+import extra/data_table { Query }
+import server/scenarios { TestClient, kill, start, wait }
 import ../share/amounts { Mg }
-import ./lab { Lab, open_lab, taking }
+import ./account { signed_in }
+import ./comparisons { Pairing, Portion }
+import ./inventory { ShownBatch, ShownMaterial }
+import ./lab { bottles, lot, named, open_lab, plan_for, taking, weighing }
+import ./log { Line }
 import ./main { play }
-import ./records { Outcome }
+import ./plain_lab { Person, PlainBatch, PlainLab, PlainMaterial }
+import ./records { Outcome, Plan }
+import ./shelf
+import ./withdrawals
+import ./deliveries
+import ./materials
+
+with scenarios
 
 type Tens = Int where 1 <= it <= 40
-type Pick = Int where 0 <= it <= 3
+type Count = Int where 1 <= it <= 3
 
-type Step = withdraw(Pick, Tens) | receive | compare(Pick, Tens, Outcome) | hold(Tens)
+// One of a list's items, counted from its end, and round again if the list is shorter.
+type Pick = Int where 0 <= it <= 11
 
-type Verdict = approved | undecided | refused
+// An amount, which may be right at the limit for its bottle, or a hundredth of a milligram over.
+type Dose = tens(Tens) | limit | over_limit
 
-data Model {
-  left: List<Int> = [50],
-  verdicts: List<Verdict> = [:approved],
-  current: Int = 0,
-  held: Int = 15,
+type Step =
+  | withdraw(Person, Pick, Dose)
+  | undo(Person, Pick)
+  | weigh(Pick, Tens?)
+  | receive(Pick, Count, Tens)
+  | add_bottles(Pick, Count, Tens)
+  | send_back(Pick)
+  | compare(Pick, Dose?, Dose?, Outcome)
+  | plan(Pick, held: Tens, experiment: Tens)
+  | order(Pick, Bool)
+  | add_material
+  | wait_days(Tens)
+  | wait_hours(Tens)
+  | restart
+
+data World { people: List<TestClient>, material_ids: List<Text>, model: PlainLab }
+
+fn open_world() -> World {
+  lab = open_lab()
+  var model = PlainLab {
+    materials: [PlainMaterial { held: 15_000, experiment: 4_000, added_hour: 0 }],
+    batches: [PlainBatch { material: 0, fate: :in_use }],
+  }
+
+  model.deliver(0, 1, 50_000)
+  World { people: [copy lab.ann, copy lab.bo, copy lab.sam], material_ids: [copy lab.tpbi], model }
 }
 
-fn Model.free(self, batch: Int) -> Int {
-  if @verdicts[batch] is not :approved { return 0 }
-  if batch == @current { max(0, @left[batch] - @held) } else { @left[batch] }
+fn picked(pick: Pick, count: Int) -> Int { count - 1 - pick % count }
+
+fn units(dose: Dose, limit: Int) -> Int {
+  match dose {
+    :tens(tens) => tens * 1_000
+    :limit => max(1, limit)
+    :over_limit => limit + 1
+  }
 }
 
-fn in_mg(tens: Int) -> Mg { Mg.units(tens * 1_000) }
+fn World.ask<T: Owned>(self, call: ExportCall<T>) -> T { @people[Int(Person.sam)].send(call) }
 
-fn take_step(lab: Lab, edit model: Model, step: Step) {
+fn World.shown(self, material: Int) -> ShownMaterial {
+  @ask(Server.shelf.material(@material_ids[material]))
+}
+
+// A batch's first bottle tells it from the others.
+fn World.shown_batch(self, batch: Int) -> ShownBatch {
+  shown = @shown(@model.batches[batch].material)
+  number = @model.bottles_of(batch)[0] + 1
+  batches = shown.others + [shown.in_use]
+  copy (batches.first_where(it => it.bottles[0].number == number) else panic("it isn't shown"))
+}
+
+fn World.newest_lines(self, person: Person, material_id: Text?) -> List<Line> {
+  @people[Int(person)].send(Server.log.page(material_id, Query { page_size: 12 })).rows
+}
+
+// Sends the call, and expects it to be accepted just if the model allows it, which it returns.
+fn World.attempt(
+  self,
+  call: ExportCall<()>,
+  is_allowed: Bool,
+  person: Person = :sam,
+  refusal: Int = 400,
+) -> Bool {
+  expect @people[Int(person)].post_call(call).status() == if is_allowed { 200 } else { refusal }
+  is_allowed
+}
+
+// ## The steps. Each returns whether it was accepted.
+
+fn World.take_step(edit self, step: Step) -> Bool {
+  (materials, batches) = (@model.materials.size, @model.batches.size)
+  bottle_count = @model.batch_of_bottle.size
   match step {
-    :withdraw(pick, tens) => {
-      batch = pick % model.left.size
-      is_allowed = tens <= model.free(batch)
-      reply = lab.ann.post_call(taking(in_mg(tens), bottle: batch + 1))
-      expect reply.status() == if is_allowed { 200 } else { 400 }
-      if is_allowed { model.left[batch] -= tens }
+    :withdraw(person, pick, dose) => return @withdraw(person, picked(pick, bottle_count), dose)
+    :undo(person, pick) => return @undo(person, picked(pick, @model.lines.size))
+    :weigh(pick, tens) => @weigh(picked(pick, bottle_count), (tens else 0) * 1_000)
+    :receive(pick, count, tens) => @receive(picked(pick, materials), count, tens * 1_000)
+    :add_bottles(pick, count, tens) =>
+      return @add_bottles(picked(pick, batches), count, tens * 1_000)
+    :send_back(pick) => return @send_back(picked(pick, batches))
+    :compare(pick, of_old, of_new, outcome) => {
+      return @compare(picked(pick, batches), of_old, of_new, outcome)
     }
-    :receive => {
-      lab.receive("L{model.left.size}")
-      model.left.push(100)
-      model.verdicts.push(:undecided)
-    }
-    :compare(pick, tens, outcome) => compare(lab, edit model, pick % model.left.size, tens, outcome)
-    :hold(tens) => {
-      lab.set_held(in_mg(tens))
-      model.held = tens
+    :plan(pick, held, experiment) => @plan(picked(pick, materials), held * 1_000, experiment * 125)
+    :order(pick, is_on_order) => @order(picked(pick, materials), is_on_order)
+    :add_material => @add_material()
+    :wait_days(days) => @pass_hours(days * 24)
+    :wait_hours(hours) => @pass_hours(hours)
+    :restart => {
+      kill()
+      start([])
     }
   }
+
+  true
 }
 
-fn compare(lab: Lab, edit model: Model, batch: Int, tens: Int, outcome: Outcome) {
-  current = model.current
-  is_allowed =
-    model.verdicts[batch] is :undecided and tens <= min(model.left[batch], model.left[current])
-  number: Text = if batch == 0 { "A1" } else { "L{batch}" }
-  call = lab.comparing(number, outcome, [(current + 1, in_mg(tens)), (batch + 1, in_mg(tens))])
-  expect lab.sam.post_call(call).status() == if is_allowed { 200 } else { 400 }
-  if not is_allowed { return }
+fn World.withdraw(edit self, person: Person, bottle: Int, dose: Dose) -> Bool {
+  limit = @model.most_from(bottle)
+  amount = units(dose, limit)
+  call = taking(Mg.units(amount), bottle: bottle + 1, experiment: "Run {@model.lines.size}")
+  if not @attempt(call, amount <= limit, person: person) { return false }
+  @model.write(bottle, -amount, :withdrawal, person: person)
+  true
+}
 
-  model.left[current] -= tens
-  model.left[batch] -= tens
-  if outcome is :failed { model.verdicts[batch] = :refused }
+fn World.undo(edit self, person: Person, at: Int) -> Bool {
+  call = Server.withdrawals.undo(@newest_lines(person, none)[@model.lines.size - 1 - at].id)
+  if not @attempt(call, @model.may_undo(person, at), person: person, refusal: 403) { return false }
+  @model.lines[at].is_undone = true
+  @model.write(@model.lines[at].bottle, -@model.lines[at].change, :undo, person: person)
+  true
+}
+
+fn World.weigh(edit self, bottle: Int, found: Int) {
+  expected = @model.in_bottle(bottle)
+  @ask(weighing(Mg.units(expected), Mg.units(found), bottle: bottle + 1))
+  @model.write(bottle, found - expected, :weighing)
+}
+
+fn World.receive(edit self, material: Int, count: Int, size: Int) {
+  (batch, delivery) = (@model.batches.size, bottles(Mg.units(size), count: count))
+  @ask(Server.deliveries.receive(@material_ids[material], lot("L{batch}"), delivery))
+  @model.batches.push(PlainBatch { material, fate: :waiting })
+  @model.deliver(batch, count, size)
+}
+
+fn World.add_bottles(edit self, batch: Int, count: Int, size: Int) -> Bool {
+  delivery = bottles(Mg.units(size), count: count)
+  call = Server.deliveries.add_bottles(@shown_batch(batch).id, delivery)
+  if not @attempt(call, @model.batches[batch].fate is not :rejected | :sent_back) { return false }
+  @model.deliver(batch, count, size)
+  true
+}
+
+fn World.send_back(edit self, batch: Int) -> Bool {
+  call = Server.deliveries.send_back(Seen.of(named(@shown_batch(batch))))
+  if not @attempt(call, @model.batches[batch].fate is :waiting) { return false }
+  @model.batches[batch].fate = :sent_back
+  true
+}
+
+// The dose from each of the batch's bottles that isn't empty, as the form offers them.
+fn World.doses(self, batch: Int, dose: Dose?) -> List<(Int, Int)> {
+  given = dose else return []
+  @model.bottles_of(batch)
+    .filter(bottle => @model.in_bottle(bottle) > 0)
+    .map(bottle => (bottle, units(given, @model.in_bottle(bottle))))
+}
+
+fn World.compare(edit self, batch: Int, of_old: Dose?, of_new: Dose?, outcome: Outcome) -> Bool {
+  current = @model.batch_in_use(@model.batches[batch].material)
+  (from_old, from_new) = (@doses(current, of_old), @doses(batch, of_new))
+  used = from_old + from_new
+  is_allowed = @model.batches[batch].fate is :waiting
+    and not from_new.is_empty()
+    and (not from_old.is_empty() or @model.in_batch(current) == 0)
+    and used.all(((bottle, amount)) => amount <= @model.in_bottle(bottle))
+
+  pairing = Pairing { in_use: named(@shown_batch(current)), candidate: named(@shown_batch(batch)) }
+  portions =
+    used.map(((bottle, amount)) => Portion { bottle: bottle + 1, amount: Mg.units(amount) })
+  call = Server.comparisons.record(Seen.of(pairing), portions, outcome, "As before")
+  if not @attempt(call, is_allowed) { return false }
+
+  for (bottle, amount) in used { @model.write(bottle, -amount, :comparison) }
+  if outcome is :failed { @model.batches[batch].fate = :rejected }
   if outcome is :passed {
-    (model.verdicts[batch], model.current) = (Verdict.approved, batch)
+    @model.batches[current].fate = :freed
+    @model.batches[batch].fate = :in_use
+  }
+
+  past = @ask(Server.comparisons.history(none))[0]
+  expect (past.old_used.units, past.new_used.units, past.outcome)
+    == (from_old.sum(it => it.1), from_new.sum(it => it.1), outcome)
+  true
+}
+
+fn World.plan(edit self, material: Int, held: Int, experiment: Int) {
+  saved = @shown(material).plan
+  plan = Plan { ..saved, held: Mg.units(held), experiment_size: Mg.units(experiment) }
+  _ = @ask(Server.materials.change_plan(@material_ids[material], Edit.of(saved, plan)))
+  @model.materials[material].held = held
+  @model.materials[material].experiment = experiment
+}
+
+fn World.order(edit self, material: Int, is_on_order: Bool) {
+  @ask(Server.materials.set_ordered(Seen.of(@shown(material).stocking), is_on_order))
+  @model.materials[material].is_on_order = is_on_order
+}
+
+fn World.add_material(edit self) {
+  material = @model.materials.size
+  adding = Server.materials.add(plan_for("M{material}"), lot("A1"), bottles(120, count: 3))
+  @material_ids.push(@ask(adding))
+  @model.materials.push(PlainMaterial { held: 15_000, experiment: 4_000, added_hour: @model.hour })
+  @model.batches.push(PlainBatch { material, fate: :in_use })
+  @model.deliver(@model.batches.size - 1, 3, 12_000)
+}
+
+// Everyone signs in again afterward, since a session doesn't last for ever.
+fn World.pass_hours(edit self, hours: Int) {
+  wait(1h * hours)
+  @model.hour += hours
+  @people = Person.all.map(person => signed_in(person.name))
+}
+
+// ## What has to agree
+
+fn World.expect_agreement(self, reader: Person) {
+  for material in 0..@model.materials.size {
+    shown = @shown(material)
+    expect_same_stock(@model, material, shown)
+    expect_same_outlook(@model, material, shown)
+    expect_same_log(@model, material, reader, @newest_lines(reader, @material_ids[material]))
   }
 }
 
-test "the server agrees with a plain model" (steps: List<Step>) with scenarios {
-  set_time_limit(5m)
+fn expect_same_stock(model: PlainLab, material: Int, shown: ShownMaterial) {
+  (batches, current) = (model.batches_of(material), model.batch_in_use(material))
+  expect shown.free.units == batches.sum(it => model.free(it))
+  expect shown.experiments_left == model.experiments_left(material)
+  expect shown.others.size == batches.size - 1
+  expect_same_batch(model, current, shown.in_use)
+  for at, batch in batches.filter(it => it != current) {
+    expect_same_batch(model, batch, shown.others[at])
+  }
+}
+
+fn expect_same_batch(model: PlainLab, batch: Int, shown: ShownBatch) {
+  expect shown.standing.name == model.batches[batch].fate.name
+  expect (shown.left.units, shown.free.units, shown.held.units)
+    == (model.in_batch(batch), model.free(batch), model.held(batch))
+  expect shown.bottles.map(it => (it.number - 1, it.left.units, it.free.units))
+    == model.bottles_of(batch).map(it => (it, model.in_bottle(it), model.most_from(it)))
+}
+
+// A comparison takes 5 days, and a delivery 21.
+fn expect_same_outlook(model: PlainLab, material: Int, shown: ShownMaterial) {
+  daily_use = model.daily_use(material)
+  expect shown.daily_use.map(it => it.units) == daily_use
+  expect (shown.pace.used.units, shown.pace.days) == (daily_use.sum(), model.days_of_pace(material))
+  expect shown.schedule.map(it => (it.runs_out_in, it.compare_in, it.order_in))
+    == model.days_left(material, 365 + 26).map(days => (days, days - 5, days - 26))
+
+  is_waiting = model.batches_of(material).any(it => model.batches[it].fate is :waiting)
+  expect (shown.next_step is :compare) == is_waiting
+  expect (shown.next_step is :order) == not (is_waiting or model.materials[material].is_on_order)
+}
+
+fn expect_same_log(model: PlainLab, material: Int, reader: Person, shown: [Line]) {
+  newest_first = model.lines_of(material).reversed()
+  expect shown.size == min(12, newest_first.size)
+  for position, it in shown {
+    at = newest_first[position]
+    line = model.lines[at]
+    expect (it.bottle - 1, it.change.units) == (line.bottle, line.change)
+    expect it.kind.name == line.cause.name and it.person.lower_ascii() == line.person.name
+    expect (it.is_undone, it.may_undo) == (line.is_undone, model.may_undo(reader, at))
+
+    may_read = line.cause is :withdrawal and (reader == line.person or reader is :sam)
+    expect it.note
+      == if may_read { "Run {at}" } else if line.cause is :weighing { "A spill" } else { "" }
+  }
+}
+
+// Returns whether each step was accepted.
+fn play_steps(steps: [Step]) -> List<Bool> {
+  var accepted = List<Bool>()
   play(() => {
-    lab = open_lab()
-    var model = Model {}
-    for step in steps {
-      take_step(lab, edit model, step)
-      free = List.filled_by(model.left.size, batch => model.free(batch))
-      shown = lab.shown()
-      expect shown.free == in_mg(free.sum()) and shown.experiments_left == free.sum(it => it / 4)
-      expect shown.in_use.left == in_mg(model.left[model.current])
+    var world = open_world()
+    for position, step in steps {
+      accepted.push(world.take_step(step))
+      world.expect_agreement(Person.all[position % 3])
     }
   })
+
+  accepted
+}
+
+test "the server agrees with a plain model" (steps: List<Step>) {
+  set_time_limit(5m)
+  _ = play_steps(steps)
 }

@@ -1,0 +1,116 @@
+// A plain model of the lab, written from SPEC.md and NOTES.md. It shares no code with the server.
+// It keeps only a log, and works every amount out from that, in hundredths of a milligram.
+// Materials, batches, bottles and lines go by their positions in its lists.
+
+pub type Person = ann | bo | sam
+pub type Fate = in_use | freed | waiting | rejected | sent_back
+pub type Cause = delivery | withdrawal | undo | comparison | weighing
+
+pub data PlainMaterial { held: Int, experiment: Int, added_hour: Int, is_on_order: Bool = false }
+pub data PlainBatch { material: Int, fate: Fate }
+
+pub data PlainLine {
+  bottle: Int,
+  change: Int,
+  cause: Cause,
+  person: Person,
+  hour: Int,
+  is_undone: Bool = false,
+}
+
+pub data PlainLab {
+  materials: List<PlainMaterial> = [],
+  batches: List<PlainBatch> = [],
+  batch_of_bottle: List<Int> = [],
+  lines: List<PlainLine> = [],
+  hour: Int = 0,
+}
+
+pub fn PlainLab.write(edit self, bottle: Int, change: Int, cause: Cause, person: Person = :sam) {
+  @lines.push(PlainLine { bottle, change, cause, person, hour: @hour })
+}
+
+pub fn PlainLab.deliver(edit self, batch: Int, count: Int, size: Int) {
+  @materials[@batches[batch].material].is_on_order = false
+  for _ in 0..count {
+    @batch_of_bottle.push(batch)
+    @write(@batch_of_bottle.size - 1, size, :delivery)
+  }
+}
+
+fn positions(count: Int) -> List<Int> { List.filled_by(count, i => i) }
+
+pub fn PlainLab.batches_of(self, material: Int) -> List<Int> {
+  positions(@batches.size).filter(batch => @batches[batch].material == material)
+}
+
+pub fn PlainLab.bottles_of(self, batch: Int) -> List<Int> {
+  positions(@batch_of_bottle.size).filter(bottle => @batch_of_bottle[bottle] == batch)
+}
+
+pub fn PlainLab.lines_of(self, material: Int) -> List<Int> {
+  positions(@lines.size).filter(at => {
+    @batches[@batch_of_bottle[@lines[at].bottle]].material == material
+  })
+}
+
+pub fn PlainLab.batch_in_use(self, material: Int) -> Int {
+  @batches_of(material).first_where(it => @batches[it].fate is :in_use) else panic("one always is")
+}
+
+pub fn PlainLab.in_bottle(self, bottle: Int) -> Int {
+  @lines.sum(line => if line.bottle == bottle { line.change } else { 0 })
+}
+
+pub fn PlainLab.in_batch(self, batch: Int) -> Int { @bottles_of(batch).sum(it => @in_bottle(it)) }
+
+pub fn PlainLab.held(self, batch: Int) -> Int {
+  PlainBatch { material, fate } = @batches[batch]
+  if fate is :in_use { min(@in_batch(batch), @materials[material].held) } else { 0 }
+}
+
+pub fn PlainLab.free(self, batch: Int) -> Int {
+  if @batches[batch].fate is :in_use | :freed { @in_batch(batch) - @held(batch) } else { 0 }
+}
+
+pub fn PlainLab.most_from(self, bottle: Int) -> Int {
+  min(@in_bottle(bottle), @free(@batch_of_bottle[bottle]))
+}
+
+pub fn PlainLab.may_undo(self, person: Person, at: Int) -> Bool {
+  line = @lines[at]
+  line.cause is :withdrawal
+    and not line.is_undone
+    and (person == line.person or person is :sam)
+    and not @lines[at..].any(later => later.cause is :weighing and later.bottle == line.bottle)
+}
+
+pub fn PlainLab.experiments_left(self, material: Int) -> Int {
+  @batches_of(material).sum(batch => @free(batch) / @materials[material].experiment)
+}
+
+// What experiments took on each of the last 28 days, oldest first.
+pub fn PlainLab.daily_use(self, material: Int) -> List<Int> {
+  standing = @lines_of(material)
+    .map(at => copy @lines[at])
+    .filter(line => line.cause is :withdrawal and not line.is_undone)
+  positions(28).reversed().map(days_ago => {
+    standing.sum(line => if (@hour - line.hour) / 24 == days_ago { -line.change } else { 0 })
+  })
+}
+
+pub fn PlainLab.days_of_pace(self, material: Int) -> Int {
+  min(28, max(7, (@hour - @materials[material].added_hour) / 24))
+}
+
+// Counts the whole days that the experiments last, and gives up after `most`.
+pub fn PlainLab.days_left(self, material: Int, most: Int) -> Int? {
+  supply = @experiments_left(material) * @materials[material].experiment
+  if supply == 0 { return 0 }
+  (used, days) = (@daily_use(material).sum(), @days_of_pace(material))
+  for day in 0..=most {
+    if (day + 1) * used > supply * days { return day }
+  }
+
+  none
+}
