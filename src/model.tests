@@ -1,6 +1,7 @@
 // Plays random weeks in the lab against the server and against the model in plain_lab.tests. After
 // each step, the shelf and the log have to be just as the model says.
 import calls { Edit, ExportCall, Seen }
+import random { Rng }
 import extra/data_table { Query }
 import server/scenarios { TestClient, kill, start, wait }
 import ../share/amounts { Mg }
@@ -312,4 +313,65 @@ fn play_steps(steps: [Step]) -> List<Bool> {
 test "the server agrees with a plain model" (steps: List<Step>) {
   set_time_limit(5m)
   _ = play_steps(steps)
+}
+
+// Generated lists seldom get as far as a third batch, so these runs are long, and are mostly the
+// steps that lead somewhere.
+test "the server agrees with a plain model over many months" {
+  set_time_limit(5m)
+  var met = Set<(Text, Bool)>()
+  for seed in 1..=3 {
+    var rng = random.new(seed), steps = List<Step>()
+    for _ in 0..250 { steps.push(likely_step(edit rng)) }
+    for position, is_accepted in play_steps(steps) {
+      _ = met.add((kind_of(steps[position]), is_accepted))
+    }
+  }
+
+  // The runs would show little if some kind of step were never accepted, or never refused.
+  for kind in ["withdraw", "undo", "add_bottles", "send_back", "passed", "failed", "inconclusive"] {
+    expect met.has((kind, true)) and met.has((kind, false))
+  }
+}
+
+fn likely_step(edit rng: Rng) -> Step {
+  (person, pick, recent) = (Person.all[rng.below(3)], rng.below(12), rng.below(3))
+  (count, tens) = (rng.between(1, 3), rng.between(1, 40))
+  match rng.below(100) {
+    0..=33 => :withdraw(person, pick, likely_dose(edit rng))
+    34..=48 => :undo(person, rng.below(5))
+    49..=53 => :weigh(pick, if rng.chance(0.3) { none } else { tens })
+    54..=61 => :receive(pick, count, tens)
+    62..=65 => :add_bottles(pick, count, tens)
+    66..=69 => :send_back(rng.below(5))
+    70..=84 => {
+      of_old: Dose? = if rng.chance(0.15) { none } else { likely_dose(edit rng) }
+      :compare(recent, of_old, likely_dose(edit rng), Outcome.all[rng.below(3)])
+    }
+    85..=87 => :plan(pick, tens, rng.between(1, 40))
+    88..=89 => :order(pick, rng.chance(0.7))
+    90 => :add_material
+    91..=94 => :wait_days(tens)
+    95..=98 => :wait_hours(tens)
+    else => :restart
+  }
+}
+
+fn likely_dose(edit rng: Rng) -> Dose {
+  match rng.below(10) {
+    0 => :limit
+    1 => :over_limit
+    else => :tens(rng.between(1, 4))
+  }
+}
+
+fn kind_of(step: Step) -> Text {
+  match step {
+    :withdraw(_, _, _) => "withdraw"
+    :undo(_, _) => "undo"
+    :add_bottles(_, _, _) => "add_bottles"
+    :send_back(_) => "send_back"
+    :compare(_, _, _, outcome) => outcome.name
+    else => "other"
+  }
 }
