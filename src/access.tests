@@ -1,12 +1,17 @@
+import extra/data_table { Query }
 import server/access_test { Customer }
-import server/scenarios { anonymous }
+import server/scenarios { TestClient, anonymous }
 import server/two_worlds
 import ./account { joined, signed_in }
-import ./lab { bottles, lot, plan_for, taking, weighing }
+import ./lab { bottles, lines_for, lot, open_lab, plan_for, taking, weighing }
 import ./main { play }
 import ./people { invited }
 import ./materials
+import ./roles { Role }
 import ./shelf
+import ./log
+import ./comparisons
+import ./withdrawals
 
 // This fails if a user can see or change what's another's, or use what's only for staff. It finds
 // each export by itself. The lab shares one register, so the routes that show it are listed here.
@@ -23,7 +28,51 @@ test "each route keeps users apart" with scenarios {
   ])
 }
 
-// The test above lets a `:shared` route send anything. This one plays a scene twice, changing only
+// `:shared` turns the check above off for these, so it wouldn't notice one that let visitors in.
+test "a visitor gets nothing from the routes that the lab shares" with scenarios {
+  play(() => {
+    (lab, visitor) = (open_lab(), anonymous())
+    lab.ann.send(taking(40))
+    replies = [
+      visitor.post_call(Server.shelf.list()),
+      visitor.post_call(Server.shelf.material(lab.tpbi)),
+      visitor.post_call(Server.log.page(none, Query {})),
+      visitor.post_call(Server.comparisons.history(none)),
+      visitor.post_call(taking(1)),
+      visitor.post_call(Server.withdrawals.undo(lines_for(lab.ann)[0].id)),
+      visitor.get("/log.csv"),
+    ]
+
+    expect replies.all(reply => reply.status() == 401)
+  })
+}
+
+// The tests in account.tests follow `anyone_may_join`, so they pass whichever way it's set.
+test "nobody joins without an invitation" with scenarios {
+  play(() => {
+    expect anonymous()
+        .send(Server.account.join("Eve", "eve@example.com", "a-password", none)) fails e
+      and e.message == "You need an invitation to join."
+  })
+}
+
+test "inviting someone who has joined can't rename their lines or change their role"
+    with scenarios {
+  play(() => {
+    lab = open_lab()
+    lab.ann.send(taking(40))
+    (inviter, role): (TestClient, Role) = if each(true, false) {
+      (copy lab.sam, :chemist)
+    } else {
+      (signed_in("admin"), :steward)
+    }
+
+    expect inviter.send(Server.people.invite("Bo", "ann@example.com", role)) fails _
+    expect lines_for(lab.bo)[0].person == "Ann" and not lab.ann.send(Server.account.is_steward())
+  })
+}
+
+// The first test lets a `:shared` route send anything. This one plays a scene twice, changing only
 // a secret, and fails if any route then sends an outsider something different.
 test "only staff can tell what a member's email address is" with scenarios {
   set_time_limit(5m)
