@@ -23,11 +23,17 @@ pub BottleIndexes is Indexes<Int, Bottle> {
   fn add_keys(edit self, _number: Int, bottle: Bottle) { @batch.add(bottle.batch_id) }
 }
 
-pub data EntryIndexes { material: Index<Text>, undone: Index<Text>, weighed: Index<Int> }
+pub data EntryIndexes {
+  material: Index<Text>,
+  taken: Index<(Text, Moment)>,
+  undone: Index<Text>,
+  weighed: Index<Int>,
+}
 
 pub EntryIndexes is Indexes<Text, Entry> {
   fn add_keys(edit self, _id: Text, entry: Entry) {
     @material.add(entry.material_id)
+    if entry.reason is :withdrawal { @taken.add((entry.material_id, entry.at)) }
     if entry.reason is :weighing { @weighed.add(entry.bottle) }
 
     // This key is unique, so no withdrawal can be undone twice.

@@ -12,13 +12,13 @@ const fewest_days = 7
 // What experiments took in each 24 hours of the window, oldest first.
 pub fn daily(db: State, material_id: Str, now: Moment) -> List<Stock> {
   var totals = List<Stock>.filled(window_days, 0)
-  for row in db.log.all_with_key(it => it.material, material_id).reversed() {
+
+  // This goes by the lines' times, which aren't in the log's order if the clock was ever put back.
+  for row in db.log.all_by(it => it.taken).under(material_id).reversed() {
     entry = row.value()
     age = days_since(entry.at, now)
     if age >= window_days { break }
-    if entry.reason is :withdrawal and not ledger.is_undone(db, row.key()) {
-      totals[window_days - 1 - age] -= entry.change
-    }
+    if not ledger.is_undone(db, row.key()) { totals[window_days - 1 - age] -= entry.change }
   }
 
   totals
