@@ -1,9 +1,11 @@
 // The dates as the page shows them. A scene starts on March 1.
+import calls { Edit }
 import test_tabs { BrowserTab, css }
 import server/scenarios { wait }
 import ./lab { bottles, lot, open_lab, plan_for, taking }
 import ./main { play }
 import ./materials
+import ./records { Days, Plan }
 
 with scenarios, test_tabs
 
@@ -51,6 +53,42 @@ test "a date that has passed is shown as due now, with the days that will be los
     expect tab.is_visible("Expect at least 3 days without any.")
     tab.visit("/")
     expect tab.texts(css(".material .status.danger")) == ["Compare now"]
+  })
+}
+
+test "a step is flagged from two weeks before its date, and is due now on the day" {
+  play(() => {
+    lab = open_lab()
+    lab.ann.send(taking(70))  // so that the experiments run out in 28 days
+    tab = lab.sam.open_tab("/materials/{lab.tpbi}")
+    cases: [(Days, Days, Str, Str, Str)] = [
+      (5, 8, "success", "Compare by Mar 24", "Order a new batch by Mar 16"),
+      (5, 9, "warning", "Compare by Mar 24", "Order a new batch by Mar 15"),
+      (27, 0, "warning", "Compare by Mar 2", "Order a new batch by Mar 2"),
+      (28, 0, "danger", "Comparison due now", "Order a new batch now"),
+      (5, 23, "danger", "Compare by Mar 24", "Order a new batch now"),
+    ]
+
+    for (comparison_days, delivery_days, tone, comparing, ordering) in cases {
+      saved = lab.shown().plan
+      change = Edit.of(saved, Plan { ..saved, comparison_days, delivery_days })
+      _ = lab.sam.send(Server.materials.change_plan(lab.tpbi, change))
+      tab.reload()
+      expect advice_on(tab) == [comparing, ordering] and tab.count(css("h2.{tone}")) == 1
+    }
+
+    // Once the batch is on order, the next date is the comparison's.
+    tab.click("Mark as ordered")
+    expect tab.count(css("h2.success")) == 1
+  })
+}
+
+test "a material that's barely used has no date, and says why" {
+  play(() => {
+    lab = open_lab()
+    lab.ann.send(taking(1))
+    expect advice_on(lab.ann.open_tab("/materials/{lab.tpbi}"))
+      == ["Over a year's supply", "No new batch is on order"]
   })
 }
 

@@ -1,7 +1,7 @@
 import test_tabs { css }
 import server/scenarios { anonymous }
 import ./account { joined }
-import ./lab { bottles, lot, open_lab, plan_for }
+import ./lab { bottles, lot, open_lab, plan_for, taking }
 import ./main { play }
 import ./materials
 
@@ -75,6 +75,26 @@ test "a card draws the freed remainder too, but doesn't suggest one that's too s
     expect tab.is_visible("600 mg free")
     expect tab.attribute(css(".vial .level"), "height") == "35"
     expect tab.attribute(css(".vial .held"), "height") == "7"
+    tab.click("Take TPBi")
+    expect tab.is_checked("Bottle 2")
+  })
+}
+
+test "the bottle that's suggested is the oldest with just enough, or else the one with the most" {
+  play(() => {
+    lab = open_lab()
+    lab.receive("B2")
+    lab.sam.send(lab.comparing("B2", :passed, [(1, 460), (2, 800)]))
+
+    // An experiment takes 40 mg. Bottle 1 has just that, and bottle 2 has 50 mg free.
+    tab = lab.ann.open_tab("/")
+    tab.click("Take TPBi")
+    expect tab.is_checked("Bottle 1")
+    tab.click("Cancel")
+
+    lab.ann.send(taking(30, bottle: 1))
+    lab.ann.send(taking(20, bottle: 2))
+    tab.reload()
     tab.click("Take TPBi")
     expect tab.is_checked("Bottle 2")
   })
