@@ -28,14 +28,17 @@ What happens to the material:
 5. Every milligram is accounted for: what a bottle or a batch has is the sum of its lines in the log.
 6. Nobody changes or removes a line of the log or a comparison, or records one in someone else's name.
 7. A withdrawal is saved once, however often it's sent, and is undone at most once.
+8. A material always has one batch in use, which is its own, and is either its first or one that has passed.
+9. A comparison is of a waiting batch with the one in use. What it used is what its own lines took, and nothing is taken in its name later.
 
 ## Other rules that a user would notice
 - Amounts are in milligrams, to two decimal places. No single amount is over 10 kg.
 - A batch can come in several bottles. The held amount is the batch's, and may be in any of them.
 - A steward can raise the held amount above what's left. Nothing more can then be taken from that batch.
 - The experiments that remain are counted in whole experiments of the usual size, in the batch in use and in each freed one. An experiment never mixes batches.
-- The pace is what was taken for experiments in the last 28 days, less what was undone. For a newer material it's over the days since it was added, counted as at least 7.
+- The pace is what was taken for experiments in the last 28 days, less what was undone. For a newer material it's over the days since it was added, counted as at least 7. A line that's dated in the future, as after the server's clock is put back, counts as today's.
 - With no pace, or if nothing has to be ordered for over a year, there's no date. With no experiments left, the comparison is due now.
+- The next step, whether ordering or comparing, is flagged from 14 days before its date, and is due now on the day.
 - A replacement has to be ordered earlier than the comparison, by the days that a delivery takes. Marking it as ordered quiets that reminder until the material's next delivery.
 - What a comparison used comes off its bottles when the outcome is recorded. It has to have used some of both batches, and may use more or less than was held.
 - More bottles of a lot that's already in the register join its batch, and need no comparison of their own.

@@ -11,24 +11,43 @@ Open http://127.0.0.1:8080 and sign in. Add a material on the shelf, and invite 
 `stet prove` checks the proofs, and `stet test --scripts` runs the tests. `stet run --watch` shows each change that you save, on port 8081. It and the tests need Node 22.15 or later.
 
 ## What's proved
-These are proved for every mutation, and also tested by the server before it saves each change (src/rules.stet and src/state.stet). They rest on Stet's store making changes one at a time.
+The proofs take Stet's store on trust: that its tables and indexes work, and that it makes changes one at a time. They say nothing of a call that panics, which saves nothing.
+
+**For every mutation,** including any that's added later (src/state.stet, src/rules.stet and src/references.stet). The server also tests these before it saves each change.
 
 - An ordinary withdrawal never takes the batch in use below the amount that the steward has set.
 - An ordinary withdrawal is only from a material's first batch, or from one that has passed a comparison with the batch that was then in use.
-- Only a passed comparison takes a batch out of use, which is what frees its remainder.
-- A chemist can change the register only by withdrawing, and by undoing their own withdrawals.
-- What a bottle or a batch has is the sum of its lines in the log.
-- A line of the log or a comparison is saved under the account that made it, and is never changed or removed.
+- A material's batch in use is its own, and is approved. Only a passed comparison takes it out of use, which is what frees its remainder.
+- A comparison is of a waiting batch with the one in use, and uses some of both. If the old batch is all gone, it has findings instead. A pass puts the new batch in use, a failure rejects it, and otherwise it goes on waiting.
+- What a comparison says it used of each batch is what its lines took. No line can cite it later.
+- A chemist can change the register only by withdrawing, and by undoing their own withdrawals. They can't set anyone else's name.
+- What a bottle or a batch has is the sum of its lines in the log, and each line is under its own bottle's batch and material.
+- An undo puts back just what was taken, at most once, and not after its bottle has been weighed. The rule finds undos and weighings by the same indexes as the code does, and what goes into those is only tested.
+- A delivery only fills a new bottle, to its size. A weighing that differs from the register has a note.
+- A line of the log or a comparison is saved with its time and the account that made it, and is never changed or removed.
+- Only a weighing's line has a note, so what a withdrawal was for can't be copied into its line.
 
-These are proved of the function that decides. That it's given the right figures, and that the page shows its answer, is only tested.
+Those are about this build's changes. Rows that another build saved are tested at the first start, but only for the sums, the batch in use and each line's material.
 
-- A withdrawal is accepted whenever its bottle has enough and those rules allow it.
-- A batch's count of experiments is the most that fit in what's free.
-- At a given pace, the comparison's date is the last on which it would end before the experiments run out. Working out the pace is only tested.
-- What a withdrawal was for is given only to its chemist and to stewards. The compiler checks that no other code opens those rows.
+**For one call,** from the saved rows to its answer. That the page sends the right call and draws the answer is only tested.
+
+- A withdrawal is accepted just when its bottle has enough and those rules allow it. It takes the amount that was asked for, from that bottle alone. A weighing leaves its bottle at what was found.
+- A material is shown with all of its batches, each with what it really has, holds and has free. Its experiments are the most that fit in each batch, added up.
+- What's offered from a bottle is exactly what a withdrawal may take. That every bottle is listed, and that the shelf's queries pass each material its own row, is only tested.
+- At a given pace, the day that the experiments run out is the last that they reach. The comparison's date is the last on which it would end by then, and the order's is a delivery earlier. There's no date just when experiments are left and, at that pace, nothing has to be ordered for over a year.
+- The pace is the total of the days' use, over 7 to 28 days. Finding each day's use, and handing the figures from one of these steps to the next, is only tested.
+- Changing what a withdrawal was for makes no difference to the log, its search, its refusals or its spreadsheet, for anyone but its chemist and the stewards (src/privacy.stet). The compiler checks that no other code opens those rows. The proof doesn't cover how long a reply takes, or that the spreadsheet's route passes the real caller.
+
+## What's checked as it runs
+A type stops a bottle or a batch from going below zero, and a unique index stops two materials from sharing a name. A change that would break either saves nothing.
 
 ## What's only tested
-The rest, including the whole page. The tests have people saving together, screens that are out of date, lost replies, crashes, visitors and chemists who call the server directly, and a plain model to compare with. A unique index stops a withdrawal from being undone twice. test/busy_lab.mjs races 20,000 withdrawals through the built server, and then kills it.
+The rest. That includes the whole page, signing in and managing people, that a visitor sees nothing, that a call which is sent twice is saved once, that lot numbers don't repeat, and that a valid call other than a withdrawal is accepted.
+
+- src/model.tests plays random months against the server and a plain model, and compares the shelf, the dates and the log after each step. It has several materials, bottles and people, and every change to the register but archiving, moving a bottle and correcting a label.
+- src/state.tests breaks each rule on purpose, since a rule that allowed too much would be proved too.
+- Other tests have screens that are out of date, lost replies, crashes, and visitors and chemists who call the server directly. Each simulated race is tried in only 10 to 20 orders.
+- test/busy_lab.mjs races 20,000 withdrawals through the built server, and then kills it.
 
 ## Finding your way
 - src/ is the server. Start with records.stet, rules.stet and withdrawals.stet. The page's tests are here too, since they run the server.
