@@ -310,12 +310,14 @@ fn play_steps(steps: [Step]) -> List<Bool> {
   accepted
 }
 
-test "the server agrees with a plain model" (steps: List<Step>) {
+type Steps = List<Step> where it.size <= 30
+
+test "the server agrees with a plain model" (steps: Steps) {
   set_time_limit(5m)
   _ = play_steps(steps)
 }
 
-// Generated lists seldom get as far as a third batch, so these runs are long, and are mostly the
+// Those short lists seldom get as far as a third batch, so these runs are long, and are mostly the
 // steps that lead somewhere.
 test "the server agrees with a plain model over many months" {
   set_time_limit(5m)
