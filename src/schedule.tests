@@ -2,7 +2,7 @@
 import calls { Edit }
 import test_tabs { BrowserTab, css }
 import server/scenarios { wait }
-import ./lab { bottles, lot, open_lab, plan_for, taking }
+import ./lab { bottles, lot, open_lab, plan_for, taking, weighing }
 import ./main { play }
 import ./materials
 import ./records { Days, Plan }
@@ -53,6 +53,28 @@ test "a date that has passed is shown as due now, with the days that will be los
     expect tab.is_visible("Expect at least 3 days without any.")
     tab.visit("/")
     expect tab.texts(css(".material .status.danger")) == ["Compare now"]
+  })
+}
+
+test "a waiting lot with nothing left doesn't hide that another has to be ordered" {
+  play(() => {
+    lab = open_lab()
+    lab.ann.send(taking(70))
+    lab.receive("B2")
+    used_up = lab.comparing("B2", :inconclusive, [(1, 100), (2, 1_000)])
+    lab.sam.send(each(copy used_up, weighing(1_000, found: 0, bottle: 2)))
+    lab.ann.send(taking(20))
+
+    tab = lab.sam.open_tab("/materials/{lab.tpbi}")
+    expect advice_on(tab)[1] == "Order a new batch now"
+    expect tab.is_visible("Nothing is left to compare")
+      and not tab.is_visible("Record a comparison of lot B2")
+    tab.click("Mark as ordered")
+    expect advice_on(tab)[1] == "A new batch is on order"
+
+    lab.receive("C3")
+    tab.reload()
+    expect advice_on(tab)[1] == "Lot C3 is waiting"
   })
 }
 
