@@ -64,6 +64,12 @@ pub fn describe(db: State, id: Str, material: Material, now: Moment) -> ShownMat
   claim result.experiments_left
     == result.in_use.free.units / size + result.others.sum(it => it.free.units / size)
 
+  // The lab is reminded to order unless it has ordered, or has a lot that it could compare today.
+  claim (result.next_step is :compare) == result.others.any(it => could_be_compared(db, it.id))
+  claim if result.next_step is not :compare {
+    (result.next_step is :order) == not material.is_on_order
+  }
+
   batches = describe_batches(db, id, material)
   in_use = batches.first_where(it => it.standing is :in_use) else panic("one is always in use")
 
@@ -148,6 +154,11 @@ fn describe_batch(db: State, material: Material, id: Str, batch: Batch) -> Shown
   }
 }
 
+// A comparison is of a waiting batch, and has to use some of it.
+spec fn could_be_compared(db: State, batch_id: Str) -> Bool {
+  db.batches.row(batch_id) is some(batch) and batch.status is :waiting and batch.left > 0
+}
+
 // Whether a batch is shown as the saved rows have it. This calls none of the code that it checks.
 pub spec fn is_true_to(db: State, material: Material, shown: ShownBatch) -> Bool {
   batch = db.batches.row(shown.id) else return false
@@ -156,6 +167,7 @@ pub spec fn is_true_to(db: State, material: Material, shown: ShownBatch) -> Bool
   held = if is_in_use { min(batch.left.units, material.plan.held.units) } else { 0 }
   shown.left == batch.left
     and (shown.standing is :in_use) == is_in_use
+    and (shown.standing is :waiting) == (batch.status is :waiting)
     and shown.held.units == held
     and shown.free.units == (if is_approved { batch.left.units - held } else { 0 })
     and every it in shown.bottles {

@@ -184,7 +184,7 @@ fn World.compare(edit self, batch: Int, of_old: Dose?, of_new: Dose?, outcome: O
   current = @model.batch_in_use(@model.batches[batch].material)
   (from_old, from_new) = (@doses(current, of_old), @doses(batch, of_new))
   used = from_old + from_new
-  is_allowed = @model.batches[batch].fate is :waiting
+  is_allowed = @model.may_compare(batch)
     and not from_new.is_empty()
     and (not from_old.is_empty() or @model.in_batch(current) == 0)
     and used.all(((bottle, amount)) => amount <= @model.in_bottle(bottle))
@@ -275,9 +275,9 @@ fn expect_same_outlook(model: PlainLab, material: Int, shown: ShownMaterial) {
   expect shown.schedule.map(it => (it.runs_out_in, it.compare_in, it.order_in))
     == model.days_left(material, 365 + 26).map(days => (days, days - 5, days - 26))
 
-  is_waiting = model.batches_of(material).any(it => model.batches[it].fate is :waiting)
-  expect (shown.next_step is :compare) == is_waiting
-  expect (shown.next_step is :order) == not (is_waiting or model.materials[material].is_on_order)
+  can_compare = model.batches_of(material).any(it => model.may_compare(it))
+  expect (shown.next_step is :compare) == can_compare
+  expect (shown.next_step is :order) == not (can_compare or model.materials[material].is_on_order)
 }
 
 fn expect_same_log(model: PlainLab, material: Int, reader: Person, shown: [Line]) {

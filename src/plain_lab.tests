@@ -85,6 +85,11 @@ pub fn PlainLab.may_undo(self, person: Person, at: Int) -> Bool {
     and not @lines[at..].any(later => later.cause is :weighing and later.bottle == line.bottle)
 }
 
+// Whether any comparison of this batch would be accepted.
+pub fn PlainLab.may_compare(self, batch: Int) -> Bool {
+  @batches[batch].fate is :waiting and @in_batch(batch) > 0
+}
+
 pub fn PlainLab.experiments_left(self, material: Int) -> Int {
   @batches_of(material).sum(batch => @free(batch) / @materials[material].experiment)
 }
