@@ -40,6 +40,7 @@ What happens to the material:
 - With no pace, or if nothing has to be ordered for over a year, there's no date. With no experiments left, the comparison is due now.
 - The next step, whether ordering or comparing, is flagged from 14 days before its date, and is due now on the day.
 - A replacement has to be ordered earlier than the comparison, by the days that a delivery takes. Marking it as ordered quiets that reminder until the material's next delivery.
+- A waiting batch with nothing left can't be compared, so the lab is reminded to order another. It goes on waiting, since more bottles of it may come.
 - What a comparison used comes off its bottles when the outcome is recorded. It has to have used some of both batches, and may use more or less than was held.
 - More bottles of a lot that's already in the register join its batch, and need no comparison of their own.
 - Weighing a bottle records what's really there, so it can show that the held amount is short. A difference needs a note. A withdrawal can't be undone once its bottle has been weighed since, as the weighing has already counted it.

@@ -42,6 +42,9 @@ pub fn held_part(standing: Standing, left: Stock, held: Amount) -> Stock {
   if standing is :in_use { min(left, held) } else { 0 }
 }
 
+// A comparison has to use some of the new batch, so one that's used up is no replacement.
+pub fn is_candidate(standing: Standing, left: Stock) -> Bool { standing is :waiting and left > 0 }
+
 pub fn whole_experiments(free: Stock, experiment_size: Amount) -> Int {
   // There's enough for this many, and not for one more.
   claim result * experiment_size.units <= free.units < (result + 1) * experiment_size.units

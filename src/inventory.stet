@@ -80,6 +80,8 @@ pub fn describe(db: State, id: Str, material: Material, now: Moment) -> ShownMat
 
   experiments_left =
     batches.sum(it => holding.whole_experiments(it.free, material.plan.experiment_size))
+  others = batches.filter(it => it.standing is not :in_use)
+  has_candidate = others.any(it => holding.is_candidate(it.standing, it.left))
   daily_use = usage.daily(db, id, now)
   pace = usage.pace(daily_use, material.added_at, now)
 
@@ -88,19 +90,19 @@ pub fn describe(db: State, id: Str, material: Material, now: Moment) -> ShownMat
     plan: material.plan,
     is_archived: material.is_archived,
     in_use,
-    others: batches.filter(it => it.standing is not :in_use),
+    others,
     free: batches.sum(it => it.free),
     experiments_left,
     daily_use,
     pace,
     schedule: forecast.schedule(material.plan, experiments_left, pace),
     as_of: now,
-    next_step: next_step(batches.any(it => it.standing is :waiting), material.is_on_order),
+    next_step: next_step(has_candidate, material.is_on_order),
     stocking: stocking(db, id),
   }
 }
 
-table next_step(has_waiting_batch: Bool, is_on_order: Bool) -> Step {
+table next_step(has_candidate: Bool, is_on_order: Bool) -> Step {
   true  | _     => :compare
   false | true  => :await_delivery
   false | false => :order

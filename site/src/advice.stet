@@ -1,5 +1,6 @@
 // A material's schedule in words.
 import locale
+import ../../share/holding { is_candidate }
 import ../../src/inventory { ShownMaterial }
 
 pub table Urgency | tone: Literal {
@@ -44,7 +45,8 @@ pub fn comparison_date(material: ShownMaterial) -> Text {
 pub fn replacement(material: ShownMaterial) -> Text {
   match material.next_step {
     :compare => {
-      lots = material.others.filter(it => it.standing is :waiting).map(it => it.lot.number)
+      lots =
+        material.others.filter(it => is_candidate(it.standing, it.left)).map(it => it.lot.number)
       if lots is [lot] { "Lot {lot} is waiting" } else { "{lots.size} lots are waiting" }
     }
     :await_delivery => "A new batch is on order"

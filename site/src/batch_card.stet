@@ -4,7 +4,7 @@ import icons { Icon }
 import locale
 import widgets/dialog
 import widgets/menus { Menu, MenuItem }
-import ../../share/holding { Standing }
+import ../../share/holding { Standing, is_candidate }
 import ../../src/deliveries { NamedBatch }
 import ../../src/inventory { ShownBatch, ShownMaterial }
 import ./bottle_row { BottleRow }
@@ -24,7 +24,7 @@ pub view BatchCard(material: ShownMaterial, batch: ShownBatch, is_steward: Bool)
         <span class="badge {tone(batch.standing)}">{batch.standing.label}</span>
       </h3>
       <p class="muted">{origin(batch)}</p>
-      if is_steward and batch.standing is :waiting {
+      if is_steward and is_candidate(batch.standing, batch.left) {
         <button
           aria-label="Record a comparison of lot {batch.lot.number}"
           on.click={@is_comparing = true}
@@ -92,6 +92,7 @@ fn amounts(batch: ShownBatch) -> Text {
   match batch.standing {
     :in_use => "{mg(batch.free)} free and {mg(batch.held)} held"
     :freed => if batch.left == 0 { "Used up" } else { "All {mg(batch.free)} is free" }
+    :waiting if batch.left == 0 => "Nothing is left to compare"
     :waiting => "Not for experiments until it passes"
     :rejected | :sent_back => "Not for experiments"
   }
