@@ -176,6 +176,40 @@ test "an outcome isn't recorded against a lot that the steward didn't see" with 
   })
 }
 
+test "an amount that's been entered isn't dropped when its bottle is emptied" with test_tabs {
+  play(() => {
+    lab = lab_with_new_batch()
+    lab.sam.send(Server.deliveries.add_bottles(lab.batch("A1").id, bottles(50)))
+    tab = lab.sam.open_tab("/materials/{lab.tpbi}")
+    fill_in_pass(tab, "100")
+    tab.type("From bottle 3", "20")
+    lab.ann.send(taking(50, bottle: 3))
+    wait(15s)
+    tab.click("Record outcome")
+    tab.click("Record it")
+    expect lab.batch("B2").standing is :waiting
+    expect tab.is_visible("Bottle 3 has only 0 mg.")
+
+    tab.type("From bottle 3", "")
+    tab.type("From bottle 1", "120")
+    tab.click("Record outcome")
+    tab.click("Record it")
+    expect lab.batch("A1").left == 380 and tab.texts(css("#notices")).all(it => it.is_blank())
+  })
+}
+
+test "a lot that someone else has passed isn't offered for comparison with itself" with test_tabs {
+  play(() => {
+    lab = lab_with_new_batch()
+    tab = lab.sam.open_tab("/materials/{lab.tpbi}")
+    fill_in_pass(tab, "120")
+    lab.sam.send(lab.comparing("B2", :passed, [(1, 9), (2, 9)]))
+    wait(15s)
+    expect tab.texts(css(".form-dialog h2")) == []
+    expect tab.has_text(css("#notices"), "EQE within 2%")
+  })
+}
+
 test "a chemist is offered neither a waiting batch nor its comparison" with test_tabs {
   play(() => {
     lab = lab_with_new_batch()
