@@ -1,8 +1,9 @@
+import calls { ExportCall }
 import tasks
 import test_tabs { BrowserTab, css }
 import server/scenarios { kill, start, wait }
 import ./inventory { ShownMaterial }
-import ./lab { Lab, bottles, lot, open_lab, plan_for, taking }
+import ./lab { Lab, bottles, lot, named, open_lab, plan_for, taking, weighing }
 import ./main { play }
 import ./materials
 
@@ -208,6 +209,71 @@ test "a lot that someone else has passed isn't offered for comparison with itsel
     expect tab.texts(css(".form-dialog h2")) == []
     expect tab.has_text(css("#notices"), "EQE within 2%")
   })
+}
+
+// What someone else can do to either lot. Bottle 3 is lot A1's too, 4 is B2's and 5 is C3's.
+fn changes_meanwhile(lab: Lab) -> List<ExportCall<()>> {
+  var changes: List<ExportCall<()>> = [
+    taking(10),
+    taking(50, bottle: 3),
+    Server.deliveries.send_back(Seen.of(named(lab.batch("B2")))),
+  ]
+
+  for bottle, left in [500, 1_000, 50, 50] {
+    changes.push(weighing(Stock.units(left * 100), found: 0, bottle: bottle + 1))
+  }
+
+  for number in ["A1", "B2"] {
+    changes.push(Server.deliveries.add_bottles(lab.batch(number).id, bottles(50)))
+  }
+
+  for outcome in Outcome.all {
+    changes.push(lab.comparing("B2", outcome, [(3, 50), (4, 50)]))
+    changes.push(lab.comparing("C3", outcome, [(3, 50), (5, 50)]))
+  }
+
+  changes
+}
+
+test "whatever happens meanwhile, the form saves just what was entered, or nothing" with test_tabs {
+  set_time_limit(2m)
+  play(() => {
+    lab = lab_with_new_batch()
+    for number in ["A1", "B2"] {
+      lab.sam.send(Server.deliveries.add_bottles(lab.batch(number).id, bottles(50)))
+    }
+
+    lab.receive("C3")
+    tab = lab.sam.open_tab("/materials/{lab.tpbi}")
+    fill_in_pass(tab, "100")
+    tab.type("From bottle 3", "20")
+    tab.type("From bottle 4", "5")
+    changes = changes_meanwhile(lab)
+    lab.sam.send(changes[each(0..changes.size)])
+    wait(15s)
+
+    expect tab.is_visible("Record outcome") == (lab.batch("B2").standing is :waiting)
+    if tab.is_visible("Record outcome") {
+      tab.click("Record outcome")
+      tab.click("Record it")
+    }
+
+    // It's saved just if the lots are as they were, and each bottle still has what was entered.
+    saved = lab.sam.send(Server.comparisons.history(none)).filter(it => it.findings != "")
+    if saved.is_empty() {
+      expect not is_still_possible(lab)
+    } else {
+      expect saved.map(it => (it.old_lot[..], it.old_used, it.new_lot[..], it.new_used))
+        == [("A1", 120, "B2", 145)]
+    }
+  })
+}
+
+fn is_still_possible(lab: Lab) -> Bool {
+  (old_lot, new_lot) = (lab.batch("A1"), lab.batch("B2"))
+  old_lot.standing is :in_use
+    and new_lot.standing is :waiting
+    and (old_lot.bottles + new_lot.bottles).all(it => it.left > 0)
 }
 
 test "a chemist is offered neither a waiting batch nor its comparison" with test_tabs {
