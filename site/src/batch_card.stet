@@ -39,7 +39,7 @@ pub view BatchCard(material: ShownMaterial, batch: ShownBatch, is_steward: Bool)
     <ul class="list">
       for bottle in batch.bottles { <BottleRow bottle={bottle} is_steward={is_steward}/> }
     </ul>
-    if @is_comparing {
+    if @is_comparing and batch.standing is :waiting {
       <ComparisonDialog material={material} candidate={batch} on.close={@is_comparing = false}/>
     }
   </article>

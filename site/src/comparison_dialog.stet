@@ -65,15 +65,19 @@ pub view ComparisonDialog(material: ShownMaterial, candidate: ShownBatch, on.clo
 }
 
 view Portions(title: Str, batch: ShownBatch) {
+  // These bottles keep their fields if someone empties them, or the amounts would go unrecorded.
+  var entered = Set<Int>()
+
   <fieldset class="portions">
     <legend>{title}</legend>
     if batch.left == 0 { <p class="danger">"Nothing is left of it."</p> }
-    for bottle in batch.bottles if bottle.left > 0 {
+    for bottle in batch.bottles if bottle.left > 0 or @entered.has(bottle.number) {
       <input type="hidden" name="portions[{bottle.number}].bottle" value="{bottle.number}"/>
       <UnitField
         label="From bottle {bottle.number}"
         name="portions[{bottle.number}].amount"
         hint="It has {mg(bottle.left)}."
+        on.input={_ = @entered.add(bottle.number)}
       />
     }
   </fieldset>
