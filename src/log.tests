@@ -20,6 +20,10 @@ test "the log has each line, newest first, and can be narrowed" {
     cases: [(Query, List<Mg>)] = [
       (Query { search: "run 7" }, [-40]),
       (Query { search: "n1" }, [-25, 300]),
+      (Query { search: "Lot A1" }, [-40, 500]),
+      (Query { search: "Bottle 1" }, [-40, 500]),
+      (Query { search: "bottle 2 Sam" }, [300]),
+      (Query { search: "Bo" }, [-25]),
       (Query { filter: "kind:delivery", sort: "at" }, [500, 300]),
       (Query { page: 2, page_size: 3 }, [500]),
     ]

@@ -33,8 +33,11 @@ test "the shelf is in the order of names, and can be searched by lot" {
     _ = lab.sam.send(Server.materials.add(plan_for("mCBP"), lot("Z9"), bottles(200)))
     tab = lab.ann.open_tab("/")
     expect tab.texts(css(".material h2")) == ["mCBP", "TPBi"]
-    tab.type("Search", "a1")
-    expect tab.texts(css(".material h2")) == ["TPBi"]
+    for search in ["a1", "A1 ", " TPBi", "Lot A1", "TPBi A1"] {
+      tab.type("Search", search)
+      expect tab.texts(css(".material h2")) == ["TPBi"]
+    }
+
     tab.type("Search", "xyz")
     expect tab.is_visible("No material matches that.")
   })
