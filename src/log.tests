@@ -128,6 +128,25 @@ test "a chemist finds their mistake in the log, and undoes it" with test_tabs {
   })
 }
 
+test "searching for a row's first cell, as it's drawn, finds just the rows that have it"
+    with test_tabs {
+  play(() => {
+    lab = open_lab()
+    _ = lab.sam.send(Server.materials.add(plan_for("α-NPD"), lot("2"), bottles(300, count: 11)))
+    _ = lab.sam.send(Server.materials.add(plan_for("Bottle 1 blend"), lot("Lot 13"), bottles(300)))
+    lab.ann.send(taking(40, bottle: 2))
+
+    (tab, first_cells) = (lab.bo.open_tab("/log"), css("tbody .two-lines"))
+    cells = tab.texts(first_cells)
+    expect cells.size == 14
+    for cell in cells {
+      tab.type("Search", cell)
+      wait(1s)
+      expect tab.texts(first_cells) == cells.filter(it => it == cell)
+    }
+  })
+}
+
 test "a material's screen has only its own lines" with test_tabs {
   play(() => {
     lab = open_lab()
