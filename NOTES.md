@@ -46,4 +46,5 @@ What happens to the material:
 - Weighing a bottle records what's really there, so it can show that the held amount is short. A difference needs a note. A withdrawal can't be undone once its bottle has been weighed since, as the weighing has already counted it.
 - Two materials can't share a name, and two batches of a material can't share a lot number, whatever their capitals.
 - A steward can send back a batch that's still waiting. It can never be used, and its lot number is free again.
+- A search finds what has all of its words, in any order, and ignores the word "lot". In the log, "bottle 12" finds that bottle's lines, and any line that mentions it.
 - An archived material leaves the shelf and the schedule. Its rules still hold.

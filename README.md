@@ -52,7 +52,7 @@ The rest. That includes the whole page, signing in and managing people, that a v
 ## Finding your way
 - src/ is the server. Start with records.stet, rules.stet and withdrawals.stet. The page's tests are here too, since they run the server.
 - site/src/ is the page, with a file for each screen and form.
-- share/ has the amounts, and how a batch divides into what's free and what's held.
+- share/ has the amounts, how a batch divides into what's free and what's held, and how a search is read.
 
 The page uses Stet's look, data_table, dialog, menus, toasts, avatar and icons. It leaves out the combobox, since a material has few bottles and a chemist should see all their limits at once, and the tabs, since a steward reads a material's dates, batches and log together. The people and a batch's bottles are short lists and not tables. Stet has no charts here, so the bottles and timelines are drawn by hand.
 

@@ -6,6 +6,7 @@ import extra/data_table { Query, ServerPage }
 import server/backend { User }
 import server/store { InMemory, Table }
 import ../share/amounts { Mg }
+import ../share/searching
 import ./access
 import ./account
 import ./indexes { EntryIndexes }
@@ -35,10 +36,10 @@ pub Line is fields.Fields
 // One page of a material's lines, or of everyone's. The log is only ever in the order of time.
 // So that privacy.stet's proofs can follow them, this and `as_sheet` call `line` only in a `map`.
 export query page(user: User, db: State, material_id: Text?, query: Query) -> ServerPage<Line> {
-  words = query.search_words()
+  terms = searching.terms(query.search)
   var ids = ids_of(db.log, material_id, query.filter_values("kind"))
-  if not words.is_empty() {
-    ids = only_marked(ids, ids.map(id => mentions(line(db, user, id), words)))
+  if not terms.is_empty() {
+    ids = only_marked(ids, ids.map(id => mentions(line(db, user, id), terms)))
   }
 
   if query.order("-at").is_descending { ids.reverse() }
@@ -98,9 +99,10 @@ fn only_marked(ids: [Text], marks: [Bool]) -> List<Text> {
 }
 
 // This searches a line as it's shown, so it can't find what the user may not read.
-fn mentions(shown: Line, words: [Text]) -> Bool {
+fn mentions(shown: Line, terms: [Text]) -> Bool {
   text = "{shown.material} {shown.lot} {shown.person} {shown.note}"
-  words.all(word => text_search.contains(text, word))
+  bottle = "bottle {shown.bottle}"
+  terms.all(term => term == bottle or text_search.contains(text, term))
 }
 
 fn line(db: State, user: User, id: Str) -> Line {

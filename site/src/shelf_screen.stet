@@ -2,6 +2,7 @@
 import icons { Icon }
 import locale
 import text_search
+import ../../share/searching
 import ../../src/account
 import ../../src/inventory { ShownMaterial }
 import ../../src/shelf
@@ -63,5 +64,6 @@ view ShelfScreen(edit search: Text = "") at "/" in Shell {
 
 fn is_match(material: ShownMaterial, search: Str) -> Bool {
   lots = material.others.map(batch => batch.lot.number) + [material.in_use.lot.number]
-  text_search.contains("{material.plan.name} {material.plan.purpose} {lots.join(" ")}", search)
+  text = "{material.plan.name} {material.plan.purpose} {lots.join(" ")}"
+  searching.terms(search).all(term => text_search.contains(text, term))
 }
