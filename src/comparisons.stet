@@ -27,6 +27,9 @@ export mutation record(
   outcome: Outcome,
   findings: Remark,
 ) {
+  // The rules would all hold if a failure were saved as a pass.
+  claim if succeeds { has_outcome(db, seen.value.candidate.id, outcome) }
+
   new_id = seen.value.candidate.id
   new_batch = access.waiting_batch(db, new_id)
   material = access.material(db, new_batch.material_id)
@@ -70,7 +73,19 @@ export mutation record(
     invariant rules.cited_sum(old db, db, id, new_id)
       == -portions[..position].sum(it => units_from(old db, it, new_id))
 
+    // Taking from the bottles leaves the outcome as it is.
+    invariant has_outcome(db, new_id, outcome)
+
     deduct(edit db, edit tx, id, comparison, position, portion)
+  }
+}
+
+spec fn has_outcome(db: State, batch_id: Str, outcome: Outcome) -> Bool {
+  batch = db.batches.row(batch_id) else return false
+  match outcome {
+    :passed => batch.status is :passed(_)
+    :failed => batch.status is :rejected
+    :inconclusive => batch.status is :waiting
   }
 }
 
