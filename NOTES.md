@@ -5,10 +5,17 @@ The brief is silent on these. Each says what the app does today.
 
 - **What is a material's first batch compared with?** Nothing. It's the baseline, and is in use from the moment that the steward adds the material.
 - **What if a comparison fails?** The new batch is rejected for good. The old one holds back the full amount again, for the next try, so fewer experiments are left. An inconclusive comparison does the same, but the new batch goes on waiting.
-- **What if the old batch is all gone,** as after a spill? The steward may compare the new one with earlier results, and has to say which. Otherwise the material could never be used again.
+- **What if the old batch is all gone,** as after a spill? The steward may compare the new one with earlier results, and has to say which. Otherwise the material could never be used again. So a steward who weighs the old bottles as empty can pass a lot without a side-by-side comparison, though the log shows those weighings.
 - **Can a wrong outcome be taken back?** No, since chemists may already have acted on it. The page says what will happen, and asks first.
 - **When "must" the comparison be run?** Early enough to finish before the ordinary experiments run out, at the pace of the last four weeks.
-- **May the steward lower the held amount?** Yes, to anything above zero, and the difference is then free. The log doesn't record changes to a plan.
+- **May the steward lower the held amount?** Yes, to anything above zero, and the difference is then free. The log doesn't record changes to a plan, so a steward can lower it, take the rest and raise it again, and only the withdrawal shows. It could have a line of its own.
+- **May a weighing find more than the bottle's size?** Yes, with a note. So 5,000 typed for 500 lets chemists take what's really the held amount, until it's weighed again. The form could ask first.
+- **When does a comparison's material leave the register?** When its outcome is recorded, which may be days after it left the bottle. A weighing in between counts it too, so it comes off twice. It could be recorded at the start instead.
+- **Is an order expected in time?** Yes, as its date isn't saved. Marking a late order as placed takes its delivery out of the forecast, so "at least 24 days without any" becomes 3. The steward could enter the day that it's due.
+- **Does any waiting batch count as a replacement?** Yes, unless it's empty. So a sample that's too small to leave anything free still quiets the reminder to order.
+- **May a lot's label be corrected after it's been used or compared?** Yes, and nothing records that. The log and past comparisons show today's labels, so a failed lot's number can be given to the one in use. Corrections could be logged.
+- **Does sending a batch back empty its bottles?** No. The log has no line for it, so the spreadsheet's total still counts them.
+- **What if two stewards record the same inconclusive comparison?** Both are saved, and its amounts come off twice. The second could be warned.
 
 ## Rules that always hold
 Who may see and do what:

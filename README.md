@@ -13,6 +13,8 @@ Open http://127.0.0.1:8080 and sign in. Add a material on the shelf, and invite 
 ## What's proved
 The proofs take Stet's store on trust: that its tables and indexes work, and that it makes changes one at a time. They say nothing of a call that panics, which saves nothing.
 
+They're about the register, so they take a steward's word too. A steward can lower the held amount, and a weighing can put any amount in a bottle. That a plan, a delivery, or a comparison's amounts and findings are saved as they were entered is only tested. So is which roles count as a steward.
+
 **For every mutation,** including any that's added later (src/state.stet, src/rules.stet and src/references.stet). The server also tests these before it saves each change.
 
 - An ordinary withdrawal never takes the batch in use below the amount that the steward has set.
@@ -24,7 +26,7 @@ The proofs take Stet's store on trust: that its tables and indexes work, and tha
 - What a bottle or a batch has is the sum of its lines in the log, and each line is under its own bottle's batch and material.
 - An undo puts back just what was taken, at most once, and not after its bottle has been weighed. The rule finds undos and weighings by the same indexes as the code does, and what goes into those is only tested.
 - A delivery only fills a new bottle, to its size. A weighing that differs from the register has a note.
-- A line of the log or a comparison is saved with its time and the account that made it, and is never changed or removed.
+- A line of the log or a comparison is saved with its time and the account that made it, and is never changed or removed. The material's name and the lot number that are shown with it can still be corrected.
 - Only a weighing's line has a note, so what a withdrawal was for can't be copied into its line.
 
 Those are about this build's changes. Rows that another build saved are tested at the first start, but only for the sums, the batch in use and each line's material.
@@ -32,8 +34,10 @@ Those are about this build's changes. Rows that another build saved are tested a
 **For one call,** from the saved rows to its answer. That the page sends the right call and draws the answer is only tested.
 
 - A withdrawal is accepted just when its bottle has enough and those rules allow it. It takes the amount that was asked for, from that bottle alone. A weighing leaves its bottle at what was found.
-- A material is shown with all of its batches, each with what it really has, holds and has free. Its experiments are the most that fit in each batch, added up.
+- Recording a comparison gives the new batch the outcome that the steward chose.
+- A material is shown with all of its batches, each with what the register says it has, holds and has free. Its experiments are the most that fit in each batch, added up.
 - What's offered from a bottle is exactly what a withdrawal may take. That every bottle is listed, and that the shelf's queries pass each material its own row, is only tested.
+- The next step is to compare just when a waiting batch has something left. Otherwise it's to order, unless that's marked as done.
 - At a given pace, the day that the experiments run out is the last that they reach. The comparison's date is the last on which it would end by then, and the order's is a delivery earlier. There's no date just when experiments are left and, at that pace, nothing has to be ordered for over a year.
 - The pace is the total of the days' use, over 7 to 28 days. Finding each day's use, and handing the figures from one of these steps to the next, is only tested.
 - Changing what a withdrawal was for makes no difference to the log, its search, its refusals or its spreadsheet, for anyone but its chemist and the stewards (src/privacy.stet). The compiler checks that no other code opens those rows. The proof doesn't cover how long a reply takes, or that the spreadsheet's route passes the real caller.
@@ -46,7 +50,7 @@ The rest. That includes the whole page, signing in and managing people, that a v
 
 - src/model.tests plays random months against the server and a plain model, and compares the shelf, the dates and the log after each step. It has several materials, bottles and people, and every change to the register but archiving, moving a bottle and correcting a label.
 - src/state.tests breaks each rule on purpose, since a rule that allowed too much would be proved too.
-- Other tests have screens that are out of date, lost replies, crashes, and visitors and chemists who call the server directly. Each simulated race is tried in only 10 to 20 orders.
+- Other tests have screens that are out of date, forms whose lots change while they're open, lost replies, crashes, and visitors and chemists who call the server directly. Each simulated race is tried in only 10 to 20 orders.
 - test/busy_lab.mjs races 20,000 withdrawals through the built server, and then kills it.
 
 ## Finding your way
