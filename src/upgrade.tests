@@ -1,0 +1,39 @@
+// The server on a register that an older build saved, with the types of saved/0002.
+import server/scenarios { anonymous, checkpoint }
+import ../share/amounts { Mg }
+import ./account { mailed_code, signed_in }
+import ./lab { Lab, lines_for }
+import ./main { play_on }
+import ./reset
+import ./shelf
+
+with scenarios
+
+const empty_journal: [u8] = embed "../test/old_register/state.0"
+const journal: [u8] = embed "../test/old_register/state.1"
+
+// The admin did all of this in January, and stands in for everyone.
+// - TPBi's lot A1 is in bottle 1, which is a 500 mg bottle that was weighed at 1,800 mg.
+// - Its lot B2 was sent back, with 500 mg in bottle 2.
+// - Its lot C3 has 400 mg in bottle 3, after an inconclusive comparison.
+// - NPB has only its held 150 mg, in bottle 4, and is marked as ordered.
+fn play_old_register(scene: fn(Lab)) {
+  play_on([("data/state.0", empty_journal), ("data/state.1", journal)], () => {
+    // A scene can't match a real password's hash, so the admin chooses theirs again.
+    since = checkpoint()
+    anonymous().send(Server.reset.send_link("admin@example.com"))
+    anonymous().send(Server.reset.set_password(mailed_code("admin", since), "a-password"))
+    admin = signed_in("admin")
+    tpbi = admin.send(Server.shelf.list())[1].id
+    scene(Lab { sam: copy admin, ann: copy admin, bo: admin, tpbi })
+  })
+}
+
+test "an older register opens, with every milligram in its log" {
+  play_old_register(lab => {
+    expect ["A1", "B2", "C3"].map(it => lab.batch(it)).map(it => (it.standing, it.left))
+      == [(:in_use, 1_800), (:sent_back, 500), (:waiting, 400)]
+    changes: List<Mg> = [-350, 100, -100, -100, 500, 500, 500, 1_620, -320, 500]
+    expect lines_for(lab.ann).map(it => it.change) == changes
+  })
+}
