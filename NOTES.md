@@ -3,14 +3,8 @@
 ## Open questions
 The brief is silent on these. Each says what the app does today.
 
-- **What is a material's first batch compared with?** Nothing. It's the baseline, and is in use from the moment that the steward adds the material.
-- **What if a comparison fails?** The new batch is rejected for good. The old one holds back the full amount again, for the next try, so fewer experiments are left. An inconclusive comparison does the same, but the new batch goes on waiting.
-- **What if the old batch is all gone,** as after a spill? The steward may compare the new one with earlier results, and has to say which. Otherwise the material could never be used again. So a steward who weighs the old bottles as empty can pass a lot without a side-by-side comparison, though the log shows those weighings.
-- **Can a wrong outcome be taken back?** No, since chemists may already have acted on it. The page says what will happen, and asks first.
-- **When "must" the comparison be run?** Early enough to finish before the ordinary experiments run out, at the pace of the last four weeks.
 - **May the steward lower the held amount?** Yes, to anything above zero, and the difference is then free. The log doesn't record changes to a plan, so a steward can lower it, take the rest and raise it again, and only the withdrawal shows. It could have a line of its own.
 - **May a weighing find more than the bottle's size?** Yes, with a note. So 5,000 typed for 500 lets chemists take what's really the held amount, until it's weighed again. The form could ask first.
-- **When does a comparison's material leave the register?** When its outcome is recorded, which may be days after it left the bottle. A weighing in between counts it too, so it comes off twice. It could be recorded at the start instead.
 - **Is an order expected in time?** Yes, as its date isn't saved. Marking a late order as placed takes its delivery out of the forecast, so "at least 24 days without any" becomes 3. The steward could enter the day that it's due.
 - **Does any waiting batch count as a replacement?** Yes, unless it's empty. So a sample that's too small to leave anything free still quiets the reminder to order.
 - **May a lot's label be corrected after it's been used or compared?** Yes, and nothing records that. The log and past comparisons show today's labels, so a failed lot's number can be given to the one in use. Corrections could be logged.
@@ -40,15 +34,20 @@ What happens to the material:
 
 ## Other rules that a user would notice
 - Amounts are in milligrams, to two decimal places. No single amount is over 10 kg.
+- A material's first batch is compared with nothing. It's the baseline, and is in use from the moment that the steward adds the material.
 - A batch can come in several bottles. The held amount is the batch's, and may be in any of them.
 - A steward can raise the held amount above what's left. Nothing more can then be taken from that batch.
 - The experiments that remain are counted in whole experiments of the usual size, in the batch in use and in each freed one. An experiment never mixes batches.
 - The pace is what was taken for experiments in the last 28 days, less what was undone. For a newer material it's over the days since it was added, counted as at least 7. A line that's dated in the future, as after the server's clock is put back, counts as today's.
+- The comparison must be run early enough to finish before the ordinary experiments run out, at that pace.
 - With no pace, or if nothing has to be ordered for over a year, there's no date. With no experiments left, the comparison is due now.
 - The next step, whether ordering or comparing, is flagged from 14 days before its date, and is due now on the day.
 - A replacement has to be ordered earlier than the comparison, by the days that a delivery takes. Marking it as ordered quiets that reminder until the material's next delivery.
 - A waiting batch with nothing left can't be compared, so the lab is reminded to order another. It goes on waiting, since more bottles of it may come.
-- What a comparison used comes off its bottles when the outcome is recorded. It has to have used some of both batches, and may use more or less than was held.
+- What a comparison used comes off its bottles when the outcome is recorded, which may be days after it left them. It has to have used some of both batches, and may use more or less than was held.
+- If the old batch is all gone, as after a spill, the steward may compare the new one with earlier results, and has to say which. That includes one that they've weighed as empty, which the log shows.
+- A failed comparison rejects the new batch for good, and an inconclusive one leaves it waiting. Either way the old batch holds back the full amount again, for the next try, so fewer experiments are left.
+- An outcome can't be taken back, since chemists may already have acted on it. The page says what will happen, and asks first.
 - More bottles of a lot that's already in the register join its batch, and need no comparison of their own.
 - Weighing a bottle records what's really there, so it can show that the held amount is short. A difference needs a note. A withdrawal can't be undone once its bottle has been weighed since, as the weighing has already counted it.
 - Two materials can't share a name, and two batches of a material can't share a lot number, whatever their capitals.
