@@ -14,6 +14,19 @@ test "a weighing can show that the held amount is short, and then nothing is fre
   })
 }
 
+test "a weighing that's far over the bottle's size is refused, and frees nothing" {
+  play(() => {
+    lab = open_lab()
+    lab.ann.send(taking(320))
+    expect lab.sam.send(weighing(180, found: each(1_800, 550.01))) fails e
+      and e.message == "That's too much for a 500 mg bottle. Check the weight."
+      and e.field == "found"
+    expect (lab.shown().in_use.left, lab.shown().free) == (180, 30)
+    lab.sam.send(weighing(180, found: 550))
+    expect lab.shown().in_use.left == 550
+  })
+}
+
 test "a weighing doesn't wipe out a withdrawal that the steward hasn't seen" {
   play(() => {
     lab = open_lab()

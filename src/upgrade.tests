@@ -2,7 +2,7 @@
 import server/scenarios { anonymous, checkpoint }
 import ../share/amounts { Mg }
 import ./account { mailed_code, signed_in }
-import ./lab { Lab, lines_for }
+import ./lab { Lab, lines_for, weighing }
 import ./main { play_on }
 import ./reset
 import ./shelf
@@ -35,5 +35,14 @@ test "an older register opens, with every milligram in its log" {
       == [(:in_use, 1_800), (:sent_back, 500), (:waiting, 400)]
     changes: List<Mg> = [-350, 100, -100, -100, 500, 500, 500, 1_620, -320, 500]
     expect lines_for(lab.ann).map(it => it.change) == changes
+  })
+}
+
+test "a bottle that's already far over its size can be weighed down, but not up" {
+  play_old_register(lab => {
+    expect lab.sam.send(weighing(1_800, found: 1_801)) fails e and e.message.contains("500 mg")
+    lab.sam.send(weighing(1_800, found: 1_800))
+    lab.sam.send(weighing(1_800, found: 1_700))
+    expect lab.batch("A1").left == 1_700
   })
 }
