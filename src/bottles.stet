@@ -22,6 +22,9 @@ export mutation weigh(
 ) {
   claim if succeeds { db.bottles.row(seen.value.bottle)?.left == found }
 
+  // The rules would all hold if a reading that's within the limit were refused too.
+  claim succeeds == may_weigh(old db, seen.value, found, note)
+
   number = seen.value.bottle
   bottle = access.bottle(db, number)
   seen.check_unchanged(Contents { bottle: number, left: bottle.left })
@@ -30,6 +33,13 @@ export mutation weigh(
   }
 
   _ = ledger.post(edit db, edit tx, number, found - bottle.left, :weighing, note: note)
+}
+
+spec fn may_weigh(db: State, seen: Contents, found: Reading, note: Remark) -> Bool {
+  bottle = db.bottles.row(seen.bottle) else return false
+  bottle.left == seen.left
+    and (found == bottle.left or not note.is_blank())
+    and found.units * 100 <= max(bottle.left.units * 100, bottle.size.units * 110)
 }
 
 export mutation relocate(_: Staff, edit db: State, number: Int, change: Edit<Detail>) -> Detail {

@@ -140,6 +140,17 @@ fn fits_reason(before: State, after: State, entry: Entry) -> Bool {
   }
 }
 
+// What's free is worked out from these figures, so one that's far too large frees the held amount.
+// An undo only goes back to a figure that the bottle had, which an older build may have allowed.
+pub fn overfills_no_bottle(before: State, after: State) -> Bool {
+  after.log.all_changes(before.log, (_, _, changed) => {
+    entry = changed else return true
+    if entry.change <= 0 or entry.reason is :undo(_) { return true }
+    bottle = after.bottles.get(entry.bottle) else return false
+    i128(bottle.left.units) * 100 <= i128(bottle.size.units) * 110
+  })
+}
+
 // A second undo would add material that isn't there, and so would one that a weighing has counted.
 pub fn undoes_only_what_stands(before: State, after: State) -> Bool {
   after.log.all_changes(before.log, (_, _, changed) => {

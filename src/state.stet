@@ -108,6 +108,12 @@ pub State is saved_state.Stored {
     )
     proved require kept_lines
 
+    kept_sizes = tx.keeps_rule(
+      "nothing but an undo raises a bottle above 110% of its size",
+      rules.overfills_no_bottle(before, after),
+    )
+    proved require kept_sizes
+
     kept_undoing = tx.keeps_rule(
       "a withdrawal is undone at most once, and not after a weighing",
       rules.undoes_only_what_stands(before, after),

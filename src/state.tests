@@ -276,6 +276,27 @@ test "a weighing that differs from the register says why" {
   expect broken_by_line("sam", 1, each(-100, 5), :weighing).contains("fits its bottle")
 }
 
+test "nothing but an undo raises a bottle above 110% of its size" {
+  // Bottle 1's size is 210 mg, so it may have 231 mg. An older build may have given it far more.
+  (left, change, reason, is_allowed): (Mg, Mg, Reason, Bool) = each(
+    (200, 31, :weighing, true),
+    (200, 31.01, :weighing, false),
+    (900, 0.01, :weighing, false),
+    (900, 0, :weighing, true),
+    (900, -1, :weighing, true),
+    (900, 10, :undo("w"), true),
+  )
+
+  var before = sample_state()
+  _ = before.bottles.update(1, it => { it.left = left })
+  broken = broken_from(before, "sam", (db, tx) => {
+    note = if reason is :weighing { "Unknown" } else { "" }
+    _ = ledger.post(edit db, edit tx, 1, change, reason, note: note)
+  })
+
+  expect if is_allowed { broken == "" } else { broken.contains("above 110%") }
+}
+
 test "a withdrawal is undone at most once, and not after its bottle has been weighed" {
   // The log is in the order of its ids, so "v" is from before the withdrawal, and "x" from after.
   (id, bottle, reason, is_allowed): (Str, Int, Reason, Bool) = each(
