@@ -4,7 +4,6 @@
 The brief is silent on these. Each says what the app does today.
 
 - **May the steward lower the held amount?** Yes, to anything above zero, and the difference is then free. The log doesn't record changes to a plan, so a steward can lower it, take the rest and raise it again, and only the withdrawal shows. It could have a line of its own.
-- **May a weighing find more than the bottle's size?** Yes, with a note. So 5,000 typed for 500 lets chemists take what's really the held amount, until it's weighed again. The form could ask first.
 - **Is an order expected in time?** Yes, as its date isn't saved. Marking a late order as placed takes its delivery out of the forecast, so "at least 24 days without any" becomes 3. The steward could enter the day that it's due.
 - **Does any waiting batch count as a replacement?** Yes, unless it's empty. So a sample that's too small to leave anything free still quiets the reminder to order.
 - **May a lot's label be corrected after it's been used or compared?** Yes, and nothing records that. The log and past comparisons show today's labels, so a failed lot's number can be given to the one in use. Corrections could be logged.
@@ -31,6 +30,7 @@ What happens to the material:
 7. A withdrawal is saved once, however often it's sent, and is undone at most once.
 8. A material always has one batch in use, which is its own, and is either its first or one that has passed.
 9. A comparison is of a waiting batch with the one in use. What it used is what its own lines took, and nothing is taken in its name later.
+10. A weighing is never above both the register's figure and 110% of the bottle's size. The refusal names the size.
 
 ## Other rules that a user would notice
 - Amounts are in milligrams, to two decimal places. No single amount is over 10 kg.

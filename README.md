@@ -10,10 +10,13 @@ Open http://127.0.0.1:8080 and sign in. Add a material on the shelf, and invite 
 
 `stet prove` checks the proofs, and `stet test --scripts` runs the tests. `stet run --watch` shows each change that you save, on port 8081. It and the tests need Node 22.15 or later.
 
+## What it can't catch
+- **A mistyped weighing that would fit in the bottle.** A weighing is only refused if it's above both the register's figure and 110% of the bottle's size. So 480 typed for 180 in a 500 mg bottle is accepted, with a note, and frees what's really held until the bottle is weighed again. A figure that an older register has too high stays until then too.
+
 ## What's proved
 The proofs take Stet's store on trust: that its tables and indexes work, and that it makes changes one at a time. They say nothing of a call that panics, which saves nothing.
 
-They're about the register, so they take a steward's word too. A steward can lower the held amount, and a weighing can put any amount in a bottle. That a plan, a delivery, or a comparison's amounts and findings are saved as they were entered is only tested. So is which roles count as a steward.
+They're about the register, so they take a steward's word too. A steward can lower the held amount, and a weighing can put any amount in a bottle, up to 110% of its size. That a plan, a delivery, or a comparison's amounts and findings are saved as they were entered is only tested. So is which roles count as a steward.
 
 **For every mutation,** including any that's added later (src/state.stet, src/rules.stet and src/references.stet). The server also tests these before it saves each change.
 
@@ -25,7 +28,7 @@ They're about the register, so they take a steward's word too. A steward can low
 - A chemist can change the register only by withdrawing, and by undoing their own withdrawals. They can't set anyone else's name.
 - What a bottle or a batch has is the sum of its lines in the log, and each line is under its own bottle's batch and material.
 - An undo puts back just what was taken, at most once, and not after its bottle has been weighed. The rule finds undos and weighings by the same indexes as the code does, and what goes into those is only tested.
-- A delivery only fills a new bottle, to its size. A weighing that differs from the register has a note.
+- A delivery only fills a new bottle, to its size. A weighing that differs from the register has a note, and never raises a bottle above 110% of its size.
 - A line of the log or a comparison is saved with its time and the account that made it, and is never changed or removed. The material's name and the lot number that are shown with it can still be corrected.
 - Only a weighing's line has a note, so what a withdrawal was for can't be copied into its line.
 
@@ -33,7 +36,8 @@ Those are about this build's changes. Rows that another build saved are tested a
 
 **For one call,** from the saved rows to its answer. That the page sends the right call and draws the answer is only tested.
 
-- A withdrawal is accepted just when its bottle has enough and those rules allow it. It takes the amount that was asked for, from that bottle alone. A weighing leaves its bottle at what was found.
+- A withdrawal is accepted just when its bottle has enough and those rules allow it. It takes the amount that was asked for, from that bottle alone.
+- A weighing is accepted just when the steward saw the register's figure and those rules allow it. It leaves its bottle at what was found.
 - Recording a comparison gives the new batch the outcome that the steward chose.
 - A material is shown with all of its batches, each with what the register says it has, holds and has free. Its experiments are the most that fit in each batch, added up.
 - What's offered from a bottle is exactly what a withdrawal may take. That every bottle is listed, and that the shelf's queries pass each material its own row, is only tested.
@@ -46,7 +50,7 @@ Those are about this build's changes. Rows that another build saved are tested a
 A type stops a bottle or a batch from going below zero, and a unique index stops two materials from sharing a name. A change that would break either saves nothing.
 
 ## What's only tested
-The rest. That includes the whole page, signing in and managing people, that a visitor sees nothing, that a call which is sent twice is saved once, that lot numbers don't repeat, and that a valid call other than a withdrawal is accepted.
+The rest. That includes the whole page, signing in and managing people, that a visitor sees nothing, that a call which is sent twice is saved once, that lot numbers don't repeat, and that a valid call other than a withdrawal or a weighing is accepted.
 
 - src/model.tests plays random months against the server and a plain model, and compares the shelf, the dates and the log after each step. It has several materials, bottles and people, and every change to the register but archiving, moving a bottle and correcting a label.
 - src/state.tests breaks each rule on purpose, since a rule that allowed too much would be proved too.

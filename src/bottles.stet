@@ -1,7 +1,7 @@
 // What a steward does to one bottle.
 import calls { Edit, Seen }
 import server/backend { Staff, Tx }
-import ../share/amounts { Reading, Stock }
+import ../share/amounts { Reading, Stock, describe }
 import ./access
 import ./ledger
 import ./records { Bottle, Detail, Remark }
@@ -28,6 +28,15 @@ export mutation weigh(
   number = seen.value.bottle
   bottle = access.bottle(db, number)
   seen.check_unchanged(Contents { bottle: number, left: bottle.left })
+
+  // A supplier may overfill a bottle a little. Any more than that is a slip in typing.
+  if found > bottle.left and found * 10 > bottle.size * 11 {
+    fail calls.invalid(
+      "That's too much for a {describe(bottle.size)} bottle. Check the weight.",
+      field: "found",
+    )
+  }
+
   if found != bottle.left and note.is_blank() {
     fail calls.invalid("Say why it differs from the register, if only “unknown”.", field: "note")
   }

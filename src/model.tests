@@ -32,7 +32,7 @@ type Dose = tens(Tens) | limit | over_limit
 type Step =
   | withdraw(Person, Pick, Dose)
   | undo(Person, Pick)
-  | weigh(Pick, Tens?)
+  | weigh(Pick, Dose?)
   | receive(Pick, Count, Tens)
   | add_bottles(Pick, Count, Tens)
   | send_back(Pick)
@@ -105,7 +105,7 @@ fn World.take_step(edit self, step: Step) -> Bool {
   match step {
     :withdraw(person, pick, dose) => return @withdraw(person, picked(pick, bottle_count), dose)
     :undo(person, pick) => return @undo(person, picked(pick, @model.lines.size))
-    :weigh(pick, tens) => @weigh(picked(pick, bottle_count), (tens else 0) * 1_000)
+    :weigh(pick, dose) => return @weigh(picked(pick, bottle_count), dose)
     :receive(pick, count, tens) => @receive(picked(pick, materials), count, tens * 1_000)
     :add_bottles(pick, count, tens) =>
       return @add_bottles(picked(pick, batches), count, tens * 1_000)
@@ -144,10 +144,13 @@ fn World.undo(edit self, person: Person, at: Int) -> Bool {
   true
 }
 
-fn World.weigh(edit self, bottle: Int, found: Int) {
-  expected = @model.in_bottle(bottle)
-  @ask(weighing(Mg.units(expected), Mg.units(found), bottle: bottle + 1))
+fn World.weigh(edit self, bottle: Int, dose: Dose?) -> Bool {
+  (expected, limit) = (@model.in_bottle(bottle), @model.heaviest_reading(bottle))
+  found = dose.map(it => units(it, limit)) else 0
+  call = weighing(Mg.units(expected), Mg.units(found), bottle: bottle + 1)
+  if not @attempt(call, found <= limit) { return false }
   @model.write(bottle, found - expected, :weighing)
+  true
 }
 
 fn World.receive(edit self, material: Int, count: Int, size: Int) {
@@ -331,7 +334,9 @@ test "the server agrees with a plain model over many months" {
   }
 
   // The runs would show little if some kind of step were never accepted, or never refused.
-  for kind in ["withdraw", "undo", "add_bottles", "send_back", "passed", "failed", "inconclusive"] {
+  for kind in [
+    "withdraw", "undo", "weigh", "add_bottles", "send_back", "passed", "failed", "inconclusive",
+  ] {
     expect met.has((kind, true)) and met.has((kind, false))
   }
 }
@@ -342,7 +347,12 @@ fn likely_step(edit rng: Rng) -> Step {
   match rng.below(100) {
     0..=33 => :withdraw(person, pick, likely_dose(edit rng))
     34..=48 => :undo(person, rng.below(5))
-    49..=53 => :weigh(pick, if rng.chance(0.3) { none } else { tens })
+    49..=53 => :weigh(pick, match rng.below(10) {
+      0..=2 => none
+      3..=6 => :tens(tens)
+      7..=8 => :limit
+      else => :over_limit
+    })
     54..=61 => :receive(pick, count, tens)
     62..=65 => :add_bottles(pick, count, tens)
     66..=69 => :send_back(rng.below(5))
@@ -371,6 +381,7 @@ fn kind_of(step: Step) -> Text {
   match step {
     :withdraw(_, _, _) => "withdraw"
     :undo(_, _) => "undo"
+    :weigh(_, _) => "weigh"
     :add_bottles(_, _, _) => "add_bottles"
     :send_back(_) => "send_back"
     :compare(_, _, _, outcome) => outcome.name

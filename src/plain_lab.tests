@@ -85,6 +85,12 @@ pub fn PlainLab.may_undo(self, person: Person, at: Int) -> Bool {
     and not @lines[at..].any(later => later.cause is :weighing and later.bottle == line.bottle)
 }
 
+// A bottle's first line is its delivery, which is its size.
+pub fn PlainLab.heaviest_reading(self, bottle: Int) -> Int {
+  size = @lines.first_where(it => it.bottle == bottle)?.change else panic("it was delivered")
+  max(@in_bottle(bottle), size + size / 10)
+}
+
 // Whether any comparison of this batch would be accepted.
 pub fn PlainLab.may_compare(self, batch: Int) -> Bool {
   @batches[batch].fate is :waiting and @in_batch(batch) > 0
