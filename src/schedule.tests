@@ -56,6 +56,39 @@ test "a date that has passed is shown as due now, with the days that will be los
   })
 }
 
+fn stoppage_on(tab: BrowserTab) -> List<Text> { tab.texts(css(".forecast .danger")) }
+
+test "marking an order leaves the stoppage as it was, which then counts down to the delivery" {
+  play(() => {
+    lab = open_lab()
+    lab.ann.send(taking(350))
+    tab = lab.sam.open_tab("/materials/{lab.tpbi}")
+    expect stoppage_on(tab) == ["Expect at least 26 days without any."]
+    tab.click("Mark as ordered")
+    expect stoppage_on(tab) == ["Expect at least 26 days without any."]
+    tab.close()
+
+    // These are March 1, 11, 22 and 23. The drawing spans 28 days, and the comparison follows the
+    // delivery.
+    days: [(Int, Int, Str, Str)] = [
+      (0, 26, "75%", "A new batch is on order, due Mar 22"),
+      (10, 16, "39.3%", "A new batch is on order, due Mar 22"),
+      (11, 5, "0%", "A new batch is on order, due Mar 22"),
+      (1, 5, "0%", "The order due Mar 22 is overdue"),
+    ]
+
+    for (later, stoppage, delivery, order) in days {
+      wait(24h * later)
+      today = lab.ann.open_tab("/materials/{lab.tpbi}")
+      expect stoppage_on(today) == ["Expect at least {stoppage} days without any."]
+      expect advice_on(today)[1] == order
+      expect style_of(today, "delivery") == "inset-inline-start: 0%; width: {delivery};"
+      expect style_of(today, "comparison").starts_with("inset-inline-start: {delivery};")
+      today.close()
+    }
+  })
+}
+
 test "a waiting lot with nothing left doesn't hide that another has to be ordered" {
   play(() => {
     lab = open_lab()
