@@ -2,6 +2,7 @@
 import calls { Edit }
 import test_tabs { BrowserTab, css }
 import server/scenarios { wait }
+import ../share/amounts { Mg }
 import ./lab { bottles, lot, open_lab, plan_for, taking, weighing }
 import ./main { play }
 import ./materials
@@ -86,6 +87,35 @@ test "marking an order leaves the stoppage as it was, which then counts down to 
       expect style_of(today, "comparison").starts_with("inset-inline-start: {delivery};")
       today.close()
     }
+  })
+}
+
+type Taken = Int where 1 <= it <= 350
+type Hour = Int where 0 <= it <= 23
+
+// Nothing arrives any sooner for having been marked.
+test "whatever the plan and the hour, marking an order doesn't change that day's stoppage" (
+  taken: Taken,
+  comparison_days: Days,
+  delivery_days: Days,
+  hour: Hour,
+) {
+  set_time_limit(2m)
+  play(() => {
+    lab = open_lab()
+    saved = lab.shown().plan
+    change = Edit.of(saved, Plan { ..saved, comparison_days, delivery_days })
+    _ = lab.sam.send(Server.materials.change_plan(lab.tpbi, change))
+    lab.ann.send(taking(Mg.units(taken * 100)))
+    wait(1h * (15 + hour))  // until that hour of March 2
+
+    tab = lab.sam.open_tab("/materials/{lab.tpbi}")
+    warned = stoppage_on(tab)
+    tab.click("Mark as ordered")
+    expect stoppage_on(tab) == warned
+    tab.close()
+    wait(1h * (23 - hour))
+    expect stoppage_on(lab.ann.open_tab("/materials/{lab.tpbi}")) == warned
   })
 }
 
