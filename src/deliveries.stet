@@ -66,7 +66,9 @@ export mutation send_back(_: Staff, edit db: State, seen: Seen<NamedBatch>) {
 }
 
 fn close_order(edit db: State, material_id: Str) {
-  _ = db.materials.update(material_id, material => { material.is_on_order = false })
+  _ = db.materials.update(material_id, material => {
+    (material.is_on_order, material.ordered_at) = (false, none)
+  })
 }
 
 fn check_lot_is_new(db: State, material_id: Str, lot: Lot) {

@@ -39,6 +39,7 @@ pub data ShownMaterial {
   schedule: Schedule?,
   as_of: Moment,  // what the schedule's days count from
   next_step: Step,
+  ordered_at: Moment?,
   stocking: Stocking,
 }
 
@@ -70,6 +71,8 @@ pub fn describe(db: State, id: Str, material: Material, now: Moment) -> ShownMat
     (result.next_step is :order) == not material.is_on_order
   }
 
+  claim result.ordered_at == material.ordered_at
+
   batches = describe_batches(db, id, material)
   in_use = batches.first_where(it => it.standing is :in_use) else panic("one is always in use")
 
@@ -98,6 +101,7 @@ pub fn describe(db: State, id: Str, material: Material, now: Moment) -> ShownMat
     schedule: forecast.schedule(material.plan, experiments_left, pace),
     as_of: now,
     next_step: next_step(has_candidate, material.is_on_order),
+    ordered_at: material.ordered_at,
     stocking: stocking(db, id),
   }
 }

@@ -49,6 +49,10 @@ pub fn Lab.set_held(self, held: Amount) {
   _ = @sam.send(Server.materials.change_plan(@tpbi, Edit.of(plan, Plan { ..plan, held })))
 }
 
+pub fn Lab.mark_ordered(self) {
+  @sam.send(Server.materials.set_ordered(Seen.of(@shown().stocking), true))
+}
+
 // Has a new batch of TPBi arrive, in one bottle of 1,000 mg.
 pub fn Lab.receive(self, number: Str) {
   @sam.send(Server.deliveries.receive(@tpbi, lot(number), bottles(1_000)))

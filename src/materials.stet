@@ -34,12 +34,20 @@ export mutation change_plan(_: Staff, edit db: State, id: Text, change: Edit<Pla
   plan
 }
 
-// This only quiets the reminder to order, until the next delivery.
-export mutation set_ordered(_: Staff, edit db: State, seen: Seen<Stocking>, is_on_order: Bool) {
+// This quiets the reminder to order, until the next delivery.
+export mutation set_ordered(
+  _: Staff,
+  edit db: State,
+  edit tx: Tx,
+  seen: Seen<Stocking>,
+  is_on_order: Bool,
+) {
   id = seen.value.material_id
   saved = access.material(db, id)
   seen.check_unchanged(inventory.stocking(db, id))
-  db.materials.put(id, Material { ..saved, is_on_order })
+  if is_on_order == saved.is_on_order { return }  // so that an open order keeps its date
+  ordered_at: Moment? = if is_on_order { tx.now } else { none }
+  db.materials.put(id, Material { ..saved, is_on_order, ordered_at })
 }
 
 // This only puts a material out of sight. What's held stays held.

@@ -221,7 +221,8 @@ fn World.plan(edit self, material: Int, held: Int, experiment: Int) {
 
 fn World.order(edit self, material: Int, is_on_order: Bool) {
   @ask(Server.materials.set_ordered(Seen.of(@shown(material).stocking), is_on_order))
-  @model.materials[material].is_on_order = is_on_order
+  edit ordered_hour = @model.materials[material].ordered_hour
+  ordered_hour = if is_on_order { ordered_hour else @model.hour } else { none }
 }
 
 fn World.add_material(edit self) {
@@ -280,7 +281,10 @@ fn expect_same_outlook(model: PlainLab, material: Int, shown: ShownMaterial) {
 
   can_compare = model.batches_of(material).any(it => model.may_compare(it))
   expect (shown.next_step is :compare) == can_compare
-  expect (shown.next_step is :order) == not (can_compare or model.materials[material].is_on_order)
+  ordered_hour = model.materials[material].ordered_hour
+  expect (shown.next_step is :order) == (not can_compare and ordered_hour is none)
+  expect shown.ordered_at.map(at => (shown.as_of - at).ms() / 1h.ms())
+    == ordered_hour.map(hour => model.hour - hour)
 }
 
 fn expect_same_log(model: PlainLab, material: Int, reader: Person, shown: [Line]) {

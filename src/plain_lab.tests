@@ -6,7 +6,7 @@ pub type Person = ann | bo | sam
 pub type Fate = in_use | freed | waiting | rejected | sent_back
 pub type Cause = delivery | withdrawal | undo | comparison | weighing
 
-pub data PlainMaterial { held: Int, experiment: Int, added_hour: Int, is_on_order: Bool = false }
+pub data PlainMaterial { held: Int, experiment: Int, added_hour: Int, ordered_hour: Int? = none }
 pub data PlainBatch { material: Int, fate: Fate }
 
 pub data PlainLine {
@@ -31,7 +31,7 @@ pub fn PlainLab.write(edit self, bottle: Int, change: Int, cause: Cause, person:
 }
 
 pub fn PlainLab.deliver(edit self, batch: Int, count: Int, size: Int) {
-  @materials[@batches[batch].material].is_on_order = false
+  @materials[@batches[batch].material].ordered_hour = none
   for _ in 0..count {
     @batch_of_bottle.push(batch)
     @write(@batch_of_bottle.size - 1, size, :delivery)

@@ -24,6 +24,7 @@ pub data Material {
   batch_in_use: Text,
   added_at: Moment,
   is_on_order: Bool = false,
+  ordered_at: Moment? = none,  // An order that an older build saved has no date.
   is_archived: Bool = false,
 }
 

@@ -66,6 +66,20 @@ fn has_replaced(before: State, after: State, batch_id: Str, material_id: Str) ->
     and after.materials.get(material_id)?.batch_in_use == batch_id
 }
 
+// The forecast counts the delivery from this date, so an earlier one, or none, would hide a
+// stoppage.
+pub fn orders_keep_their_dates(before: State, after: State, tx: Tx) -> Bool {
+  after.materials.all_changes(before.materials, (_, was, now) => {
+    material = now else return true
+    if not material.is_on_order { return true }
+    if was is some(previous) and previous.is_on_order {
+      material.ordered_at == previous.ordered_at
+    } else {
+      material.ordered_at == tx.now
+    }
+  })
+}
+
 // Whether the change is one that a chemist may make. Only the amounts in bottles and batches move,
 // and only by withdrawals and by undoing their own.
 pub fn is_chemists_work(before: State, after: State, tx: Tx) -> Bool {

@@ -1,6 +1,6 @@
 // The dates as the page shows them. A scene starts on March 1.
 import calls { Edit }
-import test_tabs { BrowserTab, css }
+import test_tabs { BrowserTab, css, open_blank_tab }
 import server/scenarios { wait }
 import ../share/amounts { Mg }
 import ./lab { bottles, lot, open_lab, plan_for, taking, weighing }
@@ -32,8 +32,9 @@ test "a material's screen says when to order and compare, and draws the days ahe
     expect style_of(tab, "comparison") == "inset-inline-start: 41.1%; width: 8.9%;"
 
     tab.click("Mark as ordered")
-    expect advice_on(tab) == ["Compare by Mar 24", "A new batch is on order"]
-    expect tab.count(css(".bar.delivery")) == 0
+    expect advice_on(tab) == ["Compare by Mar 24", "A new batch is on order, due Mar 22"]
+    expect style_of(tab, "delivery") == "inset-inline-start: 0%; width: 37.5%;"
+    expect style_of(tab, "comparison") == "inset-inline-start: 41.1%; width: 8.9%;"
   })
 }
 
@@ -90,6 +91,45 @@ test "marking an order leaves the stoppage as it was, which then counts down to 
   })
 }
 
+test "an order is overdue from the reader's next midnight, and is then due now, whatever the pace" {
+  play(() => {
+    lab = open_lab()
+    lab.mark_ordered()
+
+    // It's then 23:00 on March 22 in UTC, which is 08:00 on March 23 in Tokyo.
+    wait(24h * 21 + 14h)
+    tab = lab.ann.open_tab("/materials/{lab.tpbi}")
+    expect advice_on(tab) == ["No recent use", "A new batch is on order, due Mar 22"]
+    expect tab.count(css("h2.danger")) == 0
+
+    open_blank_tab(browser: "tokyo").set_time_zone("Asia/Tokyo")
+    abroad = lab.bo.open_tab("/materials/{lab.tpbi}", browser: "tokyo")
+    expect advice_on(abroad) == ["No recent use", "The order due Mar 22 is overdue"]
+    expect abroad.count(css("h2.danger")) == 1
+    abroad.visit("/")
+    expect abroad.has_text(css(".alert"), "no time to spare for replacing TPBi")
+  })
+}
+
+test "an open order keeps its date when it's marked again, but follows the plan's delivery days" {
+  play(() => {
+    lab = open_lab()
+    lab.mark_ordered()
+    wait(24h * 3)
+    lab.mark_ordered()
+    tab = lab.sam.open_tab("/materials/{lab.tpbi}")
+    expect advice_on(tab)[1] == "A new batch is on order, due Mar 22"
+
+    tab.click("Edit plan")
+    tab.type("A delivery takes", "30")
+    tab.click("Save")
+    expect advice_on(tab)[1] == "A new batch is on order, due Mar 31"
+    tab.click("Mark as not ordered")
+    tab.click("Mark as ordered")
+    expect advice_on(tab)[1] == "A new batch is on order, due Apr 3"
+  })
+}
+
 type Taken = Int where 1 <= it <= 350
 type Hour = Int where 0 <= it <= 23
 
@@ -133,7 +173,7 @@ test "a waiting lot with nothing left doesn't hide that another has to be ordere
     expect tab.is_visible("Nothing is left to compare")
       and not tab.is_visible("Record a comparison of lot B2")
     tab.click("Mark as ordered")
-    expect advice_on(tab)[1] == "A new batch is on order"
+    expect advice_on(tab)[1] == "A new batch is on order, due Mar 22"
 
     lab.receive("C3")
     tab.reload()

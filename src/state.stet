@@ -90,6 +90,12 @@ pub State is saved_state.Stored {
     )
     proved require kept_roles
 
+    kept_orders = tx.keeps_rule(
+      "an order is dated when it's marked, and keeps that date while it's open",
+      rules.orders_keep_their_dates(before, after, tx),
+    )
+    proved require kept_orders
+
     kept_records = tx.keeps_rule(
       "records are signed, and never changed",
       rules.only_adds_signed_records(before, after, tx),

@@ -213,6 +213,20 @@ test "a chemist can only withdraw, and undo their own withdrawals" {
   }).contains(rule)
 }
 
+fn set_order(edit db: State, ordered_at: Moment?) {
+  _ = db.materials.update("tpbi", it => { (it.is_on_order, it.ordered_at) = (true, ordered_at) })
+}
+
+test "an order is dated when it's marked, and keeps that date while it's open" {
+  (rule, now, earlier) = ("an order is dated", Moment.epoch(), Moment.epoch() - 24h)
+  expect broken_by("sam", (db, _) => set_order(edit db, now)) == ""
+  expect broken_by("sam", (db, _) => set_order(edit db, each(none, earlier))).contains(rule)
+
+  var before = sample_state()
+  set_order(edit before, each(none, earlier))
+  expect broken_from(before, "sam", (db, _) => set_order(edit db, now)).contains(rule)
+}
+
 test "records are signed, and never changed" {
   rule = "records are signed"
   expect broken_by("sam", (db, _) => db.log.remove("w")).contains(rule)

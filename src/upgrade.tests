@@ -1,9 +1,12 @@
 // The server on a register that an older build saved, with the types of saved/0002.
+import calls { Seen }
+import test_tabs { css }
 import server/scenarios { anonymous, checkpoint }
 import ../share/amounts { Mg }
 import ./account { mailed_code, signed_in }
 import ./lab { Lab, lines_for, weighing }
 import ./main { play_on }
+import ./materials
 import ./reset
 import ./shelf
 
@@ -44,5 +47,17 @@ test "a bottle that's already far over its size can be weighed down, but not up"
     lab.sam.send(weighing(1_800, found: 1_800))
     lab.sam.send(weighing(1_800, found: 1_700))
     expect lab.batch("A1").left == 1_700
+  })
+}
+
+test "an order with no date is never overdue, and marking it again doesn't give it one"
+    with test_tabs {
+  play_old_register(lab => {
+    npb = lab.ann.send(Server.shelf.list())[0]
+    lab.sam.send(Server.materials.set_ordered(Seen.of(npb.stocking), true))
+    tab = lab.ann.open_tab("/materials/{npb.id}")
+    expect tab.texts(css(".outlook hgroup p")) == ["A new batch is on order"]
+    expect tab.is_visible("Expect at least 5 days without any.")
+    expect tab.count(css(".bar.delivery")) == 0
   })
 }

@@ -1,5 +1,6 @@
 // A material's schedule in words.
 import locale
+import time
 import ../../share/holding { is_candidate }
 import ../../src/inventory { ShownMaterial }
 
@@ -19,8 +20,28 @@ pub view NextDates(material: ShownMaterial) {
 
 // The days until the lab has to take its next step.
 pub fn due_in(material: ShownMaterial) -> Int? {
+  if order_due_in(material) is some(days) and days < 0 {
+    return min(days, material.schedule?.compare_in else days)
+  }
+
   dates = try material.schedule
   if material.next_step is :order { dates.order_in } else { dates.compare_in }
+}
+
+// The days until the awaited order is due, if it has a date. It's negative once that has passed.
+pub fn order_due_in(material: ShownMaterial) -> Int? {
+  if material.next_step is not :await_delivery { return none }
+  material.plan.delivery_days - try order_age(material)
+}
+
+// This goes by the reader's calendar, so that an order's date doesn't move with the time of day.
+pub fn order_age(material: ShownMaterial) -> Int? {
+  ordered_at = try material.ordered_at
+  readers_date(material.as_of).day_number() - readers_date(ordered_at).day_number()
+}
+
+fn readers_date(at: Moment) -> time.Date {
+  locale.local_date(at) else panic("a browser knows its own time zone")
 }
 
 pub fn urgency(material: ShownMaterial) -> Urgency {
@@ -30,8 +51,8 @@ pub fn urgency(material: ShownMaterial) -> Urgency {
 
 // The reader's date, this many days after the server worked out the schedule.
 pub fn day(as_of: Moment, days: Int) -> Text {
-  date = locale.local_date(as_of)?.plus_days(days) else panic("a schedule's dates are near")
-  locale.date(date, if days > 180 { :medium } else { :month_and_day })
+  date = readers_date(as_of).plus_days(days) else panic("a schedule's dates are near")
+  locale.date(date, if days.abs() > 180 { :medium } else { :month_and_day })
 }
 
 pub fn comparison_date(material: ShownMaterial) -> Text {
@@ -49,7 +70,11 @@ pub fn replacement(material: ShownMaterial) -> Text {
         material.others.filter(it => is_candidate(it.standing, it.left)).map(it => it.lot.number)
       if lots is [lot] { "Lot {lot} is waiting" } else { "{lots.size} lots are waiting" }
     }
-    :await_delivery => "A new batch is on order"
+    :await_delivery => match order_due_in(material) {
+      some(days) if days < 0 => "The order due {day(material.as_of, days)} is overdue"
+      some(days) => "A new batch is on order, due {day(material.as_of, days)}"
+      none => "A new batch is on order"
+    }
     :order => match due_in(material) {
       some(days) if days <= 0 => "Order a new batch now"
       some(days) => "Order a new batch by {day(material.as_of, days)}"
