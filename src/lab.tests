@@ -53,9 +53,9 @@ pub fn Lab.mark_ordered(self) {
   @sam.send(Server.materials.set_ordered(Seen.of(@shown().stocking), true))
 }
 
-// Has a new batch of TPBi arrive, in one bottle of 1,000 mg.
-pub fn Lab.receive(self, number: Str) {
-  @sam.send(Server.deliveries.receive(@tpbi, lot(number), bottles(1_000)))
+// Has a new batch of TPBi arrive, in one bottle.
+pub fn Lab.receive(self, number: Str, size: Amount = 1_000) {
+  @sam.send(Server.deliveries.receive(@tpbi, lot(number), bottles(size)))
 }
 
 // TPBi's newest batch with this lot number.

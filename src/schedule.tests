@@ -3,6 +3,7 @@ import calls { Edit }
 import test_tabs { BrowserTab, css, open_blank_tab }
 import server/scenarios { wait }
 import ../share/amounts { Mg }
+import ./deliveries
 import ./lab { bottles, lot, open_lab, plan_for, taking, weighing }
 import ./main { play }
 import ./materials
@@ -178,6 +179,44 @@ test "a waiting lot with nothing left doesn't hide that another has to be ordere
     lab.receive("C3")
     tab.reload()
     expect advice_on(tab)[1] == "Lot C3 is waiting"
+  })
+}
+
+test "a waiting lot is only the replacement if it has the held amount and an experiment" {
+  play(() => {
+    lab = open_lab()
+    lab.receive("B2", size: 189.99)
+    tab = lab.sam.open_tab("/materials/{lab.tpbi}")
+    expect advice_on(tab)[1] == "No new batch is on order"
+    expect tab.is_visible("Record a comparison of lot B2")
+
+    tab.click("Mark as ordered")
+    tab.close()
+    wait(24h * 2)
+    lab.receive("C3", size: 20)
+    later = lab.sam.open_tab("/materials/{lab.tpbi}")
+    expect advice_on(later)[1] == "A new batch is on order, due Mar 22"
+
+    lab.receive("D4", size: 190)
+    later.reload()
+    expect advice_on(later)[1] == "Lot D4 is waiting" and lab.shown().ordered_at is none
+
+    // What an inconclusive comparison leaves of it is too little, and the order has closed.
+    lab.sam.send(lab.comparing("D4", :inconclusive, [(1, 1), (4, 0.01)]))
+    later.reload()
+    expect advice_on(later)[1] == "No new batch is on order"
+  })
+}
+
+test "more bottles of a small lot close the order once they make it large enough" {
+  play(() => {
+    lab = open_lab()
+    lab.receive("B2", size: 100)
+    lab.mark_ordered()
+    lab.sam.send(Server.deliveries.add_bottles(lab.batch("B2").id, bottles(89.99)))
+    expect lab.shown().next_step is :await_delivery
+    lab.sam.send(Server.deliveries.add_bottles(lab.batch("B2").id, bottles(0.01)))
+    expect lab.shown().next_step is :compare and lab.shown().ordered_at is none
   })
 }
 
