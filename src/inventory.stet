@@ -65,8 +65,9 @@ pub fn describe(db: State, id: Str, material: Material, now: Moment) -> ShownMat
   claim result.experiments_left
     == result.in_use.free.units / size + result.others.sum(it => it.free.units / size)
 
-  // The lab is reminded to order unless it has ordered, or has a lot that it could compare today.
-  claim (result.next_step is :compare) == result.others.any(it => could_be_compared(db, it.id))
+  // The lab is reminded to order unless it has ordered, or has a lot that it could go on with.
+  claim (result.next_step is :compare)
+    == result.others.any(it => could_supply_an_experiment(db, material, it.id))
   claim if result.next_step is not :compare {
     (result.next_step is :order) == not material.is_on_order
   }
@@ -160,9 +161,11 @@ fn describe_batch(db: State, material: Material, id: Str, batch: Batch) -> Shown
   }
 }
 
-// A comparison is of a waiting batch, and has to use some of it.
-spec fn could_be_compared(db: State, batch_id: Str) -> Bool {
-  db.batches.row(batch_id) is some(batch) and batch.status is :waiting and batch.left > 0
+// Whether a batch is waiting, and would have an experiment free if it were put in use as it is.
+spec fn could_supply_an_experiment(db: State, material: Material, batch_id: Str) -> Bool {
+  db.batches.row(batch_id) is some(batch)
+    and batch.status is :waiting
+    and batch.left.units - material.plan.held.units >= material.plan.experiment_size.units
 }
 
 // Whether a batch is shown as the saved rows have it. This calls none of the code that it checks.

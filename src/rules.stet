@@ -80,6 +80,20 @@ pub fn orders_keep_their_dates(before: State, after: State, tx: Tx) -> Bool {
   })
 }
 
+// A lab that's sent a sample is still waiting for what it ordered.
+pub fn samples_leave_orders_open(before: State, after: State) -> Bool {
+  after.log.all_changes(before.log, (_, _, changed) => {
+    entry = changed else return true
+    if entry.reason is not :delivery { return true }
+    if before.materials.get(entry.material_id)?.is_on_order != true { return true }
+    batch = after.batches.get(entry.batch_id) else return false
+    material = after.materials.get(entry.material_id) else return false
+    material.is_on_order
+      or batch.status is not :waiting
+      or batch.left - material.plan.held >= material.plan.experiment_size
+  })
+}
+
 // Whether the change is one that a chemist may make. Only the amounts in bottles and batches move,
 // and only by withdrawals and by undoing their own.
 pub fn is_chemists_work(before: State, after: State, tx: Tx) -> Bool {

@@ -96,6 +96,12 @@ pub State is saved_state.Stored {
     )
     proved require kept_orders
 
+    kept_open = tx.keeps_rule(
+      "a lot that's too small to supply an experiment leaves an order open",
+      rules.samples_leave_orders_open(before, after),
+    )
+    proved require kept_open
+
     kept_records = tx.keeps_rule(
       "records are signed, and never changed",
       rules.only_adds_signed_records(before, after, tx),

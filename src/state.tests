@@ -227,6 +227,22 @@ test "an order is dated when it's marked, and keeps that date while it's open" {
   expect broken_from(before, "sam", (db, _) => set_order(edit db, now)).contains(rule)
 }
 
+test "a lot that's too small to supply an experiment leaves an order open" {
+  (size, closes_order, is_allowed): (Mg, Bool, Bool) =
+    each((189.99, true, false), (189.99, false, true), (190, true, true))
+
+  var before = sample_state()
+  set_order(edit before, Moment.epoch())
+  broken = broken_from(before, "sam", (db, tx) => {
+    db.batches.put("next", batch_of_tpbi(:waiting))
+    db.bottles.put(3, Bottle { batch_id: "next", place: "", size })
+    _ = ledger.post(edit db, edit tx, 3, size, :delivery)
+    _ = db.materials.update("tpbi", it => { it.is_on_order = not closes_order })
+  })
+
+  expect if is_allowed { broken == "" } else { broken.contains("leaves an order open") }
+}
+
 test "records are signed, and never changed" {
   rule = "records are signed"
   expect broken_by("sam", (db, _) => db.log.remove("w")).contains(rule)
