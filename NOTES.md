@@ -4,7 +4,6 @@
 The brief is silent on these. Each says what the app does today.
 
 - **May the steward lower the held amount?** Yes, to anything above zero, and the difference is then free. The log doesn't record changes to a plan, so a steward can lower it, take the rest and raise it again, and only the withdrawal shows. It could have a line of its own.
-- **Does any waiting batch count as a replacement?** Yes, unless it's empty. So a sample that's too small to leave anything free still quiets the reminder to order.
 - **May a lot's label be corrected after it's been used or compared?** Yes, and nothing records that. The log and past comparisons show today's labels, so a failed lot's number can be given to the one in use. Corrections could be logged.
 - **Does sending a batch back empty its bottles?** No. The log has no line for it, so the spreadsheet's total still counts them.
 - **What if two stewards record the same inconclusive comparison?** Both are saved, and its amounts come off twice. The second could be warned.
@@ -42,11 +41,12 @@ What happens to the material:
 - The comparison must be run early enough to finish before the ordinary experiments run out, at that pace.
 - With no pace, or if nothing has to be ordered for over a year, there's no date. With no experiments left, the comparison is due now.
 - The next step, whether ordering or comparing, is flagged from 14 days before its date, and is due now on the day.
-- A replacement has to be ordered earlier than the comparison, by the days that a delivery takes. Marking it as ordered quiets that reminder until the material's next delivery.
+- A replacement has to be ordered earlier than the comparison, by the days that a delivery takes. Marking it as ordered quiets that reminder until a delivery closes the order.
 - An order is due the plan's delivery days after it was marked, in days of the reader's calendar, so changing those days moves it. Marking it again while it's open keeps its date. The forecast draws the delivery, and doesn't start the comparison before it.
 - After its date an order is overdue. It's then flagged as due now, even with no pace, and counts as arriving today.
 - An order that was marked before orders had dates has none. It's never overdue, and is expected in time.
-- A waiting batch with nothing left can't be compared, so the lab is reminded to order another. It goes on waiting, since more bottles of it may come.
+- A waiting batch counts as the replacement only while it has at least the held amount plus one experiment. Otherwise the lab is reminded to order another. A smaller one can still be compared, unless it's empty, and goes on waiting, since more bottles of it may come.
+- A delivery closes an order, whether or not that has a date, unless it's of a waiting batch that's still too small to be the replacement.
 - What a comparison used comes off its bottles when the outcome is recorded, which may be days after it left them. It has to have used some of both batches, and may use more or less than was held.
 - If the old batch is all gone, as after a spill, the steward may compare the new one with earlier results, and has to say which. That includes one that they've weighed as empty, which the log shows.
 - A failed comparison rejects the new batch for good, and an inconclusive one leaves it waiting. Either way the old batch holds back the full amount again, for the next try, so fewer experiments are left.

@@ -24,7 +24,7 @@ They're about the register, so they take a steward's word too. A steward can low
 - An ordinary withdrawal is only from a material's first batch, or from one that has passed a comparison with the batch that was then in use.
 - A material's batch in use is its own, and is approved. Only a passed comparison takes it out of use, which is what frees its remainder.
 - A comparison is of a waiting batch with the one in use, and uses some of both. If the old batch is all gone, it has findings instead. A pass puts the new batch in use, a failure rejects it, and otherwise it goes on waiting.
-- An order is saved with the time at which it was marked, and keeps that while it's open.
+- An order is saved with the time at which it was marked, and keeps that while it's open. A delivery that leaves a waiting batch with less than the held amount plus one experiment doesn't close it. That other deliveries do is only tested.
 - What a comparison says it used of each batch is what its lines took. No line can cite it later.
 - A chemist can change the register only by withdrawing, and by undoing their own withdrawals. They can't set anyone else's name.
 - What a bottle or a batch has is the sum of its lines in the log, and each line is under its own bottle's batch and material.
@@ -42,7 +42,7 @@ Those are about this build's changes. Rows that another build saved are tested a
 - Recording a comparison gives the new batch the outcome that the steward chose.
 - A material is shown with all of its batches, each with what the register says it has, holds and has free. Its experiments are the most that fit in each batch, added up.
 - What's offered from a bottle is exactly what a withdrawal may take. That every bottle is listed, and that the shelf's queries pass each material its own row, is only tested.
-- The next step is to compare just when a waiting batch has something left. Otherwise it's to order, unless that's marked as done.
+- The next step is to compare just when a waiting batch has at least the held amount plus one experiment. Otherwise it's to order, unless that's marked as done.
 - At a given pace, the day that the experiments run out is the last that they reach. The comparison's date is the last on which it would end by then, and the order's is a delivery earlier. There's no date just when experiments are left and, at that pace, nothing has to be ordered for over a year.
 - The page expects an order on its date, or today if that has passed, so one that's marked today is as far off as one that isn't placed yet. Counting the days since it was marked, and getting from there to the warned stoppage, is only tested.
 - The pace is the total of the days' use, over 7 to 28 days. Finding each day's use, and handing the figures from one of these steps to the next, is only tested.

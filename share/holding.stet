@@ -42,8 +42,23 @@ pub fn held_part(standing: Standing, left: Stock, held: Amount) -> Stock {
   if standing is :in_use { min(left, held) } else { 0 }
 }
 
-// A comparison has to use some of the new batch, so one that's used up is no replacement.
+// A comparison has to use some of the new batch, so one that's used up can't be compared.
 pub fn is_candidate(standing: Standing, left: Stock) -> Bool { standing is :waiting and left > 0 }
+
+// A batch that passes holds the amount back in its turn, so a smaller one would supply nothing.
+pub fn is_replacement(
+  standing: Standing,
+  left: Stock,
+  held: Amount,
+  experiment_size: Amount,
+) -> Bool {
+  // The lab is never told to wait for a batch that it can't compare, or couldn't then use.
+  claim if result {
+    is_candidate(standing, left) and free_part(:in_use, left, held) >= experiment_size
+  }
+
+  standing is :waiting and left >= held + experiment_size
+}
 
 pub fn whole_experiments(free: Stock, experiment_size: Amount) -> Int {
   // There's enough for this many, and not for one more.

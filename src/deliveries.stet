@@ -3,9 +3,10 @@ import calls { Edit, Seen }
 import unicode
 import server/backend { Staff, Tx }
 import ../share/amounts { Amount }
+import ../share/holding
 import ./access
 import ./ledger
-import ./records { Batch, Bottle, Detail, Lot }
+import ./records { Batch, Bottle, Detail, Lot, Material, Plan }
 import ./state { State }
 
 pub type BottleCount = Int where 1 <= it <= 50, "Enter from 1 to 50 bottles."
@@ -30,7 +31,7 @@ export mutation receive(
   id = tx.new_id()
   db.batches.insert(id, Batch { material_id, lot, status: :waiting, arrived_at: tx.now })
   shelve(edit db, edit tx, id, bottles)
-  close_order(edit db, material_id)
+  close_order(edit db, id)
 }
 
 // More of the same lot is the same batch, so it needs no comparison of its own.
@@ -47,7 +48,7 @@ export mutation add_bottles(
   }
 
   shelve(edit db, edit tx, batch_id, bottles)
-  close_order(edit db, batch.material_id)
+  close_order(edit db, batch_id)
 }
 
 export mutation correct_lot(_: Staff, edit db: State, batch_id: Text, change: Edit<Lot>) -> Lot {
@@ -65,10 +66,15 @@ export mutation send_back(_: Staff, edit db: State, seen: Seen<NamedBatch>) {
   db.batches.put(id, Batch { ..batch, status: :sent_back })
 }
 
-fn close_order(edit db: State, material_id: Str) {
-  _ = db.materials.update(material_id, material => {
-    (material.is_on_order, material.ordered_at) = (false, none)
-  })
+// A delivery to this batch is taken for what was ordered, unless it's only a sample of a new lot.
+fn close_order(edit db: State, batch_id: Str) {
+  batch = access.batch(db, batch_id)
+  material = access.material(db, batch.material_id)
+  Plan { held, experiment_size, .. } = material.plan
+  is_sample = batch.status is :waiting
+    and not holding.is_replacement(:waiting, batch.left, held, experiment_size)
+  if is_sample { return }
+  db.materials.put(batch.material_id, Material { ..material, is_on_order: false, ordered_at: none })
 }
 
 fn check_lot_is_new(db: State, material_id: Str, lot: Lot) {
@@ -83,9 +89,12 @@ fn is_same_lot(a: Lot, b: Lot) -> Bool { unicode.name_key(a.number) == unicode.n
 
 pub fn shelve(edit db: State, edit tx: Tx, batch_id: Str, bottles: Bottles) {
   for _ in 0..bottles.count {
-    // Every line that this adds is a delivery, so none is an undo.
+    // Every line that this adds is a delivery to this batch, so none is an undo.
     invariant every key: Text {
-      identical(db.log.row(key), (old db).log.row(key)) or db.log.row(key)?.reason == :delivery
+      identical(db.log.row(key), (old db).log.row(key))
+        or (db.log.row(key) is some(line)
+          and line.reason is :delivery
+          and line.batch_id == batch_id)
     }
 
     number = db.bottles.size() + 1  // Bottles are never removed, so this is unused.

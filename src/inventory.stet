@@ -84,8 +84,8 @@ pub fn describe(db: State, id: Str, material: Material, now: Moment) -> ShownMat
 
   experiments_left =
     batches.sum(it => holding.whole_experiments(it.free, material.plan.experiment_size))
+  prove experiments_left == batches.sum(it => it.free.units / size)
   others = batches.filter(it => it.standing is not :in_use)
-  has_candidate = others.any(it => holding.is_candidate(it.standing, it.left))
   daily_use = usage.daily(db, id, now)
   pace = usage.pace(daily_use, material.added_at, now)
 
@@ -101,13 +101,17 @@ pub fn describe(db: State, id: Str, material: Material, now: Moment) -> ShownMat
     pace,
     schedule: forecast.schedule(material.plan, experiments_left, pace),
     as_of: now,
-    next_step: next_step(has_candidate, material.is_on_order),
+    next_step: next_step(any_replacement(material.plan, others), material.is_on_order),
     ordered_at: material.ordered_at,
     stocking: stocking(db, id),
   }
 }
 
-table next_step(has_candidate: Bool, is_on_order: Bool) -> Step {
+fn any_replacement(plan: Plan, batches: [ShownBatch]) -> Bool {
+  batches.any(it => holding.is_replacement(it.standing, it.left, plan.held, plan.experiment_size))
+}
+
+table next_step(has_replacement: Bool, is_on_order: Bool) -> Step {
   true  | _     => :compare
   false | true  => :await_delivery
   false | false => :order

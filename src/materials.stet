@@ -34,7 +34,7 @@ export mutation change_plan(_: Staff, edit db: State, id: Text, change: Edit<Pla
   plan
 }
 
-// This quiets the reminder to order, until the next delivery.
+// This quiets the reminder to order, until a delivery closes the order.
 export mutation set_ordered(
   _: Staff,
   edit db: State,

@@ -279,10 +279,10 @@ fn expect_same_outlook(model: PlainLab, material: Int, shown: ShownMaterial) {
   expect shown.schedule.map(it => (it.runs_out_in, it.compare_in, it.order_in))
     == model.days_left(material, 365 + 26).map(days => (days, days - 5, days - 26))
 
-  can_compare = model.batches_of(material).any(it => model.may_compare(it))
-  expect (shown.next_step is :compare) == can_compare
+  has_replacement = model.batches_of(material).any(it => model.is_replacement(it))
+  expect (shown.next_step is :compare) == has_replacement
   ordered_hour = model.materials[material].ordered_hour
-  expect (shown.next_step is :order) == (not can_compare and ordered_hour is none)
+  expect (shown.next_step is :order) == (not has_replacement and ordered_hour is none)
   expect shown.ordered_at.map(at => (shown.as_of - at).ms() / 1h.ms())
     == ordered_hour.map(hour => model.hour - hour)
 }

@@ -31,10 +31,13 @@ pub fn PlainLab.write(edit self, bottle: Int, change: Int, cause: Cause, person:
 }
 
 pub fn PlainLab.deliver(edit self, batch: Int, count: Int, size: Int) {
-  @materials[@batches[batch].material].ordered_hour = none
   for _ in 0..count {
     @batch_of_bottle.push(batch)
     @write(@batch_of_bottle.size - 1, size, :delivery)
+  }
+
+  if @batches[batch].fate is not :waiting or @is_replacement(batch) {
+    @materials[@batches[batch].material].ordered_hour = none
   }
 }
 
@@ -94,6 +97,12 @@ pub fn PlainLab.heaviest_reading(self, bottle: Int) -> Int {
 // Whether any comparison of this batch would be accepted.
 pub fn PlainLab.may_compare(self, batch: Int) -> Bool {
   @batches[batch].fate is :waiting and @in_batch(batch) > 0
+}
+
+pub fn PlainLab.is_replacement(self, batch: Int) -> Bool {
+  PlainBatch { material, fate } = @batches[batch]
+  fate is :waiting
+    and @in_batch(batch) >= @materials[material].held + @materials[material].experiment
 }
 
 pub fn PlainLab.experiments_left(self, material: Int) -> Int {

@@ -1,7 +1,7 @@
 // A material's schedule in words.
 import locale
 import time
-import ../../share/holding { is_candidate }
+import ../../share/holding { is_replacement }
 import ../../src/inventory { ShownMaterial }
 
 pub table Urgency | tone: Literal {
@@ -66,8 +66,10 @@ pub fn comparison_date(material: ShownMaterial) -> Text {
 pub fn replacement(material: ShownMaterial) -> Text {
   match material.next_step {
     :compare => {
-      lots =
-        material.others.filter(it => is_candidate(it.standing, it.left)).map(it => it.lot.number)
+      plan = material.plan
+      lots = material.others
+        .filter(it => is_replacement(it.standing, it.left, plan.held, plan.experiment_size))
+        .map(it => it.lot.number)
       if lots is [lot] { "Lot {lot} is waiting" } else { "{lots.size} lots are waiting" }
     }
     :await_delivery => match order_due_in(material) {
