@@ -6,6 +6,7 @@ import ./inventory { ShownMaterial }
 import ./lab { Lab, bottles, lot, named, open_lab, plan_for, taking, weighing }
 import ./main { play }
 import ./materials
+import ./people { invited }
 
 with scenarios
 
@@ -208,6 +209,48 @@ test "a lot that someone else has passed isn't offered for comparison with itsel
     wait(15s)
     expect tab.texts(css(".form-dialog h2")) == []
     expect tab.has_text(css("#notices"), "EQE within 2%")
+  })
+}
+
+// Opens the form for an inconclusive comparison that used this much of each of bottles 1 and 2.
+fn fill_in_inconclusive(tab: BrowserTab, amount: Str) {
+  tab.click("Record a comparison of lot B2")
+  tab.type("From bottle 1", amount)
+  tab.type("From bottle 2", amount)
+  tab.click("Inconclusive")
+  tab.type("Findings", "Too noisy")
+}
+
+fn record_outcome(tab: BrowserTab) {
+  tab.click("Record outcome")
+  tab.click("Record it")
+}
+
+test "of two stewards who record the same comparison, the second is told who has" with test_tabs {
+  play(() => {
+    (lab, sue) = (open_lab(), invited("Sue", :steward).0)
+    lab.receive("B2", size: 500)
+    (sams, sues) =
+      (lab.sam.open_tab("/materials/{lab.tpbi}"), sue.open_tab("/materials/{lab.tpbi}"))
+    fill_in_inconclusive(sams, "150")
+    fill_in_inconclusive(sues, "150")
+    record_outcome(sams)
+    wait(each(0s, 15s))  // Her page may or may not have heard of it.
+
+    // Pressing again doesn't get it through.
+    for _ in 0..2 {
+      record_outcome(sues)
+      expect (lab.batch("A1").left, lab.batch("B2").left) == (350, 350)
+      expect sues.has_text(css(".form-dialog"), "Sam has recorded a comparison of lot B2")
+      expect ["From bottle 1", "From bottle 2", "Findings"].map(it => sues.value(it))
+        == ["150", "150", "Too noisy"]
+      expect sues.is_checked("Inconclusive")
+    }
+
+    sues.click("Cancel")
+    fill_in_inconclusive(sues, "150")
+    record_outcome(sues)
+    expect (lab.batch("A1").left, lab.batch("B2").left) == (200, 200)
   })
 }
 
