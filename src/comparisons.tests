@@ -1,4 +1,5 @@
 import calls { ExportCall }
+import random
 import tasks
 import test_tabs { BrowserTab, css }
 import server/scenarios { kill, start, wait }
@@ -251,6 +252,35 @@ test "of two stewards who record the same comparison, the second is told who has
     fill_in_inconclusive(sues, "150")
     record_outcome(sues)
     expect (lab.batch("A1").left, lab.batch("B2").left) == (200, 200)
+  })
+}
+
+test "in any order, a form is saved just if it was opened after its lot's last comparison"
+    with test_tabs {
+  set_time_limit(3m)
+  play(() => {
+    (lab, sue) = (lab_with_new_batch(), invited("Sue", :steward).0)
+    tabs = [copy lab.sam, copy lab.sam, sue].map(it => it.open_tab("/materials/{lab.tpbi}"))
+    for tab in tabs { fill_in_inconclusive(tab, "10") }
+
+    var rng = random.new(1), is_current = [true; 3], saved = 0, refused = 0
+    for _ in 0..40 {
+      who = rng.below(3)
+      tab = tabs[who]
+      if not tab.is_visible("Record outcome") or rng.chance(0.4) {
+        if tab.is_visible("Cancel") { tab.click("Cancel") }
+        wait(15s)
+        fill_in_inconclusive(tab, "10")
+        is_current[who] = true
+      } else {
+        record_outcome(tab)
+        if is_current[who] { (is_current, saved) = ([false; 3], saved + 1) } else { refused += 1 }
+      }
+
+      expect lab.batch("A1").left.units == 50_000 - 1_000 * saved
+    }
+
+    expect saved >= 3 and refused >= 3
   })
 }
 
