@@ -6,7 +6,6 @@ The brief is silent on these. Each says what the app does today.
 - **May the steward lower the held amount?** Yes, to anything above zero, and the difference is then free. The log doesn't record changes to a plan, so a steward can lower it, take the rest and raise it again, and only the withdrawal shows. It could have a line of its own.
 - **May a lot's label be corrected after it's been used or compared?** Yes, and nothing records that. The log and past comparisons show today's labels, so a failed lot's number can be given to the one in use. Corrections could be logged.
 - **Does sending a batch back empty its bottles?** No. The log has no line for it, so the spreadsheet's total still counts them.
-- **What if two stewards record the same inconclusive comparison?** Both are saved, and its amounts come off twice. The second could be warned.
 
 ## Rules that always hold
 Who may see and do what:
@@ -30,6 +29,7 @@ What happens to the material:
 9. A comparison is of a waiting batch with the one in use. What it used is what its own lines took, and nothing is taken in its name later.
 10. A weighing is never above both the register's figure and 110% of the bottle's size. The refusal names the size.
 11. Marking an order as placed never shortens that day's warned stoppage.
+12. A comparison isn't saved from a form that was opened before that lot's latest one was recorded. The refusal says who recorded it, and what was typed stays.
 
 ## Other rules that a user would notice
 - Amounts are in milligrams, to two decimal places. No single amount is over 10 kg.

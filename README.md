@@ -39,7 +39,7 @@ Those are about this build's changes. Rows that another build saved are tested a
 
 - A withdrawal is accepted just when its bottle has enough and those rules allow it. It takes the amount that was asked for, from that bottle alone.
 - A weighing is accepted just when the steward saw the register's figure and those rules allow it. It leaves its bottle at what was found.
-- Recording a comparison gives the new batch the outcome that the steward chose.
+- Recording a comparison gives the new batch the outcome that the steward chose. It's only saved if the batch has as many comparisons as the form says it had when it opened, and it adds one to them.
 - A material is shown with all of its batches, each with what the register says it has, holds and has free. Its experiments are the most that fit in each batch, added up.
 - What's offered from a bottle is exactly what a withdrawal may take. That every bottle is listed, and that the shelf's queries pass each material its own row, is only tested.
 - The next step is to compare just when a waiting batch has at least the held amount plus one experiment. Otherwise it's to order, unless that's marked as done.

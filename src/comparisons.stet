@@ -18,19 +18,31 @@ pub data Pairing { in_use: NamedBatch, candidate: NamedBatch }
 // What a comparison took from one bottle, if anything.
 pub data Portion { bottle: Int, amount: Amount? }
 
+// `times_compared` is how many comparisons the new batch had when the steward opened the form.
 export mutation record(
   _: Staff,
   edit db: State,
   edit tx: Tx,
   seen: Seen<Pairing>,
+  times_compared: Int,
   portions: List<Portion>,
   outcome: Outcome,
   findings: Remark,
 ) {
+  spec candidate_id = seen.value.candidate.id
+
   // The rules would all hold if a failure were saved as a pass.
-  claim if succeeds { has_outcome(db, seen.value.candidate.id, outcome) }
+  claim if succeeds { has_outcome(db, candidate_id, outcome) }
+
+  // Each save adds to the count that it was checked against, so of all the forms that are open for
+  // a batch, only one can be saved.
+  claim if succeeds {
+    (old db).comparisons.rows_with(it => it.new_batch, candidate_id).size() == times_compared
+      and db.comparisons.sum_change((old db).comparisons, it => count_for(it, candidate_id)) == 1
+  }
 
   new_id = seen.value.candidate.id
+  check_none_was_recorded_since(db, new_id, times_compared)
   new_batch = access.waiting_batch(db, new_id)
   material = access.material(db, new_batch.material_id)
   old_id = material.batch_in_use
@@ -78,6 +90,22 @@ export mutation record(
 
     deduct(edit db, edit tx, id, comparison, position, portion)
   }
+}
+
+spec fn count_for(comparison: Comparison, batch_id: Str) -> Int {
+  if comparison.new_batch_id == batch_id { 1 } else { 0 }
+}
+
+// Two stewards may both set about recording one comparison, and an inconclusive one changes nothing
+// else that would stop the second.
+fn check_none_was_recorded_since(db: State, batch_id: Str, times_compared: Int) {
+  recorded = db.comparisons.all_with_key(it => it.new_batch, batch_id).values()
+  if recorded.size == times_compared { return }
+  latest = recorded.last() else fail calls.invalid("That lot hasn't been compared yet.")
+  (steward, lot) = (account.name_of(db, latest.by), access.batch(db, batch_id).lot.number)
+  fail calls.invalid(
+    "{steward} has recorded a comparison of lot {lot} since you opened this form, so this wasn't saved. If yours was another try, open the form again."
+  )
 }
 
 spec fn has_outcome(db: State, batch_id: Str, outcome: Outcome) -> Bool {

@@ -107,6 +107,17 @@ test "of two batches that pass together against the same one, only one replaces 
   })
 }
 
+test "a save from before the lot's latest comparison names who recorded that, whatever its outcome" {
+  play(() => {
+    (lab, sue) = (lab_with_new_batch(), invited("Sue", :steward).0)
+    late = lab.comparing("B2", :passed, [(1, 9), (2, 9)])
+    lab.sam.send(lab.comparing("B2", :inconclusive, [(1, 9), (2, 9)]))
+    sue.send(lab.comparing("B2", each(:passed, :failed, :inconclusive), [(1, 9), (2, 9)]))
+    expect lab.sam.send(late) fails e
+      and e.message.starts_with("Sue has recorded a comparison of lot B2")
+  })
+}
+
 test "the history is newest first, and a material has only its own" {
   play(() => {
     lab = lab_with_new_batch()

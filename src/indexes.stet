@@ -1,7 +1,7 @@
 // The ways in which rows are found, other than by their keys.
 import unicode
 import server/store { Index, Indexes }
-import ./records { Batch, Bottle, Entry, Material }
+import ./records { Batch, Bottle, Comparison, Entry, Material }
 
 pub data MaterialIndexes { name: Index<Text> }
 
@@ -21,6 +21,14 @@ pub data BottleIndexes { batch: Index<Text> }
 
 pub BottleIndexes is Indexes<Int, Bottle> {
   fn add_keys(edit self, _number: Int, bottle: Bottle) { @batch.add(bottle.batch_id) }
+}
+
+pub data ComparisonIndexes { new_batch: Index<Text> }
+
+pub ComparisonIndexes is Indexes<Text, Comparison> {
+  fn add_keys(edit self, _id: Text, comparison: Comparison) {
+    @new_batch.add(comparison.new_batch_id)
+  }
 }
 
 pub data EntryIndexes {

@@ -18,6 +18,7 @@ pub data ShownBatch {
   free: Stock,
   held: Stock,
   bottles: List<ShownBottle>,
+  times_compared: Int,  // as the new batch
 }
 
 // What the lab has to do next to replace the batch in use.
@@ -162,6 +163,7 @@ fn describe_batch(db: State, material: Material, id: Str, batch: Batch) -> Shown
     free,
     held: holding.held_part(stands, batch.left, material.plan.held),
     bottles,
+    times_compared: db.comparisons.count_by(it => it.new_batch, id),
   }
 }
 

@@ -74,9 +74,10 @@ pub fn Lab.comparing(
   used: [(Int, Amount)],
   findings: Str = "",
 ) -> ExportCall<()> {
-  pairing = Pairing { in_use: named(@shown().in_use), candidate: named(@batch(number)) }
+  candidate = @batch(number)
+  pairing = Pairing { in_use: named(@shown().in_use), candidate: named(candidate) }
   portions = used.map(((bottle, amount)) => Portion { bottle, amount })
-  Server.comparisons.record(Seen.of(pairing), portions, outcome, findings)
+  Server.comparisons.record(Seen.of(pairing), candidate.times_compared, portions, outcome, findings)
 }
 
 pub fn named(batch: ShownBatch) -> NamedBatch { NamedBatch { id: batch.id, lot: batch.lot } }

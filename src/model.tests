@@ -195,9 +195,12 @@ fn World.compare(edit self, batch: Int, of_old: Dose?, of_new: Dose?, outcome: O
   pairing = Pairing { in_use: named(@shown_batch(current)), candidate: named(@shown_batch(batch)) }
   portions =
     used.map(((bottle, amount)) => Portion { bottle: bottle + 1, amount: Mg.units(amount) })
-  call = Server.comparisons.record(Seen.of(pairing), portions, outcome, "As before")
+  times_compared = @model.batches[batch].times_compared
+  call = Server.comparisons.record(Seen.of(pairing), times_compared, portions, outcome, "As before")
   if not @attempt(call, is_allowed) { return false }
+  _ = @attempt(call, false)  // as from a second form that was open meanwhile
 
+  @model.batches[batch].times_compared += 1
   for (bottle, amount) in used { @model.write(bottle, -amount, :comparison) }
   if outcome is :failed { @model.batches[batch].fate = :rejected }
   if outcome is :passed {
@@ -265,6 +268,7 @@ fn expect_same_stock(model: PlainLab, material: Int, shown: ShownMaterial) {
 
 fn expect_same_batch(model: PlainLab, batch: Int, shown: ShownBatch) {
   expect shown.standing.name == model.batches[batch].fate.name
+  expect shown.times_compared == model.batches[batch].times_compared
   expect (shown.left.units, shown.free.units, shown.held.units)
     == (model.in_batch(batch), model.free(batch), model.held(batch))
   expect shown.bottles.map(it => (it.number - 1, it.left.units, it.free.units))

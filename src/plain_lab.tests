@@ -7,7 +7,7 @@ pub type Fate = in_use | freed | waiting | rejected | sent_back
 pub type Cause = delivery | withdrawal | undo | comparison | weighing
 
 pub data PlainMaterial { held: Int, experiment: Int, added_hour: Int, ordered_hour: Int? = none }
-pub data PlainBatch { material: Int, fate: Fate }
+pub data PlainBatch { material: Int, fate: Fate, times_compared: Int = 0 }
 
 pub data PlainLine {
   bottle: Int,
@@ -68,7 +68,7 @@ pub fn PlainLab.in_bottle(self, bottle: Int) -> Int {
 pub fn PlainLab.in_batch(self, batch: Int) -> Int { @bottles_of(batch).sum(it => @in_bottle(it)) }
 
 pub fn PlainLab.held(self, batch: Int) -> Int {
-  PlainBatch { material, fate } = @batches[batch]
+  PlainBatch { material, fate, .. } = @batches[batch]
   if fate is :in_use { min(@in_batch(batch), @materials[material].held) } else { 0 }
 }
 
@@ -100,7 +100,7 @@ pub fn PlainLab.may_compare(self, batch: Int) -> Bool {
 }
 
 pub fn PlainLab.is_replacement(self, batch: Int) -> Bool {
-  PlainBatch { material, fate } = @batches[batch]
+  PlainBatch { material, fate, .. } = @batches[batch]
   fate is :waiting
     and @in_batch(batch) >= @materials[material].held + @materials[material].experiment
 }

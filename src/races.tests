@@ -88,3 +88,18 @@ test "a batch that's passed and sent back together ends up as just one of those"
     })
   })
 }
+
+test "of two saves of one inconclusive comparison, one comes off" {
+  play(() => {
+    lab = admins_lab()
+    lab.receive("B2")
+    recording = lab.comparing("B2", :inconclusive, [(1, 150), (2, 150)])
+    simulate(only: [], () => {
+      (first, second) = race(
+        () => lab.sam.post_call(recording).status(),
+        () => lab.bo.post_call(recording).status(),
+      )
+      expect first != second and (lab.batch("A1").left, lab.batch("B2").left) == (350, 850)
+    })
+  })
+}

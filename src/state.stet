@@ -4,7 +4,7 @@ import server/members
 import server/private_rows { Private }
 import server/saved_state
 import server/store { InMemory, Table }
-import ./indexes { BatchIndexes, BottleIndexes, EntryIndexes, MaterialIndexes }
+import ./indexes { BatchIndexes, BottleIndexes, ComparisonIndexes, EntryIndexes, MaterialIndexes }
 import ./records { Batch, Bottle, Comparison, Detail, Entry, Material }
 import ./references
 import ./roles { Role }
@@ -21,7 +21,7 @@ pub type State {
   pub materials: Table<Text, Material, InMemory, MaterialIndexes> = Table(),
   pub batches: Table<Text, Batch, InMemory, BatchIndexes> = Table(),
   pub bottles: Table<Int, Bottle, InMemory, BottleIndexes> = Table(),  // by the number on its label
-  pub comparisons: Table<Text, Comparison> = Table(),
+  pub comparisons: Table<Text, Comparison, InMemory, ComparisonIndexes> = Table(),
   pub log: Table<Text, Entry, InMemory, EntryIndexes> = Table(),
 
   // What each withdrawal was for, by its id in the log. These can name unpublished molecules.

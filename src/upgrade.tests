@@ -61,3 +61,11 @@ test "an order with no date is never overdue, and marking it again doesn't give 
     expect tab.count(css(".bar.delivery")) == 0
   })
 }
+
+test "a lot that an older build compared can be compared again" {
+  play_old_register(lab => {
+    expect lab.batch("C3").times_compared == 1
+    lab.sam.send(lab.comparing("C3", :passed, [(1, 150), (3, 150)]))
+    expect lab.shown().free == 1_750
+  })
+}

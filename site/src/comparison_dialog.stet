@@ -13,11 +13,15 @@ pub view ComparisonDialog(material: ShownMaterial, candidate: ShownBatch, on.clo
   live decision =
     calls.deciding_on(Pairing { in_use: named(material.in_use), candidate: named(candidate) })
 
+  // This is fixed when the form opens. If it followed the page, the form could save a comparison
+  // that someone else has recorded meanwhile.
+  var times_compared = candidate.times_compared
+
   fn save(portions: List<Portion>, outcome: Outcome, findings: Remark) {
     question = "Record lot {@new_lot} as {outcome.name}?"
     detail = "{consequence(outcome, @old_lot, @new_lot)} This can't be undone."
     if await dialog.confirm(question, detail, accept: "Record it") {
-      await Server.comparisons.record(@decision.seen, portions, outcome, findings)
+      await Server.comparisons.record(@decision.seen, @times_compared, portions, outcome, findings)
       await on.close()
     }
   }
