@@ -1,4 +1,4 @@
-import test_tabs { css }
+import test_tabs { BrowserTab, css }
 import server/scenarios
 import ./lab { open_lab, taking, weighing }
 import ./main { play }
@@ -63,5 +63,24 @@ test "the steward weighs a bottle, explains the difference and moves it" with te
     tab.type("Kept in", "Desiccator")
     tab.click("Save")
     expect tab.texts(css(".bottle small")) == ["Desiccator"]
+  })
+}
+
+fn weighing_form_warns(tab: BrowserTab, bottle: Int) -> Bool {
+  tab.click("Change bottle {bottle}")
+  tab.click("Weigh it")
+  warns = tab.has_text(css(".form-dialog"), "If a comparison is running, record it first.")
+  tab.click("Cancel")
+  warns
+}
+
+test "once a lot is waiting, the weighing form says to record its comparison first" with test_tabs {
+  play(() => {
+    lab = open_lab()
+    tab = lab.sam.open_tab("/materials/{lab.tpbi}")
+    expect not weighing_form_warns(tab, 1)
+    lab.receive("B2", size: 500)
+    tab.reload()
+    expect weighing_form_warns(tab, 1) and weighing_form_warns(tab, 2)
   })
 }
