@@ -1,6 +1,7 @@
 import test_tabs { BrowserTab, css }
 import server/scenarios
-import ./lab { open_lab, taking, weighing }
+import ./deliveries
+import ./lab { bottles, named, open_lab, taking, weighing }
 import ./main { play }
 
 with scenarios
@@ -82,5 +83,31 @@ test "once a lot is waiting, the weighing form says to record its comparison fir
     lab.receive("B2", size: 500)
     tab.reload()
     expect weighing_form_warns(tab, 1) and weighing_form_warns(tab, 2)
+  })
+}
+
+test "the weighing form warns for just the bottles that a comparison could be using"
+    with test_tabs {
+  play(() => {
+    // Bottles 1 to 4 are of a freed lot, the one in use, a rejected one and one that was sent back.
+    lab = open_lab()
+    for number in ["B2", "C3", "D4"] { lab.receive(number) }
+    lab.sam.send(lab.comparing("B2", :passed, [(1, 9), (2, 9)]))
+    lab.sam.send(lab.comparing("C3", :failed, [(2, 9), (3, 9)]))
+    lab.sam.send(Server.deliveries.send_back(Seen.of(named(lab.batch("D4")))))
+    lab.sam.send(Server.deliveries.add_bottles(lab.batch("B2").id, bottles(50)))
+
+    // A lot of any size may be compared, and one that's been weighed as empty may have been.
+    left: Reading? = each(none, 1_000, 20, 0)
+    if left is some(found) {
+      lab.receive("E5")
+      lab.sam.send(weighing(1_000, found: found, bottle: 6))
+    }
+
+    tab = lab.sam.open_tab("/materials/{lab.tpbi}")
+    tab.click("Show 2 finished batches")
+    numbers = List.filled_by(tab.count(css(".bottle")), i => i + 1)
+    expected: List<Int> = if left is none { [] } else { [2, 5, 6] }
+    expect numbers.filter(it => weighing_form_warns(tab, it)) == expected
   })
 }
