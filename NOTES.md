@@ -53,6 +53,7 @@ What happens to the material:
 - An outcome can't be taken back, since chemists may already have acted on it. The page says what will happen, and asks first.
 - More bottles of a lot that's already in the register join its batch, and need no comparison of their own.
 - Weighing a bottle records what's really there, so it can show that the held amount is short. A difference needs a note. A withdrawal can't be undone once its bottle has been weighed since, as the weighing has already counted it.
+- While a batch waits, even an empty one, the weighing form for its bottles and for those of the batch in use warns to record any running comparison first.
 - Two materials can't share a name, and two batches of a material can't share a lot number, whatever their capitals.
 - A steward can send back a batch that's still waiting. It can never be used, and its lot number is free again.
 - A search finds what has all of its words, in any order, and ignores the word "lot". In the log, "bottle 12" finds that bottle's lines, and any line that mentions it.

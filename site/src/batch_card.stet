@@ -15,6 +15,8 @@ import ./words { mg }
 
 pub view BatchCard(material: ShownMaterial, batch: ShownBatch, is_steward: Bool) {
   var is_comparing = false
+  live may_be_in_comparison = batch.standing is :waiting
+    or (batch.standing is :in_use and material.others.any(it => it.standing is :waiting))
 
   <article class="card batch" aria-label="Lot {batch.lot.number}">
     <Vial batches={[batch]}/>
@@ -37,7 +39,7 @@ pub view BatchCard(material: ShownMaterial, batch: ShownBatch, is_steward: Bool)
     </div>
     if is_steward { <BatchMenu batch={batch}/> }
     <ul class="list">
-      for bottle in batch.bottles { <BottleRow bottle={bottle} is_steward={is_steward}/> }
+      for bottle in batch.bottles { <BottleRow bottle={bottle} is_steward={is_steward} may_be_in_comparison={@may_be_in_comparison}/> }
     </ul>
     if @is_comparing and batch.standing is :waiting {
       <ComparisonDialog material={material} candidate={batch} on.close={@is_comparing = false}/>

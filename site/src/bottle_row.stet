@@ -11,7 +11,7 @@ import ./words { mg }
 
 type OpenForm = weighing | moving
 
-pub view BottleRow(bottle: ShownBottle, is_steward: Bool) {
+pub view BottleRow(bottle: ShownBottle, is_steward: Bool, may_be_in_comparison: Bool) {
   var open: OpenForm? = none
 
   <li class="bottle">
@@ -27,14 +27,14 @@ pub view BottleRow(bottle: ShownBottle, is_steward: Bool) {
       </Menu>
     }
     match @open {
-      some(:weighing) => <WeighDialog bottle={bottle} on.close={@open = none}/>
+      some(:weighing) => <WeighDialog bottle={bottle} may_be_in_comparison={may_be_in_comparison} on.close={@open = none}/>
       some(:moving) => <MoveDialog bottle={bottle} on.close={@open = none}/>
       none => {}
     }
   </li>
 }
 
-view WeighDialog(bottle: ShownBottle, on.close) {
+view WeighDialog(bottle: ShownBottle, may_be_in_comparison: Bool, on.close) {
   live decision = calls.deciding_on(Contents { bottle: bottle.number, left: bottle.left })
 
   <FormDialog title="Weigh bottle {bottle.number}" on.close={on.close()}>
@@ -44,6 +44,14 @@ view WeighDialog(bottle: ShownBottle, on.close) {
         on.close()
       }
     >
+      if may_be_in_comparison {
+        <p class="alert warning">
+          <Icon name={icons.triangle_alert}/>
+          <span>
+            "If a comparison is running, record it first. Otherwise what it has taken from this bottle will come off twice."
+          </span>
+        </p>
+      }
       <UnitField
         label="Material in the bottle"
         name="found"
