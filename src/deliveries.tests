@@ -1,8 +1,10 @@
 import test_tabs { css }
 import server/scenarios
+import ../share/amounts { Mg }
 import ./inventory { ShownBatch }
-import ./lab { bottles, lot, named, open_lab, taking }
+import ./lab { bottles, lines_for, lot, named, open_lab, taking, weighing }
 import ./main { play }
+import ./withdrawals
 
 with scenarios
 
@@ -98,5 +100,26 @@ test "more bottles of the lot in use can be used at once" with test_tabs {
     tab.click("Add")
     expect tab.texts(css(".bottle .left")) == ["500 mg of 500 mg", "250 mg of 250 mg"]
     expect lab.shown().experiments_left == 15
+  })
+}
+
+test "sending a lot back empties its bottles, by lines that can't be undone and aren't use"
+    with test_tabs {
+  play(() => {
+    lab = open_lab()
+    lab.sam.send(Server.deliveries.receive(lab.tpbi, lot("B2"), bottles(500, count: 2)))
+    lab.sam.send(weighing(500, found: 0, bottle: 3))
+    lab.sam.send(sending_back(lab.batch("B2")))
+
+    sheet = lab.ann.get("/log.csv").body.lines()[1..].map(row => row.split('"').list()[11])
+    expect sheet.sum(change => Mg.read(change) else panic("it's an amount")) == 500
+
+    tab = lab.sam.open_tab("/materials/{lab.tpbi}")
+    expect tab.texts(css(".change")) == ["−500 mg", "−500 mg", "+500 mg", "+500 mg", "+500 mg"]
+    expect tab.texts(css("tbody td"))[..5]
+      == ["TPBi Lot B2 · Bottle 2", "−500 mg", "Sent back", "", "Sam"]
+    expect tab.is_visible("No recent use") and not tab.is_visible("Undo 500 mg of TPBi")
+    expect lab.sam.send(Server.withdrawals.undo(lines_for(lab.sam)[0].id)) fails e
+      and e.message == "Only a withdrawal can be undone."
   })
 }
