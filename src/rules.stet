@@ -242,3 +242,12 @@ fn cited_change(entry: Entry, comparison_id: Str, batch_id: Str) -> Int {
   is_cited = entry.reason is :comparison(cited) and cited == comparison_id
   if is_cited and entry.batch_id == batch_id { entry.change.units } else { 0 }
 }
+
+// What has left the lab mustn't go on counting in the log.
+pub fn sends_back_everything(before: State, after: State) -> Bool {
+  after.batches.all_changes(before.batches, (id, was, now) => {
+    now?.status != :sent_back
+      or was?.status == :sent_back
+      or after.bottles.all_with_key(it => it.batch, id).values().all(it => it.left == 0)
+  })
+}

@@ -148,6 +148,12 @@ pub State is saved_state.Stored {
     )
     proved require kept_used
 
+    kept_sent_back = tx.keeps_rule(
+      "sending a batch back empties its bottles",
+      rules.sends_back_everything(before, after),
+    )
+    proved require kept_sent_back
+
     // Only the tests that break a rule on purpose skip the proof.
     if not tx.skips_proof {
       proved require if references.are_sound(before) { references.are_sound(after) }

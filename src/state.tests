@@ -327,6 +327,17 @@ test "nothing but an undo raises a bottle above 110% of its size" {
   expect if is_allowed { broken == "" } else { broken.contains("above 110%") }
 }
 
+test "sending a batch back empties its bottles" {
+  expect broken_by("sam", (db, _) => set_status(edit db, "new", :sent_back)).contains("empties its")
+
+  // One that an older build sent back full can still be edited.
+  var before = sample_state()
+  set_status(edit before, "new", :sent_back)
+  expect broken_from(before, "sam", (db, _) => {
+    _ = db.batches.update("new", it => { it.arrived_at += 1h })
+  }) == ""
+}
+
 test "a withdrawal is undone at most once, and not after its bottle has been weighed" {
   // The log is in the order of its ids, so "v" is from before the withdrawal, and "x" from after.
   (id, bottle, reason, is_allowed): (Str, Int, Reason, Bool) = each(
