@@ -5,7 +5,6 @@ The brief is silent on these. Each says what the app does today.
 
 - **May the steward lower the held amount?** Yes, to anything above zero, and the difference is then free. The log doesn't record changes to a plan, so a steward can lower it, take the rest and raise it again, and only the withdrawal shows. It could have a line of its own.
 - **May a lot's label be corrected after it's been used or compared?** Yes, and nothing records that. The log and past comparisons show today's labels, so a failed lot's number can be given to the one in use. Corrections could be logged.
-- **Does sending a batch back empty its bottles?** No. The log has no line for it, so the spreadsheet's total still counts them.
 
 ## Rules that always hold
 Who may see and do what:
@@ -55,6 +54,6 @@ What happens to the material:
 - Weighing a bottle records what's really there, so it can show that the held amount is short. A difference needs a note. A withdrawal can't be undone once its bottle has been weighed since, as the weighing has already counted it.
 - While a batch waits, even an empty one, the weighing form for its bottles and for those of the batch in use warns to record any running comparison first.
 - Two materials can't share a name, and two batches of a material can't share a lot number, whatever their capitals.
-- A steward can send back a batch that's still waiting. It can never be used, and its lot number is free again.
+- A steward can send back a batch that's still waiting. It can never be used, and its lot number is free again. Each of its bottles that has anything is emptied by a "Sent back" line, which can't be undone and isn't part of the pace. A batch that was sent back before there were such lines keeps its amounts.
 - A search finds what has all of its words, in any order, and ignores the word "lot". In the log, "bottle 12" finds that bottle's lines, and any line that mentions it.
 - An archived material leaves the shelf and the schedule. Its rules still hold.

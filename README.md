@@ -31,6 +31,7 @@ They're about the register, so they take a steward's word too. A steward can low
 - What a bottle or a batch has is the sum of its lines in the log, and each line is under its own bottle's batch and material.
 - An undo puts back just what was taken, at most once, and not after its bottle has been weighed. The rule finds undos and weighings by the same indexes as the code does, and what goes into those is only tested.
 - A delivery only fills a new bottle, to its size. A weighing that differs from the register has a note, and never raises a bottle above 110% of its size.
+- Sending a batch back empties all of its bottles, and no other batch gets a "Sent back" line.
 - A line of the log or a comparison is saved with its time and the account that made it, and is never changed or removed. The material's name and the lot number that are shown with it can still be corrected.
 - Only a weighing's line has a note, so what a withdrawal was for can't be copied into its line.
 

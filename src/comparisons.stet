@@ -85,8 +85,11 @@ export mutation record(
     invariant rules.cited_sum(old db, db, id, new_id)
       == -portions[..position].sum(it => units_from(old db, it, new_id))
 
-    // Taking from the bottles leaves the outcome as it is.
+    // Taking from the bottles leaves the outcome as it is, and every other batch's status.
     invariant has_outcome(db, new_id, outcome)
+    invariant every key: Text {
+      key == new_id or db.batches.row(key)?.status == (old db).batches.row(key)?.status
+    }
 
     deduct(edit db, edit tx, id, comparison, position, portion)
   }

@@ -59,11 +59,34 @@ export mutation correct_lot(_: Staff, edit db: State, batch_id: Text, change: Ed
   lot
 }
 
-export mutation send_back(_: Staff, edit db: State, seen: Seen<NamedBatch>) {
+export mutation send_back(_: Staff, edit db: State, edit tx: Tx, seen: Seen<NamedBatch>) {
   id = seen.value.id
   batch = access.waiting_batch(db, id)
   seen.check_unchanged(NamedBatch { id, lot: batch.lot })
   db.batches.put(id, Batch { ..batch, status: :sent_back })
+  numbers = db.bottles.all_with_key(it => it.batch, id).keys()
+  for done, number in numbers {
+    // Every line that this adds is for sending this batch back, so none is a withdrawal or an undo.
+    invariant every key: Text {
+      identical(db.log.row(key), (old db).log.row(key))
+        or (db.log.row(key) is some(line) and line.reason is :sent_back and line.batch_id == id)
+    }
+
+    // It only empties the bottles, one after another.
+    invariant every other: Int {
+      db.bottles.row(other)?.batch_id == (old db).bottles.row(other)?.batch_id
+    }
+
+    invariant every key: Text {
+      db.batches.row(key)?.status
+        == if key == id { :sent_back } else { (old db).batches.row(key)?.status }
+    }
+
+    invariant every i in 0..done { db.bottles.row(numbers[i])?.left == 0 }
+
+    left = access.bottle(db, number).left
+    if left > 0 { _ = ledger.post(edit db, edit tx, number, -left, :sent_back) }
+  }
 }
 
 // A delivery to this batch is taken for what was ordered, unless it's only a sample of a new lot.
@@ -95,6 +118,11 @@ pub fn shelve(edit db: State, edit tx: Tx, batch_id: Str, bottles: Bottles) {
         or (db.log.row(key) is some(line)
           and line.reason is :delivery
           and line.batch_id == batch_id)
+    }
+
+    // Filling a bottle sends no batch back.
+    invariant every key: Text {
+      db.batches.row(key)?.status == (old db).batches.row(key)?.status
     }
 
     number = db.bottles.size() + 1  // Bottles are never removed, so this is unused.

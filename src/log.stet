@@ -14,7 +14,7 @@ import ./ledger
 import ./records { Entry, Reason }
 import ./state { State }
 
-pub type Kind = withdrawal | undo | delivery | comparison | weighing
+pub type Kind = withdrawal | undo | delivery | comparison | weighing | sent_back
 
 pub data Line {
   key id: Text,
@@ -136,4 +136,5 @@ table kind_of(reason: Reason) -> Kind {
   :undo(_)       => :undo
   :comparison(_) => :comparison
   :weighing      => :weighing
+  :sent_back     => :sent_back
 }

@@ -172,6 +172,7 @@ fn World.send_back(edit self, batch: Int) -> Bool {
   call = Server.deliveries.send_back(Seen.of(named(@shown_batch(batch))))
   if not @attempt(call, @model.batches[batch].fate is :waiting) { return false }
   @model.batches[batch].fate = :sent_back
+  for (bottle, left) in @doses(batch, :limit) { @model.write(bottle, -left, :sent_back) }
   true
 }
 

@@ -43,6 +43,7 @@ pub type Reason =
   | undo(withdrawal_id: Text)
   | comparison(comparison_id: Text)
   | weighing
+  | sent_back
 
 // One line of the log. `change` is negative for what has left the bottle.
 pub data Entry {

@@ -165,6 +165,9 @@ fn fits_reason(before: State, after: State, entry: Entry) -> Bool {
       and after.comparisons.get(comparison_id) is some(comparison)
       and (entry.batch_id == comparison.old_batch_id or entry.batch_id == comparison.new_batch_id)
     :weighing => entry.change == 0 or not entry.note.is_blank()
+    :sent_back => entry.change < 0
+      and before.batches.get(entry.batch_id)?.status == :waiting
+      and after.batches.get(entry.batch_id)?.status == :sent_back
   }
 }
 
@@ -246,8 +249,16 @@ fn cited_change(entry: Entry, comparison_id: Str, batch_id: Str) -> Int {
 // What has left the lab mustn't go on counting in the log.
 pub fn sends_back_everything(before: State, after: State) -> Bool {
   after.batches.all_changes(before.batches, (id, was, now) => {
-    now?.status != :sent_back
-      or was?.status == :sent_back
-      or after.bottles.all_with_key(it => it.batch, id).values().all(it => it.left == 0)
+    batch = now else return true
+    if batch.status is not :sent_back { return true }
+    was?.status == :sent_back or has_empty_bottles(after, id)
   })
+}
+
+fn has_empty_bottles(db: State, batch_id: Str) -> Bool {
+  claim result == every number: Int {
+    if db.bottles.row(number) is some(bottle) and bottle.batch_id == batch_id { bottle.left == 0 }
+  }
+
+  db.bottles.all_with_key(it => it.batch, batch_id).values().all(it => it.left == 0)
 }

@@ -288,6 +288,11 @@ test "a line of the log fits its bottle and its reason" {
   }).contains(rule)
 }
 
+test "only a batch that's being sent back gets a line that says so" {
+  (bottle, left): (Int, Mg) = each((1, 200), (2, 500))
+  expect broken_by_line("sam", bottle, -left, :sent_back).contains("fits its bottle")
+}
+
 test "a delivery fills a new bottle to its size" {
   rule = "fits its bottle"
   expect broken_by_line("sam", 1, each(10, 210), :delivery).contains(rule)
@@ -329,6 +334,13 @@ test "nothing but an undo raises a bottle above 110% of its size" {
 
 test "sending a batch back empties its bottles" {
   expect broken_by("sam", (db, _) => set_status(edit db, "new", :sent_back)).contains("empties its")
+  amount: Mg = each(499.99, 500)
+  broken = broken_by("sam", (db, tx) => {
+    set_status(edit db, "new", :sent_back)
+    _ = ledger.post(edit db, edit tx, 2, -amount, :sent_back)
+  })
+
+  expect if amount == 500 { broken == "" } else { broken.contains("empties its") }
 
   // One that an older build sent back full can still be edited.
   var before = sample_state()

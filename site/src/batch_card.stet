@@ -39,7 +39,13 @@ pub view BatchCard(material: ShownMaterial, batch: ShownBatch, is_steward: Bool)
     </div>
     if is_steward { <BatchMenu batch={batch}/> }
     <ul class="list">
-      for bottle in batch.bottles { <BottleRow bottle={bottle} is_steward={is_steward} may_be_in_comparison={@may_be_in_comparison}/> }
+      for bottle in batch.bottles {
+        <BottleRow
+          bottle={bottle}
+          is_steward={is_steward}
+          may_be_in_comparison={@may_be_in_comparison}
+        />
+      }
     </ul>
     if @is_comparing and batch.standing is :waiting {
       <ComparisonDialog material={material} candidate={batch} on.close={@is_comparing = false}/>
@@ -56,7 +62,7 @@ view BatchMenu(batch: ShownBatch) {
   action send_back() {
     skip if running
 
-    detail = "It stays in the register, but can never be compared or used."
+    detail = "Its bottles are emptied in the log. It stays in the register, but can never be compared or used."
     if await dialog.confirm(
       "Send back lot {batch.lot.number}?",
       detail,

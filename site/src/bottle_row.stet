@@ -27,7 +27,11 @@ pub view BottleRow(bottle: ShownBottle, is_steward: Bool, may_be_in_comparison: 
       </Menu>
     }
     match @open {
-      some(:weighing) => <WeighDialog bottle={bottle} may_be_in_comparison={may_be_in_comparison} on.close={@open = none}/>
+      some(:weighing) => <WeighDialog
+        bottle={bottle}
+        may_be_in_comparison={may_be_in_comparison}
+        on.close={@open = none}
+      />
       some(:moving) => <MoveDialog bottle={bottle} on.close={@open = none}/>
       none => {}
     }

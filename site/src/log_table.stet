@@ -73,6 +73,7 @@ table label_of(kind: Kind) -> Str {
   :delivery   => "Delivery"
   :comparison => "Comparison"
   :weighing   => "Weighing"
+  :sent_back  => "Sent back"
 }
 
 fn signed(line: Line) -> Text {
