@@ -1,16 +1,10 @@
 # Notes
 
-## Open questions
-The brief is silent on these. Each says what the app does today.
-
-- **May the steward lower the held amount?** Yes, to anything above zero, and the difference is then free. The log doesn't record changes to a plan, so a steward can lower it, take the rest and raise it again, and only the withdrawal shows. It could have a line of its own.
-- **May a lot's label be corrected after it's been used or compared?** Yes, and nothing records that. The log and past comparisons show today's labels, so a failed lot's number can be given to the one in use. Corrections could be logged.
-
 ## Rules that always hold
 Who may see and do what:
 
 - **A visitor** sees nothing of the lab. People join only by invitation.
-- **A chemist** sees every material, batch, bottle, comparison and line of the log. They record what they take, and can undo their own withdrawals.
+- **A chemist** sees every material, batch, bottle, comparison and line of the log, and each change to a plan or a label. They record what they take, and can undo their own withdrawals.
 - **A steward** can also add materials, set how much a comparison needs, receive batches, record comparisons, weigh bottles, undo anyone's withdrawal, and invite or disable chemists.
 - **An admin** is a steward who also gives out roles.
 - What a withdrawal was for can name an unpublished molecule, so only the person who took it and the stewards can read that.
@@ -29,12 +23,15 @@ What happens to the material:
 10. A weighing is never above both the register's figure and 110% of the bottle's size. The refusal names the size.
 11. Marking an order as placed never shortens that day's warned stoppage.
 12. A comparison isn't saved from a form that was opened before that lot's latest one was recorded. The refusal says who recorded it, and what was typed stays.
+13. No plan, and no lot's number or supplier, changes without a record of who changed it, when, and each changed field's old and new value. Nobody changes or removes that record.
 
 ## Other rules that a user would notice
 - Amounts are in milligrams, to two decimal places. No single amount is over 10 kg.
 - A material's first batch is compared with nothing. It's the baseline, and is in use from the moment that the steward adds the material.
 - A batch can come in several bottles. The held amount is the batch's, and may be in any of them.
-- A steward can raise the held amount above what's left. Nothing more can then be taken from that batch.
+- A steward can raise the held amount above what's left. Nothing more can then be taken from that batch. They can lower it to anything above zero, and the difference is then free.
+- A lot's label can be corrected at any time. The log and past comparisons show today's labels.
+- A material's screen lists the changes to its plan and its lots' labels, newest first. Each names its lot as it was labeled then. A save that's refused or changes nothing records nothing, and changes from before there were such records aren't listed.
 - The experiments that remain are counted in whole experiments of the usual size, in the batch in use and in each freed one. An experiment never mixes batches.
 - The pace is what was taken for experiments in the last 28 days, less what was undone. For a newer material it's over the days since it was added, counted as at least 7. A line that's dated in the future, as after the server's clock is put back, counts as today's.
 - The comparison must be run early enough to finish before the ordinary experiments run out, at that pace.
