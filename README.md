@@ -17,7 +17,7 @@ Open http://127.0.0.1:8080 and sign in. Add a material on the shelf, and invite 
 ## What's proved
 The proofs take Stet's store on trust: that its tables and indexes work, and that it makes changes one at a time. They say nothing of a call that panics, which saves nothing.
 
-They're about the register, so they take a steward's word too. A steward can lower the held amount, and a weighing can put any amount in a bottle, up to 110% of its size. That a plan, a delivery, or a comparison's amounts and findings are saved as they were entered is only tested. So is which roles count as a steward.
+They're about the register, so they take a steward's word too. A steward can lower the held amount, and a weighing can put any amount in a bottle, up to 110% of its size. That a plan, a label, a delivery, or a comparison's amounts and findings are saved as they were entered is only tested. So is which roles count as a steward.
 
 **For every mutation,** including any that's added later (src/state.stet, src/rules.stet and src/references.stet). The server also tests these before it saves each change.
 
@@ -32,7 +32,8 @@ They're about the register, so they take a steward's word too. A steward can low
 - An undo puts back just what was taken, at most once, and not after its bottle has been weighed. The rule finds undos and weighings by the same indexes as the code does, and what goes into those is only tested.
 - A delivery only fills a new bottle, to its size. A weighing that differs from the register has a note, and never raises a bottle above 110% of its size.
 - Sending a batch back empties all of its bottles, and no other batch gets a "Sent back" line.
-- A line of the log or a comparison is saved with its time and the account that made it, and is never changed or removed. The material's name and the lot number that are shown with it can still be corrected.
+- No plan, and no lot's number or supplier, changes without a record of it as it was and as it became, under its material. Nothing is recorded that didn't change. Listing those records is only tested.
+- Such a record, a line of the log or a comparison is saved with its time and the account that made it, and is never changed or removed. The material's name and the lot number that are shown with a line or a comparison can still be corrected.
 - Only a weighing's line has a note, so what a withdrawal was for can't be copied into its line.
 
 Those are about this build's changes. Rows that another build saved are tested at the first start, but only for the sums, the batch in use and each line's material.
@@ -56,7 +57,7 @@ A type stops a bottle or a batch from going below zero, and a unique index stops
 ## What's only tested
 The rest. That includes nearly all of the page, signing in and managing people, that a visitor sees nothing, that a call which is sent twice is saved once, that lot numbers don't repeat, and that a valid call other than a withdrawal or a weighing is accepted.
 
-- src/model.tests plays random months against the server and a plain model, and compares the shelf, the dates and the log after each step. It has several materials, bottles and people, and every change to the register but archiving, moving a bottle and correcting a label.
+- src/model.tests plays random months against the server and a plain model, and compares the shelf, the dates, the log and the plans' changes after each step. It has several materials, bottles and people, and every change to the register but archiving, moving a bottle and correcting a label.
 - src/state.tests breaks each rule on purpose, since a rule that allowed too much would be proved too.
 - Other tests have screens that are out of date, forms whose lots change while they're open, lost replies, crashes, and visitors and chemists who call the server directly. Each simulated race is tried in only 10 to 20 orders.
 - test/busy_lab.mjs races 20,000 withdrawals through the built server, and then kills it.

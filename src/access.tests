@@ -3,6 +3,7 @@ import server/access_test { Customer }
 import server/scenarios { TestClient, anonymous }
 import server/two_worlds
 import ./account { joined, signed_in }
+import ./amendments
 import ./lab { bottles, lines_for, lot, open_lab, plan_for, taking, weighing }
 import ./main { play }
 import ./people { invited }
@@ -24,6 +25,7 @@ test "each route keeps users apart" with scenarios {
     :shared("/_calls/log/page"),
     :shared("/log.csv"),
     :shared("/_calls/comparisons/history"),
+    :shared("/_calls/amendments/history"),
     :shared("/_calls/withdrawals/record"),
   ])
 }
@@ -38,6 +40,7 @@ test "a visitor gets nothing from the routes that the lab shares" with scenarios
       visitor.post_call(Server.shelf.material(lab.tpbi)),
       visitor.post_call(Server.log.page(none, Query {})),
       visitor.post_call(Server.comparisons.history(none)),
+      visitor.post_call(Server.amendments.history(lab.tpbi)),
       visitor.post_call(taking(1)),
       visitor.post_call(Server.withdrawals.undo(lines_for(lab.ann)[0].id)),
       visitor.get("/log.csv"),

@@ -68,6 +68,7 @@ export mutation record(
   id = tx.new_id()
   db.comparisons.insert(id, comparison)
   apply_outcome(edit db, id, comparison)
+  spec decided = db
   for position, portion in portions {
     // Every line that this adds is the comparison's, so none is an ordinary withdrawal.
     invariant every key: Text {
@@ -85,11 +86,8 @@ export mutation record(
     invariant rules.cited_sum(old db, db, id, new_id)
       == -portions[..position].sum(it => units_from(old db, it, new_id))
 
-    // Taking from the bottles leaves the outcome as it is, and every other batch's status.
-    invariant has_outcome(db, new_id, outcome)
-    invariant every key: Text {
-      key == new_id or db.batches.row(key)?.status == (old db).batches.row(key)?.status
-    }
+    // Taking from the bottles leaves the outcome and the labels as they are.
+    invariant ledger.keeps_batches(decided, db)
 
     deduct(edit db, edit tx, id, comparison, position, portion)
   }

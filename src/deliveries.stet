@@ -5,6 +5,7 @@ import server/backend { Staff, Tx }
 import ../share/amounts { Amount }
 import ../share/holding
 import ./access
+import ./amendments
 import ./ledger
 import ./records { Batch, Bottle, Detail, Lot, Material, Plan }
 import ./state { State }
@@ -51,10 +52,20 @@ export mutation add_bottles(
   close_order(edit db, batch_id)
 }
 
-export mutation correct_lot(_: Staff, edit db: State, batch_id: Text, change: Edit<Lot>) -> Lot {
+export mutation correct_lot(
+  _: Staff,
+  edit db: State,
+  edit tx: Tx,
+  batch_id: Text,
+  change: Edit<Lot>,
+) -> Lot {
   batch = access.batch(db, batch_id)
   lot = change.over(batch.lot)
   if not is_same_lot(lot, batch.lot) { check_lot_is_new(db, batch.material_id, lot) }
+  if lot != batch.lot {
+    amendments.record(edit db, edit tx, batch.material_id, :lot(batch_id, batch.lot, lot))
+  }
+
   db.batches.put(batch_id, Batch { ..batch, lot })
   lot
 }
@@ -64,6 +75,7 @@ export mutation send_back(_: Staff, edit db: State, edit tx: Tx, seen: Seen<Name
   batch = access.waiting_batch(db, id)
   seen.check_unchanged(NamedBatch { id, lot: batch.lot })
   db.batches.put(id, Batch { ..batch, status: :sent_back })
+  spec closed = db
   numbers = db.bottles.all_with_key(it => it.batch, id).keys()
   for done, number in numbers {
     // Every line that this adds is for sending this batch back, so none is a withdrawal or an undo.
@@ -77,11 +89,7 @@ export mutation send_back(_: Staff, edit db: State, edit tx: Tx, seen: Seen<Name
       db.bottles.row(other)?.batch_id == (old db).bottles.row(other)?.batch_id
     }
 
-    invariant every key: Text {
-      db.batches.row(key)?.status
-        == if key == id { :sent_back } else { (old db).batches.row(key)?.status }
-    }
-
+    invariant ledger.keeps_batches(closed, db)
     invariant every i in 0..done { db.bottles.row(numbers[i])?.left == 0 }
 
     left = access.bottle(db, number).left
@@ -120,10 +128,7 @@ pub fn shelve(edit db: State, edit tx: Tx, batch_id: Str, bottles: Bottles) {
           and line.batch_id == batch_id)
     }
 
-    // Filling a bottle sends no batch back.
-    invariant every key: Text {
-      db.batches.row(key)?.status == (old db).batches.row(key)?.status
-    }
+    invariant ledger.keeps_batches(old db, db)
 
     number = db.bottles.size() + 1  // Bottles are never removed, so this is unused.
     db.bottles.insert(number, Bottle { batch_id, place: bottles.place, size: bottles.size })

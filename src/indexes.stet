@@ -1,7 +1,7 @@
 // The ways in which rows are found, other than by their keys.
 import unicode
 import server/store { Index, Indexes }
-import ./records { Batch, Bottle, Comparison, Entry, Material }
+import ./records { Amendment, Batch, Bottle, Comparison, Entry, Material }
 
 pub data MaterialIndexes { name: Index<Text> }
 
@@ -47,4 +47,10 @@ pub EntryIndexes is Indexes<Text, Entry> {
     // This key is unique, so no withdrawal can be undone twice.
     if entry.reason is :undo(withdrawal_id) { @undone.add_unique(withdrawal_id) }
   }
+}
+
+pub data AmendmentIndexes { material: Index<Text> }
+
+pub AmendmentIndexes is Indexes<Text, Amendment> {
+  fn add_keys(edit self, _id: Text, amendment: Amendment) { @material.add(amendment.material_id) }
 }

@@ -1,7 +1,7 @@
 // The one way in which an amount changes: by a line in the log.
 import server/backend { Tx }
 import ../share/amounts { Mg }
-import ./records { Entry, Reason, Remark }
+import ./records { Batch, Entry, Reason, Remark }
 import ./state { State }
 
 // Adds `change` to a bottle and its batch, and returns the new line's id. The caller has checked
@@ -41,4 +41,15 @@ pub fn is_undone(db: State, id: Str) -> Bool { db.log.find(it => it.undone, id) 
 
 pub fn is_weighed_since(db: State, number: Int, id: Str) -> Bool {
   db.log.all_with_key(it => it.weighed, number).after(id).count() > 0
+}
+
+// What a loop of `post` leaves alone: all of each batch but its amount.
+pub spec fn keeps_batches(before: State, after: State) -> Bool {
+  every id: Text {
+    match (before.batches.row(id), after.batches.row(id)) {
+      (some(was), some(now)) => Batch { ..was, left: now.left } == now
+      (none, none) => true
+      else => false
+    }
+  }
 }

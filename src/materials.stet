@@ -3,6 +3,7 @@ import calls { Edit, Seen }
 import unicode
 import server/backend { Staff, Tx }
 import ./access
+import ./amendments
 import ./deliveries { Bottles }
 import ./inventory { Stocking }
 import ./records { Batch, Lot, Material, Plan }
@@ -26,10 +27,20 @@ export mutation add(
   id
 }
 
-export mutation change_plan(_: Staff, edit db: State, id: Text, change: Edit<Plan>) -> Plan {
+export mutation change_plan(
+  _: Staff,
+  edit db: State,
+  edit tx: Tx,
+  id: Text,
+  change: Edit<Plan>,
+) -> Plan {
   saved = access.material(db, id)
   plan = change.over(saved.plan)
   check_name(db, id, plan.name)
+  if plan != saved.plan {
+    amendments.record(edit db, edit tx, id, :plan(saved.plan, plan))
+  }
+
   db.materials.put(id, Material { ..saved, plan })
   plan
 }

@@ -6,6 +6,7 @@ import extra/data_table { Query }
 import server/scenarios { TestClient, kill, start, wait }
 import ../share/amounts { Mg }
 import ./account { signed_in }
+import ./amendments { PastAmendment }
 import ./comparisons { Pairing, Portion }
 import ./inventory { ShownBatch, ShownMaterial }
 import ./lab { bottles, lot, named, open_lab, plan_for, taking, weighing }
@@ -219,8 +220,10 @@ fn World.plan(edit self, material: Int, held: Int, experiment: Int) {
   saved = @shown(material).plan
   plan = Plan { ..saved, held: Mg.units(held), experiment_size: Mg.units(experiment) }
   _ = @ask(Server.materials.change_plan(@material_ids[material], Edit.of(saved, plan)))
-  @model.materials[material].held = held
-  @model.materials[material].experiment = experiment
+  edit plain = @model.materials[material]
+  was = (plain.held, plain.experiment)
+  if was != (held, experiment) { plain.earlier_plans.push(was) }
+  (plain.held, plain.experiment) = (held, experiment)
 }
 
 fn World.order(edit self, material: Int, is_on_order: Bool) {
@@ -253,6 +256,8 @@ fn World.expect_agreement(self, reader: Person) {
     expect_same_stock(@model, material, shown)
     expect_same_outlook(@model, material, shown)
     expect_same_log(@model, material, reader, @newest_lines(reader, @material_ids[material]))
+    amendments = @people[Int(reader)].send(Server.amendments.history(@material_ids[material]))
+    expect_same_plans(@model.materials[material], amendments)
   }
 }
 
@@ -305,6 +310,16 @@ fn expect_same_log(model: PlainLab, material: Int, reader: Person, shown: [Line]
     may_read = line.cause is :withdrawal and (reader == line.person or reader is :sam)
     expect it.note
       == if may_read { "Run {at}" } else if line.cause is :weighing { "A spill" } else { "" }
+  }
+}
+
+fn expect_same_plans(material: PlainMaterial, shown: [PastAmendment]) {
+  newest_first = [(material.held, material.experiment)] + material.earlier_plans.reversed()
+  expect shown.size == newest_first.size - 1
+  for position, it in shown {
+    :plan(was, now) = it.what else panic("no step corrects a label")
+    expect (now.held.units, now.experiment_size.units) == newest_first[position]
+    expect (was.held.units, was.experiment_size.units) == newest_first[position + 1]
   }
 }
 

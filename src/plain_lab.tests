@@ -6,7 +6,14 @@ pub type Person = ann | bo | sam
 pub type Fate = in_use | freed | waiting | rejected | sent_back
 pub type Cause = delivery | withdrawal | undo | comparison | weighing | sent_back
 
-pub data PlainMaterial { held: Int, experiment: Int, added_hour: Int, ordered_hour: Int? = none }
+pub data PlainMaterial {
+  held: Int,
+  experiment: Int,
+  added_hour: Int,
+  ordered_hour: Int? = none,
+  earlier_plans: List<(Int, Int)> = [],
+}
+
 pub data PlainBatch { material: Int, fate: Fate, times_compared: Int = 0 }
 
 pub data PlainLine {

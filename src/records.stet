@@ -70,3 +70,8 @@ pub data Comparison {
   by: Text,
   at: Moment,
 }
+
+// A plan or a lot's label, whole, as it was and as it was saved.
+pub type Amended = plan(was: Plan, now: Plan) | lot(batch_id: Text, was: Lot, now: Lot)
+
+pub data Amendment { material_id: Text, what: Amended, by: Text, at: Moment }

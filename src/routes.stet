@@ -5,6 +5,7 @@ import server/sheets
 import server/verbs { Verbs }
 import ./account
 import ./account_mail
+import ./amendments
 import ./shelf
 import ./bottles
 import ./comparisons
@@ -26,6 +27,7 @@ pub fn config() -> http.Config {
 // A file's add_routes serves its queries and mutations.
 pub fn add(edit router: backend.Router) {
   account.add_routes(edit router)
+  amendments.add_routes(edit router)
   shelf.add_routes(edit router)
   bottles.add_routes(edit router)
   comparisons.add_routes(edit router)

@@ -1,7 +1,7 @@
 // The rules of NOTES.md, each as a test of one change to the State. `State.rules` applies them.
 // They call none of the code that the mutations decide with, so a slip there can't excuse itself.
 import server/saved_state { Tx }
-import ./records { Batch, Bottle, Comparison, Entry }
+import ./records { Amended, Batch, Bottle, Comparison, Entry }
 import ./state { State }
 
 pub fn spares_held_amount(before: State, after: State) -> Bool {
@@ -123,9 +123,47 @@ pub fn only_adds_signed_records(before: State, after: State, tx: Tx) -> Bool {
     and after.comparisons.all_changes(before.comparisons, (_, was, now) => {
       was is none and now is some(it) and it.by == tx.user_id and it.at == tx.now
     })
+    and after.amendments.all_changes(before.amendments, (_, was, now) => {
+      was is none and now is some(it) and it.by == tx.user_id and it.at == tx.now
+    })
     and after.experiments.all_changes(before.experiments, (_, was, now) => {
       was is none and now?.owner == tx.user_id
     })
+}
+
+// Otherwise a steward could free the held amount, or give a failed lot's number to another, unseen.
+pub fn records_each_amendment(before: State, after: State) -> Bool {
+  after.materials.all_changes(before.materials, (id, was, now) => {
+    (some(a), some(b)) = (was, now) else return true
+    a.plan == b.plan or adds_amendment(before, after, id, :plan(a.plan, b.plan))
+  })
+    and after.batches.all_changes(before.batches, (id, was, now) => {
+      (some(a), some(b)) = (was, now) else return true
+      a.lot == b.lot or adds_amendment(before, after, b.material_id, :lot(id, a.lot, b.lot))
+    })
+}
+
+fn adds_amendment(before: State, after: State, material_id: Str, what: Amended) -> Bool {
+  not after.amendments.all_changes(before.amendments, (_, _, changed) => {
+    amendment = changed else return true
+    amendment.material_id != material_id or amendment.what != what
+  })
+}
+
+pub fn amendments_are_truthful(before: State, after: State) -> Bool {
+  after.amendments.all_changes(before.amendments, (_, _, changed) => {
+    amendment = changed else return true
+    match amendment.what {
+      :plan(was, now) => was != now
+        and before.materials.get(amendment.material_id)?.plan == was
+        and after.materials.get(amendment.material_id)?.plan == now
+      :lot(batch_id, was, now) => was != now
+        and before.batches.get(batch_id)?.lot == was
+        and after.batches.get(batch_id) is some(batch)
+        and batch.lot == now
+        and batch.material_id == amendment.material_id
+    }
+  })
 }
 
 // Everyone can read a line's note, so what a withdrawal was for may only go in its private row.

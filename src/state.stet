@@ -4,8 +4,10 @@ import server/members
 import server/private_rows { Private }
 import server/saved_state
 import server/store { InMemory, Table }
-import ./indexes { BatchIndexes, BottleIndexes, ComparisonIndexes, EntryIndexes, MaterialIndexes }
-import ./records { Batch, Bottle, Comparison, Detail, Entry, Material }
+import ./indexes {
+  AmendmentIndexes, BatchIndexes, BottleIndexes, ComparisonIndexes, EntryIndexes, MaterialIndexes,
+}
+import ./records { Amendment, Batch, Bottle, Comparison, Detail, Entry, Material }
 import ./references
 import ./roles { Role }
 import ./rules
@@ -23,6 +25,7 @@ pub type State {
   pub bottles: Table<Int, Bottle, InMemory, BottleIndexes> = Table(),  // by the number on its label
   pub comparisons: Table<Text, Comparison, InMemory, ComparisonIndexes> = Table(),
   pub log: Table<Text, Entry, InMemory, EntryIndexes> = Table(),
+  pub amendments: Table<Text, Amendment, InMemory, AmendmentIndexes> = Table(),
 
   // What each withdrawal was for, by its id in the log. These can name unpublished molecules.
   pub experiments: Table<Text, Private<Detail>> = Table(),
@@ -51,8 +54,17 @@ pub State is saved_state.Stored {
   // nothing is saved.
   fn rules(before: State, after: State, edit tx: saved_state.Tx) {
     // A new table won't compile until it's listed here, as a reminder to give it a rule.
-    State { names, materials: _, batches: _, bottles: _, comparisons: _, log: _, experiments: _ } =
-      after
+    State {
+      names,
+      materials: _,
+      batches: _,
+      bottles: _,
+      comparisons: _,
+      log: _,
+      amendments: _,
+      experiments: _,
+    } = after
+
     is_steward = tx.role >= Role.steward.rank()
 
     only_own_name = names.all_changes(before.names, (member_id, _, _) => member_id == tx.user_id)
@@ -107,6 +119,12 @@ pub State is saved_state.Stored {
       rules.only_adds_signed_records(before, after, tx),
     )
     proved require kept_records
+
+    kept_amendments = tx.keeps_rule(
+      "a plan or a label only changes with a record of just that change",
+      rules.records_each_amendment(before, after) and rules.amendments_are_truthful(before, after),
+    )
+    proved require kept_amendments
 
     kept_private = tx.keeps_rule(
       "what a withdrawal was for is saved only in its private row",

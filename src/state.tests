@@ -2,7 +2,7 @@
 // rule were weakened or removed.
 import ../share/amounts { Mg }
 import ./ledger
-import ./records { Lot, Outcome, Plan, Reason, Status }
+import ./records { Amended, Lot, Outcome, Plan, Reason, Status }
 
 // TPBi holds back 150 mg. Bottle 1 has 200 mg of the batch "old", which is in use, after Ann's
 // withdrawal "w" of 10 mg. Bottle 2 has 500 mg of the batch "new", which is waiting, after the
@@ -256,6 +256,75 @@ test "records are signed, and never changed" {
   expect broken_by("sam", (db, _) => db.comparisons.put("earlier", sams_comparison(:passed)))
     .contains(rule)
   expect broken_by("bo", (db, _) => db.experiments.put("w", Private("ann", "x"))).contains(rule)
+}
+
+fn amend(edit db: State, what: Amended, material_id: Str = "tpbi", by: Str = "sam") {
+  db.amendments.put("a", Amendment { material_id, what, by, at: Moment.epoch() })
+}
+
+fn plan_holding(held: Mg) -> Plan {
+  Plan { ..(sample_state().materials.get("tpbi") else panic("it's in the sample")).plan, held }
+}
+
+fn lower_held(edit db: State) {
+  _ = db.materials.update("tpbi", it => { it.plan.held = 1 })
+}
+
+test "a plan only changes with a record of just that change" {
+  rule = "a record of just that change"
+  lowering: Amended = :plan(plan_holding(150), plan_holding(1))
+  expect broken_by("sam", (db, _) => lower_held(edit db)).contains(rule)
+  expect broken_by(each("ann", "sam"), (db, tx) => amend(edit db, lowering, by: tx.user_id))
+    .contains(rule)
+  expect broken_by("sam", (db, _) => amend(edit db, :plan(plan_holding(150), plan_holding(150))))
+    .contains(rule)
+
+  (was, now, material_id, is_allowed): (Mg, Mg, Str, Bool) = each(
+    (150, 1, "tpbi", true),
+    (149, 1, "tpbi", false),
+    (150, 2, "tpbi", false),
+    (150, 1, "npb", false),
+  )
+
+  broken = broken_by("sam", (db, _) => {
+    lower_held(edit db)
+    amend(edit db, :plan(plan_holding(was), plan_holding(now)), material_id: material_id)
+  })
+
+  expect if is_allowed { broken == "" } else { broken.contains(rule) }
+}
+
+test "a label only changes with a record of just that change" {
+  was = Lot { number: "A", supplier: "" }
+  now = each(Lot { ..was, number: "a" }, Lot { ..was, supplier: "Lumora" })
+  (batch_id, material_id, is_allowed): (Str?, Str, Bool) = each(
+    ("old", "tpbi", true),
+    (none, "tpbi", false),
+    ("new", "tpbi", false),
+    ("old", "npb", false),
+  )
+
+  broken = broken_by("sam", (db, _) => {
+    _ = db.batches.update("old", it => { it.lot = now })
+    if batch_id is some(id) { amend(edit db, :lot(id, was, now), material_id: material_id) }
+  })
+
+  expect if is_allowed { broken == "" } else { broken.contains("a record of just that change") }
+}
+
+test "the record of a change is signed, and never changed or removed" {
+  rule = "records are signed"
+  lowering: Amended = :plan(plan_holding(150), plan_holding(1))
+  expect broken_by("sam", (db, _) => {
+    lower_held(edit db)
+    amend(edit db, lowering)
+    _ = db.amendments.update("a", it => if each(true, false) { it.by = "ann" } else { it.at -= 1h })
+  }).contains(rule)
+
+  var before = sample_state()
+  amend(edit before, lowering, by: "sue")
+  expect broken_from(before, "sam", (db, _) => db.amendments.remove("a")).contains(rule)
+  expect broken_from(before, "sam", (db, _) => amend(edit db, lowering)).contains(rule)
 }
 
 test "what a withdrawal was for is saved only in its private row" {
