@@ -1,5 +1,6 @@
 import calls { Edit }
 import tasks
+import test_tabs { BrowserTab, css }
 import server/scenarios { kill, move_clock, start, wait }
 import ../share/amounts { Amount }
 import ./deliveries
@@ -7,7 +8,7 @@ import ./lab { Lab, bottles, lot, open_lab, plan_for, taking }
 import ./main { play }
 import ./materials
 import ./people { invited }
-import ./records { Plan }
+import ./records { Lot, Plan }
 
 with scenarios
 
@@ -88,5 +89,64 @@ test "the changes stay in order if the server's clock is put back" {
     move_clock(-2h)
     lab.set_held(2)
     expect history_of(lab)[0].what == :plan(holding(1), holding(2))
+  })
+}
+
+// ## Through the page
+
+fn cells_on(tab: BrowserTab) -> List<Text> {
+  tab.texts(css("[aria-label='Changes to the plan and labels'] tbody td"))
+}
+
+test "a chemist sees who changed what and when, and the log has today's label" with test_tabs {
+  play(() => {
+    lab = lab_with_changes()
+    tab = lab.ann.open_tab("/materials/{lab.tpbi}")
+    expect cells_on(tab).chunks(3).map(row => row.join(" | ")) == [
+      "Lot A1 Lot number: from A1 to A7 | Sue | Mar 1, 2027, 11:00 AM",
+      "Plan Hold back for a comparison: from 1 mg to 150 mg | Sam | Mar 1, 2027, 10:00 AM",
+      "Plan Hold back for a comparison: from 150 mg to 1 mg | Sam | Mar 1, 2027, 9:00 AM",
+    ]
+    expect tab.texts(css("[aria-label=Log] .two-lines small"))
+      == ["Lot A7 · Bottle 1", "Lot A7 · Bottle 1"]
+  })
+}
+
+test "every field that changed is shown, with its old and new value" with test_tabs {
+  play(() => {
+    lab = open_lab()
+    plan = Plan {
+      name: "TPBI",
+      purpose: "",
+      experiment_size: 40.01,
+      held: 1_500,
+      comparison_days: 1,
+      delivery_days: 0,
+    }
+
+    _ = lab.sam.send(Server.materials.change_plan(lab.tpbi, Edit.of(plan_for("TPBi"), plan)))
+    relabeling = Edit.of(lot("A1"), Lot { number: "A1", supplier: "Ossila" })
+    _ = lab.sam.send(Server.deliveries.correct_lot(lab.batch("A1").id, relabeling))
+    expect lab.ann.open_tab("/materials/{lab.tpbi}").texts(css(".amended div")) == [
+      "Supplier: from Lumora to Ossila",
+      "Name: from TPBi to TPBI",
+      "Used as: from Electron transport to blank",
+      "A usual experiment takes: from 40 mg to 40.01 mg",
+      "Hold back for a comparison: from 150 mg to 1,500 mg",
+      "A comparison takes: from 5 days to 1 day",
+      "A delivery takes: from 21 days to 0 days",
+    ]
+  })
+}
+
+test "however many changes follow one, it can still be reached" with test_tabs {
+  play(() => {
+    lab = open_lab()
+    for held in 1..=30 { lab.set_held(Amount.units(held * 100)) }
+    tab = lab.ann.open_tab("/materials/{lab.tpbi}")
+    expect cells_on(tab)[0].ends_with("from 29 mg to 30 mg")
+    tab.click("Page 2")
+    expect tab.texts(css(".amended div")).last()
+      == "Hold back for a comparison: from 150 mg to 1 mg"
   })
 }

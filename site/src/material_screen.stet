@@ -3,11 +3,13 @@ import calls
 import icons { Icon }
 import extra/data_table { Query }
 import ../../src/account
+import ../../src/amendments
 import ../../src/comparisons
 import ../../src/inventory { ShownBatch, ShownMaterial }
 import ../../src/log
 import ../../src/materials
 import ../../src/shelf
+import ./amendment_table { AmendmentTable }
 import ./batch_card { BatchCard }
 import ./comparison_table { ComparisonTable }
 import ./delivery_dialogs { ReceiveDialog }
@@ -23,6 +25,7 @@ type OpenForm = taking | planning | receiving
 view MaterialScreen(id: Text) at "/materials/{id}" in Shell {
   live material = await Server.shelf.material(id)
   live past = await Server.comparisons.history(id)
+  live amended = await Server.amendments.history(id)
   live is_steward = await Server.account.is_steward()
   var open: OpenForm? = none
 
@@ -68,6 +71,12 @@ view MaterialScreen(id: Text) at "/materials/{id}" in Shell {
     <section class="stack">
       <h2>"Comparisons"</h2>
       <ComparisonTable past={@past}/>
+    </section>
+  }
+  if not @amended.is_empty() {
+    <section class="stack">
+      <h2>"Changes to the plan and labels"</h2>
+      <AmendmentTable past={@amended}/>
     </section>
   }
   <MaterialLog id={id}/>

@@ -6,7 +6,7 @@ import ../../src/inventory { ShownMaterial }
 import ../../src/materials
 import ./advice
 import ./timeline { Axis, Legend, Timeline }
-import ./words { mg }
+import ./words { days, mg }
 
 pub view Outlook(material: ShownMaterial, is_steward: Bool) {
   <div class="columns">
@@ -84,5 +84,3 @@ view DailyUse(material: ShownMaterial) {
     <div class="ends"><span>"4 weeks ago"</span><span>"Now"</span></div>
   </div>
 }
-
-fn days(count: Int) -> Text { count.with_noun("day", "days") }

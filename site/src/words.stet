@@ -7,6 +7,8 @@ pub fn mg(amount: Mg) -> Text { "{locale.number(amount)} mg" }
 
 pub fn experiments(count: Int) -> Text { count.with_noun("experiment", "experiments") }
 
+pub fn days(count: Int) -> Text { count.with_noun("day", "days") }
+
 pub table outcome_label(outcome: Outcome) -> Str {
   :passed       => "Passed"
   :failed       => "Failed"
