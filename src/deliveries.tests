@@ -2,8 +2,9 @@ import test_tabs { css }
 import server/scenarios
 import ../share/amounts { Mg }
 import ./inventory { ShownBatch }
-import ./lab { bottles, lines_for, lot, named, open_lab, taking, weighing }
+import ./lab { bottles, lines_for, lot, named, open_lab, plan_for, taking, weighing }
 import ./main { play }
+import ./materials
 import ./withdrawals
 
 with scenarios
@@ -121,5 +122,30 @@ test "sending a lot back empties its bottles, by lines that can't be undone and 
     expect tab.is_visible("No recent use") and not tab.is_visible("Undo 500 mg of TPBi")
     expect lab.sam.send(Server.withdrawals.undo(lines_for(lab.sam)[0].id)) fails e
       and e.message == "Only a withdrawal can be undone."
+  })
+}
+
+test "a chemist sees each bottle in the place that was entered for it" with test_tabs {
+  play(() => {
+    lab = open_lab()
+    first = Bottles { count: 1, size: 500, place: "Glovebox 2" }
+    npb = lab.sam.send(Server.materials.add(plan_for("NPB"), lot("N1"), first))
+    tab = lab.sam.open_tab("/materials/{npb}")
+    tab.click("Receive a batch")
+    tab.type("Lot number", "N2")
+    tab.type("In each bottle", "300")
+    tab.type("Kept in", "Freezer")
+    tab.click("Receive")
+    tab.click("Change lot N2")
+    tab.click("Add bottles")
+    tab.type("In each bottle", "200")
+    tab.type("Kept in", "Cabinet 3")
+    tab.click("Add")
+
+    expect lab.ann.open_tab("/materials/{npb}").texts(css(".bottle")) == [
+      "Bottle 2 Glovebox 2 500 mg of 500 mg",
+      "Bottle 3 Freezer 300 mg of 300 mg",
+      "Bottle 4 Cabinet 3 200 mg of 200 mg",
+    ]
   })
 }
