@@ -17,7 +17,7 @@ Open http://127.0.0.1:8080 and sign in. Add a material on the shelf, and invite 
 ## What's proved
 The proofs take Stet's store on trust: that its tables and indexes work, and that it makes changes one at a time. They say nothing of a call that panics, which saves nothing.
 
-They're about the register, so they take a steward's word too. A steward can lower the held amount, and a weighing can put any amount in a bottle, up to 110% of its size. That a plan, a label, a delivery, or a comparison's amounts and findings are saved as they were entered is only tested. So is which roles count as a steward.
+They're about the register, so they take a steward's word too. A steward can lower the held amount, and a weighing can put any amount in a bottle, up to 110% of its size. That a plan, a corrected label, or a comparison's amounts and findings are saved as they were entered is only tested. So is which roles count as a steward.
 
 **For every mutation,** including any that's added later (src/state.stet, src/rules.stet and src/references.stet). The server also tests these before it saves each change.
 
@@ -42,8 +42,9 @@ Those are about this build's changes. Rows that another build saved are tested a
 
 - A withdrawal is accepted just when its bottle has enough and those rules allow it. It takes the amount that was asked for, from that bottle alone.
 - A weighing is accepted just when the steward saw the register's figure and those rules allow it. It leaves its bottle at what was found.
+- A delivery is saved as it was entered: as many bottles as it says, each full, with its size and its place, in the batch that was chosen or in a new one with that label.
 - Recording a comparison gives the new batch the outcome that the steward chose. It's only saved if the batch has as many comparisons as the form says it had when it opened, and it adds one to them.
-- A material is shown with all of its batches, each with what the register says it has, holds and has free. Its experiments are the most that fit in each batch, added up.
+- A material is shown with all of its batches, each with what the register says it has, holds and has free. Each bottle that's shown has its own place and size. Its experiments are the most that fit in each batch, added up.
 - What's offered from a bottle is exactly what a withdrawal may take. That every bottle is listed, and that the shelf's queries pass each material its own row, is only tested.
 - The next step is to compare just when a waiting batch has at least the held amount plus one experiment. Otherwise it's to order, unless that's marked as done.
 - At a given pace, the day that the experiments run out is the last that they reach. The comparison's date is the last on which it would end by then, and the order's is a delivery earlier. There's no date just when experiments are left and, at that pace, nothing has to be ordered for over a year.

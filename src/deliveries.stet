@@ -27,6 +27,8 @@ export mutation receive(
   lot: Lot,
   bottles: Bottles,
 ) {
+  claim if succeeds { is_new_batch(old db, db, material_id, lot, bottles) }
+
   _ = access.material(db, material_id)
   check_lot_is_new(db, material_id, lot)
   id = tx.new_id()
@@ -43,6 +45,8 @@ export mutation add_bottles(
   batch_id: Text,
   bottles: Bottles,
 ) {
+  claim if succeeds { has_added(old db, db, batch_id, bottles, bottles.count) }
+
   batch = access.batch(db, batch_id)
   if batch.status is :rejected | :sent_back {
     fail calls.invalid("Lot {batch.lot.number} will never be used, so it takes no more bottles.")
@@ -119,7 +123,9 @@ fn check_lot_is_new(db: State, material_id: Str, lot: Lot) {
 fn is_same_lot(a: Lot, b: Lot) -> Bool { unicode.name_key(a.number) == unicode.name_key(b.number) }
 
 pub fn shelve(edit db: State, edit tx: Tx, batch_id: Str, bottles: Bottles) {
-  for _ in 0..bottles.count {
+  for done in 0..bottles.count {
+    invariant has_added(old db, db, batch_id, bottles, done)
+
     // Every line that this adds is a delivery to this batch, so none is an undo.
     invariant every key: Text {
       identical(db.log.row(key), (old db).log.row(key))
@@ -134,4 +140,38 @@ pub fn shelve(edit db: State, edit tx: Tx, batch_id: Str, bottles: Bottles) {
     db.bottles.insert(number, Bottle { batch_id, place: bottles.place, size: bottles.size })
     _ = ledger.post(edit db, edit tx, number, bottles.size, :delivery)
   }
+}
+
+// Whether the register has gained a batch with this label, in just these bottles.
+pub spec fn is_new_batch(
+  before: State,
+  after: State,
+  material_id: Str,
+  lot: Lot,
+  bottles: Bottles,
+) -> Bool {
+  first = after.bottles.row(before.bottles.size() + 1) else return false
+  batch = after.batches.row(first.batch_id) else return false
+  before.batches.row(first.batch_id) is none
+    and batch.material_id == material_id
+    and batch.lot == lot
+    and has_added(before, after, first.batch_id, bottles, bottles.count)
+}
+
+// Whether the register has gained just `count` bottles, each of them full and as it was entered.
+spec fn has_added(
+  before: State,
+  after: State,
+  batch_id: Str,
+  entered: Bottles,
+  count: Int,
+) -> Bool {
+  after.bottles.size() == before.bottles.size() + count
+    and every number in before.bottles.size() + 1..=after.bottles.size() {
+      after.bottles.row(number) is some(bottle)
+        and bottle.batch_id == batch_id
+        and bottle.place == entered.place
+        and bottle.size == entered.size
+        and bottle.left == entered.size
+    }
 }

@@ -188,6 +188,8 @@ pub spec fn is_true_to(db: State, material: Material, shown: ShownBatch) -> Bool
     and every it in shown.bottles {
       db.bottles.row(it.number) is some(bottle)
         and bottle.batch_id == shown.id
+        and it.place == bottle.place
+        and it.size == bottle.size
         and it.left == bottle.left
         and it.free == min(bottle.left, shown.free)
     }

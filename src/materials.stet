@@ -19,6 +19,8 @@ export mutation add(
   lot: Lot,
   bottles: Bottles,
 ) -> Text {
+  claim if succeeds { deliveries.is_new_batch(old db, db, result, lot, bottles) }
+
   (id, batch_id) = (tx.new_id(), tx.new_id())
   check_name(db, id, plan.name)
   db.materials.insert(id, Material { plan, batch_in_use: batch_id, added_at: tx.now })
