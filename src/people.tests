@@ -8,8 +8,13 @@ import ./roles { Role }
 
 // Returns someone whom the admin has invited, and their account's id.
 pub fn invited(name: Str, role: Role = :chemist) -> (TestClient, Text) {
+  invited_as(name, name, role)
+}
+
+// The same, for someone whose address goes by `name`, but who's shown as `full_name`.
+pub fn invited_as(full_name: Str, name: Str, role: Role) -> (TestClient, Text) {
   (admin, since) = (signed_in("admin"), checkpoint())
-  admin.send(Server.people.invite(name, "{name.lower_ascii()}@example.com", role))
+  admin.send(Server.people.invite(full_name, "{name.lower_ascii()}@example.com", role))
   anonymous().send(Server.reset.set_password(mailed_code(name, since), "a-password"))
   (signed_in(name), id_of(admin, name.lower_ascii()))
 }
