@@ -8,7 +8,7 @@ A bottle register for a display materials lab. Chemists record the milligrams th
 
 Open http://127.0.0.1:8080 and sign in. Add a material on the shelf, and invite a steward and some chemists under People. `stet run` prints each invitation's link in place of mailing it. The server also starts with no settings, but nobody can sign in until it has been given an admin. Any admin can demote or disable another.
 
-`stet prove` checks the proofs, and `stet test --scripts` runs the tests. `stet run --watch` shows each change that you save, on port 8081. It and the tests need Node 22.15 or later.
+`stet prove` checks the proofs, and `stet test --scripts` runs the tests. `stet run --watch` shows each change that you save, on port 8081. It and the tests need Node 22.15 or later, and the tests need Chromium.
 
 ## What it can't catch
 - **A mistyped weighing that would fit in the bottle.** A weighing is only refused if it's above both the register's figure and 110% of the bottle's size. So 480 typed for 180 in a 500 mg bottle is accepted, with a note, and frees what's really held until the bottle is weighed again. A figure that an older register has too high stays until then too.
@@ -61,6 +61,8 @@ The rest. That includes nearly all of the page, signing in and managing people, 
 - src/model.tests plays random months against the server and a plain model, and compares the shelf, the dates, the log and the plans' changes after each step. It has several materials, bottles and people, and every change to the register but archiving, moving a bottle and correcting a label.
 - src/state.tests breaks each rule on purpose, since a rule that allowed too much would be proved too.
 - Other tests have screens that are out of date, forms whose lots change while they're open, lost replies, crashes, and visitors and chemists who call the server directly. Each simulated race is tried in only 10 to 20 orders.
+- src/upgrade.tests starts on a register that an older build saved, which is in test/old_register.
+- src/phone.tests lays out each screen and form with the widest names, in Chromium.
 - test/busy_lab.mjs races 20,000 withdrawals through the built server, and then kills it.
 
 ## Finding your way

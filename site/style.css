@@ -3,6 +3,15 @@
 /* The blue of a screen's pixel. Amber, as in a reagent bottle's glass, is kept for what's held back. */
 @palette { color: #2f55d4; gray: cool }
 
+/* A name or a lot number can be 80 characters with no space, and is shown all over the page. */
+body { overflow-wrap: anywhere }
+.list small { white-space: normal }
+td.wrap { min-width: 5rem }
+
+/* The bar has one line, so the reader's own name is the only one that's cut short. */
+.shell > header { overflow-wrap: normal }
+.account .wide-only { max-width: 11vw; overflow: hidden; text-overflow: ellipsis }
+
 .account { display: flex; align-items: center; gap: .5rem; color: inherit; text-decoration: none }
 .alert { max-width: none }
 .refusal { display: grid; gap: 1rem; justify-items: center; padding: 4rem 1.5rem; text-align: center }

@@ -8,7 +8,7 @@ import ./words { days, mg }
 pub view AmendmentTable(past: List<PastAmendment>) {
   live columns = [
     column("what", "Change", sortable: false, cell_class: "wrap"),
-    column("steward", "Who", sortable: false),
+    column("steward", "Who", sortable: false, cell_class: "wrap"),
     column("at", "When", sortable: false),
   ]
   live table = data_table.table(past, it => it.id, @columns)

@@ -7,12 +7,12 @@ import ./words { mg, outcome_label }
 
 pub view ComparisonTable(past: List<PastComparison>) {
   live columns = [
-    column("material", "Material"),
-    column("new_lot", "New lot"),
-    column("old_lot", "Old lot"),
+    column("material", "Material", cell_class: "wrap"),
+    column("new_lot", "New lot", cell_class: "wrap"),
+    column("old_lot", "Old lot", cell_class: "wrap"),
     column("outcome", "Outcome", cell_class: "card-top"),
     column("findings", "Findings", sortable: false, cell_class: "wrap"),
-    column("at", "Recorded"),
+    column("at", "Recorded", cell_class: "wrap"),
   ]
   live table = data_table.table(past, it => it.id, @columns, default_sort: "-at")
 

@@ -10,11 +10,11 @@ import ./words { mg }
 pub view LogTable(found: ServerPage<Line>?, query: Query, on.query: Query) {
   live kinds = Kind.all.map(kind => FilterOption { value: kind.name, label: label_of(kind) })
   live columns = [
-    column("material", "Material", sortable: false),
+    column("material", "Material", sortable: false, cell_class: "wrap"),
     column("change", "Change", sortable: false, cell_class: "card-top"),
     column("kind", "What", sortable: false, options: @kinds),
     column("note", "Experiment or note", sortable: false, cell_class: "wrap"),
-    column("person", "Who", sortable: false),
+    column("person", "Who", sortable: false, cell_class: "wrap"),
     column("at", "When"),
     actions_column("Undo", width: 80),
   ]

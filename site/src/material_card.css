@@ -1,6 +1,6 @@
 .material { position: relative; display: grid; grid-template: 1fr auto / auto 1fr; gap: 1rem 1.25rem; align-items: start }
 .material:hover { border-color: var(--primary) }
-.facts { display: grid; gap: .375rem; min-width: 0; overflow-wrap: anywhere }
+.facts { display: grid; gap: .375rem; min-width: 0 }
 .facts p { margin: 0 }
 h2 { font-size: 1.25rem }
 h2 a { color: inherit; text-decoration: none }
