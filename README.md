@@ -63,7 +63,7 @@ The rest. That includes nearly all of the page, signing in and managing people, 
 - Other tests have screens that are out of date, forms whose lots change while they're open, lost replies, crashes, and visitors and chemists who call the server directly. Each simulated race is tried in only 10 to 20 orders.
 - src/upgrade.tests starts on a register that an older build saved, which is in test/old_register.
 - src/phone.tests lays out each screen and form with the widest names, in Chromium.
-- test/busy_lab.mjs races 20,000 withdrawals through the built server, and then kills it.
+- test/busy_lab.mjs races 20,000 withdrawals through the built server, and then kills it. It also sends back the largest delivery, and lists 1,000 changes to a plan.
 
 ## Finding your way
 - src/ is the server. Start with records.stet, rules.stet and withdrawals.stet. The page's tests are here too, since they run the server.

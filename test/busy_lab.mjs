@@ -1,7 +1,8 @@
 #!/usr/bin/env node
 // Runs the built server on real cores and a real disk. Many callers race for one material until
 // only the held amount is left, which makes a log of several years' length. That then has to
-// survive a kill, and be read and searched whole.
+// survive a kill, and be read and searched whole. Last come the largest delivery, which is sent back,
+// and a long run of changes to the plan.
 import assert from "node:assert/strict";
 import { spawn } from "node:child_process";
 import { once } from "node:events";
@@ -13,6 +14,7 @@ import { setTimeout as sleep } from "node:timers/promises";
 const { PROGRAM, URL } = process.env;
 const [bottles, bottleSize, held, callers] = [50, 403, 150, 50];
 const withdrawals = bottles * bottleSize - held;
+const amendments = 1_000;
 const admin = { email: "admin@example.com", password: "a-long-test-password" };
 const data = mkdtempSync(join(tmpdir(), "busy-lab-"));
 let server;
@@ -76,6 +78,23 @@ try {
   assert.equal((await call("log/page", { query: { search: "run" } })).total, withdrawals);
   const sheet = await fetch(`${URL}/log.csv`, { headers: { cookie } }).then((reply) => reply.text());
   assert.equal(sheet.trim().split("\r\n").length, 1 + withdrawals + bottles);
+
+  const lot = { number: "9".repeat(80), supplier: "" };
+  await call("deliveries/receive", { material_id: id, lot, bottles: { count: 50, size: 10_000_000, place: "" } });
+  const [waiting] = (await call("shelf/material", { id })).others;
+  await call("deliveries/send_back", { seen: { id: waiting.id, lot } });
+  assert.equal((await call("shelf/material", { id })).others[0].left, 0);
+  assert.equal((await call("log/page", { query: { filter: "kind:sent_back" } })).total, 50);
+
+  let { plan } = await call("shelf/material", { id });
+  for (let change = 1; change <= amendments; change++) {
+    const now = { ...plan, name: `${change}`.padStart(80, "x") };
+    const reply = await post("materials/change_plan", { id, change: { was: plan, now } });
+    assert.equal(reply.status, 200, await reply.text());
+    plan = now;
+  }
+  const history = await call("amendments/history", { material_id: id });
+  assert.equal(history.length, amendments);
 } finally {
   await kill();
   rmSync(data, { recursive: true });
