@@ -12,12 +12,12 @@ Open http://127.0.0.1:8080 and sign in. Add a material on the shelf, and invite 
 
 ## What it can't catch
 - **A mistyped weighing that would fit in the bottle.** A weighing is only refused if it's above both the register's figure and 110% of the bottle's size. So 480 typed for 180 in a 500 mg bottle is accepted, with a note, and frees what's really held until the bottle is weighed again. A figure that an older register has too high stays until then too.
-- **A weighing during a comparison.** The register can't know that one is running, so while a lot waits, the weighing form only warns to record it first. A steward who weighs anyway takes its material off twice, or has its outcome refused for more than the bottle now has. To put that right, weigh the bottle again, with a note: before recording a refused outcome, add back what the comparison took.
+- **A weighing during a comparison.** The register can't know that one is running, so while a lot waits, the weighing form only warns to record it first. A steward who weighs anyway takes its material off twice, or has its outcome refused for more than the bottle now has. Weighing the bottle again, with a note, puts that right. If the outcome was refused, first enter a weight that includes what the comparison took, and then record it.
 
 ## What's proved
 The proofs take Stet's store on trust: that its tables and indexes work, and that it makes changes one at a time. They say nothing of a call that panics, which saves nothing.
 
-They're about the register, so they take a steward's word too. A steward can lower the held amount, and a weighing can put any amount in a bottle, up to 110% of its size. That a plan, a corrected label, or a comparison's amounts and findings are saved as they were entered is only tested. So is which roles count as a steward.
+They're about the register, so they take a steward's word too. A steward can lower the held amount, though everyone can see that they did, and a weighing can put any amount in a bottle, up to 110% of its size. That a plan, a corrected label, or a comparison's amounts and findings are saved as they were entered is only tested. So is which roles count as a steward.
 
 **For every mutation,** including any that's added later (src/state.stet, src/rules.stet and src/references.stet). The server also tests these before it saves each change.
 
@@ -43,7 +43,7 @@ Those are about this build's changes. Rows that another build saved are tested a
 - A withdrawal is accepted just when its bottle has enough and those rules allow it. It takes the amount that was asked for, from that bottle alone.
 - A weighing is accepted just when the steward saw the register's figure and those rules allow it. It leaves its bottle at what was found.
 - A delivery is saved as it was entered: as many bottles as it says, each full, with its size and its place, in the batch that was chosen or in a new one with that label.
-- Recording a comparison gives the new batch the outcome that the steward chose. It's only saved if the batch has as many comparisons as the form says it had when it opened, and it adds one to them.
+- Recording a comparison gives the new batch the outcome that the steward chose. It's only saved if the batch has as many comparisons as the form says it had when it opened, and it adds one to them. They're counted by an index, and what goes into that is only tested.
 - A material is shown with all of its batches, each with what the register says it has, holds and has free. Each bottle that's shown has its own place and size. Its experiments are the most that fit in each batch, added up.
 - What's offered from a bottle is exactly what a withdrawal may take. That every bottle is listed, and that the shelf's queries pass each material its own row, is only tested.
 - The next step is to compare just when a waiting batch has at least the held amount plus one experiment. Otherwise it's to order, unless that's marked as done.
