@@ -4,10 +4,10 @@
 Who may see and do what:
 
 - **A visitor** sees nothing of the lab. People join only by invitation.
-- **A chemist** sees every material, batch, bottle, comparison and line of the log, and each change to a plan or a label. They record what they take, and can undo their own withdrawals.
-- **A steward** can also add materials, set how much a comparison needs, receive batches, record comparisons, weigh bottles, undo anyone's withdrawal, and invite or disable chemists.
+- **A chemist** sees every material, batch, bottle, comparison, standing booking and line of the log, and each change to a plan or a label. They record what they take, can undo their own withdrawals, and make, change, renew and release their own bookings.
+- **A steward** can also add materials, set how much a comparison needs, receive batches, record comparisons, weigh bottles, undo anyone's withdrawal, release anyone's booking, and invite or disable chemists.
 - **An admin** is a steward who also gives out roles.
-- What a withdrawal was for can name an unpublished molecule, so only the person who took it and the stewards can read that.
+- What a withdrawal or a booking is for can name an unpublished molecule, so only the person who made it and the stewards can read that.
 
 What happens to the material:
 
@@ -24,19 +24,22 @@ What happens to the material:
 11. Marking an order as placed never shortens that day's warned stoppage.
 12. A comparison isn't saved from a form that was opened before that lot's latest one was recorded. The refusal says who recorded it, and what was typed stays.
 13. No plan, and no lot's number or supplier, changes without a record of who changed it, when, and each changed field's old and new value. Nobody changes or removes that record.
+14. Nobody's withdrawal or booking, even a steward's, reduces what someone else's booking covers, even when two people save together.
+15. A booking never lets anyone cut into the held amount, or use a lot that isn't approved.
+16. A person has at most one standing booking on a lot. Only they can make, change or renew it.
 
 ## Other rules that a user would notice
 - Amounts are in milligrams, to two decimal places. No single amount is over 10 kg.
 - A material's first batch is compared with nothing. It's the baseline, and is in use from the moment that the steward adds the material.
 - A batch can come in several bottles. The held amount is the batch's, and may be in any of them.
-- A steward can raise the held amount above what's left. Nothing more can then be taken from that batch. They can lower it to anything above zero, and the difference is then free.
+- A steward can raise the held amount above what's left. Nothing more can then be taken from that batch. They can lower it to anything above zero, and the difference then covers any bookings that are short, and is otherwise free.
 - A lot's label can be corrected at any time. The log and past comparisons show today's labels.
 - A material's screen lists the changes to its plan and its lots' labels, newest first. Each names its lot as it was labeled then. A save that's refused or changes nothing records nothing, and changes from before there were such records aren't listed.
-- The experiments that remain are counted in whole experiments of the usual size, in the batch in use and in each freed one. An experiment never mixes batches.
-- The pace is what was taken for experiments in the last 28 days, less what was undone. For a newer material it's over the days since it was added, counted as at least 7. A line that's dated in the future, as after the server's clock is put back, counts as today's.
+- The experiments that remain are counted in whole experiments of the usual size, from what's free in the batch in use and in each freed one. An experiment never mixes batches.
+- The pace is what was taken for experiments in the last 28 days, from bookings too, less what was undone. For a newer material it's over the days since it was added, counted as at least 7. A line that's dated in the future, as after the server's clock is put back, counts as today's.
 - The comparison must be run early enough to finish before the ordinary experiments run out, at that pace.
 - With no pace, or if nothing has to be ordered for over a year, there's no date. With no experiments left, the comparison is due now.
-- The next step, whether ordering or comparing, is flagged from 14 days before its date, and is due now on the day.
+- The next step, whether ordering or comparing, is flagged from 14 days before its date, and is due now on the day. A material is also flagged as due now whenever a stoppage is warned of, and is then listed ahead of those that aren't due.
 - A replacement has to be ordered earlier than the comparison, by the days that a delivery takes. Marking it as ordered quiets that reminder until a delivery closes the order.
 - An order is due the plan's delivery days after it was marked, in days of the reader's calendar, so changing those days moves it. Marking it again while it's open keeps its date. The forecast draws the delivery, and doesn't start the comparison before it.
 - After its date an order is overdue. It's then flagged as due now, even with no pace, and counts as arriving today.
@@ -55,3 +58,17 @@ What happens to the material:
 - A search finds what has all of its words, in any order, and ignores the word "lot". In the log, "bottle 12" finds that bottle's lines, and any line that mentions it.
 - Names and lot numbers wrap on every screen and form. Only the reader's own name, in the top bar, is cut short.
 - An archived material leaves the shelf and the schedule. Its rules still hold.
+
+### Bookings
+- A booking is an amount of one lot that's in use or freed, in any of its bottles. It moves no material and adds no line to the log.
+- "Free" means neither held nor booked, and only what's free can be booked. "Booked" means what the bookings cover.
+- A booking lasts 1 to 90 days of 24 hours, and has lapsed from that instant. It stands until then, even when it's used up, unless it's released.
+- Its owner can lower what remains, even to nothing, or raise it by at most what's free. They can renew it for 1 to 90 days from then, which may end it sooner. What it's for can't be edited.
+- If someone else releases it, its owner is shown who, on the shelf and on the material's screen, until it would have lapsed. Booking that lot again doesn't hide this.
+- A withdrawal comes first out of the taker's own booking on that lot, and then out of what's free. If other bookings are in the way, the refusal says how much may be taken, and names everyone whose booking covers any of the lot. If the bottle has no more than that, it gives the bottle's amount instead.
+- An undo, even a steward's, gives back to the booking what came out of it, if that same booking still stands.
+- Bookings never stop a weighing, a comparison or a change of plan. The held amount is covered first, and then the bookings, oldest first. Changing or renewing one keeps its place. Its owner can take only what's covered. The rest shows as short, and is covered again as soon as there's enough.
+- A pass leaves a booking on the freed lot. Archiving a material or disabling a person ends none.
+- The Take form offers each person what they may take, their booking included. It suggests a bottle of the lot of their oldest booking that covers anything. Of that lot's bottles, or of all if there's no such booking, it's the oldest that offers an experiment, or else the one that offers most.
+- While any of a material is booked, its warning of a stoppage says that it's for unbooked work. A booking that's used up or all short doesn't count.
+- A material's screen lists its standing bookings, oldest first. The shelf lists the reader's own, even those of an archived material, and flags any that's short.
