@@ -92,6 +92,29 @@ test "marking an order leaves the stoppage as it was, which then counts down to 
   })
 }
 
+test "an order that will come too late is flagged as due now, wherever there's a flag" {
+  play(() => {
+    lab = open_lab()
+    lab.bo.send(taking(80))
+    lab.mark_ordered()
+
+    // Alq3 has to be ordered in two days, which is sooner than TPBi's comparison.
+    _ = lab.sam.send(Server.materials.add(plan_for("Alq3"), lot("X"), bottles(500)))
+    lab.bo.send(taking(70, bottle: 2))
+
+    tab = lab.ann.open_tab("/materials/{lab.tpbi}")
+    expect stoppage_on(tab) == ["Expect at least 5 days without any."]
+    for address in ["/materials/{lab.tpbi}", "/comparisons", "/"] {
+      tab.visit(address)
+      expect tab.texts(css(".status.danger")) == ["Compare by Mar 17"]
+    }
+
+    expect tab.has_text(css(".alert"), "no time to spare for replacing TPBi.")
+    tab.visit("/comparisons")
+    expect tab.texts(css(".about a")) == ["TPBi", "Alq3"]
+  })
+}
+
 test "an order is overdue from the reader's next midnight, and is then due now, whatever the pace" {
   play(() => {
     lab = open_lab()
@@ -154,6 +177,7 @@ test "whatever the plan and the hour, marking an order doesn't change that day's
     warned = stoppage_on(tab)
     tab.click("Mark as ordered")
     expect stoppage_on(tab) == warned
+    expect warned.is_empty() or tab.count(css("h2.danger")) == 1
     tab.close()
     wait(1h * (23 - hour))
     expect stoppage_on(lab.ann.open_tab("/materials/{lab.tpbi}")) == warned

@@ -3,6 +3,7 @@ import locale
 import time
 import ../../share/holding { is_replacement }
 import ../../src/inventory { ShownMaterial }
+import ./timeline
 
 pub table Urgency | tone: Literal {
   now             | "danger"
@@ -25,7 +26,10 @@ pub fn due_in(material: ShownMaterial) -> Int? {
   }
 
   dates = try material.schedule
-  if material.next_step is :order { dates.order_in } else { dates.compare_in }
+  days = if material.next_step is :order { dates.order_in } else { dates.compare_in }
+
+  // An order that will come too late leaves no time to spare, however far off the comparison is.
+  if timeline.stoppage(material, dates) > 0 { min(days, 0) } else { days }
 }
 
 // The days until the awaited order is due, if it has a date. It's negative once that has passed.

@@ -44,7 +44,7 @@ view OrderButton(material: ShownMaterial) {
 
 view DaysAhead(material: ShownMaterial, dates: Schedule) {
   live ends_in = timeline.comparison_start(material, dates) + material.plan.comparison_days
-  live stoppage = @ends_in - dates.runs_out_in
+  live stoppage = timeline.stoppage(material, dates)
 
   // A multiple of 28 days makes each quarter of the axis a whole number of weeks.
   live span = (@ends_in / 28 + 1) * 28

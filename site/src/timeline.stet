@@ -13,6 +13,11 @@ pub fn comparison_start(material: ShownMaterial, dates: Schedule) -> Int {
   max(dates.compare_in, earliest)
 }
 
+// The days without experiments that the lab is warned of, if it's more than 0.
+pub fn stoppage(material: ShownMaterial, dates: Schedule) -> Int {
+  comparison_start(material, dates) + material.plan.comparison_days - dates.runs_out_in
+}
+
 // How soon a replacement can be in the lab. `order_age` is the days since one was ordered, if
 // known.
 pub fn days_to_wait(step: Step, delivery_days: Days, order_age: Int?) -> Int {
