@@ -1,4 +1,4 @@
-// How much of a batch is held back, and how much is free for experiments.
+// How much of a batch is held back, and how much experiments can use.
 import ./amounts { Amount, Stock }
 
 pub table Standing | label: Str {
@@ -9,9 +9,9 @@ pub table Standing | label: Str {
   sent_back        | "Sent back"
 }
 
-// What ordinary experiments may take from a batch that has `left`.
-pub fn free_part(standing: Standing, left: Stock, held: Amount) -> Stock {
-  // All that isn't held back is free, and an old batch that has been replaced holds nothing back.
+// What ordinary experiments may take from a batch that has `left`, whether it's free or booked.
+pub fn usable_part(standing: Standing, left: Stock, held: Amount) -> Stock {
+  // All that isn't held back is usable, and an old batch that has been replaced holds nothing back.
   claim if standing is :in_use and left >= held { result + held == left }
   claim if standing is :freed { result == left }
 
@@ -36,8 +36,8 @@ pub fn held_part(standing: Standing, left: Stock, held: Amount) -> Stock {
     result == 0
   }
 
-  // Nothing is shown as both free and held, and nothing of a usable batch is left out.
-  claim if standing is :in_use | :freed { result + free_part(standing, left, held) == left }
+  // Nothing is shown as both usable and held, and nothing of a usable batch is left out.
+  claim if standing is :in_use | :freed { result + usable_part(standing, left, held) == left }
 
   if standing is :in_use { min(left, held) } else { 0 }
 }
@@ -54,7 +54,7 @@ pub fn is_replacement(
 ) -> Bool {
   // The lab is never told to wait for a batch that it can't compare, or couldn't then use.
   claim if result {
-    is_candidate(standing, left) and free_part(:in_use, left, held) >= experiment_size
+    is_candidate(standing, left) and usable_part(:in_use, left, held) >= experiment_size
   }
 
   standing is :waiting and left >= held + experiment_size
@@ -67,7 +67,7 @@ pub fn whole_experiments(free: Stock, experiment_size: Amount) -> Int {
   free.units / experiment_size.units
 }
 
-expect free_part(:in_use, 200, 150) == 50 and held_part(:in_use, 200, 150) == 150
-expect free_part(:in_use, 90, 150) == 0 and held_part(:in_use, 90, 150) == 90
-expect free_part(:freed, 90, 150) == 90 and held_part(:freed, 90, 150) == 0
+expect usable_part(:in_use, 200, 150) == 50 and held_part(:in_use, 200, 150) == 150
+expect usable_part(:in_use, 90, 150) == 0 and held_part(:in_use, 90, 150) == 90
+expect usable_part(:freed, 90, 150) == 90 and held_part(:freed, 90, 150) == 0
 expect whole_experiments(119.99, 40) == 2 and whole_experiments(120, 40) == 3

@@ -27,6 +27,7 @@ test "each route keeps users apart" with scenarios {
     :shared("/_calls/comparisons/history"),
     :shared("/_calls/amendments/history"),
     :shared("/_calls/withdrawals/record"),
+    :shared("/_calls/bookings/book"),
   ])
 }
 
@@ -42,6 +43,7 @@ test "a visitor gets nothing from the routes that the lab shares" with scenarios
       visitor.post_call(Server.comparisons.history(none)),
       visitor.post_call(Server.amendments.history(lab.tpbi)),
       visitor.post_call(taking(1)),
+      visitor.post_call(lab.booking(1)),
       visitor.post_call(Server.withdrawals.undo(lines_for(lab.ann)[0].id)),
       visitor.get("/log.csv"),
     ]

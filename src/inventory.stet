@@ -1,12 +1,14 @@
 // A material as the page shows it, with its batches and their bottles.
 import ../share/amounts { Amount, Stock }
 import ../share/holding { Standing }
+import ./booking_rules
+import ./covering
 import ./forecast { Pace, Schedule }
 import ./records { Batch, Bottle, Detail, Lot, Material, Plan }
 import ./state { State }
 import ./usage
 
-// `free` is the most that an experiment may take from this bottle.
+// `free` is the most that someone with no booking may take from this bottle.
 pub data ShownBottle { key number: Int, place: Detail, size: Amount, left: Stock, free: Stock }
 
 pub data ShownBatch {
@@ -16,6 +18,7 @@ pub data ShownBatch {
   arrived_at: Moment,
   left: Stock,
   free: Stock,
+  booked: Stock,  // what its bookings cover
   held: Stock,
   bottles: List<ShownBottle>,
   times_compared: Int,  // as the new batch
@@ -34,6 +37,7 @@ pub data ShownMaterial {
   in_use: ShownBatch,
   others: List<ShownBatch>,  // oldest first
   free: Stock,
+  booked: Stock,
   experiments_left: Int,
   daily_use: List<Stock>,
   pace: Pace,
@@ -53,16 +57,28 @@ pub fn standing(material: Material, batch_id: Str, batch: Batch) -> Standing {
   }
 }
 
+pub table closed_because(standing: Standing) -> Str? {
+  :in_use or :freed => none
+  :waiting          => "This batch can't be used until a steward records a passed comparison."
+  :rejected         => "This batch failed its comparison, so it can't be used."
+  :sent_back        => "This batch was sent back, so it can't be used."
+}
+
+pub fn usable(material: Material, batch_id: Str, batch: Batch) -> Stock {
+  holding.usable_part(standing(material, batch_id, batch), batch.left, material.plan.held)
+}
+
 pub fn describe(db: State, id: Str, material: Material, now: Moment) -> ShownMaterial {
   spec size = material.plan.experiment_size.units
 
   // Every batch of the material is shown, as it's saved.
-  claim result.in_use.id == material.batch_in_use and is_true_to(db, material, result.in_use)
-  claim every it in result.others { is_true_to(db, material, it) }
+  claim result.in_use.id == material.batch_in_use and is_true_to(db, material, result.in_use, now)
+  claim every it in result.others { is_true_to(db, material, it, now) }
   claim result.others.size + 1 == db.batches.rows_with(it => it.material, id).size()
 
   // The totals are those of the batches that are shown, and an experiment never mixes two.
   claim result.free.units == result.in_use.free.units + result.others.sum(it => it.free.units)
+  claim result.booked.units == result.in_use.booked.units + result.others.sum(it => it.booked.units)
   claim result.experiments_left
     == result.in_use.free.units / size + result.others.sum(it => it.free.units / size)
 
@@ -75,12 +91,13 @@ pub fn describe(db: State, id: Str, material: Material, now: Moment) -> ShownMat
 
   claim result.ordered_at == material.ordered_at
 
-  batches = describe_batches(db, id, material)
+  batches = describe_batches(db, id, material, now)
   in_use = batches.first_where(it => it.standing is :in_use) else panic("one is always in use")
 
   // Just one batch is in use, so each total splits into that one's and the others'.
   prove batches.filter(it => it.standing is :in_use) == [in_use]
   proof filter_sum(batches, it => it.standing is :in_use, it => it.free.units)
+  proof filter_sum(batches, it => it.standing is :in_use, it => it.booked.units)
   proof filter_sum(batches, it => it.standing is :in_use, it => it.free.units / size)
 
   experiments_left =
@@ -97,6 +114,7 @@ pub fn describe(db: State, id: Str, material: Material, now: Moment) -> ShownMat
     in_use,
     others,
     free: batches.sum(it => it.free),
+    booked: batches.sum(it => it.booked),
     experiments_left,
     daily_use,
     pace,
@@ -126,7 +144,7 @@ pub fn stocking(db: State, material_id: Str) -> Stocking {
   }
 }
 
-fn describe_batches(db: State, material_id: Str, material: Material) -> List<ShownBatch> {
+fn describe_batches(db: State, material_id: Str, material: Material, now: Moment) -> List<ShownBatch> {
   // It has each of the material's batches once, and no others.
   claim every key: Text {
     (db.batches.row(key)?.material_id == material_id) == result.any(it => it.id == key)
@@ -137,18 +155,19 @@ fn describe_batches(db: State, material_id: Str, material: Material) -> List<Sho
   }
 
   claim result.size == db.batches.rows_with(it => it.material, material_id).size()
-  claim every it in result { is_true_to(db, material, it) }
+  claim every it in result { is_true_to(db, material, it, now) }
 
   rows = db.batches.all_with_key(it => it.material, material_id).to_list()
-  rows.map(((id, batch)) => describe_batch(db, material, id, batch))
+  rows.map(((id, batch)) => describe_batch(db, material, id, batch, now))
 }
 
-fn describe_batch(db: State, material: Material, id: Str, batch: Batch) -> ShownBatch {
+fn describe_batch(db: State, material: Material, id: Str, batch: Batch, now: Moment) -> ShownBatch {
   proved require db.batches.row(id) == batch
-  claim result.id == id and is_true_to(db, material, result)
+  claim result.id == id and is_true_to(db, material, result, now)
 
   stands = standing(material, id, batch)
-  free = holding.free_part(stands, batch.left, material.plan.held)
+  unheld = usable(material, id, batch)
+  free = covering.free(unheld, covering.standing(db, id, now))
   bottles = db.bottles.all_with_key(it => it.batch, id).map(row => {
     Bottle { place, size, left, .. } = row.value()
     ShownBottle { number: row.key(), place, size, left, free: min(left, free) }
@@ -161,6 +180,7 @@ fn describe_batch(db: State, material: Material, id: Str, batch: Batch) -> Shown
     arrived_at: batch.arrived_at,
     left: batch.left,
     free,
+    booked: unheld - free,
     held: holding.held_part(stands, batch.left, material.plan.held),
     bottles,
     times_compared: db.comparisons.count_by(it => it.new_batch, id),
@@ -175,16 +195,19 @@ spec fn could_supply_an_experiment(db: State, material: Material, batch_id: Str)
 }
 
 // Whether a batch is shown as the saved rows have it. This calls none of the code that it checks.
-pub spec fn is_true_to(db: State, material: Material, shown: ShownBatch) -> Bool {
+pub spec fn is_true_to(db: State, material: Material, shown: ShownBatch, now: Moment) -> Bool {
   batch = db.batches.row(shown.id) else return false
   is_approved = batch.status is :baseline | :passed(_)
   is_in_use = is_approved and shown.id == material.batch_in_use
   held = if is_in_use { min(batch.left.units, material.plan.held.units) } else { 0 }
+  unheld = if is_approved { batch.left.units - held } else { 0 }
+  booked = min(unheld, booking_rules.standing(db, shown.id, now).sum(it => it.left.units))
   shown.left == batch.left
     and (shown.standing is :in_use) == is_in_use
     and (shown.standing is :waiting) == (batch.status is :waiting)
     and shown.held.units == held
-    and shown.free.units == (if is_approved { batch.left.units - held } else { 0 })
+    and shown.booked.units == booked
+    and shown.free.units == unheld - booked
     and every it in shown.bottles {
       db.bottles.row(it.number) is some(bottle)
         and bottle.batch_id == shown.id

@@ -3,6 +3,7 @@ import calls { Edit, ExportCall, Seen }
 import extra/data_table { Query }
 import server/scenarios { TestClient }
 import ../share/amounts { Amount, Reading, Stock }
+import ./bookings { BookedDays }
 import ./bottles { Contents }
 import ./comparisons { Pairing, Portion }
 import ./deliveries { Bottles, NamedBatch }
@@ -84,6 +85,16 @@ pub fn named(batch: ShownBatch) -> NamedBatch { NamedBatch { id: batch.id, lot: 
 
 pub fn taking(amount: Amount, bottle: Int = 1, experiment: Str = "") -> ExportCall<()> {
   Server.withdrawals.record(bottle, amount, experiment)
+}
+
+pub fn Lab.booking(
+  self,
+  amount: Amount,
+  number: Str = "A1",
+  days: BookedDays = 14,
+  purpose: Str = "",
+) -> ExportCall<()> {
+  Server.bookings.book(@batch(number).id, amount, days, purpose)
 }
 
 // The call that weighs a bottle, for which the register said `expected`.

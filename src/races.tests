@@ -1,11 +1,13 @@
 // Different calls on one bottle, sent together. Whichever is saved first, the result has to be what
-// that order would have given. Only the admin signs in, so that there's time to try many orders.
+// that order would have given. Where one person will do, only the admin signs in, so that there's
+// time to try many orders.
 import calls { Edit }
 import tasks
 import server/scenarios
 import ./account { signed_in }
 import ./lab { Lab, bottles, lines_for, lot, named, plan_for, taking, weighing }
 import ./main { play }
+import ./people { invited }
 import ./records { Plan }
 import ./materials
 import ./withdrawals
@@ -36,6 +38,19 @@ test "of two withdrawals that only fit alone, one is saved" {
         () => lab.bo.post_call(taking(151)).status(),
       )
       expect first != second and lab.shown().in_use.left == if first { 300 } else { 349 }
+    })
+  })
+}
+
+test "of a booking and someone else's withdrawal or booking that only fit alone, one is saved" {
+  set_time_limit(2m)
+  play(() => {
+    lab = Lab { ..admins_lab(), bo: invited("Bo").0 }
+    (anns, bos) = (lab.booking(200), each(taking(200), lab.booking(200)))
+    simulate(only: [], () => {
+      (first, second) =
+        race(() => lab.ann.post_call(anns).status(), () => lab.bo.post_call(bos).status())
+      expect first != second and lab.shown().free == 150
     })
   })
 }

@@ -75,3 +75,6 @@ pub data Comparison {
 pub type Amended = plan(was: Plan, now: Plan) | lot(batch_id: Text, was: Lot, now: Lot)
 
 pub data Amendment { material_id: Text, what: Amended, by: Text, at: Moment }
+
+// Some of a batch that's kept for one person. `left` is what remains of that, covered or not.
+pub data Booking { id: Text, owner: Text, left: Stock, lapses_at: Moment }

@@ -7,7 +7,7 @@ import server/store { InMemory, Table }
 import ./indexes {
   AmendmentIndexes, BatchIndexes, BottleIndexes, ComparisonIndexes, EntryIndexes, MaterialIndexes,
 }
-import ./records { Amendment, Batch, Bottle, Comparison, Detail, Entry, Material }
+import ./records { Amendment, Batch, Booking, Bottle, Comparison, Detail, Entry, Material }
 import ./references
 import ./roles { Role }
 import ./rules
@@ -29,6 +29,12 @@ pub type State {
 
   // What each withdrawal was for, by its id in the log. These can name unpublished molecules.
   pub experiments: Table<Text, Private<Detail>> = Table(),
+
+  // By batch, oldest first. A list has at most one for each person, and some may have lapsed.
+  pub bookings: Table<Text, List<Booking>> = Table(),
+
+  // What each person's latest booking of a batch is for, by the batch and the person.
+  pub purposes: Table<(Text, Text), Private<Detail>> = Table(),
 }
 
 pub State is store.Tables
@@ -63,6 +69,8 @@ pub State is saved_state.Stored {
       log: _,
       amendments: _,
       experiments: _,
+      bookings: _,
+      purposes: _,
     } = after
 
     is_steward = tx.role >= Role.steward.rank()

@@ -3,11 +3,13 @@ import calls
 import server/backend { Tx, User }
 import server/private_rows { Private }
 import ../share/amounts { Amount, Stock, describe }
-import ../share/holding { Standing }
 import ./access
+import ./account
+import ./booking_rules
+import ./covering
 import ./inventory { ShownBatch }
 import ./ledger
-import ./records { Detail, Material }
+import ./records { Booking, Detail, Material }
 import ./state { State }
 
 export mutation record(
@@ -19,14 +21,39 @@ export mutation record(
   experiment: Detail,
 ) {
   // The rules would all hold if every withdrawal were refused, or saved with another amount.
-  claim succeeds == may_take(old db, bottle, amount)
+  claim succeeds == may_take(old db, tx.user_id, tx.now, bottle, amount)
   claim if succeeds { has_moved(old db, db, bottle, -amount.units) }
 
   source = access.bottle(db, bottle)
   batch = access.batch(db, source.batch_id)
   material = access.material(db, batch.material_id)
   standing = inventory.standing(material, source.batch_id, batch)
-  check(amount, standing, source.left, batch.left, material.plan.held)
+  if inventory.closed_because(standing) is some(reason) { fail calls.invalid(reason) }
+
+  usable = inventory.usable(material, source.batch_id, batch)
+  var bookings = covering.standing(db, source.batch_id, tx.now)
+  own = covering.position_of(bookings, tx.user_id)
+  covered: Stock = if own is some(position) {
+    covering.covered(usable, bookings, position)
+  } else {
+    0
+  }
+
+  limit = covered + covering.free(usable, bookings)
+  if amount > min(limit, source.left) {
+    reason: Text = if source.left <= limit {
+      "This bottle has only {describe(source.left)}."
+    } else {
+      refusal(db, tx.user_id, limit, material.plan.held, usable, bookings)
+    }
+
+    fail calls.invalid(reason, field: "amount")
+  }
+
+  if own is some(position) and covered > 0 {
+    bookings[position].left -= min(amount, covered)
+    db.bookings.put(source.batch_id, bookings)
+  }
 
   id = ledger.post(edit db, edit tx, bottle, -amount, :withdrawal)
   if not experiment.is_blank() { db.experiments.insert(id, Private(tx.user_id, experiment)) }
@@ -45,7 +72,7 @@ export mutation undo(user: User, edit db: State, edit tx: Tx, id: Text) {
 }
 
 // Whether the saved rows allow this much to be taken for an experiment, in the words of the brief.
-spec fn may_take(db: State, number: Int, amount: Amount) -> Bool {
+spec fn may_take(db: State, person_id: Str, now: Moment, number: Int, amount: Amount) -> Bool {
   bottle = db.bottles.row(number) else return false
   batch = db.batches.row(bottle.batch_id) else return false
   material = db.materials.row(batch.material_id) else return false
@@ -53,19 +80,28 @@ spec fn may_take(db: State, number: Int, amount: Amount) -> Bool {
   batch.status is :baseline | :passed(_)
     and amount <= bottle.left
     and batch.left.units - amount.units >= held
+    and amount.units
+      <= booking_rules.free(db, bottle.batch_id, now)
+        + booking_rules.cover(db, bottle.batch_id, person_id, now)
 }
 
-// A chemist can take all that the shelf offers from a bottle, and no more.
+// A chemist can take all that's free in a bottle, with what their booking covers, and no more.
 pub proof fn takes_what_is_offered(
   db: State,
   material: Material,
   shown: ShownBatch,
+  person_id: Str,
+  now: Moment,
   amount: Amount,
 ) {
   require db.batches.row(shown.id) is some(batch)
     and db.materials.row(batch.material_id) == material
-  require inventory.is_true_to(db, material, shown)
-  claim every it in shown.bottles { may_take(db, it.number, amount) == (amount <= it.free) }
+  require inventory.is_true_to(db, material, shown, now)
+  claim every it in shown.bottles {
+    may_take(db, person_id, now, it.number, amount)
+      == (amount <= it.left
+        and amount.units <= shown.free.units + booking_rules.cover(db, shown.id, person_id, now))
+  }
 }
 
 // Whether this bottle has changed by just this much, and no other has changed.
@@ -75,33 +111,33 @@ spec fn has_moved(before: State, after: State, number: Int, units: Int) -> Bool 
     and after.bottles.row(number)?.left.units == was.left.units + units
 }
 
-fn check(amount: Amount, standing: Standing, in_bottle: Stock, in_batch: Stock, held: Amount) {
-  claim succeeds
-    == (amount <= in_bottle and match standing {
-      :in_use => in_batch - amount >= held
-      :freed => amount <= in_batch
-      else => false
-    })
-
-  if closed_because(standing) is some(reason) { fail calls.invalid(reason) }
-
-  free = holding.free_part(standing, in_batch, held)
-  if amount <= min(free, in_bottle) { return }
-
-  reason: Text = if in_bottle <= free {
-    "This bottle has only {describe(in_bottle)}."
-  } else if free == 0 {
-    "All that's left of this batch is held for the comparison."
-  } else {
-    "Only {describe(free)} is free. The other {describe(held)} is held for the comparison."
+// Why so much can't be taken, where the bottle isn't the reason. `limit` is what may be.
+fn refusal(
+  db: State,
+  person_id: Str,
+  limit: Stock,
+  held: Amount,
+  usable: Stock,
+  bookings: [Booking],
+) -> Text {
+  if usable == 0 {
+    return "All that's left of this batch is held for the comparison."
   }
 
-  fail calls.invalid(reason, field: "amount")
-}
+  var reasons = List<Text>()
+  for position, booking in bookings {
+    covered = covering.covered(usable, bookings, position)
+    if covered == 0 or booking.owner == person_id { continue }
+    reasons.push("{account.name_of(db, booking.owner)} has booked {describe(covered)} of this lot.")
+  }
 
-table closed_because(standing: Standing) -> Str? {
-  :in_use or :freed => none
-  :waiting          => "This batch can't be used until a steward records a passed comparison."
-  :rejected         => "This batch failed its comparison, so it can't be used."
-  :sent_back        => "This batch was sent back, so it can't be used."
+  if reasons.is_empty() {
+    reasons.push("The other {describe(held)} is held for the comparison.")
+  }
+
+  if covering.free(usable, bookings) == usable {
+    "Only {describe(limit)} is free. {reasons.join(" ")}"
+  } else {
+    "You can take only {describe(limit)}. {reasons.join(" ")}"
+  }
 }
