@@ -5,6 +5,7 @@ import ../share/amounts { Mg }
 import ./lab { Lab, bottles, lines_for, open_lab, taking }
 import ./main { play }
 import ./deliveries
+import ./withdrawals
 
 with scenarios
 
@@ -119,5 +120,30 @@ test "only an approved lot can be booked, and a comparison moves no booking" {
       expect lab.split() == (0, 200, 150)
       expect lab.bo.send(lab.booking(1, number: "B2")) fails e and e.message.contains("failed")
     }
+  })
+}
+
+test "a withdrawal comes out of the taker's booking first, and anyone's undo gives that back" {
+  play(() => {
+    lab = open_lab()
+    lab.ann.send(lab.booking(100))
+    lab.ann.send(taking(130))
+    expect lab.split() == (220, 0, 150)
+    each(copy lab.ann, copy lab.sam).send(Server.withdrawals.undo(lines_for(lab.ann)[0].id))
+    expect lab.split() == (250, 100, 150)
+    lab.ann.send(taking(60))
+    expect lab.split() == (250, 40, 150)
+  })
+}
+
+test "an undo gives nothing to a later booking" {
+  play(() => {
+    lab = open_lab()
+    lab.ann.send(lab.booking(100, days: 1))
+    lab.ann.send(taking(60))
+    wait(25h)
+    lab.ann.send(lab.booking(10))
+    lab.ann.send(Server.withdrawals.undo(lines_for(lab.ann)[0].id))
+    expect lab.split() == (340, 10, 150)
   })
 }

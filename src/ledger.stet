@@ -1,7 +1,7 @@
 // The one way in which an amount changes: by a line in the log.
 import server/backend { Tx }
 import ../share/amounts { Mg }
-import ./records { Batch, Entry, Reason, Remark }
+import ./records { Batch, Drawn, Entry, Reason, Remark }
 import ./state { State }
 
 // Adds `change` to a bottle and its batch, and returns the new line's id. The caller has checked
@@ -13,6 +13,7 @@ pub fn post(
   change: Mg,
   reason: Reason,
   note: Remark = "",
+  drawn: Drawn? = none,
 ) -> Text {
   var bottle = db.bottles.get(number) else panic("the caller has found the bottle")
   var batch = db.batches.get(bottle.batch_id) else panic("a bottle's batch exists")
@@ -25,6 +26,7 @@ pub fn post(
     note,
     by: tx.user_id,
     at: tx.now,
+    drawn,
   }
 
   bottle.left += change

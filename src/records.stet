@@ -45,6 +45,9 @@ pub type Reason =
   | weighing
   | sent_back
 
+// What a withdrawal took out of a booking, which an undo gives back.
+pub data Drawn { booking_id: Text, amount: Stock }
+
 // One line of the log. `change` is negative for what has left the bottle.
 pub data Entry {
   material_id: Text,
@@ -55,6 +58,7 @@ pub data Entry {
   note: Remark,
   by: Text,
   at: Moment,
+  drawn: Drawn? = none,
 }
 
 pub type Outcome = passed | failed | inconclusive

@@ -9,7 +9,7 @@ import ./booking_rules
 import ./covering
 import ./inventory { ShownBatch }
 import ./ledger
-import ./records { Booking, Detail, Material }
+import ./records { Booking, Detail, Drawn, Material }
 import ./state { State }
 
 export mutation record(
@@ -50,12 +50,14 @@ export mutation record(
     fail calls.invalid(reason, field: "amount")
   }
 
+  var drawn: Drawn? = none
   if own is some(position) and covered > 0 {
+    drawn = Drawn { booking_id: bookings[position].id, amount: min(amount, covered) }
     bookings[position].left -= min(amount, covered)
     db.bookings.put(source.batch_id, bookings)
   }
 
-  id = ledger.post(edit db, edit tx, bottle, -amount, :withdrawal)
+  id = ledger.post(edit db, edit tx, bottle, -amount, :withdrawal, drawn: drawn)
   if not experiment.is_blank() { db.experiments.insert(id, Private(tx.user_id, experiment)) }
 }
 
@@ -69,6 +71,12 @@ export mutation undo(user: User, edit db: State, edit tx: Tx, id: Text) {
   line = access.entry(db, id)
   if access.undo_refusal(db, user, id, line) is some(reason) { fail calls.forbidden(reason) }
   _ = ledger.post(edit db, edit tx, line.bottle, -line.change, :undo(id))
+
+  drawn = line.drawn else return
+  var bookings = covering.standing(db, line.batch_id, tx.now)
+  position = bookings.find_where(it => it.id == drawn.booking_id) else return
+  bookings[position].left += drawn.amount
+  db.bookings.put(line.batch_id, bookings)
 }
 
 // Whether the saved rows allow this much to be taken for an experiment, in the words of the brief.
