@@ -4,7 +4,7 @@ import calls
 import server/backend { User }
 import server/private_rows { Private }
 import ./ledger
-import ./records { Batch, Bottle, Detail, Entry, Material }
+import ./records { Batch, Booking, Bottle, Detail, Entry, Material }
 import ./roles { Role }
 import ./state { State }
 
@@ -34,7 +34,7 @@ pub fn entry(db: State, id: Str) -> Entry {
   db.log.get(id) else fail calls.not_found("There's no such line in the log.")
 }
 
-// What a withdrawal was for, if the user may know.
+// What a withdrawal or a booking was for, if the user may know.
 pub fn experiment(user: User, stored: Private<Detail>) -> Detail? {
   claim (result is not none) == (stored.owner == user.id or user.role >= Role.steward.rank())
 
@@ -54,6 +54,11 @@ pub fn undo_refusal(db: State, user: User, id: Str, line: Entry) -> Str? {
 
   none
 }
+
+// Even a steward can't change or renew someone else's booking.
+pub fn may_change(user: User, booking: Booking) -> Bool { user.id == booking.owner }
+
+pub fn may_release(user: User, booking: Booking) -> Bool { may_act_for(user, booking.owner) }
 
 fn may_act_for(user: User, person_id: Str) -> Bool {
   user.id == person_id or user.role >= Role.steward.rank()

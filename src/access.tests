@@ -4,6 +4,8 @@ import server/scenarios { TestClient, anonymous }
 import server/two_worlds
 import ./account { joined, signed_in }
 import ./amendments
+import ./booking_lists
+import ./bookings
 import ./lab { bottles, lines_for, lot, open_lab, plan_for, taking, weighing }
 import ./main { play }
 import ./people { invited }
@@ -28,6 +30,7 @@ test "each route keeps users apart" with scenarios {
     :shared("/_calls/amendments/history"),
     :shared("/_calls/withdrawals/record"),
     :shared("/_calls/bookings/book"),
+    :shared("/_calls/booking_lists/of_material"),
   ])
 }
 
@@ -44,6 +47,8 @@ test "a visitor gets nothing from the routes that the lab shares" with scenarios
       visitor.post_call(Server.amendments.history(lab.tpbi)),
       visitor.post_call(taking(1)),
       visitor.post_call(lab.booking(1)),
+      visitor.post_call(Server.booking_lists.of_material(lab.tpbi)),
+      visitor.post_call(Server.booking_lists.own()),
       visitor.post_call(Server.withdrawals.undo(lines_for(lab.ann)[0].id)),
       visitor.get("/log.csv"),
     ]
@@ -109,8 +114,9 @@ fn set_up_users(name: Str) -> Customer {
   ((clerk, _), (leaver, leaver_id)) =
     (invited("clerk-{name}", :steward), invited("left-{name}", :steward))
   id = admin.send(Server.materials.add(plan_for("of-{name}"), lot("A1"), bottles(5_000)))
-  bottle = user.send(Server.shelf.material(id)).in_use.bottles[0].number
-  user.send(taking(1, bottle: bottle, experiment: "run-{name}"))
+  batch = user.send(Server.shelf.material(id)).in_use
+  user.send(taking(1, bottle: batch.bottles[0].number, experiment: "run-{name}"))
+  user.send(Server.bookings.book(batch.id, 100, 14, "series-{name}"))
   Customer {
     people: [user],
     staff: [copy admin, copy clerk],  // They may see every user's data.

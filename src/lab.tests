@@ -3,6 +3,7 @@ import calls { Edit, ExportCall, Seen }
 import extra/data_table { Query }
 import server/scenarios { TestClient }
 import ../share/amounts { Amount, Reading, Stock }
+import ./booking_lists { ShownBooking }
 import ./bookings { BookedDays }
 import ./bottles { Contents }
 import ./comparisons { Pairing, Portion }
@@ -95,6 +96,11 @@ pub fn Lab.booking(
   purpose: Str = "",
 ) -> ExportCall<()> {
   Server.bookings.book(@batch(number).id, amount, days, purpose)
+}
+
+// TPBi's standing bookings, as this person is shown them.
+pub fn Lab.bookings_for(self, person: TestClient) -> List<ShownBooking> {
+  person.send(Server.booking_lists.of_material(@tpbi))
 }
 
 // The call that weighs a bottle, for which the register said `expected`.

@@ -1,8 +1,9 @@
 // Proves that the log tells a chemist nothing about what another's withdrawal was for: not by a
-// note, a search, a count or a refusal. Nothing calls this code.
+// note, a search, a count or a refusal. The same goes for bookings. Nothing calls this code.
 import extra/data_table { Query }
 import server/backend { User }
 import server/private_rows { Private }
+import ./booking_lists
 import ./log
 import ./records { Detail }
 import ./roles { Role }
@@ -50,5 +51,29 @@ pub fn hidden_experiment_changes_no_sheet(
   before = log.as_sheet(db, user)
   db.experiments.put(id, Private(owner, other))
   after = log.as_sheet(db, user)
+  proof_only(identical(before, after))
+}
+
+pub fn hidden_purpose_changes_no_list(
+  edit db: State,
+  user: User,
+  now: Moment,
+  material_id: Text,
+  key: (Text, Text),
+  other: Detail,
+) -> ProofOnly<Bool> fails nothing {
+  claim result
+
+  stored = db.purposes.get(key) else return proof_only(true)
+  if stored.owner == user.id or user.role >= Role.steward.rank() { return proof_only(true) }
+  before = (
+    outcome(() => booking_lists.of_material(user, db, now, material_id)),
+    outcome(() => booking_lists.own(user, db, now)),
+  )
+  db.purposes.put(key, Private(stored.owner, other))
+  after = (
+    outcome(() => booking_lists.of_material(user, db, now, material_id)),
+    outcome(() => booking_lists.own(user, db, now)),
+  )
   proof_only(identical(before, after))
 }

@@ -7,6 +7,7 @@ import ./account
 import ./account_mail
 import ./amendments
 import ./shelf
+import ./booking_lists
 import ./bookings
 import ./bottles
 import ./comparisons
@@ -30,6 +31,7 @@ pub fn add(edit router: backend.Router) {
   account.add_routes(edit router)
   amendments.add_routes(edit router)
   shelf.add_routes(edit router)
+  booking_lists.add_routes(edit router)
   bookings.add_routes(edit router)
   bottles.add_routes(edit router)
   comparisons.add_routes(edit router)
