@@ -58,6 +58,12 @@ pub fn undo_refusal(db: State, user: User, id: Str, line: Entry) -> Str? {
 // Even a steward can't change or renew someone else's booking.
 pub fn may_change(user: User, booking: Booking) -> Bool { user.id == booking.owner }
 
+pub fn check_may_change(user: User, booking: Booking) {
+  if not may_change(user, booking) {
+    fail calls.forbidden("Only its owner can change or renew a booking.")
+  }
+}
+
 pub fn may_release(user: User, booking: Booking) -> Bool { may_act_for(user, booking.owner) }
 
 fn may_act_for(user: User, person_id: Str) -> Bool {

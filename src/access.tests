@@ -6,7 +6,7 @@ import ./account { joined, signed_in }
 import ./amendments
 import ./booking_lists
 import ./bookings
-import ./lab { bottles, lines_for, lot, open_lab, plan_for, taking, weighing }
+import ./lab { Lab, booking_of, bottles, lines_for, lot, open_lab, plan_for, taking, weighing }
 import ./main { play }
 import ./people { invited }
 import ./materials
@@ -38,6 +38,7 @@ test "each route keeps users apart" with scenarios {
 test "a visitor gets nothing from the routes that the lab shares" with scenarios {
   play(() => {
     (lab, visitor) = (open_lab(), anonymous())
+    lab.ann.send(lab.booking(100))
     lab.ann.send(taking(40))
     replies = [
       visitor.post_call(Server.shelf.list()),
@@ -49,6 +50,10 @@ test "a visitor gets nothing from the routes that the lab shares" with scenarios
       visitor.post_call(lab.booking(1)),
       visitor.post_call(Server.booking_lists.of_material(lab.tpbi)),
       visitor.post_call(Server.booking_lists.own()),
+      visitor.post_call(Server.booking_lists.released()),
+      visitor.post_call(Server.bookings.change(booking_of(lab.ann), 1)),
+      visitor.post_call(Server.bookings.renew(booking_of(lab.ann), 1)),
+      visitor.post_call(Server.bookings.release(booking_of(lab.ann))),
       visitor.post_call(Server.withdrawals.undo(lines_for(lab.ann)[0].id)),
       visitor.get("/log.csv"),
     ]
@@ -88,8 +93,9 @@ test "only staff can tell what a member's email address is" with scenarios {
   set_time_limit(5m)
   two_worlds.run(play, worlds => {
     (admin, (bo, _)) = (signed_in("admin"), invited("bo"))
-    _ = admin.send(Server.materials.add(plan_for("TPBi"), lot("A1"), bottles(500)))
+    tpbi = admin.send(Server.materials.add(plan_for("TPBi"), lot("A1"), bottles(500)))
     bo.send(taking(1))
+    Lab { sam: copy admin, ann: copy admin, bo: copy bo, tpbi }.try_booking_calls()
     _ = bo.post_call(weighing(499, found: 0))
     _ = worlds.secretly_either(
       owner: admin,
@@ -116,7 +122,15 @@ fn set_up_users(name: Str) -> Customer {
   id = admin.send(Server.materials.add(plan_for("of-{name}"), lot("A1"), bottles(5_000)))
   batch = user.send(Server.shelf.material(id)).in_use
   user.send(taking(1, bottle: batch.bottles[0].number, experiment: "run-{name}"))
-  user.send(Server.bookings.book(batch.id, 100, 14, "series-{name}"))
+  booking = Server.bookings.book(batch.id, 100, 14, "series-{name}")
+  for releaser in [copy user, copy clerk] {
+    user.send(booking)
+    releaser.send(Server.bookings.release(booking_of(user)))
+  }
+
+  user.send(booking)
+  user.send(Server.bookings.renew(booking_of(user), 30))
+  user.send(Server.bookings.change(booking_of(user), 100))
   Customer {
     people: [user],
     staff: [copy admin, copy clerk],  // They may see every user's data.

@@ -7,6 +7,7 @@ import ./access
 import ./account
 import ./covering
 import ./inventory
+import ./records { Release }
 import ./state { State }
 
 // What isn't `covered` of what's `left` is short.
@@ -35,6 +36,33 @@ export query of_material(user: User, db: State, now: Now, material_id: Text) -> 
 // The user's bookings of every material, oldest first.
 export query own(user: User, db: State, now: Now) -> List<ShownBooking> {
   of_batches(db, user, now, db.bookings.all().keys()).filter(it => it.is_own)
+}
+
+pub data ShownRelease {
+  key id: Text,
+  material_id: Text,
+  material: Text,
+  lot: Text,
+  left: Stock,
+  steward: Text,
+}
+
+// The user's bookings that someone else has released, until they would have lapsed.
+export query released(user: User, db: State, now: Now) -> List<ShownRelease> {
+  releases = db.releases.all().under(user.id).values()
+  releases.filter(it => now < it.booking.lapses_at).map(it => shown_release(db, it))
+}
+
+fn shown_release(db: State, release: Release) -> ShownRelease {
+  batch = access.batch(db, release.batch_id)
+  ShownRelease {
+    id: release.booking.id,
+    material_id: batch.material_id,
+    material: access.material(db, batch.material_id).plan.name,
+    lot: batch.lot.number,
+    left: release.booking.left,
+    steward: account.name_of(db, release.by),
+  }
 }
 
 fn of_batches(db: State, user: User, now: Moment, batch_ids: [Text]) -> List<ShownBooking> {

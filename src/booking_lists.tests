@@ -1,6 +1,7 @@
 import server/scenarios { anonymous, wait }
 import server/two_worlds
-import ./lab { open_lab, taking }
+import ./bookings
+import ./lab { open_lab, taking, terms }
 import ./main { play }
 
 with scenarios
@@ -47,7 +48,6 @@ test "nothing that another chemist or a visitor is sent depends on what a bookin
   set_time_limit(5m)
   two_worlds.run(play, worlds => {
     lab = open_lab()
-    lab.bo.send(lab.booking(1))
     (first, second) = (lab.booking(200, purpose: "EML-17"), lab.booking(200, purpose: "HTL-3"))
     _ = worlds.secretly_either(
       owner: lab.ann,
@@ -58,5 +58,9 @@ test "nothing that another chemist or a visitor is sent depends on what a bookin
 
     _ = lab.bo.post_call(Server.booking_lists.of_material(lab.tpbi))
     _ = lab.bo.post_call(taking(150.01))
+    anns = terms(lab.bookings_for(lab.bo)[0])
+    _ = lab.bo.post_call(Server.bookings.change(anns, 1))
+    _ = lab.bo.post_call(Server.bookings.renew(anns, 1))
+    _ = lab.bo.post_call(Server.bookings.release(anns))
   })
 }

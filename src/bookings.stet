@@ -1,15 +1,18 @@
 // Setting aside some of one lot for a series of experiments.
-import calls
+import calls { Seen }
 import server/backend { Tx, User }
 import server/private_rows { Private }
-import ../share/amounts { Amount, Stock, describe }
+import ../share/amounts { Amount, Reading, Stock, describe }
 import ./access
 import ./covering
 import ./inventory
-import ./records { Booking, Detail }
+import ./records { Booking, Detail, Release }
 import ./state { State }
 
 pub type BookedDays = Int where 1 <= it <= 90, "Enter a number of days from 1 to 90."
+
+// A booking as the user saw it when they decided about it.
+pub data Terms { batch_id: Text, id: Text, left: Stock, lapses_at: Moment }
 
 export mutation book(
   _user: User,
@@ -39,4 +42,63 @@ export mutation book(
   bookings.push(Booking { id: tx.new_id(), owner: tx.user_id, left: amount, lapses_at })
   db.bookings.put(batch_id, bookings)
   db.purposes.put((batch_id, tx.user_id), Private(tx.user_id, purpose))
+}
+
+// Sets what remains of the user's booking.
+export mutation change(user: User, edit db: State, edit tx: Tx, seen: Seen<Terms>, left: Reading) {
+  batch_id = seen.value.batch_id
+  var bookings = covering.standing(db, batch_id, tx.now)
+  position = find(bookings, seen)
+  access.check_may_change(user, bookings[position])
+
+  batch = access.batch(db, batch_id)
+  usable = inventory.usable(access.material(db, batch.material_id), batch_id, batch)
+  free = covering.free(usable, bookings)
+  most = bookings[position].left + free
+  if left > most {
+    fail calls.invalid(
+      "Only {describe(free)} is free, so this booking can have at most {describe(most)}.",
+      field: "left",
+    )
+  }
+
+  bookings[position].left = left
+  db.bookings.put(batch_id, bookings)
+}
+
+export mutation renew(
+  user: User,
+  edit db: State,
+  edit tx: Tx,
+  seen: Seen<Terms>,
+  days: BookedDays,
+) {
+  var bookings = covering.standing(db, seen.value.batch_id, tx.now)
+  position = find(bookings, seen)
+  access.check_may_change(user, bookings[position])
+  bookings[position].lapses_at = tx.now + 24h * days
+  db.bookings.put(seen.value.batch_id, bookings)
+}
+
+export mutation release(user: User, edit db: State, edit tx: Tx, seen: Seen<Terms>) {
+  batch_id = seen.value.batch_id
+  var bookings = covering.standing(db, batch_id, tx.now)
+  booking = bookings.remove(find(bookings, seen))
+  if not access.may_release(user, booking) {
+    fail calls.forbidden("Only a steward can release someone else's booking.")
+  }
+
+  db.bookings.put(batch_id, bookings)
+  if booking.owner != tx.user_id {
+    db.releases.put((booking.owner, booking.id), Release { batch_id, booking, by: tx.user_id })
+  }
+}
+
+// The position of the booking that the user saw, which has to be as it was.
+fn find(bookings: [Booking], seen: Seen<Terms>) -> Int {
+  position = bookings.find_where(it => it.id == seen.value.id)
+    else fail calls.invalid("That booking has lapsed or been released.")
+  Booking { left, lapses_at, .. } = bookings[position]
+  seen.check_unchanged(Terms { ..seen.value, left, lapses_at })
+  position
 }

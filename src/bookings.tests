@@ -1,10 +1,12 @@
 // A scene starts on March 1, just after 9:00.
-import calls { Edit }
 import server/scenarios { kill, start, wait }
 import ../share/amounts { Mg }
-import ./lab { Lab, bottles, lines_for, open_lab, taking }
+import ./lab { Lab, booking_of, bottles, lines_for, open_lab, taking, weighing }
 import ./main { play }
+import ./booking_lists
 import ./deliveries
+import ./materials
+import ./people { invited }
 import ./withdrawals
 
 with scenarios
@@ -13,6 +15,11 @@ with scenarios
 fn Lab.split(self, number: Str = "A1") -> (Mg, Mg, Mg) {
   batch = @batch(number)
   (batch.free, batch.booked, batch.held)
+}
+
+// What remains of each booking, and how much of that is short.
+fn Lab.remains(self) -> List<(Mg, Mg)> {
+  @bookings_for(@sam).map(it => (it.left, it.left - it.covered))
 }
 
 test "what's booked isn't free, and nobody else can book or take it, even after a restart" {
@@ -91,10 +98,13 @@ test "a booking lapses on the minute" {
   play(() => {
     lab = open_lab()
     lab.ann.send(lab.booking(300, days: 2))
+    seen = booking_of(lab.ann)
     wait(48h - 1m)
     expect lab.bo.send(taking(60)) fails e and e.message.contains("Ann")
     wait(2m)
-    expect lab.split() == (350, 0, 150)
+    expect lab.split() == (350, 0, 150) and lab.remains() == []
+    expect lab.ann.send(Server.bookings.renew(seen, 5)) fails e
+      and e.message == "That booking has lapsed or been released."
     lab.bo.send(taking(60))
     lab.ann.send(lab.booking(10))
   })
@@ -117,7 +127,7 @@ test "only an approved lot can be booked, and a comparison moves no booking" {
       expect lab.shown().experiments_left == 13 and lab.shown().booked == 500
       lab.bo.send(lab.booking(50))
     } else {
-      expect lab.split() == (0, 200, 150)
+      expect lab.split() == (0, 200, 150) and lab.remains() == [(300, 100)]
       expect lab.bo.send(lab.booking(1, number: "B2")) fails e and e.message.contains("failed")
     }
   })
@@ -128,7 +138,7 @@ test "a withdrawal comes out of the taker's booking first, and anyone's undo giv
     lab = open_lab()
     lab.ann.send(lab.booking(100))
     lab.ann.send(taking(130))
-    expect lab.split() == (220, 0, 150)
+    expect lab.split() == (220, 0, 150) and lab.remains() == [(0, 0)]
     each(copy lab.ann, copy lab.sam).send(Server.withdrawals.undo(lines_for(lab.ann)[0].id))
     expect lab.split() == (250, 100, 150)
     lab.ann.send(taking(60))
@@ -145,5 +155,91 @@ test "an undo gives nothing to a later booking" {
     lab.ann.send(lab.booking(10))
     lab.ann.send(Server.withdrawals.undo(lines_for(lab.ann)[0].id))
     expect lab.split() == (340, 10, 150)
+  })
+}
+
+test "only its owner changes a booking, and they're shown who else released it" {
+  play(() => {
+    lab = open_lab()
+    lab.ann.send(lab.booking(100))
+    lab.ann.send(taking(60))
+    anns = booking_of(lab.ann)
+    expect lab.bo.send(Server.bookings.release(anns)) fails e and e.kind is :forbidden
+    for person in [copy lab.bo, copy lab.sam] {
+      expect person.send(Server.bookings.change(anns, 1)) fails e and e.kind is :forbidden
+      expect person.send(Server.bookings.renew(anns, 1)) fails e and e.kind is :forbidden
+    }
+
+    lab.sam.send(Server.bookings.release(anns))
+    expect lab.split() == (290, 0, 150) and lab.remains() == []
+    lab.ann.send(lab.booking(10))
+    lab.ann.send(Server.withdrawals.undo(lines_for(lab.ann)[0].id))
+    expect lab.split() == (340, 10, 150)
+
+    // Releasing her own leaves no notice.
+    lab.ann.send(Server.bookings.release(booking_of(lab.ann)))
+    released = Server.booking_lists.released()
+    wait(24h * 14 - 1m)
+    expect lab.ann.send(released).map(it => (it.steward, it.lot, it.left)) == [("Sam", "A1", 40)]
+    expect lab.bo.send(released).is_empty() and lab.sam.send(released).is_empty()
+    wait(2m)
+    expect lab.ann.send(released).is_empty()
+  })
+}
+
+test "when there isn't enough, the oldest booking is covered first, even once it's renewed" {
+  play(() => {
+    lab = open_lab()
+    lab.ann.send(lab.booking(200))
+    lab.bo.send(lab.booking(100))
+    lab.ann.send(Server.bookings.renew(booking_of(lab.ann), 14))
+    lab.sam.send(weighing(500, found: 400))
+    expect lab.split() == (0, 250, 150) and lab.remains() == [(200, 0), (100, 50)]
+    expect lab.bo.send(Server.bookings.change(booking_of(lab.bo), 100.01)) fails e
+      and e.message == "Only 0 mg is free, so this booking can have at most 100 mg."
+    expect lab.bo.send(taking(50.01)) fails e
+      and e.message == "You can take only 50 mg. Ann has booked 200 mg of this lot."
+
+    lab.bo.send(taking(50))
+    expect lab.remains() == [(200, 0), (50, 50)]
+    lab.set_held(120)
+    expect lab.remains() == [(200, 0), (50, 20)]
+    lab.ann.send(Server.bookings.change(booking_of(lab.ann), 100))
+    expect lab.split() == (80, 150, 120) and lab.remains() == [(100, 0), (50, 0)]
+
+    expect lab.ann.send(Server.bookings.change(booking_of(lab.ann), 180.01)) fails _
+    lab.ann.send(Server.bookings.change(booking_of(lab.ann), 180))
+    expect lab.remains() == [(180, 0), (50, 0)]
+  })
+}
+
+test "a renewal counts from when it's made, and may end a booking sooner" {
+  play(() => {
+    lab = open_lab()
+    lab.ann.send(lab.booking(300, days: each(2, 90)))
+    wait(24h)
+    lab.ann.send(Server.bookings.renew(booking_of(lab.ann), 5))
+    expect "{lab.bookings_for(lab.bo)[0].lapses_at}".starts_with("2027-03-07T09:00")
+  })
+}
+
+test "a form from before a withdrawal doesn't put back what was taken" {
+  play(() => {
+    lab = open_lab()
+    lab.ann.send(lab.booking(100))
+    seen = booking_of(lab.ann)
+    lab.ann.send(taking(60))
+    expect lab.ann.send(Server.bookings.change(seen, 90)) fails _
+    expect lab.remains() == [(40, 0)]
+  })
+}
+
+test "archiving the material or disabling its owner doesn't end a booking" {
+  play(() => {
+    (lab, (cy, cys_id)) = (open_lab(), invited("Cy"))
+    cy.send(lab.booking(300))
+    lab.sam.send(Server.materials.set_archived(lab.tpbi, true))
+    lab.sam.send(Server.people.set_disabled(cys_id, true))
+    expect lab.bo.send(taking(60)) fails e and e.message.contains("Cy has booked 300 mg")
   })
 }

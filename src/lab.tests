@@ -4,7 +4,7 @@ import extra/data_table { Query }
 import server/scenarios { TestClient }
 import ../share/amounts { Amount, Reading, Stock }
 import ./booking_lists { ShownBooking }
-import ./bookings { BookedDays }
+import ./bookings { BookedDays, Terms }
 import ./bottles { Contents }
 import ./comparisons { Pairing, Portion }
 import ./deliveries { Bottles, NamedBatch }
@@ -101,6 +101,24 @@ pub fn Lab.booking(
 // TPBi's standing bookings, as this person is shown them.
 pub fn Lab.bookings_for(self, person: TestClient) -> List<ShownBooking> {
   person.send(Server.booking_lists.of_material(@tpbi))
+}
+
+pub fn terms(shown: ShownBooking) -> Seen<Terms> {
+  ShownBooking { batch_id, id, left, lapses_at, .. } = shown
+  Seen.of(Terms { batch_id, id, left, lapses_at })
+}
+
+// This person's oldest booking, as it is now.
+pub fn booking_of(person: TestClient) -> Seen<Terms> {
+  terms(person.send(Server.booking_lists.own())[0])
+}
+
+// Has Bo make each call about a booking, so that two_worlds learns their arguments.
+pub fn Lab.try_booking_calls(self) {
+  @bo.send(@booking(1))
+  @bo.send(Server.bookings.change(booking_of(@bo), 2))
+  @bo.send(Server.bookings.renew(booking_of(@bo), 2))
+  @bo.send(Server.bookings.release(booking_of(@bo)))
 }
 
 // The call that weighs a bottle, for which the register said `expected`.

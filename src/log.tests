@@ -50,6 +50,7 @@ test "nothing that another chemist reads or does tells them what a withdrawal wa
   two_worlds.run(play, worlds => {
     lab = open_lab()
     lab.bo.send(taking(1))
+    lab.try_booking_calls()
     _ = worlds.secretly_either(
       owner: lab.ann,
       outsiders: [copy lab.bo, anonymous()],

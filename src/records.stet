@@ -82,3 +82,6 @@ pub data Amendment { material_id: Text, what: Amended, by: Text, at: Moment }
 
 // Some of a batch that's kept for one person. `left` is what remains of that, covered or not.
 pub data Booking { id: Text, owner: Text, left: Stock, lapses_at: Moment }
+
+// A booking that someone other than its owner released, as it was then.
+pub data Release { batch_id: Text, booking: Booking, by: Text }

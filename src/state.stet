@@ -7,7 +7,7 @@ import server/store { InMemory, Table }
 import ./indexes {
   AmendmentIndexes, BatchIndexes, BottleIndexes, ComparisonIndexes, EntryIndexes, MaterialIndexes,
 }
-import ./records { Amendment, Batch, Booking, Bottle, Comparison, Detail, Entry, Material }
+import ./records { Amendment, Batch, Booking, Bottle, Comparison, Detail, Entry, Material, Release }
 import ./references
 import ./roles { Role }
 import ./rules
@@ -35,6 +35,9 @@ pub type State {
 
   // What each person's latest booking of a batch is for, by the batch and the person.
   pub purposes: Table<(Text, Text), Private<Detail>> = Table(),
+
+  // By the booking's owner and its id.
+  pub releases: Table<(Text, Text), Release> = Table(),
 }
 
 pub State is store.Tables
@@ -71,6 +74,7 @@ pub State is saved_state.Stored {
       experiments: _,
       bookings: _,
       purposes: _,
+      releases: _,
     } = after
 
     is_steward = tx.role >= Role.steward.rank()
