@@ -1,5 +1,5 @@
 // Plays random weeks in the lab against the server and against the model in plain_lab.tests. After
-// each step, the shelf and the log have to be just as the model says.
+// each step, the shelf, the bookings and the log have to be just as the model says.
 import calls { Edit, ExportCall, Seen }
 import random { Rng }
 import extra/data_table { Query }
@@ -7,12 +7,14 @@ import server/scenarios { TestClient, kill, start, wait }
 import ../share/amounts { Mg }
 import ./account { signed_in }
 import ./amendments { PastAmendment }
+import ./booking_lists
+import ./bookings { BookedDays, Terms }
 import ./comparisons { Pairing, Portion }
 import ./inventory { ShownBatch, ShownMaterial }
-import ./lab { bottles, lot, named, open_lab, plan_for, taking, weighing }
+import ./lab { bottles, lot, named, open_lab, plan_for, taking, terms, weighing }
 import ./log { Line }
 import ./main { play }
-import ./plain_lab { Person, PlainBatch, PlainLab, PlainMaterial }
+import ./plain_lab { Person, PlainBatch, PlainBooking, PlainLab, PlainMaterial }
 import ./records { Outcome, Plan }
 import ./shelf
 import ./withdrawals
@@ -30,9 +32,13 @@ type Pick = Int where 0 <= it <= 11
 // An amount, which may be right at the limit for its bottle, or a hundredth of a milligram over.
 type Dose = tens(Tens) | limit | over_limit
 
+type Amending = change(Dose?) | renew(BookedDays) | release
+
 type Step =
   | withdraw(Person, Pick, Dose)
   | undo(Person, Pick)
+  | book(Person, Pick, Dose, BookedDays)
+  | amend(Person, Pick, Amending)
   | weigh(Pick, Dose?)
   | receive(Pick, Count, Tens)
   | add_bottles(Pick, Count, Tens)
@@ -45,7 +51,12 @@ type Step =
   | wait_hours(Tens)
   | restart
 
-data World { people: List<TestClient>, material_ids: List<Text>, model: PlainLab }
+data World {
+  people: List<TestClient>,
+  material_ids: List<Text>,
+  model: PlainLab,
+  booking_terms: Map<Int, Seen<Terms>> = Map(),  // each booking as it was last shown
+}
 
 fn open_world() -> World {
   lab = open_lab()
@@ -106,6 +117,11 @@ fn World.take_step(edit self, step: Step) -> Bool {
   match step {
     :withdraw(person, pick, dose) => return @withdraw(person, picked(pick, bottle_count), dose)
     :undo(person, pick) => return @undo(person, picked(pick, @model.lines.size))
+    :book(person, pick, dose, days) => return @book(person, picked(pick, batches), dose, days)
+    :amend(person, pick, amending) => {
+      count = @model.bookings.size
+      return count > 0 and @amend(person, picked(pick, count), amending)
+    }
     :weigh(pick, dose) => return @weigh(picked(pick, bottle_count), dose)
     :receive(pick, count, tens) => @receive(picked(pick, materials), count, tens * 1_000)
     :add_bottles(pick, count, tens) =>
@@ -129,11 +145,11 @@ fn World.take_step(edit self, step: Step) -> Bool {
 }
 
 fn World.withdraw(edit self, person: Person, bottle: Int, dose: Dose) -> Bool {
-  limit = @model.most_from(bottle)
+  limit = @model.most_from(bottle, person)
   amount = units(dose, limit)
   call = taking(Mg.units(amount), bottle: bottle + 1, experiment: "Run {@model.lines.size}")
   if not @attempt(call, amount <= limit, person: person) { return false }
-  @model.write(bottle, -amount, :withdrawal, person: person)
+  @model.withdraw(bottle, amount, person)
   true
 }
 
@@ -142,6 +158,49 @@ fn World.undo(edit self, person: Person, at: Int) -> Bool {
   if not @attempt(call, @model.may_undo(person, at), person: person, refusal: 403) { return false }
   @model.lines[at].is_undone = true
   @model.write(@model.lines[at].bottle, -@model.lines[at].change, :undo, person: person)
+  if copy @model.lines[at].drawn is some((booking, amount)) and @model.stands(booking) {
+    @model.bookings[booking].left += amount
+  }
+
+  true
+}
+
+fn World.book(edit self, person: Person, batch: Int, dose: Dose, days: Int) -> Bool {
+  free = @model.free(batch)
+  left = units(dose, free)
+  purpose = "Series {@model.bookings.size}"
+  call = Server.bookings.book(@shown_batch(batch).id, Mg.units(left), days, purpose)
+  is_allowed = left <= free and @model.booking_of(person, batch) is none
+  if not @attempt(call, is_allowed, person: person) { return false }
+  last_hour = @model.hour + days * 24 - 1
+  @model.bookings.push(PlainBooking { batch, owner: person, left, last_hour })
+  true
+}
+
+fn World.amend(edit self, person: Person, at: Int, amending: Amending) -> Bool {
+  seen = copy (@booking_terms.get(at) else panic("it has been shown"))
+  var booking = copy @model.bookings[at]
+  most = booking.left + @model.free(booking.batch)
+  has_right = person == booking.owner or (person is :sam and amending is :release)
+  call = match amending {
+    :change(dose) => {
+      booking.left = dose.map(it => units(it, most)) else 0
+      Server.bookings.change(seen, Mg.units(booking.left))
+    }
+    :renew(days) => {
+      booking.last_hour = @model.hour + days * 24 - 1
+      Server.bookings.renew(seen, days)
+    }
+    :release => {
+      booking.released_by = person
+      Server.bookings.release(seen)
+    }
+  }
+
+  is_allowed = @model.stands(at) and has_right and booking.left <= most
+  refusal = if @model.stands(at) and not has_right { 403 } else { 400 }
+  if not @attempt(call, is_allowed, person: person, refusal: refusal) { return false }
+  @model.bookings[at] = booking
   true
 }
 
@@ -250,20 +309,49 @@ fn World.pass_hours(edit self, hours: Int) {
 
 // ## What has to agree
 
-fn World.expect_agreement(self, reader: Person) {
+fn World.expect_agreement(edit self, reader: Person) {
+  @expect_same_releases(reader)
   for material in 0..@model.materials.size {
     shown = @shown(material)
     expect_same_stock(@model, material, shown)
     expect_same_outlook(@model, material, shown)
+    @expect_same_bookings(material, reader)
     expect_same_log(@model, material, reader, @newest_lines(reader, @material_ids[material]))
     amendments = @people[Int(reader)].send(Server.amendments.history(@material_ids[material]))
     expect_same_plans(@model.materials[material], amendments)
   }
 }
 
+fn World.expect_same_bookings(edit self, material: Int, reader: Person) {
+  shown = @people[Int(reader)].send(Server.booking_lists.of_material(@material_ids[material]))
+  batches = @model.batches_of(material)
+  standing = @model.standing().filter(it => batches.has(@model.bookings[it].batch))
+  expect shown.size == standing.size
+  for position, at in standing {
+    (it, booking) = (shown[position], @model.bookings[at])
+    expect (it.left.units, it.covered.units) == (booking.left, @model.covered(at))
+    expect it.person.lower_ascii() == booking.owner.name and it.is_own == (reader == booking.owner)
+    expect it.purpose == if reader == booking.owner or reader is :sam { "Series {at}" } else { "" }
+    @booking_terms[at] = terms(it)
+  }
+}
+
+fn World.expect_same_releases(self, reader: Person) {
+  released = @model.bookings.filter(it => {
+    it.owner == reader
+      and it.released_by is some(by)
+      and by != reader
+      and @model.hour <= it.last_hour
+  })
+
+  expect @people[Int(reader)].send(Server.booking_lists.released()).map(it => it.left.units)
+    == released.map(it => it.left)
+}
+
 fn expect_same_stock(model: PlainLab, material: Int, shown: ShownMaterial) {
   (batches, current) = (model.batches_of(material), model.batch_in_use(material))
   expect shown.free.units == batches.sum(it => model.free(it))
+  expect shown.booked.units == batches.sum(it => model.booked(it))
   expect shown.experiments_left == model.experiments_left(material)
   expect shown.others.size == batches.size - 1
   expect_same_batch(model, current, shown.in_use)
@@ -275,10 +363,11 @@ fn expect_same_stock(model: PlainLab, material: Int, shown: ShownMaterial) {
 fn expect_same_batch(model: PlainLab, batch: Int, shown: ShownBatch) {
   expect shown.standing.name == model.batches[batch].fate.name
   expect shown.times_compared == model.batches[batch].times_compared
-  expect (shown.left.units, shown.free.units, shown.held.units)
-    == (model.in_batch(batch), model.free(batch), model.held(batch))
+  expect (shown.left.units, shown.free.units, shown.booked.units, shown.held.units)
+    == (model.in_batch(batch), model.free(batch), model.booked(batch), model.held(batch))
   expect shown.bottles.map(it => (it.number - 1, it.left.units, it.free.units))
-    == model.bottles_of(batch).map(it => (it, model.in_bottle(it), model.most_from(it)))
+    == model.bottles_of(batch)
+      .map(it => (it, model.in_bottle(it), min(model.in_bottle(it), model.free(batch))))
 }
 
 // A comparison takes 5 days, and a delivery 21.
@@ -365,6 +454,42 @@ test "the server agrees with a plain model over many months" {
   }
 }
 
+// Here there are few lots, which are seldom enough for everyone's bookings.
+test "the server agrees with a plain model in a lab that books" {
+  set_time_limit(5m)
+  var met = Set<(Text, Bool)>()
+  for seed in 1..=4 {
+    var rng = random.new(seed), steps = List<Step>()
+    for _ in 0..150 { steps.push(booking_step(edit rng)) }
+    for position, is_accepted in play_steps(steps) {
+      _ = met.add((kind_of(steps[position]), is_accepted))
+    }
+  }
+
+  for kind in ["withdraw", "undo", "book", "change", "renew", "release", "passed"] {
+    expect met.has((kind, true)) and met.has((kind, false))
+  }
+}
+
+fn booking_step(edit rng: Rng) -> Step {
+  (person, pick, days) = (Person.all[rng.below(3)], rng.below(3), rng.between(1, 9))
+  dose: Dose = if rng.chance(0.5) { likely_dose(edit rng) } else { :tens(rng.between(1, 15)) }
+  match rng.below(100) {
+    0..=21 => :book(person, pick, dose, days)
+    22..=41 => :withdraw(person, pick, dose)
+    42..=53 => :undo(person, pick)
+    54..=65 => :amend(person, pick, :change(if rng.chance(0.1) { none } else { dose }))
+    66..=70 => :amend(person, pick, :renew(days))
+    71..=75 => :amend(person, pick, :release)
+    76..=82 => :weigh(pick, if rng.chance(0.5) { :limit } else { :tens(rng.between(10, 40)) })
+    83..=87 => :plan(0, rng.between(1, 30), 32)
+    88..=89 => :receive(0, 1, 40)
+    90..=94 => :compare(0, :tens(1), :tens(1), Outcome.all[rng.below(2)])
+    95..=98 => :wait_days(rng.between(1, 3))
+    else => :restart
+  }
+}
+
 fn likely_step(edit rng: Rng) -> Step {
   (person, pick, recent) = (Person.all[rng.below(3)], rng.below(12), rng.below(3))
   (count, tens) = (rng.between(1, 3), rng.between(1, 40))
@@ -405,6 +530,10 @@ fn kind_of(step: Step) -> Text {
   match step {
     :withdraw(_, _, _) => "withdraw"
     :undo(_, _) => "undo"
+    :book(_, _, _, _) => "book"
+    :amend(_, _, :change(_)) => "change"
+    :amend(_, _, :renew(_)) => "renew"
+    :amend(_, _, :release) => "release"
     :weigh(_, _) => "weigh"
     :add_bottles(_, _, _) => "add_bottles"
     :send_back(_) => "send_back"

@@ -1,6 +1,6 @@
 // A plain model of the lab, written from SPEC.md and NOTES.md. It shares no code with the server.
 // It keeps only a log, and works every amount out from that, in hundredths of a milligram.
-// Materials, batches, bottles and lines go by their positions in its lists.
+// Materials, batches, bottles, lines and bookings go by their positions in its lists.
 
 pub type Person = ann | bo | sam
 pub type Fate = in_use | freed | waiting | rejected | sent_back
@@ -23,6 +23,15 @@ pub data PlainLine {
   person: Person,
   hour: Int,
   is_undone: Bool = false,
+  drawn: (Int, Int)? = none,  // a booking, and what came out of it
+}
+
+pub data PlainBooking {
+  batch: Int,
+  owner: Person,
+  left: Int,
+  last_hour: Int,
+  released_by: Person? = none,
 }
 
 pub data PlainLab {
@@ -30,6 +39,7 @@ pub data PlainLab {
   batches: List<PlainBatch> = [],
   batch_of_bottle: List<Int> = [],
   lines: List<PlainLine> = [],
+  bookings: List<PlainBooking> = [],
   hour: Int = 0,
 }
 
@@ -79,12 +89,49 @@ pub fn PlainLab.held(self, batch: Int) -> Int {
   if fate is :in_use { min(@in_batch(batch), @materials[material].held) } else { 0 }
 }
 
-pub fn PlainLab.free(self, batch: Int) -> Int {
-  if @batches[batch].fate is :in_use | :freed { @in_batch(batch) - @held(batch) } else { 0 }
+pub fn PlainLab.stands(self, at: Int) -> Bool {
+  @bookings[at].released_by is none and @hour <= @bookings[at].last_hour
 }
 
-pub fn PlainLab.most_from(self, bottle: Int) -> Int {
-  min(@in_bottle(bottle), @free(@batch_of_bottle[bottle]))
+pub fn PlainLab.standing(self) -> List<Int> { positions(@bookings.size).filter(it => @stands(it)) }
+
+pub fn PlainLab.booking_of(self, person: Person, batch: Int) -> Int? {
+  @standing().first_where(it => @bookings[it].owner == person and @bookings[it].batch == batch)
+}
+
+// Hands the batch out to its bookings in turn. Returns what each got, and what's then left over.
+fn PlainLab.hand_out(self, batch: Int) -> (Map<Int, Int>, Int) {
+  var given = Map<Int, Int>(), rest = 0
+  if @batches[batch].fate is :in_use | :freed { rest = @in_batch(batch) - @held(batch) }
+  for at in @standing() {
+    if @bookings[at].batch != batch { continue }
+    given[at] = min(rest, @bookings[at].left)
+    rest -= min(rest, @bookings[at].left)
+  }
+
+  (given, rest)
+}
+
+pub fn PlainLab.free(self, batch: Int) -> Int { @hand_out(batch).1 }
+
+pub fn PlainLab.booked(self, batch: Int) -> Int { @hand_out(batch).0.values().sum() }
+
+pub fn PlainLab.covered(self, at: Int) -> Int {
+  @hand_out(@bookings[at].batch).0.get(at) else panic("it stands")
+}
+
+pub fn PlainLab.most_from(self, bottle: Int, person: Person) -> Int {
+  batch = @batch_of_bottle[bottle]
+  own = @booking_of(person, batch).map(it => @covered(it)) else 0
+  min(@in_bottle(bottle), own + @free(batch))
+}
+
+pub fn PlainLab.withdraw(edit self, bottle: Int, amount: Int, person: Person) {
+  @write(bottle, -amount, :withdrawal, person: person)
+  at = @booking_of(person, @batch_of_bottle[bottle]) else return
+  drawn = min(amount, @bookings[at].left)
+  @bookings[at].left -= drawn
+  @lines[@lines.size - 1].drawn = (at, drawn)
 }
 
 pub fn PlainLab.may_undo(self, person: Person, at: Int) -> Bool {
