@@ -30,6 +30,7 @@ fieldset[name=code] { display: contents }
 
 :root {
   --free: light-dark(#5b7cf0, #6f8dff);
+  --booked: light-dark(#1f8f7a, #4fd1b5);
   --held: light-dark(#e9a020, #f2b340);
   --locked: light-dark(#aab2c2, #5d6678);
 }
@@ -37,10 +38,13 @@ fieldset[name=code] { display: contents }
 /* A word with the color that stands for it in the drawings. */
 .key::before { content: ""; display: inline-block; width: .625em; height: .625em; margin-inline-end: .4em; border-radius: 2px }
 .key.free::before { background: var(--free) }
+.key.booked::before { background: var(--booked) }
 .key.held::before { background: var(--held) }
 .key.locked::before { background: var(--locked) }
 
 .shelf { display: grid; grid-template-columns: repeat(auto-fill, minmax(min(19rem, 100%), 1fr)); gap: 1rem; padding: 0; list-style: none }
+
+.own-booking { margin: 0; font-size: .875rem }
 
 .form-dialog { width: 34rem }
 .pair { display: grid; grid-template-columns: repeat(auto-fit, minmax(8.5rem, 1fr)); gap: .75rem 1rem; align-items: start }

@@ -92,6 +92,30 @@ test "marking an order leaves the stoppage as it was, which then counts down to 
   })
 }
 
+test "the dates count only what's free, and the pace counts withdrawals from bookings too" {
+  play(() => {
+    lab = open_lab()
+    tab = lab.bo.open_tab("/materials/{lab.tpbi}")
+    steps = [
+      (taking(80), "6", "Mar 17", "5 days without any."),
+      (lab.booking(120), "3", "Mar 6", "16 days without any. That's for unbooked work."),
+      (taking(40), "3", "Mar 3", "19 days without any. That's for unbooked work."),
+
+      // Her booking still stands, but it's used up.
+      (taking(80), "3", "", "22 days without any."),
+    ]
+
+    for position, (call, experiments, date, stoppage) in steps {
+      (if position == 0 { lab.bo } else { lab.ann }).send(call)
+      tab.reload()
+      expect tab.texts(css(".stats dd"))[0] == experiments
+      expect advice_on(tab)[0]
+        == if date == "" { "Comparison due now" } else { "Compare by {date}" }
+      expect stoppage_on(tab) == ["Expect at least {stoppage}"]
+    }
+  })
+}
+
 test "an order that will come too late is flagged as due now, wherever there's a flag" {
   play(() => {
     lab = open_lab()

@@ -11,7 +11,7 @@ import ./bottle_row { BottleRow }
 import ./comparison_dialog { ComparisonDialog }
 import ./delivery_dialogs { LotDialog, MoreBottlesDialog }
 import ./vial { Vial }
-import ./words { mg }
+import ./words { mg, split }
 
 pub view BatchCard(material: ShownMaterial, batch: ShownBatch, is_steward: Bool) {
   var is_comparing = false
@@ -98,7 +98,8 @@ table tone(standing: Standing) -> Literal {
 
 fn amounts(batch: ShownBatch) -> Text {
   match batch.standing {
-    :in_use => "{mg(batch.free)} free and {mg(batch.held)} held"
+    :in_use => split(batch.free, batch.booked, batch.held)
+    :freed if batch.booked > 0 => "{mg(batch.free)} free and {mg(batch.booked)} booked"
     :freed => if batch.left == 0 { "Used up" } else { "All {mg(batch.free)} is free" }
     :waiting if batch.left == 0 => "Nothing is left to compare"
     :waiting => "Not for experiments until it passes"

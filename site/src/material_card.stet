@@ -1,17 +1,20 @@
 // One material on the shelf.
 import icons { Icon }
+import ../../src/booking_lists { ShownBooking }
 import ../../src/inventory { ShownMaterial }
 import ./advice { NextDates }
+import ./booking_notes { OwnBooking }
 import ./take_dialog { TakeDialog }
 import ./vial { Vial }
 import ./words { mg }
 
-pub view MaterialCard(material: ShownMaterial) {
+// `own` has the reader's bookings of it.
+pub view MaterialCard(material: ShownMaterial, own: List<ShownBooking>) {
   live count = material.experiments_left
   var is_taking = false
 
   <li class="card material">
-    <Vial batches={material.others.filter(it => it.free > 0) + [material.in_use]}/>
+    <Vial batches={material.others.filter(it => it.free + it.booked > 0) + [material.in_use]}/>
     <div class="facts">
       <hgroup>
         <h2><a href="/materials/{material.id}">{material.plan.name}</a></h2>
@@ -23,8 +26,10 @@ pub view MaterialCard(material: ShownMaterial) {
       </p>
       <p class="amounts">
         <span class="key free">"{mg(material.free)} free"</span>
+        if material.booked > 0 { <span class="key booked">"{mg(material.booked)} booked"</span> }
         <span class="key held">"{mg(material.in_use.held)} held"</span>
       </p>
+      for booking in own { <OwnBooking booking={booking}/> }
     </div>
     <footer class="row">
       <NextDates material={material}/>

@@ -4,6 +4,7 @@ import icons { Icon }
 import extra/data_table { Query }
 import ../../src/account
 import ../../src/amendments
+import ../../src/booking_lists
 import ../../src/comparisons
 import ../../src/inventory { ShownBatch, ShownMaterial }
 import ../../src/log
@@ -11,6 +12,8 @@ import ../../src/materials
 import ../../src/shelf
 import ./amendment_table { AmendmentTable }
 import ./batch_card { BatchCard }
+import ./booking_notes { Releases }
+import ./booking_table { BookingTable }
 import ./comparison_table { ComparisonTable }
 import ./delivery_dialogs { ReceiveDialog }
 import ./layout { Shell }
@@ -24,6 +27,8 @@ type OpenForm = taking | planning | receiving
 
 view MaterialScreen(id: Text) at "/materials/{id}" in Shell {
   live material = await Server.shelf.material(id)
+  live bookings = await Server.booking_lists.of_material(id)
+  live released = await Server.booking_lists.released()
   live past = await Server.comparisons.history(id)
   live amended = await Server.amendments.history(id)
   live is_steward = await Server.account.is_steward()
@@ -50,6 +55,7 @@ view MaterialScreen(id: Text) at "/materials/{id}" in Shell {
       <Icon name={icons.pipette}/>"Take"
     </button>
   </header>
+  <Releases released={@released.filter(it => it.material_id == id)}/>
   <Figures material={@material}/>
   if @material.is_archived {
     <p class="alert">"This material is archived, so it's left off the shelf and the schedule."</p>
@@ -67,6 +73,12 @@ view MaterialScreen(id: Text) at "/materials/{id}" in Shell {
     </header>
     <Batches material={@material} is_steward={@is_steward}/>
   </section>
+  if not @bookings.is_empty() {
+    <section class="stack bookings">
+      <h2>"Bookings"</h2>
+      <BookingTable bookings={@bookings}/>
+    </section>
+  }
   if not @past.is_empty() {
     <section class="stack">
       <h2>"Comparisons"</h2>
@@ -142,6 +154,13 @@ view Figures(material: ShownMaterial) {
         <dd>"of lot {material.in_use.lot.number}"</dd>
       }
     </div>
+    if material.booked > 0 {
+      <div>
+        <dt><span class="key booked">"Booked"</span></dt>
+        <dd>{mg(material.booked)}</dd>
+        <dd>"for planned work"</dd>
+      </div>
+    }
     <div>
       <dt><span class="key held">"Held for comparison"</span></dt>
       <dd>{mg(material.in_use.held)}</dd>

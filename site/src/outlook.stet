@@ -56,7 +56,11 @@ view DaysAhead(material: ShownMaterial, dates: Schedule) {
       "At this pace the experiments run out around {advice.day(material.as_of, dates.runs_out_in)}."
     }
     if @stoppage > 0 {
-      " " <span class="danger">"Expect at least {days(@stoppage)} without any."</span>
+      " "
+      <span class="danger">
+        "Expect at least {days(@stoppage)} without any."
+        if material.booked > 0 { " That's for unbooked work." }
+      </span>
     }
   </p>
   <div>

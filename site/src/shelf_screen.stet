@@ -4,15 +4,19 @@ import locale
 import text_search
 import ../../share/searching
 import ../../src/account
+import ../../src/booking_lists
 import ../../src/inventory { ShownMaterial }
 import ../../src/shelf
 import ./advice
+import ./booking_notes { OwnBooking, Releases }
 import ./layout { Shell }
 import ./material_card { MaterialCard }
 import ./plan_dialogs { NewMaterialDialog }
 
 view ShelfScreen(edit search: Text = "") at "/" in Shell {
   live materials = await Server.shelf.list()
+  live own = await Server.booking_lists.own()
+  live released = await Server.booking_lists.released()
   live is_steward = await Server.account.is_steward()
   live stocked = @materials.filter(material => not material.is_archived)
   live archived = @materials.filter(material => material.is_archived)
@@ -37,6 +41,7 @@ view ShelfScreen(edit search: Text = "") at "/" in Shell {
       </span>
     </p>
   }
+  <Releases released={@released}/>
   if @stocked.is_empty() {
     <div class="empty">
       <Icon name={icons.flask_conical}/>
@@ -49,7 +54,7 @@ view ShelfScreen(edit search: Text = "") at "/" in Shell {
     <p class="empty">"No material matches that."</p>
   }
   <ul class="shelf">
-    for material in @found { <MaterialCard material={material}/> }
+    for material in @found { <MaterialCard material={material} own={@own.filter(it => it.material_id == material.id)}/> }
   </ul>
   if not @archived.is_empty() {
     <nav class="row" aria-label="Archived materials">
@@ -58,6 +63,9 @@ view ShelfScreen(edit search: Text = "") at "/" in Shell {
         <a href="/materials/{material.id}">{material.plan.name}</a>
       }
     </nav>
+    for booking in @own if @archived.any(it => it.id == booking.material_id) {
+      <OwnBooking booking={booking} names_material={true}/>
+    }
   }
   if @is_adding { <NewMaterialDialog on.close={@is_adding = false}/> }
 }

@@ -4,4 +4,5 @@
 .contents { clip-path: inset(0 8px 6px round 0 0 5px 5px) view-box }
 .level { fill: var(--free) }
 .level.locked { fill: var(--locked) }
+.booked { fill: var(--booked) }
 .held { fill: var(--held) }

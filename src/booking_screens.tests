@@ -1,0 +1,97 @@
+// Bookings through the page. A scene starts on March 1, just after 9:00.
+import test_tabs { BrowserTab, css }
+import server/scenarios { wait }
+import ./bookings
+import ./lab { booking_of, bottles, lot, open_lab, plan_for, taking, weighing }
+import ./main { play }
+import ./materials
+
+with scenarios, test_tabs
+
+fn rows_on(tab: BrowserTab) -> List<Text> { tab.texts(css(".bookings tbody tr")) }
+
+test "a material's screen shows and draws what's free, booked and held, and lists the bookings" {
+  play(() => {
+    lab = open_lab()
+    lab.ann.send(lab.booking(200, purpose: "EML-17"))
+    tab = lab.bo.open_tab("/materials/{lab.tpbi}")
+    expect tab.texts(css(".stats dd:first-of-type")) == ["3", "150 mg", "200 mg", "150 mg"]
+    expect tab.texts(css(".batch .amounts")) == ["150 mg free, 200 mg booked and 150 mg held"]
+
+    // The bottle is 70 units deep, and each level is drawn from its floor.
+    expect ["level", "booked", "held"].map(
+      it => tab.attribute(css(".vial .{it}"), "height") else ""
+    ) == ["70", "49", "21"]
+    expect rows_on(tab) == ["Ann A1 200 mg Mar 15, 2027, 9:00 AM"]
+    expect rows_on(lab.sam.open_tab("/materials/{lab.tpbi}"))
+      == ["Ann A1 200 mg EML-17 Mar 15, 2027, 9:00 AM"]
+  })
+}
+
+test "what's short is flagged in the list and on its owner's shelf, and isn't counted as booked" {
+  play(() => {
+    lab = open_lab()
+    _ = lab.sam.send(Server.materials.add(plan_for("NPB"), lot("N1"), bottles(500)))
+    lab.ann.send(lab.booking(200))
+    lab.bo.send(lab.booking(100, days: 2))
+    lab.sam.send(weighing(500, found: 400))
+    (anns, bos) = (lab.ann.open_tab("/"), lab.bo.open_tab("/"))
+    expect anns.texts(css(".own-booking"))
+      == ["You have 200 mg of lot A1 booked, until Mar 15, 2027, 9:00 AM."]
+    expect bos.texts(css(".own-booking"))
+      == ["You have 100 mg of lot A1 booked, until Mar 3, 2027, 9:00 AM. 50 mg short"]
+    expect bos.texts(css(".amounts"))
+      == ["350 mg free 150 mg held", "0 mg free 250 mg booked 150 mg held"]
+
+    anns.click("TPBi")
+    expect rows_on(anns)
+      == ["Ann A1 200 mg Mar 15, 2027, 9:00 AM", "Bo A1 100 mg 50 mg short Mar 3, 2027, 9:00 AM"]
+
+    lab.sam.send(Server.materials.set_archived(lab.tpbi, true))
+    bos.reload()
+    expect bos.texts(css(".own-booking"))
+      == ["You have 100 mg of TPBi lot A1 booked, until Mar 3, 2027, 9:00 AM. 50 mg short"]
+  })
+}
+
+test "a freed lot that's all booked is still shown and drawn" {
+  play(() => {
+    lab = open_lab()
+    lab.ann.send(lab.booking(350))
+    lab.receive("B2")
+    lab.sam.send(lab.comparing("B2", :passed, [(1, 150), (2, 150)]))
+    tab = lab.bo.open_tab("/")
+    expect tab.attribute(css(".vial"), "aria-label") == "700 mg free, 350 mg booked and 150 mg held"
+    tab.click("TPBi")
+    expect tab.texts(css(".batch .amounts"))
+      == ["700 mg free and 150 mg held", "0 mg free and 350 mg booked"]
+  })
+}
+
+test "a booking leaves an open screen when it lapses" {
+  play(() => {
+    lab = open_lab()
+    lab.ann.send(lab.booking(300, days: 2))
+    wait(48h - 1m)
+    tab = lab.bo.open_tab("/materials/{lab.tpbi}")
+    expect rows_on(tab).size == 1
+    wait(2m)
+    expect rows_on(tab).is_empty() and tab.is_visible("350 mg free and 150 mg held")
+  })
+}
+
+test "its owner is shown who released a booking" {
+  play(() => {
+    lab = open_lab()
+    npb = lab.sam.send(Server.materials.add(plan_for("NPB"), lot("N1"), bottles(500)))
+    lab.ann.send(lab.booking(40))
+    lab.sam.send(Server.bookings.release(booking_of(lab.ann)))
+    tab = lab.ann.open_tab("/materials/{npb}")
+    expect tab.count(css(".release")) == 0
+    for address in ["/", "/materials/{lab.tpbi}"] {
+      tab.visit(address)
+      expect tab.texts(css(".release"))
+        == ["Sam released your booking of TPBi lot A1, which had 40 mg left."]
+    }
+  })
+}
