@@ -42,6 +42,11 @@ pub fn held_part(standing: Standing, left: Stock, held: Amount) -> Stock {
   if standing is :in_use { min(left, held) } else { 0 }
 }
 
+// The most that someone may take from a bottle, if their booking of its batch covers `covered`.
+pub fn offered(in_bottle: Stock, free: Stock, covered: Stock) -> Stock {
+  min(in_bottle, free + covered)
+}
+
 // A comparison has to use some of the new batch, so one that's used up can't be compared.
 pub fn is_candidate(standing: Standing, left: Stock) -> Bool { standing is :waiting and left > 0 }
 

@@ -2,6 +2,7 @@
 import test_tabs { BrowserTab, css }
 import server/scenarios { wait }
 import ./bookings
+import ./deliveries
 import ./lab { booking_of, bottles, lot, open_lab, plan_for, taking, weighing }
 import ./main { play }
 import ./materials
@@ -93,5 +94,69 @@ test "its owner is shown who released a booking" {
       expect tab.texts(css(".release"))
         == ["Sam released your booking of TPBi lot A1, which had 40 mg left."]
     }
+  })
+}
+
+// ## The Take form
+
+test "when all that's left is booked, only its owner can take any" {
+  play(() => {
+    lab = open_lab()
+    lab.ann.send(lab.booking(200))
+    lab.bo.send(taking(150))
+    (address, button) = each(("/", "Take TPBi"), ("/materials/{lab.tpbi}", "Take"))
+    expect lab.bo.open_tab(address).is_disabled(button)
+    tab = lab.ann.open_tab(address)
+    tab.click(button)
+    expect tab.texts(css(".limit")) == ["up to 200 mg"]
+    tab.type("Amount", "40")
+    tab.click("Record")
+    expect lab.batch("A1").booked == 160
+  })
+}
+
+// The bottle that this tab's Take form suggests, and what it offers from each.
+fn offers_on(tab: BrowserTab) -> (Text, List<Text>) {
+  tab.reload()
+  tab.click("Take TPBi")
+  bottles = tab.texts(css(".choices strong"))
+  suggested = bottles.first_where(it => tab.is_checked(it)) else panic("one is always chosen")
+  offers = tab.texts(css(".limit"))
+  tab.click("Cancel")
+  (suggested, offers)
+}
+
+test "the form suggests the lot of the reader's oldest booking that covers anything" {
+  play(() => {
+    lab = open_lab()
+    lab.ann.send(lab.booking(300))
+    lab.receive("B2")
+    lab.sam.send(lab.comparing("B2", :passed, [(1, 150), (2, 150)]))
+    lab.bo.send(lab.booking(200, number: "B2"))
+    (anns, bos) = (lab.ann.open_tab("/"), lab.bo.open_tab("/"))
+    expect offers_on(anns) == ("Bottle 1", ["up to 350 mg", "up to 500 mg"])
+    expect offers_on(bos) == ("Bottle 2", ["up to 50 mg", "up to 700 mg"])
+
+    // Bo's later booking is of the older lot, and is suggested once his first is used up.
+    lab.bo.send(lab.booking(10))
+    expect offers_on(bos).0 == "Bottle 2"
+    lab.bo.send(taking(200, bottle: 2))
+    lab.sam.send(taking(40))
+    expect offers_on(bos) == ("Bottle 1", ["up to 10 mg", "up to 500 mg"])
+
+    // Now that one is all short.
+    lab.sam.send(weighing(310, found: 300))
+    expect offers_on(bos) == ("Bottle 2", ["up to 500 mg"])
+  })
+}
+
+test "of a booked lot's bottles, the form suggests the oldest that has enough" {
+  play(() => {
+    lab = open_lab()
+    lab.sam.send(Server.deliveries.add_bottles(lab.batch("A1").id, bottles(100, count: 2)))
+    lab.bo.send(taking(470))
+    lab.ann.send(lab.booking(80))
+    expect offers_on(lab.ann.open_tab("/"))
+      == ("Bottle 2", ["up to 30 mg", "up to 80 mg", "up to 80 mg"])
   })
 }

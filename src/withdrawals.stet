@@ -3,6 +3,7 @@ import calls
 import server/backend { Tx, User }
 import server/private_rows { Private }
 import ../share/amounts { Amount, Stock, describe }
+import ../share/holding
 import ./access
 import ./account
 import ./booking_rules
@@ -93,22 +94,23 @@ spec fn may_take(db: State, person_id: Str, now: Moment, number: Int, amount: Am
         + booking_rules.cover(db, bottle.batch_id, person_id, now)
 }
 
-// A chemist can take all that's free in a bottle, with what their booking covers, and no more.
+// A chemist can take all that the Take form offers from a bottle, and no more.
 pub proof fn takes_what_is_offered(
   db: State,
   material: Material,
   shown: ShownBatch,
   person_id: Str,
   now: Moment,
+  covered: Stock,
   amount: Amount,
 ) {
   require db.batches.row(shown.id) is some(batch)
     and db.materials.row(batch.material_id) == material
   require inventory.is_true_to(db, material, shown, now)
+  require covered.units == booking_rules.cover(db, shown.id, person_id, now)
   claim every it in shown.bottles {
     may_take(db, person_id, now, it.number, amount)
-      == (amount <= it.left
-        and amount.units <= shown.free.units + booking_rules.cover(db, shown.id, person_id, now))
+      == (amount <= holding.offered(it.left, it.free, covered))
   }
 }
 

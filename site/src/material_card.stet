@@ -4,7 +4,7 @@ import ../../src/booking_lists { ShownBooking }
 import ../../src/inventory { ShownMaterial }
 import ./advice { NextDates }
 import ./booking_notes { OwnBooking }
-import ./take_dialog { TakeDialog }
+import ./take_dialog { TakeDialog, can_take }
 import ./vial { Vial }
 import ./words { mg }
 
@@ -36,14 +36,14 @@ pub view MaterialCard(material: ShownMaterial, own: List<ShownBooking>) {
       <button
         class="end"
         aria-label="Take {material.plan.name}"
-        disabled={material.free == 0}
+        disabled={not can_take(material, own)}
         on.click={@is_taking = true}
       >
         <Icon name={icons.pipette}/>"Take"
       </button>
     </footer>
     if @is_taking {
-      <TakeDialog material={material} on.close={@is_taking = false}/>
+      <TakeDialog material={material} own={own} on.close={@is_taking = false}/>
     }
   </li>
 }

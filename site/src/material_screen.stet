@@ -20,7 +20,7 @@ import ./layout { Shell }
 import ./log_table { LogTable }
 import ./outlook { Outlook }
 import ./plan_dialogs { PlanDialog }
-import ./take_dialog { TakeDialog }
+import ./take_dialog { TakeDialog, can_take }
 import ./words { mg }
 
 type OpenForm = taking | planning | receiving
@@ -32,6 +32,7 @@ view MaterialScreen(id: Text) at "/materials/{id}" in Shell {
   live past = await Server.comparisons.history(id)
   live amended = await Server.amendments.history(id)
   live is_steward = await Server.account.is_steward()
+  live own = @bookings.filter(it => it.is_own)
   var open: OpenForm? = none
 
   <title>{@material.plan.name}</title>
@@ -51,7 +52,7 @@ view MaterialScreen(id: Text) at "/materials/{id}" in Shell {
         <Icon name={icons.sliders_horizontal}/>"Edit plan"
       </button>
     }
-    <button class="primary" disabled={@material.free == 0} on.click={@open = :taking}>
+    <button class="primary" disabled={not can_take(@material, @own)} on.click={@open = :taking}>
       <Icon name={icons.pipette}/>"Take"
     </button>
   </header>
@@ -94,7 +95,7 @@ view MaterialScreen(id: Text) at "/materials/{id}" in Shell {
   <MaterialLog id={id}/>
 
   match @open {
-    some(:taking) => <TakeDialog key={@material.id} material={@material} on.close={@open = none}/>
+    some(:taking) => <TakeDialog key={@material.id} material={@material} own={@own} on.close={@open = none}/>
     some(:planning) => <PlanDialog material={@material} on.close={@open = none}/>
     some(:receiving) => <ReceiveDialog material={@material} on.close={@open = none}/>
     none => {}

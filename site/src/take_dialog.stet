@@ -1,19 +1,29 @@
 // The form in which a chemist records what they take.
 import widgets/toasts
-import ../../share/amounts { Amount }
+import ../../share/amounts { Amount, Stock }
+import ../../share/holding
+import ../../src/booking_lists { ShownBooking }
 import ../../src/inventory { ShownBottle, ShownMaterial }
 import ../../src/records { Detail }
 import ../../src/withdrawals
 import ./form_parts { FormButtons, FormDialog, UnitField }
 import ./words { mg }
 
-data Source { lot: Text, is_freed: Bool, bottle: ShownBottle }
+// `covered` is what the reader's booking of the bottle's batch covers.
+data Source { batch_id: Text, lot: Text, is_freed: Bool, covered: Stock, bottle: ShownBottle }
 
-pub view TakeDialog(material: ShownMaterial, on.close) {
+fn Source.limit(self) -> Stock { holding.offered(@bottle.left, @bottle.free, @covered) }
+
+// Here and below, `own` has the reader's bookings of the material, oldest first.
+pub fn can_take(material: ShownMaterial, own: [ShownBooking]) -> Bool {
+  material.free > 0 or own.any(it => it.covered > 0)
+}
+
+pub view TakeDialog(material: ShownMaterial, own: List<ShownBooking>, on.close) {
   // The choice is fixed when the form opens. If it followed the shelf, someone else's withdrawal
   // could switch it to a bottle that this chemist isn't holding.
-  var chosen = suggested_bottle(material)
-  live choices = sources(material).filter(it => it.bottle.free > 0 or it.bottle.number == @chosen)
+  var chosen = suggested_bottle(material, own)
+  live choices = sources(material, own).filter(it => it.limit() > 0 or it.bottle.number == @chosen)
 
   fn save(amount: Amount, experiment: Detail) {
     await Server.withdrawals.record(@chosen, amount, experiment)
@@ -39,8 +49,11 @@ pub view TakeDialog(material: ShownMaterial, on.close) {
             <span>
               <strong>"Bottle {number}"</strong>
               <small>{whereabouts(source)}</small>
+              if source.covered > 0 {
+                <small>"The lot has {mg(source.covered)} booked for you."</small>
+              }
             </span>
-            <span class="limit">"up to {mg(source.bottle.free)}"</span>
+            <span class="limit">"up to {mg(source.limit())}"</span>
           </label>
         }
       </fieldset>
@@ -69,20 +82,24 @@ pub view TakeDialog(material: ShownMaterial, on.close) {
 }
 
 // The bottles of the batches that may be used, oldest first.
-fn sources(material: ShownMaterial) -> List<Source> {
+fn sources(material: ShownMaterial, own: [ShownBooking]) -> List<Source> {
   batches = material.others.filter(it => it.standing is :freed) + [material.in_use]
   batches.flat_map(batch => batch.bottles.map(bottle => Source {
+    batch_id: batch.id,
     lot: batch.lot.number,
     is_freed: batch.standing is :freed,
+    covered: own.first_where(it => it.batch_id == batch.id)?.covered else 0,
     bottle,
   }))
 }
 
 // This is the oldest bottle that has enough for an experiment, so that remainders get used up.
-fn suggested_bottle(material: ShownMaterial) -> Int {
-  bottles = sources(material).map(it => it.bottle)
-  enough = bottles.first_where(it => it.free >= material.plan.experiment_size)
-  (enough else bottles.max_by(it => it.free) else panic("the batch in use has a bottle")).number
+// Someone with a booking is kept to its lot, since a change of lot can shift their results.
+fn suggested_bottle(material: ShownMaterial, own: [ShownBooking]) -> Int {
+  booking = own.first_where(it => it.covered > 0)
+  choices = sources(material, own).filter(it => booking is none or booking?.batch_id == it.batch_id)
+  enough = choices.first_where(it => it.limit() >= material.plan.experiment_size)
+  (enough else choices.max_by(it => it.limit()) else panic("a batch has a bottle")).bottle.number
 }
 
 fn whereabouts(source: Source) -> Text {
