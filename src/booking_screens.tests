@@ -25,7 +25,7 @@ test "a material's screen shows and draws what's free, booked and held, and list
     ) == ["70", "49", "21"]
     expect rows_on(tab) == ["Ann A1 200 mg Mar 15, 2027, 9:00 AM"]
     expect rows_on(lab.sam.open_tab("/materials/{lab.tpbi}"))
-      == ["Ann A1 200 mg EML-17 Mar 15, 2027, 9:00 AM"]
+      == ["Ann A1 200 mg EML-17 Mar 15, 2027, 9:00 AM Change"]
   })
 }
 
@@ -45,8 +45,10 @@ test "what's short is flagged in the list and on its owner's shelf, and isn't co
       == ["350 mg free 150 mg held", "0 mg free 250 mg booked 150 mg held"]
 
     anns.click("TPBi")
-    expect rows_on(anns)
-      == ["Ann A1 200 mg Mar 15, 2027, 9:00 AM", "Bo A1 100 mg 50 mg short Mar 3, 2027, 9:00 AM"]
+    expect rows_on(anns) == [
+      "Ann A1 200 mg Mar 15, 2027, 9:00 AM Change",
+      "Bo A1 100 mg 50 mg short Mar 3, 2027, 9:00 AM",
+    ]
 
     lab.sam.send(Server.materials.set_archived(lab.tpbi, true))
     bos.reload()
@@ -158,5 +160,87 @@ test "of a booked lot's bottles, the form suggests the oldest that has enough" {
     lab.ann.send(lab.booking(80))
     expect offers_on(lab.ann.open_tab("/"))
       == ("Bottle 2", ["up to 30 mg", "up to 80 mg", "up to 80 mg"])
+  })
+}
+
+// ## Booking, changing and releasing
+
+test "a chemist books, and is told of each mistake" {
+  play(() => {
+    lab = open_lab()
+    lab.receive("B2")
+    tab = lab.ann.open_tab("/materials/{lab.tpbi}")
+    expect not tab.is_visible("Book lot B2")
+    tab.click("Book lot A1")
+    tab.type("Amount", "350.01")
+    tab.type("What it's for", "EML-17")
+    for days in ["0", "91"] {
+      tab.type("Lasts", days)
+      tab.click("Book it")
+      expect tab.is_visible("Enter a number of days from 1 to 90.")
+    }
+
+    tab.type("Lasts", "14")
+    tab.click("Book it")
+    expect tab.is_visible("Only 350 mg is free.")
+    tab.type("Amount", "200")
+    tab.set_network(each(:ok, :lost_reply(1)))
+    tab.click("Book it")
+    wait(45s)
+    expect rows_on(tab) == ["Ann A1 200 mg EML-17 Mar 15, 2027, 9:00 AM Change"]
+    expect not tab.is_visible("Book it") and not tab.is_visible("Book lot A1")
+  })
+}
+
+test "a chemist who was too slow keeps what they typed" {
+  play(() => {
+    lab = open_lab()
+    tab = lab.ann.open_tab("/materials/{lab.tpbi}")
+    tab.click("Book lot A1")
+    tab.type("Amount", "200")
+    tab.type("Lasts", "14")
+    lab.bo.send(lab.booking(350))
+    wait(15s)
+    tab.click("Book it")
+    expect tab.is_visible("Only 0 mg is free.") and tab.value("Amount") == "200"
+  })
+}
+
+test "its owner changes, renews and releases a booking" {
+  play(() => {
+    lab = open_lab()
+    lab.bo.send(lab.booking(50))
+    lab.ann.send(lab.booking(200))
+    tab = lab.ann.open_tab("/materials/{lab.tpbi}")
+    expect not tab.is_visible("Change Bo's booking of lot A1")
+    menu = "Change your booking of lot A1"
+    tab.click(menu)
+    tab.click("Change the amount")
+    tab.type("Amount to keep booked", "301")
+    tab.click("Save")
+    expect tab.is_visible("Only 100 mg is free, so this booking can have at most 300 mg.")
+    tab.type("Amount to keep booked", "0")
+    tab.click("Save")
+
+    tab.click(menu)
+    tab.click("Renew")
+    tab.type("Lasts", "5")
+    tab.click("Renew it")
+    expect rows_on(tab)[1] == "Ann A1 0 mg Mar 6, 2027, 9:00 AM Change"
+
+    for press in [menu, "Release", "Release it"] { tab.click(press) }
+    expect rows_on(tab) == ["Bo A1 50 mg Mar 15, 2027, 9:00 AM"] and tab.is_visible("Book lot A1")
+  })
+}
+
+test "a steward can only release someone else's booking" {
+  play(() => {
+    lab = open_lab()
+    lab.ann.send(lab.booking(200))
+    tab = lab.sam.open_tab("/materials/{lab.tpbi}")
+    tab.click("Change Ann's booking of lot A1")
+    expect not tab.is_visible("Change the amount") and not tab.is_visible("Renew")
+    for press in ["Release", "Release it"] { tab.click(press) }
+    expect rows_on(tab).is_empty() and lab.shown().free == 350
   })
 }

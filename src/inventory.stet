@@ -144,7 +144,12 @@ pub fn stocking(db: State, material_id: Str) -> Stocking {
   }
 }
 
-fn describe_batches(db: State, material_id: Str, material: Material, now: Moment) -> List<ShownBatch> {
+fn describe_batches(
+  db: State,
+  material_id: Str,
+  material: Material,
+  now: Moment,
+) -> List<ShownBatch> {
   // It has each of the material's batches once, and no others.
   claim every key: Text {
     (db.batches.row(key)?.material_id == material_id) == result.any(it => it.id == key)

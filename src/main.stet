@@ -20,11 +20,17 @@ import ./privacy
 import ./routes
 import ./state { database }
 
-// No query can read what a withdrawal or a booking was for, except by asking whether its user may know.
+// No query can read what a withdrawal or a booking was for, except by asking whether its user may
+// know.
 claim never uses private_rows.read_as except [access.experiment]
 
 // Only these ask, and privacy.stet proves that none of them gives anything away.
-claim never uses access.experiment except [log.page, log.as_sheet, booking_lists.of_material, booking_lists.own]
+claim never uses access.experiment except [
+  log.page,
+  log.as_sheet,
+  booking_lists.of_material,
+  booking_lists.own,
+]
 
 fn main() {
   system.private_file_modes()  // so that this machine's other users can't read what it saves

@@ -2,12 +2,15 @@
 import calls { Edit }
 import test_tabs { BrowserTab, css }
 import server/scenarios { wait }
+import ./account { signed_in }
+import ./bookings
 import ./deliveries { Bottles }
-import ./lab { Lab, bottles, open_lab, plan_for, taking }
+import ./lab { Lab, booking_of, bottles, open_lab, plan_for, taking }
 import ./main { play }
 import ./materials
 import ./people { invited_as }
 import ./records { Lot, Plan }
+import ./shelf
 
 with scenarios, test_tabs
 
@@ -71,10 +74,24 @@ fn widest_lab() -> Lab {
   lab
 }
 
+// The steward books all of lots A and B, the second of which is then short, and some of the
+// archived material. The admin has released an earlier booking.
+fn book_widest(lab: Lab) {
+  booking = lab.booking(1, number: widest("A"), purpose: widest("b"))
+  lab.sam.send(booking)
+  signed_in("admin").send(Server.bookings.release(booking_of(lab.sam)))
+  lab.sam.send(booking)
+  lab.sam.send(lab.booking(50, number: widest("B"), purpose: widest("b")))
+  lab.set_held(170)
+  archived = lab.sam.send(Server.shelf.list())[0]
+  lab.sam.send(Server.bookings.book(archived.in_use.id, 100, 14, widest("b")))
+}
+
 test "the widest names fit every screen" {
   set_time_limit(3m)
   play(() => {
     lab = widest_lab()
+    book_widest(lab)
     tab = lab.sam.open_tab("/")
     width = each(390, 800, 1_280)
     tab.resize(width, 800)
@@ -137,5 +154,40 @@ test "the widest names fit every form, question and refusal on a phone" {
     wait(15s)
     expect tab.has_text(css("#notices"), widest("f"))
     expect_fits(tab)
+  })
+}
+
+test "the widest names fit the forms and refusals about bookings on a phone" {
+  set_time_limit(3m)
+  play(() => {
+    lab = widest_lab()
+    tab = lab.sam.open_tab("/materials/{lab.tpbi}")
+    tab.resize(390, 800)
+    tab.click("Book lot {widest("B")}")
+    expect_fits(tab)
+    tab.click("Cancel")
+
+    book_widest(lab)
+    tab.reload()
+    for press in ["Change the amount", "Renew", "Release"] {
+      tab.click("Change your booking of lot {widest("B")}")
+      tab.click(press)
+      expect_fits(tab)
+      tab.press("escape")
+    }
+
+    tab.click("Take")
+    expect_fits(tab)
+
+    lab.sam.send(Server.bookings.change(booking_of(lab.sam), 0.5))
+    other = signed_in("admin").open_tab("/materials/{lab.tpbi}")
+    other.resize(390, 800)
+    other.click("Take")
+    other.type("Amount", "1")
+    other.click("Record")
+    expect other.is_visible(
+      "You can take only 0.5 mg. {widest("p")} has booked 0.5 mg of this lot."
+    )
+    expect_fits(other)
   })
 }

@@ -7,14 +7,21 @@ import widgets/menus { Menu, MenuItem }
 import ../../share/holding { Standing, is_candidate }
 import ../../src/deliveries { NamedBatch }
 import ../../src/inventory { ShownBatch, ShownMaterial }
+import ./booking_dialogs { BookDialog }
 import ./bottle_row { BottleRow }
 import ./comparison_dialog { ComparisonDialog }
 import ./delivery_dialogs { LotDialog, MoreBottlesDialog }
 import ./vial { Vial }
 import ./words { mg, split }
 
-pub view BatchCard(material: ShownMaterial, batch: ShownBatch, is_steward: Bool) {
+pub view BatchCard(
+  material: ShownMaterial,
+  batch: ShownBatch,
+  is_steward: Bool,
+  has_own_booking: Bool,
+) {
   var is_comparing = false
+  var is_booking = false
   live may_be_in_comparison = batch.standing is :waiting
     or (batch.standing is :in_use and material.others.any(it => it.standing is :waiting))
 
@@ -36,6 +43,11 @@ pub view BatchCard(material: ShownMaterial, batch: ShownBatch, is_steward: Bool)
       } else {
         <p class="amounts">{amounts(batch)}</p>
       }
+      if batch.free > 0 and not has_own_booking {
+        <button aria-label="Book lot {batch.lot.number}" on.click={@is_booking = true}>
+          <Icon name={icons.bookmark}/>"Book"
+        </button>
+      }
     </div>
     if is_steward { <BatchMenu batch={batch}/> }
     <ul class="list">
@@ -49,6 +61,9 @@ pub view BatchCard(material: ShownMaterial, batch: ShownBatch, is_steward: Bool)
     </ul>
     if @is_comparing and batch.standing is :waiting {
       <ComparisonDialog material={material} candidate={batch} on.close={@is_comparing = false}/>
+    }
+    if @is_booking {
+      <BookDialog material={material} batch={batch} on.close={@is_booking = false}/>
     }
   </article>
 }

@@ -26,7 +26,9 @@ pub view MaterialCard(material: ShownMaterial, own: List<ShownBooking>) {
       </p>
       <p class="amounts">
         <span class="key free">"{mg(material.free)} free"</span>
-        if material.booked > 0 { <span class="key booked">"{mg(material.booked)} booked"</span> }
+        if material.booked > 0 {
+          <span class="key booked">"{mg(material.booked)} booked"</span>
+        }
         <span class="key held">"{mg(material.in_use.held)} held"</span>
       </p>
       for booking in own { <OwnBooking booking={booking}/> }

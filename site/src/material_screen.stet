@@ -4,7 +4,7 @@ import icons { Icon }
 import extra/data_table { Query }
 import ../../src/account
 import ../../src/amendments
-import ../../src/booking_lists
+import ../../src/booking_lists { ShownBooking }
 import ../../src/comparisons
 import ../../src/inventory { ShownBatch, ShownMaterial }
 import ../../src/log
@@ -72,12 +72,12 @@ view MaterialScreen(id: Text) at "/materials/{id}" in Shell {
         </button>
       }
     </header>
-    <Batches material={@material} is_steward={@is_steward}/>
+    <Batches material={@material} own={@own} is_steward={@is_steward}/>
   </section>
   if not @bookings.is_empty() {
     <section class="stack bookings">
       <h2>"Bookings"</h2>
-      <BookingTable bookings={@bookings}/>
+      <BookingTable standing={@bookings}/>
     </section>
   }
   if not @past.is_empty() {
@@ -95,21 +95,31 @@ view MaterialScreen(id: Text) at "/materials/{id}" in Shell {
   <MaterialLog id={id}/>
 
   match @open {
-    some(:taking) => <TakeDialog key={@material.id} material={@material} own={@own} on.close={@open = none}/>
+    some(:taking) => <TakeDialog
+      key={@material.id}
+      material={@material}
+      own={@own}
+      on.close={@open = none}
+    />
     some(:planning) => <PlanDialog material={@material} on.close={@open = none}/>
     some(:receiving) => <ReceiveDialog material={@material} on.close={@open = none}/>
     none => {}
   }
 }
 
-view Batches(material: ShownMaterial, is_steward: Bool) {
+view Batches(material: ShownMaterial, own: List<ShownBooking>, is_steward: Bool) {
   var shows_all = false
   live batches = [material.in_use] + material.others.reversed()
   live finished_count = @batches.count(is_finished)
 
   <div class="batches">
     for batch in @batches if @shows_all or not is_finished(batch) {
-      <BatchCard material={material} batch={batch} is_steward={is_steward}/>
+      <BatchCard
+        material={material}
+        batch={batch}
+        is_steward={is_steward}
+        has_own_booking={own.any(it => it.batch_id == batch.id)}
+      />
     }
   </div>
   if @finished_count > 0 and not @shows_all {

@@ -54,7 +54,9 @@ view ShelfScreen(edit search: Text = "") at "/" in Shell {
     <p class="empty">"No material matches that."</p>
   }
   <ul class="shelf">
-    for material in @found { <MaterialCard material={material} own={@own.filter(it => it.material_id == material.id)}/> }
+    for material in @found {
+      <MaterialCard material={material} own={@own.filter(it => it.material_id == material.id)}/>
+    }
   </ul>
   if not @archived.is_empty() {
     <nav class="row" aria-label="Archived materials">

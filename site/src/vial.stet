@@ -1,5 +1,5 @@
-// A drawing of some batches, as if they were all in one bottle. What's held lies at the bottom, then
-// what's booked, and what's free is on top.
+// A drawing of some batches, as if they were all in one bottle. What's held lies at the bottom,
+// then what's booked, and what's free is on top.
 import ../../share/amounts { Mg }
 import ../../src/inventory { ShownBatch }
 import ./words { split }
@@ -19,12 +19,7 @@ pub view Vial(batches: List<ShownBatch>) {
   live (level, held_level) = (height(@left, @full), height(@held, @full))
   live booked_level = height(@held + @booked, @full)
 
-  <svg
-    class="vial"
-    viewBox="0 0 60 108"
-    role="img"
-    aria-label={split(@free, @booked, @held)}
-  >
+  <svg class="vial" viewBox="0 0 60 108" role="img" aria-label={split(@free, @booked, @held)}>
     <rect class="cap" x="15" y="2" width="30" height="13" rx="3"/>
     <path
       class="glass"
