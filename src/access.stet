@@ -56,10 +56,10 @@ pub fn undo_refusal(db: State, user: User, id: Str, line: Entry) -> Str? {
 }
 
 // Even a steward can't change or renew someone else's booking.
-pub fn may_change(user: User, booking: Booking) -> Bool { user.id == booking.owner }
+pub fn may_change(user_id: Str, booking: Booking) -> Bool { user_id == booking.owner }
 
-pub fn check_may_change(user: User, booking: Booking) {
-  if not may_change(user, booking) {
+pub fn check_may_change(user_id: Str, booking: Booking) {
+  if not may_change(user_id, booking) {
     fail calls.forbidden("Only its owner can change or renew a booking.")
   }
 }

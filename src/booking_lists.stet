@@ -5,9 +5,10 @@ import server/backend { Now, User }
 import ../share/amounts { Stock }
 import ./access
 import ./account
-import ./covering
+import ./booking_rules
+import ./covering { Bookings }
 import ./inventory
-import ./records { Release }
+import ./records { Booking, Release }
 import ./state { State }
 
 // What isn't `covered` of what's `left` is short.
@@ -29,13 +30,15 @@ pub data ShownBooking {
 pub ShownBooking is fields.Fields
 
 // Everyone's bookings of one material, oldest first.
+// So that privacy.stet's proof can follow them, this and `own` call `shown` only in a `map`.
 export query of_material(user: User, db: State, now: Now, material_id: Text) -> List<ShownBooking> {
-  of_batches(db, user, now, db.batches.all_with_key(it => it.material, material_id).keys())
+  batch_ids = db.batches.all_with_key(it => it.material, material_id).keys()
+  oldest_first(db.bookings, batch_ids, now).map(it => shown(db, user, it))
 }
 
 // The user's bookings of every material, oldest first.
 export query own(user: User, db: State, now: Now) -> List<ShownBooking> {
-  of_batches(db, user, now, db.bookings.all().keys()).filter(it => it.is_own)
+  owned_by(db.bookings, user.id, now).map(it => shown(db, user, it))
 }
 
 pub data ShownRelease {
@@ -65,32 +68,59 @@ fn shown_release(db: State, release: Release) -> ShownRelease {
   }
 }
 
-fn of_batches(db: State, user: User, now: Moment, batch_ids: [Text]) -> List<ShownBooking> {
-  batch_ids.flat_map(id => of_batch(db, user, now, id)).sorted_by(it => it.id[..])
+// A standing booking, with how much the older ones of its batch want.
+data Queued { batch_id: Text, booking: Booking, older_want: Stock }
+
+fn oldest_first(by_batch: Bookings, batch_ids: [Text], now: Moment) -> List<Queued> {
+  queues = batch_ids.flat_map(id => queue_of(id, covering.standing(by_batch, id, now)))
+  queues.sorted_by(it => it.booking.id[..])
 }
 
-fn of_batch(db: State, user: User, now: Moment, batch_id: Str) -> List<ShownBooking> {
+fn owned_by(by_batch: Bookings, user_id: Str, now: Moment) -> List<Queued> {
+  oldest_first(by_batch, by_batch.all().keys(), now)
+    .filter(it => access.may_change(user_id, it.booking))
+}
+
+fn queue_of(batch_id: Str, bookings: [Booking]) -> List<Queued> {
+  claim result.size == bookings.size
+  claim every i in 0..bookings.size {
+    result[i].booking == bookings[i]
+      and result[i].older_want.units == booking_rules.total(bookings[..i])
+  }
+
+  List.filled_by(bookings.size, position => Queued {
+    batch_id,
+    booking: bookings[position],
+    older_want: covering.wanted(bookings[..position]),
+  })
+}
+
+fn shown(db: State, user: User, queued: Queued) -> ShownBooking {
+  // It's shown with what the held amount and the older bookings leave for it.
+  claim result.left == queued.booking.left
+  claim result.covered.units == max(
+    0,
+    min(result.left.units, booking_rules.unheld(db, queued.batch_id) - queued.older_want.units),
+  )
+
+  Queued { batch_id, booking, older_want } = queued
   batch = db.batches.get(batch_id) else panic("a booking's batch exists")
   material = db.materials.get(batch.material_id) else panic("a batch's material exists")
   usable = inventory.usable(material, batch_id, batch)
-  bookings = covering.standing(db, batch_id, now)
-  List.filled_by(bookings.size, position => {
-    booking = bookings[position]
-    ShownBooking {
-      id: booking.id,
-      material_id: batch.material_id,
-      material: material.plan.name,
-      batch_id,
-      lot: batch.lot.number,
-      person: account.name_of(db, booking.owner),
-      left: booking.left,
-      covered: covering.covered(usable, bookings, position),
-      lapses_at: booking.lapses_at,
-      purpose: purpose_for(db, user, batch_id, booking.owner),
-      is_own: access.may_change(user, booking),
-      may_release: access.may_release(user, booking),
-    }
-  })
+  ShownBooking {
+    id: booking.id,
+    material_id: batch.material_id,
+    material: material.plan.name,
+    batch_id,
+    lot: batch.lot.number,
+    person: account.name_of(db, booking.owner),
+    left: booking.left,
+    covered: covering.covered_after(usable, older_want, booking),
+    lapses_at: booking.lapses_at,
+    purpose: purpose_for(db, user, batch_id, booking.owner),
+    is_own: access.may_change(user.id, booking),
+    may_release: access.may_release(user, booking),
+  }
 }
 
 fn purpose_for(db: State, user: User, batch_id: Str, owner: Str) -> Text {

@@ -1,6 +1,7 @@
 // What NOTES.md says of bookings. Like rules.stet, this calls none of the code that it judges.
 // Amounts are in hundredths of a milligram.
-import ./records { Booking }
+import server/saved_state { Tx }
+import ./records { Booking, Release }
 import ./state { State }
 
 pub fn standing(db: State, batch_id: Str, now: Moment) -> List<Booking> {
@@ -9,22 +10,151 @@ pub fn standing(db: State, batch_id: Str, now: Moment) -> List<Booking> {
 }
 
 // What an approved batch has beyond the held amount, which is negative if that's short.
-fn unheld(db: State, batch_id: Str) -> Int {
+pub fn unheld(db: State, batch_id: Str) -> Int {
   batch = db.batches.get(batch_id) else return 0
   material = db.materials.get(batch.material_id) else return 0
   if batch.status is not :baseline | :passed(_) { return 0 }
   batch.left.units - if material.batch_in_use == batch_id { material.plan.held.units } else { 0 }
 }
 
-fn total(bookings: [Booking]) -> Int { bookings.sum(it => it.left.units) }
+pub spec fn total(bookings: [Booking]) -> Int { bookings.sum(it => it.left.units) }
 
-pub fn free(db: State, batch_id: Str, now: Moment) -> Int {
+pub spec fn free(db: State, batch_id: Str, now: Moment) -> Int {
   max(0, unheld(db, batch_id) - total(standing(db, batch_id, now)))
 }
 
-// What this person's booking of the batch covers, after the held amount and the older bookings.
-pub fn cover(db: State, batch_id: Str, person_id: Str, now: Moment) -> Int {
+// What a booking covers of `units`, after the older bookings.
+pub spec fn cover_at(units: Int, bookings: [Booking], position: Int) -> Int {
+  max(0, min(bookings[position].left.units, units - total(bookings[..position])))
+}
+
+pub spec fn cover(db: State, batch_id: Str, person_id: Str, now: Moment) -> Int {
   bookings = standing(db, batch_id, now)
   position = bookings.find_where(it => it.owner == person_id) else return 0
-  max(0, min(bookings[position].left.units, unheld(db, batch_id) - total(bookings[..position])))
+  cover_at(unheld(db, batch_id), bookings, position)
+}
+
+// Whether everyone else's booking covers as much of `has` as it did of `had`.
+pub spec fn cover_is_kept(
+  user_id: Str,
+  had: Int,
+  was: [Booking],
+  has: Int,
+  now: [Booking],
+) -> Bool {
+  now.size >= was.size and every i in 0..was.size {
+    was[i].owner == user_id or cover_at(has, now, i) >= cover_at(had, was, i)
+  }
+}
+
+pub spec fn spares_batch(
+  before: State,
+  after: State,
+  user_id: Str,
+  at: Moment,
+  batch_id: Str,
+) -> Bool {
+  cover_is_kept(
+    user_id,
+    unheld(before, batch_id),
+    standing(before, batch_id, at),
+    unheld(after, batch_id),
+    standing(after, batch_id, at),
+  )
+}
+
+// This is the harm that a booking is meant to prevent, however the change came about.
+pub fn spares_others_cover(before: State, after: State, tx: Tx) -> Bool {
+  after.log.all_changes(before.log, (_, _, changed) => {
+    entry = changed else return true
+    entry.reason is not :withdrawal or keeps_covers(before, after, tx, entry.batch_id)
+  })
+    and after.bookings.all_changes(before.bookings, (batch_id, _, changed) => {
+      // The rule below judges a release.
+      is_release = (changed?.size else 0) < standing(before, batch_id, tx.now).size
+      is_release or keeps_covers(before, after, tx, batch_id)
+    })
+}
+
+fn keeps_covers(before: State, after: State, tx: Tx, batch_id: Str) -> Bool {
+  claim result == spares_batch(before, after, tx.user_id, tx.now, batch_id)
+
+  (was, now) = (standing(before, batch_id, tx.now), standing(after, batch_id, tx.now))
+  if now.size < was.size { return false }
+  var had = unheld(before, batch_id), has = unheld(after, batch_id)
+  for position, booking in was {
+    invariant had == unheld(before, batch_id) - total(was[..position])
+    invariant has == unheld(after, batch_id) - total(now[..position])
+    invariant every i in 0..position {
+      was[i].owner == tx.user_id
+        or cover_at(unheld(after, batch_id), now, i) >= cover_at(unheld(before, batch_id), was, i)
+    }
+
+    is_reduced = max(0, min(now[position].left.units, has)) < min(booking.left.units, had)
+    if is_reduced and booking.owner != tx.user_id { return false }
+    had -= booking.left.units
+    has -= now[position].left.units
+  }
+
+  true
+}
+
+// A change may add the user's own booking at the end, edit bookings in their places, or release
+// one.
+pub fn leaves_bookings_to_owners(before: State, after: State, tx: Tx, is_steward: Bool) -> Bool {
+  after.bookings.all_changes(before.bookings, (batch_id, _, changed) => {
+    was = standing(before, batch_id, tx.now)
+    now = changed else return was.is_empty()
+    if now.size < was.size {
+      return releases_one(after, tx, is_steward, batch_id, was, now)
+    }
+
+    adds_own = now.size == was.size + 1
+      and now[was.size].owner == tx.user_id
+      and was.all(it => it.owner != tx.user_id)
+    (now.size == was.size or adds_own)
+      and every i in 0..was.size { may_become(before, after, tx, was[i], now[i]) }
+  })
+    and after.releases.all_changes(before.releases, (_, was, now) => {
+      is_steward and was is none and now?.by == tx.user_id
+    })
+    and after.purposes.all_changes(before.purposes, (key, _, now) => {
+      key.1 == tx.user_id and now?.owner == tx.user_id
+    })
+}
+
+fn may_become(before: State, after: State, tx: Tx, was: Booking, now: Booking) -> Bool {
+  if now.id != was.id or now.owner != was.owner { return false }
+  now == was
+    or was.owner == tx.user_id
+    or (now.lapses_at == was.lapses_at
+      and gives_back(before, after, was.id, now.left.units - was.left.units))
+}
+
+// Whether this change undoes a withdrawal that took just this much from the booking.
+pub fn gives_back(before: State, after: State, booking_id: Str, units: Int) -> Bool {
+  not after.log.all_changes(before.log, (_, _, changed) => {
+    entry = changed else return true
+    :undo(withdrawal_id) = entry.reason else return true
+    undone = before.log.get(withdrawal_id) else return true
+    drawn = undone.drawn else return true
+    drawn.booking_id != booking_id or drawn.amount.units != units
+  })
+}
+
+fn releases_one(
+  after: State,
+  tx: Tx,
+  is_steward: Bool,
+  batch_id: Str,
+  was: [Booking],
+  now: [Booking],
+) -> Bool {
+  any position in 0..was.size {
+    booking = was[position]
+    is_recorded = after.releases.get((booking.owner, booking.id))
+      == Release { batch_id, booking, by: tx.user_id }
+    (booking.owner == tx.user_id or (is_steward and is_recorded))
+      and now == was[..position] + was[position + 1..]
+  }
 }

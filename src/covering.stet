@@ -1,13 +1,15 @@
 // How far a batch covers its bookings. `usable` is what it has for experiments, once the held
 // amount is set aside. Nothing here is saved, so a booking is covered again once there's enough.
+import server/store { Table }
 import ../share/amounts { Stock }
 import ./records { Booking }
-import ./state { State }
+
+pub type Bookings = Table<Text, List<Booking>>
 
 // The batch's bookings that haven't lapsed, oldest first. A change saves an edit of this list, so
 // the lapsed ones never pile up.
-pub fn standing(db: State, batch_id: Str, now: Moment) -> List<Booking> {
-  saved = db.bookings.get(batch_id) else return []
+pub fn standing(by_batch: Bookings, batch_id: Str, now: Moment) -> List<Booking> {
+  saved = by_batch.get(batch_id) else return []
   saved.filter(it => now < it.lapses_at)
 }
 
@@ -16,12 +18,19 @@ pub fn position_of(bookings: [Booking], person_id: Str) -> Int? {
 }
 
 // What's neither held nor booked.
-pub fn free(usable: Stock, bookings: [Booking]) -> Stock {
-  wanted = bookings.sum(it => it.left)
-  if usable > wanted { usable - wanted } else { 0 }
-}
+pub fn free(usable: Stock, bookings: [Booking]) -> Stock { remainder(usable, wanted(bookings)) }
 
 // A booking gets what the older ones leave.
 pub fn covered(usable: Stock, bookings: [Booking], position: Int) -> Stock {
-  min(bookings[position].left, free(usable, bookings[..position]))
+  covered_after(usable, wanted(bookings[..position]), bookings[position])
+}
+
+pub fn covered_after(usable: Stock, older_want: Stock, booking: Booking) -> Stock {
+  min(booking.left, remainder(usable, older_want))
+}
+
+pub fn wanted(bookings: [Booking]) -> Stock { bookings.sum(it => it.left) }
+
+fn remainder(usable: Stock, taken: Stock) -> Stock {
+  if usable > taken { usable - taken } else { 0 }
 }

@@ -172,7 +172,7 @@ fn describe_batch(db: State, material: Material, id: Str, batch: Batch, now: Mom
 
   stands = standing(material, id, batch)
   unheld = usable(material, id, batch)
-  free = covering.free(unheld, covering.standing(db, id, now))
+  free = covering.free(unheld, covering.standing(db.bookings, id, now))
   bottles = db.bottles.all_with_key(it => it.batch, id).map(row => {
     Bottle { place, size, left, .. } = row.value()
     ShownBottle { number: row.key(), place, size, left, free: min(left, free) }

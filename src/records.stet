@@ -59,7 +59,7 @@ pub data Entry {
   by: Text,
   at: Moment,
   drawn: Drawn? = none,
-}
+} where if drawn is some(it) { it.amount <= -change } else { true }
 
 pub type Outcome = passed | failed | inconclusive
 

@@ -94,8 +94,9 @@ pub fn samples_leave_orders_open(before: State, after: State) -> Bool {
   })
 }
 
-// Whether the change is one that a chemist may make. Only the amounts in bottles and batches move,
-// and only by withdrawals and by undoing their own.
+// Whether the change is one that a chemist may make. Apart from bookings, which have their own
+// rules, only the amounts in bottles and batches move, and only by withdrawals and by undoing their
+// own.
 pub fn is_chemists_work(before: State, after: State, tx: Tx) -> Bool {
   after.materials.all_changes(before.materials, (_, _, _) => false)
     and after.comparisons.all_changes(before.comparisons, (_, _, _) => false)

@@ -4,6 +4,7 @@ import server/members
 import server/private_rows { Private }
 import server/saved_state
 import server/store { InMemory, Table }
+import ./booking_rules
 import ./indexes {
   AmendmentIndexes, BatchIndexes, BottleIndexes, ComparisonIndexes, EntryIndexes, MaterialIndexes,
 }
@@ -90,6 +91,18 @@ pub State is saved_state.Stored {
     )
     proved require kept_held
 
+    kept_covers = tx.keeps_rule(
+      "no withdrawal or booking reduces what someone else's booking covers",
+      booking_rules.spares_others_cover(before, after, tx),
+    )
+    proved require kept_covers
+
+    kept_bookings = tx.keeps_rule(
+      "a person has one booking of a batch, which keeps its place and which only they can change",
+      booking_rules.leaves_bookings_to_owners(before, after, tx, is_steward),
+    )
+    proved require kept_bookings
+
     kept_approved = tx.keeps_rule(
       "experiments use only approved batches",
       rules.uses_approved_batches(before, after),
@@ -109,7 +122,7 @@ pub State is saved_state.Stored {
     proved require kept_old_batch
 
     kept_roles = tx.keeps_rule(
-      "a chemist can only withdraw, and undo their own withdrawals",
+      "a chemist can only book, withdraw, and undo their own withdrawals",
       is_steward or rules.is_chemists_work(before, after, tx),
     )
     proved require kept_roles

@@ -2,7 +2,7 @@
 // rule were weakened or removed.
 import ../share/amounts { Mg }
 import ./ledger
-import ./records { Amended, Lot, Outcome, Plan, Reason, Status }
+import ./records { Amended, Drawn, Lot, Outcome, Plan, Reason, Status }
 
 // TPBi holds back 150 mg. Bottle 1 has 200 mg of the batch "old", which is in use, after Ann's
 // withdrawal "w" of 10 mg. Bottle 2 has 500 mg of the batch "new", which is waiting, after the
@@ -535,4 +535,115 @@ test "nothing leaves a bottle or a batch without a line in the log" {
   expect broken_by("sam", (db, _) => {
     _ = db.batches.update("old", it => { it.left = 0 })
   }).contains("a batch has the sum")
+}
+
+// ## Bookings
+
+fn booking(owner: Str, left: Mg, id: Str = "") -> Booking {
+  Booking { id: "{owner}{id}", owner, left, lapses_at: Moment.epoch() + 24h }
+}
+
+// Of the 50 mg that "old" has beyond the held amount, Ann has booked 20 mg, and then Bo 20 mg. Her
+// withdrawal "w" took 4 mg from that booking.
+fn booked_state() -> State {
+  var db = sample_state()
+  db.bookings.put("old", [booking("ann", 20), booking("bo", 20)])
+  db.log.put("w", Entry { ..anns_withdrawal(), drawn: Drawn { booking_id: "ann", amount: 4 } })
+  db
+}
+
+fn broken_by_saving(user_id: Str, bookings: List<Booking>, taken: Mg = 0) -> Text {
+  broken_from(booked_state(), user_id, (db, tx) => {
+    db.bookings.put("old", bookings)
+    if taken > 0 { _ = ledger.post(edit db, edit tx, 1, -taken, :withdrawal) }
+  })
+}
+
+test "no withdrawal reduces what someone else's booking covers, even a steward's" {
+  (rule, anns, bos) = ("reduces what someone else's", booking("ann", 20), booking("bo", 20))
+  expect broken_by_saving("sam", [anns, bos], taken: 10) == ""
+  expect broken_by_saving(each("sam", "ann"), [anns, bos], taken: 10.01).contains(rule)
+  expect broken_by_saving("ann", [booking("ann", 0), bos], taken: 30) == ""
+  expect broken_by_saving("ann", [booking("ann", 0), bos], taken: 30.01).contains(rule)
+  expect broken_by_saving("bo", [anns, booking("bo", 0)], taken: 30.01).contains(rule)
+}
+
+test "no booking reduces what someone else's covers, even a steward's" {
+  (rule, anns, bos) = ("reduces what someone else's", booking("ann", 20), booking("bo", 20))
+  expect broken_by_saving("ann", [booking("ann", 30), bos]) == ""
+  expect broken_by_saving("ann", [booking("ann", 30.01), bos]).contains(rule)
+  expect broken_by_saving("sam", [anns, booking("bo", 19.99)]).contains(rule)
+  expect broken_by_saving("sam", [booking("sam", 40), anns, bos]).contains(rule)
+}
+
+test "a booking doesn't open the held amount, or a batch that's waiting" {
+  var before = sample_state()
+  for id in ["old", "new"] { before.bookings.put(id, [booking("ann", 100)]) }
+  (id, bottle, rule) = each(("old", 1, "never cuts into"), ("new", 2, "only approved batches"))
+  expect broken_from(before, "ann", (db, tx) => {
+    db.bookings.put(id, [booking("ann", 0)])
+    _ = ledger.post(edit db, edit tx, bottle, -100, :withdrawal)
+  }).contains(rule)
+}
+
+const own_bookings = "which only they can change"
+
+test "a person has one booking of a batch, which keeps its place and which only they can change" {
+  (anns, bos) = (booking("ann", 20), booking("bo", 20))
+  renewed = Booking { ..bos, lapses_at: bos.lapses_at + 1h }
+  expect broken_by_saving("sam", [anns, bos, booking("sam", 5)]) == ""
+  expect broken_by_saving("bo", [anns, renewed]) == ""
+
+  refused: List<(Text, List<Booking>)> = [
+    ("sam", [anns, renewed]),
+    ("sam", [anns, booking("bo", 21)]),
+    ("sam", [anns, bos, booking("cy", 5)]),
+    ("sam", [anns, bos, booking("sam", 1), booking("sam", 1, id: "2")]),
+    ("bo", [anns, bos, booking("bo", 5, id: "2")]),
+    ("bo", [bos, anns]),
+  ]
+
+  for (user_id, bookings) in refused {
+    expect broken_by_saving(user_id, bookings).contains(own_bookings)
+  }
+}
+
+test "a steward's undo gives a booking back just what came out of it" {
+  left: Mg = each(23.99, 24, 30)
+  broken = broken_from(booked_state(), "sam", (db, tx) => {
+    db.bookings.put("old", [booking("ann", left), booking("bo", 20)])
+    _ = ledger.post(edit db, edit tx, 1, 10, :undo("w"))
+  })
+
+  expect if left == 24 { broken == "" } else { broken.contains(own_bookings) }
+}
+
+test "only a steward releases someone else's booking, and that's recorded in their name" {
+  (user_id, by, is_allowed): (Str, Str?, Bool) = each(
+    ("ann", none, true),
+    ("sam", "sam", true),
+    ("sam", none, false),
+    ("sam", "sue", false),
+    ("bo", "bo", false),
+  )
+
+  broken = broken_from(booked_state(), user_id, (db, _) => {
+    db.bookings.put("old", [booking("bo", 20)])
+    if by is some(name) {
+      release = Release { batch_id: "old", booking: booking("ann", 20), by: name }
+      db.releases.put(("ann", "ann"), release)
+    }
+  })
+
+  expect if is_allowed { broken == "" } else { broken.contains(own_bookings) }
+  expect broken_by_saving("ann", []).contains(own_bookings)
+  expect broken_by_saving("ann", [booking("bo", 1)]).contains(own_bookings)
+  expect broken_from(booked_state(), "sam", (db, _) => db.bookings.remove("old"))
+    .contains(own_bookings)
+}
+
+test "what a booking is for is saved by its owner, and as theirs" {
+  (person, owner) = each(("ann", "ann"), ("ann", "bo"), ("bo", "ann"))
+  broken = broken_by("ann", (db, _) => db.purposes.put(("old", person), Private(owner, "X-17")))
+  expect if person == owner { broken == "" } else { broken.contains(own_bookings) }
 }

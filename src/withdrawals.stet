@@ -6,6 +6,7 @@ import ../share/amounts { Amount, Stock, describe }
 import ../share/holding
 import ./access
 import ./account
+import ./booking_proofs
 import ./booking_rules
 import ./covering
 import ./inventory { ShownBatch }
@@ -24,6 +25,10 @@ export mutation record(
   // The rules would all hold if every withdrawal were refused, or saved with another amount.
   claim succeeds == may_take(old db, tx.user_id, tx.now, bottle, amount)
   claim if succeeds { has_moved(old db, db, bottle, -amount.units) }
+  claim if succeeds and (old db).bottles.row(bottle) is some(from) {
+    booking_rules.spares_batch(old db, db, tx.user_id, tx.now, from.batch_id)
+      and draws_on_own_booking(old db, db, tx.user_id, tx.now, from.batch_id, amount)
+  }
 
   source = access.bottle(db, bottle)
   batch = access.batch(db, source.batch_id)
@@ -32,7 +37,7 @@ export mutation record(
   if inventory.closed_because(standing) is some(reason) { fail calls.invalid(reason) }
 
   usable = inventory.usable(material, source.batch_id, batch)
-  var bookings = covering.standing(db, source.batch_id, tx.now)
+  var bookings = covering.standing(db.bookings, source.batch_id, tx.now)
   own = covering.position_of(bookings, tx.user_id)
   covered: Stock = if own is some(position) {
     covering.covered(usable, bookings, position)
@@ -60,6 +65,12 @@ export mutation record(
 
   id = ledger.post(edit db, edit tx, bottle, -amount, :withdrawal, drawn: drawn)
   if not experiment.is_blank() { db.experiments.insert(id, Private(tx.user_id, experiment)) }
+
+  proof if own is some(position) and amount <= covered {
+    booking_proofs.one_changes(old db, db, tx.user_id, tx.now, source.batch_id, position)
+  } else {
+    booking_proofs.all_fit(old db, db, tx.user_id, tx.now, source.batch_id)
+  }
 }
 
 // For a withdrawal that was recorded by mistake. Its line stays, and a new one puts the amount
@@ -74,10 +85,15 @@ export mutation undo(user: User, edit db: State, edit tx: Tx, id: Text) {
   _ = ledger.post(edit db, edit tx, line.bottle, -line.change, :undo(id))
 
   drawn = line.drawn else return
-  var bookings = covering.standing(db, line.batch_id, tx.now)
+  batch_id = access.bottle(db, line.bottle).batch_id
+  var bookings = covering.standing(db.bookings, batch_id, tx.now)
   position = bookings.find_where(it => it.id == drawn.booking_id) else return
   bookings[position].left += drawn.amount
-  db.bookings.put(line.batch_id, bookings)
+  db.bookings.put(batch_id, bookings)
+
+  prove booking_rules.gives_back(old db, db, drawn.booking_id, drawn.amount.units)
+  prove booking_rules.standing(db, batch_id, tx.now) == db.bookings.row(batch_id)
+  proof booking_proofs.one_changes(old db, db, tx.user_id, tx.now, batch_id, position)
 }
 
 // Whether the saved rows allow this much to be taken for an experiment, in the words of the brief.
@@ -92,6 +108,21 @@ spec fn may_take(db: State, person_id: Str, now: Moment, number: Int, amount: Am
     and amount.units
       <= booking_rules.free(db, bottle.batch_id, now)
         + booking_rules.cover(db, bottle.batch_id, person_id, now)
+}
+
+// Whether this much came out of the person's booking, as far as that went, before what's free.
+spec fn draws_on_own_booking(
+  before: State,
+  after: State,
+  person_id: Str,
+  now: Moment,
+  batch_id: Str,
+  amount: Amount,
+) -> Bool {
+  was = booking_rules.standing(before, batch_id, now)
+  position = was.find_where(it => it.owner == person_id) else return true
+  booking_rules.standing(after, batch_id, now).get(position)?.left.units
+    == max(0, was[position].left.units - amount.units)
 }
 
 // A chemist can take all that the Take form offers from a bottle, and no more.
