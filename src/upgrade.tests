@@ -4,7 +4,8 @@ import test_tabs { css }
 import server/scenarios { anonymous, checkpoint }
 import ../share/amounts { Mg }
 import ./account { mailed_code, signed_in }
-import ./lab { Lab, lines_for, weighing }
+import ./booking_lists
+import ./lab { Lab, lines_for, taking, weighing }
 import ./main { play_on }
 import ./materials
 import ./reset
@@ -38,6 +39,20 @@ test "an older register opens, with every milligram in its log" {
       == [(:in_use, 1_800), (:sent_back, 500), (:waiting, 400)]
     changes: List<Mg> = [-350, 100, -100, -100, 500, 500, 500, 1_620, -320, 500]
     expect lines_for(lab.ann).map(it => it.change) == changes
+  })
+}
+
+test "an older register has no bookings, and its amounts and dates are as they were" {
+  play_old_register(lab => {
+    shelf = lab.ann.send(Server.shelf.list())
+    expect shelf.map(it => (it.free, it.booked, it.in_use.held, it.experiments_left))
+      == [(0, 0, 150, 0), (1_650, 0, 150, 41)]
+    expect shelf.map(it => it.schedule?.compare_in) == [some(-5), none]
+    expect shelf.all(it => lab.ann.send(Server.booking_lists.of_material(it.id)).is_empty())
+
+    lab.ann.send(lab.booking(1_650))
+    lab.ann.send(taking(50))
+    expect (lab.shown().free, lab.shown().booked) == (0, 1_600)
   })
 }
 

@@ -1,8 +1,8 @@
 #!/usr/bin/env node
 // Runs the built server on real cores and a real disk. Many callers race for one material until
-// only the held amount is left, which makes a log of several years' length. That then has to
-// survive a kill, and be read and searched whole. Last come the largest delivery, which is sent back,
-// and a long run of changes to the plan.
+// only the held amount is left, which makes a log of several years' length. Half of that comes out of
+// a booking. It then has to survive a kill, and be read and searched whole. Last come the largest
+// delivery, which is sent back, a long run of changes to the plan, and many of the largest bookings.
 import assert from "node:assert/strict";
 import { spawn } from "node:child_process";
 import { once } from "node:events";
@@ -15,6 +15,7 @@ const { PROGRAM, URL } = process.env;
 const [bottles, bottleSize, held, callers] = [50, 403, 150, 50];
 const withdrawals = bottles * bottleSize - held;
 const amendments = 1_000;
+const bookings = 500;
 const admin = { email: "admin@example.com", password: "a-long-test-password" };
 const data = mkdtempSync(join(tmpdir(), "busy-lab-"));
 let server;
@@ -68,12 +69,15 @@ try {
     bottles: { count: bottles, size: bottleSize, place: "" },
   });
 
+  const batch_id = (await call("shelf/material", { id })).in_use.id;
+  await call("bookings/book", { batch_id, amount: withdrawals / 2, days: 1, purpose: "" });
   const taken = await Promise.all(Array.from({ length: callers }, (_, i) => drain(1 + (i % bottles))));
   assert.equal(taken.reduce((a, b) => a + b), withdrawals);
 
   await kill();
   await start();
   assert.equal((await call("shelf/material", { id })).in_use.left, held);
+  assert.deepEqual((await call("booking_lists/own", {})).map((it) => it.left), [0]);
   assert.equal((await call("log/page", { query: {} })).total, withdrawals + bottles);
   assert.equal((await call("log/page", { query: { search: "run" } })).total, withdrawals);
   const sheet = await fetch(`${URL}/log.csv`, { headers: { cookie } }).then((reply) => reply.text());
@@ -95,6 +99,19 @@ try {
   }
   const history = await call("amendments/history", { material_id: id });
   assert.equal(history.length, amendments);
+
+  const largest = { count: 2, size: 10_000_000, place: "" };
+  for (let material = 1; material < bookings; material++) {
+    const reply = await post("materials/add", { plan: { ...plan, name: `M${material}` }, lot, bottles: largest });
+    assert.equal(reply.status, 200, await reply.text());
+  }
+  for (const { in_use } of (await call("shelf/list", {})).filter((it) => it.free > 0)) {
+    const reply = await post("bookings/book", { batch_id: in_use.id, amount: 10_000_000, days: 90, purpose: "🧪".repeat(80) });
+    assert.equal(reply.status, 200, await reply.text());
+  }
+  const own = await call("booking_lists/own", {});
+  assert.equal(own.length, bookings);
+  assert.ok(own.slice(1).every((it) => it.covered === 10_000_000));
 } finally {
   await kill();
   rmSync(data, { recursive: true });
