@@ -1,5 +1,5 @@
 // Why no change to a batch's bookings reduces what another of them covers. None of this is built.
-import ./booking_rules { cover_at, cover_is_kept, spares_batch, standing, total, unheld }
+import ./booking_rules { spares_batch, standing, total, unheld }
 import ./records { Booking }
 import ./state { State }
 
@@ -61,7 +61,7 @@ proof fn fits_in(bookings: [Booking], position: Int, end: Int) {
   if position + 1 < end { fits_in(bookings, position, end - 1) }
 }
 
-pub proof fn moves_totals(was: [Booking], now: [Booking], position: Int, end: Int) {
+proof fn moves_totals(was: [Booking], now: [Booking], position: Int, end: Int) {
   require now.size == was.size and 0 <= position < was.size and 0 <= end <= was.size
   require every i in 0..was.size { i == position or now[i] == was[i] }
   claim total(now[..end])

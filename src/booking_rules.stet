@@ -24,7 +24,7 @@ pub spec fn free(db: State, batch_id: Str, now: Moment) -> Int {
 }
 
 // What a booking covers of `units`, after the older bookings.
-pub spec fn cover_at(units: Int, bookings: [Booking], position: Int) -> Int {
+spec fn cover_at(units: Int, bookings: [Booking], position: Int) -> Int {
   max(0, min(bookings[position].left.units, units - total(bookings[..position])))
 }
 
@@ -35,13 +35,7 @@ pub spec fn cover(db: State, batch_id: Str, person_id: Str, now: Moment) -> Int 
 }
 
 // Whether everyone else's booking covers as much of `has` as it did of `had`.
-pub spec fn cover_is_kept(
-  user_id: Str,
-  had: Int,
-  was: [Booking],
-  has: Int,
-  now: [Booking],
-) -> Bool {
+spec fn cover_is_kept(user_id: Str, had: Int, was: [Booking], has: Int, now: [Booking]) -> Bool {
   now.size >= was.size and every i in 0..was.size {
     was[i].owner == user_id or cover_at(has, now, i) >= cover_at(had, was, i)
   }
