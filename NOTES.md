@@ -1,11 +1,15 @@
 # Notes
 
+## Open questions
+- **Should a correction be able to record that held or booked material was really used?** A higher amount is refused wherever a withdrawal of the difference would be, since rules 1 and 14 outrank it. So if someone did take that much, a steward has to weigh the bottle, and the pace doesn't count it.
+- **Should an out-of-date correction form be saved on a second press?** For now it's refused until it's opened again, as a comparison's is.
+
 ## Rules that always hold
 Who may see and do what:
 
 - **A visitor** sees nothing of the lab. People join only by invitation.
-- **A chemist** sees every material, batch, bottle, comparison, standing booking and line of the log, and each change to a plan or a label. They record what they take, can undo their own withdrawals, and make, change, renew and release their own bookings.
-- **A steward** can also add materials, set how much a comparison needs, receive batches, record comparisons, weigh bottles, undo anyone's withdrawal, release anyone's booking, and invite or disable chemists.
+- **A chemist** sees every material, batch, bottle, comparison, standing booking and line of the log, and each change to a plan or a label. They record what they take, can undo or correct their own withdrawals, and make, change, renew and release their own bookings.
+- **A steward** can also add materials, set how much a comparison needs, receive batches, record comparisons, weigh bottles, undo or correct anyone's withdrawal, release anyone's booking, and invite or disable chemists.
 - **An admin** is a steward who also gives out roles.
 - What a withdrawal or a booking is for can name an unpublished molecule, so only the person who made it and the stewards can read that.
 
@@ -27,6 +31,9 @@ What happens to the material:
 14. Nobody's withdrawal or booking, even a steward's, reduces what someone else's booking covers, even when two people save together.
 15. A booking never lets anyone cut into the held amount, or use a lot that isn't approved.
 16. A person has at most one standing booking on a lot. Only they can make, change or renew it.
+17. After a correction, the bottle has what it would have had if the right amount had been entered at first.
+18. Only a withdrawal's chemist or a steward can correct it. Whoever does, it counts as that chemist's withdrawal in rules 1, 2, 4, 14 and 15.
+19. A correction is saved once, however often it's sent, and never from a form that was opened before the latest one.
 
 ## Other rules that a user would notice
 - Amounts are in milligrams, to two decimal places. No single amount is over 10 kg.
@@ -36,7 +43,7 @@ What happens to the material:
 - A lot's label can be corrected at any time. The log and past comparisons show today's labels.
 - A material's screen lists the changes to its plan and its lots' labels, newest first. Each names its lot as it was labeled then. A save that's refused or changes nothing records nothing, and changes from before there were such records aren't listed.
 - The experiments that remain are counted in whole experiments of the usual size, from what's free in the batch in use and in each freed one. An experiment never mixes batches.
-- The pace is what was taken for experiments in the last 28 days, from bookings too, less what was undone. For a newer material it's over the days since it was added, counted as at least 7. A line that's dated in the future, as after the server's clock is put back, counts as today's.
+- The pace is what was taken for experiments in the last 28 days, from bookings too, less what was undone. A corrected withdrawal counts as its latest amount, on the day that it was taken. For a newer material it's over the days since it was added, counted as at least 7. A line that's dated in the future, as after the server's clock is put back, counts as today's.
 - The comparison must be run early enough to finish before the ordinary experiments run out, at that pace.
 - With no pace, or if nothing has to be ordered for over a year, there's no date. With no experiments left, the comparison is due now.
 - The next step, whether ordering or comparing, is flagged from 14 days before its date, and is due now on the day. A material is also flagged as due now whenever a stoppage is warned of, and is then listed ahead of those that aren't due.
@@ -51,7 +58,7 @@ What happens to the material:
 - A failed comparison rejects the new batch for good, and an inconclusive one leaves it waiting. Either way the old batch holds back the full amount again, for the next try, so fewer experiments are left.
 - An outcome can't be taken back, since chemists may already have acted on it. The page says what will happen, and asks first.
 - More bottles of a lot that's already in the register join its batch, and need no comparison of their own.
-- Weighing a bottle records what's really there, so it can show that the held amount is short. A difference needs a note. A withdrawal can't be undone once its bottle has been weighed since, as the weighing has already counted it.
+- Weighing a bottle records what's really there, so it can show that the held amount is short. A difference needs a note. A withdrawal can't be undone or corrected once its bottle has been weighed since, as the weighing has already counted it.
 - While a batch waits, even an empty one, the weighing form for its bottles and for those of the batch in use warns to record any running comparison first.
 - Two materials can't share a name, and two batches of a material can't share a lot number, whatever their capitals.
 - A steward can send back a batch that's still waiting. It can never be used, and its lot number is free again. Each of its bottles that has anything is emptied by a "Sent back" line, which can't be undone and isn't part of the pace. A batch that was sent back before there were such lines keeps its amounts.
@@ -66,9 +73,18 @@ What happens to the material:
 - Its owner can lower what remains, even to nothing, or raise it by at most what's free. They can renew it for 1 to 90 days from then, which may end it sooner. What it's for can't be edited.
 - If someone else releases it, its owner is shown who, on the shelf and on the material's screen, until it would have lapsed. Booking that lot again doesn't hide this.
 - A withdrawal comes first out of the taker's own booking on that lot, and then out of what's free. If other bookings are in the way, the refusal says how much may be taken, and names everyone whose booking covers any of the lot. If the bottle has no more than that, it gives the bottle's amount instead.
-- An undo, even a steward's, gives back to the booking what came out of it, if that same booking still stands.
+- An undo, even a steward's, gives back to the booking what's still out of it, if that same booking still stands.
 - Bookings never stop a weighing, a comparison or a change of plan. The held amount is covered first, and then the bookings, oldest first. Changing or renewing one keeps its place. Its owner can take only what's covered. The rest shows as short, and is covered again as soon as there's enough.
 - A pass leaves a booking on the freed lot. Archiving a material or disabling a person ends none.
 - The Take form offers each person what they may take, their booking included. It suggests a bottle of the lot of their oldest booking that covers anything. Of that lot's bottles, or of all if there's no such booking, it's the oldest that offers an experiment, or else the one that offers most.
 - While any of a material is booked, its warning of a stoppage says that it's for unbooked work. A booking that's used up or all short doesn't count.
 - A material's screen lists its standing bookings, oldest first. The shelf lists the reader's own, even those of an archived material, and flags any that's short.
+
+### Corrections
+- A withdrawal's amount can be corrected just while it can be undone, and any number of times. No other kind of line can be. It stays its chemist's, for the same experiment, and an undo puts back its latest amount.
+- A lower amount puts the difference back in the bottle. If more than the new amount came out of a booking that still stands, that booking gets the excess back. What came out of an earlier booking, which has ended, doesn't count toward that.
+- A higher amount takes the difference from the same bottle, first out of the booking that the withdrawal's chemist now has on that lot, and never out of a correcting steward's. It can add only what that chemist could take now. The refusal gives the most that the withdrawal can be, and what's in the way.
+- A correction to 0 mg is refused, pointing to the undo, and so is one to the amount that it already has.
+- A form that was opened before the latest correction is refused, even if the amount is back to what it was. The refusal says who corrected it, and to what. A form stays open, with what was typed, whatever happens to its line meanwhile.
+- A correction is a line of its own, with the difference, who made it and when. It shows the old and the new amount, and whose withdrawal it was and when, which are the spreadsheet's last four columns. A search for that chemist finds it too. The withdrawal's line keeps its first amount, and is marked with its latest.
+- The log calls an undo's line "Undo", and a correction's "Correction".
