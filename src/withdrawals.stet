@@ -6,7 +6,6 @@ import ../share/amounts { Amount, Stock, describe }
 import ../share/holding
 import ./access
 import ./account
-import ./booking_proofs
 import ./booking_rules
 import ./covering
 import ./inventory { ShownBatch }
@@ -30,47 +29,9 @@ export mutation record(
       and draws_on_own_booking(old db, db, tx.user_id, tx.now, from.batch_id, amount)
   }
 
-  source = access.bottle(db, bottle)
-  batch = access.batch(db, source.batch_id)
-  material = access.material(db, batch.material_id)
-  standing = inventory.standing(material, source.batch_id, batch)
-  if inventory.closed_because(standing) is some(reason) { fail calls.invalid(reason) }
-
-  usable = inventory.usable(material, source.batch_id, batch)
-  var bookings = covering.standing(db.bookings, source.batch_id, tx.now)
-  own = covering.position_of(bookings, tx.user_id)
-  covered: Stock = if own is some(position) {
-    covering.covered(usable, bookings, position)
-  } else {
-    0
-  }
-
-  limit = covered + covering.free(usable, bookings)
-  if amount > min(limit, source.left) {
-    reason: Text = if source.left <= limit {
-      "This bottle has only {describe(source.left)}."
-    } else {
-      refusal(db, tx.user_id, limit, material.plan.held, usable, bookings)
-    }
-
-    fail calls.invalid(reason, field: "amount")
-  }
-
-  var drawn: Drawn? = none
-  if own is some(position) and covered > 0 {
-    drawn = Drawn { booking_id: bookings[position].id, amount: min(amount, covered) }
-    bookings[position].left -= min(amount, covered)
-    db.bookings.put(source.batch_id, bookings)
-  }
-
+  drawn = draw(edit db, tx.user_id, tx.now, bottle, amount)
   id = ledger.post(edit db, edit tx, bottle, -amount, :withdrawal, drawn: drawn)
   if not experiment.is_blank() { db.experiments.insert(id, Private(tx.user_id, experiment)) }
-
-  proof if own is some(position) and amount <= covered {
-    booking_proofs.one_changes(old db, db, tx.user_id, tx.now, source.batch_id, position)
-  } else {
-    booking_proofs.all_fit(old db, db, tx.user_id, tx.now, source.batch_id)
-  }
 }
 
 // For a withdrawal that was recorded by mistake. Its line stays, and a new one puts the amount
@@ -84,16 +45,53 @@ export mutation undo(user: User, edit db: State, edit tx: Tx, id: Text) {
   if access.undo_refusal(db, user, id, line) is some(reason) { fail calls.forbidden(reason) }
   _ = ledger.post(edit db, edit tx, line.bottle, -line.change, :undo(id))
 
-  drawn = line.drawn else return
-  batch_id = access.bottle(db, line.bottle).batch_id
-  var bookings = covering.standing(db.bookings, batch_id, tx.now)
+  if line.drawn is some(drawn) { give_back(edit db, tx.now, line.bottle, drawn) }
+}
+
+// Refuses more than the person may take from the bottle. Otherwise it takes as much of the amount
+// as it can out of their booking, and the caller posts the line.
+fn draw(edit db: State, person_id: Str, now: Moment, bottle: Int, amount: Amount) -> Drawn? {
+  source = access.bottle(db, bottle)
+  batch = access.batch(db, source.batch_id)
+  material = access.material(db, batch.material_id)
+  standing = inventory.standing(material, source.batch_id, batch)
+  if inventory.closed_because(standing) is some(reason) { fail calls.invalid(reason) }
+
+  usable = inventory.usable(material, source.batch_id, batch)
+  var bookings = covering.standing(db.bookings, source.batch_id, now)
+  own = covering.position_of(bookings, person_id)
+  covered: Stock = if own is some(position) {
+    covering.covered(usable, bookings, position)
+  } else {
+    0
+  }
+
+  limit = covered + covering.free(usable, bookings)
+  if amount > min(limit, source.left) {
+    reason: Text = if source.left <= limit {
+      "This bottle has only {describe(source.left)}."
+    } else {
+      refusal(db, person_id, limit, material.plan.held, usable, bookings)
+    }
+
+    fail calls.invalid(reason, field: "amount")
+  }
+
+  if covered == 0 { return none }
+  position = try own
+  drawn = Drawn { booking_id: bookings[position].id, amount: min(amount, covered) }
+  bookings[position].left -= drawn.amount
+  db.bookings.put(source.batch_id, bookings)
+  drawn
+}
+
+// A booking that no longer stands gets nothing.
+fn give_back(edit db: State, now: Moment, bottle: Int, drawn: Drawn) {
+  batch_id = access.bottle(db, bottle).batch_id
+  var bookings = covering.standing(db.bookings, batch_id, now)
   position = bookings.find_where(it => it.id == drawn.booking_id) else return
   bookings[position].left += drawn.amount
   db.bookings.put(batch_id, bookings)
-
-  prove booking_rules.gives_back(old db, db, drawn.booking_id, drawn.amount.units)
-  prove booking_rules.standing(db, batch_id, tx.now) == db.bookings.row(batch_id)
-  proof booking_proofs.one_changes(old db, db, tx.user_id, tx.now, batch_id, position)
 }
 
 // Whether the saved rows allow this much to be taken for an experiment, in the words of the brief.
