@@ -42,11 +42,17 @@ pub fn experiment(user: User, stored: Private<Detail>) -> Detail? {
   stored.read(private_rows.read_as(stored.owner))
 }
 
-// Returns why the user may not undo this line, or none if they may. The log asks this too, so the
-// page offers only what the server would allow.
-pub fn undo_refusal(db: State, user: User, id: Str, line: Entry) -> Str? {
-  if line.reason is not :withdrawal { return "Only a withdrawal can be undone." }
-  if not may_act_for(user, line.by) { return "Only a steward can undo someone else's withdrawal." }
+// The ways to put a mistaken withdrawal right. The same people may use both, on the same lines.
+pub table Remedy | wrong_kind: Str                       | wrong_person: Str {
+  undo           | "Only a withdrawal can be undone."    | "Only a steward can undo someone else's withdrawal."
+  correction     | "Only a withdrawal can be corrected." | "Only a steward can correct someone else's withdrawal."
+}
+
+// Returns why the user may not do that to this line, or none if they may. The log asks this too, so
+// the page offers only what the server would allow.
+pub fn refusal_of(remedy: Remedy, db: State, user: User, id: Str, line: Entry) -> Str? {
+  if line.reason is not :withdrawal { return remedy.wrong_kind }
+  if not may_act_for(user, line.by) { return remedy.wrong_person }
   if ledger.is_undone(db, id) { return "That withdrawal has already been undone." }
   if ledger.is_weighed_since(db, line.bottle, id) {
     return "The bottle has been weighed since, so its amount is already right."

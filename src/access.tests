@@ -6,7 +6,9 @@ import ./account { joined, signed_in }
 import ./amendments
 import ./booking_lists
 import ./bookings
-import ./lab { Lab, booking_of, bottles, lines_for, lot, open_lab, plan_for, taking, weighing }
+import ./lab {
+  Lab, booking_of, bottles, correcting, lines_for, lot, open_lab, plan_for, taking, weighing,
+}
 import ./main { play }
 import ./people { invited }
 import ./materials
@@ -55,6 +57,7 @@ test "a visitor gets nothing from the routes that the lab shares" with scenarios
       visitor.post_call(Server.bookings.renew(booking_of(lab.ann), 1)),
       visitor.post_call(Server.bookings.release(booking_of(lab.ann))),
       visitor.post_call(Server.withdrawals.undo(lines_for(lab.ann)[0].id)),
+      visitor.post_call(correcting(lab.withdrawal(), 20)),
       visitor.get("/log.csv"),
     ]
 
@@ -121,7 +124,8 @@ fn set_up_users(name: Str) -> Customer {
     (invited("clerk-{name}", :steward), invited("left-{name}", :steward))
   id = admin.send(Server.materials.add(plan_for("of-{name}"), lot("A1"), bottles(5_000)))
   batch = user.send(Server.shelf.material(id)).in_use
-  user.send(taking(1, bottle: batch.bottles[0].number, experiment: "run-{name}"))
+  user.send(taking(2, bottle: batch.bottles[0].number, experiment: "run-{name}"))
+  user.send(correcting(lines_for(user)[0], 1))
   booking = Server.bookings.book(batch.id, 100, 14, "series-{name}")
   for releaser in [copy user, copy clerk] {
     user.send(booking)

@@ -1,6 +1,7 @@
 // What NOTES.md says of bookings. Like rules.stet, this calls none of the code that it judges.
 // Amounts are in hundredths of a milligram.
 import server/saved_state { Tx }
+import ./correction_rules { out_of }
 import ./records { Booking, Release }
 import ./state { State }
 
@@ -125,14 +126,16 @@ fn may_become(before: State, after: State, tx: Tx, was: Booking, now: Booking) -
       and gives_back(before, after, was.id, now.left.units - was.left.units))
 }
 
-// Whether this change undoes a withdrawal that took just this much from the booking.
+// Whether this change undoes a withdrawal that had just this much out of the booking, or corrects
+// one so that it has this much less out of it.
 pub fn gives_back(before: State, after: State, booking_id: Str, units: Int) -> Bool {
   not after.log.all_changes(before.log, (_, _, changed) => {
     entry = changed else return true
-    :undo(withdrawal_id) = entry.reason else return true
-    undone = before.log.get(withdrawal_id) else return true
-    drawn = undone.drawn else return true
-    drawn.booking_id != booking_id or drawn.amount.units != units
+    units != match entry.reason {
+      :undo(id) => out_of(before, id, booking_id)
+      :correction(id, _, _) => out_of(before, id, booking_id) - out_of(after, id, booking_id)
+      else => return true
+    }
   })
 }
 

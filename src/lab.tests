@@ -88,6 +88,16 @@ pub fn taking(amount: Amount, bottle: Int = 1, experiment: Str = "") -> ExportCa
   Server.withdrawals.record(bottle, amount, experiment)
 }
 
+// The call from a form that was opened for this line.
+pub fn correcting(line: Line, amount: Reading) -> ExportCall<()> {
+  Server.withdrawals.correct(line.id, line.times_corrected, amount)
+}
+
+// The newest withdrawal's line, as it is now.
+pub fn Lab.withdrawal(self) -> Line {
+  @sam.send(Server.log.page(none, Query { filter: "kind:withdrawal" })).rows[0]
+}
+
 pub fn Lab.booking(
   self,
   amount: Amount,

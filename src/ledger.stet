@@ -1,7 +1,7 @@
 // The one way in which an amount changes: by a line in the log.
 import server/backend { Tx }
 import ../share/amounts { Mg }
-import ./records { Batch, Drawn, Entry, Reason, Remark }
+import ./records { Batch, Drawn, Entry, Reason, Remark, Taken }
 import ./state { State }
 
 // Adds `change` to a bottle and its batch, and returns the new line's id. The caller has checked
@@ -37,6 +37,11 @@ pub fn post(
   id = tx.new_id()
   db.log.insert(id, entry)
   id
+}
+
+// The withdrawal whose line this is, as it stands now.
+pub fn taken(db: State, id: Str, line: Entry) -> Taken {
+  db.corrected.get(id) else Taken { amount: -line.change, drawn: line.drawn, times_corrected: 0 }
 }
 
 pub fn is_undone(db: State, id: Str) -> Bool { db.log.find(it => it.undone, id) is not none }

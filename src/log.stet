@@ -14,7 +14,7 @@ import ./ledger
 import ./records { Entry, Reason }
 import ./state { State }
 
-pub type Kind = withdrawal | undo | delivery | comparison | weighing | sent_back
+pub type Kind = withdrawal | correction | undo | delivery | comparison | weighing | sent_back
 
 pub data Line {
   key id: Text,
@@ -27,8 +27,9 @@ pub data Line {
   change: Mg,
   person: Text,
   note: Text,
+  times_corrected: Int,
   is_undone: Bool,
-  may_undo: Bool,
+  may_undo: Bool,  // or correct
 }
 
 pub Line is fields.Fields
@@ -120,8 +121,9 @@ fn line(db: State, user: User, id: Str) -> Line {
     change: entry.change,
     person: account.name_of(db, entry.by),
     note: note_for(db, user, id, entry),
+    times_corrected: db.corrected.get(id)?.times_corrected else 0,
     is_undone: ledger.is_undone(db, id),
-    may_undo: access.undo_refusal(db, user, id, entry) is none,
+    may_undo: access.refusal_of(:undo, db, user, id, entry) is none,
   }
 }
 
@@ -131,10 +133,11 @@ fn note_for(db: State, user: User, id: Str, entry: Entry) -> Text {
 }
 
 table kind_of(reason: Reason) -> Kind {
-  :delivery      => :delivery
-  :withdrawal    => :withdrawal
-  :undo(_)       => :undo
-  :comparison(_) => :comparison
-  :weighing      => :weighing
-  :sent_back     => :sent_back
+  :delivery            => :delivery
+  :withdrawal          => :withdrawal
+  :correction(_, _, _) => :correction
+  :undo(_)             => :undo
+  :comparison(_)       => :comparison
+  :weighing            => :weighing
+  :sent_back           => :sent_back
 }

@@ -44,6 +44,7 @@ pub type Reason =
   | comparison(comparison_id: Text)
   | weighing
   | sent_back
+  | correction(withdrawal_id: Text, was: Amount, now: Amount)
 
 // What a withdrawal took out of a booking, which an undo gives back.
 pub data Drawn { booking_id: Text, amount: Stock }
@@ -60,6 +61,10 @@ pub data Entry {
   at: Moment,
   drawn: Drawn? = none,
 } where if drawn is some(it) { it.amount <= -change } else { true }
+
+// A withdrawal as its corrections have left it. Its own line keeps what was first entered.
+pub data Taken { amount: Amount, drawn: Drawn?, times_corrected: Int }
+  where if drawn is some(it) { it.amount <= amount } else { true }
 
 pub type Outcome = passed | failed | inconclusive
 

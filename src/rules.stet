@@ -1,6 +1,7 @@
 // The rules of NOTES.md, each as a test of one change to the State. `State.rules` applies them.
 // They call none of the code that the mutations decide with, so a slip there can't excuse itself.
 import server/saved_state { Tx }
+import ./correction_rules
 import ./records { Amended, Batch, Bottle, Comparison, Entry }
 import ./state { State }
 
@@ -95,8 +96,8 @@ pub fn samples_leave_orders_open(before: State, after: State) -> Bool {
 }
 
 // Whether the change is one that a chemist may make. Apart from bookings, which have their own
-// rules, only the amounts in bottles and batches move, and only by withdrawals and by undoing their
-// own.
+// rules, only the amounts in bottles and batches move, and only by withdrawals and by undoing or
+// correcting their own.
 pub fn is_chemists_work(before: State, after: State, tx: Tx) -> Bool {
   after.materials.all_changes(before.materials, (_, _, _) => false)
     and after.comparisons.all_changes(before.comparisons, (_, _, _) => false)
@@ -111,7 +112,8 @@ pub fn is_chemists_work(before: State, after: State, tx: Tx) -> Bool {
       entry => entry.reason,
       reason => match reason {
         :withdrawal => true
-        :undo(withdrawal_id) => before.log.get(withdrawal_id)?.by == tx.user_id
+        :undo(withdrawal_id) | :correction(withdrawal_id, _, _) =>
+          before.log.get(withdrawal_id)?.by == tx.user_id
         else => false
       },
     )
@@ -198,7 +200,12 @@ fn fits_reason(before: State, after: State, entry: Entry) -> Bool {
     :undo(withdrawal_id) => before.log.get(withdrawal_id) is some(undone)
       and undone.reason is :withdrawal
       and undone.bottle == entry.bottle
-      and undone.change == -entry.change
+      and entry.change == correction_rules.amount_of(before, withdrawal_id)
+    :correction(withdrawal_id, was, now) => before.log.get(withdrawal_id) is some(corrected)
+      and corrected.reason is :withdrawal
+      and corrected.bottle == entry.bottle
+      and was != now
+      and entry.change == was - now
     :comparison(comparison_id) => entry.change < 0
       and not before.comparisons.has(comparison_id)
       and after.comparisons.get(comparison_id) is some(comparison)
@@ -211,11 +218,12 @@ fn fits_reason(before: State, after: State, entry: Entry) -> Bool {
 }
 
 // What's free is worked out from these figures, so one that's far too large frees the held amount.
-// An undo only goes back to a figure that the bottle had, which an older build may have allowed.
+// An undo or a correction only puts back what the bottle had, which an older build may have
+// allowed.
 pub fn overfills_no_bottle(before: State, after: State) -> Bool {
   after.log.all_changes(before.log, (_, _, changed) => {
     entry = changed else return true
-    if entry.change <= 0 or entry.reason is :undo(_) { return true }
+    if entry.change <= 0 or entry.reason is :undo(_) | :correction(_, _, _) { return true }
     bottle = after.bottles.get(entry.bottle) else return false
     i128(bottle.left.units) * 100 <= i128(bottle.size.units) * 110
   })

@@ -5,10 +5,13 @@ import server/private_rows { Private }
 import server/saved_state
 import server/store { InMemory, Table }
 import ./booking_rules
+import ./correction_rules
 import ./indexes {
   AmendmentIndexes, BatchIndexes, BottleIndexes, ComparisonIndexes, EntryIndexes, MaterialIndexes,
 }
-import ./records { Amendment, Batch, Booking, Bottle, Comparison, Detail, Entry, Material, Release }
+import ./records {
+  Amendment, Batch, Booking, Bottle, Comparison, Detail, Entry, Material, Release, Taken,
+}
 import ./references
 import ./roles { Role }
 import ./rules
@@ -27,6 +30,9 @@ pub type State {
   pub comparisons: Table<Text, Comparison, InMemory, ComparisonIndexes> = Table(),
   pub log: Table<Text, Entry, InMemory, EntryIndexes> = Table(),
   pub amendments: Table<Text, Amendment, InMemory, AmendmentIndexes> = Table(),
+
+  // The withdrawals that have been corrected, by their ids in the log.
+  pub corrected: Table<Text, Taken> = Table(),
 
   // What each withdrawal was for, by its id in the log. These can name unpublished molecules.
   pub experiments: Table<Text, Private<Detail>> = Table(),
@@ -72,6 +78,7 @@ pub State is saved_state.Stored {
       comparisons: _,
       log: _,
       amendments: _,
+      corrected: _,
       experiments: _,
       bookings: _,
       purposes: _,
@@ -122,7 +129,7 @@ pub State is saved_state.Stored {
     proved require kept_old_batch
 
     kept_roles = tx.keeps_rule(
-      "a chemist can only book, withdraw, and undo their own withdrawals",
+      "a chemist can only book, withdraw, and undo or correct their own withdrawals",
       is_steward or rules.is_chemists_work(before, after, tx),
     )
     proved require kept_roles
@@ -164,7 +171,7 @@ pub State is saved_state.Stored {
     proved require kept_lines
 
     kept_sizes = tx.keeps_rule(
-      "nothing but an undo raises a bottle above 110% of its size",
+      "nothing but an undo or a correction raises a bottle above 110% of its size",
       rules.overfills_no_bottle(before, after),
     )
     proved require kept_sizes
@@ -174,6 +181,18 @@ pub State is saved_state.Stored {
       rules.undoes_only_what_stands(before, after),
     )
     proved require kept_undoing
+
+    kept_corrections = tx.keeps_rule(
+      "a withdrawal's amount changes only with a line for just that difference",
+      correction_rules.corrections_match_their_lines(before, after),
+    )
+    proved require kept_corrections
+
+    kept_correcting = tx.keeps_rule(
+      "a withdrawal isn't corrected once it's undone, or after a weighing",
+      correction_rules.corrects_only_what_stands(before, after),
+    )
+    proved require kept_correcting
 
     kept_pairs = tx.keeps_rule(
       "a comparison uses some of a waiting batch, and of the one in use",

@@ -380,7 +380,7 @@ test "a weighing that differs from the register says why" {
   expect broken_by_line("sam", 1, each(-100, 5), :weighing).contains("fits its bottle")
 }
 
-test "nothing but an undo raises a bottle above 110% of its size" {
+test "nothing but an undo or a correction raises a bottle above 110% of its size" {
   // Bottle 1's size is 210 mg, so it may have 231 mg. An older build may have given it far more.
   (left, change, reason, is_allowed): (Mg, Mg, Reason, Bool) = each(
     (200, 31, :weighing, true),
@@ -537,6 +537,80 @@ test "nothing leaves a bottle or a batch without a line in the log" {
   }).contains("a batch has the sum")
 }
 
+// ## Corrections
+
+// Saves the line and the row for a correction of "w", which was 10 mg.
+fn correct(edit db: State, edit tx: saved_state.Tx, amount: Mg, drawn: Drawn? = none) {
+  _ = ledger.post(edit db, edit tx, 1, 10 - amount, :correction("w", 10, amount))
+  db.corrected.put("w", Taken { amount, drawn, times_corrected: 1 })
+}
+
+test "only a withdrawal's chemist or a steward corrects it" {
+  expect broken_by(each("ann", "sam"), (db, tx) => correct(edit db, edit tx, 4)) == ""
+  expect broken_by("bo", (db, tx) => correct(edit db, edit tx, 4)).contains("a chemist can only")
+}
+
+test "a correction's line has the difference between its amounts, in the withdrawal's bottle" {
+  (bottle, change, reason): (Int, Mg, Reason) = each(
+    (1, 7, :correction("w", 10, 4)),
+    (2, 6, :correction("w", 10, 4)),
+    (1, 6, :correction("missing", 10, 4)),
+    (1, 0, :correction("w", 10, 10)),
+  )
+
+  expect broken_by_line("sam", bottle, change, reason).contains("fits its bottle")
+
+  var before = sample_state()
+  before.log.put("w", Entry { ..anns_withdrawal(), reason: :weighing })
+  expect broken_from(before, "sam", (db, tx) => correct(edit db, edit tx, 4))
+    .contains("fits its bottle")
+}
+
+test "a withdrawal's amount changes only with a line for just that difference" {
+  (lines, amount, times_corrected): (List<(Mg, Mg)>, Mg, Int) = each(
+    ([], 4, 1),
+    ([], 10, 1),
+    ([(10, 5)], 4, 1),
+    ([(11, 5)], 4, 1),
+    ([(10, 4), (10, 4)], 4, 1),
+    ([(10, 4)], 4, 0),
+  )
+
+  rule = "just that difference"
+  expect broken_by_line("ann", 1, 6, :correction("w", 10, 4)).contains(rule)
+  expect broken_by("ann", (db, tx) => {
+    for (was, now) in lines {
+      _ = ledger.post(edit db, edit tx, 1, was - now, :correction("w", was, now))
+    }
+
+    db.corrected.put("w", Taken { amount, drawn: none, times_corrected })
+  }).contains(rule)
+}
+
+test "a corrected withdrawal keeps its latest amount, which is what an undo puts back" {
+  var before = sample_state()
+  before.corrected.put("w", Taken { amount: 4, drawn: none, times_corrected: 1 })
+  expect broken_from(before, "sam", (db, _) => db.corrected.remove("w"))
+    .contains("just that difference")
+
+  change: Mg = each(4, 10)
+  broken = broken_from(before, "ann", (db, tx) => {
+    _ = ledger.post(edit db, edit tx, 1, change, :undo("w"))
+  })
+
+  expect if change == 4 { broken == "" } else { broken.contains("fits its bottle") }
+}
+
+test "a withdrawal isn't corrected once it's undone, or after its bottle has been weighed" {
+  (id, reason, is_allowed): (Str, Reason, Bool) =
+    each(("x", :undo("w"), false), ("x", :weighing, false), ("v", :weighing, true))
+
+  var before = sample_state()
+  before.log.put(id, Entry { ..anns_withdrawal(), reason })
+  broken = broken_from(before, "ann", (db, tx) => correct(edit db, edit tx, 4))
+  expect if is_allowed { broken == "" } else { broken.contains("isn't corrected once") }
+}
+
 // ## Bookings
 
 fn booking(owner: Str, left: Mg, id: Str = "") -> Booking {
@@ -616,6 +690,16 @@ test "a steward's undo gives a booking back just what came out of it" {
   })
 
   expect if left == 24 { broken == "" } else { broken.contains(own_bookings) }
+}
+
+test "a steward's correction gives a booking back just what's no longer out of it" {
+  left: Mg = each(20.99, 21, 27)
+  broken = broken_from(booked_state(), "sam", (db, tx) => {
+    db.bookings.put("old", [booking("ann", left), booking("bo", 20)])
+    correct(edit db, edit tx, 3, drawn: Drawn { booking_id: "ann", amount: 3 })
+  })
+
+  expect if left == 21 { broken == "" } else { broken.contains(own_bookings) }
 }
 
 test "only a steward releases someone else's booking, and that's recorded in their name" {

@@ -18,7 +18,8 @@ pub fn daily(db: State, material_id: Str, now: Moment) -> List<Stock> {
     entry = row.value()
     age = days_since(entry.at, now)
     if age >= window_days { break }
-    if not ledger.is_undone(db, row.key()) { totals[window_days - 1 - age] -= entry.change }
+    if ledger.is_undone(db, row.key()) { continue }
+    totals[window_days - 1 - age] += ledger.taken(db, row.key(), entry).amount
   }
 
   totals

@@ -2,15 +2,16 @@
 import calls
 import server/backend { Tx, User }
 import server/private_rows { Private }
-import ../share/amounts { Amount, Stock, describe }
+import ../share/amounts { Amount, Reading, Stock, describe }
 import ../share/holding
 import ./access
 import ./account
 import ./booking_rules
+import ./correction_rules
 import ./covering
 import ./inventory { ShownBatch }
 import ./ledger
-import ./records { Booking, Detail, Drawn, Material }
+import ./records { Booking, Detail, Drawn, Material, Taken }
 import ./state { State }
 
 export mutation record(
@@ -34,18 +35,64 @@ export mutation record(
   if not experiment.is_blank() { db.experiments.insert(id, Private(tx.user_id, experiment)) }
 }
 
-// For a withdrawal that was recorded by mistake. Its line stays, and a new one puts the amount
-// back. A line never changes, so its id is enough to say what the user saw.
+// For a withdrawal that was recorded by mistake. Its lines stay, and a new one puts its latest
+// amount back.
 export mutation undo(user: User, edit db: State, edit tx: Tx, id: Text) {
   claim if succeeds {
-    (old db).log.row(id) is some(taken) and has_moved(old db, db, taken.bottle, -taken.change.units)
+    (old db).log.row(id) is some(line)
+      and has_moved(old db, db, line.bottle, correction_rules.amount_of(old db, id).units)
   }
 
   line = access.entry(db, id)
-  if access.undo_refusal(db, user, id, line) is some(reason) { fail calls.forbidden(reason) }
-  _ = ledger.post(edit db, edit tx, line.bottle, -line.change, :undo(id))
+  if access.refusal_of(:undo, db, user, id, line) is some(reason) { fail calls.forbidden(reason) }
+  taken = ledger.taken(db, id, line)
+  _ = ledger.post(edit db, edit tx, line.bottle, taken.amount, :undo(id))
+  if taken.drawn is some(drawn) { give_back(edit db, tx.now, line.bottle, drawn) }
+}
 
-  if line.drawn is some(drawn) { give_back(edit db, tx.now, line.bottle, drawn) }
+// For a withdrawal whose amount was mistyped. Its line stays, and a new one moves the difference.
+// `times_corrected` is how many corrections it had when the user opened the form.
+export mutation correct(
+  user: User,
+  edit db: State,
+  edit tx: Tx,
+  id: Text,
+  times_corrected: Int,
+  amount: Reading,
+) {
+  line = access.entry(db, id)
+  if access.refusal_of(:correction, db, user, id, line) is some(reason) {
+    fail calls.forbidden(reason)
+  }
+
+  was = ledger.taken(db, id, line)
+  if was.times_corrected != times_corrected {
+    fail calls.invalid(
+      "This withdrawal has been corrected since you opened this form, and is now {describe(was.amount)}. If that's still wrong, open the form again."
+    )
+  }
+
+  if amount == 0 {
+    fail calls.invalid("If nothing was taken, undo the withdrawal instead.", field: "amount")
+  }
+
+  if amount == was.amount {
+    fail calls.invalid("It's already recorded as {describe(amount)}.", field: "amount")
+  }
+
+  if amount > was.amount {
+    fail calls.invalid("It can only be lowered.", field: "amount")
+  }
+
+  var drawn = was.drawn
+  if was.drawn is some(out) and out.amount > amount {
+    give_back(edit db, tx.now, line.bottle, Drawn { ..out, amount: out.amount - amount })
+    drawn = Drawn { ..out, amount }
+  }
+
+  change = was.amount - amount
+  _ = ledger.post(edit db, edit tx, line.bottle, change, :correction(id, was.amount, amount))
+  db.corrected.put(id, Taken { amount, drawn, times_corrected: times_corrected + 1 })
 }
 
 // Refuses more than the person may take from the bottle. Otherwise it takes as much of the amount

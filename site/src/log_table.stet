@@ -69,7 +69,8 @@ view UndoButton(line: Line) {
 
 table label_of(kind: Kind) -> Str {
   :withdrawal => "Withdrawal"
-  :undo       => "Correction"
+  :correction => "Correction"
+  :undo       => "Undo"
   :delivery   => "Delivery"
   :comparison => "Comparison"
   :weighing   => "Weighing"
