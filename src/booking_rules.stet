@@ -58,35 +58,52 @@ pub spec fn spares_batch(
   )
 }
 
-// This is the harm that a booking is meant to prevent, however the change came about.
+// This is the harm that a booking is meant to prevent, however the change came about. A correction
+// counts as its withdrawal's chemist's, so a steward who makes one keeps their own cover too.
 pub fn spares_others_cover(before: State, after: State, tx: Tx) -> Bool {
   after.log.all_changes(before.log, (_, _, changed) => {
     entry = changed else return true
-    entry.reason is not :withdrawal or keeps_covers(before, after, tx, entry.batch_id)
+    match entry.reason {
+      :withdrawal => keeps_covers(before, after, tx.user_id, tx.now, entry.batch_id)
+      :correction(id, _, _) => {
+        line = before.log.get(id) else return true
+        keeps_covers(before, after, line.by, tx.now, entry.batch_id)
+      }
+      else => true
+    }
   })
     and after.bookings.all_changes(before.bookings, (batch_id, _, changed) => {
-      // The rule below judges a release.
+      // The rule below judges a release, and the lines above a correction.
       is_release = (changed?.size else 0) < standing(before, batch_id, tx.now).size
-      is_release or keeps_covers(before, after, tx, batch_id)
+      is_release
+        or adds_correction(before, after, batch_id)
+        or keeps_covers(before, after, tx.user_id, tx.now, batch_id)
     })
 }
 
-fn keeps_covers(before: State, after: State, tx: Tx, batch_id: Str) -> Bool {
-  claim result == spares_batch(before, after, tx.user_id, tx.now, batch_id)
+fn adds_correction(before: State, after: State, batch_id: Str) -> Bool {
+  not after.log.all_changes(before.log, (_, _, changed) => {
+    entry = changed else return true
+    entry.reason is not :correction(_, _, _) or entry.batch_id != batch_id
+  })
+}
 
-  (was, now) = (standing(before, batch_id, tx.now), standing(after, batch_id, tx.now))
+fn keeps_covers(before: State, after: State, user_id: Str, at: Moment, batch_id: Str) -> Bool {
+  claim result == spares_batch(before, after, user_id, at, batch_id)
+
+  (was, now) = (standing(before, batch_id, at), standing(after, batch_id, at))
   if now.size < was.size { return false }
   var had = unheld(before, batch_id), has = unheld(after, batch_id)
   for position, booking in was {
     invariant had == unheld(before, batch_id) - total(was[..position])
     invariant has == unheld(after, batch_id) - total(now[..position])
     invariant every i in 0..position {
-      was[i].owner == tx.user_id
+      was[i].owner == user_id
         or cover_at(unheld(after, batch_id), now, i) >= cover_at(unheld(before, batch_id), was, i)
     }
 
     is_reduced = max(0, min(now[position].left.units, has)) < min(booking.left.units, had)
-    if is_reduced and booking.owner != tx.user_id { return false }
+    if is_reduced and booking.owner != user_id { return false }
     had -= booking.left.units
     has -= now[position].left.units
   }
@@ -123,18 +140,20 @@ fn may_become(before: State, after: State, tx: Tx, was: Booking, now: Booking) -
   now == was
     or was.owner == tx.user_id
     or (now.lapses_at == was.lapses_at
-      and gives_back(before, after, was.id, now.left.units - was.left.units))
+      and is_moved_by_line(before, after, was, now.left.units - was.left.units))
 }
 
-// Whether this change undoes a withdrawal that had just this much out of the booking, or corrects
-// one so that it has this much less out of it.
-pub fn gives_back(before: State, after: State, booking_id: Str, units: Int) -> Bool {
+// Whether this change undoes or corrects a withdrawal so that it has just this much less out of the
+// booking. It may only have more out of its own chemist's.
+fn is_moved_by_line(before: State, after: State, booking: Booking, units: Int) -> Bool {
   not after.log.all_changes(before.log, (_, _, changed) => {
     entry = changed else return true
-    units != match entry.reason {
-      :undo(id) => out_of(before, id, booking_id)
-      :correction(id, _, _) => out_of(before, id, booking_id) - out_of(after, id, booking_id)
-      else => return true
+    match entry.reason {
+      :undo(id) => out_of(before, id, booking.id) != units
+      :correction(id, _, _) => out_of(before, id, booking.id) - out_of(after, id, booking.id)
+          != units
+        or (units < 0 and before.log.get(id)?.by != booking.owner)
+      else => true
     }
   })
 }

@@ -1,11 +1,12 @@
 // Different calls on one bottle, sent together. Whichever is saved first, the result has to be what
 // that order would have given. Where one person will do, only the admin signs in, so that there's
 // time to try many orders.
-import calls { Edit }
+import calls { Edit, ExportCall }
 import tasks
 import server/scenarios
+import ../share/amounts { Mg }
 import ./account { signed_in }
-import ./lab { Lab, bottles, lines_for, lot, named, plan_for, taking, weighing }
+import ./lab { Lab, bottles, correcting, lines_for, lot, named, plan_for, taking, weighing }
 import ./main { play }
 import ./people { invited }
 import ./records { Plan }
@@ -82,6 +83,42 @@ test "an undo that races a weighing never counts the amount twice" {
       )
       expect is_undone != is_weighed
         and lab.shown().in_use.left == if is_undone { 500 } else { 499 }
+    })
+  })
+}
+
+test "a higher amount isn't saved along with another correction, or a withdrawal that needs it" {
+  play(() => {
+    lab = admins_lab()
+    lab.ann.send(taking(40))
+    raising = correcting(lab.withdrawal(), 200)
+    (other, left): (ExportCall<()>, Mg) =
+      each((correcting(lab.withdrawal(), 30), 470), (taking(151), 309))
+    simulate(only: [], () => {
+      (first, second) =
+        race(() => lab.ann.post_call(raising).status(), () => lab.sam.post_call(other).status())
+      expect first != second and lab.shown().in_use.left == if first { 300 } else { left }
+    })
+  })
+}
+
+test "a correction that races an undo or a weighing never counts the difference twice" {
+  play(() => {
+    lab = admins_lab()
+    lab.ann.send(taking(40))
+    (lowering, undoing) =
+      (correcting(lab.withdrawal(), 4), Server.withdrawals.undo(lab.withdrawal().id))
+    is_undo = each(true, false)
+    other = if is_undo { undoing } else { weighing(460, found: 495) }
+    simulate(only: [], () => {
+      (first, second) =
+        race(() => lab.ann.post_call(lowering).status(), () => lab.sam.post_call(other).status())
+      left = lab.shown().in_use.left
+      if is_undo {
+        expect second and left == 500
+      } else {
+        expect first != second and left == if first { 496 } else { 495 }
+      }
     })
   })
 }

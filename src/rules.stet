@@ -5,10 +5,15 @@ import ./correction_rules
 import ./records { Amended, Batch, Bottle, Comparison, Entry }
 import ./state { State }
 
+// A correction to a higher amount faces the same rules as a withdrawal.
+fn takes_for_experiment(entry: Entry) -> Bool {
+  entry.reason is :withdrawal or (entry.reason is :correction(_, _, _) and entry.change < 0)
+}
+
 pub fn spares_held_amount(before: State, after: State) -> Bool {
   after.log.all_changes(before.log, (_, _, changed) => {
     entry = changed else return true
-    if entry.reason is not :withdrawal { return true }
+    if not takes_for_experiment(entry) { return true }
     batch = after.batches.get(entry.batch_id) else return false
     material = after.materials.get(batch.material_id) else return false
     material.batch_in_use != entry.batch_id or batch.left >= material.plan.held
@@ -18,7 +23,7 @@ pub fn spares_held_amount(before: State, after: State) -> Bool {
 pub fn uses_approved_batches(before: State, after: State) -> Bool {
   after.log.all_changes(before.log, (_, _, changed) => {
     entry = changed else return true
-    entry.reason is not :withdrawal
+    not takes_for_experiment(entry)
       or (before.batches.get(entry.batch_id) is some(batch)
         and batch.status is :baseline | :passed(_))
   })

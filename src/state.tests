@@ -550,6 +550,17 @@ test "only a withdrawal's chemist or a steward corrects it" {
   expect broken_by("bo", (db, tx) => correct(edit db, edit tx, 4)).contains("a chemist can only")
 }
 
+test "a higher amount never cuts into the held amount, or uses a batch that isn't approved" {
+  who = each("ann", "sam")
+  expect broken_by(who, (db, tx) => correct(edit db, edit tx, 60)) == ""
+  expect broken_by(who, (db, tx) => correct(edit db, edit tx, 60.01)).contains("never cuts into")
+
+  var before = sample_state()
+  set_status(edit before, "old", :rejected)
+  expect broken_from(before, who, (db, tx) => correct(edit db, edit tx, 11))
+    .contains("only approved batches")
+}
+
 test "a correction's line has the difference between its amounts, in the withdrawal's bottle" {
   (bottle, change, reason): (Int, Mg, Reason) = each(
     (1, 7, :correction("w", 10, 4)),
@@ -700,6 +711,28 @@ test "a steward's correction gives a booking back just what's no longer out of i
   })
 
   expect if left == 21 { broken == "" } else { broken.contains(own_bookings) }
+}
+
+test "a higher amount reduces only what its chemist's booking covers, whoever enters it" {
+  other = each("bo", "sam")
+  (amount, is_allowed): (Mg, Bool) = each((40, true), (40.01, false))
+  var before = booked_state()
+  before.bookings.put("old", [booking("ann", 20), booking(other, 20)])
+  broken = broken_from(before, each("ann", "sam"), (db, tx) => {
+    db.bookings.put("old", [booking("ann", 0), booking(other, 20)])
+    correct(edit db, edit tx, amount, drawn: Drawn { booking_id: "ann", amount: 24 })
+  })
+
+  expect if is_allowed { broken == "" } else { broken.contains("reduces what someone else's") }
+}
+
+test "a higher amount doesn't come out of someone else's booking, even a part that's short" {
+  var before = booked_state()
+  before.bookings.put("old", [booking("ann", 20), booking("bo", 100)])
+  expect broken_from(before, "sam", (db, tx) => {
+    db.bookings.put("old", [booking("ann", 15), booking("bo", 95)])
+    correct(edit db, edit tx, 15, drawn: Drawn { booking_id: "bo", amount: 5 })
+  }).contains(own_bookings)
 }
 
 test "only a steward releases someone else's booking, and that's recorded in their name" {

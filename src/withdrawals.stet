@@ -80,12 +80,20 @@ export mutation correct(
     fail calls.invalid("It's already recorded as {describe(amount)}.", field: "amount")
   }
 
-  if amount > was.amount {
-    fail calls.invalid("It can only be lowered.", field: "amount")
-  }
-
   var drawn = was.drawn
-  if was.drawn is some(out) and out.amount > amount {
+  if amount > was.amount {
+    more = amount - was.amount
+    if draw(edit db, line.by, tx.now, line.bottle, more, on_top_of: was.amount) is some(extra) {
+      // If this is another booking than before, that one has ended, and is owed nothing.
+      earlier = if was.drawn is some(out) and out.booking_id == extra.booking_id {
+        out.amount
+      } else {
+        0
+      }
+
+      drawn = Drawn { ..extra, amount: earlier + extra.amount }
+    }
+  } else if was.drawn is some(out) and out.amount > amount {
     give_back(edit db, tx.now, line.bottle, Drawn { ..out, amount: out.amount - amount })
     drawn = Drawn { ..out, amount }
   }
@@ -96,8 +104,16 @@ export mutation correct(
 }
 
 // Refuses more than the person may take from the bottle. Otherwise it takes as much of the amount
-// as it can out of their booking, and the caller posts the line.
-fn draw(edit db: State, person_id: Str, now: Moment, bottle: Int, amount: Amount) -> Drawn? {
+// as it can out of their booking, and the caller posts the line. `on_top_of` is what a withdrawal
+// that's being corrected has already.
+fn draw(
+  edit db: State,
+  person_id: Str,
+  now: Moment,
+  bottle: Int,
+  amount: Amount,
+  on_top_of: Amount? = none,
+) -> Drawn? {
   source = access.bottle(db, bottle)
   batch = access.batch(db, source.batch_id)
   material = access.material(db, batch.material_id)
@@ -113,15 +129,26 @@ fn draw(edit db: State, person_id: Str, now: Moment, bottle: Int, amount: Amount
     0
   }
 
-  limit = covered + covering.free(usable, bookings)
+  free = covering.free(usable, bookings)
+  limit = covered + free
   if amount > min(limit, source.left) {
-    reason: Text = if source.left <= limit {
+    why: Text = if source.left <= limit {
       "This bottle has only {describe(source.left)}."
     } else {
-      refusal(db, person_id, limit, material.plan.held, usable, bookings)
+      obstacles(db, person_id, material.plan.held, usable, bookings)
     }
 
-    fail calls.invalid(reason, field: "amount")
+    refusal = if on_top_of is some(taken) {
+      "This withdrawal can be at most {describe(taken + min(limit, source.left))}. {why}"
+    } else if source.left <= limit or usable == 0 {
+      why
+    } else if free == usable {
+      "Only {describe(limit)} is free. {why}"
+    } else {
+      "You can take only {describe(limit)}. {why}"
+    }
+
+    fail calls.invalid(refusal, field: "amount")
   }
 
   if covered == 0 { return none }
@@ -197,15 +224,8 @@ spec fn has_moved(before: State, after: State, number: Int, units: Int) -> Bool 
     and after.bottles.row(number)?.left.units == was.left.units + units
 }
 
-// Why so much can't be taken, where the bottle isn't the reason. `limit` is what may be.
-fn refusal(
-  db: State,
-  person_id: Str,
-  limit: Stock,
-  held: Amount,
-  usable: Stock,
-  bookings: [Booking],
-) -> Text {
+// What keeps the person from the rest of a batch.
+fn obstacles(db: State, person_id: Str, held: Amount, usable: Stock, bookings: [Booking]) -> Text {
   if usable == 0 {
     return "All that's left of this batch is held for the comparison."
   }
@@ -221,9 +241,5 @@ fn refusal(
     reasons.push("The other {describe(held)} is held for the comparison.")
   }
 
-  if covering.free(usable, bookings) == usable {
-    "Only {describe(limit)} is free. {reasons.join(" ")}"
-  } else {
-    "You can take only {describe(limit)}. {reasons.join(" ")}"
-  }
+  reasons.join(" ")
 }
