@@ -16,6 +16,9 @@ import ./state { State }
 
 pub type Kind = withdrawal | correction | undo | delivery | comparison | weighing | sent_back
 
+// What a correction did, and to whose withdrawal.
+pub data Correction { was: Mg, now: Mg, chemist: Text, taken_at: Moment }
+
 pub data Line {
   key id: Text,
   at: Moment,
@@ -27,6 +30,8 @@ pub data Line {
   change: Mg,
   person: Text,
   note: Text,
+  correction: Correction?,  // on a correction's line
+  corrected_to: Mg?,        // on the line of a withdrawal that has been corrected
   times_corrected: Int,
   is_undone: Bool,
   may_undo: Bool,  // or correct
@@ -58,17 +63,26 @@ pub fn as_sheet(db: State, user: User) -> csv.Writer {
 }
 
 fn sheet_of(lines: [Line]) -> csv.Writer {
-  var sheet =
-    csv.Writer.for_people(',', [:words, :words, :codes, :general, :words, :general, :words, :words])
+  var sheet = csv.Writer.for_people(',', [
+    :words, :words, :codes, :general, :words, :general, :words, :words, :general, :general, :words,
+    :words,
+  ])
   sheet.write_row([
     "Time (UTC)", "Material", "Lot", "Bottle", "What", "Change (mg)", "Who", "Experiment or note",
+    "Old amount (mg)", "New amount (mg)", "Taken by", "Taken at (UTC)",
   ])
   for shown in lines {
     Line { at, material, lot, bottle, kind, change, person, note, .. } = shown
-    sheet.write_row(["{at}", material, lot, "{bottle}", kind.name, "{change}", person, note])
+    cells: List<Text> = ["{at}", material, lot, "{bottle}", kind.name, "{change}", person, note]
+    sheet.write_row(cells + correction_cells(shown.correction))
   }
 
   sheet
+}
+
+fn correction_cells(correction: Correction?) -> List<Text> {
+  Correction { was, now, chemist, taken_at } = correction else return ["", "", "", ""]
+  ["{was}", "{now}", chemist, "{taken_at}"]
 }
 
 // With no kinds, it has lines of every kind.
@@ -101,7 +115,8 @@ fn only_marked(ids: [Text], marks: [Bool]) -> List<Text> {
 
 // This searches a line as it's shown, so it can't find what the user may not read.
 fn mentions(shown: Line, terms: [Text]) -> Bool {
-  text = "{shown.material} {shown.lot} {shown.person} {shown.note}"
+  text =
+    "{shown.material} {shown.lot} {shown.person} {shown.note} {shown.correction?.chemist else ""}"
   bottle = "bottle {shown.bottle}"
   terms.all(term => term == bottle or text_search.contains(text, term))
 }
@@ -110,6 +125,7 @@ fn line(db: State, user: User, id: Str) -> Line {
   entry = db.log.get(id) else panic("the id came from the log")
   material = db.materials.get(entry.material_id) else panic("a line's material exists")
   batch = db.batches.get(entry.batch_id) else panic("a line's batch exists")
+  corrected = db.corrected.get(id)
   Line {
     id,
     at: entry.at,
@@ -121,10 +137,18 @@ fn line(db: State, user: User, id: Str) -> Line {
     change: entry.change,
     person: account.name_of(db, entry.by),
     note: note_for(db, user, id, entry),
-    times_corrected: db.corrected.get(id)?.times_corrected else 0,
+    correction: correction_of(db, entry),
+    corrected_to: corrected?.amount,
+    times_corrected: corrected?.times_corrected else 0,
     is_undone: ledger.is_undone(db, id),
     may_undo: access.refusal_of(:undo, db, user, id, entry) is none,
   }
+}
+
+fn correction_of(db: State, entry: Entry) -> Correction? {
+  :correction(withdrawal_id, was, now) = entry.reason else return none
+  withdrawal = db.log.get(withdrawal_id) else panic("a correction's withdrawal exists")
+  Correction { was, now, chemist: account.name_of(db, withdrawal.by), taken_at: withdrawal.at }
 }
 
 fn note_for(db: State, user: User, id: Str, entry: Entry) -> Text {

@@ -1,8 +1,9 @@
+import csv
 import tasks
 import test_tabs { css }
-import server/scenarios { anonymous, wait }
+import server/scenarios { anonymous, kill, start, wait }
 import server/two_worlds
-import ./lab { bottles, lines_for, lot, open_lab, plan_for, taking, weighing }
+import ./lab { bottles, correcting, lines_for, lot, open_lab, plan_for, taking, weighing }
 import ./main { play }
 import ./materials
 import ./withdrawals
@@ -107,7 +108,58 @@ test "the spreadsheet has what its reader may see, and no formulas" {
   })
 }
 
+test "the spreadsheet has a correction's amounts, who made it and when, and whose withdrawal it was" {
+  play(() => {
+    lab = open_lab()
+    lab.ann.send(taking(200, experiment: "EML-17"))
+    wait(1h)
+    lab.sam.send(correcting(lab.withdrawal(), 20))
+    [correction, withdrawal, ..] = lines_for(lab.bo) else panic("it has both")
+    expect correction.at - withdrawal.at >= 1h
+
+    rows = csv.rows(lab.bo.get("/log.csv").body.utf8_lossy(), ',')
+    expect rows[0][8..] == ["Old amount (mg)", "New amount (mg)", "Taken by", "Taken at (UTC)"]
+    expect rows[2][4..] == ["withdrawal", "-200.00", "Ann", "", "", "", "", ""]
+    expect rows[3][0] == "{correction.at}"
+    expect rows[3][4..]
+      == ["correction", "180.00", "Sam", "", "200.00", "20.00", "Ann", "{withdrawal.at}"]
+  })
+}
+
 // ## Through the page
+
+test "the log shows each correction, and marks the withdrawal with its latest amount"
+    with test_tabs {
+  play(() => {
+    lab = open_lab()
+    lab.ann.send(taking(200, experiment: "EML-17"))
+    lab.ann.send(correcting(lab.withdrawal(), 20))
+    wait(1h)
+    lab.sam.send(correcting(lab.withdrawal(), 25))
+    if each(false, true) {
+      kill()
+      start([])
+    }
+
+    (tab, bottle) = (lab.bo.open_tab("/log"), "TPBi Lot A1 · Bottle 1")
+    (first, later) = ("Mar 1, 2027, 9:00 AM", "Mar 1, 2027, 10:00 AM")
+    expect tab.texts(css("tbody tr"))[..3] == [
+      "{bottle} −5 mg Correction From 20 mg to 25 mg Taken by Ann on {first} Sam {later}",
+      "{bottle} +180 mg Correction From 200 mg to 20 mg Taken by Ann on {first} Ann {first}",
+      "{bottle} −200 mg Withdrawal Now 25 mg Ann {first}",
+    ]
+
+    tab.type("Search", "ann")
+    wait(1s)
+    expect tab.texts(css(".change")) == ["−5 mg", "+180 mg", "−200 mg"]
+
+    anns = lab.ann.open_tab("/log")
+    anns.click("Undo 25 mg of TPBi")
+    anns.click("Undo it")
+    expect anns.texts(css("tbody td"))[1..3] == ["+25 mg", "Undo"]
+    expect anns.texts(css("tbody .badge")) == ["Undone"]
+  })
+}
 
 test "a chemist finds their mistake in the log, and undoes it" with test_tabs {
   play(() => {

@@ -43,9 +43,20 @@ view Cell(line: Line, field: Str) {
     "change" => <span class="change" class.undone={line.is_undone}>{signed(line)}</span>
     "kind" => <span>
       {label_of(line.kind)}
-      if line.is_undone { " " <span class="badge">"Undone"</span> }
+      if line.is_undone {
+        " " <span class="badge">"Undone"</span>
+      } else if line.corrected_to is some(amount) {
+        " " <span class="badge">"Now {mg(amount)}"</span>
+      }
     </span>
-    "note" => "{line.note}"
+    "note" => if line.correction is some(it) {
+      <div class="two-lines">
+        "From {mg(it.was)} to {mg(it.now)}"
+        <small>"Taken by {it.chemist} on {locale.date_time(it.taken_at)}"</small>
+      </div>
+    } else {
+      "{line.note}"
+    }
     "person" => "{line.person}"
     "at" => <span class="muted">{locale.date_time(line.at)}</span>
     else => if line.may_undo { <UndoButton line={line}/> }
@@ -53,12 +64,12 @@ view Cell(line: Line, field: Str) {
 }
 
 view UndoButton(line: Line) {
-  live what = "{mg(-line.change)} of {line.material}"
+  live what = "{mg(line.corrected_to else -line.change)} of {line.material}"
 
   action undo() {
     skip if running
 
-    detail = "This is for a mistake in the register. Bottle {line.bottle} gets the amount back, and both lines stay in the log."
+    detail = "This is for a mistake in the register. Bottle {line.bottle} gets the amount back, and the withdrawal stays in the log."
     if await dialog.confirm("Undo taking {@what}?", detail, accept: "Undo it") {
       await Server.withdrawals.undo(line.id)
     }
