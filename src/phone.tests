@@ -5,7 +5,7 @@ import server/scenarios { wait }
 import ./account { signed_in }
 import ./bookings
 import ./deliveries { Bottles }
-import ./lab { Lab, booking_of, bottles, open_lab, plan_for, taking }
+import ./lab { Lab, booking_of, bottles, correcting, open_lab, plan_for, taking }
 import ./main { play }
 import ./materials
 import ./people { invited_as }
@@ -67,7 +67,8 @@ fn widest_lab() -> Lab {
   relabeling = Edit.of(widest_lot("X"), widest_lot("C"))
   _ = steward.send(Server.deliveries.correct_lot(lab.batch(widest("X")).id, relabeling))
   steward.send(lab.comparing(widest("B"), :passed, [(1, 9), (2, 300)], findings: widest("f")))
-  steward.send(taking(490, experiment: widest("e")))
+  steward.send(taking(49, experiment: widest("e")))
+  steward.send(correcting(lab.withdrawal(), 490))
 
   archived = steward.send(Server.materials.add(plan_for(widest("a")), widest_lot("A"), delivery))
   steward.send(Server.materials.set_archived(archived, true))
@@ -116,6 +117,7 @@ test "the widest names fit every form, question and refusal on a phone" {
       ["Change lot {waiting}", "Send back"],
       ["Change bottle 3", "Weigh it"],
       ["Change bottle 3", "Move it"],
+      ["Correct 490 mg of {widest("m")}"],
       ["Undo 490 mg of {widest("m")}"],
     ]
 

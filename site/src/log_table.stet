@@ -1,22 +1,25 @@
-// A page of the log, with a button to undo each withdrawal that the user may.
+// A page of the log, with buttons to correct or undo each withdrawal that the user may.
 import locale
 import extra/data_table { DataTable, FilterOption, Query, ServerPage, actions_column, column }
 import widgets/dialog
 import ../../src/log { Kind, Line }
 import ../../src/withdrawals
+import ./correction_dialog { CorrectionDialog, present_amount }
 import ./words { mg }
 
 // `found` is the server's last answer, which may still be to an earlier query.
 pub view LogTable(found: ServerPage<Line>?, query: Query, on.query: Query) {
+  // The form outlasts its row, which newer lines may push off this page while someone types.
+  var correcting: Line? = none
   live kinds = Kind.all.map(kind => FilterOption { value: kind.name, label: label_of(kind) })
   live columns = [
     column("material", "Material", sortable: false, cell_class: "wrap"),
     column("change", "Change", sortable: false, cell_class: "card-top"),
-    column("kind", "What", sortable: false, options: @kinds),
+    column("kind", "What", sortable: false, options: @kinds, cell_class: "wrap"),
     column("note", "Experiment or note", sortable: false, cell_class: "wrap"),
     column("person", "Who", sortable: false, cell_class: "wrap"),
-    column("at", "When"),
-    actions_column("Undo", width: 80),
+    column("at", "When", cell_class: "wrap"),
+    actions_column("Correct or undo", width: 80),
   ]
   live table = data_table.table(
     found?.rows,
@@ -30,18 +33,27 @@ pub view LogTable(found: ServerPage<Line>?, query: Query, on.query: Query) {
   )
 
   <DataTable table={@table} label="Log" empty="Nothing has been recorded yet.">
-    view cell(line, field) { <Cell line={line} field={field}/> }
+    view cell(line, field) {
+      <Cell line={line} field={field} on.correct={@correcting = line}/>
+    }
   </DataTable>
+  if @correcting is some(opened) {
+    <CorrectionDialog
+      key={opened.id}
+      line={found?.rows.first_where(it => it.id == opened.id) else opened}
+      on.close={@correcting = none}
+    />
+  }
 }
 
-view Cell(line: Line, field: Str) {
+view Cell(line: Line, field: Str, on.correct) {
   match field {
     "material" => <div class="two-lines">
       <a href="/materials/{line.material_id}">{line.material}</a>
       <small>"Lot {line.lot} · Bottle {line.bottle}"</small>
     </div>
     "change" => <span class="change" class.undone={line.is_undone}>{signed(line)}</span>
-    "kind" => <span>
+    "kind" => <span class="kind">
       {label_of(line.kind)}
       if line.is_undone {
         " " <span class="badge">"Undone"</span>
@@ -59,12 +71,12 @@ view Cell(line: Line, field: Str) {
     }
     "person" => "{line.person}"
     "at" => <span class="muted">{locale.date_time(line.at)}</span>
-    else => if line.may_undo { <UndoButton line={line}/> }
+    else => if line.may_undo { <Remedies line={line} on.correct={on.correct()}/> }
   }
 }
 
-view UndoButton(line: Line) {
-  live what = "{mg(line.corrected_to else -line.change)} of {line.material}"
+view Remedies(line: Line, on.correct) {
+  live what = "{mg(present_amount(line))} of {line.material}"
 
   action undo() {
     skip if running
@@ -75,7 +87,12 @@ view UndoButton(line: Line) {
     }
   }
 
-  <button class="ghost small" aria-label="Undo {@what}" on.click={undo()}>"Undo"</button>
+  <div class="remedies">
+    <button class="ghost small" aria-label="Correct {@what}" on.click={on.correct()}>
+      "Correct"
+    </button>
+    <button class="ghost small" aria-label="Undo {@what}" on.click={undo()}>"Undo"</button>
+  </div>
 }
 
 table label_of(kind: Kind) -> Str {
