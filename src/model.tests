@@ -11,7 +11,7 @@ import ./booking_lists
 import ./bookings { BookedDays, Terms }
 import ./comparisons { Pairing, Portion }
 import ./inventory { ShownBatch, ShownMaterial }
-import ./lab { bottles, lot, named, open_lab, plan_for, taking, terms, weighing }
+import ./lab { bottles, correcting, lot, named, open_lab, plan_for, taking, terms, weighing }
 import ./log { Line }
 import ./main { play }
 import ./plain_lab { Person, PlainBatch, PlainBooking, PlainLab, PlainMaterial }
@@ -37,6 +37,7 @@ type Amending = change(Dose?) | renew(BookedDays) | release
 type Step =
   | withdraw(Person, Pick, Dose)
   | undo(Person, Pick)
+  | correct(Person, Pick, Dose?)
   | book(Person, Pick, Dose, BookedDays)
   | amend(Person, Pick, Amending)
   | weigh(Pick, Dose?)
@@ -117,6 +118,7 @@ fn World.take_step(edit self, step: Step) -> Bool {
   match step {
     :withdraw(person, pick, dose) => return @withdraw(person, picked(pick, bottle_count), dose)
     :undo(person, pick) => return @undo(person, picked(pick, @model.lines.size))
+    :correct(person, pick, dose) => return @correct(person, pick, dose)
     :book(person, pick, dose, days) => return @book(person, picked(pick, batches), dose, days)
     :amend(person, pick, amending) => {
       count = @model.bookings.size
@@ -156,12 +158,29 @@ fn World.withdraw(edit self, person: Person, bottle: Int, dose: Dose) -> Bool {
 fn World.undo(edit self, person: Person, at: Int) -> Bool {
   call = Server.withdrawals.undo(@newest_lines(person, none)[@model.lines.size - 1 - at].id)
   if not @attempt(call, @model.may_undo(person, at), person: person, refusal: 403) { return false }
-  @model.lines[at].is_undone = true
-  @model.write(@model.lines[at].bottle, -@model.lines[at].change, :undo, person: person)
-  if copy @model.lines[at].drawn is some((booking, amount)) and @model.stands(booking) {
-    @model.bookings[booking].left += amount
+  @model.undo(at, person)
+  true
+}
+
+// This picks among the withdrawals in the newest lines, if there are any.
+fn World.correct(edit self, person: Person, pick: Pick, dose: Dose?) -> Bool {
+  shown = @newest_lines(person, none)
+  withdrawals = shown.filter(it => it.kind is :withdrawal)
+  line = withdrawals.get(pick % max(1, withdrawals.size)) else shown[0]
+  at = @model.lines.size - 1 - (shown.find(line) else panic("it came from there"))
+  was = @model.amount(at)
+  limit = was + @model.most_from(@model.lines[at].bottle, @model.lines[at].person)
+  amount = dose.map(it => max(0, units(it, limit))) else 0
+  has_right = @model.may_undo(person, at)
+  is_allowed = has_right and 0 < amount <= limit and amount != was
+  call = correcting(line, Mg.units(amount))
+  if not @attempt(call, is_allowed, person: person, refusal: if has_right { 400 } else { 403 }) {
+    return false
   }
 
+  // as from a second form that was open meanwhile
+  _ = @attempt(correcting(line, Mg.units(was)), false, person: person)
+  @model.correct(at, amount, person)
   true
 }
 
@@ -395,6 +414,17 @@ fn expect_same_log(model: PlainLab, material: Int, reader: Person, shown: [Line]
     expect (it.bottle - 1, it.change.units) == (line.bottle, line.change)
     expect it.kind.name == line.cause.name and it.person.lower_ascii() == line.person.name
     expect (it.is_undone, it.may_undo) == (line.is_undone, model.may_undo(reader, at))
+    times = model.corrections_of(at).size
+    expect it.times_corrected == times
+    expect it.corrected_to?.units == if times > 0 { some(model.amount(at)) } else { none }
+    expect it.correction.map(made => (made.was.units, made.now.units, made.chemist.lower_ascii()))
+      == line.corrects.map(of => {
+        (
+          model.amount_as_of(of, at),
+          model.amount_as_of(of, at + 1),
+          Text(model.lines[of].person.name),
+        )
+      })
 
     may_read = line.cause is :withdrawal and (reader == line.person or reader is :sam)
     expect it.note
@@ -471,6 +501,33 @@ test "the server agrees with a plain model in a lab that books" {
   }
 }
 
+test "the server agrees with a plain model in a lab that books and corrects" {
+  set_time_limit(5m)
+  var met = Set<(Text, Bool)>()
+  for seed in 1..=4 {
+    var rng = random.new(seed), steps = List<Step>()
+    for _ in 0..150 { steps.push(correcting_step(edit rng)) }
+    for position, is_accepted in play_steps(steps) {
+      _ = met.add((kind_of(steps[position]), is_accepted))
+    }
+  }
+
+  for kind in ["withdraw", "undo", "correct", "book", "release"] {
+    expect met.has((kind, true)) and met.has((kind, false))
+  }
+}
+
+fn correcting_step(edit rng: Rng) -> Step {
+  person = Person.all[rng.below(3)]
+  match rng.below(100) {
+    0..=29 => :correct(person, rng.below(3), likely_dose(edit rng))
+    30..=31 => :correct(person, 0, none)
+    32..=39 => :withdraw(person, rng.below(3), :tens(rng.between(1, 6)))
+    40..=44 => :undo(person, rng.below(6))
+    else => booking_step(edit rng)
+  }
+}
+
 fn booking_step(edit rng: Rng) -> Step {
   (person, pick, days) = (Person.all[rng.below(3)], rng.below(3), rng.between(1, 9))
   dose: Dose = if rng.chance(0.5) { likely_dose(edit rng) } else { :tens(rng.between(1, 15)) }
@@ -530,6 +587,7 @@ fn kind_of(step: Step) -> Text {
   match step {
     :withdraw(_, _, _) => "withdraw"
     :undo(_, _) => "undo"
+    :correct(_, _, _) => "correct"
     :book(_, _, _, _) => "book"
     :amend(_, _, :change(_)) => "change"
     :amend(_, _, :renew(_)) => "renew"

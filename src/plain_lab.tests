@@ -4,7 +4,7 @@
 
 pub type Person = ann | bo | sam
 pub type Fate = in_use | freed | waiting | rejected | sent_back
-pub type Cause = delivery | withdrawal | undo | comparison | weighing | sent_back
+pub type Cause = delivery | withdrawal | correction | undo | comparison | weighing | sent_back
 
 pub data PlainMaterial {
   held: Int,
@@ -23,7 +23,8 @@ pub data PlainLine {
   person: Person,
   hour: Int,
   is_undone: Bool = false,
-  drawn: (Int, Int)? = none,  // a booking, and what came out of it
+  drawn: Map<Int, Int> = Map(),  // what's still out of each booking
+  corrects: Int? = none,         // a correction's withdrawal
 }
 
 pub data PlainBooking {
@@ -128,10 +129,47 @@ pub fn PlainLab.most_from(self, bottle: Int, person: Person) -> Int {
 
 pub fn PlainLab.withdraw(edit self, bottle: Int, amount: Int, person: Person) {
   @write(bottle, -amount, :withdrawal, person: person)
-  at = @booking_of(person, @batch_of_bottle[bottle]) else return
-  drawn = min(amount, @bookings[at].left)
-  @bookings[at].left -= drawn
-  @lines[@lines.size - 1].drawn = (at, drawn)
+  @draw(@lines.size - 1, amount)
+}
+
+fn PlainLab.draw(edit self, at: Int, amount: Int) {
+  booking = @booking_of(@lines[at].person, @batch_of_bottle[@lines[at].bottle]) else return
+  drawn = min(amount, @bookings[booking].left)
+  @bookings[booking].left -= drawn
+  @lines[at].drawn.get_or_insert(booking, 0) += drawn
+}
+
+// Each booking that still stands gets back what the withdrawal has out of it beyond `kept`.
+fn PlainLab.give_back(edit self, at: Int, kept: Int) {
+  for booking, drawn in copy @lines[at].drawn {
+    if drawn <= kept or not @stands(booking) { continue }
+    @bookings[booking].left += drawn - kept
+    @lines[at].drawn[booking] = kept
+  }
+}
+
+pub fn PlainLab.corrections_of(self, at: Int) -> List<Int> {
+  positions(@lines.size).filter(it => @lines[it].corrects == at)
+}
+
+// What the withdrawal came to while the log had only its first `lines`.
+pub fn PlainLab.amount_as_of(self, at: Int, lines: Int) -> Int {
+  -@lines[at].change - @lines[..lines].sum(it => if it.corrects == at { it.change } else { 0 })
+}
+
+pub fn PlainLab.amount(self, at: Int) -> Int { @amount_as_of(at, @lines.size) }
+
+pub fn PlainLab.correct(edit self, at: Int, amount: Int, person: Person) {
+  more = amount - @amount(at)
+  if more > 0 { @draw(at, more) } else { @give_back(at, amount) }
+  @write(@lines[at].bottle, -more, :correction, person: person)
+  @lines[@lines.size - 1].corrects = at
+}
+
+pub fn PlainLab.undo(edit self, at: Int, person: Person) {
+  @lines[at].is_undone = true
+  @write(@lines[at].bottle, @amount(at), :undo, person: person)
+  @give_back(at, 0)
 }
 
 pub fn PlainLab.may_undo(self, person: Person, at: Int) -> Bool {
@@ -166,10 +204,10 @@ pub fn PlainLab.experiments_left(self, material: Int) -> Int {
 // What experiments took on each of the last 28 days, oldest first.
 pub fn PlainLab.daily_use(self, material: Int) -> List<Int> {
   standing = @lines_of(material)
-    .map(at => copy @lines[at])
-    .filter(line => line.cause is :withdrawal and not line.is_undone)
+    .filter(at => @lines[at].cause is :withdrawal and not @lines[at].is_undone)
+    .map(at => (@lines[at].hour, @amount(at)))
   positions(28).reversed().map(days_ago => {
-    standing.sum(line => if (@hour - line.hour) / 24 == days_ago { -line.change } else { 0 })
+    standing.sum(((hour, amount)) => if (@hour - hour) / 24 == days_ago { amount } else { 0 })
   })
 }
 
