@@ -2,7 +2,8 @@
 // Runs the built server on real cores and a real disk. Many callers race for one material until
 // only the held amount is left, which makes a log of several years' length. Half of that comes out of
 // a booking. It then has to survive a kill, and be read and searched whole. Last come the largest
-// delivery, which is sent back, a long run of changes to the plan, and many of the largest bookings.
+// delivery, which is sent back, a long run of changes to the plan, many of the largest bookings, and
+// the largest withdrawal, which callers race to correct over and over.
 import assert from "node:assert/strict";
 import { spawn } from "node:child_process";
 import { once } from "node:events";
@@ -16,6 +17,7 @@ const [bottles, bottleSize, held, callers] = [50, 403, 150, 50];
 const withdrawals = bottles * bottleSize - held;
 const amendments = 1_000;
 const bookings = 500;
+const corrections = 1_000;
 const admin = { email: "admin@example.com", password: "a-long-test-password" };
 const data = mkdtempSync(join(tmpdir(), "busy-lab-"));
 let server;
@@ -112,6 +114,24 @@ try {
   const own = await call("booking_lists/own", {});
   assert.equal(own.length, bookings);
   assert.ok(own.slice(1).every((it) => it.covered === 10_000_000));
+
+  const { material_id } = own.at(-1);
+  const [{ number }] = (await call("shelf/material", { id: material_id })).in_use.bottles;
+  await call("withdrawals/record", { bottle: number, amount: 10_000_000, experiment: "" });
+  const [line] = (await call("log/page", { material_id, query: {} })).rows;
+  for (let times_corrected = 0; times_corrected < corrections; times_corrected++) {
+    const body = { id: line.id, times_corrected, amount: times_corrected % 2 ? 10_000_000 : 0.01 };
+    const replies = await Promise.all([1, 2, 3].map(() => post("withdrawals/correct", body)));
+    await Promise.all(replies.map((reply) => reply.text()));
+    assert.deepEqual(replies.map((reply) => reply.status).sort(), [200, 400, 400]);
+  }
+  await call("withdrawals/correct", { id: line.id, times_corrected: corrections, amount: 20 });
+
+  await kill();
+  await start();
+  const corrected = await call("shelf/material", { id: material_id });
+  assert.deepEqual([corrected.in_use.bottles[0].left, corrected.booked, corrected.pace.used], [9_999_980, 9_999_980, 20]);
+  assert.equal((await call("log/page", { query: { filter: "kind:correction" } })).total, corrections + 1);
 } finally {
   await kill();
   rmSync(data, { recursive: true });
