@@ -1,5 +1,5 @@
 // Why no change to a batch's bookings reduces what another of them covers. None of this is built.
-import ./booking_rules { spares_batch, standing, total, unheld }
+import ./booking_rules { cover, free, spares_batch, standing, total, unheld }
 import ./records { Booking }
 import ./state { State }
 
@@ -51,6 +51,71 @@ pub proof fn one_changes(
     total(was[..i]) + was[i].left.units <= total(was[..position])
   } by {
     fits_in(was, i, position)
+  }
+}
+
+// Someone takes no more than what's free and what their booking covers, and out of that first.
+pub proof fn one_draws(
+  before: State,
+  after: State,
+  user_id: Str,
+  at: Moment,
+  batch_id: Str,
+  units: Int,
+) {
+  spec (was, now) = (standing(before, batch_id, at), standing(after, batch_id, at))
+  spec (own, covered) =
+    (was.find_where(it => it.owner == user_id), cover(before, batch_id, user_id, at))
+
+  require 0 < units <= free(before, batch_id, at) + covered
+  require unheld(after, batch_id) == unheld(before, batch_id) - units
+  require now.size == was.size and every i in 0..was.size {
+    if own == i {
+      now[i].left.units == was[i].left.units - min(units, covered)
+    } else {
+      now[i] == was[i]
+    }
+  }
+
+  claim spares_batch(before, after, user_id, at, batch_id)
+
+  if own is some(position) and units <= covered {
+    one_changes(before, after, user_id, at, batch_id, position)
+  } else {
+    if own is some(position) {
+      moves_totals(was, now, position, was.size)
+      fits_in(was, position, was.size)
+    }
+
+    all_fit(before, after, user_id, at, batch_id)
+  }
+}
+
+// The batch gets something back, and this booking, if it stands, gets no more than that.
+pub proof fn one_gets_back(
+  before: State,
+  after: State,
+  user_id: Str,
+  at: Moment,
+  batch_id: Str,
+  booking_id: Str,
+) {
+  spec (was, now) = (standing(before, batch_id, at), standing(after, batch_id, at))
+  spec (had, has) = (unheld(before, batch_id), unheld(after, batch_id))
+  spec found = was.find_where(it => it.id == booking_id)
+
+  require has >= had
+  require now.size == was.size and every i in 0..was.size {
+    now[i] == was[i]
+      or (found == i
+        and now[i].left >= was[i].left
+        and (had <= 0 or now[i].left.units - was[i].left.units <= has - had))
+  }
+
+  claim spares_batch(before, after, user_id, at, batch_id)
+
+  if was.size > 0 {
+    one_changes(before, after, user_id, at, batch_id, found else 0)
   }
 }
 

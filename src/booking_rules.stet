@@ -135,27 +135,25 @@ pub fn leaves_bookings_to_owners(before: State, after: State, tx: Tx, is_steward
     })
 }
 
-fn may_become(before: State, after: State, tx: Tx, was: Booking, now: Booking) -> Bool {
+pub fn may_become(before: State, after: State, tx: Tx, was: Booking, now: Booking) -> Bool {
   if now.id != was.id or now.owner != was.owner { return false }
   now == was
     or was.owner == tx.user_id
     or (now.lapses_at == was.lapses_at
-      and is_moved_by_line(before, after, was, now.left.units - was.left.units))
+      and gives_back(before, after, was, now.left.units - was.left.units))
 }
 
-// Whether this change undoes or corrects a withdrawal so that it has just this much less out of the
-// booking. It may only have more out of its own chemist's.
-fn is_moved_by_line(before: State, after: State, booking: Booking, units: Int) -> Bool {
-  not after.log.all_changes(before.log, (_, _, changed) => {
-    entry = changed else return true
-    match entry.reason {
-      :undo(id) => out_of(before, id, booking.id) != units
-      :correction(id, _, _) => out_of(before, id, booking.id) - out_of(after, id, booking.id)
-          != units
-        or (units < 0 and before.log.get(id)?.by != booking.owner)
-      else => true
-    }
-  })
+// Whether this change's one line undoes or corrects a withdrawal, so that it has just this much
+// less out of the booking. It may only have more out of its own chemist's.
+fn gives_back(before: State, after: State, booking: Booking, units: Int) -> Bool {
+  after.log.size() == before.log.size() + 1
+    and after.log.all_changes(before.log, (_, _, changed) => match changed?.reason {
+      some(:undo(id)) => units == out_of(before, id, booking.id)
+      some(:correction(id, _, _)) => units
+          == out_of(before, id, booking.id) - out_of(after, id, booking.id)
+        and (units > 0 or before.log.get(id)?.by == booking.owner)
+      else => false
+    })
 }
 
 fn releases_one(

@@ -205,7 +205,7 @@ fn fits_reason(before: State, after: State, entry: Entry) -> Bool {
     :undo(withdrawal_id) => before.log.get(withdrawal_id) is some(undone)
       and undone.reason is :withdrawal
       and undone.bottle == entry.bottle
-      and entry.change == correction_rules.amount_of(before, withdrawal_id)
+      and entry.change.units == correction_rules.amount_of(before, withdrawal_id)
     :correction(withdrawal_id, was, now) => before.log.get(withdrawal_id) is some(corrected)
       and corrected.reason is :withdrawal
       and corrected.bottle == entry.bottle

@@ -6,12 +6,14 @@ import ../share/amounts { Amount, Reading, Stock, describe }
 import ../share/holding
 import ./access
 import ./account
+import ./booking_proofs
 import ./booking_rules
-import ./correction_rules
+import ./correction_rules { amount_of }
 import ./covering
 import ./inventory { ShownBatch }
 import ./ledger
-import ./records { Booking, Detail, Drawn, Material, Taken }
+import ./records { Booking, Detail, Drawn, Entry, Material, Taken }
+import ./roles { Role }
 import ./state { State }
 
 export mutation record(
@@ -23,24 +25,32 @@ export mutation record(
   experiment: Detail,
 ) {
   // The rules would all hold if every withdrawal were refused, or saved with another amount.
-  claim succeeds == may_take(old db, tx.user_id, tx.now, bottle, amount)
+  claim succeeds == may_take(old db, tx.user_id, tx.now, bottle, amount.units)
   claim if succeeds { has_moved(old db, db, bottle, -amount.units) }
   claim if succeeds and (old db).bottles.row(bottle) is some(from) {
     booking_rules.spares_batch(old db, db, tx.user_id, tx.now, from.batch_id)
-      and draws_on_own_booking(old db, db, tx.user_id, tx.now, from.batch_id, amount)
+      and draws_on_own_booking(old db, db, tx.user_id, tx.now, from.batch_id, amount.units)
   }
 
   drawn = draw(edit db, tx.user_id, tx.now, bottle, amount)
   id = ledger.post(edit db, edit tx, bottle, -amount, :withdrawal, drawn: drawn)
   if not experiment.is_blank() { db.experiments.insert(id, Private(tx.user_id, experiment)) }
+
+  proof booking_proofs.one_draws(
+    old db,
+    db,
+    tx.user_id,
+    tx.now,
+    batch_of(old db, bottle),
+    amount.units,
+  )
 }
 
 // For a withdrawal that was recorded by mistake. Its lines stay, and a new one puts its latest
 // amount back.
 export mutation undo(user: User, edit db: State, edit tx: Tx, id: Text) {
   claim if succeeds {
-    (old db).log.row(id) is some(line)
-      and has_moved(old db, db, line.bottle, correction_rules.amount_of(old db, id).units)
+    (old db).log.row(id) is some(line) and has_moved(old db, db, line.bottle, amount_of(old db, id))
   }
 
   line = access.entry(db, id)
@@ -48,6 +58,10 @@ export mutation undo(user: User, edit db: State, edit tx: Tx, id: Text) {
   taken = ledger.taken(db, id, line)
   _ = ledger.post(edit db, edit tx, line.bottle, taken.amount, :undo(id))
   if taken.drawn is some(drawn) { give_back(edit db, tx.now, line.bottle, drawn) }
+
+  spec batch_id = batch_of(old db, line.bottle)
+  spec booking_id = taken.drawn?.booking_id else ""
+  proof booking_proofs.one_gets_back(old db, db, tx.user_id, tx.now, batch_id, booking_id)
 }
 
 // For a withdrawal whose amount was mistyped. Its line stays, and a new one moves the difference.
@@ -60,6 +74,37 @@ export mutation correct(
   times_corrected: Int,
   amount: Reading,
 ) {
+  spec present = amount_of(old db, id)
+
+  // The rules would all hold if every correction were refused, or saved with another amount.
+  claim succeeds == may_correct(old db, user, tx.now, id, times_corrected, amount)
+  claim if succeeds and (old db).log.row(id) is some(withdrawal) {
+    amount_of(db, id) == amount.units
+      and has_moved(old db, db, withdrawal.bottle, present - amount.units)
+  }
+
+  // Each save adds to the count that it was checked against, so no form is saved twice.
+  claim if succeeds {
+    correction_rules.times_corrected(db, id) == times_corrected + 1
+  }
+
+  // Whoever enters it, it's the withdrawal's chemist who takes any more.
+  claim if succeeds
+      and (old db).log.row(id) is some(withdrawal)
+      and (old db).bottles.row(withdrawal.bottle) is some(from) {
+    booking_rules.spares_batch(old db, db, withdrawal.by, tx.now, from.batch_id)
+      and if amount.units > present {
+        draws_on_own_booking(
+          old db,
+          db,
+          withdrawal.by,
+          tx.now,
+          from.batch_id,
+          amount.units - present,
+        )
+      }
+  }
+
   line = access.entry(db, id)
   if access.refusal_of(:correction, db, user, id, line) is some(reason) {
     fail calls.forbidden(reason)
@@ -80,27 +125,45 @@ export mutation correct(
     fail calls.invalid("It's already recorded as {describe(amount)}.", field: "amount")
   }
 
-  var drawn = was.drawn
-  if amount > was.amount {
-    more = amount - was.amount
-    if draw(edit db, line.by, tx.now, line.bottle, more, on_top_of: was.amount) is some(extra) {
-      // If this is another booking than before, that one has ended, and is owed nothing.
-      earlier = if was.drawn is some(out) and out.booking_id == extra.booking_id {
-        out.amount
-      } else {
-        0
-      }
-
-      drawn = Drawn { ..extra, amount: earlier + extra.amount }
-    }
-  } else if was.drawn is some(out) and out.amount > amount {
-    give_back(edit db, tx.now, line.bottle, Drawn { ..out, amount: out.amount - amount })
-    drawn = Drawn { ..out, amount }
-  }
-
+  drawn = redraw(edit db, tx.now, line, was, amount)
   change = was.amount - amount
   _ = ledger.post(edit db, edit tx, line.bottle, change, :correction(id, was.amount, amount))
   db.corrected.put(id, Taken { amount, drawn, times_corrected: times_corrected + 1 })
+
+  spec batch_id = batch_of(old db, line.bottle)
+  spec booking_id = db.corrected.row(id)?.drawn?.booking_id else ""
+  spec (had, has) =
+    (booking_rules.standing(old db, batch_id, tx.now), booking_rules.standing(db, batch_id, tx.now))
+  prove has.size == had.size
+    and every i in 0..had.size { booking_rules.may_become(old db, db, tx, had[i], has[i]) }
+
+  proof if amount > was.amount {
+    booking_proofs.one_draws(old db, db, line.by, tx.now, batch_id, amount.units - present)
+  } else {
+    booking_proofs.one_gets_back(old db, db, line.by, tx.now, batch_id, booking_id)
+  }
+}
+
+// Brings the chemist's booking into line with a withdrawal's new amount, and returns what's then
+// out of it.
+fn redraw(edit db: State, now: Moment, line: Entry, was: Taken, amount: Amount) -> Drawn? {
+  if amount < was.amount {
+    out = try was.drawn
+    if out.amount <= amount { return out }
+    give_back(edit db, now, line.bottle, Drawn { ..out, amount: out.amount - amount })
+    return Drawn { ..out, amount }
+  }
+
+  more = amount - was.amount
+  extra =
+    draw(edit db, line.by, now, line.bottle, more, on_top_of: was.amount) else return was.drawn
+
+  // If this is another booking than before, that one has ended, and is owed nothing.
+  if was.drawn is some(out) and out.booking_id == extra.booking_id {
+    Drawn { ..out, amount: out.amount + extra.amount }
+  } else {
+    extra
+  }
 }
 
 // Refuses more than the person may take from the bottle. Otherwise it takes as much of the amount
@@ -156,6 +219,7 @@ fn draw(
   drawn = Drawn { booking_id: bookings[position].id, amount: min(amount, covered) }
   bookings[position].left -= drawn.amount
   db.bookings.put(source.batch_id, bookings)
+  prove booking_rules.standing(db, source.batch_id, now) == db.bookings.row(source.batch_id)
   drawn
 }
 
@@ -166,20 +230,42 @@ fn give_back(edit db: State, now: Moment, bottle: Int, drawn: Drawn) {
   position = bookings.find_where(it => it.id == drawn.booking_id) else return
   bookings[position].left += drawn.amount
   db.bookings.put(batch_id, bookings)
+  prove booking_rules.standing(db, batch_id, now) == db.bookings.row(batch_id)
 }
 
 // Whether the saved rows allow this much to be taken for an experiment, in the words of the brief.
-spec fn may_take(db: State, person_id: Str, now: Moment, number: Int, amount: Amount) -> Bool {
+spec fn may_take(db: State, person_id: Str, now: Moment, number: Int, units: Int) -> Bool {
   bottle = db.bottles.row(number) else return false
   batch = db.batches.row(bottle.batch_id) else return false
   material = db.materials.row(batch.material_id) else return false
   held = if material.batch_in_use == bottle.batch_id { material.plan.held.units } else { 0 }
   batch.status is :baseline | :passed(_)
-    and amount <= bottle.left
-    and batch.left.units - amount.units >= held
-    and amount.units
+    and units <= bottle.left.units
+    and batch.left.units - units >= held
+    and units
       <= booking_rules.free(db, bottle.batch_id, now)
         + booking_rules.cover(db, bottle.batch_id, person_id, now)
+}
+
+// Whether the saved rows allow this correction, in the words of NOTES.md.
+spec fn may_correct(
+  db: State,
+  user: User,
+  now: Moment,
+  id: Str,
+  times_corrected: Int,
+  amount: Reading,
+) -> Bool {
+  line = db.log.row(id) else return false
+  more = amount.units - amount_of(db, id)
+  line.reason is :withdrawal
+    and db.bottles.has(line.bottle)
+    and (user.id == line.by or user.role >= Role.steward.rank())
+    and not ledger.is_undone(db, id)
+    and not ledger.is_weighed_since(db, line.bottle, id)
+    and times_corrected == correction_rules.times_corrected(db, id)
+    and amount > 0
+    and (more < 0 or (more > 0 and may_take(db, line.by, now, line.bottle, more)))
 }
 
 // Whether this much came out of the person's booking, as far as that went, before what's free.
@@ -189,12 +275,12 @@ spec fn draws_on_own_booking(
   person_id: Str,
   now: Moment,
   batch_id: Str,
-  amount: Amount,
+  units: Int,
 ) -> Bool {
   was = booking_rules.standing(before, batch_id, now)
   position = was.find_where(it => it.owner == person_id) else return true
   booking_rules.standing(after, batch_id, now).get(position)?.left.units
-    == max(0, was[position].left.units - amount.units)
+    == max(0, was[position].left.units - units)
 }
 
 // A chemist can take all that the Take form offers from a bottle, and no more.
@@ -212,10 +298,12 @@ pub proof fn takes_what_is_offered(
   require inventory.is_true_to(db, material, shown, now)
   require covered.units == booking_rules.cover(db, shown.id, person_id, now)
   claim every it in shown.bottles {
-    may_take(db, person_id, now, it.number, amount)
+    may_take(db, person_id, now, it.number, amount.units)
       == (amount <= holding.offered(it.left, it.free, covered))
   }
 }
+
+spec fn batch_of(db: State, bottle: Int) -> Text { db.bottles.row(bottle)?.batch_id else "" }
 
 // Whether this bottle has changed by just this much, and no other has changed.
 spec fn has_moved(before: State, after: State, number: Int, units: Int) -> Bool {
