@@ -1,6 +1,6 @@
 # Save Some for the Overlap
 
-A bottle register for a display materials lab. Chemists record the milligrams that they take, and can book enough of one lot for a series. The app holds back enough of each batch to compare it with its replacement, shows how many experiments remain, and says when to order and when to compare. A new batch stays locked until a steward records a passed comparison, which also frees what's left of the old one. NOTES.md has the rules, and what was decided where the brief is silent.
+A bottle register for a display materials lab. Chemists record the milligrams that they take, can correct a mistyped amount, and can book enough of one lot for a series. The app holds back enough of each batch to compare it with its replacement, shows how many experiments remain, and says when to order and when to compare. A new batch stays locked until a steward records a passed comparison, which also frees what's left of the old one. NOTES.md has the rules, and what was decided where the brief is silent.
 
 ## Starting it
 
@@ -19,19 +19,20 @@ The proofs take Stet's store on trust: that its tables and indexes work, and tha
 
 They're about the register, so they take a steward's word too. A steward can lower the held amount, though everyone can see that they did, and a weighing can put any amount in a bottle, up to 110% of its size. That a plan, a corrected label, or a comparison's amounts and findings are saved as they were entered is only tested. So is which roles count as a steward.
 
-**For every mutation,** including any that's added later (src/state.stet, src/rules.stet, src/booking_rules.stet and src/references.stet). The server also tests these before it saves each change.
+**For every mutation,** including any that's added later (src/state.stet, src/rules.stet, src/booking_rules.stet, src/correction_rules.stet and src/references.stet). The server also tests these before it saves each change. In the first three, a correction to a higher amount counts as a withdrawal by that withdrawal's chemist, whoever enters it.
 
 - An ordinary withdrawal never takes the batch in use below the amount that the steward has set, whatever is booked.
 - An ordinary withdrawal is only from a material's first batch, or from one that has passed a comparison with the batch that was then in use.
 - Nobody's withdrawal, and no booking that they make, change or renew, reduces what someone else's booking covers. That goes for stewards too.
-- A new booking is its maker's own, comes after the others, and is their only standing one on that batch. A booking keeps its place. Nobody else can change it, except that an undo may give back just what the undone line says that it drew. Only a steward can release someone else's, and that's recorded in their name.
+- A new booking is its maker's own, comes after the others, and is their only standing one on that batch. A booking keeps its place. Nobody else can change it, except that an undo may give back just what the withdrawal is recorded as having out of it, and a correction may move it by just as much as that record changes. A steward's correction lowers nobody else's booking but that of the withdrawal's chemist. Only a steward can release someone else's, and that's recorded in their name.
 - A material's batch in use is its own, and is approved. Only a passed comparison takes it out of use, which is what frees its remainder.
 - A comparison is of a waiting batch with the one in use, and uses some of both. If the old batch is all gone, it has findings instead. A pass puts the new batch in use, a failure rejects it, and otherwise it goes on waiting.
 - An order is saved with the time at which it was marked, and keeps that while it's open. A delivery that leaves a waiting batch with less than the held amount plus one experiment doesn't close it. That other deliveries do is only tested.
 - What a comparison says it used of each batch is what its lines took. No line can cite it later.
-- A chemist can change the register only by their own bookings, by withdrawing, and by undoing their own withdrawals. They can't set anyone else's name.
+- A chemist can change the register only by their own bookings, by withdrawing, and by undoing or correcting their own withdrawals. They can't set anyone else's name.
 - What a bottle or a batch has is the sum of its lines in the log, and each line is under its own bottle's batch and material.
-- An undo puts back just what was taken, at most once, and not after its bottle has been weighed. The rule finds undos and weighings by the same indexes as the code does, and what goes into those is only tested.
+- A withdrawal's amount changes only with a correction's line, which has the old and the new amount, and moves just their difference in that withdrawal's bottle. No other kind of line is corrected.
+- An undo puts back just the withdrawal's latest amount, at most once. Nothing is undone or corrected after its bottle has been weighed, or corrected once it's undone. The rules find undos and weighings by the same indexes as the code does, and what goes into those is only tested.
 - A delivery only fills a new bottle, to its size. A weighing that differs from the register has a note, and never raises a bottle above 110% of its size.
 - Sending a batch back empties all of its bottles, and no other batch gets a "Sent back" line.
 - No plan, and no lot's number or supplier, changes without a record of it as it was and as it became, under its material. Nothing is recorded that didn't change. Listing those records is only tested.
@@ -43,6 +44,7 @@ Those are about this build's changes. Rows that another build saved are tested a
 **For one call,** from the saved rows to its answer. That the page sends the right call and draws the answer is only tested.
 
 - A withdrawal is accepted just when its bottle has enough, and it's no more than what's free plus what the taker's booking covers. It takes the amount that was asked for, from that bottle alone, and out of their booking first. That an undo gives that part back is only tested.
+- A correction is accepted just when it's from the withdrawal's chemist or a steward, the withdrawal isn't undone or weighed since, the form has its latest count of corrections, and the amount is new and above zero. A higher one also needs that chemist to be allowed to take the difference, which comes out of their booking first. It leaves the bottle as the right amount would have, changes no other, and adds one to the count, so no form is saved twice. That a lower amount gives a booking its excess back, and that the pace follows, is only tested.
 - A booking is accepted just when that much of an approved batch is free, and its maker has no standing booking of it. It's saved with the amount and the days that were entered, and adds no line to the log. A change sets the amount that was entered, and raises it by at most what's free. A renewal only sets when it lapses, counted from then.
 - A weighing is accepted just when the steward saw the register's figure and those rules allow it. It leaves its bottle at what was found.
 - A delivery is saved as it was entered: as many bottles as it says, each full, with its size and its place, in the batch that was chosen or in a new one with that label.
@@ -57,17 +59,17 @@ Those are about this build's changes. Rows that another build saved are tested a
 - Changing what a withdrawal was for makes no difference to the log, its search, its refusals or its spreadsheet, for anyone but its chemist and the stewards (src/privacy.stet). Nor does changing what a booking is for make any to the lists of bookings, for anyone but its owner and the stewards. The compiler checks that no other code opens those rows. The proof doesn't cover how long a reply takes, or that the spreadsheet's route passes the real caller. That booking saves no other copy of what it's for is only tested.
 
 ## What's checked as it runs
-A type stops a bottle, a batch or a booking from going below zero, and another keeps a booking to 1 to 90 days at a time. A line can't draw more from a booking than it took, and a unique index stops two materials from sharing a name. A change that would break any of those saves nothing.
+A type stops a bottle, a batch or a booking from going below zero, and another keeps a booking to 1 to 90 days at a time. A withdrawal can't have more out of a booking than its amount, and a unique index stops two materials from sharing a name. A change that would break any of those saves nothing.
 
 ## What's only tested
-The rest. That includes nearly all of the page, signing in and managing people, that a visitor sees nothing, that a call which is sent twice is saved once, that lot numbers don't repeat, and that a valid call other than a withdrawal, a weighing or a new booking is accepted.
+The rest. That includes nearly all of the page, signing in and managing people, that a visitor sees nothing, that a call other than a correction is saved once if it's sent twice, that lot numbers don't repeat, and that a valid call other than a withdrawal, a correction, a weighing or a new booking is accepted.
 
 - src/model.tests plays random months against the server and a plain model, and compares the shelf, the dates, the bookings, the log and the plans' changes after each step. It has several materials, bottles and people, and every change to the register but archiving, moving a bottle and correcting a label.
 - src/state.tests breaks each rule on purpose, since a rule that allowed too much would be proved too.
 - Other tests have screens that are out of date, forms whose lots change while they're open, lost replies, crashes, and visitors and chemists who call the server directly. Each simulated race is tried in only 10 to 20 orders.
-- src/upgrade.tests starts on a register that an older build saved, which is in test/old_register.
+- src/upgrade.tests starts on registers that older builds saved, which are in test/old_register and test/booked_register.
 - src/phone.tests lays out each screen and form with the widest names, in Chromium.
-- test/busy_lab.mjs races 20,000 withdrawals through the built server, and then kills it. It also sends back the largest delivery, and lists 1,000 changes to a plan and 500 bookings.
+- test/busy_lab.mjs races 20,000 withdrawals through the built server, and then kills it. It also sends back the largest delivery, lists 1,000 changes to a plan and 500 bookings, and races 1,000 corrections of the largest withdrawal.
 
 ## Finding your way
 - src/ is the server. Start with records.stet, rules.stet and withdrawals.stet, and for bookings with covering.stet. The page's tests are here too, since they run the server.
