@@ -15,48 +15,79 @@ Open http://127.0.0.1:8080 and sign in. Add a material on the shelf, and invite 
 - **A weighing during a comparison.** The register can't know that one is running, so while a lot waits, the weighing form only warns to record it first. A steward who weighs anyway takes its material off twice, or has its outcome refused for more than the bottle now has. Weighing the bottle again, with a note, puts that right. If the outcome was refused, first enter a weight that includes what the comparison took, and then record it.
 
 ## What's proved
-The proofs take Stet's store on trust: that its tables and indexes work, and that it makes changes one at a time. They say nothing of a call that panics, which saves nothing.
+Four limits apply to all of it.
 
-They're about the register, so they take a steward's word too. A steward can lower the held amount, though everyone can see that they did, and a weighing can put any amount in a bottle, up to 110% of its size. That a plan, a corrected label, or a comparison's amounts and findings are saved as they were entered is only tested. So is which roles count as a steward.
+- **It's about the register, and not what's really in a bottle.** An undo or a lower correction puts material back on a chemist's word, however old the withdrawal, unless the bottle has been weighed since. A weighing can put any amount in a bottle, up to 110% of its size. A steward can lower the held amount, though everyone can see that they did.
+- **It's about the server.** That the page sends the right call, draws the answer and keeps what was typed is only tested. So is which roles count as a steward.
+- **Finding a withdrawal's undo, a bottle's later weighings and a batch's comparisons is only tested.** The proofs find them in the same way as the code, so they'd miss a slip that allowed or refused too much.
+- **It trusts Stet's store** to keep its tables and indexes right, and to make changes one at a time. It says nothing of a call that panics, which saves nothing.
 
-**For every mutation,** including any that's added later (src/state.stet, src/rules.stet, src/booking_rules.stet, src/correction_rules.stet and src/references.stet). The server also tests these before it saves each change. In the first three, a correction to a higher amount counts as a withdrawal by that withdrawal's chemist, whoever enters it.
+### Rules that no change can break
+These hold for every change to the register, including any kind that's added later. The server also tests them before it saves each one. Start with src/state.stet to read them. Data that another build saved is tested at the first start, but only for the sums, the batch in use and each line's material.
 
-- An ordinary withdrawal never takes the batch in use below the amount that the steward has set, whatever is booked.
-- An ordinary withdrawal is only from a material's first batch, or from one that has passed a comparison with the batch that was then in use.
-- Nobody's withdrawal, and no booking that they make, change or renew, reduces what someone else's booking covers. That goes for stewards too.
-- A new booking is its maker's own, comes after the others, and is their only standing one on that batch. A booking keeps its place. Nobody else can change it, except that an undo may give back just what the withdrawal is recorded as having out of it, and a correction may move it by just as much as that record changes. A steward's correction lowers nobody else's booking but that of the withdrawal's chemist. Only a steward can release someone else's, and that's recorded in their name.
+**Taking.** Here a correction to a higher amount counts as a withdrawal by the original chemist, whoever enters it.
+- A withdrawal never takes the batch in use below the held amount, whatever is booked.
+- A withdrawal is only from a material's first batch, or from one that has passed a comparison with the batch that was then in use.
+- Nobody reduces what someone else's booking covers by withdrawing, or by making, changing or renewing a booking. That goes for stewards too.
+- A chemist can only book, withdraw, and undo or correct their own withdrawals. They can't set anyone else's name.
+
+**Undoing and correcting**
+- Only a withdrawal can be undone or corrected, and not once it has been undone, or if its bottle has been weighed since.
+- An undo puts back just the withdrawal's latest amount.
+- A withdrawal's amount changes only with a correction's line. That has the old and the new amount, and moves just their difference, in the same bottle.
+
+**Bookings**
+- People book only for themselves, and have at most one standing booking on a batch. A new one comes after the others, and keeps its place.
+- Only its owner can change a booking, except by an undo or a correction. Someone else's undo or correction moves it by just the change in what that withdrawal is recorded as having out of it. It can lower only the booking of that withdrawal's chemist.
+- Only a steward can release someone else's booking, and that's recorded in their name.
+
+**Batches and comparisons**
 - A material's batch in use is its own, and is approved. Only a passed comparison takes it out of use, which is what frees its remainder.
-- A comparison is of a waiting batch with the one in use, and uses some of both. If the old batch is all gone, it has findings instead. A pass puts the new batch in use, a failure rejects it, and otherwise it goes on waiting.
-- An order is saved with the time at which it was marked, and keeps that while it's open. A delivery that leaves a waiting batch with less than the held amount plus one experiment doesn't close it. That other deliveries do is only tested.
-- What a comparison says it used of each batch is what its lines took. No line can cite it later.
-- A chemist can change the register only by their own bookings, by withdrawing, and by undoing or correcting their own withdrawals. They can't set anyone else's name.
-- What a bottle or a batch has is the sum of its lines in the log, and each line is under its own bottle's batch and material.
-- A withdrawal's amount changes only with a correction's line, which has the old and the new amount, and moves just their difference in that withdrawal's bottle. No other kind of line is corrected.
-- An undo puts back just the withdrawal's latest amount, at most once. Nothing is undone or corrected after its bottle has been weighed, or corrected once it's undone. The rules find undos and weighings by the same indexes as the code does, and what goes into those is only tested.
-- A delivery only fills a new bottle, to its size. A weighing that differs from the register has a note, and never raises a bottle above 110% of its size.
+- A comparison is of a waiting batch with the one in use, and uses some of both. If the old batch is all gone, it needs findings instead.
+- A pass puts the new batch in use, a failure rejects it, and otherwise it goes on waiting.
+- What a comparison says it used of each batch is what its lines took. Nothing is taken in its name later.
 - Sending a batch back empties all of its bottles, and no other batch gets a "Sent back" line.
-- No plan, and no lot's number or supplier, changes without a record of it as it was and as it became, under its material. Nothing is recorded that didn't change. Listing those records is only tested.
-- Such a record, a line of the log or a comparison is saved with its time and the account that made it, and is never changed or removed. The material's name and the lot number that are shown with a line or a comparison can still be corrected.
-- Only a weighing's line has a note, so what a withdrawal was for can't be copied into its line.
+- An order is dated when it's marked, and keeps that date while it's open. A delivery doesn't close it if that leaves a waiting batch with less than the held amount plus one experiment. That other deliveries do close it is only tested.
 
-Those are about this build's changes. Rows that another build saved are tested at the first start, but only for the sums, the batch in use and each line's material.
+**Records**
+- What a bottle or a batch has is the sum of its lines in the log. Each line is under its own bottle's batch and material.
+- A delivery only fills a new bottle, to its size. A weighing that differs from the register has a note, and never raises a bottle above 110% of its size.
+- Each change to a plan, or to a lot's number or supplier, is recorded with its old and new values. Nothing is recorded that didn't change. Listing those records is only tested.
+- Those records, the log's lines and comparisons are saved with who made them and when, and are never changed or removed. They may be shown with a material's name or a lot number that has since been corrected.
 
-**For one call,** from the saved rows to its answer. That the page sends the right call and draws the answer is only tested.
+### What each action does
+- **A withdrawal** is accepted just when its bottle has enough, and it's no more than what's free plus what the taker's booking covers. It takes the amount that was asked for, from that bottle alone, and out of their booking first.
+- **A correction** is accepted just when all of these hold:
+  - It's from the withdrawal's chemist or a steward.
+  - The withdrawal isn't undone, and its bottle hasn't been weighed since.
+  - Nobody has corrected it since the form was opened, so no form is saved twice.
+  - The amount is different, and above zero. If it's higher, that chemist could take the difference now.
+- **After a correction,** the bottle has what the right amount would have left, and no other bottle has changed. A higher amount comes out of the chemist's booking first. That a lower amount or an undo gives anything back to a booking is only tested.
+- **A booking** is accepted just when that much of an approved batch is free, and its maker has no standing booking of it. It's saved with the amount and the days that were entered, and adds no line to the log. A change sets the amount that was entered, and raises it by at most what's free. A renewal only sets when it lapses, counted from then.
+- **A weighing** is accepted just when the register still has the figure that the steward saw, and it keeps the rule above about a note and 110%. It leaves its bottle at what was found.
+- **A delivery** is saved as it was entered: that many full bottles, with that size and place, in the batch that was chosen or in a new one with that label.
+- **A comparison** gives the new batch the outcome that the steward chose. It isn't saved if another of that batch has been since the form was opened.
 
-- A withdrawal is accepted just when its bottle has enough, and it's no more than what's free plus what the taker's booking covers. It takes the amount that was asked for, from that bottle alone, and out of their booking first. That an undo gives that part back is only tested.
-- A correction is accepted just when it's from the withdrawal's chemist or a steward, the withdrawal isn't undone or weighed since, the form has its latest count of corrections, and the amount is new and above zero. A higher one also needs that chemist to be allowed to take the difference, which comes out of their booking first. It leaves the bottle as the right amount would have, changes no other, and adds one to the count, so no form is saved twice. That a lower amount gives a booking its excess back, and that the pace follows, is only tested.
-- A booking is accepted just when that much of an approved batch is free, and its maker has no standing booking of it. It's saved with the amount and the days that were entered, and adds no line to the log. A change sets the amount that was entered, and raises it by at most what's free. A renewal only sets when it lapses, counted from then.
-- A weighing is accepted just when the steward saw the register's figure and those rules allow it. It leaves its bottle at what was found.
-- A delivery is saved as it was entered: as many bottles as it says, each full, with its size and its place, in the batch that was chosen or in a new one with that label.
-- Recording a comparison gives the new batch the outcome that the steward chose. It's only saved if the batch has as many comparisons as the form says it had when it opened, and it adds one to them. They're counted by an index, and what goes into that is only tested.
-- A material is shown with all of its batches, each with what the register says it has, holds, has booked and has free. Each bottle that's shown has its own place and size. Its experiments are the most that fit in what's free of each batch, added up.
-- A listed booking is shown with what remains of it, and with what the held amount and the older bookings leave for it. Gathering and sorting the list is only tested, as is the notice of a release.
-- Given what the reader's booking covers, what's offered from a bottle is exactly what a withdrawal may take. That the form finds their booking, that every bottle is listed, and that the shelf's queries pass each material its own row, is only tested.
-- The next step is to compare just when a waiting batch has at least the held amount plus one experiment. Otherwise it's to order, unless that's marked as done.
-- At a given pace, the day that the experiments run out is the last that they reach. The comparison's date is the last on which it would end by then, and the order's is a delivery earlier. There's no date just when experiments are left and, at that pace, nothing has to be ordered for over a year.
-- The page expects an order on its date, or today if that has passed, so one that's marked today is as far off as one that isn't placed yet. Counting the days since it was marked, and getting from there to the warned stoppage, is only tested.
-- The pace is the total of the days' use, over 7 to 28 days. Finding each day's use, and handing the figures from one of these steps to the next, is only tested.
-- Changing what a withdrawal was for makes no difference to the log, its search, its refusals or its spreadsheet, for anyone but its chemist and the stewards (src/privacy.stet). Nor does changing what a booking is for make any to the lists of bookings, for anyone but its owner and the stewards. The compiler checks that no other code opens those rows. The proof doesn't cover how long a reply takes, or that the spreadsheet's route passes the real caller. That booking saves no other copy of what it's for is only tested.
+That a plan, a corrected label, or a comparison's amounts and findings are saved as they were entered is only tested.
+
+### The figures and dates
+Each step below is proved by itself. Gathering its input, and handing its answer to the next, is only tested. That includes finding each day's use, with its undos and corrections, so **the date on the screen is tested, and not proved as a whole.**
+
+- A material is shown with all of its batches, and with what each has, holds, has booked and has free. Its experiments are the most that fit in what's free of each batch, added up.
+- A listed bottle has its own amount, place and size. Given what the reader's booking covers, what's offered from it is exactly what they may take. That every bottle is listed is only tested.
+- A listed booking has what remains of it, and covers what the held amount and the older bookings leave for it.
+- The pace is the total of the days' use, over 7 to 28 days.
+- At that pace, the experiments last until the day that they're said to run out, and not a whole day longer. The comparison's date is the last on which it would end by then, and the order's is a delivery earlier.
+- There's no date just when experiments are left and nothing has to be ordered for over a year.
+- The next step is to compare just when a waiting batch has at least the held amount plus one experiment. That doesn't allow for what the comparison will use of it. Otherwise the next step is to order, unless that's marked as done.
+- An order is expected on its date, or today if that has passed. So one that's marked today is as far off as one that isn't placed yet. The stoppage that's warned of is only tested.
+
+### Privacy
+- What a withdrawal was for makes no difference to the log, its search, its refusals or its spreadsheet, for anyone but its chemist and the stewards. It can't be copied into its line's note, since only a weighing has one.
+- What a booking is for makes no difference to the lists of bookings, for anyone but its owner and the stewards.
+- No other code can open those saved texts.
+
+The proofs are in src/privacy.stet. They don't cover how long a reply takes, or the browser's history, which keeps what was searched for. That no other copy is saved, and that the spreadsheet is made for the person who asked, is only tested.
 
 ## What's checked as it runs
 A type stops a bottle, a batch or a booking from going below zero, and another keeps a booking to 1 to 90 days at a time. A withdrawal can't have more out of a booking than its amount, and a unique index stops two materials from sharing a name. A change that would break any of those saves nothing.
