@@ -1,8 +1,7 @@
 # Notes
 
 ## Open questions
-- **Should a correction be able to record that held or booked material was really used?** A higher amount is refused wherever a withdrawal of the difference would be, since rules 1 and 14 outrank it. So if someone did take that much, a steward has to weigh the bottle, and the pace doesn't count it.
-- **Should an out-of-date correction form be saved on a second press?** For now it's refused until it's opened again, as a comparison's is.
+None.
 
 ## Rules that always hold
 Who may see and do what:
@@ -83,8 +82,8 @@ What happens to the material:
 ### Corrections
 - A withdrawal's amount can be corrected just while it can be undone, and any number of times. No other kind of line can be. It stays its chemist's, for the same experiment, and an undo puts back its latest amount.
 - A lower amount puts the difference back in the bottle. If more than the new amount came out of a booking that still stands, that booking gets the excess back. What came out of an earlier booking, which has ended, doesn't count toward that.
-- A higher amount takes the difference from the same bottle, first out of the booking that the withdrawal's chemist now has on that lot, and never out of a correcting steward's. It can add only what that chemist could take now. The refusal gives the most that the withdrawal can be, and what's in the way.
+- A higher amount takes the difference from the same bottle, first out of the booking that the withdrawal's chemist now has on that lot, and never out of a correcting steward's. It can add only what that chemist could take now. The refusal gives the most that the withdrawal can be, and what's in the way. If held or booked material really was used, a steward has to weigh the bottle, and the pace doesn't count it.
 - A correction to 0 mg is refused, pointing to the undo, and so is one to the amount that it already has.
-- A form that was opened before the latest correction is refused, even if the amount is back to what it was. The refusal gives the latest amount. A form stays open, with what was typed, whatever happens to its line meanwhile.
+- A form that was opened before the latest correction is refused until it's opened again, even if the amount is back to what it was. The refusal gives the latest amount. A form stays open, with what was typed, whatever happens to its line meanwhile.
 - A correction is a line of its own, with the difference, who made it and when. It shows the old and the new amount, and whose withdrawal it was and when, which are the spreadsheet's last four columns. A search for that chemist finds it too. The withdrawal's line keeps its first amount, and is marked with its latest.
 - The log calls an undo's line "Undo", and a correction's "Correction".
