@@ -2,7 +2,7 @@
 import calls { Seen }
 import test_tabs { css }
 import time
-import server/scenarios { anonymous, checkpoint }
+import server/scenarios { anonymous, checkpoint, wait }
 import ../share/amounts { Mg }
 import ./account { mailed_code, signed_in }
 import ./booking_lists
@@ -11,6 +11,7 @@ import ./main { play_on }
 import ./materials
 import ./reset
 import ./shelf
+import ./stoppages { outlook_of, outlook_on_march_27 }
 
 with scenarios
 
@@ -18,6 +19,8 @@ const empty_journal: [u8] = embed "../test/old_register/state.0"
 const journal: [u8] = embed "../test/old_register/state.1"
 const booked_empty_journal: [u8] = embed "../test/booked_register/state.0"
 const booked_journal: [u8] = embed "../test/booked_register/state.1"
+const stopped_empty_journal: [u8] = embed "../test/stopped_register/state.0"
+const stopped_journal: [u8] = embed "../test/stopped_register/state.1"
 
 // This has the types of saved/0002. The admin did all of this in January.
 // - TPBi's lot A1 is in bottle 1, which is a 500 mg bottle that was weighed at 1,800 mg.
@@ -119,5 +122,14 @@ test "a register from before corrections is as it was, and its withdrawal can be
 
     lab.ann.send(correcting(line, 30))
     expect (lab.shown().in_use.bottles[0].left, lab.shown().booked) == (470, 70)
+  })
+}
+
+// This has the types of saved/0008. The admin took 40 mg at noon on each of March 1 to 8. On March
+// 27 at 10:00, lot B2 arrived with 1,500 mg and passed, using 150 mg of each lot.
+test "a stoppage that an older build recorded is left out of the pace" with test_tabs {
+  play_register(stopped_empty_journal, stopped_journal, lab => {
+    wait(24h * 26 + 1h + 1m)
+    expect lab.shown().experiments_left == 30 and outlook_of(lab) == outlook_on_march_27
   })
 }
