@@ -322,7 +322,7 @@ fn World.add_material(edit self) {
 // Everyone signs in again afterward, since a session doesn't last for ever.
 fn World.pass_hours(edit self, hours: Int) {
   wait(1h * hours)
-  @model.hour += hours
+  @model.pass_hours(hours)
   @people = Person.all.map(person => signed_in(person.name))
 }
 
@@ -391,9 +391,9 @@ fn expect_same_batch(model: PlainLab, batch: Int, shown: ShownBatch) {
 
 // A comparison takes 5 days, and a delivery 21.
 fn expect_same_outlook(model: PlainLab, material: Int, shown: ShownMaterial) {
-  daily_use = model.daily_use(material)
-  expect shown.daily_use.map(it => it.units) == daily_use
-  expect (shown.pace.used.units, shown.pace.days) == (daily_use.sum(), model.days_of_pace(material))
+  expect shown.daily_use.map(it => it.units) == model.daily_use(material)
+  pace = model.pace(material)
+  expect (shown.pace.used.units, shown.pace.days) == (pace.used, pace.days)
   expect shown.schedule.map(it => (it.runs_out_in, it.compare_in, it.order_in))
     == model.days_left(material, 365 + 26).map(days => (days, days - 5, days - 26))
 
@@ -514,6 +514,37 @@ test "the server agrees with a plain model in a lab that books and corrects" {
 
   for kind in ["withdraw", "undo", "correct", "book", "release"] {
     expect met.has((kind, true)) and met.has((kind, false))
+  }
+}
+
+// Here the lab often has too little for an experiment, and every kind of change can begin or end
+// that.
+test "the server agrees with a plain model in a lab that keeps running out" {
+  set_time_limit(5m)
+  for seed in 1..=4 {
+    var rng = random.new(seed), steps = List<Step>()
+    for _ in 0..150 { steps.push(scarce_step(edit rng)) }
+    _ = play_steps(steps)
+  }
+}
+
+fn scarce_step(edit rng: Rng) -> Step {
+  (person, pick) = (Person.all[rng.below(3)], rng.below(4))
+  match rng.below(100) {
+    0..=21 => :withdraw(person, pick, if rng.chance(0.7) { :limit } else { :tens(1) })
+    22..=27 => :undo(:sam, rng.below(2))
+    28..=32 => :correct(:sam, 0, likely_dose(edit rng))
+    33..=36 => :book(person, pick, :limit, rng.between(1, 9))
+    37..=41 => :weigh(pick, :tens(rng.between(1, 20)))
+    42..=49 => :plan(0, rng.between(10, 20), rng.between(8, 40))
+    50..=54 => :receive(0, 1, rng.between(15, 25))
+    55..=57 => :add_bottles(pick, 1, rng.between(1, 5))
+    58..=66 => :compare(0, :tens(rng.between(1, 15)), :tens(1), Outcome.all[rng.below(4) % 3])
+    67 => :send_back(0)
+    68..=82 => :wait_hours(rng.between(1, 40))
+    83..=96 => :wait_days(rng.between(1, 4))
+    97..=98 => :wait_days(rng.between(28, 40))
+    else => :restart
   }
 }
 

@@ -12,6 +12,7 @@ pub data PlainMaterial {
   added_hour: Int,
   ordered_hour: Int? = none,
   earlier_plans: List<(Int, Int)> = [],
+  had_enough: List<Bool> = [],  // for an experiment, in each hour since it was added
 }
 
 pub data PlainBatch { material: Int, fate: Fate, times_compared: Int = 0 }
@@ -201,25 +202,53 @@ pub fn PlainLab.experiments_left(self, material: Int) -> Int {
   @batches_of(material).sum(batch => @free(batch) / @materials[material].experiment)
 }
 
-// What experiments took on each of the last 28 days, oldest first.
-pub fn PlainLab.daily_use(self, material: Int) -> List<Int> {
+pub fn PlainLab.pass_hours(edit self, hours: Int) {
+  for material in 0..@materials.size {
+    has_enough = @batches_of(material).any(batch => {
+      @free(batch) + @booked(batch) >= @materials[material].experiment
+    })
+    @materials[material].had_enough.grow_by(hours, has_enough)
+  }
+
+  @hour += hours
+}
+
+// What experiments took on each of this many days, newest first.
+fn PlainLab.use_by_day(self, material: Int, days: Int) -> List<Int> {
   standing = @lines_of(material)
     .filter(at => @lines[at].cause is :withdrawal and not @lines[at].is_undone)
     .map(at => (@lines[at].hour, @amount(at)))
-  positions(28).reversed().map(days_ago => {
+  positions(days).map(days_ago => {
     standing.sum(((hour, amount)) => if (@hour - hour) / 24 == days_ago { amount } else { 0 })
   })
 }
 
-pub fn PlainLab.days_of_pace(self, material: Int) -> Int {
-  min(28, max(7, (@hour - @materials[material].added_hour) / 24))
+// The last 28 days, oldest first.
+pub fn PlainLab.daily_use(self, material: Int) -> List<Int> { @use_by_day(material, 28).reversed() }
+
+pub data PlainPace { used: Int, days: Int, left_out: Int }
+
+pub fn PlainLab.pace(self, material: Int) -> PlainPace {
+  had_enough = @materials[material].had_enough
+  var used = 0, days = 0, left_out = 0
+  for days_ago, taken in @use_by_day(material, had_enough.size / 24 + 1) {
+    if days == 28 { break }
+    used += taken
+
+    // The material was added partway through the last of these, which isn't a whole day.
+    began = had_enough.size - 24 * (days_ago + 1)
+    if began < 0 { break }
+    if taken == 0 and not had_enough[began] { left_out += 1 } else { days += 1 }
+  }
+
+  PlainPace { used, days: max(7, days), left_out }
 }
 
 // Counts the whole days that the experiments last, and gives up after `most`.
 pub fn PlainLab.days_left(self, material: Int, most: Int) -> Int? {
   supply = @experiments_left(material) * @materials[material].experiment
   if supply == 0 { return 0 }
-  (used, days) = (@daily_use(material).sum(), @days_of_pace(material))
+  PlainPace { used, days, .. } = @pace(material)
   for day in 0..=most {
     if (day + 1) * used > supply * days { return day }
   }

@@ -2,8 +2,9 @@
 // just after 09:00.
 import test_tabs { css }
 import server/scenarios { kill, start, wait }
+import ../share/amounts { Mg }
 import ./account { signed_in }
-import ./lab { Lab, open_lab, taking }
+import ./lab { Lab, open_lab, taking, weighing }
 import ./main { play }
 
 with scenarios, test_tabs
@@ -84,5 +85,38 @@ test "a quiet day counts toward the pace, even if all that was there was booked"
     wait(24h * 23 - 2h)
     expect outlook_of(lab)[3] == "Experiments took 160 mg in the last 26 days."
     expect outlook_of(lab)[0] == if is_booked { "Comparison due now" } else { "Compare by Apr 17" }
+  })
+}
+
+// So many hours after the last withdrawal, someone takes so many milligrams.
+type Pause = Int where 0 <= it <= 200
+type Milligrams = Int where 1 <= it <= 50
+type Withdrawals = List<(Pause, Milligrams)> where it.size <= 6
+type StoppedDays = Int where 1 <= it <= 90
+
+test "however a material was used and then ran short, the days that follow don't lower its pace" (
+  withdrawals: Withdrawals,
+  stopped_days: StoppedDays,
+) {
+  set_time_limit(2m)
+  play(() => {
+    var lab = open_lab()
+    for (pause, milligrams) in withdrawals {
+      wait(1h * pause)
+      lab = signed_in_again(lab)
+      lab.ann.send(taking(Mg.units(milligrams * 100)))
+    }
+
+    tpbi = lab.shown()
+    match each(0..3) {
+      0 => lab.ann.send(taking(tpbi.free))
+      1 => lab.sam.send(weighing(tpbi.in_use.left, found: 189.99))
+      else => lab.set_held(tpbi.in_use.left)
+    }
+
+    before = lab.shown().pace
+    wait(24h * stopped_days)
+    after = signed_in_again(lab).shown().pace
+    expect (after.used, after.days) == (before.used, before.days)
   })
 }
