@@ -33,6 +33,7 @@ What happens to the material:
 17. After a correction, the bottle has what it would have had if the right amount had been entered at first.
 18. Only a withdrawal's chemist or a steward can correct it. Whoever does, it counts as that chemist's withdrawal in rules 1, 2, 4, 14 and 15.
 19. A correction is saved once, however often it's sent, and never from a form that was opened before the latest one.
+20. A stopped day never lowers the pace.
 
 ## Other rules that a user would notice
 - Amounts are in milligrams, to two decimal places. No single amount is over 10 kg.
@@ -42,7 +43,10 @@ What happens to the material:
 - A lot's label can be corrected at any time. The log and past comparisons show today's labels.
 - A material's screen lists the changes to its plan and its lots' labels, newest first. Each names its lot as it was labeled then. A save that's refused or changes nothing records nothing, and changes from before there were such records aren't listed.
 - The experiments that remain are counted in whole experiments of the usual size, from what's free in the batch in use and in each freed one. An experiment never mixes batches.
-- The pace is what was taken for experiments in the last 28 days, from bookings too, less what was undone. A corrected withdrawal counts as its latest amount, on the day that it was taken. For a newer material it's over the days since it was added, counted as at least 7. A line that's dated in the future, as after the server's clock is put back, counts as today's.
+- The pace is what was taken for experiments in the latest 28 days that weren't stopped, however far back, from bookings too, less what was undone. A corrected withdrawal counts as its latest amount, on the day that it was taken. If the material has had fewer such days, it's over those, counted as at least 7. The part of a day in which it was added adds its withdrawals, but isn't counted as a day.
+- Days are 24 hours, counted back from now. A line that's dated in the future, as after the server's clock is put back, counts as today's.
+- A day is stopped if it has no withdrawal, other than undone ones, and at its start no approved lot had a whole experiment beyond what was held. Booked material counts as there. This goes by the register and the plan as they then stood, so a later undo, correction, weighing or plan doesn't change what there was. Before its first recorded change, a plan is taken to be what that change replaced.
+- A material's screen says how many stopped days its pace leaves out, if any. Its chart has the last 28 days, stopped or not.
 - The comparison must be run early enough to finish before the ordinary experiments run out, at that pace.
 - With no pace, or if nothing has to be ordered for over a year, there's no date. With no experiments left, the comparison is due now.
 - The next step, whether ordering or comparing, is flagged from 14 days before its date, and is due now on the day. A material is also flagged as due now whenever a stoppage is warned of, and is then listed ahead of those that aren't due.

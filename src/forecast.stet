@@ -2,8 +2,9 @@
 import ../share/amounts { Stock }
 import ./records { Plan }
 
-// What experiments have taken, and over how many days.
-pub data Pace { used: Stock, days: Int } where 1 <= days <= 365
+// What experiments have taken, and over how many days. Those don't include the stopped days that
+// were left out.
+pub data Pace { used: Stock, days: Int, left_out: Int = 0 } where 1 <= days <= 365
 
 // Each of these is a number of days from now. One that's 0 or less is due already.
 pub data Schedule { order_in: Int, compare_in: Int, runs_out_in: Int }

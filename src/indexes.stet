@@ -33,7 +33,7 @@ pub ComparisonIndexes is Indexes<Text, Comparison> {
 
 pub data EntryIndexes {
   material: Index<Text>,
-  taken: Index<(Text, Moment)>,
+  dated: Index<(Text, Moment)>,
   undone: Index<Text>,
   weighed: Index<Int>,
 }
@@ -41,7 +41,7 @@ pub data EntryIndexes {
 pub EntryIndexes is Indexes<Text, Entry> {
   fn add_keys(edit self, _id: Text, entry: Entry) {
     @material.add(entry.material_id)
-    if entry.reason is :withdrawal { @taken.add((entry.material_id, entry.at)) }
+    @dated.add((entry.material_id, entry.at))
     if entry.reason is :weighing { @weighed.add(entry.bottle) }
 
     // This key is unique, so no withdrawal can be undone twice.

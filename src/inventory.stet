@@ -104,8 +104,8 @@ pub fn describe(db: State, id: Str, material: Material, now: Moment) -> ShownMat
     batches.sum(it => holding.whole_experiments(it.free, material.plan.experiment_size))
   prove experiments_left == batches.sum(it => it.free.units / size)
   others = batches.filter(it => it.standing is not :in_use)
-  daily_use = usage.daily(db, id, now)
-  pace = usage.pace(daily_use, material.added_at, now)
+  days = usage.recent_days(db, id, material, now)
+  pace = usage.pace(days, now - material.added_at)
 
   ShownMaterial {
     id,
@@ -116,7 +116,7 @@ pub fn describe(db: State, id: Str, material: Material, now: Moment) -> ShownMat
     free: batches.sum(it => it.free),
     booked: batches.sum(it => it.booked),
     experiments_left,
-    daily_use,
+    daily_use: usage.daily(days),
     pace,
     schedule: forecast.schedule(material.plan, experiments_left, pace),
     as_of: now,

@@ -393,7 +393,8 @@ fn expect_same_batch(model: PlainLab, batch: Int, shown: ShownBatch) {
 fn expect_same_outlook(model: PlainLab, material: Int, shown: ShownMaterial) {
   expect shown.daily_use.map(it => it.units) == model.daily_use(material)
   pace = model.pace(material)
-  expect (shown.pace.used.units, shown.pace.days) == (pace.used, pace.days)
+  expect (shown.pace.used.units, shown.pace.days, shown.pace.left_out)
+    == (pace.used, pace.days, pace.left_out)
   expect shown.schedule.map(it => (it.runs_out_in, it.compare_in, it.order_in))
     == model.days_left(material, 365 + 26).map(days => (days, days - 5, days - 26))
 

@@ -78,7 +78,13 @@ view DailyUse(material: ShownMaterial) {
   <div class="card stack usage">
     <hgroup>
       <h2>"{locale.number(@weekly, max_decimals: 1)} mg a week"</h2>
-      <p>"Experiments took {mg(@pace.used)} in the last {days(@pace.days)}."</p>
+      if @pace.left_out == 0 {
+        <p>"Experiments took {mg(@pace.used)} in the last {days(@pace.days)}."</p>
+      } else {
+        <p>
+          "Experiments took {mg(@pace.used)} in {days(@pace.days)}. That leaves out {days(@pace.left_out)} with too little for an experiment."
+        </p>
+      }
     </hgroup>
     <div class="days" role="img" aria-label="Use on each of the last 28 days">
       for i, used in material.daily_use key i {
