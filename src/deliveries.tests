@@ -1,10 +1,11 @@
-import test_tabs { css }
-import server/scenarios
+import test_tabs { BrowserTab, css }
+import server/scenarios { wait }
 import ../share/amounts { Mg }
 import ./inventory { ShownBatch }
 import ./lab { bottles, lines_for, lot, named, open_lab, plan_for, taking, weighing }
 import ./main { play }
 import ./materials
+import ./people { invited }
 import ./withdrawals
 
 with scenarios
@@ -147,5 +148,42 @@ test "a chemist sees each bottle in the place that was entered for it" with test
       "Bottle 3 Freezer 300 mg of 300 mg",
       "Bottle 4 Cabinet 3 200 mg of 200 mg",
     ]
+  })
+}
+
+fn fill_in_bottles(tab: BrowserTab, size: Str, number: Str = "A1", count: Int = 1) {
+  tab.click("Change lot {number}")
+  tab.click("Add bottles")
+  tab.type("Bottles", "{count}")
+  tab.type("In each bottle", size)
+}
+
+test "of two stewards who enter the same delivery, the second is told who has" with test_tabs {
+  play(() => {
+    (lab, sue) = (open_lab(), invited("Sue", :steward).0)
+    lab.ann.send(taking(350))
+    (sams, sues) =
+      (lab.sam.open_tab("/materials/{lab.tpbi}"), sue.open_tab("/materials/{lab.tpbi}"))
+    fill_in_bottles(sams, "200")
+    fill_in_bottles(sues, "200")
+    sams.click("Add")
+    wait(each(0s, 15s))  // Her page may or may not have heard of it.
+
+    // Pressing again doesn't get it through.
+    for _ in 0..2 {
+      sues.click("Add")
+      expect lab.batch("A1").bottles.map(it => it.left) == [150, 200]
+      expect sues.has_text(
+        css(".form-dialog"),
+        "Lot A1 has gained 1 bottle since you opened this form, so this wasn't saved. Sam added it.",
+      )
+      expect sues.value("In each bottle") == "200" and lines_for(sue).size == 3
+    }
+
+    sues.click("Cancel")
+    fill_in_bottles(sues, "100")
+    lab.ann.send(taking(40))
+    sues.click("Add")
+    expect lab.batch("A1").left == 410
   })
 }
