@@ -1,3 +1,4 @@
+import random
 import test_tabs { BrowserTab, css }
 import server/scenarios { wait }
 import ../share/amounts { Mg }
@@ -185,5 +186,49 @@ test "of two stewards who enter the same delivery, the second is told who has" w
     lab.ann.send(taking(40))
     sues.click("Add")
     expect lab.batch("A1").left == 410
+  })
+}
+
+test "in any order, a form adds its bottles just if its lot has gained none since it was opened"
+    with test_tabs {
+  set_time_limit(3m)
+  play(() => {
+    (lab, sue) = (open_lab(), invited("Sue", :steward).0)
+    lab.receive("B2")
+    (lots, names): ([Str], [Str]) = (["A1", "B2"], ["Sam", "Sam", "Sue"])
+    tabs = [copy lab.sam, copy lab.sam, sue].map(it => it.open_tab("/materials/{lab.tpbi}"))
+
+    // For each lot, who added each of its bottles. For each open form, its lot and how many that
+    // had.
+    var adders: List<List<Text>> = [["Sam"], ["Sam"]], forms = Map<Int, (Int, Int)>()
+    var rng = random.new(1), saved = 0, refused = 0
+    for _ in 0..60 {
+      who = rng.below(3)
+      (tab, count) = (tabs[who], who + 1)
+      if forms.get(who) is some((at, had)) and rng.chance(0.7) {
+        if rng.chance(0.3) { lab.ann.send(taking(1)) }
+        tab.click("Add")
+        gained = adders[at].size - had
+        if gained == 0 {
+          adders[at].grow_by(count, names[who])
+          _ = forms.swap_remove(who)
+          saved += 1
+        } else {
+          expect tab.has_text(css(".form-dialog"), "has gained {gained} bottle")
+          expect tab.has_text(css(".form-dialog"), "{adders[at][had + gained - 1]} added")
+          refused += 1
+        }
+      } else {
+        if forms.has(who) { tab.click("Cancel") }
+        wait(15s)
+        at = rng.below(2)
+        fill_in_bottles(tab, "10", number: lots[at], count: count)
+        forms[who] = (at, adders[at].size)
+      }
+
+      expect lots.map(it => lab.batch(it).bottles.size) == adders.map(it => it.size)
+    }
+
+    expect saved >= 5 and refused >= 5
   })
 }
