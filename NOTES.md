@@ -34,6 +34,7 @@ What happens to the material:
 18. Only a withdrawal's chemist or a steward can correct it. Whoever does, it counts as that chemist's withdrawal in rules 1, 2, 4, 14 and 15.
 19. A correction is saved once, however often it's sent, and never from a form that was opened before the latest one.
 20. A stopped day never lowers the pace.
+21. Of two forms that are open together to add bottles to one lot, at most one is saved.
 
 ## Other rules that a user would notice
 - Amounts are in milligrams, to two decimal places. No single amount is over 10 kg.
@@ -61,6 +62,7 @@ What happens to the material:
 - A failed comparison rejects the new batch for good, and an inconclusive one leaves it waiting. Either way the old batch holds back the full amount again, for the next try, so fewer experiments are left.
 - An outcome can't be taken back, since chemists may already have acted on it. The page says what will happen, and asks first.
 - More bottles of a lot that's already in the register join its batch, and need no comparison of their own.
+- A form to add bottles is refused if its lot has gained any since it was opened, until it's opened again. The refusal says how many, and who added the latest, and what was typed stays.
 - Weighing a bottle records what's really there, so it can show that the held amount is short. A difference needs a note. A withdrawal can't be undone or corrected once its bottle has been weighed since, as the weighing has already counted it.
 - While a batch waits, even an empty one, the weighing form for its bottles and for those of the batch in use warns to record any running comparison first.
 - Two materials can't share a name, and two batches of a material can't share a lot number, whatever their capitals.

@@ -13,6 +13,7 @@ Open http://127.0.0.1:8080 and sign in. Add a material on the shelf, and invite 
 ## What it can't catch
 - **A mistyped weighing that would fit in the bottle.** A weighing is only refused if it's above both the register's figure and 110% of the bottle's size. So 480 typed for 180 in a 500 mg bottle is accepted, with a note, and frees what's really held until the bottle is weighed again. A figure that an older register has too high stays until then too.
 - **A weighing during a comparison.** The register can't know that one is running, so while a lot waits, the weighing form only warns to record it first. A steward who weighs anyway takes its material off twice, or has its outcome refused for more than the bottle now has. Weighing the bottle again, with a note, puts that right. If the outcome was refused, first enter a weight that includes what the comparison took, and then record it.
+- **A delivery that's entered again later.** "Add bottles" is refused if its lot has gained bottles since the form was opened. A repeat from a form that's opened afterwards looks like a second delivery, and is saved. Weighing the extra bottles as empty puts that right.
 - **A change of habits during a stoppage.** The pace leaves out days with too little for an experiment, so after a long stoppage it's an old one. It catches up over the next 28 days that aren't stopped.
 
 ## What's proved

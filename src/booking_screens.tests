@@ -2,7 +2,6 @@
 import test_tabs { BrowserTab, css }
 import server/scenarios { wait }
 import ./bookings
-import ./deliveries
 import ./lab { booking_of, bottles, lot, open_lab, plan_for, taking, weighing }
 import ./main { play }
 import ./materials
@@ -155,7 +154,7 @@ test "the form suggests the lot of the reader's oldest booking that covers anyth
 test "of a booked lot's bottles, the form suggests the oldest that has enough" {
   play(() => {
     lab = open_lab()
-    lab.sam.send(Server.deliveries.add_bottles(lab.batch("A1").id, bottles(100, count: 2)))
+    lab.sam.send(lab.adding("A1", bottles(100, count: 2)))
     lab.bo.send(taking(470))
     lab.ann.send(lab.booking(80))
     expect offers_on(lab.ann.open_tab("/"))

@@ -4,7 +4,6 @@ import ../share/amounts { Mg }
 import ./lab { Lab, booking_of, bottles, lines_for, open_lab, taking, weighing }
 import ./main { play }
 import ./booking_lists
-import ./deliveries
 import ./materials
 import ./people { invited }
 import ./withdrawals
@@ -49,7 +48,7 @@ test "what's booked isn't free, and nobody else can book or take it, even after 
 test "a booking is of the lot, in any of its bottles, and never reaches the held amount" {
   play(() => {
     lab = open_lab()
-    lab.sam.send(Server.deliveries.add_bottles(lab.batch("A1").id, bottles(100)))
+    lab.sam.send(lab.adding("A1", bottles(100)))
     lab.ann.send(lab.booking(450))
     expect lab.ann.send(taking(101, bottle: 2)) fails e
       and e.message == "This bottle has only 100 mg."

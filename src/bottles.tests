@@ -95,7 +95,7 @@ test "the weighing form warns for just the bottles that a comparison could be us
     lab.sam.send(lab.comparing("B2", :passed, [(1, 9), (2, 9)]))
     lab.sam.send(lab.comparing("C3", :failed, [(2, 9), (3, 9)]))
     lab.sam.send(Server.deliveries.send_back(Seen.of(named(lab.batch("D4")))))
-    lab.sam.send(Server.deliveries.add_bottles(lab.batch("B2").id, bottles(50)))
+    lab.sam.send(lab.adding("B2", bottles(50)))
 
     // A lot of any size may be compared, and one that's been weighed as empty may have been.
     left: Reading? = each(none, 1_000, 20, 0)

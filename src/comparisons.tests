@@ -193,7 +193,7 @@ test "an outcome isn't recorded against a lot that the steward didn't see" with 
 test "an amount that's been entered isn't dropped when its bottle is emptied" with test_tabs {
   play(() => {
     lab = lab_with_new_batch()
-    lab.sam.send(Server.deliveries.add_bottles(lab.batch("A1").id, bottles(50)))
+    lab.sam.send(lab.adding("A1", bottles(50)))
     tab = lab.sam.open_tab("/materials/{lab.tpbi}")
     fill_in_pass(tab, "100")
     tab.type("From bottle 3", "20")
@@ -307,9 +307,7 @@ fn changes_meanwhile(lab: Lab) -> List<ExportCall<()>> {
     changes.push(weighing(Stock.units(left * 100), found: 0, bottle: bottle + 1))
   }
 
-  for number in ["A1", "B2"] {
-    changes.push(Server.deliveries.add_bottles(lab.batch(number).id, bottles(50)))
-  }
+  for number in ["A1", "B2"] { changes.push(lab.adding(number, bottles(50))) }
 
   for outcome in Outcome.all {
     changes.push(lab.comparing("B2", outcome, [(3, 50), (4, 50)]))
@@ -323,9 +321,7 @@ test "whatever happens meanwhile, the form saves just what was entered, or nothi
   set_time_limit(2m)
   play(() => {
     lab = lab_with_new_batch()
-    for number in ["A1", "B2"] {
-      lab.sam.send(Server.deliveries.add_bottles(lab.batch(number).id, bottles(50)))
-    }
+    for number in ["A1", "B2"] { lab.sam.send(lab.adding(number, bottles(50))) }
 
     lab.receive("C3")
     tab = lab.sam.open_tab("/materials/{lab.tpbi}")

@@ -3,7 +3,6 @@ import server/scenarios { kill, start, wait }
 import ../share/amounts { Mg }
 import ./account { signed_in }
 import ./bookings
-import ./deliveries
 import ./lab { Lab, booking_of, bottles, correcting, lines_for, open_lab, taking, weighing }
 import ./main { play }
 import ./shelf
@@ -75,7 +74,7 @@ test "a higher amount stops at the held amount, and at what the bottle has" {
         == "This withdrawal can be at most 350 mg. The other 150 mg is held for the comparison."
     person.send(correcting(lab.withdrawal(), 350))
 
-    lab.sam.send(Server.deliveries.add_bottles(lab.batch("A1").id, bottles(1_000)))
+    lab.sam.send(lab.adding("A1", bottles(1_000)))
     expect person.send(correcting(lab.withdrawal(), 500.01)) fails e
       and e.message == "This withdrawal can be at most 500 mg. This bottle has only 150 mg."
     person.send(correcting(lab.withdrawal(), 500))

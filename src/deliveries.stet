@@ -5,9 +5,10 @@ import server/backend { Staff, Tx }
 import ../share/amounts { Amount }
 import ../share/holding
 import ./access
+import ./account
 import ./amendments
 import ./ledger
-import ./records { Batch, Bottle, Detail, Lot, Material, Plan }
+import ./records { Batch, Bottle, Detail, Entry, Lot, Material, Plan }
 import ./state { State }
 
 pub type BottleCount = Int where 1 <= it <= 50, "Enter from 1 to 50 bottles."
@@ -37,23 +38,56 @@ export mutation receive(
   close_order(edit db, id)
 }
 
-// More of the same lot is the same batch, so it needs no comparison of its own.
+// More of the same lot is the same batch, so it needs no comparison of its own. `bottles_seen` is
+// how many it had when the steward opened the form.
 export mutation add_bottles(
   _: Staff,
   edit db: State,
   edit tx: Tx,
   batch_id: Text,
+  bottles_seen: Size,
   bottles: Bottles,
 ) {
   claim if succeeds { has_added(old db, db, batch_id, bottles, bottles.count) }
+
+  // Each save adds to the count that it was checked against, so of all the forms that are open for
+  // a batch, only one can be saved.
+  claim if succeeds {
+    (old db).bottles.rows_with(it => it.batch, batch_id).size() == bottles_seen
+  }
 
   batch = access.batch(db, batch_id)
   if batch.status is :rejected | :sent_back {
     fail calls.invalid("Lot {batch.lot.number} will never be used, so it takes no more bottles.")
   }
 
+  check_none_was_added_since(db, batch_id, batch, bottles_seen)
   shelve(edit db, edit tx, batch_id, bottles)
   close_order(edit db, batch_id)
+}
+
+// Two stewards may both set about entering one delivery, and nothing else would stop the second.
+fn check_none_was_added_since(db: State, batch_id: Str, batch: Batch, bottles_seen: Size) {
+  gained = db.bottles.count_by(it => it.batch, batch_id) - bottles_seen
+  if gained == 0 { return }
+  if gained < 0 {
+    fail calls.invalid("That lot doesn't have so many bottles. Open the form again.")
+  }
+
+  steward = account.name_of(db, latest_delivery(db, batch_id, batch).by)
+  which = if gained == 1 { "it" } else { "the latest" }
+  fail calls.invalid(
+    "Lot {batch.lot.number} has gained {gained.with_noun("bottle", "bottles")} since you opened this form, so this wasn't saved. {steward} added {which}. If yours is another delivery, open the form again."
+  )
+}
+
+fn latest_delivery(db: State, batch_id: Str, batch: Batch) -> Entry {
+  for row in db.log.all_with_key(it => it.material, batch.material_id).reversed() {
+    line = row.value()
+    if line.reason is :delivery and line.batch_id == batch_id { return line }
+  }
+
+  panic("every bottle was delivered")
 }
 
 export mutation correct_lot(

@@ -51,7 +51,7 @@ test "only a waiting batch can be sent back, and then it's closed for good" {
     lab.receive("B2")
     lab.sam.send(sending_back(lab.batch("B2")))
     expect lab.ann.send(taking(1, bottle: 2)) fails e and e.message.contains("was sent back")
-    expect lab.sam.send(Server.deliveries.add_bottles(lab.batch("B2").id, bottles(5))) fails e
+    expect lab.sam.send(lab.adding("B2", bottles(5))) fails e
       and e.message.contains("takes no more bottles")
   })
 }
@@ -63,7 +63,7 @@ test "a chemist can't receive, add to, correct or send back a batch" {
     batch = lab.batch("B2")
     expect lab.ann.post_call(Server.deliveries.receive(lab.tpbi, lot("C3"), bottles(5))).status()
       == 403
-    expect lab.ann.post_call(Server.deliveries.add_bottles(batch.id, bottles(5))).status() == 403
+    expect lab.ann.post_call(lab.adding("B2", bottles(5))).status() == 403
     expect lab.ann.post_call(Server.deliveries.correct_lot(batch.id, Edit.of(batch.lot, lot("X"))))
         .status()
       == 403
@@ -230,5 +230,25 @@ test "in any order, a form adds its bottles just if its lot has gained none sinc
     }
 
     expect saved >= 5 and refused >= 5
+  })
+}
+
+test "a call that has seen more bottles than there are is refused" {
+  play(() => {
+    lab = open_lab()
+    expect lab.sam.send(Server.deliveries.add_bottles(lab.batch("A1").id, 2, bottles(5))) fails e
+      and e.message.contains("doesn't have so many")
+  })
+}
+
+test "a steward whose reply is lost isn't refused for their own bottles" with test_tabs {
+  play(() => {
+    lab = open_lab()
+    tab = lab.sam.open_tab("/materials/{lab.tpbi}")
+    fill_in_bottles(tab, "200")
+    tab.set_network(:lost_reply(1))
+    tab.click("Add")
+    wait(15s)
+    expect tab.count(css(".form-dialog")) == 0 and lab.batch("A1").left == 700
   })
 }

@@ -1,6 +1,5 @@
 import calls { Seen }
 import server/scenarios { wait }
-import ./deliveries
 import ./lab { bottles, lines_for, open_lab, plan_for, taking, weighing }
 import ./main { play }
 import ./materials
@@ -57,7 +56,7 @@ test "the next step goes from ordering to waiting to comparing, and round again"
     expect lab.ann.send(ordering) fails e and e.kind is :forbidden
     lab.sam.send(ordering)
     expect lab.shown().next_step is :await_delivery
-    lab.sam.send(Server.deliveries.add_bottles(lab.shown().in_use.id, bottles(100)))
+    lab.sam.send(lab.adding("A1", bottles(100)))
     expect lab.shown().next_step is :order
     lab.sam.send(Server.materials.set_ordered(Seen.of(lab.shown().stocking), true))
     lab.receive("B2")

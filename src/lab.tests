@@ -60,6 +60,12 @@ pub fn Lab.receive(self, number: Str, size: Amount = 1_000) {
   @sam.send(Server.deliveries.receive(@tpbi, lot(number), bottles(size)))
 }
 
+// The call from a form that's opened now, to add bottles to this lot.
+pub fn Lab.adding(self, number: Str, more: Bottles) -> ExportCall<()> {
+  batch = @batch(number)
+  Server.deliveries.add_bottles(batch.id, batch.bottles.size, more)
+}
+
 // TPBi's newest batch with this lot number.
 pub fn Lab.batch(self, number: Str) -> ShownBatch {
   tpbi = @shown()

@@ -241,8 +241,10 @@ fn World.receive(edit self, material: Int, count: Int, size: Int) {
 
 fn World.add_bottles(edit self, batch: Int, count: Int, size: Int) -> Bool {
   delivery = bottles(Mg.units(size), count: count)
-  call = Server.deliveries.add_bottles(@shown_batch(batch).id, delivery)
+  call =
+    Server.deliveries.add_bottles(@shown_batch(batch).id, @model.bottles_of(batch).size, delivery)
   if not @attempt(call, @model.batches[batch].fate is not :rejected | :sent_back) { return false }
+  _ = @attempt(call, false)  // as from a second form that was open meanwhile
   @model.deliver(batch, count, size)
   true
 }

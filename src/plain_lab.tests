@@ -207,6 +207,7 @@ pub fn PlainLab.pass_hours(edit self, hours: Int) {
     has_enough = @batches_of(material).any(batch => {
       @free(batch) + @booked(batch) >= @materials[material].experiment
     })
+
     @materials[material].had_enough.grow_by(hours, has_enough)
   }
 

@@ -155,3 +155,16 @@ test "of two saves of one inconclusive comparison, one comes off" {
     })
   })
 }
+
+test "of two stewards' saves of one delivery, one is added" {
+  set_time_limit(2m)
+  play(() => {
+    (lab, sue) = (admins_lab(), invited("Sue", :steward).0)
+    adding = lab.adding("A1", bottles(200))
+    simulate(only: [], () => {
+      (first, second) =
+        race(() => lab.sam.post_call(adding).status(), () => sue.post_call(adding).status())
+      expect first != second and lab.batch("A1").bottles.map(it => it.left) == [500, 200]
+    })
+  })
+}

@@ -3,7 +3,6 @@ import calls { Edit }
 import test_tabs { BrowserTab, css, open_blank_tab }
 import server/scenarios { wait }
 import ../share/amounts { Mg }
-import ./deliveries
 import ./lab { bottles, lot, open_lab, plan_for, taking, weighing }
 import ./main { play }
 import ./materials
@@ -261,9 +260,9 @@ test "more bottles of a small lot close the order once they make it large enough
     lab = open_lab()
     lab.receive("B2", size: 100)
     lab.mark_ordered()
-    lab.sam.send(Server.deliveries.add_bottles(lab.batch("B2").id, bottles(89.99)))
+    lab.sam.send(lab.adding("B2", bottles(89.99)))
     expect lab.shown().next_step is :await_delivery
-    lab.sam.send(Server.deliveries.add_bottles(lab.batch("B2").id, bottles(0.01)))
+    lab.sam.send(lab.adding("B2", bottles(0.01)))
     expect lab.shown().next_step is :compare and lab.shown().ordered_at is none
   })
 }

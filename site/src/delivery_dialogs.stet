@@ -27,11 +27,15 @@ pub view ReceiveDialog(material: ShownMaterial, on.close) {
 }
 
 pub view MoreBottlesDialog(batch: ShownBatch, on.close) {
+  // This is fixed when the form opens. If it followed the page, the form could save a delivery that
+  // someone else has entered meanwhile.
+  var bottles_seen = batch.bottles.size
+
   <FormDialog title="More of lot {batch.lot.number}" on.close={on.close()}>
     // allow(unchecked-edit): The place is only a suggestion for new bottles.
     <form
       on.submit={
-        await Server.deliveries.add_bottles(batch.id, form)
+        await Server.deliveries.add_bottles(batch.id, @bottles_seen, form)
         on.close()
       }
     >
