@@ -255,6 +255,28 @@ test "a waiting lot is only the replacement if it has the held amount and an exp
   })
 }
 
+test "a lot that its own comparison would use up doesn't close the order or hide the stoppage" {
+  play(() => {
+    lab = open_lab()
+    lab.ann.send(taking(280))
+    lab.mark_ordered()
+    lab.receive("B2", size: 190)
+    tab = lab.sam.open_tab("/materials/{lab.tpbi}")
+    for more in [bottles(149.99), bottles(0.01)] {
+      expect advice_on(tab) == ["Comparison due now", "A new batch is on order, due Mar 22"]
+      expect stoppage_on(tab) == ["Expect at least 25 days without any."]
+      expect tab.is_visible("Record a comparison of lot B2")
+      lab.sam.send(lab.adding("B2", more))
+      tab.reload()
+    }
+
+    expect advice_on(tab) == ["Compare now", "Lot B2 is waiting"] and lab.shown().ordered_at is none
+    expect stoppage_on(tab) == ["Expect at least 4 days without any."]
+    lab.sam.send(lab.comparing("B2", :passed, [(1, 150), (2, 150)]))
+    expect lab.shown().experiments_left == 2
+  })
+}
+
 test "more bottles of a small lot close the order once they make it large enough" {
   play(() => {
     lab = open_lab()
