@@ -57,9 +57,12 @@ pub fn is_replacement(
   held: Amount,
   experiment_size: Amount,
 ) -> Bool {
-  // The lab is never told to wait for a batch that it can't compare, or couldn't then use.
+  // The lab is never told to wait for a batch that it can't compare, or that would supply no
+  // experiment after a pass that used the held amount of it.
   claim if result {
-    is_candidate(standing, left) and usable_part(:in_use, left, held) >= experiment_size
+    is_candidate(standing, left)
+      and left >= held
+      and usable_part(:in_use, left - held, held) >= experiment_size
   }
 
   standing is :waiting and left >= held + experiment_size

@@ -192,11 +192,13 @@ fn describe_batch(db: State, material: Material, id: Str, batch: Batch, now: Mom
   }
 }
 
-// Whether a batch is waiting, and would have an experiment free if it were put in use as it is.
+// Whether a batch is waiting, and would have an experiment free after a pass that used the held
+// amount of it.
 spec fn could_supply_an_experiment(db: State, material: Material, batch_id: Str) -> Bool {
-  db.batches.row(batch_id) is some(batch)
-    and batch.status is :waiting
-    and batch.left.units - material.plan.held.units >= material.plan.experiment_size.units
+  batch = db.batches.row(batch_id) else return false
+  after_pass = batch.left.units - material.plan.held.units
+  batch.status is :waiting
+    and after_pass - material.plan.held.units >= material.plan.experiment_size.units
 }
 
 // Whether a batch is shown as the saved rows have it. This calls none of the code that it checks.

@@ -195,7 +195,7 @@ pub fn PlainLab.may_compare(self, batch: Int) -> Bool {
 pub fn PlainLab.is_replacement(self, batch: Int) -> Bool {
   PlainBatch { material, fate, .. } = @batches[batch]
   fate is :waiting
-    and @in_batch(batch) >= @materials[material].held + @materials[material].experiment
+    and @in_batch(batch) >= 2 * @materials[material].held + @materials[material].experiment
 }
 
 pub fn PlainLab.experiments_left(self, material: Int) -> Int {
