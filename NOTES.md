@@ -35,6 +35,7 @@ What happens to the material:
 19. A correction is saved once, however often it's sent, and never from a form that was opened before the latest one.
 20. A stopped day never lowers the pace.
 21. Of two forms that are open together to add bottles to one lot, at most one is saved.
+22. A lot that counts as the replacement still supplies an experiment after a pass that uses the held amount of it.
 
 ## Other rules that a user would notice
 - Amounts are in milligrams, to two decimal places. No single amount is over 10 kg.
@@ -55,7 +56,7 @@ What happens to the material:
 - An order is due the plan's delivery days after it was marked, in days of the reader's calendar, so changing those days moves it. Marking it again while it's open keeps its date. The forecast draws the delivery, and doesn't start the comparison before it.
 - After its date an order is overdue. It's then flagged as due now, even with no pace, and counts as arriving today.
 - An order that was marked before orders had dates has none. It's never overdue, and is expected in time.
-- A waiting batch counts as the replacement only while it has at least the held amount plus one experiment. Otherwise the lab is reminded to order another. A smaller one can still be compared, unless it's empty, and goes on waiting, since more bottles of it may come.
+- A waiting batch counts as the replacement only while it has at least twice the held amount plus one experiment. Otherwise the lab is reminded to order another. A smaller one can still be compared, unless it's empty, and goes on waiting, since more bottles of it may come.
 - A delivery closes an order, whether or not that has a date, unless it's of a waiting batch that's still too small to be the replacement.
 - What a comparison used comes off its bottles when the outcome is recorded, which may be days after it left them. It has to have used some of both batches, and may use more or less than was held.
 - If the old batch is all gone, as after a spill, the steward may compare the new one with earlier results, and has to say which. That includes one that they've weighed as empty, which the log shows.

@@ -14,6 +14,7 @@ Open http://127.0.0.1:8080 and sign in. Add a material on the shelf, and invite 
 - **A mistyped weighing that would fit in the bottle.** A weighing is only refused if it's above both the register's figure and 110% of the bottle's size. So 480 typed for 180 in a 500 mg bottle is accepted, with a note, and frees what's really held until the bottle is weighed again. A figure that an older register has too high stays until then too.
 - **A weighing during a comparison.** The register can't know that one is running, so while a lot waits, the weighing form only warns to record it first. A steward who weighs anyway takes its material off twice, or has its outcome refused for more than the bottle now has. Weighing the bottle again, with a note, puts that right. If the outcome was refused, first enter a weight that includes what the comparison took, and then record it.
 - **A delivery that's entered again later.** "Add bottles" is refused if its lot has gained bottles since the form was opened. A repeat from a form that's opened afterwards looks like a second delivery, and is saved. Weighing the extra bottles as empty puts that right.
+- **A comparison that uses more of the new lot than the held amount.** A waiting lot counts as the replacement, or closes an order, only with twice the held amount plus one experiment. That assumes one comparison, which passes, uses just the held amount of it, and is under today's plan. If it uses more, or has to be run again, the lot may supply nothing, and the reminder to order only comes back then.
 - **A change of habits during a stoppage.** The pace leaves out days with too little for an experiment, so after a long stoppage it's an old one. It catches up over the next 28 days that aren't stopped.
 
 ## What's proved
@@ -49,7 +50,7 @@ These hold for every change to the register, including any kind that's added lat
 - A pass puts the new batch in use, a failure rejects it, and otherwise it goes on waiting.
 - What a comparison says it used of each batch is what its lines took. Nothing is taken in its name later.
 - Sending a batch back empties all of its bottles, and no other batch gets a "Sent back" line.
-- An order is dated when it's marked, and keeps that date while it's open. A delivery doesn't close it if that leaves a waiting batch with less than the held amount plus one experiment. That other deliveries do close it is only tested.
+- An order is dated when it's marked, and keeps that date while it's open. A delivery doesn't close it if that leaves a waiting batch with less than twice the held amount plus one experiment. That other deliveries do close it is only tested.
 
 **Records**
 - What a bottle or a batch has is the sum of its lines in the log. Each line is under its own bottle's batch and material.
@@ -81,7 +82,7 @@ Each step below is proved by itself. Gathering its input, and handing its answer
 - The pace is the total of the days' use, over 7 to 28 days.
 - At that pace, the experiments last until the day that they're said to run out, and not a whole day longer. The comparison's date is the last on which it would end by then, and the order's is a delivery earlier.
 - There's no date just when experiments are left and nothing has to be ordered for over a year.
-- The next step is to compare just when a waiting batch has at least the held amount plus one experiment. That doesn't allow for what the comparison will use of it. Otherwise the next step is to order, unless that's marked as done.
+- The next step is to compare just when a waiting batch has at least twice the held amount plus one experiment. Such a batch still supplies an experiment after a pass that uses the held amount of it. Otherwise the next step is to order, unless that's marked as done.
 - An order is expected on its date, or today if that has passed. So one that's marked today is as far off as one that isn't placed yet. The stoppage that's warned of is only tested.
 
 ### Privacy

@@ -50,7 +50,8 @@ pub fn offered(in_bottle: Stock, free: Stock, covered: Stock) -> Stock {
 // A comparison has to use some of the new batch, so one that's used up can't be compared.
 pub fn is_candidate(standing: Standing, left: Stock) -> Bool { standing is :waiting and left > 0 }
 
-// A batch that passes holds the amount back in its turn, so a smaller one would supply nothing.
+// Its comparison is taken to use the held amount of it, and once it passes it holds that much back
+// in its turn. So a smaller one would supply nothing.
 pub fn is_replacement(
   standing: Standing,
   left: Stock,
@@ -65,7 +66,7 @@ pub fn is_replacement(
       and usable_part(:in_use, left - held, held) >= experiment_size
   }
 
-  standing is :waiting and left >= held + experiment_size
+  standing is :waiting and left >= held * 2 + experiment_size
 }
 
 pub fn whole_experiments(free: Stock, experiment_size: Amount) -> Int {

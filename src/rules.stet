@@ -86,7 +86,8 @@ pub fn orders_keep_their_dates(before: State, after: State, tx: Tx) -> Bool {
   })
 }
 
-// A lab that's sent a sample is still waiting for what it ordered.
+// A lab that's sent a sample is still waiting for what it ordered. The held amount comes off twice:
+// once for the lot's own comparison, and once for the next.
 pub fn samples_leave_orders_open(before: State, after: State) -> Bool {
   after.log.all_changes(before.log, (_, _, changed) => {
     entry = changed else return true
@@ -96,7 +97,7 @@ pub fn samples_leave_orders_open(before: State, after: State) -> Bool {
     material = after.materials.get(entry.material_id) else return false
     material.is_on_order
       or batch.status is not :waiting
-      or batch.left - material.plan.held >= material.plan.experiment_size
+      or batch.left - material.plan.held - material.plan.held >= material.plan.experiment_size
   })
 }
 

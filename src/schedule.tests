@@ -229,10 +229,10 @@ test "a waiting lot with nothing left doesn't hide that another has to be ordere
   })
 }
 
-test "a waiting lot is only the replacement if it has the held amount and an experiment" {
+test "a waiting lot is only the replacement if it has twice the held amount and an experiment" {
   play(() => {
     lab = open_lab()
-    lab.receive("B2", size: 189.99)
+    lab.receive("B2", size: 339.99)
     tab = lab.sam.open_tab("/materials/{lab.tpbi}")
     expect advice_on(tab)[1] == "No new batch is on order"
     expect tab.is_visible("Record a comparison of lot B2")
@@ -244,7 +244,7 @@ test "a waiting lot is only the replacement if it has the held amount and an exp
     later = lab.sam.open_tab("/materials/{lab.tpbi}")
     expect advice_on(later)[1] == "A new batch is on order, due Mar 22"
 
-    lab.receive("D4", size: 190)
+    lab.receive("D4", size: 340)
     later.reload()
     expect advice_on(later)[1] == "Lot D4 is waiting" and lab.shown().ordered_at is none
 
@@ -282,7 +282,7 @@ test "more bottles of a small lot close the order once they make it large enough
     lab = open_lab()
     lab.receive("B2", size: 100)
     lab.mark_ordered()
-    lab.sam.send(lab.adding("B2", bottles(89.99)))
+    lab.sam.send(lab.adding("B2", bottles(239.99)))
     expect lab.shown().next_step is :await_delivery
     lab.sam.send(lab.adding("B2", bottles(0.01)))
     expect lab.shown().next_step is :compare and lab.shown().ordered_at is none

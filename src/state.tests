@@ -229,7 +229,7 @@ test "an order is dated when it's marked, and keeps that date while it's open" {
 
 test "a lot that's too small to supply an experiment leaves an order open" {
   (size, closes_order, is_allowed): (Mg, Bool, Bool) =
-    each((189.99, true, false), (189.99, false, true), (190, true, true))
+    each((339.99, true, false), (339.99, false, true), (340, true, true))
 
   var before = sample_state()
   set_order(edit before, Moment.epoch())
