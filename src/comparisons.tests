@@ -295,8 +295,16 @@ test "in any order, a form is saved just if it was opened after its lot's last c
   })
 }
 
-// What someone else can do to either lot. Bottle 3 is lot A1's too, 4 is B2's and 5 is C3's.
-fn changes_meanwhile(lab: Lab) -> List<ExportCall<()>> {
+// Bottle 3 is lot A1's too, 4 is B2's and 5 is C3's.
+pub fn lab_with_three_lots() -> Lab {
+  lab = lab_with_new_batch()
+  for number in ["A1", "B2"] { lab.sam.send(lab.adding(number, bottles(50))) }
+  lab.receive("C3")
+  lab
+}
+
+// What someone else can do to either of the lots that are being compared there.
+pub fn changes_meanwhile(lab: Lab) -> List<ExportCall<()>> {
   var changes: List<ExportCall<()>> = [
     taking(10),
     taking(50, bottle: 3),
@@ -320,10 +328,7 @@ fn changes_meanwhile(lab: Lab) -> List<ExportCall<()>> {
 test "whatever happens meanwhile, the form saves just what was entered, or nothing" with test_tabs {
   set_time_limit(2m)
   play(() => {
-    lab = lab_with_new_batch()
-    for number in ["A1", "B2"] { lab.sam.send(lab.adding(number, bottles(50))) }
-
-    lab.receive("C3")
+    lab = lab_with_three_lots()
     tab = lab.sam.open_tab("/materials/{lab.tpbi}")
     fill_in_pass(tab, "100")
     tab.type("From bottle 3", "20")

@@ -1,12 +1,16 @@
 // What becomes of a comparison's form when the register changes while it's open.
-import calls { ExportCall, Seen }
+import calls { Edit, ExportCall, Seen }
+import random
 import test_tabs { BrowserTab, css }
-import server/scenarios { wait }
+import server/scenarios { TestClient, wait }
+import ./account { signed_in }
 import ./deliveries
-import ./lab { Lab, named, open_lab }
+import ./materials
+import ./records { Lot }
+import ./lab { Lab, lot, named, open_lab, weighing }
 import ./main { play }
-import ./people { invited }
-import ./comparisons
+import ./people { id_of, invited }
+import ./comparisons { changes_meanwhile, lab_with_three_lots }
 
 with scenarios, test_tabs
 
@@ -74,5 +78,65 @@ test "a steward whose lot is decided meanwhile is told who did what, and keeps t
       == if decision is :send_back { ("", 500, 0) } else { ("Sue", 350, 850) }
     tab.click("Dismiss")
     expect not tab.screen().contains(decision.told) and tab.count(css(".form-dialog")) == 0
+  })
+}
+
+// Every kind of save that the form's screen shows. One that no longer fits is just refused.
+fn saves_by(admin: TestClient, lab: Lab) -> List<scenarios.Call> {
+  relabeling = Edit.of(lot("B2"), Lot { number: "B2", supplier: "Novaled" })
+  changes_meanwhile(lab).map(it => admin.new_call(it)) + [
+    admin.new_call(Server.deliveries.correct_lot(lab.batch("B2").id, relabeling)),
+    admin.new_call(Server.materials.set_archived(lab.tpbi, true)),
+    admin.new_call(lab.booking(100)),
+    admin.new_call(Server.people.set_role(id_of(admin, "sam"), :chemist)),
+  ]
+}
+
+// The decision that the form has to tell of, if it can no longer be saved.
+fn news_in(lab: Lab) -> Text? {
+  match lab.batch("B2").standing {
+    :in_use | :freed => "Admin has passed lot B2"
+    :rejected => "Admin has failed lot B2"
+    :sent_back => "Admin has sent back lot B2"
+    :waiting => if lab.batch("A1").standing is :in_use { none } else { "Admin has passed lot C3" }
+  }
+}
+
+// Each run begins with another of those saves, and draws the rest.
+test "whatever someone else saves, the form keeps what was typed, and says if it's too late" {
+  set_time_limit(5m)
+  play(() => {
+    (lab, admin) = (lab_with_three_lots(), signed_in("admin"))
+    tab = open_form(lab)
+    var pick = each(0..saves_by(admin, lab).size), rng = random.new(pick)
+    is_asked = rng.chance(0.5)
+    if is_asked { tab.click("Record outcome") }
+    for round in 0..4 {
+      saves = saves_by(admin, lab)
+      _ = saves[pick].send()
+      pick = rng.below(saves.size)
+      wait(5s)
+      if is_asked and round == 0 { tab.press("escape") }
+      expect_still_filled_in(tab)
+      expect match news_in(lab) {
+        some(news) => tab.has_text(css(".form-dialog"), news) and tab.is_disabled("Record outcome")
+        none =>
+          tab.count(css(".form-dialog [role=alert]")) == 0 and tab.is_enabled("Record outcome")
+      }
+    }
+  })
+}
+
+// Its bottles have nothing to empty, so no line of the log says who did it.
+test "the form names whoever sends back a lot that's already empty" {
+  play(() => {
+    (lab, sue) = (open_lab(), invited("Sue", :steward).0)
+    lab.receive("B2")
+    tab = open_form(lab)
+    signed_in("admin").send(weighing(1_000, found: 0, bottle: 2))
+    sue.send(deciding(lab, :send_back))
+    wait(15s)
+    expect_still_filled_in(tab)
+    expect tab.has_text(css(".form-dialog"), "Sue has sent back lot B2")
   })
 }
