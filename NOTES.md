@@ -36,6 +36,7 @@ What happens to the material:
 20. A stopped day never lowers the pace.
 21. Of two forms that are open together to add bottles to one lot, at most one is saved.
 22. A lot that counts as the replacement still supplies an experiment after a pass that uses the held amount of it.
+23. Neither someone else's save nor an ended session loses what a steward has typed for a comparison.
 
 ## Other rules that a user would notice
 - Amounts are in milligrams, to two decimal places. No single amount is over 10 kg.
@@ -62,6 +63,7 @@ What happens to the material:
 - If the old batch is all gone, as after a spill, the steward may compare the new one with earlier results, and has to say which. That includes one that they've weighed as empty, which the log shows.
 - A failed comparison rejects the new batch for good, and an inconclusive one leaves it waiting. Either way the old batch holds back the full amount again, for the next try, so fewer experiments are left.
 - An outcome can't be taken back, since chemists may already have acted on it. The page says what will happen, and asks first.
+- If a lot is passed, failed or sent back while its comparison's form or question is open, the form says who did which. It can't then be saved, and keeps its amounts, outcome and findings until the steward dismisses it. The same goes if another lot passes, since the form is for the lot that was in use when it was opened.
 - More bottles of a lot that's already in the register join its batch, and need no comparison of their own.
 - A form to add bottles is refused if its lot has gained any since it was opened, until it's opened again. The refusal says how many, and who added the latest, and what was typed stays.
 - Weighing a bottle records what's really there, so it can show that the held amount is short. A difference needs a note. A withdrawal can't be undone or corrected once its bottle has been weighed since, as the weighing has already counted it.

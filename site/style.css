@@ -47,6 +47,7 @@ fieldset[name=code] { display: contents }
 .own-booking { margin: 0; font-size: .875rem }
 
 .form-dialog { width: 34rem }
+.too-late { position: sticky; bottom: 0 }
 .pair { display: grid; grid-template-columns: repeat(auto-fit, minmax(8.5rem, 1fr)); gap: .75rem 1rem; align-items: start }
 
 /* Radio buttons whose labels are boxes. */

@@ -118,6 +118,16 @@ test "a save from before the lot's latest comparison names who recorded that, wh
   })
 }
 
+test "a lot is shown as decided by whoever recorded its last comparison, and not an earlier try" {
+  play(() => {
+    (lab, sue) = (lab_with_new_batch(), invited("Sue", :steward).0)
+    lab.sam.send(lab.comparing("B2", :inconclusive, [(1, 9), (2, 9)]))
+    expect lab.batch("B2").decided_by is none
+    sue.send(lab.comparing("B2", each(:passed, :failed), [(1, 9), (2, 9)]))
+    expect lab.batch("B2").decided_by == "Sue" and lab.batch("A1").decided_by is none
+  })
+}
+
 test "the history is newest first, and a material has only its own" {
   play(() => {
     lab = lab_with_new_batch()
@@ -219,8 +229,8 @@ test "a lot that someone else has passed isn't offered for comparison with itsel
     fill_in_pass(tab, "120")
     lab.sam.send(lab.comparing("B2", :passed, [(1, 9), (2, 9)]))
     wait(15s)
-    expect tab.texts(css(".form-dialog h2")) == []
-    expect tab.has_text(css("#notices"), "EQE within 2%")
+    expect tab.texts(css(".form-dialog h2")) == ["Compare lot B2 with lot A1"]
+    expect tab.is_disabled("Record outcome") and tab.value("Findings") == "EQE within 2%"
   })
 }
 
@@ -337,8 +347,9 @@ test "whatever happens meanwhile, the form saves just what was entered, or nothi
     lab.sam.send(changes[each(0..changes.size)])
     wait(15s)
 
-    expect tab.is_visible("Record outcome") == (lab.batch("B2").standing is :waiting)
-    if tab.is_visible("Record outcome") {
+    expect tab.is_enabled("Record outcome")
+      == (lab.batch("B2").standing is :waiting and lab.batch("A1").standing is :in_use)
+    if tab.is_enabled("Record outcome") {
       tab.click("Record outcome")
       tab.click("Record it")
     }

@@ -112,7 +112,7 @@ export mutation send_back(_: Staff, edit db: State, edit tx: Tx, seen: Seen<Name
   id = seen.value.id
   batch = access.waiting_batch(db, id)
   seen.check_unchanged(NamedBatch { id, lot: batch.lot })
-  db.batches.put(id, Batch { ..batch, status: :sent_back })
+  db.batches.put(id, Batch { ..batch, status: :sent_back, sent_back_by: tx.user_id })
   spec closed = db
   numbers = db.bottles.all_with_key(it => it.batch, id).keys()
   for done, number in numbers {

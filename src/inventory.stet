@@ -1,6 +1,7 @@
 // A material as the page shows it, with its batches and their bottles.
 import ../share/amounts { Amount, Stock }
 import ../share/holding { Standing }
+import ./account
 import ./booking_rules
 import ./covering
 import ./forecast { Pace, Schedule }
@@ -22,6 +23,7 @@ pub data ShownBatch {
   held: Stock,
   bottles: List<ShownBottle>,
   times_compared: Int,  // as the new batch
+  decided_by: Text?,    // the name of whoever passed it, failed it or sent it back
 }
 
 // What the lab has to do next to replace the batch in use.
@@ -189,6 +191,16 @@ fn describe_batch(db: State, material: Material, id: Str, batch: Batch, now: Mom
     held: holding.held_part(stands, batch.left, material.plan.held),
     bottles,
     times_compared: db.comparisons.count_by(it => it.new_batch, id),
+    decided_by: decider(db, id, batch).map(user_id => account.name_of(db, user_id)),
+  }
+}
+
+fn decider(db: State, id: Str, batch: Batch) -> Text? {
+  match batch.status {
+    :baseline | :waiting => none
+    :passed(_) | :rejected =>
+      db.comparisons.all_with_key(it => it.new_batch, id).values().last()?.by
+    :sent_back => batch.sent_back_by
   }
 }
 

@@ -2,7 +2,7 @@
 import calls { Edit, ExportCall, Seen }
 import random
 import test_tabs { BrowserTab, css }
-import server/scenarios { TestClient, wait }
+import server/scenarios { TestClient, becomes_true, wait }
 import ./account { signed_in }
 import ./deliveries
 import ./materials
@@ -59,7 +59,6 @@ test "a steward whose lot is decided meanwhile is told who did what, and keeps t
     (decision, is_asked, has_heard) =
       (Decision.all[each(0..3)], each(true, false), each(true, false))
     if is_asked { tab.click("Record outcome") }
-    if not has_heard { tab.set_network(:hold_streams) }
     sue.send(deciding(lab, decision))
     if has_heard { wait(15s) }
     expect tab.screen().contains(decision.told) == has_heard
@@ -138,5 +137,18 @@ test "the form names whoever sends back a lot that's already empty" {
     wait(15s)
     expect_still_filled_in(tab)
     expect tab.has_text(css(".form-dialog"), "Sue has sent back lot B2")
+  })
+}
+
+test "a steward whose reply is slow isn't told that their own outcome came first" {
+  play(() => {
+    lab = open_lab()
+    lab.receive("B2")
+    tab = open_form(lab)
+    tab.click("Record outcome")
+    tab.set_network(each(:lost_reply(3), :late_reply(5s)))
+    tab.click("Record it")
+    expect not becomes_true(30s, () => tab.screen().contains("can't be saved"))
+    expect tab.count(css(".form-dialog")) == 0 and lab.batch("B2").standing is :rejected
   })
 }

@@ -151,10 +151,14 @@ test "the widest names fit every form, question and refusal on a phone" {
     expect tab.is_visible("Enter how much of lot {widest("B")} the comparison used.")
     expect_fits(tab)
 
-    // The form closes, and a notice quotes what was typed.
+    // The form says who has decided the lot, and keeps what was typed.
     lab.sam.send(lab.comparing(waiting, :failed, [(2, 9), (3, 9)]))
     wait(15s)
-    expect tab.has_text(css("#notices"), widest("f"))
+    expect tab.has_text(css(".form-dialog"), "{widest("p")} has failed lot {waiting}")
+    expect tab.value("Findings") == widest("f")
+    tab.scroll_by(css(".form-dialog"), 0.0, -2_000.0)
+    news = tab.bounding_box(css(".too-late"))
+    expect 0.0 <= news.y and news.y + news.height <= 800.0
     expect_fits(tab)
   })
 }

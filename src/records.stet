@@ -33,7 +33,14 @@ pub type Status = baseline | waiting | passed(comparison_id: Text) | rejected | 
 
 pub data Lot { number: Name, supplier: Detail }
 
-pub data Batch { material_id: Text, lot: Lot, status: Status, arrived_at: Moment, left: Stock = 0 }
+pub data Batch {
+  material_id: Text,
+  lot: Lot,
+  status: Status,
+  arrived_at: Moment,
+  left: Stock = 0,
+  sent_back_by: Text? = none,  // An older build didn't save this, and an empty batch gets no line.
+}
 
 pub data Bottle { batch_id: Text, place: Detail, size: Amount, left: Stock = 0 }
 

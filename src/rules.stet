@@ -315,3 +315,14 @@ fn has_empty_bottles(db: State, batch_id: Str) -> Bool {
 
   db.bottles.all_with_key(it => it.batch, batch_id).values().all(it => it.left == 0)
 }
+
+pub fn signs_sending_back(before: State, after: State, tx: Tx) -> Bool {
+  after.batches.all_changes(before.batches, (_, was, now) => {
+    batch = now else return true
+    if batch.status is :sent_back and was?.status != :sent_back {
+      batch.sent_back_by == tx.user_id
+    } else {
+      batch.sent_back_by == was?.sent_back_by
+    }
+  })
+}

@@ -216,6 +216,12 @@ pub State is saved_state.Stored {
     )
     proved require kept_sent_back
 
+    kept_sender = tx.keeps_rule(
+      "a batch is sent back in the name of whoever did it",
+      rules.signs_sending_back(before, after, tx),
+    )
+    proved require kept_sender
+
     // Only the tests that break a rule on purpose skip the proof.
     if not tx.skips_proof {
       proved require if references.are_sound(before) { references.are_sound(after) }

@@ -401,13 +401,32 @@ test "nothing but an undo or a correction raises a bottle above 110% of its size
   expect if is_allowed { broken == "" } else { broken.contains("above 110%") }
 }
 
+fn send_back(edit db: State, edit tx: saved_state.Tx, amount: Mg, by: Text?) {
+  set_status(edit db, "new", :sent_back)
+  set_sender(edit db, by)
+  _ = ledger.post(edit db, edit tx, 2, -amount, :sent_back)
+}
+
+fn set_sender(edit db: State, by: Text?) {
+  _ = db.batches.update("new", batch => { batch.sent_back_by = by })
+}
+
+test "a batch is sent back in the name of whoever did it" {
+  rule = "in the name of whoever did it"
+  expect broken_by("sam", (db, tx) => send_back(edit db, edit tx, 500, each(none, "ann")))
+    .contains(rule)
+  expect broken_by("sam", (db, _) => set_sender(edit db, "sam")).contains(rule)
+
+  var before = sample_state()
+  set_status(edit before, "new", :sent_back)
+  set_sender(edit before, "sue")
+  expect broken_from(before, "sam", (db, _) => set_sender(edit db, "sam")).contains(rule)
+}
+
 test "sending a batch back empties its bottles" {
   expect broken_by("sam", (db, _) => set_status(edit db, "new", :sent_back)).contains("empties its")
   amount: Mg = each(499.99, 500)
-  broken = broken_by("sam", (db, tx) => {
-    set_status(edit db, "new", :sent_back)
-    _ = ledger.post(edit db, edit tx, 2, -amount, :sent_back)
-  })
+  broken = broken_by("sam", (db, tx) => { send_back(edit db, edit tx, amount, "sam") })
 
   expect if amount == 500 { broken == "" } else { broken.contains("empties its") }
 

@@ -9,7 +9,6 @@ import ../../src/deliveries { NamedBatch }
 import ../../src/inventory { ShownBatch, ShownMaterial }
 import ./booking_dialogs { BookDialog }
 import ./bottle_row { BottleRow }
-import ./comparison_dialog { ComparisonDialog }
 import ./delivery_dialogs { LotDialog, MoreBottlesDialog }
 import ./vial { Vial }
 import ./words { mg, split }
@@ -19,8 +18,8 @@ pub view BatchCard(
   batch: ShownBatch,
   is_steward: Bool,
   has_own_booking: Bool,
+  on.compare,
 ) {
-  var is_comparing = false
   var is_booking = false
   live may_be_in_comparison = batch.standing is :waiting
     or (batch.standing is :in_use and material.others.any(it => it.standing is :waiting))
@@ -34,10 +33,7 @@ pub view BatchCard(
       </h3>
       <p class="muted">{origin(batch)}</p>
       if is_steward and is_candidate(batch.standing, batch.left) {
-        <button
-          aria-label="Record a comparison of lot {batch.lot.number}"
-          on.click={@is_comparing = true}
-        >
+        <button aria-label="Record a comparison of lot {batch.lot.number}" on.click={on.compare()}>
           <Icon name={icons.blend}/>"Record comparison"
         </button>
       } else {
@@ -59,9 +55,6 @@ pub view BatchCard(
         />
       }
     </ul>
-    if @is_comparing and batch.standing is :waiting {
-      <ComparisonDialog material={material} candidate={batch} on.close={@is_comparing = false}/>
-    }
     if @is_booking {
       <BookDialog material={material} batch={batch} on.close={@is_booking = false}/>
     }

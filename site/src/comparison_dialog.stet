@@ -1,5 +1,6 @@
 // The form in which a steward records a side-by-side comparison.
 import calls
+import icons { Icon }
 import widgets/dialog
 import ../../src/comparisons { Pairing, Portion }
 import ../../src/deliveries { NamedBatch }
@@ -8,20 +9,40 @@ import ../../src/records { Outcome, Remark }
 import ./form_parts { FormButtons, FormDialog, UnitField }
 import ./words { mg, outcome_label }
 
-pub view ComparisonDialog(material: ShownMaterial, candidate: ShownBatch, on.close) {
-  live (old_lot, new_lot) = (material.in_use.lot.number, candidate.lot.number)
-  live decision =
-    calls.deciding_on(Pairing { in_use: named(material.in_use), candidate: named(candidate) })
+pub view ComparisonDialog(material: ShownMaterial, candidate_id: Text, on.close) {
+  // These are fixed when the form opens. If they followed the page, a pass would take away the old
+  // lot's fields, and the form could save a comparison that someone else has recorded meanwhile.
+  var old_id = material.in_use.id
+  var times_compared = batch_in(material, candidate_id).times_compared
 
-  // This is fixed when the form opens. If it followed the page, the form could save a comparison
-  // that someone else has recorded meanwhile.
-  var times_compared = candidate.times_compared
+  live (old_batch, candidate) = (batch_in(material, @old_id), batch_in(material, candidate_id))
+  live (old_lot, new_lot) = (@old_batch.lot.number, @candidate.lot.number)
+  live decision =
+    calls.deciding_on(Pairing { in_use: named(@old_batch), candidate: named(@candidate) })
+  live news = overtaken_by(material, @old_id, @candidate)
+
+  // This is a var for `save`, which sees only the parameters that it began with.
+  var is_too_late = false
+  task note_news {
+    run while @news is not none
+
+    @is_too_late = true
+  }
 
   fn save(portions: List<Portion>, outcome: Outcome, findings: Remark) {
     question = "Record lot {@new_lot} as {outcome.name}?"
     detail = "{consequence(outcome, @old_lot, @new_lot)} This can't be undone."
     if await dialog.confirm(question, detail, accept: "Record it") {
-      await Server.comparisons.record(@decision.seen, @times_compared, portions, outcome, findings)
+      seen = @decision.seen
+      await Server.comparisons.record(
+        seen, @times_compared, portions, outcome, findings,
+      ) catch error {
+        // The news may have come with this refusal. If the form shows it, that's the better reason.
+        await next_draw()
+        if error.kind is :invalid and @is_too_late { return }
+        fail error
+      }
+
       await on.close()
     }
   }
@@ -33,8 +54,8 @@ pub view ComparisonDialog(material: ShownMaterial, candidate: ShownBatch, on.clo
         "Enter what the comparison used. The plan allows for {mg(material.plan.held)} of the old lot."
       </p>
       <div class="pair">
-        <Portions title="Old lot {@old_lot}" batch={material.in_use}/>
-        <Portions title="New lot {@new_lot}" batch={candidate}/>
+        <Portions title="Old lot {@old_lot}" batch={@old_batch}/>
+        <Portions title="New lot {@new_lot}" batch={@candidate}/>
       </div>
       <fieldset class="choices" name="outcome">
         <legend>"Outcome"</legend>
@@ -63,7 +84,15 @@ pub view ComparisonDialog(material: ShownMaterial, candidate: ShownBatch, on.clo
           ></textarea>
         </label>
       </div>
-      <FormButtons submit="Record outcome" on.cancel={on.close()}/>
+      if @news is some(news) {
+        <p class="alert warning too-late" role="alert">
+          <Icon name={icons.triangle_alert}/>
+          <span>
+            "{news}, so this comparison can't be saved. What you entered stays here until you dismiss it."
+          </span>
+        </p>
+      }
+      <FormButtons submit="Record outcome" is_too_late={@is_too_late} on.cancel={on.close()}/>
     </form>
   </FormDialog>
 }
@@ -85,6 +114,29 @@ view Portions(title: Str, batch: ShownBatch) {
       />
     }
   </fieldset>
+}
+
+fn batch_in(material: ShownMaterial, id: Str) -> ShownBatch {
+  if material.in_use.id == id { return material.in_use }
+  material.others.first_where(it => it.id == id) else panic("a batch is never removed")
+}
+
+// Who has done what, if a comparison of these two batches can no longer be saved.
+fn overtaken_by(material: ShownMaterial, old_id: Str, candidate: ShownBatch) -> Text? {
+  if candidate.standing is not :waiting { return decision_on(candidate) }
+  if material.in_use.id == old_id { return none }
+  "The lot in use has changed since you opened this form. {decision_on(material.in_use)}"
+}
+
+fn decision_on(batch: ShownBatch) -> Text {
+  deed = match batch.standing {
+    :in_use | :freed => "passed"
+    :rejected => "failed"
+    :sent_back => "sent back"
+    :waiting => panic("it has been decided")
+  }
+
+  "{batch.decided_by else "Someone"} has {deed} lot {batch.lot.number}"
 }
 
 fn named(batch: ShownBatch) -> NamedBatch { NamedBatch { id: batch.id, lot: batch.lot } }

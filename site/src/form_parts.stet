@@ -22,9 +22,12 @@ pub view UnitField(label: Str, unit: Str = "mg", hint: Str = "", ...input) {
   </div>
 }
 
-pub view FormButtons(submit: Str, on.cancel) {
+// A form that `is_too_late` can never be saved, and is only there for what was typed in it.
+pub view FormButtons(submit: Str, is_too_late: Bool = false, on.cancel) {
   <footer>
-    <button type="button" on.click={on.cancel()}>"Cancel"</button>
-    <button class="primary">{submit}</button>
+    <button type="button" on.click={on.cancel()}>
+      if is_too_late { "Dismiss" } else { "Cancel" }
+    </button>
+    <button class="primary" disabled={is_too_late}>{submit}</button>
   </footer>
 }

@@ -14,6 +14,7 @@ import ./amendment_table { AmendmentTable }
 import ./batch_card { BatchCard }
 import ./booking_notes { Releases }
 import ./booking_table { BookingTable }
+import ./comparison_dialog { ComparisonDialog }
 import ./comparison_table { ComparisonTable }
 import ./delivery_dialogs { ReceiveDialog }
 import ./layout { Shell }
@@ -109,6 +110,9 @@ view MaterialScreen(id: Text) at "/materials/{id}" in Shell {
 
 view Batches(material: ShownMaterial, own: List<ShownBooking>, is_steward: Bool) {
   var shows_all = false
+
+  // The form outlasts its batch's card, which is hidden if someone else fails it or sends it back.
+  var comparing: Text? = none
   live batches = [material.in_use] + material.others.reversed()
   live finished_count = @batches.count(is_finished)
 
@@ -119,6 +123,7 @@ view Batches(material: ShownMaterial, own: List<ShownBooking>, is_steward: Bool)
         batch={batch}
         is_steward={is_steward}
         has_own_booking={own.any(it => it.batch_id == batch.id)}
+        on.compare={@comparing = batch.id}
       />
     }
   </div>
@@ -128,6 +133,9 @@ view Batches(material: ShownMaterial, own: List<ShownBooking>, is_steward: Bool)
         "Show {@finished_count.with_noun("finished batch", "finished batches")}"
       </button>
     </div>
+  }
+  if @comparing is some(id) {
+    <ComparisonDialog key={id} material={material} candidate_id={id} on.close={@comparing = none}/>
   }
 }
 
