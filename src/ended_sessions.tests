@@ -3,7 +3,7 @@
 import test_tabs { BrowserTab, css }
 import server/scenarios { TestClient, wait }
 import ./account { sign_in_by_form }
-import ./lab { open_lab }
+import ./lab { open_lab, taking }
 import ./main { play }
 import ./open_comparisons { expect_still_filled_in, open_form }
 import ./comparisons
@@ -71,5 +71,86 @@ test "someone else who signs in there sees nothing of what was typed" {
     tab.click("Record a comparison of lot B2")
     expect ["From bottle 1", "From bottle 2", "Findings"].all(it => tab.value(it) == "")
     expect not tab.is_checked("Failed")
+  })
+}
+
+// Each form, by the presses that open it and one of its fields.
+const forms: List<(List<Text>, Text)> = [
+  (["Shelf", "Add a material"], "Lot number"),
+  (["Take"], "Amount"),
+  (["Edit plan"], "A delivery takes"),
+  (["Receive a batch"], "Lot number"),
+  (["Change lot A1", "Add bottles"], "In each bottle"),
+  (["Change lot A1", "Correct the label"], "Supplier"),
+  (["Change bottle 1", "Weigh it"], "Material in the bottle"),
+  (["Change bottle 1", "Move it"], "Kept in"),
+  (["Book lot A1"], "Amount"),
+  (["Correct 40 mg of TPBi"], "Right amount"),
+  (["Record a comparison of lot B2"], "Findings"),
+]
+
+// Chromium closes more with each press that nothing else has come between.
+fn try_to_escape(tab: BrowserTab) {
+  press_escape(tab, 4)
+  tab.click("Email")
+  for _ in 0..4 { tab.press("shift+escape") }
+
+  // A click on the backdrop, and then tabbing through the form, each take the focus elsewhere.
+  tab.point_at(css(".sign-in-again"), -20.0, 0.0)
+  tab.pointer_down()
+  tab.pointer_up()
+  press_escape(tab, 4)
+  for _ in 0..6 {
+    tab.press("tab")
+    press_escape(tab, 3)
+  }
+
+  tab.key_down("escape")
+  for _ in 0..4 { tab.key_repeat("escape") }
+  tab.key_up("escape")
+}
+
+test "every form is as it was left, wherever and however Escape was pressed" {
+  set_time_limit(5m)
+  play(() => {
+    lab = open_lab()
+    lab.receive("B2")
+    lab.sam.send(taking(40))
+    tab = lab.sam.open_tab("/materials/{lab.tpbi}")
+    (presses, field) = forms[each(0..forms.size)]
+    for press in presses { tab.click(press) }
+    tab.type(field, "17")
+    left = tab.texts(css("dialog"))
+    end_session(lab.sam, tab)
+    try_to_escape(tab)
+    sign_in_by_form(tab, "sam", "a-password")
+    expect tab.texts(css("dialog")) == left and tab.value(field) == "17"
+
+    // Now that it can be seen, Escape closes it.
+    tab.press("escape")
+    expect tab.count(css("dialog")) == 0
+  })
+}
+
+test "so is a comparison whose question was open, or was answered too late" {
+  set_time_limit(3m)
+  play(() => {
+    lab = open_lab()
+    lab.receive("B2")
+    tab = open_form(lab)
+    tab.click("Record outcome")
+    is_answered = each(false, true)
+    if is_answered {
+      tab.set_network(:late_request(1s))
+      tab.click("Record it")
+    }
+
+    end_session(lab.sam, tab)
+    try_to_escape(tab)
+    sign_in_by_form(tab, "sam", "a-password")
+    expect_still_filled_in(tab)
+    if is_answered { tab.click("Record outcome") }
+    tab.click("Record it")
+    expect lab.batch("B2").standing is :rejected
   })
 }

@@ -17,16 +17,12 @@ with scenarios, test_tabs
 // Sam has filled in the form for lot B2, which is in bottle 2.
 pub fn open_form(lab: Lab) -> BrowserTab {
   tab = lab.sam.open_tab("/materials/{lab.tpbi}")
-  fill_in(tab)
-  tab
-}
-
-pub fn fill_in(tab: BrowserTab) {
   tab.click("Record a comparison of lot B2")
   tab.type("From bottle 1", "120")
   tab.type("From bottle 2", "130")
   tab.click("Failed")
   tab.type("Findings", "Lifetime halved, see run 7")
+  tab
 }
 
 pub fn expect_still_filled_in(tab: BrowserTab) {
