@@ -21,7 +21,7 @@ td.wrap { min-width: 5rem }
 .lobby .mark { width: 6rem }
 .lobby .app-name { font-size: 2rem; font-weight: 700; line-height: 1.15; letter-spacing: -.02em }
 .sign-in { width: 100%; max-width: 24rem; margin-inline: auto }
-.signed-out { visibility: hidden }
+.signed-out, .signed-out dialog { visibility: hidden }
 .sign-in-again { width: 26rem; border: 0; background: none; box-shadow: none }
 .sign-in-again[open] { display: grid; gap: 1rem }
 .sign-in-again > .row { order: -1 }

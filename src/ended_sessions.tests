@@ -2,7 +2,7 @@
 // these run in Chromium.
 import test_tabs { BrowserTab, css }
 import server/scenarios { TestClient, wait }
-import ./account { sign_in_by_form }
+import ./account { sign_in_by_form, signed_in }
 import ./lab { open_lab, taking }
 import ./main { play }
 import ./open_comparisons { expect_still_filled_in, open_form }
@@ -32,6 +32,7 @@ test "a comparison is as it was left, and can be recorded, however often Escape 
     press_escape(tab, each(3, 10))
     sign_in_by_form(tab, "sam", "a-password")
     expect_still_filled_in(tab)
+    expect tab.is_focused("Findings")
     tab.click("Record outcome")
     tab.click("Record it")
     expect lab.ann.send(Server.comparisons.history(none))
@@ -71,6 +72,20 @@ test "someone else who signs in there sees nothing of what was typed" {
     tab.click("Record a comparison of lot B2")
     expect ["From bottle 1", "From bottle 2", "Findings"].all(it => tab.value(it) == "")
     expect not tab.is_checked("Failed")
+  })
+}
+
+test "a steward whose lot was decided while they were signed out is told, and keeps their typing" {
+  set_time_limit(3m)
+  play(() => {
+    lab = open_lab()
+    lab.receive("B2")
+    tab = open_form(lab)
+    end_session(lab.sam, tab)
+    signed_in("admin").send(lab.comparing("B2", :failed, [(1, 150), (2, 150)]))
+    sign_in_by_form(tab, "sam", "a-password")
+    expect_still_filled_in(tab)
+    expect tab.has_text(css(".form-dialog"), "Admin has failed lot B2")
   })
 }
 
