@@ -68,7 +68,7 @@ export mutation add_bottles(
 
 // Two stewards may both set about entering one delivery, and nothing else would stop the second.
 fn check_none_was_added_since(db: State, batch_id: Str, batch: Batch, bottles_seen: Size) {
-  gained = db.bottles.count_by(it => it.batch, batch_id) - bottles_seen
+  gained = db.bottles.all_with_key(it => it.batch, batch_id).keys().size - bottles_seen
   if gained == 0 { return }
   if gained < 0 {
     fail calls.invalid("That lot doesn't have so many bottles. Open the form again.")
