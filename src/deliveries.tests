@@ -167,6 +167,10 @@ test "of two stewards who enter the same delivery, the second is told who has" w
       (lab.sam.open_tab("/materials/{lab.tpbi}"), sue.open_tab("/materials/{lab.tpbi}"))
     fill_in_bottles(sams, "200")
     fill_in_bottles(sues, "200")
+
+    // The place that her form suggests follows the lot's latest bottle.
+    sams.type("Kept in", "Freezer")
+    sues.type("Kept in", "Cabinet 3")
     sams.click("Add")
     wait(each(0s, 15s))  // Her page may or may not have heard of it.
 
@@ -178,7 +182,8 @@ test "of two stewards who enter the same delivery, the second is told who has" w
         css(".form-dialog"),
         "Lot A1 has gained 1 bottle since you opened this form, so this wasn't saved. Sam added it.",
       )
-      expect sues.value("In each bottle") == "200" and lines_for(sue).size == 3
+      expect sues.value("In each bottle") == "200" and sues.value("Kept in") == "Cabinet 3"
+      expect lines_for(sue).size == 3
     }
 
     sues.click("Cancel")

@@ -135,6 +135,15 @@ test "the widest names fit every form, question and refusal on a phone" {
     expect_fits(tab)
     tab.click("Cancel")
 
+    tab.click("Change lot {waiting}")
+    tab.click("Add bottles")
+    tab.type("In each bottle", "1")
+    lab.sam.send(lab.adding(waiting, bottles(1)))
+    tab.click("Add")
+    expect tab.has_text(css(".form-dialog"), "{widest("p")} added it.")
+    expect_fits(tab)
+    tab.click("Cancel")
+
     tab.click("Take")
     expect_fits(tab)
     tab.type("Amount", "1")

@@ -2,8 +2,8 @@
 // Runs the built server on real cores and a real disk. Many callers race for one material until
 // only the held amount is left, which makes a log of several years' length. Half of that comes out of
 // a booking. It then has to survive a kill, and be read and searched whole. Last come the largest
-// delivery, which is sent back, a long run of changes to the plan, many of the largest bookings, and
-// the largest withdrawal, which callers race to correct over and over.
+// delivery, which is sent back, a long run of changes to the plan, many of the largest bookings, the
+// largest withdrawal, which callers race to correct over and over, and a race to add the most bottles.
 import assert from "node:assert/strict";
 import { spawn } from "node:child_process";
 import { once } from "node:events";
@@ -18,6 +18,7 @@ const withdrawals = bottles * bottleSize - held;
 const amendments = 1_000;
 const bookings = 500;
 const corrections = 1_000;
+const deliveries = 20;
 const admin = { email: "admin@example.com", password: "a-long-test-password" };
 const data = mkdtempSync(join(tmpdir(), "busy-lab-"));
 let server;
@@ -132,6 +133,18 @@ try {
   const corrected = await call("shelf/material", { id: material_id });
   assert.deepEqual([corrected.in_use.bottles[0].left, corrected.booked, corrected.pace.used], [9_999_980, 9_999_980, 20]);
   assert.equal((await call("log/page", { query: { filter: "kind:correction" } })).total, corrections + 1);
+
+  const most = { count: 50, size: 10_000_000, place: "" };
+  for (let round = 1; round <= deliveries; round++) {
+    const body = { batch_id, bottles_seen: bottles + most.count * (round - 1), bottles: most };
+    const replies = await Promise.all([1, 2, 3].map(() => post("deliveries/add_bottles", body)));
+    const texts = await Promise.all(replies.map((reply) => reply.text()));
+    assert.deepEqual(replies.map((reply) => reply.status).sort(), [200, 400, 400]);
+    assert.equal(texts.filter((text) => text.includes("has gained 50 bottles")).length, 2);
+  }
+  const restocked = await call("shelf/material", { id });
+  assert.equal(restocked.in_use.left, held + deliveries * most.count * most.size);
+  assert.deepEqual(restocked.pace, { used: withdrawals, days: 7, left_out: 0 });
 } finally {
   await kill();
   rmSync(data, { recursive: true });

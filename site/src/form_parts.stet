@@ -2,9 +2,13 @@
 import widgets/dialog
 
 pub view FormDialog(title: Str, on.close, children: view()) {
-  // Once the session has ended the form can't be seen, so nobody can mean to close it. A browser may
-  // still ask to, as for a phone's Back button.
-  <dialog.AlertDialog class="form-dialog" aria-label={title} on.close={if not Server.session_ended { on.close() }}>
+  // Once the session has ended the form can't be seen, so nobody can mean to close it. A browser
+  // may still ask to, as for a phone's Back button.
+  <dialog.AlertDialog
+    class="form-dialog"
+    aria-label={title}
+    on.close={if not Server.session_ended { on.close() }}
+  >
     <h2>{title}</h2>
     children()
   </dialog.AlertDialog>

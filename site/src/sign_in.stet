@@ -78,9 +78,15 @@ view JoinForm() {
 
 // For a session that ends while a screen is open. The same member signs in with no reload.
 pub view SignInAgain() {
-  // Escape does nothing, since there's no screen to go back to. The key itself has to be stopped, as
-  // Chromium only lets a page refuse one cancel, and then goes on to the dialogs behind this one.
-  <dialog aria-label="Sign in again" class="sign-in-again" on.cancel={} on.keydown={if event.key == "Escape" { event.prevent_default() }}>
+  // Escape does nothing, since there's no screen to go back to. The key itself has to be stopped,
+  // as Chromium only lets a page refuse one cancel, and then goes on to the dialogs behind this
+  // one.
+  <dialog
+    aria-label="Sign in again"
+    class="sign-in-again"
+    on.cancel={}
+    on.keydown={if event.key == "Escape" { event.prevent_default() }}
+  >
     <SignInForm/>
 
     // This follows the form so that it doesn't get the focus, where a typed space would press it.
