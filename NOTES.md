@@ -71,7 +71,7 @@ What happens to the material:
 - Two materials can't share a name, and two batches of a material can't share a lot number, whatever their capitals.
 - A steward can send back a batch that's still waiting. It can never be used, and its lot number is free again. Each of its bottles that has anything is emptied by a "Sent back" line, which can't be undone and isn't part of the pace. A batch that was sent back before there were such lines keeps its amounts.
 - A search finds what has all of its words, in any order, and ignores the word "lot". In the log, "bottle 12" finds that bottle's lines, and any line that mentions it.
-- If a session ends under an open form, the form is hidden, and Escape does nothing. It's there as it was left when the same person signs in again. Anyone else who signs in there sees nothing of it.
+- If a session ends under an open form, the form is hidden, and Escape does nothing. It's there as it was left when the same person signs in again. Anyone else who signs in there sees nothing of it. Pressing "Sign out", in any of that browser's tabs, discards it.
 - Names and lot numbers wrap on every screen and form. Only the reader's own name, in the top bar, is cut short.
 - An archived material leaves the shelf and the schedule. Its rules still hold.
 

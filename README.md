@@ -49,7 +49,7 @@ These hold for every change to the register, including any kind that's added lat
 - A comparison is of a waiting batch with the one in use, and uses some of both. If the old batch is all gone, it needs findings instead.
 - A pass puts the new batch in use, a failure rejects it, and otherwise it goes on waiting.
 - What a comparison says it used of each batch is what its lines took. Nothing is taken in its name later.
-- Sending a batch back empties all of its bottles, and no other batch gets a "Sent back" line.
+- Sending a batch back empties all of its bottles, and is recorded in the name of whoever did it. No other batch gets a "Sent back" line.
 - An order is dated when it's marked, and keeps that date while it's open. A delivery doesn't close it if that leaves a waiting batch with less than twice the held amount plus one experiment. That other deliveries do close it is only tested.
 
 **Records**
@@ -68,18 +68,18 @@ These hold for every change to the register, including any kind that's added lat
 - **After a correction,** the bottle has what the right amount would have left, and no other bottle has changed. A higher amount comes out of the chemist's booking first. That a lower amount or an undo gives anything back to a booking is only tested.
 - **A booking** is accepted just when that much of an approved batch is free, and its maker has no standing booking of it. It's saved with the amount and the days that were entered, and adds no line to the log. A change sets the amount that was entered, and raises it by at most what's free. A renewal only sets when it lapses, counted from then.
 - **A weighing** is accepted just when the register still has the figure that the steward saw, and it keeps the rule above about a note and 110%. It leaves its bottle at what was found.
-- **A delivery** is saved as it was entered: that many full bottles, with that size and place, in the batch that was chosen or in a new one with that label.
+- **A delivery** is saved as it was entered: that many full bottles, with that size and place, in the batch that was chosen or in a new one with that label. Bottles aren't added to a batch that has gained any since the form was opened. That they're otherwise accepted, and what the refusal says, is only tested.
 - **A comparison** gives the new batch the outcome that the steward chose. It isn't saved if another of that batch has been since the form was opened.
 
 That a plan, a corrected label, or a comparison's amounts and findings are saved as they were entered is only tested.
 
 ### The figures and dates
-Each step below is proved by itself. Gathering its input, and handing its answer to the next, is only tested. That includes finding each day's use, with its undos and corrections, so **the date on the screen is tested, and not proved as a whole.**
+Each step below is proved by itself. Gathering its input, and handing its answer to the next, is only tested. That includes finding each day's use, with its undos and corrections, whether the day began with too little for an experiment, and how far back to go, so **the date on the screen is tested, and not proved as a whole.**
 
 - A material is shown with all of its batches, and with what each has, holds, has booked and has free. Its experiments are the most that fit in what's free of each batch, added up.
 - A listed bottle has its own amount, place and size. Given what the reader's booking covers, what's offered from it is exactly what they may take. That every bottle is listed is only tested.
 - A listed booking has what remains of it, and covers what the held amount and the older bookings leave for it.
-- The pace is the total of the days' use, over 7 to 28 days.
+- The pace is the total of the days' use, over the material's whole days less the stopped ones, counted as 7 to 28. One more stopped day among those days leaves it as it was.
 - At that pace, the experiments last until the day that they're said to run out, and not a whole day longer. The comparison's date is the last on which it would end by then, and the order's is a delivery earlier.
 - There's no date just when experiments are left and nothing has to be ordered for over a year.
 - The next step is to compare just when a waiting batch has at least twice the held amount plus one experiment. Such a batch still supplies an experiment after a pass that uses the held amount of it. Otherwise the next step is to order, unless that's marked as done.
@@ -98,15 +98,16 @@ A type stops a bottle, a batch or a booking from going below zero, and another k
 ## What's only tested
 The rest. That includes nearly all of the page, signing in and managing people, that a visitor sees nothing, that a call other than a correction is saved once if it's sent twice, that lot numbers don't repeat, and that a valid call other than a withdrawal, a correction, a weighing or a new booking is accepted.
 
-- src/model.tests plays random months against the server and a plain model, and compares the shelf, the dates, the bookings, the log and the plans' changes after each step. It has several materials, bottles and people, and every change to the register but archiving, moving a bottle and correcting a label.
+- src/model.tests plays random months against the server and a plain model, and compares the shelf, the pace, the dates, the bookings, the log and the plans' changes after each step. It has several materials, bottles and people, and every change to the register but archiving, moving a bottle and correcting a label.
 - src/state.tests breaks each rule on purpose, since a rule that allowed too much would be proved too.
 - Other tests have screens that are out of date, forms whose lots change while they're open, lost replies, crashes, and visitors and chemists who call the server directly. Each simulated race is tried in only 10 to 20 orders.
-- src/upgrade.tests starts on registers that older builds saved, which are in test/old_register and test/booked_register.
+- src/open_comparisons.tests makes other people's saves under an open comparison, and src/ended_sessions.tests ends a session under open forms and presses Escape, in Chromium. No other browser is tried.
+- src/upgrade.tests starts on registers that older builds saved, which are in test/old_register, test/booked_register and test/stopped_register.
 - src/phone.tests lays out each screen and form with the widest names, in Chromium.
-- test/busy_lab.mjs races 20,000 withdrawals through the built server, and then kills it. It also sends back the largest delivery, lists 1,000 changes to a plan and 500 bookings, and races 1,000 corrections of the largest withdrawal.
+- test/busy_lab.mjs races 20,000 withdrawals through the built server, and then kills it. It also sends back the largest delivery, lists 1,000 changes to a plan and 500 bookings, and races 1,000 corrections of the largest withdrawal and 20 of the largest deliveries.
 
 ## Finding your way
-- src/ is the server. Start with records.stet, rules.stet and withdrawals.stet, and for bookings with covering.stet. The page's tests are here too, since they run the server.
+- src/ is the server. Start with records.stet, rules.stet and withdrawals.stet, for bookings with covering.stet, and for the pace with usage.stet. The page's tests are here too, since they run the server.
 - site/src/ is the page, with a file for each screen and form.
 - share/ has the amounts, how a batch divides into what's usable and what's held, and how a search is read.
 
