@@ -105,6 +105,36 @@ export mutation correct(
       }
   }
 
+  // The store's rules on bookings rest on the next two. It adds just its own line to the log.
+  claim if succeeds
+      and (old db).log.row(id) is some(withdrawal)
+      and (old db).bottles.row(withdrawal.bottle) is some(from) {
+    any key: Text {
+      (old db).log.row(key) is none
+        and db.log.differs_only_at((old db).log, key)
+        and db.log.row(key) is some(added)
+        and added.batch_id == from.batch_id
+        and added.reason is :correction(of, _, _)
+        and of == id
+    }
+  }
+
+  // It only edits that batch's bookings, each in its place.
+  claim if succeeds
+      and (old db).log.row(id) is some(withdrawal)
+      and (old db).bottles.row(withdrawal.bottle) is some(from) {
+    before = booking_rules.standing(old db, from.batch_id, tx.now)
+    identical(db.releases, (old db).releases)
+      and identical(db.purposes, (old db).purposes)
+      and db.bookings.differs_only_at((old db).bookings, from.batch_id)
+      and (identical(db.bookings, (old db).bookings)
+        or (db.bookings.row(from.batch_id) is some(after)
+          and after.size == before.size
+          and every i in 0..after.size {
+            booking_rules.may_become(old db, db, tx, before[i], after[i])
+          }))
+  }
+
   line = access.entry(db, id)
   if access.refusal_of(:correction, db, user, id, line) is some(reason) {
     fail calls.forbidden(reason)
@@ -136,6 +166,7 @@ export mutation correct(
     (booking_rules.standing(old db, batch_id, tx.now), booking_rules.standing(db, batch_id, tx.now))
   prove has.size == had.size
     and every i in 0..had.size { booking_rules.may_become(old db, db, tx, had[i], has[i]) }
+  prove identical(db.bookings, (old db).bookings) or db.bookings.row(batch_id) == has
 
   proof if amount > was.amount {
     booking_proofs.one_draws(old db, db, line.by, tx.now, batch_id, amount.units - present)
