@@ -60,6 +60,21 @@ test "a booking is of the lot, in any of its bottles, and never reaches the held
   })
 }
 
+test "a refusal blames the bottle when that's all that's free, until the least booking is made" {
+  play(() => {
+    lab = open_lab()
+    lab.sam.send(lab.adding("A1", bottles(150)))
+    expect lab.shown().free == 500
+    expect lab.ann.send(taking(500.01)) fails e and e.message == "This bottle has only 500 mg."
+
+    lab.bo.send(lab.booking(0.01))
+    expect lab.ann.send(taking(500)) fails e
+      and e.message == "You can take only 499.99 mg. Bo has booked 0.01 mg of this lot."
+    lab.ann.send(taking(499.99))
+    expect lab.batch("A1").bottles.map(it => it.left) == [0.01, 150] and lab.shown().free == 0
+  })
+}
+
 test "a refusal names everyone else whose booking covers anything" {
   play(() => {
     lab = open_lab()

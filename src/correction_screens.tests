@@ -148,3 +148,23 @@ test "the form keeps what was typed when its line leaves the page, or can't be c
     })
   })
 }
+
+test "a correction can take all of a freed lot that isn't booked, and the lot is then finished" {
+  play(() => {
+    lab = open_lab()
+    lab.receive("B2")
+    lab.ann.send(lab.booking(100))
+    lab.bo.send(taking(40))
+    lab.sam.send(lab.comparing("B2", :passed, [(1, 150), (2, 150)]))
+    expect lab.bo.send(correcting(lab.withdrawal(), 250.01)) fails e
+      and e.message == "This withdrawal can be at most 250 mg. Ann has booked 100 mg of this lot."
+    expect lab.ann.send(taking(310.01)) fails e and e.message == "This bottle has only 310 mg."
+
+    lab.bo.send(correcting(lab.withdrawal(), 250))
+    lab.ann.send(taking(100))
+    tab = lab.ann.open_tab("/materials/{lab.tpbi}")
+    expect tab.texts(css(".batch h3")) == ["Lot B2 In use"]
+    tab.click("Show 1 finished batch")
+    expect tab.texts(css("[aria-label='Lot A1'] .amounts")) == ["Used up"]
+  })
+}

@@ -75,6 +75,22 @@ test "someone else who signs in there sees nothing of what was typed" {
   })
 }
 
+test "pressing Sign out in another tab discards an open form" {
+  set_time_limit(3m)
+  play(() => {
+    lab = open_lab()
+    lab.receive("B2")
+    tab = open_form(lab)
+    lab.sam.open_tab("/").click("Sign out")
+    wait(15s)
+    sign_in_by_form(tab, "sam", "a-password")
+    expect tab.count(css("dialog")) == 0 and not tab.screen().contains("Lifetime halved")
+    expect lab.batch("B2").standing is :waiting
+    tab.click("Record a comparison of lot B2")
+    expect tab.value("Findings") == ""
+  })
+}
+
 test "a steward whose lot was decided while they were signed out is told, and keeps their typing" {
   set_time_limit(3m)
   play(() => {

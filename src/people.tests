@@ -1,10 +1,12 @@
-import test_tabs { open_tab }
+import test_tabs { css, open_tab }
 import server/scenarios { TestClient, anonymous, checkpoint }
-import ./account { mailed_code, signed_in }
+import ./account { mailed_code, sign_in_by_form, signed_in }
+import ./lab { lines_for, open_lab, taking }
 import ./main { play }
 import ./people
 import ./reset
 import ./roles { Role }
+import ./shelf
 
 // Returns someone whom the admin has invited, and their account's id.
 pub fn invited(name: Str, role: Role = :chemist) -> (TestClient, Text) {
@@ -41,6 +43,41 @@ test "an admin invites someone as a steward, demotes them, and disables them"
     expect ann.send(Server.people.list()) fails e and e.kind is :forbidden
     office.click("Disable ann@example.com")
     expect ann.send(Server.people.list()) fails e and e.kind is :signed_out
+  })
+}
+
+test "a steward deletes an invitation, which ends its link" with scenarios, test_tabs {
+  play(() => {
+    (office, since) = (open_lab().sam.open_tab("/people"), checkpoint())
+    office.type("Their name", "Cy")
+    office.type("Their email", "cy@example.com")
+    office.click("Invite")
+    code = mailed_code("cy", since)
+    expect office.screen().contains("Cy chemist invited")
+
+    office.click("Delete cy@example.com")
+    expect not office.screen().contains("Cy") and not office.screen().contains("cy@example.com")
+    expect anonymous().send(Server.reset.set_password(code, "a-password")) fails e
+      and e.message == "This link has been used or has expired."
+  })
+}
+
+test "a disabled chemist's line keeps their name, and is theirs to undo once they're enabled"
+    with scenarios, test_tabs {
+  play(() => {
+    lab = open_lab()
+    lab.ann.send(taking(40))
+    (office, anns) = (lab.sam.open_tab("/people"), open_tab("/log", browser: "Ann's phone"))
+    office.click("Disable ann@example.com")
+    sign_in_by_form(anns, "ann", "a-password")
+    expect anns.is_visible("That account has been disabled.")
+    expect lines_for(lab.bo)[0].person == "Ann"
+
+    office.click("Enable ann@example.com")
+    sign_in_by_form(anns, "ann", "a-password")
+    anns.click("Undo 40 mg of TPBi")
+    anns.click("Undo it")
+    expect lab.bo.send(Server.shelf.material(lab.tpbi)).free == 350
   })
 }
 

@@ -255,6 +255,25 @@ test "a waiting lot is only the replacement if it has twice the held amount and 
   })
 }
 
+test "the lots that are said to be waiting are those that are large enough for today's plan" {
+  play(() => {
+    lab = open_lab()
+    lab.ann.send(taking(70))
+    for number in ["B2", "C3"] { lab.receive(number, size: 340) }
+    lab.receive("D4", size: 339.99)
+    tab = lab.ann.open_tab("/materials/{lab.tpbi}")
+    expect advice_on(tab) == ["Compare by Mar 24", "2 lots are waiting"]
+
+    lab.set_held(149.99)
+    tab.reload()
+    expect advice_on(tab) == ["Compare by Mar 24", "3 lots are waiting"]
+
+    lab.set_held(150.01)
+    tab.reload()
+    expect advice_on(tab) == ["Compare by Mar 20", "Order a new batch now"]
+  })
+}
+
 test "a lot that its own comparison would use up doesn't close the order or hide the stoppage" {
   play(() => {
     lab = open_lab()
@@ -313,6 +332,18 @@ test "a step is flagged from two weeks before its date, and is due now on the da
     // Once the batch is on order, the next date is the comparison's.
     tab.click("Mark as ordered")
     expect tab.count(css("h2.success")) == 1
+  })
+}
+
+test "a date that's over half a year off has its year" {
+  play(() => {
+    lab = open_lab()
+    lab.ann.send(taking(10))
+    tab = lab.ann.open_tab("/materials/{lab.tpbi}")
+    expect tab.texts(css(".stats dd"))[0] == "8"
+    expect advice_on(tab) == ["Compare by Oct 6, 2027", "Order a new batch by Sep 15, 2027"]
+    expect tab.texts(css(".forecast"))
+      == ["At this pace the experiments run out around Oct 11, 2027."]
   })
 }
 

@@ -6,6 +6,7 @@ import ../share/amounts { Mg }
 import ./account { signed_in }
 import ./lab { Lab, open_lab, taking, weighing }
 import ./main { play }
+import ./withdrawals
 
 with scenarios, test_tabs
 
@@ -85,6 +86,21 @@ test "a quiet day counts toward the pace, even if all that was there was booked"
     wait(24h * 23 - 2h)
     expect outlook_of(lab)[3] == "Experiments took 160 mg in the last 26 days."
     expect outlook_of(lab)[0] == if is_booked { "Comparison due now" } else { "Compare by Apr 17" }
+  })
+}
+
+test "a day stays left out once the withdrawal that stopped it is undone" {
+  play(() => {
+    lab = open_lab()
+    wait(3h)
+    lab.ann.send(taking(350))
+    wait(25h)
+    left_out = "That leaves out 1 day with too little for an experiment."
+    expect outlook_of(lab)[3] == "Experiments took 350 mg in 7 days. {left_out}"
+
+    lab.ann.send(Server.withdrawals.undo(lab.withdrawal().id))
+    expect outlook_of(lab)[0] == "No recent use"
+    expect outlook_of(lab)[3] == "Experiments took 0 mg in 7 days. {left_out}"
   })
 }
 
