@@ -35,7 +35,7 @@ pub fn entry(db: State, id: Str) -> Entry {
 }
 
 // What a withdrawal or a booking was for, if the user may know.
-pub fn experiment(user: User, stored: Private<Detail>) -> Detail? {
+pub fn private_detail(user: User, stored: Private<Detail>) -> Detail? {
   claim (result is not none) == (stored.owner == user.id or user.role >= Role.steward.rank())
 
   if not may_act_for(user, stored.owner) { return none }

@@ -1,4 +1,4 @@
-// The standing bookings, as one user may read them. They're kept apart from the shelf's queries,
+// The active bookings, as one user may read them. They're kept apart from the shelf's queries,
 // which are the same for everyone, and so run once for all the open pages.
 import fields
 import server/backend { Now, User }
@@ -68,11 +68,11 @@ fn shown_release(db: State, release: Release) -> ShownRelease {
   }
 }
 
-// A standing booking, with how much the older ones of its batch want.
+// An active booking, with how much the older ones of its batch want.
 data Queued { batch_id: Text, booking: Booking, older_want: Stock }
 
 fn oldest_first(by_batch: Bookings, batch_ids: [Text], now: Moment) -> List<Queued> {
-  queues = batch_ids.flat_map(id => queue_of(id, covering.standing(by_batch, id, now)))
+  queues = batch_ids.flat_map(id => queue_of(id, covering.active(by_batch, id, now)))
   queues.sorted_by(it => it.booking.id[..])
 }
 
@@ -125,5 +125,5 @@ fn shown(db: State, user: User, queued: Queued) -> ShownBooking {
 
 fn purpose_for(db: State, user: User, batch_id: Str, owner: Str) -> Text {
   stored = db.purposes.get((batch_id, owner)) else return ""
-  access.experiment(user, stored) else ""
+  access.private_detail(user, stored) else ""
 }

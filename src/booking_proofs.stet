@@ -1,19 +1,21 @@
 // Why no change to a batch's bookings reduces what another of them covers. None of this is built.
-import ./booking_rules { cover, free, spares_batch, standing, total, unheld }
+import ./booking_rules { active, cover, free, spares_batch, total, unheld }
 import ./records { Booking }
 import ./state { State }
 
 // Bookings that all fit are all covered, so any of them may grow, and others may be added.
-pub proof fn all_fit(before: State, after: State, user_id: Str, at: Moment, batch_id: Str) {
-  spec (was, now) = (standing(before, batch_id, at), standing(after, batch_id, at))
+pub proof fn all_fit(before: State, after: State, user_id: Str, now: Moment, batch_id: Str) {
+  spec (was, becomes) = (active(before, batch_id, now), active(after, batch_id, now))
 
-  require now.size >= was.size and total(now) <= unheld(after, batch_id)
-  require every i in 0..was.size { was[i].owner == user_id or now[i].left >= was[i].left }
+  require becomes.size >= was.size and total(becomes) <= unheld(after, batch_id)
+  require every i in 0..was.size { was[i].owner == user_id or becomes[i].left >= was[i].left }
 
-  claim spares_batch(before, after, user_id, at, batch_id)
+  claim spares_batch(before, after, user_id, now, batch_id)
 
-  prove every i in 0..now.size { total(now[..i]) + now[i].left.units <= total(now) } by {
-    fits_in(now, i, now.size)
+  prove every i in 0..becomes.size {
+    total(becomes[..i]) + becomes[i].left.units <= total(becomes)
+  } by {
+    fits_in(becomes, i, becomes.size)
   }
 }
 
@@ -23,28 +25,28 @@ pub proof fn one_changes(
   before: State,
   after: State,
   user_id: Str,
-  at: Moment,
+  now: Moment,
   batch_id: Str,
   position: Int,
 ) {
-  spec (was, now) = (standing(before, batch_id, at), standing(after, batch_id, at))
+  spec (was, becomes) = (active(before, batch_id, now), active(after, batch_id, now))
   spec (had, has) = (unheld(before, batch_id), unheld(after, batch_id))
 
-  require now.size == was.size and 0 <= position < was.size
-  require every i in 0..was.size { i == position or now[i] == was[i] }
-  require had <= 0 or has - now[position].left.units >= had - was[position].left.units
+  require becomes.size == was.size and 0 <= position < was.size
+  require every i in 0..was.size { i == position or becomes[i] == was[i] }
+  require had <= 0 or has - becomes[position].left.units >= had - was[position].left.units
   require has >= had or total(was[..position]) <= has
   require was[position].owner == user_id
-    or (has >= had and now[position].left >= was[position].left)
+    or (has >= had and becomes[position].left >= was[position].left)
 
-  claim spares_batch(before, after, user_id, at, batch_id)
+  claim spares_batch(before, after, user_id, now, batch_id)
 
   prove every i in 0..=was.size {
-    total(now[..i])
+    total(becomes[..i])
       == total(was[..i])
-        + if i > position { now[position].left.units - was[position].left.units } else { 0 }
+        + if i > position { becomes[position].left.units - was[position].left.units } else { 0 }
   } by {
-    moves_totals(was, now, position, i)
+    moves_totals(was, becomes, position, i)
   }
 
   prove every i in 0..position {
@@ -59,63 +61,63 @@ pub proof fn one_draws(
   before: State,
   after: State,
   user_id: Str,
-  at: Moment,
+  now: Moment,
   batch_id: Str,
   units: Int,
 ) {
-  spec (was, now) = (standing(before, batch_id, at), standing(after, batch_id, at))
+  spec (was, becomes) = (active(before, batch_id, now), active(after, batch_id, now))
   spec (own, covered) =
-    (was.find_where(it => it.owner == user_id), cover(before, batch_id, user_id, at))
+    (was.find_where(it => it.owner == user_id), cover(before, batch_id, user_id, now))
 
-  require 0 < units <= free(before, batch_id, at) + covered
+  require 0 < units <= free(before, batch_id, now) + covered
   require unheld(after, batch_id) == unheld(before, batch_id) - units
-  require now.size == was.size and every i in 0..was.size {
+  require becomes.size == was.size and every i in 0..was.size {
     if own == i {
-      now[i].left.units == was[i].left.units - min(units, covered)
+      becomes[i].left.units == was[i].left.units - min(units, covered)
     } else {
-      now[i] == was[i]
+      becomes[i] == was[i]
     }
   }
 
-  claim spares_batch(before, after, user_id, at, batch_id)
+  claim spares_batch(before, after, user_id, now, batch_id)
 
   if own is some(position) and units <= covered {
-    one_changes(before, after, user_id, at, batch_id, position)
+    one_changes(before, after, user_id, now, batch_id, position)
   } else {
     if own is some(position) {
-      moves_totals(was, now, position, was.size)
+      moves_totals(was, becomes, position, was.size)
       fits_in(was, position, was.size)
     }
 
-    all_fit(before, after, user_id, at, batch_id)
+    all_fit(before, after, user_id, now, batch_id)
   }
 }
 
-// The batch gets something back, and this booking, if it stands, gets no more than that.
+// The batch gets something back, and this booking, if it's active, gets no more than that.
 pub proof fn one_gets_back(
   before: State,
   after: State,
   user_id: Str,
-  at: Moment,
+  now: Moment,
   batch_id: Str,
   booking_id: Str,
 ) {
-  spec (was, now) = (standing(before, batch_id, at), standing(after, batch_id, at))
+  spec (was, becomes) = (active(before, batch_id, now), active(after, batch_id, now))
   spec (had, has) = (unheld(before, batch_id), unheld(after, batch_id))
   spec found = was.find_where(it => it.id == booking_id)
 
   require has >= had
-  require now.size == was.size and every i in 0..was.size {
-    now[i] == was[i]
+  require becomes.size == was.size and every i in 0..was.size {
+    becomes[i] == was[i]
       or (found == i
-        and now[i].left >= was[i].left
-        and (had <= 0 or now[i].left.units - was[i].left.units <= has - had))
+        and becomes[i].left >= was[i].left
+        and (had <= 0 or becomes[i].left.units - was[i].left.units <= has - had))
   }
 
-  claim spares_batch(before, after, user_id, at, batch_id)
+  claim spares_batch(before, after, user_id, now, batch_id)
 
   if was.size > 0 {
-    one_changes(before, after, user_id, at, batch_id, found else 0)
+    one_changes(before, after, user_id, now, batch_id, found else 0)
   }
 }
 
@@ -126,12 +128,12 @@ proof fn fits_in(bookings: [Booking], position: Int, end: Int) {
   if position + 1 < end { fits_in(bookings, position, end - 1) }
 }
 
-proof fn moves_totals(was: [Booking], now: [Booking], position: Int, end: Int) {
-  require now.size == was.size and 0 <= position < was.size and 0 <= end <= was.size
-  require every i in 0..was.size { i == position or now[i] == was[i] }
-  claim total(now[..end])
+proof fn moves_totals(was: [Booking], becomes: [Booking], position: Int, end: Int) {
+  require becomes.size == was.size and 0 <= position < was.size and 0 <= end <= was.size
+  require every i in 0..was.size { i == position or becomes[i] == was[i] }
+  claim total(becomes[..end])
     == total(was[..end])
-      + if end > position { now[position].left.units - was[position].left.units } else { 0 }
+      + if end > position { becomes[position].left.units - was[position].left.units } else { 0 }
 
-  if end > 0 { moves_totals(was, now, position, end - 1) }
+  if end > 0 { moves_totals(was, becomes, position, end - 1) }
 }

@@ -5,7 +5,7 @@ import ./correction_rules { out_of }
 import ./records { Booking, Release }
 import ./state { State }
 
-pub fn standing(db: State, batch_id: Str, now: Moment) -> List<Booking> {
+pub fn active(db: State, batch_id: Str, now: Moment) -> List<Booking> {
   saved = db.bookings.get(batch_id) else return []
   saved.filter(it => it.lapses_at > now)
 }
@@ -21,7 +21,7 @@ pub fn unheld(db: State, batch_id: Str) -> Int {
 pub spec fn total(bookings: [Booking]) -> Int { bookings.sum(it => it.left.units) }
 
 pub spec fn free(db: State, batch_id: Str, now: Moment) -> Int {
-  max(0, unheld(db, batch_id) - total(standing(db, batch_id, now)))
+  max(0, unheld(db, batch_id) - total(active(db, batch_id, now)))
 }
 
 // What a booking covers of `units`, after the older bookings.
@@ -30,15 +30,21 @@ spec fn cover_at(units: Int, bookings: [Booking], position: Int) -> Int {
 }
 
 pub spec fn cover(db: State, batch_id: Str, person_id: Str, now: Moment) -> Int {
-  bookings = standing(db, batch_id, now)
+  bookings = active(db, batch_id, now)
   position = bookings.find_where(it => it.owner == person_id) else return 0
   cover_at(unheld(db, batch_id), bookings, position)
 }
 
 // Whether everyone else's booking covers as much of `has` as it did of `had`.
-spec fn cover_is_kept(user_id: Str, had: Int, was: [Booking], has: Int, now: [Booking]) -> Bool {
-  now.size >= was.size and every i in 0..was.size {
-    was[i].owner == user_id or cover_at(has, now, i) >= cover_at(had, was, i)
+spec fn cover_is_kept(
+  user_id: Str,
+  had: Int,
+  was: [Booking],
+  has: Int,
+  becomes: [Booking],
+) -> Bool {
+  becomes.size >= was.size and every i in 0..was.size {
+    was[i].owner == user_id or cover_at(has, becomes, i) >= cover_at(had, was, i)
   }
 }
 
@@ -46,15 +52,15 @@ pub spec fn spares_batch(
   before: State,
   after: State,
   user_id: Str,
-  at: Moment,
+  now: Moment,
   batch_id: Str,
 ) -> Bool {
   cover_is_kept(
     user_id,
     unheld(before, batch_id),
-    standing(before, batch_id, at),
+    active(before, batch_id, now),
     unheld(after, batch_id),
-    standing(after, batch_id, at),
+    active(after, batch_id, now),
   )
 }
 
@@ -74,7 +80,7 @@ pub fn spares_others_cover(before: State, after: State, tx: Tx) -> Bool {
   })
     and after.bookings.all_changes(before.bookings, (batch_id, _, changed) => {
       // The rule below judges a release, and the lines above a correction.
-      is_release = (changed?.size else 0) < standing(before, batch_id, tx.now).size
+      is_release = (changed?.size else 0) < active(before, batch_id, tx.now).size
       is_release
         or adds_correction(before, after, batch_id)
         or keeps_covers(before, after, tx.user_id, tx.now, batch_id)
@@ -88,24 +94,25 @@ fn adds_correction(before: State, after: State, batch_id: Str) -> Bool {
   })
 }
 
-fn keeps_covers(before: State, after: State, user_id: Str, at: Moment, batch_id: Str) -> Bool {
-  claim result == spares_batch(before, after, user_id, at, batch_id)
+fn keeps_covers(before: State, after: State, user_id: Str, now: Moment, batch_id: Str) -> Bool {
+  claim result == spares_batch(before, after, user_id, now, batch_id)
 
-  (was, now) = (standing(before, batch_id, at), standing(after, batch_id, at))
-  if now.size < was.size { return false }
+  (was, becomes) = (active(before, batch_id, now), active(after, batch_id, now))
+  if becomes.size < was.size { return false }
   var had = unheld(before, batch_id), has = unheld(after, batch_id)
   for position, booking in was {
     invariant had == unheld(before, batch_id) - total(was[..position])
-    invariant has == unheld(after, batch_id) - total(now[..position])
+    invariant has == unheld(after, batch_id) - total(becomes[..position])
     invariant every i in 0..position {
       was[i].owner == user_id
-        or cover_at(unheld(after, batch_id), now, i) >= cover_at(unheld(before, batch_id), was, i)
+        or cover_at(unheld(after, batch_id), becomes, i)
+          >= cover_at(unheld(before, batch_id), was, i)
     }
 
-    is_reduced = max(0, min(now[position].left.units, has)) < min(booking.left.units, had)
+    is_reduced = max(0, min(becomes[position].left.units, has)) < min(booking.left.units, had)
     if is_reduced and booking.owner != user_id { return false }
     had -= booking.left.units
-    has -= now[position].left.units
+    has -= becomes[position].left.units
   }
 
   true
@@ -115,32 +122,32 @@ fn keeps_covers(before: State, after: State, user_id: Str, at: Moment, batch_id:
 // one.
 pub fn leaves_bookings_to_owners(before: State, after: State, tx: Tx, is_steward: Bool) -> Bool {
   after.bookings.all_changes(before.bookings, (batch_id, _, changed) => {
-    was = standing(before, batch_id, tx.now)
-    now = changed else return was.is_empty()
-    if now.size < was.size {
-      return releases_one(after, tx, is_steward, batch_id, was, now)
+    was = active(before, batch_id, tx.now)
+    becomes = changed else return was.is_empty()
+    if becomes.size < was.size {
+      return releases_one(after, tx, is_steward, batch_id, was, becomes)
     }
 
-    adds_own = now.size == was.size + 1
-      and now[was.size].owner == tx.user_id
+    adds_own = becomes.size == was.size + 1
+      and becomes[was.size].owner == tx.user_id
       and was.all(it => it.owner != tx.user_id)
-    (now.size == was.size or adds_own)
-      and every i in 0..was.size { may_become(before, after, tx, was[i], now[i]) }
+    (becomes.size == was.size or adds_own)
+      and every i in 0..was.size { may_become(before, after, tx, was[i], becomes[i]) }
   })
-    and after.releases.all_changes(before.releases, (_, was, now) => {
-      is_steward and was is none and now?.by == tx.user_id
+    and after.releases.all_changes(before.releases, (_, was, becomes) => {
+      is_steward and was is none and becomes?.by == tx.user_id
     })
-    and after.purposes.all_changes(before.purposes, (key, _, now) => {
-      key.1 == tx.user_id and now?.owner == tx.user_id
+    and after.purposes.all_changes(before.purposes, (key, _, becomes) => {
+      key.1 == tx.user_id and becomes?.owner == tx.user_id
     })
 }
 
-pub fn may_become(before: State, after: State, tx: Tx, was: Booking, now: Booking) -> Bool {
-  if now.id != was.id or now.owner != was.owner { return false }
-  now == was
+pub fn may_become(before: State, after: State, tx: Tx, was: Booking, becomes: Booking) -> Bool {
+  if becomes.id != was.id or becomes.owner != was.owner { return false }
+  becomes == was
     or was.owner == tx.user_id
-    or (now.lapses_at == was.lapses_at
-      and gives_back(before, after, was, now.left.units - was.left.units))
+    or (becomes.lapses_at == was.lapses_at
+      and gives_back(before, after, was, becomes.left.units - was.left.units))
 }
 
 // Whether this change's one line undoes or corrects a withdrawal, so that it has just this much
@@ -162,13 +169,13 @@ fn releases_one(
   is_steward: Bool,
   batch_id: Str,
   was: [Booking],
-  now: [Booking],
+  becomes: [Booking],
 ) -> Bool {
   any position in 0..was.size {
     booking = was[position]
     is_recorded = after.releases.get((booking.owner, booking.id))
       == Release { batch_id, booking, by: tx.user_id }
     (booking.owner == tx.user_id or (is_steward and is_recorded))
-      and now == was[..position] + was[position + 1..]
+      and becomes == was[..position] + was[position + 1..]
   }
 }

@@ -25,17 +25,17 @@ export mutation book(
   days: BookedDays,
   purpose: Detail,
 ) {
-  spec was = booking_rules.standing(old db, batch_id, (old tx).now)
+  spec was = booking_rules.active(old db, batch_id, (old tx).now)
 
   // The rules would all hold if every booking were refused, or saved with other terms.
   claim succeeds
     == (amount.units <= booking_rules.free(old db, batch_id, tx.now)
       and was.all(it => it.owner != tx.user_id))
   claim if succeeds {
-    db.bookings.row(batch_id) is some(now)
-      and now.size == was.size + 1
-      and now[was.size].left == amount
-      and now[was.size].lapses_at == tx.now + 24h * days
+    db.bookings.row(batch_id) is some(becomes)
+      and becomes.size == was.size + 1
+      and becomes[was.size].left == amount
+      and becomes[was.size].lapses_at == tx.now + 24h * days
   }
 
   claim if succeeds {
@@ -50,7 +50,7 @@ export mutation book(
   standing = inventory.standing(material, batch_id, batch)
   if inventory.closed_because(standing) is some(reason) { fail calls.invalid(reason) }
 
-  var bookings = covering.standing(db.bookings, batch_id, tx.now)
+  var bookings = covering.active(db.bookings, batch_id, tx.now)
   if covering.position_of(bookings, tx.user_id) is not none {
     fail calls.invalid("You already have a booking of lot {batch.lot.number}. Change that one.")
   }
@@ -64,19 +64,19 @@ export mutation book(
   bookings.push(Booking { id: tx.new_id(), owner: tx.user_id, left: amount, lapses_at })
   db.bookings.put(batch_id, bookings)
   db.purposes.put((batch_id, tx.user_id), Private(tx.user_id, purpose))
-  prove booking_rules.standing(db, batch_id, tx.now) == db.bookings.row(batch_id)
+  prove booking_rules.active(db, batch_id, tx.now) == db.bookings.row(batch_id)
   proof booking_proofs.all_fit(old db, db, tx.user_id, tx.now, batch_id)
 }
 
 // Sets what remains of the user's booking.
 export mutation change(_user: User, edit db: State, edit tx: Tx, seen: Seen<Terms>, left: Reading) {
-  spec was = booking_rules.standing(old db, seen.value.batch_id, (old tx).now)
+  spec was = booking_rules.active(old db, seen.value.batch_id, (old tx).now)
 
   // It gets the amount that was entered, which is above what it had by at most what was free.
   claim if succeeds {
     was.find_where(it => it.id == seen.value.id) is some(at)
-      and db.bookings.row(seen.value.batch_id) is some(now)
-      and now[at] == Booking { ..was[at], left }
+      and db.bookings.row(seen.value.batch_id) is some(becomes)
+      and becomes[at] == Booking { ..was[at], left }
       and left.units - was[at].left.units <= booking_rules.free(old db, seen.value.batch_id, tx.now)
   }
 
@@ -85,7 +85,7 @@ export mutation change(_user: User, edit db: State, edit tx: Tx, seen: Seen<Term
   }
 
   batch_id = seen.value.batch_id
-  var bookings = covering.standing(db.bookings, batch_id, tx.now)
+  var bookings = covering.active(db.bookings, batch_id, tx.now)
   position = find(bookings, seen)
   access.check_may_change(tx.user_id, bookings[position])
 
@@ -102,7 +102,7 @@ export mutation change(_user: User, edit db: State, edit tx: Tx, seen: Seen<Term
 
   bookings[position].left = left
   db.bookings.put(batch_id, bookings)
-  prove booking_rules.standing(db, batch_id, tx.now) == db.bookings.row(batch_id)
+  prove booking_rules.active(db, batch_id, tx.now) == db.bookings.row(batch_id)
   proof if left > was[position].left {
     booking_proofs.all_fit(old db, db, tx.user_id, tx.now, batch_id)
   } else {
@@ -117,28 +117,28 @@ export mutation renew(
   seen: Seen<Terms>,
   days: BookedDays,
 ) {
-  spec was = booking_rules.standing(old db, seen.value.batch_id, (old tx).now)
+  spec was = booking_rules.active(old db, seen.value.batch_id, (old tx).now)
 
   // Only its time changes, which counts from now.
   claim if succeeds {
     was.find_where(it => it.id == seen.value.id) is some(at)
-      and db.bookings.row(seen.value.batch_id) is some(now)
-      and now[at] == Booking { ..was[at], lapses_at: tx.now + 24h * days }
+      and db.bookings.row(seen.value.batch_id) is some(becomes)
+      and becomes[at] == Booking { ..was[at], lapses_at: tx.now + 24h * days }
   }
 
-  var bookings = covering.standing(db.bookings, seen.value.batch_id, tx.now)
+  var bookings = covering.active(db.bookings, seen.value.batch_id, tx.now)
   position = find(bookings, seen)
   access.check_may_change(tx.user_id, bookings[position])
   bookings[position].lapses_at = tx.now + 24h * days
   db.bookings.put(seen.value.batch_id, bookings)
-  prove booking_rules.standing(db, seen.value.batch_id, tx.now)
+  prove booking_rules.active(db, seen.value.batch_id, tx.now)
     == db.bookings.row(seen.value.batch_id)
   proof booking_proofs.one_changes(old db, db, tx.user_id, tx.now, seen.value.batch_id, position)
 }
 
 export mutation release(user: User, edit db: State, edit tx: Tx, seen: Seen<Terms>) {
   batch_id = seen.value.batch_id
-  var bookings = covering.standing(db.bookings, batch_id, tx.now)
+  var bookings = covering.active(db.bookings, batch_id, tx.now)
   booking = bookings.remove(find(bookings, seen))
   if not access.may_release(user, booking) {
     fail calls.forbidden("Only a steward can release someone else's booking.")

@@ -8,7 +8,7 @@ pub type Bookings = Table<Text, List<Booking>>
 
 // The batch's bookings that haven't lapsed, oldest first. A change saves an edit of this list, so
 // the lapsed ones never pile up.
-pub fn standing(by_batch: Bookings, batch_id: Str, now: Moment) -> List<Booking> {
+pub fn active(by_batch: Bookings, batch_id: Str, now: Moment) -> List<Booking> {
   saved = by_batch.get(batch_id) else return []
   saved.filter(it => now < it.lapses_at)
 }

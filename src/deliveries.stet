@@ -135,14 +135,15 @@ export mutation send_back(_: Staff, edit db: State, edit tx: Tx, seen: Seen<Name
   }
 }
 
-// A delivery to this batch is taken for what was ordered, unless it's only a sample of a new lot.
+// A delivery to this batch is taken for what was ordered, unless it leaves a waiting lot too small
+// to be the replacement.
 fn close_order(edit db: State, batch_id: Str) {
   batch = access.batch(db, batch_id)
   material = access.material(db, batch.material_id)
   Plan { held, experiment_size, .. } = material.plan
-  is_sample = batch.status is :waiting
+  is_too_small = batch.status is :waiting
     and not holding.is_replacement(:waiting, batch.left, held, experiment_size)
-  if is_sample { return }
+  if is_too_small { return }
   db.materials.put(batch.material_id, Material { ..material, is_on_order: false, ordered_at: none })
 }
 

@@ -174,7 +174,7 @@ fn describe_batch(db: State, material: Material, id: Str, batch: Batch, now: Mom
 
   stands = standing(material, id, batch)
   unheld = usable(material, id, batch)
-  free = covering.free(unheld, covering.standing(db.bookings, id, now))
+  free = covering.free(unheld, covering.active(db.bookings, id, now))
   bottles = db.bottles.all_with_key(it => it.batch, id).map(row => {
     Bottle { place, size, left, .. } = row.value()
     ShownBottle { number: row.key(), place, size, left, free: min(left, free) }
@@ -220,7 +220,7 @@ pub spec fn is_true_to(db: State, material: Material, shown: ShownBatch, now: Mo
   is_in_use = is_approved and shown.id == material.batch_in_use
   held = if is_in_use { min(batch.left.units, material.plan.held.units) } else { 0 }
   unheld = if is_approved { batch.left.units - held } else { 0 }
-  booked = min(unheld, booking_rules.standing(db, shown.id, now).sum(it => it.left.units))
+  booked = min(unheld, booking_rules.active(db, shown.id, now).sum(it => it.left.units))
   shown.left == batch.left
     and (shown.standing is :in_use) == is_in_use
     and (shown.standing is :waiting) == (batch.status is :waiting)

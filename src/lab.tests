@@ -114,7 +114,7 @@ pub fn Lab.booking(
   Server.bookings.book(@batch(number).id, amount, days, purpose)
 }
 
-// TPBi's standing bookings, as this person is shown them.
+// TPBi's active bookings, as this person is shown them.
 pub fn Lab.bookings_for(self, person: TestClient) -> List<ShownBooking> {
   person.send(Server.booking_lists.of_material(@tpbi))
 }

@@ -153,7 +153,7 @@ fn correction_of(db: State, entry: Entry) -> Correction? {
 
 fn note_for(db: State, user: User, id: Str, entry: Entry) -> Text {
   stored = db.experiments.get(id) else return entry.note
-  access.experiment(user, stored) else ""
+  access.private_detail(user, stored) else ""
 }
 
 table kind_of(reason: Reason) -> Kind {

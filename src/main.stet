@@ -22,10 +22,10 @@ import ./state { database }
 
 // No query can read what a withdrawal or a booking was for, except by asking whether its user may
 // know.
-claim never uses private_rows.read_as except [access.experiment]
+claim never uses private_rows.read_as except [access.private_detail]
 
 // Only these ask, and privacy.stet proves that none of them gives anything away.
-claim never uses access.experiment except [
+claim never uses access.private_detail except [
   log.page,
   log.as_sheet,
   booking_lists.of_material,

@@ -216,8 +216,8 @@ fn World.amend(edit self, person: Person, at: Int, amending: Amending) -> Bool {
     }
   }
 
-  is_allowed = @model.stands(at) and has_right and booking.left <= most
-  refusal = if @model.stands(at) and not has_right { 403 } else { 400 }
+  is_allowed = @model.is_active(at) and has_right and booking.left <= most
+  refusal = if @model.is_active(at) and not has_right { 403 } else { 400 }
   if not @attempt(call, is_allowed, person: person, refusal: refusal) { return false }
   @model.bookings[at] = booking
   true
@@ -346,9 +346,9 @@ fn World.expect_agreement(edit self, reader: Person) {
 fn World.expect_same_bookings(edit self, material: Int, reader: Person) {
   shown = @people[Int(reader)].send(Server.booking_lists.of_material(@material_ids[material]))
   batches = @model.batches_of(material)
-  standing = @model.standing().filter(it => batches.has(@model.bookings[it].batch))
-  expect shown.size == standing.size
-  for position, at in standing {
+  active = @model.active_bookings().filter(it => batches.has(@model.bookings[it].batch))
+  expect shown.size == active.size
+  for position, at in active {
     (it, booking) = (shown[position], @model.bookings[at])
     expect (it.left.units, it.covered.units) == (booking.left, @model.covered(at))
     expect it.person.lower_ascii() == booking.owner.name and it.is_own == (reader == booking.owner)

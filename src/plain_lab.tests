@@ -91,21 +91,24 @@ pub fn PlainLab.held(self, batch: Int) -> Int {
   if fate is :in_use { min(@in_batch(batch), @materials[material].held) } else { 0 }
 }
 
-pub fn PlainLab.stands(self, at: Int) -> Bool {
+pub fn PlainLab.is_active(self, at: Int) -> Bool {
   @bookings[at].released_by is none and @hour <= @bookings[at].last_hour
 }
 
-pub fn PlainLab.standing(self) -> List<Int> { positions(@bookings.size).filter(it => @stands(it)) }
+pub fn PlainLab.active_bookings(self) -> List<Int> {
+  positions(@bookings.size).filter(it => @is_active(it))
+}
 
 pub fn PlainLab.booking_of(self, person: Person, batch: Int) -> Int? {
-  @standing().first_where(it => @bookings[it].owner == person and @bookings[it].batch == batch)
+  @active_bookings()
+    .first_where(it => @bookings[it].owner == person and @bookings[it].batch == batch)
 }
 
 // Hands the batch out to its bookings in turn. Returns what each got, and what's then left over.
 fn PlainLab.hand_out(self, batch: Int) -> (Map<Int, Int>, Int) {
   var given = Map<Int, Int>(), rest = 0
   if @batches[batch].fate is :in_use | :freed { rest = @in_batch(batch) - @held(batch) }
-  for at in @standing() {
+  for at in @active_bookings() {
     if @bookings[at].batch != batch { continue }
     given[at] = min(rest, @bookings[at].left)
     rest -= min(rest, @bookings[at].left)
@@ -119,7 +122,7 @@ pub fn PlainLab.free(self, batch: Int) -> Int { @hand_out(batch).1 }
 pub fn PlainLab.booked(self, batch: Int) -> Int { @hand_out(batch).0.values().sum() }
 
 pub fn PlainLab.covered(self, at: Int) -> Int {
-  @hand_out(@bookings[at].batch).0.get(at) else panic("it stands")
+  @hand_out(@bookings[at].batch).0.get(at) else panic("it's active")
 }
 
 pub fn PlainLab.most_from(self, bottle: Int, person: Person) -> Int {
@@ -140,10 +143,10 @@ fn PlainLab.draw(edit self, at: Int, amount: Int) {
   @lines[at].drawn.get_or_insert(booking, 0) += drawn
 }
 
-// Each booking that still stands gets back what the withdrawal has out of it beyond `kept`.
+// Each booking that's still active gets back what the withdrawal has out of it beyond `kept`.
 fn PlainLab.give_back(edit self, at: Int, kept: Int) {
   for booking, drawn in copy @lines[at].drawn {
-    if drawn <= kept or not @stands(booking) { continue }
+    if drawn <= kept or not @is_active(booking) { continue }
     @bookings[booking].left += drawn - kept
     @lines[at].drawn[booking] = kept
   }
@@ -216,11 +219,11 @@ pub fn PlainLab.pass_hours(edit self, hours: Int) {
 
 // What experiments took on each of this many days, newest first.
 fn PlainLab.use_by_day(self, material: Int, days: Int) -> List<Int> {
-  standing = @lines_of(material)
+  counted = @lines_of(material)
     .filter(at => @lines[at].cause is :withdrawal and not @lines[at].is_undone)
     .map(at => (@lines[at].hour, @amount(at)))
   positions(days).map(days_ago => {
-    standing.sum(((hour, amount)) => if (@hour - hour) / 24 == days_ago { amount } else { 0 })
+    counted.sum(((hour, amount)) => if (@hour - hour) / 24 == days_ago { amount } else { 0 })
   })
 }
 

@@ -86,9 +86,9 @@ pub fn orders_keep_their_dates(before: State, after: State, tx: Tx) -> Bool {
   })
 }
 
-// A lab that's sent a sample is still waiting for what it ordered. The held amount comes off twice:
-// once for the lot's own comparison, and once for the next.
-pub fn samples_leave_orders_open(before: State, after: State) -> Bool {
+// A lab whose new lot could supply no experiment still needs what it ordered. The held amount comes
+// off twice: once for the lot's own comparison, and once for the next.
+pub fn small_lots_leave_orders_open(before: State, after: State) -> Bool {
   after.log.all_changes(before.log, (_, _, changed) => {
     entry = changed else return true
     if entry.reason is not :delivery { return true }

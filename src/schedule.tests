@@ -100,7 +100,7 @@ test "the dates count only what's free, and the pace counts withdrawals from boo
       (lab.booking(120), "3", "Mar 6", "16 days without any. That's for unbooked work."),
       (taking(40), "3", "Mar 3", "19 days without any. That's for unbooked work."),
 
-      // Her booking still stands, but it's used up.
+      // Her booking is still active, but it's used up.
       (taking(80), "3", "", "22 days without any."),
     ]
 

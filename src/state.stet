@@ -142,7 +142,7 @@ pub State is saved_state.Stored {
 
     kept_open = tx.keeps_rule(
       "a lot that's too small to supply an experiment leaves an order open",
-      rules.samples_leave_orders_open(before, after),
+      rules.small_lots_leave_orders_open(before, after),
     )
     proved require kept_open
 

@@ -192,8 +192,11 @@ test "only a passed comparison frees an old batch" {
   expect broken_by("sam", (db, _) => db.materials.remove("tpbi")).contains("frees an old batch")
 }
 
-test "a chemist can only withdraw, and undo their own withdrawals" {
+test "a chemist can only book, withdraw, and undo or correct their own withdrawals" {
   rule = "a chemist can only"
+  expect broken_by("ann", (db, _) => db.bookings.put("old", [booking("ann", 20)])) == ""
+  expect broken_by_line("ann", 1, -10, :withdrawal) == ""
+  expect broken_by("ann", (db, tx) => correct(edit db, edit tx, 4)) == ""
   expect broken_by_line(each("ann", "sam"), 1, 10, :undo("w")) == ""
   expect broken_by_line("bo", 1, 10, :undo("w")).contains(rule)
   expect broken_by_line("ann", 1, -100, :weighing).contains(rule)

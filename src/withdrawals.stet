@@ -123,7 +123,7 @@ export mutation correct(
   claim if succeeds
       and (old db).log.row(id) is some(withdrawal)
       and (old db).bottles.row(withdrawal.bottle) is some(from) {
-    before = booking_rules.standing(old db, from.batch_id, tx.now)
+    before = booking_rules.active(old db, from.batch_id, tx.now)
     identical(db.releases, (old db).releases)
       and identical(db.purposes, (old db).purposes)
       and db.bookings.differs_only_at((old db).bookings, from.batch_id)
@@ -163,7 +163,7 @@ export mutation correct(
   spec batch_id = batch_of(old db, line.bottle)
   spec booking_id = db.corrected.row(id)?.drawn?.booking_id else ""
   spec (had, has) =
-    (booking_rules.standing(old db, batch_id, tx.now), booking_rules.standing(db, batch_id, tx.now))
+    (booking_rules.active(old db, batch_id, tx.now), booking_rules.active(db, batch_id, tx.now))
   prove has.size == had.size
     and every i in 0..had.size { booking_rules.may_become(old db, db, tx, had[i], has[i]) }
   prove identical(db.bookings, (old db).bookings) or db.bookings.row(batch_id) == has
@@ -215,7 +215,7 @@ fn draw(
   if inventory.closed_because(standing) is some(reason) { fail calls.invalid(reason) }
 
   usable = inventory.usable(material, source.batch_id, batch)
-  var bookings = covering.standing(db.bookings, source.batch_id, now)
+  var bookings = covering.active(db.bookings, source.batch_id, now)
   own = covering.position_of(bookings, person_id)
   covered: Stock = if own is some(position) {
     covering.covered(usable, bookings, position)
@@ -250,18 +250,18 @@ fn draw(
   drawn = Drawn { booking_id: bookings[position].id, amount: min(amount, covered) }
   bookings[position].left -= drawn.amount
   db.bookings.put(source.batch_id, bookings)
-  prove booking_rules.standing(db, source.batch_id, now) == db.bookings.row(source.batch_id)
+  prove booking_rules.active(db, source.batch_id, now) == db.bookings.row(source.batch_id)
   drawn
 }
 
-// A booking that no longer stands gets nothing.
+// A booking that's no longer active gets nothing.
 fn give_back(edit db: State, now: Moment, bottle: Int, drawn: Drawn) {
   batch_id = access.bottle(db, bottle).batch_id
-  var bookings = covering.standing(db.bookings, batch_id, now)
+  var bookings = covering.active(db.bookings, batch_id, now)
   position = bookings.find_where(it => it.id == drawn.booking_id) else return
   bookings[position].left += drawn.amount
   db.bookings.put(batch_id, bookings)
-  prove booking_rules.standing(db, batch_id, now) == db.bookings.row(batch_id)
+  prove booking_rules.active(db, batch_id, now) == db.bookings.row(batch_id)
 }
 
 // Whether the saved rows allow this much to be taken for an experiment, in the words of the brief.
@@ -308,9 +308,9 @@ spec fn draws_on_own_booking(
   batch_id: Str,
   units: Int,
 ) -> Bool {
-  was = booking_rules.standing(before, batch_id, now)
+  was = booking_rules.active(before, batch_id, now)
   position = was.find_where(it => it.owner == person_id) else return true
-  booking_rules.standing(after, batch_id, now).get(position)?.left.units
+  booking_rules.active(after, batch_id, now).get(position)?.left.units
     == max(0, was[position].left.units - units)
 }
 

@@ -1,4 +1,4 @@
-// A material's standing bookings, oldest first.
+// A material's active bookings, oldest first.
 import calls
 import locale
 import extra/data_table { actions_column, column }
@@ -12,7 +12,7 @@ import ./words { mg }
 
 type OpenForm = changing | renewing
 
-pub view BookingTable(standing: List<ShownBooking>) {
+pub view BookingTable(active: List<ShownBooking>) {
   var open: (Text, OpenForm)? = none  // with its booking's id
   live columns = [
     column("person", "Who", sortable: false, cell_class: "wrap"),
@@ -22,7 +22,7 @@ pub view BookingTable(standing: List<ShownBooking>) {
     column("lapses_at", "Lapses", sortable: false),
     actions_column("Change", width: 96),
   ]
-  live table = data_table.table(standing, it => it.id, @columns)
+  live table = data_table.table(active, it => it.id, @columns)
 
   <data_table.Table table={@table} label="Bookings">
     view cell(it, field) {
@@ -39,7 +39,7 @@ pub view BookingTable(standing: List<ShownBooking>) {
     }
   </data_table.Table>
   if @table.page_count > 1 { <data_table.Footer table={@table}/> }
-  if @open is some((id, kind)) and standing.first_where(it => it.id == id) is some(booking) {
+  if @open is some((id, kind)) and active.first_where(it => it.id == id) is some(booking) {
     match kind {
       :changing => <ChangeDialog booking={booking} on.close={@open = none}/>
       :renewing => <RenewDialog booking={booking} on.close={@open = none}/>

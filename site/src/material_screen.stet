@@ -78,7 +78,7 @@ view MaterialScreen(id: Text) at "/materials/{id}" in Shell {
   if not @bookings.is_empty() {
     <section class="stack bookings">
       <h2>"Bookings"</h2>
-      <BookingTable standing={@bookings}/>
+      <BookingTable active={@bookings}/>
     </section>
   }
   if not @past.is_empty() {
