@@ -3,18 +3,20 @@ import calls
 import server/backend { Tx, User }
 import server/private_rows { Private }
 import ../share/amounts { Amount, Reading, Stock, describe }
-import ../share/holding
 import ./access
 import ./account
 import ./booking_proofs
-import ./booking_rules
+import ./booking_rules { spares_batch }
 import ./correction_rules { amount_of }
 import ./covering
-import ./inventory { ShownBatch }
+import ./inventory
 import ./ledger
-import ./records { Booking, Detail, Drawn, Entry, Material, Taken }
-import ./roles { Role }
+import ./records { Booking, Detail, Drawn, Entry, Taken }
 import ./state { State }
+import ./withdrawal_specs {
+  adds_one_correction, batch_of, draws_on_own_booking, edits_bookings_in_place, has_moved,
+  may_correct, may_take, origin_of,
+}
 
 export mutation record(
   _user: User,
@@ -24,26 +26,21 @@ export mutation record(
   amount: Amount,
   experiment: Detail,
 ) {
+  spec batch_id = batch_of(old db, bottle)
+
   // The rules would all hold if every withdrawal were refused, or saved with another amount.
   claim succeeds == may_take(old db, tx.user_id, tx.now, bottle, amount.units)
   claim if succeeds { has_moved(old db, db, bottle, -amount.units) }
-  claim if succeeds and (old db).bottles.row(bottle) is some(from) {
-    booking_rules.spares_batch(old db, db, tx.user_id, tx.now, from.batch_id)
-      and draws_on_own_booking(old db, db, tx.user_id, tx.now, from.batch_id, amount.units)
+  claim if succeeds {
+    spares_batch(old db, db, tx.user_id, tx.now, batch_id)
+      and draws_on_own_booking(old db, db, tx.user_id, tx.now, batch_id, amount.units)
   }
 
   drawn = draw(edit db, tx.user_id, tx.now, bottle, amount)
   id = ledger.post(edit db, edit tx, bottle, -amount, :withdrawal, drawn: drawn)
   if not experiment.is_blank() { db.experiments.insert(id, Private(tx.user_id, experiment)) }
 
-  proof booking_proofs.one_draws(
-    old db,
-    db,
-    tx.user_id,
-    tx.now,
-    batch_of(old db, bottle),
-    amount.units,
-  )
+  proof booking_proofs.one_draws(old db, db, tx.user_id, tx.now, batch_id, amount.units)
 }
 
 // For a withdrawal that was recorded by mistake. Its lines stay, and a new one puts its latest
@@ -74,13 +71,13 @@ export mutation correct(
   times_corrected: Int,
   amount: Reading,
 ) {
-  spec present = amount_of(old db, id)
+  spec origin = origin_of(old db, id)
+  spec more = amount.units - amount_of(old db, id)
 
   // The rules would all hold if every correction were refused, or saved with another amount.
   claim succeeds == may_correct(old db, user, tx.now, id, times_corrected, amount)
-  claim if succeeds and (old db).log.row(id) is some(withdrawal) {
-    amount_of(db, id) == amount.units
-      and has_moved(old db, db, withdrawal.bottle, present - amount.units)
+  claim if succeeds {
+    amount_of(db, id) == amount.units and has_moved(old db, db, origin.bottle, -more)
   }
 
   // Each save adds to the count that it was checked against, so no form is saved twice.
@@ -89,51 +86,16 @@ export mutation correct(
   }
 
   // Whoever enters it, it's the withdrawal's chemist who takes any more.
-  claim if succeeds
-      and (old db).log.row(id) is some(withdrawal)
-      and (old db).bottles.row(withdrawal.bottle) is some(from) {
-    booking_rules.spares_batch(old db, db, withdrawal.by, tx.now, from.batch_id)
-      and if amount.units > present {
-        draws_on_own_booking(
-          old db,
-          db,
-          withdrawal.by,
-          tx.now,
-          from.batch_id,
-          amount.units - present,
-        )
+  claim if succeeds {
+    spares_batch(old db, db, origin.chemist, tx.now, origin.batch_id)
+      and if more > 0 {
+        draws_on_own_booking(old db, db, origin.chemist, tx.now, origin.batch_id, more)
       }
   }
 
-  // The store's rules on bookings rest on the next two. It adds just its own line to the log.
-  claim if succeeds
-      and (old db).log.row(id) is some(withdrawal)
-      and (old db).bottles.row(withdrawal.bottle) is some(from) {
-    any key: Text {
-      (old db).log.row(key) is none
-        and db.log.differs_only_at((old db).log, key)
-        and db.log.row(key) is some(added)
-        and added.batch_id == from.batch_id
-        and added.reason is :correction(of, _, _)
-        and of == id
-    }
-  }
-
-  // It only edits that batch's bookings, each in its place.
-  claim if succeeds
-      and (old db).log.row(id) is some(withdrawal)
-      and (old db).bottles.row(withdrawal.bottle) is some(from) {
-    before = booking_rules.active(old db, from.batch_id, tx.now)
-    identical(db.releases, (old db).releases)
-      and identical(db.purposes, (old db).purposes)
-      and db.bookings.differs_only_at((old db).bookings, from.batch_id)
-      and (identical(db.bookings, (old db).bookings)
-        or (db.bookings.row(from.batch_id) is some(after)
-          and after.size == before.size
-          and every i in 0..after.size {
-            booking_rules.may_become(old db, db, tx, before[i], after[i])
-          }))
-  }
+  // The store's rules on bookings rest on these two.
+  claim if succeeds { adds_one_correction(old db, db, id, origin.batch_id) }
+  claim if succeeds { edits_bookings_in_place(old db, db, tx, origin.batch_id) }
 
   line = access.entry(db, id)
   if access.refusal_of(:correction, db, user, id, line) is some(reason) {
@@ -160,18 +122,19 @@ export mutation correct(
   _ = ledger.post(edit db, edit tx, line.bottle, change, :correction(id, was.amount, amount))
   db.corrected.put(id, Taken { amount, drawn, times_corrected: times_corrected + 1 })
 
-  spec batch_id = batch_of(old db, line.bottle)
   spec booking_id = db.corrected.row(id)?.drawn?.booking_id else ""
-  spec (had, has) =
-    (booking_rules.active(old db, batch_id, tx.now), booking_rules.active(db, batch_id, tx.now))
+  spec (had, has) = (
+    booking_rules.active(old db, origin.batch_id, tx.now),
+    booking_rules.active(db, origin.batch_id, tx.now),
+  )
   prove has.size == had.size
     and every i in 0..had.size { booking_rules.may_become(old db, db, tx, had[i], has[i]) }
-  prove identical(db.bookings, (old db).bookings) or db.bookings.row(batch_id) == has
+  prove identical(db.bookings, (old db).bookings) or db.bookings.row(origin.batch_id) == has
 
   proof if amount > was.amount {
-    booking_proofs.one_draws(old db, db, line.by, tx.now, batch_id, amount.units - present)
+    booking_proofs.one_draws(old db, db, origin.chemist, tx.now, origin.batch_id, more)
   } else {
-    booking_proofs.one_gets_back(old db, db, line.by, tx.now, batch_id, booking_id)
+    booking_proofs.one_gets_back(old db, db, origin.chemist, tx.now, origin.batch_id, booking_id)
   }
 }
 
@@ -262,85 +225,6 @@ fn give_back(edit db: State, now: Moment, bottle: Int, drawn: Drawn) {
   bookings[position].left += drawn.amount
   db.bookings.put(batch_id, bookings)
   prove booking_rules.active(db, batch_id, now) == db.bookings.row(batch_id)
-}
-
-// Whether the saved rows allow this much to be taken for an experiment, in the words of the brief.
-spec fn may_take(db: State, person_id: Str, now: Moment, number: Int, units: Int) -> Bool {
-  bottle = db.bottles.row(number) else return false
-  batch = db.batches.row(bottle.batch_id) else return false
-  material = db.materials.row(batch.material_id) else return false
-  held = if material.batch_in_use == bottle.batch_id { material.plan.held.units } else { 0 }
-  batch.status is :baseline | :passed(_)
-    and units <= bottle.left.units
-    and batch.left.units - units >= held
-    and units
-      <= booking_rules.free(db, bottle.batch_id, now)
-        + booking_rules.cover(db, bottle.batch_id, person_id, now)
-}
-
-// Whether the saved rows allow this correction, in the words of NOTES.md.
-spec fn may_correct(
-  db: State,
-  user: User,
-  now: Moment,
-  id: Str,
-  times_corrected: Int,
-  amount: Reading,
-) -> Bool {
-  line = db.log.row(id) else return false
-  more = amount.units - amount_of(db, id)
-  line.reason is :withdrawal
-    and db.bottles.has(line.bottle)
-    and (user.id == line.by or user.role >= Role.steward.rank())
-    and not ledger.is_undone(db, id)
-    and not ledger.is_weighed_since(db, line.bottle, id)
-    and times_corrected == correction_rules.times_corrected(db, id)
-    and amount > 0
-    and (more < 0 or (more > 0 and may_take(db, line.by, now, line.bottle, more)))
-}
-
-// Whether this much came out of the person's booking, as far as that went, before what's free.
-spec fn draws_on_own_booking(
-  before: State,
-  after: State,
-  person_id: Str,
-  now: Moment,
-  batch_id: Str,
-  units: Int,
-) -> Bool {
-  was = booking_rules.active(before, batch_id, now)
-  position = was.find_where(it => it.owner == person_id) else return true
-  booking_rules.active(after, batch_id, now).get(position)?.left.units
-    == max(0, was[position].left.units - units)
-}
-
-// A chemist can take all that the Take form offers from a bottle, and no more.
-pub proof fn takes_what_is_offered(
-  db: State,
-  material: Material,
-  shown: ShownBatch,
-  person_id: Str,
-  now: Moment,
-  covered: Stock,
-  amount: Amount,
-) {
-  require db.batches.row(shown.id) is some(batch)
-    and db.materials.row(batch.material_id) == material
-  require inventory.is_true_to(db, material, shown, now)
-  require covered.units == booking_rules.cover(db, shown.id, person_id, now)
-  claim every it in shown.bottles {
-    may_take(db, person_id, now, it.number, amount.units)
-      == (amount <= holding.offered(it.left, it.free, covered))
-  }
-}
-
-spec fn batch_of(db: State, bottle: Int) -> Text { db.bottles.row(bottle)?.batch_id else "" }
-
-// Whether this bottle has changed by just this much, and no other has changed.
-spec fn has_moved(before: State, after: State, number: Int, units: Int) -> Bool {
-  after.bottles.differs_only_at(before.bottles, number)
-    and before.bottles.row(number) is some(was)
-    and after.bottles.row(number)?.left.units == was.left.units + units
 }
 
 // What keeps the person from the rest of a batch.
