@@ -7,9 +7,9 @@ import ./access
 import ./booking_proofs
 import ./booking_rules
 import ./covering
-import ./inventory
 import ./records { Booking, Detail, Release }
 import ./state { State }
+import ./supply { Supply }
 
 pub type BookedDays = Int where 1 <= it <= 90, "Enter a number of days from 1 to 90."
 
@@ -45,21 +45,17 @@ export mutation book(
   // It moves no material.
   claim identical(db.log, (old db).log)
 
-  batch = access.batch(db, batch_id)
-  material = access.material(db, batch.material_id)
-  standing = inventory.standing(material, batch_id, batch)
-  if inventory.closed_because(standing) is some(reason) { fail calls.invalid(reason) }
-
-  var bookings = covering.active(db.bookings, batch_id, tx.now)
-  if covering.position_of(bookings, tx.user_id) is not none {
-    fail calls.invalid("You already have a booking of lot {batch.lot.number}. Change that one.")
+  supply = Supply.of(db, batch_id, tx.now)
+  supply.check_is_approved()
+  if covering.position_of(supply.bookings, tx.user_id) is not none {
+    fail calls.invalid("You already have a booking of lot {supply.lot.number}. Change that one.")
   }
 
-  free = covering.free(inventory.usable(material, batch_id, batch), bookings)
-  if amount > free {
-    fail calls.invalid("Only {describe(free)} is free.", field: "amount")
+  if amount > supply.free() {
+    fail calls.invalid("Only {describe(supply.free())} is free.", field: "amount")
   }
 
+  var bookings = take supply.bookings
   lapses_at = tx.now + 24h * days
   bookings.push(Booking { id: tx.new_id(), owner: tx.user_id, left: amount, lapses_at })
   db.bookings.put(batch_id, bookings)
@@ -89,9 +85,7 @@ export mutation change(_user: User, edit db: State, edit tx: Tx, seen: Seen<Term
   position = find(bookings, seen)
   access.check_may_change(tx.user_id, bookings[position])
 
-  batch = access.batch(db, batch_id)
-  usable = inventory.usable(access.material(db, batch.material_id), batch_id, batch)
-  free = covering.free(usable, bookings)
+  free = Supply.of(db, batch_id, tx.now).free()
   most = bookings[position].left + free
   if left > most {
     fail calls.invalid(

@@ -237,6 +237,16 @@ test "a renewal counts from when it's made, and may end a booking sooner" {
   })
 }
 
+test "a change to a booking of a batch that isn't there is refused like any that has ended" {
+  play(() => {
+    lab = open_lab()
+    lab.ann.send(lab.booking(100))
+    unknown = Seen.of(Terms { ..booking_of(lab.ann).value, batch_id: "missing" })
+    expect lab.ann.send(Server.bookings.change(unknown, 50)) fails e
+      and e.message == "That booking has lapsed or been released."
+  })
+}
+
 test "a form from before a withdrawal doesn't put back what was taken" {
   play(() => {
     lab = open_lab()

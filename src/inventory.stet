@@ -59,13 +59,6 @@ pub fn standing(material: Material, batch_id: Str, batch: Batch) -> Standing {
   }
 }
 
-pub table closed_because(standing: Standing) -> Str? {
-  :in_use or :freed => none
-  :waiting          => "This batch can't be used until a steward records a passed comparison."
-  :rejected         => "This batch failed its comparison, so it can't be used."
-  :sent_back        => "This batch was sent back, so it can't be used."
-}
-
 pub fn usable(material: Material, batch_id: Str, batch: Batch) -> Stock {
   holding.usable_part(standing(material, batch_id, batch), batch.left, material.plan.held)
 }

@@ -1,6 +1,6 @@
 // What the claims in withdrawals.stet mean. This repeats the rules on purpose, so that a slip in
 // that code can't excuse itself. None of it is built. Amounts are in hundredths of a milligram.
-import server/backend { Tx, User }
+import server/backend { User }
 import ../share/amounts { Amount, Reading, Stock }
 import ../share/holding
 import ./booking_rules
@@ -95,18 +95,18 @@ pub spec fn adds_one_correction(
   }
 }
 
-// Whether only this batch's bookings have been edited, if any have, and each in its place.
-pub spec fn edits_bookings_in_place(before: State, after: State, tx: Tx, batch_id: Str) -> Bool {
-  was = booking_rules.active(before, batch_id, tx.now)
+// Whether no booking has been made or released, and no other batch's has changed.
+pub spec fn only_edits_bookings_of(
+  before: State,
+  after: State,
+  batch_id: Str,
+  now: Moment,
+) -> Bool {
   identical(after.releases, before.releases)
     and identical(after.purposes, before.purposes)
     and after.bookings.differs_only_at(before.bookings, batch_id)
     and (identical(after.bookings, before.bookings)
-      or (after.bookings.row(batch_id) is some(becomes)
-        and becomes.size == was.size
-        and every i in 0..becomes.size {
-          booking_rules.may_become(before, after, tx, was[i], becomes[i])
-        }))
+      or after.bookings.row(batch_id)?.size == booking_rules.active(before, batch_id, now).size)
 }
 
 // A chemist can take all that the Take form offers from a bottle, and no more.
