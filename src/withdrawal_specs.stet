@@ -56,8 +56,24 @@ pub spec fn may_correct(
     and (more < 0 or (more > 0 and may_take(db, line.by, now, line.bottle, more)))
 }
 
+// Whether nobody else's booking covers less than it did, and what the person took, if `units` is
+// above zero, came out of their own first.
+pub spec fn takes_own_share(
+  before: State,
+  after: State,
+  person_id: Str,
+  now: Moment,
+  batch_id: Str,
+  units: Int,
+) -> Bool {
+  booking_rules.spares_batch(before, after, person_id, now, batch_id)
+    and if units > 0 {
+      draws_on_own_booking(before, after, person_id, now, batch_id, units)
+    }
+}
+
 // Whether this much came out of the person's booking, as far as that went, before what's free.
-pub spec fn draws_on_own_booking(
+spec fn draws_on_own_booking(
   before: State,
   after: State,
   person_id: Str,

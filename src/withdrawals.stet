@@ -6,15 +6,15 @@ import ../share/amounts { Amount, Reading, describe }
 import ./access
 import ./allowance { Allowance }
 import ./booking_proofs
-import ./booking_rules { spares_batch }
+import ./booking_rules
 import ./correction_rules { amount_of }
 import ./covering
 import ./ledger
 import ./records { Detail, Drawn, Entry, Taken }
 import ./state { State }
 import ./withdrawal_specs {
-  adds_one_correction, batch_of, draws_on_own_booking, has_moved, may_correct, may_take,
-  only_edits_bookings_of, origin_of,
+  adds_one_correction, batch_of, has_moved, may_correct, may_take, only_edits_bookings_of,
+  origin_of, takes_own_share,
 }
 
 export mutation record(
@@ -31,8 +31,7 @@ export mutation record(
   claim succeeds == may_take(old db, tx.user_id, tx.now, bottle, amount.units)
   claim if succeeds { has_moved(old db, db, bottle, -amount.units) }
   claim if succeeds {
-    spares_batch(old db, db, tx.user_id, tx.now, batch_id)
-      and draws_on_own_booking(old db, db, tx.user_id, tx.now, batch_id, amount.units)
+    takes_own_share(old db, db, tx.user_id, tx.now, batch_id, amount.units)
   }
 
   allowance = Allowance.of(db, tx.user_id, bottle, tx.now)
@@ -92,10 +91,7 @@ export mutation correct(
 
   // Whoever enters it, it's the withdrawal's chemist who takes any more.
   claim if succeeds {
-    spares_batch(old db, db, origin.chemist, tx.now, origin.batch_id)
-      and if more > 0 {
-        draws_on_own_booking(old db, db, origin.chemist, tx.now, origin.batch_id, more)
-      }
+    takes_own_share(old db, db, origin.chemist, tx.now, origin.batch_id, more)
   }
 
   // The store's rules on bookings rest on the next two.
@@ -129,11 +125,6 @@ export mutation correct(
   db.corrected.put(id, Taken { amount, drawn, times_corrected: times_corrected + 1 })
 
   spec booking_id = db.corrected.row(id)?.drawn?.booking_id else ""
-  spec has = booking_rules.active(db, origin.batch_id, tx.now)
-  prove has.size == had.size
-    and every i in 0..had.size { booking_rules.may_become(old db, db, tx, had[i], has[i]) }
-  prove identical(db.bookings, (old db).bookings) or db.bookings.row(origin.batch_id) == has
-
   proof if amount > was.amount {
     booking_proofs.one_draws(old db, db, origin.chemist, tx.now, origin.batch_id, more)
   } else {
