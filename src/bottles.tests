@@ -1,7 +1,6 @@
 import test_tabs { BrowserTab, css }
 import server/scenarios
-import ./deliveries
-import ./lab { bottles, named, open_lab, taking, weighing }
+import ./lab { bottles, open_lab, sending_back, taking, weighing }
 import ./main { play }
 
 with scenarios
@@ -94,7 +93,7 @@ test "the weighing form warns for just the bottles that a comparison could be us
     for number in ["B2", "C3", "D4"] { lab.receive(number) }
     lab.sam.send(lab.comparing("B2", :passed, [(1, 9), (2, 9)]))
     lab.sam.send(lab.comparing("C3", :failed, [(2, 9), (3, 9)]))
-    lab.sam.send(Server.deliveries.send_back(Seen.of(named(lab.batch("D4")))))
+    lab.sam.send(sending_back(lab.batch("D4")))
     lab.sam.send(lab.adding("B2", bottles(50)))
 
     // A lot of any size may be compared, and one that's been weighed as empty may have been.

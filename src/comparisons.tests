@@ -1,22 +1,20 @@
-import calls { ExportCall }
 import random
 import tasks
-import test_tabs { BrowserTab, css }
+import test_tabs { css }
 import server/scenarios { kill, start, wait }
 import ./inventory { ShownMaterial }
-import ./lab { Lab, bottles, lot, named, open_lab, plan_for, taking, weighing }
+import ./lab {
+  Lab, bottles, changes_meanwhile, lab_with_new_batch, lab_with_three_lots, lot, open_lab, plan_for,
+  taking,
+}
 import ./main { play }
 import ./materials
 import ./people { invited }
+import ./screens {
+  Entries, a_pass, expect_still_filled_in, fill_in, inconclusive, record_outcome, sams_form,
+}
 
 with scenarios
-
-// Bottle 1 has 500 mg of lot A1, which is in use, and bottle 2 has 1,000 mg of lot B2.
-fn lab_with_new_batch() -> Lab {
-  lab = open_lab()
-  lab.receive("B2")
-  lab
-}
 
 test "a pass opens the new batch and frees the old one, even after a restart" {
   play(() => {
@@ -150,25 +148,14 @@ test "a chemist can't record a comparison" {
 
 // ## Through the page
 
-fn fill_in_pass(tab: BrowserTab, of_old_lot: Str) {
-  tab.click("Record a comparison of lot B2")
-  tab.type("From bottle 1", of_old_lot)
-  tab.type("From bottle 2", "140")
-  tab.click("Passed")
-  tab.type("Findings", "EQE within 2%")
-}
-
 test "the steward records a pass, and the old lot's remainder is offered first" with test_tabs {
   play(() => {
     lab = lab_with_new_batch()
-    tab = lab.sam.open_tab("/materials/{lab.tpbi}")
-    fill_in_pass(tab, "501")
-    tab.click("Record outcome")
-    tab.click("Record it")
+    tab = sams_form(lab, Entries { ..a_pass, of_old: "501" })
+    record_outcome(tab)
     expect tab.is_visible("Bottle 1 has only 500 mg.")
     tab.type("From bottle 1", "120")
-    tab.click("Record outcome")
-    tab.click("Record it")
+    record_outcome(tab)
 
     expect tab.texts(css(".batch h3")) == ["Lot B2 In use", "Lot A1 Freed"]
     expect tab.texts(css(".stats dd:first-of-type"))[..3] == ["26", "1,090 mg", "150 mg"]
@@ -189,8 +176,7 @@ test "an outcome isn't recorded against a lot that the steward didn't see" with 
   play(() => {
     lab = lab_with_new_batch()
     lab.receive("C3")
-    tab = lab.sam.open_tab("/materials/{lab.tpbi}")
-    fill_in_pass(tab, "120")
+    tab = sams_form(lab, a_pass)
     tab.click("Record outcome")
     lab.sam.send(lab.comparing("C3", :passed, [(1, 9), (3, 9)]))
     wait(15s)
@@ -204,48 +190,19 @@ test "an amount that's been entered isn't dropped when its bottle is emptied" wi
   play(() => {
     lab = lab_with_new_batch()
     lab.sam.send(lab.adding("A1", bottles(50)))
-    tab = lab.sam.open_tab("/materials/{lab.tpbi}")
-    fill_in_pass(tab, "100")
+    tab = sams_form(lab, Entries { ..a_pass, of_old: "100" })
     tab.type("From bottle 3", "20")
     lab.ann.send(taking(50, bottle: 3))
     wait(15s)
-    tab.click("Record outcome")
-    tab.click("Record it")
+    record_outcome(tab)
     expect lab.batch("B2").standing is :waiting
     expect tab.is_visible("Bottle 3 has only 0 mg.")
 
     tab.type("From bottle 3", "")
     tab.type("From bottle 1", "120")
-    tab.click("Record outcome")
-    tab.click("Record it")
+    record_outcome(tab)
     expect lab.batch("A1").left == 380 and tab.texts(css("#notices")).all(it => it.is_blank())
   })
-}
-
-test "a lot that someone else has passed isn't offered for comparison with itself" with test_tabs {
-  play(() => {
-    lab = lab_with_new_batch()
-    tab = lab.sam.open_tab("/materials/{lab.tpbi}")
-    fill_in_pass(tab, "120")
-    lab.sam.send(lab.comparing("B2", :passed, [(1, 9), (2, 9)]))
-    wait(15s)
-    expect tab.texts(css(".form-dialog h2")) == ["Compare lot B2 with lot A1"]
-    expect tab.is_disabled("Record outcome") and tab.value("Findings") == "EQE within 2%"
-  })
-}
-
-// Opens the form for an inconclusive comparison that used this much of each of bottles 1 and 2.
-fn fill_in_inconclusive(tab: BrowserTab, amount: Str) {
-  tab.click("Record a comparison of lot B2")
-  tab.type("From bottle 1", amount)
-  tab.type("From bottle 2", amount)
-  tab.click("Inconclusive")
-  tab.type("Findings", "Too noisy")
-}
-
-fn record_outcome(tab: BrowserTab) {
-  tab.click("Record outcome")
-  tab.click("Record it")
 }
 
 test "of two stewards who record the same comparison, the second is told who has" with test_tabs {
@@ -254,8 +211,8 @@ test "of two stewards who record the same comparison, the second is told who has
     lab.receive("B2", size: 500)
     (sams, sues) =
       (lab.sam.open_tab("/materials/{lab.tpbi}"), sue.open_tab("/materials/{lab.tpbi}"))
-    fill_in_inconclusive(sams, "150")
-    fill_in_inconclusive(sues, "150")
+    fill_in(sams, inconclusive("150"))
+    fill_in(sues, inconclusive("150"))
     record_outcome(sams)
     wait(each(0s, 15s))  // Her page may or may not have heard of it.
 
@@ -264,13 +221,11 @@ test "of two stewards who record the same comparison, the second is told who has
       record_outcome(sues)
       expect (lab.batch("A1").left, lab.batch("B2").left) == (350, 350)
       expect sues.has_text(css(".form-dialog"), "Sam has recorded a comparison of lot B2")
-      expect ["From bottle 1", "From bottle 2", "Findings"].map(it => sues.value(it))
-        == ["150", "150", "Too noisy"]
-      expect sues.is_checked("Inconclusive")
+      expect_still_filled_in(sues, inconclusive("150"))
     }
 
     sues.click("Cancel")
-    fill_in_inconclusive(sues, "150")
+    fill_in(sues, inconclusive("150"))
     record_outcome(sues)
     expect (lab.batch("A1").left, lab.batch("B2").left) == (200, 200)
   })
@@ -282,7 +237,7 @@ test "in any order, a form is saved just if it was opened after its lot's last c
   play(() => {
     (lab, sue) = (lab_with_new_batch(), invited("Sue", :steward).0)
     tabs = [copy lab.sam, copy lab.sam, sue].map(it => it.open_tab("/materials/{lab.tpbi}"))
-    for tab in tabs { fill_in_inconclusive(tab, "10") }
+    for tab in tabs { fill_in(tab, inconclusive("10")) }
 
     var rng = random.new(1), is_current = [true; 3], saved = 0, refused = 0
     for _ in 0..40 {
@@ -291,7 +246,7 @@ test "in any order, a form is saved just if it was opened after its lot's last c
       if not tab.is_visible("Record outcome") or rng.chance(0.4) {
         if tab.is_visible("Cancel") { tab.click("Cancel") }
         wait(15s)
-        fill_in_inconclusive(tab, "10")
+        fill_in(tab, inconclusive("10"))
         is_current[who] = true
       } else {
         record_outcome(tab)
@@ -305,42 +260,11 @@ test "in any order, a form is saved just if it was opened after its lot's last c
   })
 }
 
-// Bottle 3 is lot A1's too, 4 is B2's and 5 is C3's.
-pub fn lab_with_three_lots() -> Lab {
-  lab = lab_with_new_batch()
-  for number in ["A1", "B2"] { lab.sam.send(lab.adding(number, bottles(50))) }
-  lab.receive("C3")
-  lab
-}
-
-// What someone else can do to either of the lots that are being compared there.
-pub fn changes_meanwhile(lab: Lab) -> List<ExportCall<()>> {
-  var changes: List<ExportCall<()>> = [
-    taking(10),
-    taking(50, bottle: 3),
-    Server.deliveries.send_back(Seen.of(named(lab.batch("B2")))),
-  ]
-
-  for bottle, left in [500, 1_000, 50, 50] {
-    changes.push(weighing(Stock.units(left * 100), found: 0, bottle: bottle + 1))
-  }
-
-  for number in ["A1", "B2"] { changes.push(lab.adding(number, bottles(50))) }
-
-  for outcome in Outcome.all {
-    changes.push(lab.comparing("B2", outcome, [(3, 50), (4, 50)]))
-    changes.push(lab.comparing("C3", outcome, [(3, 50), (5, 50)]))
-  }
-
-  changes
-}
-
 test "whatever happens meanwhile, the form saves just what was entered, or nothing" with test_tabs {
   set_time_limit(2m)
   play(() => {
     lab = lab_with_three_lots()
-    tab = lab.sam.open_tab("/materials/{lab.tpbi}")
-    fill_in_pass(tab, "100")
+    tab = sams_form(lab, Entries { ..a_pass, of_old: "100" })
     tab.type("From bottle 3", "20")
     tab.type("From bottle 4", "5")
     changes = changes_meanwhile(lab)
@@ -349,10 +273,7 @@ test "whatever happens meanwhile, the form saves just what was entered, or nothi
 
     expect tab.is_enabled("Record outcome")
       == (lab.batch("B2").standing is :waiting and lab.batch("A1").standing is :in_use)
-    if tab.is_enabled("Record outcome") {
-      tab.click("Record outcome")
-      tab.click("Record it")
-    }
+    if tab.is_enabled("Record outcome") { record_outcome(tab) }
 
     // It's saved just if the lots are as they were, and each bottle still has what was entered.
     saved = lab.sam.send(Server.comparisons.history(none)).filter(it => it.findings != "")

@@ -2,18 +2,13 @@ import random
 import test_tabs { BrowserTab, css }
 import server/scenarios { wait }
 import ../share/amounts { Mg }
-import ./inventory { ShownBatch }
-import ./lab { bottles, lines_for, lot, named, open_lab, plan_for, taking, weighing }
+import ./lab { bottles, lines_for, lot, open_lab, plan_for, sending_back, taking, weighing }
 import ./main { play }
 import ./materials
 import ./people { invited }
 import ./withdrawals
 
 with scenarios
-
-fn sending_back(batch: ShownBatch) -> calls.ExportCall<()> {
-  Server.deliveries.send_back(Seen.of(named(batch)))
-}
 
 test "a new batch can't be used, even by the steward, and adds no experiments" {
   play(() => {

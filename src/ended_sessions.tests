@@ -3,10 +3,10 @@
 import test_tabs { BrowserTab, css }
 import server/scenarios { TestClient, wait }
 import ./account { sign_in_by_form, signed_in }
-import ./lab { open_lab, taking }
-import ./main { play }
-import ./open_comparisons { expect_still_filled_in, open_form }
 import ./comparisons
+import ./lab { lab_with_new_batch, open_lab, taking }
+import ./main { play }
+import ./screens { a_failure, expect_still_filled_in, record_outcome, sams_form }
 
 with scenarios, test_tabs
 
@@ -25,23 +25,21 @@ fn press_escape(tab: BrowserTab, times: Int) {
 test "a comparison is as it was left, and can be recorded, however often Escape was pressed" {
   set_time_limit(3m)
   play(() => {
-    lab = open_lab()
-    lab.receive("B2")
-    tab = open_form(lab)
+    lab = lab_with_new_batch()
+    tab = sams_form(lab, a_failure)
     end_session(lab.sam, tab)
     press_escape(tab, each(3, 10))
     sign_in_by_form(tab, "sam", "a-password")
-    expect_still_filled_in(tab)
+    expect_still_filled_in(tab, a_failure)
     expect tab.is_focused("Findings")
-    tab.click("Record outcome")
-    tab.click("Record it")
+    record_outcome(tab)
     expect lab.ann.send(Server.comparisons.history(none))
         .map(it => (it.old_used, it.new_used, it.outcome, it.findings[..]))
       == [(120, 130, :failed, "Lifetime halved, see run 7")]
   })
 }
 
-test "so is a withdrawal" {
+test "a withdrawal is as it was left, and can be recorded, however often Escape was pressed" {
   set_time_limit(3m)
   play(() => {
     lab = open_lab()
@@ -61,9 +59,8 @@ test "so is a withdrawal" {
 test "someone else who signs in there sees nothing of what was typed" {
   set_time_limit(3m)
   play(() => {
-    lab = open_lab()
-    lab.receive("B2")
-    tab = open_form(lab)
+    lab = lab_with_new_batch()
+    tab = sams_form(lab, a_failure)
     end_session(lab.sam, tab)
     press_escape(tab, 3)
     expect not tab.screen().contains("Compare lot") and not tab.is_visible("Findings")
@@ -78,9 +75,8 @@ test "someone else who signs in there sees nothing of what was typed" {
 test "pressing Sign out in another tab discards an open form" {
   set_time_limit(3m)
   play(() => {
-    lab = open_lab()
-    lab.receive("B2")
-    tab = open_form(lab)
+    lab = lab_with_new_batch()
+    tab = sams_form(lab, a_failure)
     lab.sam.open_tab("/").click("Sign out")
     wait(15s)
     sign_in_by_form(tab, "sam", "a-password")
@@ -94,13 +90,12 @@ test "pressing Sign out in another tab discards an open form" {
 test "a steward whose lot was decided while they were signed out is told, and keeps their typing" {
   set_time_limit(3m)
   play(() => {
-    lab = open_lab()
-    lab.receive("B2")
-    tab = open_form(lab)
+    lab = lab_with_new_batch()
+    tab = sams_form(lab, a_failure)
     end_session(lab.sam, tab)
     signed_in("admin").send(lab.comparing("B2", :failed, [(1, 150), (2, 150)]))
     sign_in_by_form(tab, "sam", "a-password")
-    expect_still_filled_in(tab)
+    expect_still_filled_in(tab, a_failure)
     expect tab.has_text(css(".form-dialog"), "Admin has failed lot B2")
   })
 }
@@ -144,8 +139,7 @@ fn try_to_escape(tab: BrowserTab) {
 test "every form is as it was left, wherever and however Escape was pressed" {
   set_time_limit(5m)
   play(() => {
-    lab = open_lab()
-    lab.receive("B2")
+    lab = lab_with_new_batch()
     lab.sam.send(taking(40))
     tab = lab.sam.open_tab("/materials/{lab.tpbi}")
     (presses, field) = forms[each(0..forms.size)]
@@ -163,12 +157,11 @@ test "every form is as it was left, wherever and however Escape was pressed" {
   })
 }
 
-test "so is a comparison whose question was open, or was answered too late" {
+test "a comparison is as it was left if its question was open, or was answered too late" {
   set_time_limit(3m)
   play(() => {
-    lab = open_lab()
-    lab.receive("B2")
-    tab = open_form(lab)
+    lab = lab_with_new_batch()
+    tab = sams_form(lab, a_failure)
     tab.click("Record outcome")
     is_answered = each(false, true)
     if is_answered {
@@ -179,7 +172,7 @@ test "so is a comparison whose question was open, or was answered too late" {
     end_session(lab.sam, tab)
     try_to_escape(tab)
     sign_in_by_form(tab, "sam", "a-password")
-    expect_still_filled_in(tab)
+    expect_still_filled_in(tab, a_failure)
     if is_answered { tab.click("Record outcome") }
     tab.click("Record it")
     expect lab.batch("B2").standing is :rejected

@@ -26,6 +26,21 @@ pub fn open_lab() -> Lab {
   Lab { sam, ann: invited("Ann").0, bo: invited("Bo").0, tpbi }
 }
 
+// Bottle 1 has 500 mg of lot A1, which is in use, and bottle 2 has 1,000 mg of lot B2.
+pub fn lab_with_new_batch() -> Lab {
+  lab = open_lab()
+  lab.receive("B2")
+  lab
+}
+
+// Bottle 3 is lot A1's too, 4 is B2's and 5 is C3's.
+pub fn lab_with_three_lots() -> Lab {
+  lab = lab_with_new_batch()
+  for number in ["A1", "B2"] { lab.sam.send(lab.adding(number, bottles(50))) }
+  lab.receive("C3")
+  lab
+}
+
 pub fn plan_for(name: Str) -> Plan {
   Plan {
     name,
@@ -90,6 +105,10 @@ pub fn Lab.comparing(
 
 pub fn named(batch: ShownBatch) -> NamedBatch { NamedBatch { id: batch.id, lot: batch.lot } }
 
+pub fn sending_back(batch: ShownBatch) -> ExportCall<()> {
+  Server.deliveries.send_back(Seen.of(named(batch)))
+}
+
 pub fn taking(amount: Amount, bottle: Int = 1, experiment: Str = "") -> ExportCall<()> {
   Server.withdrawals.record(bottle, amount, experiment)
 }
@@ -145,4 +164,26 @@ pub fn weighing(expected: Stock, found: Reading, bottle: Int = 1) -> ExportCall<
 // The newest lines of the log, as this person is shown them.
 pub fn lines_for(person: TestClient) -> List<Line> {
   person.send(Server.log.page(none, Query {})).rows
+}
+
+// What someone else can do to either of the lots that are being compared in `lab_with_three_lots`.
+pub fn changes_meanwhile(lab: Lab) -> List<ExportCall<()>> {
+  var changes: List<ExportCall<()>> = [
+    taking(10),
+    taking(50, bottle: 3),
+    sending_back(lab.batch("B2")),
+  ]
+
+  for bottle, left in [500, 1_000, 50, 50] {
+    changes.push(weighing(Stock.units(left * 100), found: 0, bottle: bottle + 1))
+  }
+
+  for number in ["A1", "B2"] { changes.push(lab.adding(number, bottles(50))) }
+
+  for outcome in Outcome.all {
+    changes.push(lab.comparing("B2", outcome, [(3, 50), (4, 50)]))
+    changes.push(lab.comparing("C3", outcome, [(3, 50), (5, 50)]))
+  }
+
+  changes
 }

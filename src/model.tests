@@ -11,7 +11,9 @@ import ./booking_lists
 import ./bookings { BookedDays, Terms }
 import ./comparisons { Pairing, Portion }
 import ./inventory { ShownBatch, ShownMaterial }
-import ./lab { bottles, correcting, lot, named, open_lab, plan_for, taking, terms, weighing }
+import ./lab {
+  bottles, correcting, lot, named, open_lab, plan_for, sending_back, taking, terms, weighing,
+}
 import ./log { Line }
 import ./main { play }
 import ./plain_lab { Person, PlainBatch, PlainBooking, PlainLab, PlainMaterial }
@@ -250,7 +252,7 @@ fn World.add_bottles(edit self, batch: Int, count: Int, size: Int) -> Bool {
 }
 
 fn World.send_back(edit self, batch: Int) -> Bool {
-  call = Server.deliveries.send_back(Seen.of(named(@shown_batch(batch))))
+  call = sending_back(@shown_batch(batch))
   if not @attempt(call, @model.batches[batch].fate is :waiting) { return false }
   @model.batches[batch].fate = :sent_back
   for (bottle, left) in @doses(batch, :limit) { @model.write(bottle, -left, :sent_back) }

@@ -1,36 +1,21 @@
 // What becomes of a comparison's form when the register changes while it's open.
-import calls { Edit, ExportCall, Seen }
+import calls { Edit, ExportCall }
 import random
-import test_tabs { BrowserTab, css }
+import test_tabs { css }
 import server/scenarios { TestClient, becomes_true, wait }
 import ./account { signed_in }
+import ./comparisons
 import ./deliveries
 import ./materials
 import ./records { Lot }
-import ./lab { Lab, lot, named, open_lab, weighing }
+import ./lab {
+  Lab, changes_meanwhile, lab_with_new_batch, lab_with_three_lots, lot, sending_back, weighing,
+}
 import ./main { play }
 import ./people { id_of, invited }
-import ./comparisons { changes_meanwhile, lab_with_three_lots }
+import ./screens { a_failure, expect_still_filled_in, sams_form }
 
 with scenarios, test_tabs
-
-// Sam has filled in the form for lot B2, which is in bottle 2.
-pub fn open_form(lab: Lab) -> BrowserTab {
-  tab = lab.sam.open_tab("/materials/{lab.tpbi}")
-  tab.click("Record a comparison of lot B2")
-  tab.type("From bottle 1", "120")
-  tab.type("From bottle 2", "130")
-  tab.click("Failed")
-  tab.type("Findings", "Lifetime halved, see run 7")
-  tab
-}
-
-pub fn expect_still_filled_in(tab: BrowserTab) {
-  expect tab.texts(css(".form-dialog h2")) == ["Compare lot B2 with lot A1"]
-  expect ["From bottle 1", "From bottle 2", "Findings"].map(it => tab.value(it))
-    == ["120", "130", "Lifetime halved, see run 7"]
-  expect tab.is_checked("Failed")
-}
 
 table Decision | told: Str {
   pass         | "Sue has passed lot B2"
@@ -42,16 +27,15 @@ fn deciding(lab: Lab, decision: Decision) -> ExportCall<()> {
   match decision {
     :pass => lab.comparing("B2", :passed, [(1, 150), (2, 150)])
     :failure => lab.comparing("B2", :failed, [(1, 150), (2, 150)])
-    :send_back => Server.deliveries.send_back(Seen.of(named(lab.batch("B2"))))
+    :send_back => sending_back(lab.batch("B2"))
   }
 }
 
 test "a steward whose lot is decided meanwhile is told who did what, and keeps their typing" {
   set_time_limit(2m)
   play(() => {
-    (lab, sue) = (open_lab(), invited("Sue", :steward).0)
-    lab.receive("B2")
-    tab = open_form(lab)
+    (lab, sue) = (lab_with_new_batch(), invited("Sue", :steward).0)
+    tab = sams_form(lab, a_failure)
     (decision, is_asked, has_heard) =
       (Decision.all[each(0..3)], each(true, false), each(true, false))
     if is_asked { tab.click("Record outcome") }
@@ -65,7 +49,7 @@ test "a steward whose lot is decided meanwhile is told who did what, and keeps t
     expect tab.texts(css(".form-dialog [role=alert]")) == [
       "{decision.told}, so this comparison can't be saved. What you entered stays here until you dismiss it.",
     ]
-    expect_still_filled_in(tab)
+    expect_still_filled_in(tab, a_failure)
     expect tab.is_disabled("Record outcome")
 
     stewards = sue.send(Server.comparisons.history(none)).map(it => it.steward)
@@ -102,7 +86,7 @@ test "whatever someone else saves, the form keeps what was typed, and says if it
   set_time_limit(5m)
   play(() => {
     (lab, admin) = (lab_with_three_lots(), signed_in("admin"))
-    tab = open_form(lab)
+    tab = sams_form(lab, a_failure)
     var pick = each(0..saves_by(admin, lab).size), rng = random.new(pick)
     is_asked = rng.chance(0.5)
     if is_asked { tab.click("Record outcome") }
@@ -112,7 +96,7 @@ test "whatever someone else saves, the form keeps what was typed, and says if it
       pick = rng.below(saves.size)
       wait(5s)
       if is_asked and round == 0 { tab.press("escape") }
-      expect_still_filled_in(tab)
+      expect_still_filled_in(tab, a_failure)
       expect match news_in(lab) {
         some(news) => tab.has_text(css(".form-dialog"), news) and tab.is_disabled("Record outcome")
         none =>
@@ -125,22 +109,20 @@ test "whatever someone else saves, the form keeps what was typed, and says if it
 // Its bottles have nothing to empty, so no line of the log says who did it.
 test "the form names whoever sends back a lot that's already empty" {
   play(() => {
-    (lab, sue) = (open_lab(), invited("Sue", :steward).0)
-    lab.receive("B2")
-    tab = open_form(lab)
+    (lab, sue) = (lab_with_new_batch(), invited("Sue", :steward).0)
+    tab = sams_form(lab, a_failure)
     signed_in("admin").send(weighing(1_000, found: 0, bottle: 2))
     sue.send(deciding(lab, :send_back))
     wait(15s)
-    expect_still_filled_in(tab)
+    expect_still_filled_in(tab, a_failure)
     expect tab.has_text(css(".form-dialog"), "Sue has sent back lot B2")
   })
 }
 
 test "a steward whose reply is slow isn't told that their own outcome came first" {
   play(() => {
-    lab = open_lab()
-    lab.receive("B2")
-    tab = open_form(lab)
+    lab = lab_with_new_batch()
+    tab = sams_form(lab, a_failure)
     tab.click("Record outcome")
     tab.set_network(each(:lost_reply(3), :late_reply(5s)))
     tab.click("Record it")

@@ -6,13 +6,12 @@ import tasks
 import server/scenarios
 import ../share/amounts { Mg }
 import ./account { signed_in }
-import ./lab { Lab, bottles, correcting, lines_for, lot, named, plan_for, taking, weighing }
+import ./lab { Lab, bottles, correcting, lines_for, lot, plan_for, sending_back, taking, weighing }
 import ./main { play }
 import ./people { invited }
 import ./records { Plan }
 import ./materials
 import ./withdrawals
-import ./deliveries
 
 with scenarios
 
@@ -128,12 +127,10 @@ test "a batch that's passed and sent back together ends up as just one of those"
     lab = admins_lab()
     lab.receive("B2")
     passing = lab.comparing("B2", :passed, [(1, 150), (2, 150)])
-    sending_back = Server.deliveries.send_back(calls.Seen.of(named(lab.batch("B2"))))
+    returning = sending_back(lab.batch("B2"))
     simulate(only: [], () => {
-      (is_passed, is_sent_back) = race(
-        () => lab.sam.post_call(passing).status(),
-        () => lab.sam.post_call(sending_back).status(),
-      )
+      (is_passed, is_sent_back) =
+        race(() => lab.sam.post_call(passing).status(), () => lab.sam.post_call(returning).status())
       expect is_passed != is_sent_back
       expect (lab.batch("B2").standing, lab.shown().free)
         == if is_passed { (:in_use, 1_050) } else { (:sent_back, 350) }

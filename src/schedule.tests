@@ -7,10 +7,9 @@ import ./lab { bottles, lot, open_lab, plan_for, taking, weighing }
 import ./main { play }
 import ./materials
 import ./records { Days, Plan }
+import ./screens { advice_on }
 
 with scenarios, test_tabs
-
-fn advice_on(tab: BrowserTab) -> List<Text> { tab.texts(css(".outlook hgroup > *")) }
 
 fn style_of(tab: BrowserTab, bar: Str) -> Text { tab.attribute(css(".bar.{bar}"), "style") else "" }
 

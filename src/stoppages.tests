@@ -1,11 +1,12 @@
 // The pace after days on which there was too little for an experiment. A scene starts on March 1,
 // just after 09:00.
-import test_tabs { css }
+import test_tabs
 import server/scenarios { kill, start, wait }
 import ../share/amounts { Mg }
 import ./account { signed_in }
 import ./lab { Lab, open_lab, taking, weighing }
 import ./main { play }
+import ./screens { outlook_of, outlook_on_march_27 }
 import ./withdrawals
 
 with scenarios, test_tabs
@@ -33,21 +34,6 @@ fn pass_new_lot(lab: Lab) {
   lab.receive("B2", size: 1_500)
   lab.sam.send(lab.comparing("B2", :passed, [(1, 150), (2, 150)]))
 }
-
-// The dates, and then the pace.
-pub fn outlook_of(lab: Lab) -> List<Text> {
-  tab = lab.ann.open_tab("/materials/{lab.tpbi}")
-  shown = tab.texts(css(".outlook hgroup > *")) + tab.texts(css(".usage hgroup > *"))
-  tab.close()
-  shown
-}
-
-pub const outlook_on_march_27: List<Text> = [
-  "Compare by Apr 21",
-  "Order a new batch by Mar 31",
-  "280 mg a week",
-  "Experiments took 320 mg in 8 days. That leaves out 18 days with too little for an experiment.",
-]
 
 test "after a stoppage, the dates go by the pace from before it, even after a restart" {
   play(() => {

@@ -10,8 +10,8 @@ import ./lab { Lab, correcting, lines_for, taking, weighing }
 import ./main { play_on }
 import ./materials
 import ./reset
+import ./screens { outlook_of, outlook_on_march_27 }
 import ./shelf
-import ./stoppages { outlook_of, outlook_on_march_27 }
 
 with scenarios
 
