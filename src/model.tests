@@ -468,69 +468,57 @@ test "the server agrees with a plain model" (steps: Steps) {
   _ = play_steps(steps)
 }
 
-// Those short lists seldom get as far as a third batch, so these runs are long, and are mostly the
-// steps that lead somewhere.
-test "the server agrees with a plain model over many months" {
-  set_time_limit(5m)
+// Each kind of step that was played, with whether it was accepted.
+type Met = Set<(Text, Bool)>
+
+// Plays a run of this length for each seed from 1 to `runs`.
+fn play_runs(runs: Int, length: Int, next_step: fn(edit Rng) -> Step) -> Met {
   var met = Set<(Text, Bool)>()
-  for seed in 1..=3 {
+  for seed in 1..=runs {
     var rng = random.new(seed), steps = List<Step>()
-    for _ in 0..250 { steps.push(likely_step(edit rng)) }
+    for _ in 0..length { steps.push(next_step(edit rng)) }
     for position, is_accepted in play_steps(steps) {
       _ = met.add((kind_of(steps[position]), is_accepted))
     }
   }
 
-  // The runs would show little if some kind of step were never accepted, or never refused.
-  for kind in [
+  met
+}
+
+// The runs would show little if some kind of step were never accepted, or never refused.
+fn expect_accepted_and_refused(met: Met, kinds: [Str]) {
+  for kind in kinds { expect met.has((kind, true)) and met.has((kind, false)) }
+}
+
+// The short lists above seldom get as far as a third batch, so these runs are long, and are mostly
+// the steps that lead somewhere.
+test "the server agrees with a plain model over many months" {
+  set_time_limit(5m)
+  expect_accepted_and_refused(play_runs(3, 250, likely_step), [
     "withdraw", "undo", "weigh", "add_bottles", "send_back", "passed", "failed", "inconclusive",
-  ] {
-    expect met.has((kind, true)) and met.has((kind, false))
-  }
+  ])
 }
 
 // Here there are few lots, which are seldom enough for everyone's bookings.
 test "the server agrees with a plain model in a lab that books" {
   set_time_limit(5m)
-  var met = Set<(Text, Bool)>()
-  for seed in 1..=4 {
-    var rng = random.new(seed), steps = List<Step>()
-    for _ in 0..150 { steps.push(booking_step(edit rng)) }
-    for position, is_accepted in play_steps(steps) {
-      _ = met.add((kind_of(steps[position]), is_accepted))
-    }
-  }
-
-  for kind in ["withdraw", "undo", "book", "change", "renew", "release", "passed"] {
-    expect met.has((kind, true)) and met.has((kind, false))
-  }
+  expect_accepted_and_refused(play_runs(4, 150, booking_step), [
+    "withdraw", "undo", "book", "change", "renew", "release", "passed",
+  ])
 }
 
 test "the server agrees with a plain model in a lab that books and corrects" {
   set_time_limit(5m)
-  var met = Set<(Text, Bool)>()
-  for seed in 1..=4 {
-    var rng = random.new(seed), steps = List<Step>()
-    for _ in 0..150 { steps.push(correcting_step(edit rng)) }
-    for position, is_accepted in play_steps(steps) {
-      _ = met.add((kind_of(steps[position]), is_accepted))
-    }
-  }
-
-  for kind in ["withdraw", "undo", "correct", "book", "release"] {
-    expect met.has((kind, true)) and met.has((kind, false))
-  }
+  expect_accepted_and_refused(play_runs(4, 150, correcting_step), [
+    "withdraw", "undo", "correct", "book", "release",
+  ])
 }
 
 // Here the lab often has too little for an experiment, and every kind of change can begin or end
 // that.
 test "the server agrees with a plain model in a lab that keeps running out" {
   set_time_limit(5m)
-  for seed in 1..=4 {
-    var rng = random.new(seed), steps = List<Step>()
-    for _ in 0..150 { steps.push(scarce_step(edit rng)) }
-    _ = play_steps(steps)
-  }
+  _ = play_runs(4, 150, scarce_step)
 }
 
 fn scarce_step(edit rng: Rng) -> Step {
