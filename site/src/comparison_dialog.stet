@@ -17,34 +17,39 @@ pub view ComparisonDialog(material: ShownMaterial, candidate_id: Text, on.close)
 
   live (old_batch, candidate) = (batch_in(material, @old_id), batch_in(material, candidate_id))
   live (old_lot, new_lot) = (@old_batch.lot.number, @candidate.lot.number)
-  live decision =
+  live pairing =
     calls.deciding_on(Pairing { in_use: named(@old_batch), candidate: named(@candidate) })
-  live news = overtaken_by(material, @old_id, @candidate)
 
-  // This is a var for `save`, which sees only the parameters that it began with.
-  var is_too_late = false
-  task note_news {
-    run while @news is not none
+  // Why the form can no longer be saved, once that's so. This is a var, since a live value would
+  // show `save` only the material as it was when the steward pressed the button.
+  var too_late_because: Text? = none
+  task watch_the_lots {
+    restart on material
 
-    @is_too_late = true
+    @too_late_because = overtaken_by(material, @old_id, @candidate)
   }
 
   fn save(portions: List<Portion>, outcome: Outcome, findings: Remark) {
     question = "Record lot {@new_lot} as {outcome.name}?"
     detail = "{consequence(outcome, @old_lot, @new_lot)} This can't be undone."
-    if await dialog.confirm(question, detail, accept: "Record it") {
-      seen = @decision.seen
-      await Server.comparisons.record(
-        seen, @times_compared, portions, outcome, findings,
-      ) catch error {
-        // The news may have come with this refusal. If the form shows it, that's the better reason.
-        await next_draw()
-        if error.kind is :invalid and @is_too_late { return }
-        fail error
-      }
+    if not await dialog.confirm(question, detail, accept: "Record it") { return }
 
-      await on.close()
+    seen = @pairing.seen
+    await Server.comparisons.record(
+      seen, @times_compared, portions, outcome, findings,
+    ) catch error {
+      if await is_already_explained(error) { return }
+      fail error
     }
+
+    await on.close()
+  }
+
+  // A refusal is hidden just if the form says that it's too late, which is the better reason. The
+  // lots as they now are may have come with the refusal, so this lets them be drawn first.
+  fn is_already_explained(error: calls.CallError) -> Bool {
+    await next_draw()
+    error.kind is :invalid and @too_late_because is not none
   }
 
   <FormDialog title="Compare lot {@new_lot} with lot {@old_lot}" on.close={on.close()}>
@@ -84,15 +89,19 @@ pub view ComparisonDialog(material: ShownMaterial, candidate_id: Text, on.close)
           ></textarea>
         </label>
       </div>
-      if @news is some(news) {
+      if @too_late_because is some(reason) {
         <p class="alert warning too-late" role="alert">
           <Icon name={icons.triangle_alert}/>
           <span>
-            "{news}, so this comparison can't be saved. What you entered stays here until you dismiss it."
+            "{reason}, so this comparison can't be saved. What you entered stays here until you dismiss it."
           </span>
         </p>
       }
-      <FormButtons submit="Record outcome" is_too_late={@is_too_late} on.cancel={on.close()}/>
+      <FormButtons
+        submit="Record outcome"
+        is_too_late={@too_late_because is not none}
+        on.cancel={on.close()}
+      />
     </form>
   </FormDialog>
 }
@@ -123,12 +132,13 @@ fn batch_in(material: ShownMaterial, id: Str) -> ShownBatch {
 
 // Who has done what, if a comparison of these two batches can no longer be saved.
 fn overtaken_by(material: ShownMaterial, old_id: Str, candidate: ShownBatch) -> Text? {
-  if candidate.standing is not :waiting { return decision_on(candidate) }
+  if candidate.standing is not :waiting { return who_decided(candidate) }
   if material.in_use.id == old_id { return none }
-  "The lot in use has changed since you opened this form. {decision_on(material.in_use)}"
+  "The lot in use has changed since you opened this form. {who_decided(material.in_use)}"
 }
 
-fn decision_on(batch: ShownBatch) -> Text {
+// As in "Sue has passed lot B2".
+fn who_decided(batch: ShownBatch) -> Text {
   deed = match batch.standing {
     :in_use | :freed => "passed"
     :rejected => "failed"
