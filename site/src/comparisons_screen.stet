@@ -4,6 +4,7 @@ import ../../src/inventory { ShownMaterial }
 import ../../src/shelf
 import ./advice
 import ./comparison_table { ComparisonTable }
+import ./deadlines
 import ./layout { Shell }
 import ./timeline { Axis, Legend, Timeline }
 import ./words { experiments }
@@ -15,7 +16,7 @@ view ComparisonsScreen() at "/comparisons" in Shell {
   live past = await Server.comparisons.history(none)
   live coming = @materials
     .filter(it => not it.is_archived)
-    .sorted_by(it => advice.due_in(it) else Int.max_value())
+    .sorted_by(it => deadlines.due_in(it) else Int.max_value())
 
   <title>"Comparisons"</title>
   <header>

@@ -5,6 +5,7 @@ import ../../src/forecast { Schedule }
 import ../../src/inventory { ShownMaterial }
 import ../../src/materials
 import ./advice
+import ./deadlines
 import ./timeline { Axis, Legend, Timeline }
 import ./words { days, mg }
 
@@ -13,7 +14,9 @@ pub view Outlook(material: ShownMaterial, is_steward: Bool) {
     <div class="card stack wide outlook">
       <header class="row">
         <hgroup>
-          <h2 class="status {advice.urgency(material).tone}">{advice.comparison_date(material)}</h2>
+          <h2 class="status {deadlines.urgency(material).tone}">
+            {advice.comparison_date(material)}
+          </h2>
           <p>{advice.replacement(material)}</p>
         </hgroup>
         if is_steward and material.next_step is not :compare { <OrderButton material={material}/> }
@@ -43,8 +46,8 @@ view OrderButton(material: ShownMaterial) {
 }
 
 view DaysAhead(material: ShownMaterial, dates: Schedule) {
-  live ends_in = timeline.comparison_start(material, dates) + material.plan.comparison_days
-  live stoppage = timeline.stoppage(material, dates)
+  live ends_in = deadlines.comparison_start(material, dates) + material.plan.comparison_days
+  live stoppage = deadlines.stoppage(material, dates)
 
   // A multiple of 28 days makes each quarter of the axis a whole number of weeks.
   live span = (@ends_in / 28 + 1) * 28

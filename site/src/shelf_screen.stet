@@ -7,8 +7,8 @@ import ../../src/account
 import ../../src/booking_lists
 import ../../src/inventory { ShownMaterial }
 import ../../src/shelf
-import ./advice
 import ./booking_notes { OwnBooking, Releases }
+import ./deadlines
 import ./layout { Shell }
 import ./material_card { MaterialCard }
 import ./plan_dialogs { NewMaterialDialog }
@@ -21,7 +21,7 @@ view ShelfScreen(edit search: Text = "") at "/" in Shell {
   live stocked = @materials.filter(material => not material.is_archived)
   live archived = @materials.filter(material => material.is_archived)
   live found = @stocked.filter(material => is_match(material, @search))
-  live pressing = @stocked.filter(material => advice.urgency(material) is :now)
+  live pressing = @stocked.filter(material => deadlines.urgency(material) is :now)
   var is_adding = false
 
   <title>"Shelf"</title>
