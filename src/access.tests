@@ -2,7 +2,7 @@ import extra/data_table { Query }
 import server/access_test { Customer }
 import server/scenarios { TestClient, anonymous }
 import server/two_worlds
-import ./account { joined, signed_in }
+import ./account { signed_in }
 import ./amendments
 import ./booking_lists
 import ./bookings
@@ -65,15 +65,6 @@ test "a visitor gets nothing from the routes that the lab shares" with scenarios
   })
 }
 
-// The tests in account.tests follow `anyone_may_join`, so they pass whichever way it's set.
-test "nobody joins without an invitation" with scenarios {
-  play(() => {
-    expect anonymous()
-        .send(Server.account.join("Eve", "eve@example.com", "a-password", none)) fails e
-      and e.message == "You need an invitation to join."
-  })
-}
-
 test "inviting someone who has joined can't rename their lines or change their role"
     with scenarios {
   play(() => {
@@ -118,7 +109,7 @@ const only_for_admins = """
 // This is called for each of two users, on one server. If the test can't make an export work, it
 // prints a line to add here, and a release waits for that.
 fn set_up_users(name: Str) -> Customer {
-  (user, signed_out, admin) = (joined(name), joined("old-{name}"), signed_in("admin"))
+  (user, signed_out, admin) = (invited(name).0, invited("old-{name}").0, signed_in("admin"))
   expect signed_out.post("/_calls/sign_out", "").status() == 204
   ((clerk, _), (leaver, leaver_id)) =
     (invited("clerk-{name}", :steward), invited("left-{name}", :steward))

@@ -1,15 +1,15 @@
 import test_tabs { css }
 import server/scenarios { anonymous }
-import ./account { joined }
 import ./lab { bottles, lot, open_lab, plan_for, taking }
 import ./main { play }
 import ./materials
+import ./people { invited }
 
 with scenarios, test_tabs
 
 test "a new lab's shelf is empty, and a visitor can't see it" {
   play(() => {
-    expect joined("ann").open_tab("/").is_visible("Nothing on the shelf yet")
+    expect invited("ann").0.open_tab("/").is_visible("Nothing on the shelf yet")
     expect anonymous().send(Server.shelf.list()) fails e and e.kind is :signed_out
   })
 }
